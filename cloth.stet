@@ -1,0 +1,1 @@
+// Simulates cloth that tears, for an engine that is written in C.
