@@ -1,0 +1,17 @@
+// Vectors, and how a list of indices describes triangles.
+//
+// A *corner* is a position in the list of indices, so triangle t has corners 3t, 3t + 1 and 3t + 2.
+import vectors
+
+// A position or a velocity, as the engine stores it.
+pub data Vec3 { x: F32, y: F32, z: F32 }
+
+// The library's own arithmetic is in 64 bits. Gravity moves a point by micrometers in a substep,
+// which 32 bits would round away a few hundred meters from the origin.
+pub type Vector = vectors.Vec3<F64>
+
+pub fn Vec3.is_finite(self) -> Bool { @x.is_finite() and @y.is_finite() and @z.is_finite() }
+
+pub fn Vec3.widen(self) -> Vector { vectors.vec3(F64(@x), F64(@y), F64(@z)) }
+
+pub fn triangle_area(a: Vector, b: Vector, c: Vector) -> F64 { (b - a).cross(c - a).length() / 2.0 }

@@ -1,0 +1,53 @@
+// The cloth as the engine sees it: points, and the triangles that join them.
+import ./geometry { Vec3, triangle_area }
+
+// Why a mesh was refused.
+pub type BadMesh =
+  // The number of indices isn't a multiple of 3.
+  | incomplete_triangle
+  // Once fully torn, the mesh could have more points than a 32-bit index can name.
+  | too_large
+  // This point's position is NaN or infinite.
+  | bad_position(Size)
+  // This triangle names a point that isn't there.
+  | missing_point(Size)
+  // This triangle has no area, so it would have no mass, and no shape to keep.
+  | flat_triangle(Size)
+
+pub type Mesh { pub readonly positions: List<Vec3>, pub readonly indices: List<u32> }
+  claim @indices.size % 3 == 0
+  claim every point in @indices { point < @positions.size }
+
+pub fn Mesh.new(positions: [Vec3], indices: [u32]) -> Mesh fails BadMesh {
+  claim if succeeds {
+    identical(result.positions, positions) and result.indices == indices
+  }
+
+  if indices.size % 3 != 0 { fail :incomplete_triangle }
+  if positions.size + indices.size > u32.max_value() { fail :too_large }
+  if positions.find_where(position => not position.is_finite()) is some(point) {
+    fail :bad_position(point)
+  }
+
+  if indices.find_where(point => point >= positions.size) is some(corner) {
+    fail :missing_point(corner / 3)
+  }
+
+  mesh = Mesh { positions, indices }
+  for triangle in 0..mesh.triangle_count() {
+    if mesh.area(triangle) == 0.0 { fail :flat_triangle(triangle) }
+  }
+
+  mesh
+}
+
+pub fn Mesh.triangle_count(self) -> Size { @indices.size / 3 }
+
+pub fn Mesh.position_at(self, corner: Size) -> geometry.Vector {
+  @positions[@indices[corner]].widen()
+}
+
+pub fn Mesh.area(self, triangle: Size) -> F64 {
+  first = 3 * triangle
+  triangle_area(@position_at(first), @position_at(first + 1), @position_at(first + 2))
+}
