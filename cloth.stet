@@ -1,14 +1,46 @@
 // Simulates cloth that tears, for an engine that is written in C. Units are meters, kilograms and
 // seconds.
-import ./src/geometry { Vec3 }
+import ./src/fabric { Fabric }
+import ./src/geometry { Vec3, Vector, narrow }
+import ./src/material { BadMaterial, Material }
 import ./src/mesh { BadMesh, Mesh }
+import ./src/scene { BadStep, Pin, Scene }
+import ./src/solver { Motion }
 
 // A sheet of cloth, along with all the pieces that have been torn from it.
-pub type Cloth { mesh: Mesh }
+pub type Cloth { material: Material, mesh: Mesh, fabric: Fabric, motions: List<Motion> }
+
+// Why a cloth couldn't be made.
+pub type BadCloth = mesh(BadMesh) | material(BadMaterial)
+
+// What one step did.
+pub data Tick {
+  // Where each point is now.
+  positions: List<Vec3>,
+}
+
+// Returns the material of a light banner, as a start for your own.
+export fn default_material() -> Material { Material {} }
 
 // Makes a cloth that's at rest in the given shape. Each three indices are the points of a triangle.
-export fn Cloth.new(positions: [Vec3], indices: [u32]) -> Cloth fails BadMesh {
-  Cloth { mesh: Mesh.new(positions, indices) }
+export fn Cloth.new(positions: [Vec3], indices: [u32], material: Material) -> Cloth fails BadCloth {
+  material.check() catch problem { fail :material(problem) }
+  mesh = Mesh.new(positions, indices) catch problem { fail :mesh(problem) }
+  motions =
+    positions.map(position => Motion { position: position.widen(), velocity: Vector.zero() })
+  Cloth { material, fabric: Fabric.new(mesh, material), mesh, motions }
+}
+
+// Advances the cloth by one tick.
+export fn Cloth.step(edit self, scene: Scene) -> Tick fails BadStep {
+  scene.check(@mesh.positions.size)
+  motions = solver.advance(@motions, @fabric, @material, scene)
+  positions = final_positions(motions, scene.pins)
+
+  // Nothing can fail from here on, so a step that's refused has changed nothing.
+  @motions = motions
+  @mesh.move_to(positions)
+  Tick { positions: @mesh.positions }
 }
 
 // Returns where each point is now. The result is borrowed from the cloth.
@@ -16,3 +48,11 @@ export fn Cloth.positions(self) -> [Vec3] { @mesh.positions }
 
 // Returns the points of each triangle as they are now. The result is borrowed from the cloth.
 export fn Cloth.indices(self) -> [u32] { @mesh.indices }
+
+// Rounds the solver's positions for the engine. A pin's is copied, so that no rounding can move it.
+fn final_positions(motions: [Motion], pins: [Pin]) -> List<Vec3> fails BadStep {
+  var positions = motions.map(motion => narrow(motion.position))
+  for pin in pins { positions[pin.point] = pin.position }
+  if not positions.all(position => position.is_finite()) { fail :overflow }
+  positions
+}

@@ -15,3 +15,9 @@ pub fn Vec3.is_finite(self) -> Bool { @x.is_finite() and @y.is_finite() and @z.i
 pub fn Vec3.widen(self) -> Vector { vectors.vec3(F64(@x), F64(@y), F64(@z)) }
 
 pub fn triangle_area(a: Vector, b: Vector, c: Vector) -> F64 { (b - a).cross(c - a).length() / 2.0 }
+
+pub fn narrow(vector: Vector) -> Vec3 {
+  Vec3 { x: F32(vector.x), y: F32(vector.y), z: F32(vector.z) }
+}
+
+pub fn is_positive(number: F32) -> Bool { number.is_finite() and number > 0.0 }

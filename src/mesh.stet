@@ -51,3 +51,9 @@ pub fn Mesh.area(self, triangle: Size) -> F64 {
   first = 3 * triangle
   triangle_area(@position_at(first), @position_at(first + 1), @position_at(first + 2))
 }
+
+pub fn Mesh.move_to(edit self, take positions: List<Vec3>) {
+  require positions.size == @positions.size
+
+  @positions = positions
+}

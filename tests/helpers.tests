@@ -1,5 +1,8 @@
 // Meshes and measurements that the tests share.
+import /cloth { Cloth }
 import /src/geometry { Vec3 }
+import /src/material { Material }
+import /src/scene { Pin, Scene }
 
 pub data Sheet { positions: List<Vec3>, indices: List<u32> }
 
@@ -20,3 +23,29 @@ pub fn grid(columns: Size, rows: Size, spacing: F64 = 0.1) -> Sheet {
 
   sheet
 }
+
+pub fn Sheet.cloth(self, material: Material = Material {}) -> Cloth {
+  Cloth.new(@positions, @indices, material)
+}
+
+// Returns pins that hold these points where the sheet has them.
+pub fn Sheet.pins(self, points: [u32]) -> List<Pin> {
+  points.map(point => Pin { point, position: @positions[point] })
+}
+
+// Returns a sixtieth of a second in which nothing but the pins acts on the cloth.
+pub fn weightless(pins: [Pin] = []) -> Scene {
+  Scene { seconds: 1.0 / 60.0, gravity: at(0.0, 0.0, 0.0), pins }
+}
+
+pub fn on_earth(pins: [Pin] = []) -> Scene {
+  Scene { ..weightless(pins), gravity: at(0.0, -9.8, 0.0) }
+}
+
+pub fn run(edit subject: Cloth, scene: Scene, ticks: Size) {
+  for _ in 0..ticks { _ = subject.step(scene) }
+}
+
+pub fn distance(a: Vec3, b: Vec3) -> F64 { (a.widen() - b.widen()).length() }
+
+pub fn moved(from: Vec3, x: F64, y: F64, z: F64) -> Vec3 { at(from.x + x, from.y + y, from.z + z) }

@@ -1,0 +1,43 @@
+// What the engine says about the world in each step.
+import ./geometry { Vec3, is_positive }
+
+// Holds a point, which travels in a straight line and ends the step exactly at `position`.
+pub data Pin { point: u32, position: Vec3 }
+
+// All that acts on a cloth during one step. Nothing carries over, so a point is let go by leaving
+// it out of `pins`.
+pub data Scene {
+  // How long the step lasts, above 0.
+  seconds: F32,
+  // In meters per second squared.
+  gravity: Vec3,
+  pins: [Pin],
+}
+
+// Why a step was refused. The cloth is then as it was.
+pub type BadStep =
+  // `seconds` isn't a finite number above 0.
+  | bad_seconds
+  // `gravity` isn't finite.
+  | bad_gravity
+  // This pin names a point that isn't there, or its position isn't finite.
+  | bad_pin(Size)
+  // This pin and an earlier one put the same point in different places.
+  | pinned_twice(Size)
+  // A point would have gone farther than a float can express.
+  | overflow
+
+pub fn Scene.check(self, point_count: Size) fails BadStep {
+  if not is_positive(@seconds) { fail :bad_seconds }
+  if not @gravity.is_finite() { fail :bad_gravity }
+  check_pins(@pins, point_count)
+}
+
+fn check_pins(pins: [Pin], point_count: Size) fails BadStep {
+  var places = Map<u32, Vec3>()
+  for index, pin in pins {
+    if pin.point >= point_count or not pin.position.is_finite() { fail :bad_pin(index) }
+    if places.get(pin.point) is some(place) and place != pin.position { fail :pinned_twice(index) }
+    places[pin.point] = pin.position
+  }
+}

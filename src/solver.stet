@@ -1,0 +1,52 @@
+// Moves the cloth through one step, in many small substeps.
+import ./fabric { Fabric }
+import ./geometry { Vector }
+import ./material { Material }
+import ./particle { Particle }
+import ./scene { Scene }
+
+// What a point carries from one step to the next.
+pub data Motion { position: Vector, velocity: Vector }
+
+// Returns each point's motion at the end of the step.
+pub fn advance(
+  motions: [Motion],
+  fabric: Fabric,
+  material: Material,
+  scene: Scene,
+) -> List<Motion> {
+  seconds = F64(scene.seconds) / F64(material.substeps)
+  fall = scene.gravity.widen() * (seconds * seconds)
+
+  var particles = List.filled_by(motions.size, point => {
+    Particle { position: motions[point].position, inverse_mass: fabric.inverse_masses[point] }
+  })
+
+  for pin in scene.pins { particles[pin.point].inverse_mass = 0.0 }
+
+  // A velocity is kept as where the point was a substep ago, so moving a point also changes it.
+  var previous = motions.map(motion => motion.position - motion.velocity * seconds)
+
+  for substep in 1..=material.substeps {
+    progress = F64(substep) / F64(material.substeps)
+    coast(edit particles, edit previous, fall)
+    for pin in scene.pins {
+      start = motions[pin.point].position
+      particles[pin.point].position = start.mix(pin.position.widen(), progress)
+    }
+  }
+
+  List.filled_by(particles.size, point => {
+    position = particles[point].position
+    Motion { position, velocity: (position - previous[point]) / seconds }
+  })
+}
+
+// Moves each free point as if it weren't joined to any other.
+fn coast(edit particles: [Particle], edit previous: [Vector], fall: Vector) {
+  for point, edit particle in particles {
+    travel = particle.position - previous[point] + fall
+    previous[point] = particle.position
+    if particle.is_free() { particle.position += travel }
+  }
+}

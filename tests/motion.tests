@@ -1,0 +1,61 @@
+import /src/material { Material }
+import /src/scene { Pin, Scene }
+import ./helpers { Sheet, at, distance, grid, moved, on_earth, run, weightless }
+
+test "loose cloth falls 4.9 meters in a second, even far from the origin" {
+  height = each(0.0, 5000.0)
+  positions = [at(0.0, height, 0.0), at(1.0, height, 0.0), at(0.0, height, 1.0)]
+  var cloth = Sheet { positions, indices: [0, 1, 2] }.cloth()
+  run(edit cloth, on_earth(), 60)
+  expect distance(cloth.positions()[0], at(0.0, height - 4.9, 0.0)) < 0.01
+}
+
+test "a point that no triangle uses stays where it is" {
+  sheet = Sheet { positions: grid(2, 2).positions, indices: [0, 1, 2] }
+  var cloth = sheet.cloth()
+  expect cloth.step(on_earth()).positions[3] == sheet.positions[3]
+}
+
+test "a pinned point ends each step exactly at its pin" {
+  var cloth = grid(2, 2).cloth()
+  for position in [at(0.1, 0.2, 0.3), at(1e9, -7.0, 0.0), at(1e-20, 0.7, -0.1)] {
+    expect cloth.step(on_earth([Pin { point: 1, position }])).positions[1] == position
+  }
+}
+
+test "cloth that's let go keeps the speed of its pins" {
+  sheet = grid(2, 2)
+  var cloth = sheet.cloth()
+  pins =
+    sheet.pins([0, 1, 2, 3]).map(pin => Pin { ..pin, position: moved(pin.position, 0.0, 0.0, 0.1) })
+  _ = cloth.step(weightless(pins))
+  expect distance(cloth.step(weightless()).positions[0], at(0.0, 0.0, 0.2)) < 1e-6
+}
+
+test "a bad step is refused, and changes nothing" {
+  sheet = grid(2, 2)
+  var cloth = sheet.cloth()
+  nowhere = at(0.0, F64.nan(), 0.0)
+  origin = Pin { point: 0, position: at(0.0, 0.0, 0.0) }
+
+  seconds = each(F32(0.0), -1.0, F32.nan(), F32.infinity())
+  expect cloth.step(Scene { ..on_earth(), seconds }) fails :bad_seconds
+  expect cloth.step(Scene { ..on_earth(), gravity: nowhere }) fails :bad_gravity
+  expect cloth.step(on_earth([origin, Pin { ..origin, point: 4 }])) fails :bad_pin(1)
+  expect cloth.step(on_earth([Pin { point: 0, position: nowhere }])) fails :bad_pin(0)
+  expect cloth.step(on_earth([
+    origin,
+    Pin { point: 0, position: at(1.0, 0.0, 0.0) },
+  ])) fails :pinned_twice(1)
+  expect cloth.step(Scene { ..on_earth(), seconds: 1e30 }) fails :overflow
+
+  var untouched = sheet.cloth()
+  expect cloth.step(on_earth([origin, origin])) == untouched.step(on_earth([origin]))
+}
+
+test "a material that's out of range is refused" {
+  sheet = grid(2, 2)
+  bad = each(F32(-1.0), F32.nan(), F32.infinity())
+  expect sheet.cloth(Material { density: each(bad, 0.0) }) fails :material(:density)
+  expect sheet.cloth(Material { substeps: 0 }) fails :material(:substeps)
+}
