@@ -34,7 +34,7 @@ export fn Cloth.new(positions: [Vec3], indices: [u32], material: Material) -> Cl
 // Advances the cloth by one tick.
 export fn Cloth.step(edit self, scene: Scene) -> Tick fails BadStep {
   scene.check(@mesh.positions.size)
-  motions = solver.advance(@motions, @fabric, @material, scene)
+  motions = solver.advance(@motions, @mesh.indices, @fabric, @material, scene)
   positions = final_positions(motions, scene.pins)
 
   // Nothing can fail from here on, so a step that's refused has changed nothing.

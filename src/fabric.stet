@@ -4,6 +4,8 @@ import ./material { Material }
 import ./mesh { Mesh }
 
 pub type Fabric {
+  // For each side.
+  pub readonly rest_lengths: List<F64>,
   // For each point, 1 / its mass. It's 0 for a point that no triangle uses, which so never moves.
   pub readonly inverse_masses: List<F64>,
 }
@@ -11,7 +13,10 @@ pub type Fabric {
 pub fn Fabric.new(mesh: Mesh, material: Material) -> Fabric {
   triangle_masses =
     List.filled_by(mesh.triangle_count(), triangle => mesh.area(triangle) * material.density)
-  Fabric { inverse_masses: share_masses(mesh, triangle_masses) }
+  Fabric {
+    rest_lengths: List.filled_by(mesh.indices.size, side => mesh.length(side)),
+    inverse_masses: share_masses(mesh, triangle_masses),
+  }
 }
 
 // Each triangle gives a third of its mass to each of its points.

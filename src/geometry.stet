@@ -1,6 +1,7 @@
 // Vectors, and how a list of indices describes triangles.
 //
 // A *corner* is a position in the list of indices, so triangle t has corners 3t, 3t + 1 and 3t + 2.
+// A *side* runs from a corner to the next one in its triangle, and is numbered by where it starts.
 import vectors
 
 // A position or a velocity, as the engine stores it.
@@ -21,3 +22,8 @@ pub fn narrow(vector: Vector) -> Vec3 {
 }
 
 pub fn is_positive(number: F32) -> Bool { number.is_finite() and number > 0.0 }
+
+// Returns the corner at the far end of the side that starts at `corner`.
+pub fn next_corner(corner: Size) -> Size {
+  if corner % 3 == 2 { corner - 2 } else { corner + 1 }
+}

@@ -1,5 +1,5 @@
 // The cloth as the engine sees it: points, and the triangles that join them.
-import ./geometry { Vec3, triangle_area }
+import ./geometry { Vec3, next_corner, triangle_area }
 
 // Why a mesh was refused.
 pub type BadMesh =
@@ -45,6 +45,10 @@ pub fn Mesh.triangle_count(self) -> Size { @indices.size / 3 }
 
 pub fn Mesh.position_at(self, corner: Size) -> geometry.Vector {
   @positions[@indices[corner]].widen()
+}
+
+pub fn Mesh.length(self, side: Size) -> F64 {
+  (@position_at(next_corner(side)) - @position_at(side)).length()
 }
 
 pub fn Mesh.area(self, triangle: Size) -> F64 {

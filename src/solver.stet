@@ -4,6 +4,7 @@ import ./geometry { Vector }
 import ./material { Material }
 import ./particle { Particle }
 import ./scene { Scene }
+import ./stretching
 
 // What a point carries from one step to the next.
 pub data Motion { position: Vector, velocity: Vector }
@@ -11,12 +12,16 @@ pub data Motion { position: Vector, velocity: Vector }
 // Returns each point's motion at the end of the step.
 pub fn advance(
   motions: [Motion],
+  indices: [u32],
   fabric: Fabric,
   material: Material,
   scene: Scene,
 ) -> List<Motion> {
   seconds = F64(scene.seconds) / F64(material.substeps)
   fall = scene.gravity.widen() * (seconds * seconds)
+
+  // Two triangles share most edges, so each side has half of the stiffness.
+  stretch_firmness = material.stretch_stiffness / 2.0 * seconds * seconds
 
   var particles = List.filled_by(motions.size, point => {
     Particle { position: motions[point].position, inverse_mass: fabric.inverse_masses[point] }
@@ -34,6 +39,8 @@ pub fn advance(
       start = motions[pin.point].position
       particles[pin.point].position = start.mix(pin.position.widen(), progress)
     }
+
+    stretching.correct(edit particles, indices, fabric.rest_lengths, stretch_firmness)
   }
 
   List.filled_by(particles.size, point => {

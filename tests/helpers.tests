@@ -1,6 +1,6 @@
 // Meshes and measurements that the tests share.
 import /cloth { Cloth }
-import /src/geometry { Vec3 }
+import /src/geometry { Vec3, next_corner }
 import /src/material { Material }
 import /src/scene { Pin, Scene }
 
@@ -49,3 +49,16 @@ pub fn run(edit subject: Cloth, scene: Scene, ticks: Size) {
 pub fn distance(a: Vec3, b: Vec3) -> F64 { (a.widen() - b.widen()).length() }
 
 pub fn moved(from: Vec3, x: F64, y: F64, z: F64) -> Vec3 { at(from.x + x, from.y + y, from.z + z) }
+
+// Returns the strain of the side that's now stretched the most, where 0.1 is a tenth too long.
+pub fn Sheet.worst_strain(self, subject: Cloth) -> F64 {
+  var worst = -1.0
+  for side, point in subject.indices() {
+    far = next_corner(side)
+    length = distance(subject.positions()[point], subject.positions()[subject.indices()[far]])
+    worst =
+      max(worst, length / distance(@positions[@indices[side]], @positions[@indices[far]]) - 1.0)
+  }
+
+  worst
+}

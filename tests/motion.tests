@@ -57,5 +57,8 @@ test "a material that's out of range is refused" {
   sheet = grid(2, 2)
   bad = each(F32(-1.0), F32.nan(), F32.infinity())
   expect sheet.cloth(Material { density: each(bad, 0.0) }) fails :material(:density)
+  expect sheet.cloth(Material { stretch_stiffness: each(bad, 0.0) }) fails :material(
+    :stretch_stiffness
+  )
   expect sheet.cloth(Material { substeps: 0 }) fails :material(:substeps)
 }

@@ -1,0 +1,54 @@
+import /src/material { Material }
+import /src/scene { Pin }
+import ./helpers { Sheet, at, distance, grid, on_earth, run, weightless }
+
+test "cloth that nothing acts on keeps its shape" {
+  sheet = grid(4, 4)
+  var cloth = sheet.cloth()
+  run(edit cloth, weightless(), 30)
+  for point, position in cloth.positions() {
+    expect distance(position, sheet.positions[point]) < 1e-9
+  }
+}
+
+test "a curtain hangs from two pins and hardly stretches" {
+  sheet = grid(6, 6)
+  var cloth = sheet.cloth()
+  run(edit cloth, on_earth(sheet.pins([0, 5])), 60)
+  expect 0.0 < sheet.worst_strain(cloth) < 0.01
+}
+
+test "a weight sags as far as the stiffness says, whatever the number of substeps" {
+  // The tip weighs 1 kg. Its two sides have 500 N/m each, and hang at 45 degrees.
+  sheet = Sheet {
+    positions: [at(-1.0, 0.0, 0.0), at(1.0, 0.0, 0.0), at(0.0, -1.0, 0.0)],
+    indices: [0, 1, 2],
+  }
+
+  var cloth =
+    sheet.cloth(Material { density: 3.0, stretch_stiffness: 1000.0, substeps: each(u32(1), 2) })
+  run(edit cloth, on_earth(sheet.pins([0, 1])), 300)
+  expect distance(cloth.positions()[2], at(0.0, -1.0 - 9.8 / 500.0, 0.0)) < 0.001
+}
+
+test "cloth follows a pin that drags it" {
+  sheet = grid(4, 4)
+  var cloth = sheet.cloth()
+  for tick in 1..=60 {
+    _ = cloth.step(weightless([Pin { point: 0, position: at(F64(-tick) / 60.0, 0.0, 0.0) }]))
+  }
+
+  expect cloth.positions().all(position => position.x < -0.5)
+  expect sheet.worst_strain(cloth) < 0.01
+}
+
+test "two points may be pinned to the same place" {
+  sheet = grid(2, 2)
+  var cloth = sheet.cloth()
+  run(
+    edit cloth,
+    on_earth([0, 1].map(point => Pin { point: u32(point), position: at(0.0, 0.0, 0.0) })),
+    10,
+  )
+  expect cloth.positions().all(position => distance(position, at(0.0, 0.0, 0.0)) < 0.2)
+}
