@@ -27,3 +27,8 @@ pub fn is_positive(number: F32) -> Bool { number.is_finite() and number > 0.0 }
 pub fn next_corner(corner: Size) -> Size {
   if corner % 3 == 2 { corner - 2 } else { corner + 1 }
 }
+
+// Returns the corner that's across its triangle from `side`.
+pub fn opposite_corner(side: Size) -> Size { next_corner(next_corner(side)) }
+
+pub fn is_zero_or_more(number: F32) -> Bool { number.is_finite() and number >= 0.0 }

@@ -1,5 +1,5 @@
 // What a cloth is made of.
-import ./geometry { is_positive }
+import ./geometry { is_positive, is_zero_or_more }
 
 // How a cloth behaves. Every number has to be finite.
 pub data Material {
@@ -7,16 +7,20 @@ pub data Material {
   density: F32 = 0.2,
   // How hard the cloth resists being stretched, in newtons per meter, above 0.
   stretch_stiffness: F32 = 2000.0,
+  // How hard it resists being folded, in newton meters, 0 or more. Try 1e-6 for silk and 1e-2 for
+  // leather.
+  bend_stiffness: F32 = 1e-4,
   // How many times in each step the cloth is moved and corrected, at least 1. With too few, a
   // fine mesh is stretchier than its stiffness says.
   substeps: u32 = 16,
 }
 
 // The field of a Material that's out of range.
-pub type BadMaterial = density | stretch_stiffness | substeps
+pub type BadMaterial = density | stretch_stiffness | bend_stiffness | substeps
 
 pub fn Material.check(self) fails BadMaterial {
   if not is_positive(@density) { fail :density }
   if not is_positive(@stretch_stiffness) { fail :stretch_stiffness }
+  if not is_zero_or_more(@bend_stiffness) { fail :bend_stiffness }
   if @substeps == 0 { fail :substeps }
 }

@@ -1,4 +1,5 @@
 // Moves the cloth through one step, in many small substeps.
+import ./bending
 import ./fabric { Fabric }
 import ./geometry { Vector }
 import ./material { Material }
@@ -22,6 +23,7 @@ pub fn advance(
 
   // Two triangles share most edges, so each side has half of the stiffness.
   stretch_firmness = material.stretch_stiffness / 2.0 * seconds * seconds
+  bend_firmness = material.bend_stiffness * seconds * seconds
 
   var particles = List.filled_by(motions.size, point => {
     Particle { position: motions[point].position, inverse_mass: fabric.inverse_masses[point] }
@@ -40,6 +42,7 @@ pub fn advance(
       particles[pin.point].position = start.mix(pin.position.widen(), progress)
     }
 
+    bending.correct(edit particles, fabric.hinges, bend_firmness)
     stretching.correct(edit particles, indices, fabric.rest_lengths, stretch_firmness)
   }
 

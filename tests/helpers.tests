@@ -62,3 +62,8 @@ pub fn Sheet.worst_strain(self, subject: Cloth) -> F64 {
 
   worst
 }
+
+// Returns the same sheet, turned so that it lies level and its rows go along z.
+pub fn Sheet.level(self) -> Sheet {
+  Sheet { ..self, positions: @positions.map(position => at(position.x, 0.0, -position.y)) }
+}

@@ -60,5 +60,6 @@ test "a material that's out of range is refused" {
   expect sheet.cloth(Material { stretch_stiffness: each(bad, 0.0) }) fails :material(
     :stretch_stiffness
   )
+  expect sheet.cloth(Material { bend_stiffness: bad }) fails :material(:bend_stiffness)
   expect sheet.cloth(Material { substeps: 0 }) fails :material(:substeps)
 }
