@@ -1,0 +1,87 @@
+// A banner hangs from a pole. This plays the part of the engine: it keeps the mesh and the texture,
+// and draws a page of frames.
+#include <stdio.h>
+#include <stdlib.h>
+#include "cloth.h"
+#include "picture.h"
+
+enum { COLUMNS = 37, ROWS = 25, INDEX_COUNT = (COLUMNS - 1) * (ROWS - 1) * 6, TICKS_PER_FRAME = 30 };
+static const float SPACING = 0.04f, SECONDS_PER_TICK = 1.0f / 60;
+
+// The engine's own copy of the mesh.
+static Vertex vertices[COLUMNS * ROWS];
+static uint32_t indices[INDEX_COUNT];
+
+static cloth_Cloth make_banner(void) {
+  static cloth_Vec3 positions[COLUMNS * ROWS];
+  uint32_t *next = indices;
+  for (uint32_t point = 0; point < COLUMNS * ROWS; point++) {
+    int column = point % COLUMNS, row = point / COLUMNS;
+    positions[point] = (cloth_Vec3){column * SPACING, -row * SPACING, 0};
+    vertices[point] = (Vertex){positions[point], column / (COLUMNS - 1.0f), row / (ROWS - 1.0f)};
+    if (column == 0 || row == 0) continue;
+
+    // The diagonals alternate, so that the cloth has no grain.
+    uint32_t square[4] = {point - COLUMNS - 1, point - 1, point, point - COLUMNS};
+    static const int order[6] = {0, 1, 2, 0, 2, 3};
+    for (int k = 0; k < 6; k++) *next++ = square[(order[k] + row + column) % 4];
+  }
+
+  cloth_Material material = cloth_default_material();
+  cloth_ClothOrBadCloth made = cloth_Cloth_new(
+      (cloth_Vec3Slice){positions, COLUMNS * ROWS}, (cloth_U32Slice){indices, INDEX_COUNT}, &material);
+  if (made.kind != cloth_ClothOrBadCloth_ok) {
+    fprintf(stderr, "The banner was refused.\n");
+    exit(1);
+  }
+  return made.ok;
+}
+
+// Brings the engine's mesh up to date.
+static void apply(const cloth_Tick *tick) {
+  for (size_t i = 0; i < tick->positions.size; i++) vertices[i].position = tick->positions.data[i];
+}
+
+static void draw(int frame) {
+  begin_frame(frame);
+  for (float y = 0.05f; y > -1.8f; y -= 0.005f) draw_ball((cloth_Vec3){0, y, 0}, 0.02f);  // The pole.
+  for (int i = 0; i < INDEX_COUNT; i += 3) {
+    draw_triangle(vertices[indices[i]], vertices[indices[i + 1]], vertices[indices[i + 2]]);
+  }
+}
+
+int main(int argc, char **argv) {
+  if (argc != 2) {
+    fprintf(stderr, "usage: banner PICTURE.ppm\n");
+    return 2;
+  }
+
+  cloth_Cloth banner = make_banner();
+  cloth_Pin pins[ROWS];
+  for (int row = 0; row < ROWS; row++) {
+    pins[row] = (cloth_Pin){.point = row * COLUMNS, .position = vertices[row * COLUMNS].position};
+  }
+
+  for (int now = 1; now <= FRAME_COUNT * TICKS_PER_FRAME; now++) {
+    cloth_Scene scene = {
+        .seconds = SECONDS_PER_TICK,
+        .gravity = {0, -9.8f, 0},
+        .pins = {pins, ROWS},
+    };
+    cloth_TickOrBadStep tick = cloth_Cloth_step(&banner, &scene);
+    if (tick.kind != cloth_TickOrBadStep_ok) {
+      fprintf(stderr, "Tick %d was refused, for reason %d.\n", now, tick.failed.kind);
+      return 1;
+    }
+
+    apply(&tick.ok);
+    cloth_drop_Tick(&tick.ok);
+    if (now % TICKS_PER_FRAME == 0) draw(now / TICKS_PER_FRAME - 1);
+  }
+
+  cloth_drop_Cloth(&banner);
+  if (!save_picture(argv[1])) {
+    perror(argv[1]);
+    return 1;
+  }
+}
