@@ -4,11 +4,19 @@ import ./src/fabric { Fabric }
 import ./src/geometry { Vec3, Vector, narrow }
 import ./src/material { BadMaterial, Material }
 import ./src/mesh { BadMesh, Mesh }
+import ./src/particle { Motion }
 import ./src/scene { BadStep, Pin, Scene }
-import ./src/solver { Motion }
+import ./src/solver
 
 // A sheet of cloth, along with all the pieces that have been torn from it.
-pub type Cloth { material: Material, mesh: Mesh, fabric: Fabric, motions: List<Motion> }
+pub type Cloth {
+  material: Material,
+  mesh: Mesh,
+  fabric: Fabric,
+  motions: List<Motion>,
+  // How far the wind has carried its gusts.
+  drift: Vector = Vector.zero(),
+}
 
 // Why a cloth couldn't be made.
 pub type BadCloth = mesh(BadMesh) | material(BadMaterial)
@@ -34,11 +42,12 @@ export fn Cloth.new(positions: [Vec3], indices: [u32], material: Material) -> Cl
 // Advances the cloth by one tick.
 export fn Cloth.step(edit self, scene: Scene) -> Tick fails BadStep {
   scene.check(@mesh.positions.size)
-  motions = solver.advance(@motions, @mesh.indices, @fabric, @material, scene)
+  motions = solver.advance(@motions, @mesh.indices, @fabric, @material, scene, @drift)
   positions = final_positions(motions, scene.pins)
 
   // Nothing can fail from here on, so a step that's refused has changed nothing.
   @motions = motions
+  @drift += scene.wind.velocity.widen() * scene.seconds
   @mesh.move_to(positions)
   Tick { positions: @mesh.positions }
 }

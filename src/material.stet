@@ -7,20 +7,23 @@ pub data Material {
   density: F32 = 0.2,
   // How hard the cloth resists being stretched, in newtons per meter, above 0.
   stretch_stiffness: F32 = 2000.0,
-  // How hard it resists being folded, in newton meters, 0 or more. Try 1e-6 for silk and 1e-2 for
+  // How hard it resists being folded, in newton meters, 0 or more. Try 1e-4 for silk and 0.05 for
   // leather.
-  bend_stiffness: F32 = 1e-4,
+  bend_stiffness: F32 = 2e-3,
+  // How much it catches the air, 0 or more. A flat sheet has about 1.2, and at 0 there's no air.
+  drag: F32 = 1.2,
   // How many times in each step the cloth is moved and corrected, at least 1. With too few, a
   // fine mesh is stretchier than its stiffness says.
   substeps: u32 = 16,
 }
 
 // The field of a Material that's out of range.
-pub type BadMaterial = density | stretch_stiffness | bend_stiffness | substeps
+pub type BadMaterial = density | stretch_stiffness | bend_stiffness | drag | substeps
 
 pub fn Material.check(self) fails BadMaterial {
   if not is_positive(@density) { fail :density }
   if not is_positive(@stretch_stiffness) { fail :stretch_stiffness }
   if not is_zero_or_more(@bend_stiffness) { fail :bend_stiffness }
+  if not is_zero_or_more(@drag) { fail :drag }
   if @substeps == 0 { fail :substeps }
 }

@@ -1,5 +1,6 @@
 // What the engine says about the world in each step.
-import ./geometry { Vec3, is_positive }
+import ./air { Wind }
+import ./geometry { Vec3, is_positive, is_zero_or_more }
 
 // Holds a point, which travels in a straight line and ends the step exactly at `position`.
 pub data Pin { point: u32, position: Vec3 }
@@ -11,6 +12,7 @@ pub data Scene {
   seconds: F32,
   // In meters per second squared.
   gravity: Vec3,
+  wind: Wind,
   pins: [Pin],
 }
 
@@ -20,6 +22,8 @@ pub type BadStep =
   | bad_seconds
   // `gravity` isn't finite.
   | bad_gravity
+  // The wind isn't finite, or its gustiness is below 0.
+  | bad_wind
   // This pin names a point that isn't there, or its position isn't finite.
   | bad_pin(Size)
   // This pin and an earlier one put the same point in different places.
@@ -30,6 +34,7 @@ pub type BadStep =
 pub fn Scene.check(self, point_count: Size) fails BadStep {
   if not is_positive(@seconds) { fail :bad_seconds }
   if not @gravity.is_finite() { fail :bad_gravity }
+  if not @wind.velocity.is_finite() or not is_zero_or_more(@wind.gustiness) { fail :bad_wind }
   check_pins(@pins, point_count)
 }
 

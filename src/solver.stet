@@ -1,25 +1,25 @@
 // Moves the cloth through one step, in many small substeps.
+import ./air { Airflow }
 import ./bending
 import ./fabric { Fabric }
 import ./geometry { Vector }
 import ./material { Material }
-import ./particle { Particle }
+import ./particle { Motion, Particle }
 import ./scene { Scene }
 import ./stretching
 
-// What a point carries from one step to the next.
-pub data Motion { position: Vector, velocity: Vector }
-
-// Returns each point's motion at the end of the step.
+// Returns each point's motion at the end of the step. `drift` is how far the wind has blown so far.
 pub fn advance(
   motions: [Motion],
   indices: [u32],
   fabric: Fabric,
   material: Material,
   scene: Scene,
+  drift: Vector,
 ) -> List<Motion> {
   seconds = F64(scene.seconds) / F64(material.substeps)
   fall = scene.gravity.widen() * (seconds * seconds)
+  flows = air.flows(motions, indices, material, scene.wind, drift, seconds)
 
   // Two triangles share most edges, so each side has half of the stiffness.
   stretch_firmness = material.stretch_stiffness / 2.0 * seconds * seconds
@@ -36,7 +36,7 @@ pub fn advance(
 
   for substep in 1..=material.substeps {
     progress = F64(substep) / F64(material.substeps)
-    coast(edit particles, edit previous, fall)
+    coast(edit particles, edit previous, flows, fall)
     for pin in scene.pins {
       start = motions[pin.point].position
       particles[pin.point].position = start.mix(pin.position.widen(), progress)
@@ -53,9 +53,9 @@ pub fn advance(
 }
 
 // Moves each free point as if it weren't joined to any other.
-fn coast(edit particles: [Particle], edit previous: [Vector], fall: Vector) {
+fn coast(edit particles: [Particle], edit previous: [Vector], flows: [Airflow], fall: Vector) {
   for point, edit particle in particles {
-    travel = particle.position - previous[point] + fall
+    travel = flows[point].drag(particle.position - previous[point] + fall)
     previous[point] = particle.position
     if particle.is_free() { particle.position += travel }
   }

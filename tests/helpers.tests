@@ -1,5 +1,6 @@
 // Meshes and measurements that the tests share.
 import /cloth { Cloth }
+import /src/air { Wind }
 import /src/geometry { Vec3, next_corner }
 import /src/material { Material }
 import /src/scene { Pin, Scene }
@@ -33,9 +34,13 @@ pub fn Sheet.pins(self, points: [u32]) -> List<Pin> {
   points.map(point => Pin { point, position: @positions[point] })
 }
 
-// Returns a sixtieth of a second in which nothing but the pins acts on the cloth.
+pub fn breeze(x: F64, z: F64, gustiness: F32 = 0.0) -> Wind {
+  Wind { velocity: at(x, 0.0, z), gustiness }
+}
+
+// Returns a sixtieth of a second in which nothing but the pins and still air acts on the cloth.
 pub fn weightless(pins: [Pin] = []) -> Scene {
-  Scene { seconds: 1.0 / 60.0, gravity: at(0.0, 0.0, 0.0), pins }
+  Scene { seconds: 1.0 / 60.0, gravity: at(0.0, 0.0, 0.0), wind: breeze(0.0, 0.0), pins }
 }
 
 pub fn on_earth(pins: [Pin] = []) -> Scene {

@@ -1,11 +1,11 @@
 import /src/material { Material }
 import /src/scene { Pin, Scene }
-import ./helpers { Sheet, at, distance, grid, moved, on_earth, run, weightless }
+import ./helpers { Sheet, at, breeze, distance, grid, moved, on_earth, run, weightless }
 
-test "loose cloth falls 4.9 meters in a second, even far from the origin" {
+test "with no air, loose cloth falls 4.9 meters in a second, even far from the origin" {
   height = each(0.0, 5000.0)
   positions = [at(0.0, height, 0.0), at(1.0, height, 0.0), at(0.0, height, 1.0)]
-  var cloth = Sheet { positions, indices: [0, 1, 2] }.cloth()
+  var cloth = Sheet { positions, indices: [0, 1, 2] }.cloth(Material { drag: 0.0 })
   run(edit cloth, on_earth(), 60)
   expect distance(cloth.positions()[0], at(0.0, height - 4.9, 0.0)) < 0.01
 }
@@ -25,7 +25,7 @@ test "a pinned point ends each step exactly at its pin" {
 
 test "cloth that's let go keeps the speed of its pins" {
   sheet = grid(2, 2)
-  var cloth = sheet.cloth()
+  var cloth = sheet.cloth(Material { drag: 0.0 })
   pins =
     sheet.pins([0, 1, 2, 3]).map(pin => Pin { ..pin, position: moved(pin.position, 0.0, 0.0, 0.1) })
   _ = cloth.step(weightless(pins))
@@ -41,6 +41,8 @@ test "a bad step is refused, and changes nothing" {
   seconds = each(F32(0.0), -1.0, F32.nan(), F32.infinity())
   expect cloth.step(Scene { ..on_earth(), seconds }) fails :bad_seconds
   expect cloth.step(Scene { ..on_earth(), gravity: nowhere }) fails :bad_gravity
+  wind = each(breeze(F64.nan(), 0.0), breeze(1.0, 0.0, -0.1))
+  expect cloth.step(Scene { ..on_earth(), wind }) fails :bad_wind
   expect cloth.step(on_earth([origin, Pin { ..origin, point: 4 }])) fails :bad_pin(1)
   expect cloth.step(on_earth([Pin { point: 0, position: nowhere }])) fails :bad_pin(0)
   expect cloth.step(on_earth([
@@ -61,5 +63,6 @@ test "a material that's out of range is refused" {
     :stretch_stiffness
   )
   expect sheet.cloth(Material { bend_stiffness: bad }) fails :material(:bend_stiffness)
+  expect sheet.cloth(Material { drag: bad }) fails :material(:drag)
   expect sheet.cloth(Material { substeps: 0 }) fails :material(:substeps)
 }

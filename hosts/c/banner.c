@@ -1,4 +1,4 @@
-// A banner hangs from a pole. This plays the part of the engine: it keeps the mesh and the texture,
+// A banner flaps on a pole. This plays the part of the engine: it keeps the mesh and the texture,
 // and draws a page of frames.
 #include <stdio.h>
 #include <stdlib.h>
@@ -66,6 +66,7 @@ int main(int argc, char **argv) {
     cloth_Scene scene = {
         .seconds = SECONDS_PER_TICK,
         .gravity = {0, -9.8f, 0},
+        .wind = {.velocity = {8, 0, 0.5f}, .gustiness = 0.15f},
         .pins = {pins, ROWS},
     };
     cloth_TickOrBadStep tick = cloth_Cloth_step(&banner, &scene);
