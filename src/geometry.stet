@@ -32,3 +32,30 @@ pub fn next_corner(corner: Size) -> Size {
 pub fn opposite_corner(side: Size) -> Size { next_corner(next_corner(side)) }
 
 pub fn is_zero_or_more(number: F32) -> Bool { number.is_finite() and number >= 0.0 }
+
+// Returns the place in a triangle that's nearest to `target`, as a weight for each of its points.
+pub fn nearest_weights(places: [Vector; 3], target: Vector) -> [F64; 3] {
+  (a, b, c) = (places[0] - target, places[1] - target, places[2] - target)
+  normal = (b - a).cross(c - a)
+  areas = [b.cross(c).dot(normal), c.cross(a).dot(normal), a.cross(b).dot(normal)]
+  if areas.all(area => area > 0.0) {
+    total = areas[0] + areas[1] + areas[2]
+    return [areas[0] / total, areas[1] / total, areas[2] / total]
+  }
+
+  // The target isn't over the triangle's face, so the nearest place is on a side.
+  var nearest = [1.0, 0.0, 0.0], least = a.length_squared()
+  for side in 0..3 {
+    from = places[side] - target
+    span = places[next_corner(side)] - places[side]
+    if span.length_squared() == 0.0 { continue }
+    along = (-from.dot(span) / span.length_squared()).clamp(0.0, 1.0)
+    squared = (from + span * along).length_squared()
+    if squared < least {
+      (nearest, least) = ([0.0; 3], squared)
+      (nearest[side], nearest[next_corner(side)]) = (1.0 - along, along)
+    }
+  }
+
+  nearest
+}

@@ -12,18 +12,21 @@ pub data Material {
   bend_stiffness: F32 = 2e-3,
   // How much it catches the air, 0 or more. A flat sheet has about 1.2, and at 0 there's no air.
   drag: F32 = 1.2,
+  // How well it grips the spheres, 0 or more.
+  friction: F32 = 0.4,
   // How many times in each step the cloth is moved and corrected, at least 1. With too few, a
   // fine mesh is stretchier than its stiffness says.
   substeps: u32 = 16,
 }
 
 // The field of a Material that's out of range.
-pub type BadMaterial = density | stretch_stiffness | bend_stiffness | drag | substeps
+pub type BadMaterial = density | stretch_stiffness | bend_stiffness | drag | friction | substeps
 
 pub fn Material.check(self) fails BadMaterial {
   if not is_positive(@density) { fail :density }
   if not is_positive(@stretch_stiffness) { fail :stretch_stiffness }
   if not is_zero_or_more(@bend_stiffness) { fail :bend_stiffness }
   if not is_zero_or_more(@drag) { fail :drag }
+  if not is_zero_or_more(@friction) { fail :friction }
   if @substeps == 0 { fail :substeps }
 }

@@ -1,6 +1,7 @@
 // What the engine says about the world in each step.
 import ./air { Wind }
 import ./geometry { Vec3, is_positive, is_zero_or_more }
+import ./spheres { Sphere }
 
 // Holds a point, which travels in a straight line and ends the step exactly at `position`.
 pub data Pin { point: u32, position: Vec3 }
@@ -14,6 +15,7 @@ pub data Scene {
   gravity: Vec3,
   wind: Wind,
   pins: [Pin],
+  spheres: [Sphere],
 }
 
 // Why a step was refused. The cloth is then as it was.
@@ -28,6 +30,8 @@ pub type BadStep =
   | bad_pin(Size)
   // This pin and an earlier one put the same point in different places.
   | pinned_twice(Size)
+  // This sphere isn't finite, or its radius is below 0.
+  | bad_sphere(Size)
   // A point would have gone farther than a float can express.
   | overflow
 
@@ -36,6 +40,7 @@ pub fn Scene.check(self, point_count: Size) fails BadStep {
   if not @gravity.is_finite() { fail :bad_gravity }
   if not @wind.velocity.is_finite() or not is_zero_or_more(@wind.gustiness) { fail :bad_wind }
   check_pins(@pins, point_count)
+  if @spheres.find_where(sphere => not sphere.is_valid()) is some(index) { fail :bad_sphere(index) }
 }
 
 fn check_pins(pins: [Pin], point_count: Size) fails BadStep {

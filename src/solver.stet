@@ -6,6 +6,7 @@ import ./geometry { Vector }
 import ./material { Material }
 import ./particle { Motion, Particle }
 import ./scene { Scene }
+import ./spheres
 import ./stretching
 
 // Returns each point's motion at the end of the step. `drift` is how far the wind has blown so far.
@@ -31,8 +32,14 @@ pub fn advance(
 
   for pin in scene.pins { particles[pin.point].inverse_mass = 0.0 }
 
+  // A sphere that has only just appeared should move the cloth aside without throwing it.
+  spheres.push_points(edit particles, spheres.balls_at(scene.spheres, 0, material.substeps))
+
   // A velocity is kept as where the point was a substep ago, so moving a point also changes it.
-  var previous = motions.map(motion => motion.position - motion.velocity * seconds)
+  var previous = List.filled_by(
+    motions.size,
+    point => particles[point].position - motions[point].velocity * seconds,
+  )
 
   for substep in 1..=material.substeps {
     progress = F64(substep) / F64(material.substeps)
@@ -44,6 +51,10 @@ pub fn advance(
 
     bending.correct(edit particles, fabric.hinges, bend_firmness)
     stretching.correct(edit particles, indices, fabric.rest_lengths, stretch_firmness)
+
+    balls = spheres.balls_at(scene.spheres, substep, material.substeps)
+    spheres.push_triangles(edit particles, previous, indices, balls, material.friction)
+    spheres.push_points(edit particles, balls)
   }
 
   List.filled_by(particles.size, point => {

@@ -40,7 +40,13 @@ pub fn breeze(x: F64, z: F64, gustiness: F32 = 0.0) -> Wind {
 
 // Returns a sixtieth of a second in which nothing but the pins and still air acts on the cloth.
 pub fn weightless(pins: [Pin] = []) -> Scene {
-  Scene { seconds: 1.0 / 60.0, gravity: at(0.0, 0.0, 0.0), wind: breeze(0.0, 0.0), pins }
+  Scene {
+    seconds: 1.0 / 60.0,
+    gravity: at(0.0, 0.0, 0.0),
+    wind: breeze(0.0, 0.0),
+    pins,
+    spheres: [],
+  }
 }
 
 pub fn on_earth(pins: [Pin] = []) -> Scene {

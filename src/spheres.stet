@@ -1,0 +1,147 @@
+// Keeps the cloth out of the engine's spheres.
+import vectors { vec3 }
+import ./geometry { Vec3, Vector, is_zero_or_more, nearest_weights }
+import ./particle { Particle }
+
+// An obstacle, whose center goes in a straight line during the step.
+pub data Sphere { from: Vec3, to: Vec3, radius: F32 }
+
+pub fn Sphere.is_valid(self) -> Bool {
+  @from.is_finite() and @to.is_finite() and is_zero_or_more(@radius)
+}
+
+// A sphere at the end of a substep, and how far it moved in that substep.
+pub data Ball { center: Vector, radius: F64, travel: Vector }
+
+// A box that's square to the axes, for ruling out contacts cheaply.
+data Bounds { low: Vector, high: Vector }
+
+fn Bounds.including(self, place: Vector) -> Bounds {
+  Bounds { low: @low.min(place), high: @high.max(place) }
+}
+
+fn Ball.may_touch(self, bounds: Bounds) -> Bool { @holds(@center.max(bounds.low).min(bounds.high)) }
+
+fn Ball.holds(self, place: Vector) -> Bool {
+  (place - @center).length_squared() < @radius * @radius
+}
+
+// Returns the way out from a place. From the very center, any way will do.
+fn Ball.outward(self, place: Vector) -> Vector {
+  (place - @center).normalize() else vec3(0.0, 1.0, 0.0)
+}
+
+// Returns the spheres as they are after `substep` of the step's substeps.
+pub fn balls_at(spheres: [Sphere], substep: u32, substeps: u32) -> List<Ball> {
+  spheres.map(sphere => {
+    travel = (sphere.to.widen() - sphere.from.widen()) / F64(substeps)
+    Ball {
+      center: sphere.to.widen() - travel * F64(substeps - substep),
+      radius: sphere.radius,
+      travel,
+    }
+  })
+}
+
+// Pushes whole triangles away, so that a sphere that's smaller than one can't slip between its
+// points. `previous` is where each point was a substep ago.
+pub fn push_triangles(
+  edit particles: [Particle],
+  previous: [Vector],
+  indices: [u32],
+  balls: [Ball],
+  friction: F64,
+) {
+  if balls.is_empty() { return }
+  for first in 0..indices.size by 3 {
+    points = [indices[first], indices[first + 1], indices[first + 2]]
+    a = particles[points[0]].position
+    bounds = Bounds { low: a, high: a }
+      .including(particles[points[1]].position)
+      .including(particles[points[2]].position)
+    for ball in balls {
+      if ball.may_touch(bounds) {
+        push_triangle(edit particles, previous, points, ball, friction)
+      }
+    }
+  }
+}
+
+fn push_triangle(
+  edit particles: [Particle],
+  previous: [Vector],
+  points: [u32; 3],
+  ball: Ball,
+  friction: F64,
+) {
+  places = [
+    particles[points[0]].position,
+    particles[points[1]].position,
+    particles[points[2]].position,
+  ]
+  weights = nearest_weights(places, ball.center)
+  var contact = Vector.zero(), before = Vector.zero(), leverage = 0.0
+  for k, weight in weights {
+    contact += places[k] * weight
+    before += previous[points[k]] * weight
+    leverage += weight * weight
+  }
+
+  if not ball.holds(contact) { return }
+  outward = ball.outward(contact)
+  depth = ball.radius - (contact - ball.center).length()
+
+  // Friction takes away sliding, up to an amount that grows with how hard the cloth is pressed.
+  slip = contact - before - ball.travel
+  slide = slip - outward * slip.dot(outward)
+  held = if slide.length() > friction * depth {
+    slide * (friction * depth / slide.length())
+  } else {
+    slide
+  }
+
+  // The free points don't make up for a pinned one, or a contact beside a pin would fling them.
+  push = (outward * depth - held) / leverage
+  for k, point in points {
+    if particles[point].is_free() { particles[point].position += push * weights[k] }
+  }
+}
+
+// Leaves no free point inside any ball.
+pub fn push_points(edit particles: [Particle], balls: [Ball]) {
+  for edit particle in particles {
+    if particle.is_free() and balls.any(ball => ball.holds(particle.position)) {
+      particle.position = escape(particle.position, balls)
+    }
+  }
+}
+
+// Returns a place near `start` that's outside all the balls.
+fn escape(start: Vector, balls: [Ball]) -> Vector {
+  var place = start, heading = Vector.zero()
+  for ball in balls {
+    if not ball.holds(place) { continue }
+    outward = ball.outward(place)
+    place = ball.center + outward * ball.radius
+    heading += outward
+  }
+
+  // Where balls overlap, one may have pushed it into another. It then leaves along a straight line,
+  // which can't come back to a ball that it has passed through.
+  direction = heading.normalize() else vec3(0.0, 1.0, 0.0)
+  for _ in balls {
+    ball = balls.first_where(ball => ball.holds_deeply(place)) else break
+    offset = place - ball.center
+    ahead = offset.dot(direction)
+    inside = ball.radius * ball.radius - offset.length_squared()
+    place += direction * ((ahead * ahead + inside).sqrt() - ahead)
+  }
+
+  place
+}
+
+// Whether a place is inside by more than rounding could explain.
+fn Ball.holds_deeply(self, place: Vector) -> Bool {
+  rounding = 1e-12 * (@radius + @center.max_abs_component())
+  (place - @center).length() < @radius - rounding
+}

@@ -1,0 +1,76 @@
+import /src/geometry { Vec3, nearest_weights }
+import /src/material { Material }
+import /src/scene { Scene }
+import /src/spheres { Sphere }
+import ./helpers { at, distance, grid, on_earth, run, weightless }
+
+type Tenths = Int where -4 <= it <= 4
+data Spot { x: Tenths, y: Tenths, z: Tenths }
+
+fn Spot.place(self) -> Vec3 { at(F64(@x) / 10.0, F64(@y) / 10.0, F64(@z) / 10.0) }
+
+fn still(center: Vec3, radius: F32) -> Sphere { Sphere { from: center, to: center, radius } }
+
+test "no free point ends a step in a sphere, however the spheres overlap" (
+  moves: [(Spot, Spot, Tenths); 4],
+) {
+  spheres = moves.map(((from, to, size)) => Sphere {
+    from: from.place(),
+    to: to.place(),
+    radius: F32(size + 4) / 10.0,
+  })
+
+  sheet = grid(3, 3)
+  var cloth = sheet.cloth(Material { substeps: 2 })
+  positions = cloth.step(Scene { ..on_earth(sheet.pins([0])), spheres }).positions
+  expect positions[0] == sheet.positions[0]
+  for position in positions[1..] {
+    for sphere in spheres { expect distance(position, sphere.to) > sphere.radius - 1e-6 }
+  }
+}
+
+test "no place in a triangle is nearer than the nearest" (spots: [Spot; 3], spot: Spot) {
+  (a, b, c) = (spots[0].place().widen(), spots[1].place().widen(), spots[2].place().widen())
+  target = spot.place().widen()
+  weights = nearest_weights([a, b, c], target)
+  expect weights.all(weight => weight >= 0.0) and weights.sum().is_near(1.0, 1e-9)
+
+  least = (a * weights[0] + b * weights[1] + c * weights[2] - target).length()
+  for i in 0..=6 {
+    for j in 0..=6 - i {
+      expect ((a * F64(i) + b * F64(j) + c * F64(6 - i - j)) / 6.0 - target).length() > least - 1e-9
+    }
+  }
+}
+
+test "a small, fast sphere doesn't slip between the points" {
+  var cloth = grid(2, 2, 1.0).cloth()
+  pellet = Sphere { from: at(0.33, -0.33, -0.1), to: at(0.33, -0.33, 0.2), radius: 0.03 }
+  positions = cloth.step(Scene { ..weightless(), spheres: [pellet] }).positions
+  expect (positions[0].z + positions[1].z + positions[2].z) / 3.0 > 0.2
+}
+
+test "friction keeps cloth on a ball that it would slide off" {
+  friction = each(F32(0.0), 0.8)
+  var cloth = grid(5, 5).level().cloth(Material { friction })
+  run(edit cloth, Scene { ..on_earth(), spheres: [still(at(0.17, -0.3, 0.2), 0.3)] }, 90)
+  expect (cloth.positions()[12].y > -0.05) == (friction > 0.0)
+}
+
+test "a sphere that appears in the cloth doesn't throw it" {
+  var cloth = grid(2, 2).cloth(Material { drag: 0.0 })
+  run(edit cloth, Scene { ..weightless(), spheres: [still(at(0.05, -0.05, -9.8), 10.0)] }, 10)
+  expect cloth.positions().all(position => 0.19 < position.z < 0.5)
+}
+
+test "a bad sphere is refused" {
+  var cloth = grid(2, 2).cloth()
+  good = still(at(0.0, 0.0, 0.0), 0.0)
+  nowhere = at(F64.infinity(), 0.0, 0.0)
+  bad = each(
+    Sphere { ..good, from: nowhere },
+    Sphere { ..good, to: nowhere },
+    Sphere { ..good, radius: -1.0 },
+  )
+  expect cloth.step(Scene { ..on_earth(), spheres: [good, bad] }) fails :bad_sphere(1)
+}
