@@ -14,13 +14,26 @@ pub data Material {
   drag: F32 = 1.2,
   // How well it grips the spheres, 0 or more.
   friction: F32 = 0.4,
+  // The strain that it can bear, 0 or more. At 0.25, a side that's more than a quarter longer than
+  // at rest is overstretched. For cloth that never tears, use FLT_MAX.
+  strength: F32 = 0.25,
+  // How many steps in a row have to end with a side overstretched before it tears, at least 1.
+  ticks_to_tear: u32 = 2,
   // How many times in each step the cloth is moved and corrected, at least 1. With too few, a
   // fine mesh is stretchier than its stiffness says.
   substeps: u32 = 16,
 }
 
 // The field of a Material that's out of range.
-pub type BadMaterial = density | stretch_stiffness | bend_stiffness | drag | friction | substeps
+pub type BadMaterial =
+  | density
+  | stretch_stiffness
+  | bend_stiffness
+  | drag
+  | friction
+  | strength
+  | ticks_to_tear
+  | substeps
 
 pub fn Material.check(self) fails BadMaterial {
   if not is_positive(@density) { fail :density }
@@ -28,5 +41,7 @@ pub fn Material.check(self) fails BadMaterial {
   if not is_zero_or_more(@bend_stiffness) { fail :bend_stiffness }
   if not is_zero_or_more(@drag) { fail :drag }
   if not is_zero_or_more(@friction) { fail :friction }
+  if not is_zero_or_more(@strength) { fail :strength }
+  if @ticks_to_tear == 0 { fail :ticks_to_tear }
   if @substeps == 0 { fail :substeps }
 }

@@ -65,5 +65,7 @@ test "a material that's out of range is refused" {
   expect sheet.cloth(Material { bend_stiffness: bad }) fails :material(:bend_stiffness)
   expect sheet.cloth(Material { drag: bad }) fails :material(:drag)
   expect sheet.cloth(Material { friction: bad }) fails :material(:friction)
+  expect sheet.cloth(Material { strength: bad }) fails :material(:strength)
+  expect sheet.cloth(Material { ticks_to_tear: 0 }) fails :material(:ticks_to_tear)
   expect sheet.cloth(Material { substeps: 0 }) fails :material(:substeps)
 }
