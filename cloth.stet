@@ -1,12 +1,14 @@
 // Simulates cloth that tears, for an engine that is written in C. Units are meters, kilograms and
 // seconds.
+import ./src/cutting
 import ./src/fabric { Fabric }
 import ./src/geometry { Vec3, Vector, narrow }
 import ./src/material { BadMaterial, Material }
-import ./src/mesh { BadMesh, Mesh }
+import ./src/mesh { BadMesh, Change, Mesh, Split }
 import ./src/particle { Motion }
 import ./src/scene { BadStep, Pin, Scene }
 import ./src/solver
+import ./src/strain { Strain }
 
 // A sheet of cloth, along with all the pieces that have been torn from it.
 pub type Cloth {
@@ -14,6 +16,7 @@ pub type Cloth {
   mesh: Mesh,
   fabric: Fabric,
   motions: List<Motion>,
+  strain: Strain,
   // How far the wind has carried its gusts.
   drift: Vector = Vector.zero(),
 }
@@ -23,8 +26,11 @@ pub type BadCloth = mesh(BadMesh) | material(BadMaterial)
 
 // What one step did.
 pub data Tick {
-  // Where each point is now.
+  // Where each point is now, including the new ones.
   positions: List<Vec3>,
+  // The new points, which are the last of `positions`, in order.
+  splits: List<Split>,
+  changes: List<Change>,
 }
 
 // Returns the material of a light banner, as a start for your own.
@@ -36,7 +42,13 @@ export fn Cloth.new(positions: [Vec3], indices: [u32], material: Material) -> Cl
   mesh = Mesh.new(positions, indices) catch problem { fail :mesh(problem) }
   motions =
     positions.map(position => Motion { position: position.widen(), velocity: Vector.zero() })
-  Cloth { material, fabric: Fabric.new(mesh, material), mesh, motions }
+  Cloth {
+    material,
+    fabric: Fabric.new(mesh, material),
+    mesh,
+    motions,
+    strain: Strain.new(indices.size),
+  }
 }
 
 // Advances the cloth by one tick.
@@ -49,7 +61,13 @@ export fn Cloth.step(edit self, scene: Scene) -> Tick fails BadStep {
   @motions = motions
   @drift += scene.wind.velocity.widen() * scene.seconds
   @mesh.move_to(positions)
-  Tick { positions: @mesh.positions }
+
+  due = @strain.record(@mesh, @fabric.rest_lengths, @material)
+  tears = @mesh.tear(cutting.choose_cuts(@mesh, @fabric, due))
+  for split in tears.splits { @motions.push(@motions[split.source]) }
+  if not tears.splits.is_empty() { @fabric.follow_tears(@mesh) }
+
+  Tick { positions: @mesh.positions, splits: tears.splits, changes: tears.changes }
 }
 
 // Returns where each point is now. The result is borrowed from the cloth.

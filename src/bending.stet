@@ -9,6 +9,8 @@ import ./particle { Particle }
 
 // Two triangles that share an edge.
 pub data Hinge {
+  // The edge, as a side of each triangle.
+  sides: [u32; 2],
   // The two ends of the edge, and then each triangle's tip.
   points: [u32; 4],
   weights: [F64; 4],
@@ -19,9 +21,8 @@ pub data Hinge {
 // or more share an edge, each is hinged to the one before.
 pub fn find_hinges(mesh: Mesh) -> List<Hinge> {
   var hinges = List<Hinge>(), last_sides = Map<(u32, u32), Size>()
-  for side, from in mesh.indices {
-    to = mesh.indices[next_corner(side)]
-    edge = (min(from, to), max(from, to))
+  for side in 0..mesh.indices.size {
+    edge = mesh.edge(side)
     if last_sides.get(edge) is some(other) and Hinge.between(mesh, side, other) is some(hinge) {
       hinges.push(hinge)
     }
@@ -34,7 +35,8 @@ pub fn find_hinges(mesh: Mesh) -> List<Hinge> {
 
 // Returns none for the two faces of a double-sided triangle, which can't bend apart.
 fn Hinge.between(mesh: Mesh, side: Size, other: Size) -> Hinge? {
-  corners = [side, next_corner(side), opposite_corner(side), opposite_corner(other)]
+  sides = [u32(side), u32(other)]
+  corners = hinge_corners(sides)
   points = arrays.map(corners, corner => mesh.indices[corner])
   if points[2] == points[3] { return none }
 
@@ -53,7 +55,19 @@ fn Hinge.between(mesh: Mesh, side: Size, other: Size) -> Hinge? {
 
   // This makes a fine mesh about as stiff as a coarse one.
   for edit weight in weights { weight *= (edge.length() / width).sqrt() }
-  Hinge { points, weights, rest_fold_squared: fold(places, weights).length_squared() }
+  Hinge { sides, points, weights, rest_fold_squared: fold(places, weights).length_squared() }
+}
+
+fn hinge_corners(sides: [u32; 2]) -> [Size; 4] {
+  [sides[0], next_corner(sides[0]), opposite_corner(sides[0]), opposite_corner(sides[1])]
+}
+
+// Drops the hinges whose edge has been torn open, and has the others follow their triangles.
+pub fn follow_tears(edit hinges: List<Hinge>, mesh: Mesh) {
+  hinges.retain(hinge => mesh.edge(hinge.sides[0]) == mesh.edge(hinge.sides[1]))
+  for edit hinge in hinges {
+    hinge.points = arrays.map(hinge_corners(hinge.sides), corner => mesh.indices[corner])
+  }
 }
 
 fn fold(places: [Vector; 4], weights: [F64; 4]) -> Vector {

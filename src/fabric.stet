@@ -1,10 +1,14 @@
-// What a cloth remembers of its shape at rest. It's all kept by triangle and not by point, so it
-// stays true however the points are split.
+// What a cloth remembers of its shape at rest. Lengths and masses are kept by triangle and not by
+// point, so they stay true however the points are split.
 import ./bending { Hinge }
+import ./geometry { Vec3, next_corner, opposite_corner }
 import ./material { Material }
 import ./mesh { Mesh }
 
 pub type Fabric {
+  // For each corner.
+  rest_positions: List<Vec3>,
+  triangle_masses: List<F64>,
   // For each side.
   pub readonly rest_lengths: List<F64>,
   pub readonly hinges: List<Hinge>,
@@ -19,7 +23,27 @@ pub fn Fabric.new(mesh: Mesh, material: Material) -> Fabric {
     rest_lengths: List.filled_by(mesh.indices.size, side => mesh.length(side)),
     hinges: bending.find_hinges(mesh),
     inverse_masses: share_masses(mesh, triangle_masses),
+    rest_positions: mesh.indices.map(point => mesh.positions[point]),
+    triangle_masses,
   }
+}
+
+// Catches up with a mesh whose points have been split.
+pub fn Fabric.follow_tears(edit self, mesh: Mesh) {
+  bending.follow_tears(edit @hinges, mesh)
+  @inverse_masses = share_masses(mesh, @triangle_masses)
+}
+
+// Says how far the triangle at `corner` lies ahead of its point, looking from corner `from` to
+// corner `to`. It's below 0 if the triangle is behind. This goes by the shape at rest, so a
+// crumpled cloth still tears along a clean line.
+pub fn Fabric.lead(self, corner: Size, from: Size, to: Size) -> F64 {
+  middle = @rest_span(corner, next_corner(corner)) + @rest_span(corner, opposite_corner(corner))
+  middle.normalize_or_zero().dot(@rest_span(from, to))
+}
+
+fn Fabric.rest_span(self, from: Size, to: Size) -> geometry.Vector {
+  @rest_positions[to].widen() - @rest_positions[from].widen()
 }
 
 // Each triangle gives a third of its mass to each of its points.

@@ -47,6 +47,12 @@ pub fn Mesh.position_at(self, corner: Size) -> geometry.Vector {
   @positions[@indices[corner]].widen()
 }
 
+// Returns the two points of a side, in the same order whichever way the side runs.
+pub fn Mesh.edge(self, side: Size) -> (u32, u32) {
+  (from, to) = (@indices[side], @indices[next_corner(side)])
+  (min(from, to), max(from, to))
+}
+
 pub fn Mesh.length(self, side: Size) -> F64 {
   (@position_at(next_corner(side)) - @position_at(side)).length()
 }
@@ -60,4 +66,31 @@ pub fn Mesh.move_to(edit self, take positions: List<Vec3>) {
   require positions.size == @positions.size
 
   @positions = positions
+}
+
+// Gives some of a point's corners to a new point, in the same place.
+pub data Cut { point: u32, corners: List<Size> }
+
+// A point that tearing has added. It starts where `source` is, and should get a copy of whatever
+// the engine keeps for that point, such as its texture coordinates.
+pub data Split { point: u32, source: u32 }
+
+// An edit to the triangle list: `indices[corner]` is now `point`. The triangle is `corner / 3`.
+pub data Change { corner: u32, point: u32 }
+
+pub data Tears { splits: List<Split> = [], changes: List<Change> = [] }
+
+pub fn Mesh.tear(edit self, cuts: [Cut]) -> Tears {
+  var tears = Tears {}
+  for cut in cuts {
+    point = u32(@positions.size)
+    @positions.push(@positions[cut.point])
+    tears.splits.push(Split { point, source: cut.point })
+    for corner in cut.corners {
+      @indices[corner] = point
+      tears.changes.push(Change { corner: u32(corner), point })
+    }
+  }
+
+  tears
 }

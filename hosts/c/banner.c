@@ -1,15 +1,17 @@
-// A banner flaps on a pole. This plays the part of the engine: it keeps the mesh and the texture,
+// A banner billows between two poles. A cannonball goes through it, and then one pole pulls away,
+// rips it in two and lets go. This plays the part of the engine: it keeps the mesh and the texture,
 // and draws a page of frames.
 #include <stdio.h>
 #include <stdlib.h>
 #include "cloth.h"
 #include "picture.h"
 
-enum { COLUMNS = 37, ROWS = 25, INDEX_COUNT = (COLUMNS - 1) * (ROWS - 1) * 6, TICKS_PER_FRAME = 30 };
+enum { COLUMNS = 37, ROWS = 25, INDEX_COUNT = (COLUMNS - 1) * (ROWS - 1) * 6, TICKS_PER_FRAME = 20 };
+enum { BALL_HITS = 36, POLE_MOVES = 60, POLE_LETS_GO = 130 };  // In ticks.
 static const float SPACING = 0.04f, SECONDS_PER_TICK = 1.0f / 60;
 
-// The engine's own copy of the mesh.
-static Vertex vertices[COLUMNS * ROWS];
+// The engine's own copy of the mesh. At worst, tearing gives each corner a point of its own.
+static Vertex vertices[INDEX_COUNT];
 static uint32_t indices[INDEX_COUNT];
 
 static cloth_Cloth make_banner(void) {
@@ -39,12 +41,33 @@ static cloth_Cloth make_banner(void) {
 
 // Brings the engine's mesh up to date.
 static void apply(const cloth_Tick *tick) {
+  for (size_t i = 0; i < tick->splits.size; i++) {
+    cloth_Split split = tick->splits.data[i];
+    vertices[split.point] = vertices[split.source];
+  }
+  for (size_t i = 0; i < tick->changes.size; i++) {
+    cloth_Change change = tick->changes.data[i];
+    indices[change.corner] = change.point;
+  }
   for (size_t i = 0; i < tick->positions.size; i++) vertices[i].position = tick->positions.data[i];
 }
 
-static void draw(int frame) {
-  begin_frame(frame);
-  for (float y = 0.05f; y > -1.8f; y -= 0.005f) draw_ball((cloth_Vec3){0, y, 0}, 0.02f);  // The pole.
+static cloth_Vec3 cannonball_at(int now) {
+  return (cloth_Vec3){0.7f, -0.5f, -4 * (now - BALL_HITS) * SECONDS_PER_TICK};
+}
+
+static float right_pole_at(int now) {
+  int until = now < POLE_LETS_GO ? now : POLE_LETS_GO;
+  return 1.4f + (until > POLE_MOVES ? 0.5f * (until - POLE_MOVES) * SECONDS_PER_TICK : 0);
+}
+
+static void draw(int now, cloth_Sphere ball) {
+  begin_frame(now / TICKS_PER_FRAME - 1);
+  draw_ball(ball.to, ball.radius);
+  for (float y = 0.05f; y > -1.8f; y -= 0.005f) {
+    draw_ball((cloth_Vec3){0, y, 0}, 0.02f);
+    draw_ball((cloth_Vec3){right_pole_at(now), y, 0}, 0.02f);
+  }
   for (int i = 0; i < INDEX_COUNT; i += 3) {
     draw_triangle(vertices[indices[i]], vertices[indices[i + 1]], vertices[indices[i + 2]]);
   }
@@ -57,17 +80,22 @@ int main(int argc, char **argv) {
   }
 
   cloth_Cloth banner = make_banner();
-  cloth_Pin pins[ROWS];
-  for (int row = 0; row < ROWS; row++) {
-    pins[row] = (cloth_Pin){.point = row * COLUMNS, .position = vertices[row * COLUMNS].position};
-  }
-
   for (int now = 1; now <= FRAME_COUNT * TICKS_PER_FRAME; now++) {
+    // The left pole's pins come first, so that leaving off the rest lets go of the right side.
+    cloth_Pin pins[2 * ROWS];
+    for (int row = 0; row < ROWS; row++) {
+      float y = -row * SPACING;
+      pins[row] = (cloth_Pin){.point = row * COLUMNS, .position = {0, y, 0}};
+      pins[ROWS + row] = (cloth_Pin){.point = (row + 1) * COLUMNS - 1, .position = {right_pole_at(now), y, 0}};
+    }
+
+    cloth_Sphere ball = {.from = cannonball_at(now - 1), .to = cannonball_at(now), .radius = 0.12f};
     cloth_Scene scene = {
         .seconds = SECONDS_PER_TICK,
         .gravity = {0, -9.8f, 0},
-        .wind = {.velocity = {8, 0, 0.5f}, .gustiness = 0.15f},
-        .pins = {pins, ROWS},
+        .wind = {.velocity = {5, 0, 1}, .gustiness = 0.15f},
+        .pins = {pins, now < POLE_LETS_GO ? 2 * ROWS : ROWS},
+        .spheres = {&ball, 1},
     };
     cloth_TickOrBadStep tick = cloth_Cloth_step(&banner, &scene);
     if (tick.kind != cloth_TickOrBadStep_ok) {
@@ -77,7 +105,7 @@ int main(int argc, char **argv) {
 
     apply(&tick.ok);
     cloth_drop_Tick(&tick.ok);
-    if (now % TICKS_PER_FRAME == 0) draw(now / TICKS_PER_FRAME - 1);
+    if (now % TICKS_PER_FRAME == 0) draw(now, ball);
   }
 
   cloth_drop_Cloth(&banner);

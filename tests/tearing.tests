@@ -1,0 +1,110 @@
+import /src/material { Material }
+import /src/scene { Pin, Scene }
+import /src/spheres { Sphere }
+import ./engine { Engine }
+import ./helpers { Sheet, at, breeze, distance, grid, moved, on_earth, weightless }
+
+// Holds the left edge of a 4 by 3 grid, and holds its right edge `extra` meters too far away.
+fn stretched(sheet: Sheet, extra: F64) -> List<Pin> {
+  sheet.pins([0, 4, 8]) + sheet.pins([3, 7, 11])
+    .map(pin => Pin { ..pin, position: moved(pin.position, extra, 0.0, 0.0) })
+}
+
+test "cloth tears on exactly the set tick, and a tick of rest starts the count again" {
+  ticks_to_tear = each(u32(1), 2, 5)
+  sheet = grid(4, 3)
+  var engine = Engine(sheet, Material { ticks_to_tear })
+  for _ in 1..ticks_to_tear {
+    expect engine.step(weightless(stretched(sheet, 0.2))).splits.is_empty()
+  }
+
+  expect engine.step(weightless(stretched(sheet, 0.0))).splits.is_empty()
+  for _ in 1..ticks_to_tear {
+    expect engine.step(weightless(stretched(sheet, 0.2))).splits.is_empty()
+  }
+
+  expect not engine.step(weightless(stretched(sheet, 0.2))).splits.is_empty()
+}
+
+test "cloth that's stretched within its strength never tears" {
+  sheet = grid(4, 3)
+  (strength, extra) = each((F32(0.25), 0.03), (F32.max_value(), 100.0))
+  var engine = Engine(sheet, Material { strength })
+  for _ in 0..20 {
+    expect engine.step(weightless(stretched(sheet, extra))).splits.is_empty()
+  }
+}
+
+test "cloth that's pulled apart tears until the strain is gone, and not into confetti" {
+  sheet = grid(4, 3)
+  var engine = Engine(sheet)
+  for tick in 1..=60 {
+    _ = engine.step(weightless(stretched(sheet, F64(tick) / 100.0)))
+  }
+
+  expect sheet.worst_strain(engine.cloth) < 0.01
+  expect 3 <= engine.homes.size - sheet.positions.size <= 6
+}
+
+test "cloth rips off a pin, which keeps a scrap" {
+  sheet = grid(3, 3)
+  var engine = Engine(sheet, Material { density: 5000.0, drag: 0.0 })
+  for _ in 0..60 { _ = engine.step(on_earth(sheet.pins([1]))) }
+  expect engine.cloth.positions()[7].y < -2.0
+}
+
+test "two flaps that meet at a point come apart there" {
+  positions = grid(3, 3).positions
+  sheet = Sheet { positions, indices: [0, 3, 4, 0, 4, 1, 4, 7, 8, 4, 8, 5] }
+  var engine = Engine(sheet, Material { ticks_to_tear: 1 })
+  pins = sheet.pins([0, 1, 3])
+    + sheet.pins([5, 7, 8]).map(pin => Pin { ..pin, position: moved(pin.position, 0.1, -0.1, 0.0) })
+  tick = engine.step(weightless(pins))
+  expect tick.splits.map(split => split.source) == [4] and tick.changes.size == 2
+  expect engine.indices[2] == engine.indices[4] and engine.indices[6] == engine.indices[9]
+}
+
+test "a lone triangle can't tear" {
+  var engine = Engine(Sheet { positions: grid(2, 2).positions, indices: [0, 1, 2] })
+  pins = [
+    Pin { point: 0, position: at(0.0, 0.0, 0.0) },
+    Pin { point: 1, position: at(5.0, 0.0, 0.0) },
+  ]
+  for _ in 0..5 { expect engine.step(weightless(pins)).splits.is_empty() }
+}
+
+type Tenths = Int where -6 <= it <= 6
+type Point = u32 where it < 12
+type Wait = u32 where 1 <= it <= 3
+data Yank { point: Point, x: Tenths, y: Tenths, z: Tenths, has_ball: Bool }
+
+// Yanks the cloth about, with three ticks for each yank.
+fn abuse(sheet: Sheet, yanks: [Yank], ticks_to_tear: Wait) {
+  var engine = Engine(sheet, Material { ticks_to_tear, substeps: 2 })
+  for yank in yanks {
+    place = at(F64(yank.x) / 10.0, F64(yank.y) / 10.0, F64(yank.z) / 10.0)
+    pins = [Pin { point: yank.point, position: place }] + sheet.pins([(yank.point + 5) % 12])
+    ball = Sphere {
+      from: place,
+      to: at(0.15, -0.1, 0.0),
+      radius: if yank.has_ball { 0.1 } else { 0.0 },
+    }
+
+    for _ in 0..3 {
+      _ = engine.step(Scene { ..on_earth(pins), wind: breeze(3.0, 1.0, 0.2), spheres: [ball] })
+    }
+  }
+}
+
+test "the rules hold however a sheet is yanked" (yanks: [Yank; 4], ticks_to_tear: Wait) {
+  abuse(grid(4, 3), yanks, ticks_to_tear)
+}
+
+test "the rules hold for any tangle of triangles" (triangles: [[Point; 3]; 10], yanks: [Yank; 3]) {
+  // No three points of this curve are in line.
+  positions = List.filled_by(12, i => at(F64(i) / 30.0, -F64(i * i) / 400.0, F64(i % 2) / 20.0))
+  indices = triangles
+    .filter(points => Set.of(points).size == 3)
+    .flat_map(points => points.map(point => u32(point)))
+  abuse(Sheet { positions, indices }, yanks, 1)
+}
