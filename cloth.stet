@@ -6,6 +6,7 @@ import ./src/geometry { Vec3, Vector, narrow }
 import ./src/material { BadMaterial, Material }
 import ./src/mesh { BadMesh, Change, Mesh, Split }
 import ./src/particle { Motion }
+import ./src/pieces { Piece, Pieces }
 import ./src/scene { BadStep, Pin, Scene }
 import ./src/solver
 import ./src/strain { Strain }
@@ -17,6 +18,7 @@ pub type Cloth {
   fabric: Fabric,
   motions: List<Motion>,
   strain: Strain,
+  pieces: Pieces,
   // How far the wind has carried its gusts.
   drift: Vector = Vector.zero(),
 }
@@ -31,6 +33,8 @@ pub data Tick {
   // The new points, which are the last of `positions`, in order.
   splits: List<Split>,
   changes: List<Change>,
+  // The pieces that separated in this step.
+  pieces: List<Piece>,
 }
 
 // Returns the material of a light banner, as a start for your own.
@@ -45,6 +49,7 @@ export fn Cloth.new(positions: [Vec3], indices: [u32], material: Material) -> Cl
   Cloth {
     material,
     fabric: Fabric.new(mesh, material),
+    pieces: Pieces.new(mesh),
     mesh,
     motions,
     strain: Strain.new(indices.size),
@@ -65,9 +70,14 @@ export fn Cloth.step(edit self, scene: Scene) -> Tick fails BadStep {
   due = @strain.record(@mesh, @fabric.rest_lengths, @material)
   tears = @mesh.tear(cutting.choose_cuts(@mesh, @fabric, due))
   for split in tears.splits { @motions.push(@motions[split.source]) }
-  if not tears.splits.is_empty() { @fabric.follow_tears(@mesh) }
 
-  Tick { positions: @mesh.positions, splits: tears.splits, changes: tears.changes }
+  var pieces = List<Piece>()
+  if not tears.splits.is_empty() {
+    @fabric.follow_tears(@mesh)
+    pieces = @pieces.follow_tears(@mesh, scene.pins)
+  }
+
+  Tick { positions: @mesh.positions, splits: tears.splits, changes: tears.changes, pieces }
 }
 
 // Returns where each point is now. The result is borrowed from the cloth.
@@ -75,6 +85,9 @@ export fn Cloth.positions(self) -> [Vec3] { @mesh.positions }
 
 // Returns the points of each triangle as they are now. The result is borrowed from the cloth.
 export fn Cloth.indices(self) -> [u32] { @mesh.indices }
+
+// Returns the number of the piece that each triangle is in. The result is borrowed from the cloth.
+export fn Cloth.piece_numbers(self) -> [u32] { @pieces.numbers }
 
 // Rounds the solver's positions for the engine. A pin's is copied, so that no rounding can move it.
 fn final_positions(motions: [Motion], pins: [Pin]) -> List<Vec3> fails BadStep {

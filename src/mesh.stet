@@ -43,6 +43,10 @@ pub fn Mesh.new(positions: [Vec3], indices: [u32]) -> Mesh fails BadMesh {
 
 pub fn Mesh.triangle_count(self) -> Size { @indices.size / 3 }
 
+pub fn Mesh.points_of(self, triangle: Size) -> [u32; 3] {
+  [@indices[3 * triangle], @indices[3 * triangle + 1], @indices[3 * triangle + 2]]
+}
+
 pub fn Mesh.position_at(self, corner: Size) -> geometry.Vector {
   @positions[@indices[corner]].widen()
 }

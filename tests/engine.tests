@@ -16,11 +16,14 @@ pub data Engine {
   corner_homes: List<Vec3>,
   // For each side, how many ticks in a row it has been overstretched.
   overstretched_for: List<Int>,
+  piece_numbers: List<u32>,
 }
 
 pub fn Engine.new(sheet: Sheet, material: Material = Material {}) -> Engine {
+  subject = sheet.cloth(material)
   Engine {
-    cloth: sheet.cloth(material),
+    piece_numbers: subject.piece_numbers(),
+    cloth: subject,
     material,
     indices: sheet.indices,
     homes: sheet.positions,
@@ -51,7 +54,58 @@ pub fn Engine.step(edit self, scene: Scene) -> Tick {
     expect @indices.has(split.point) and @indices.has(split.source)
   }
 
+  @follow_pieces(tick, scene)
   tick
+}
+
+fn Engine.follow_pieces(edit self, tick: Tick, scene: Scene) {
+  for piece in tick.pieces {
+    expect @piece_numbers.max() == piece.number - 1 and piece.triangles.is_sorted()
+    for triangle in piece.triangles {
+      expect @piece_numbers[triangle] == piece.parent
+      @piece_numbers[triangle] = piece.number
+    }
+
+    expect @piece_numbers.has(piece.parent)
+    expect piece.is_pinned == @is_pinned(piece.number, scene)
+    expect not piece.is_pinned or @is_pinned(piece.parent, scene)
+  }
+
+  expect @piece_numbers == @cloth.piece_numbers()
+
+  // Two triangles have the same number exactly if they hang together.
+  var label_of_number = Map<u32, u32>()
+  labels = @label_points()
+  for triangle, number in @piece_numbers {
+    label = labels[@indices[3 * triangle]]
+    expect label_of_number.get_or_insert(number, label) == label
+  }
+
+  expect Set.of(label_of_number.values()).size == label_of_number.size
+}
+
+fn Engine.is_pinned(self, number: u32, scene: Scene) -> Bool {
+  for corner, point in @indices {
+    if @piece_numbers[corner / 3] == number and scene.pins.any(pin => pin.point == point) {
+      return true
+    }
+  }
+
+  false
+}
+
+// Labels each point with the lowest point that it hangs together with, the slow and obvious way.
+fn Engine.label_points(self) -> List<u32> {
+  var labels = List.filled_by(@homes.size, point => u32(point))
+  loop {
+    before = copy labels
+    for points in @indices.chunks(3) {
+      lowest = min(labels[points[0]], min(labels[points[1]], labels[points[2]]))
+      for point in points { labels[point] = lowest }
+    }
+
+    if labels == before { return labels }
+  }
 }
 
 // Returns the ends of the sides that have now been overstretched for long enough to tear.

@@ -104,6 +104,11 @@ int main(int argc, char **argv) {
     }
 
     apply(&tick.ok);
+    for (size_t i = 0; i < tick.ok.pieces.size; i++) {
+      const cloth_Piece *piece = &tick.ok.pieces.data[i];
+      printf("Tick %d: piece %u, of %zu triangles, %s piece %u.\n", now, piece->number, piece->triangles.size,
+             piece->is_pinned ? "is still pinned, but has left" : "falls from", piece->parent);
+    }
     cloth_drop_Tick(&tick.ok);
     if (now % TICKS_PER_FRAME == 0) draw(now, ball);
   }

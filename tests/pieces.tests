@@ -1,0 +1,43 @@
+import /src/material { Material }
+import /src/pieces { Piece }
+import /src/scene { Pin }
+import ./engine { Engine }
+import ./helpers { Sheet, grid, moved, on_earth, weightless }
+
+test "a mesh may start in several pieces, which aren't reported as new" {
+  var engine =
+    Engine(Sheet { positions: grid(2, 4).positions, indices: [4, 5, 6, 0, 1, 2, 5, 6, 7] })
+  expect engine.step(on_earth()).pieces.is_empty()
+  expect engine.cloth.piece_numbers() == [0, 1, 0]
+}
+
+test "a torn piece is reported once, and then falls as if the rest weren't there" {
+  sheet = grid(2, 8)
+  var engine = Engine(sheet, Material { drag: 0.0, bend_stiffness: 0.1 }), pieces = List<Piece>()
+  for tick in 1..=40 {
+    pulled = sheet.pins([14, 15])
+      .map(pin => Pin { ..pin, position: moved(pin.position, 0.0, F64(-tick) / 100.0, 0.0) })
+    pieces += engine.step(weightless(sheet.pins([0, 1]) + pulled)).pieces
+  }
+
+  number = engine.piece_numbers[13]
+  expect pieces.count(piece => piece.is_pinned) == 1 and number != engine.piece_numbers[0]
+
+  for _ in 0..60 {
+    expect engine.step(on_earth(sheet.pins([0, 1]))).pieces.is_empty()
+  }
+
+  for corner, point in engine.indices {
+    height = engine.cloth.positions()[point].y
+    if engine.piece_numbers[corner / 3] == number { expect height < -4.0 }
+    if engine.piece_numbers[corner / 3] == engine.piece_numbers[0] { expect height > -0.8 }
+  }
+}
+
+test "it's the cloth that falls that's reported, even if it leaves only a scrap" {
+  sheet = grid(3, 3)
+  var engine = Engine(sheet, Material { density: 5000.0, drag: 0.0 }), pieces = List<Piece>()
+  for _ in 0..60 { pieces += engine.step(on_earth(sheet.pins([0]))).pieces }
+  expect pieces.map(piece => (piece.number, piece.parent, piece.is_pinned, piece.triangles.size))
+    == [(1, 0, false, 7)]
+}
