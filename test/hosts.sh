@@ -11,4 +11,10 @@ compile() {
 }
 
 compile banner hosts/c/banner.c hosts/c/picture.c
-dist/banner dist/banner.ppm
+dist/banner dist/banner.ppm >dist/banner.txt
+grep -q 'falls from piece 0' dist/banner.txt
+test -s dist/banner.ppm
+
+compile checks hosts/c/checks.c
+dist/checks 33
+dist/checks 129
