@@ -4,6 +4,7 @@ import ./bending { Hinge }
 import ./geometry { Vec3, next_corner, opposite_corner }
 import ./material { Material }
 import ./mesh { Mesh }
+import ./stretching
 
 pub type Fabric {
   // For each corner.
@@ -11,6 +12,7 @@ pub type Fabric {
   triangle_masses: List<F64>,
   // For each side.
   pub readonly rest_lengths: List<F64>,
+  pub readonly triangles: List<stretching.Batch>,
   pub readonly hinges: List<Hinge>,
   // For each point, 1 / its mass. It's 0 for a point that no triangle uses, which so never moves.
   pub readonly inverse_masses: List<F64>,
@@ -21,6 +23,7 @@ pub fn Fabric.new(mesh: Mesh, material: Material) -> Fabric {
     List.filled_by(mesh.triangle_count(), triangle => mesh.area(triangle) * material.density)
   Fabric {
     rest_lengths: List.filled_by(mesh.indices.size, side => mesh.length(side)),
+    triangles: stretching.find_batches(mesh),
     hinges: bending.find_hinges(mesh),
     inverse_masses: share_masses(mesh, triangle_masses),
     rest_positions: mesh.indices.map(point => mesh.positions[point]),
@@ -30,6 +33,7 @@ pub fn Fabric.new(mesh: Mesh, material: Material) -> Fabric {
 
 // Catches up with a mesh whose points have been split.
 pub fn Fabric.follow_tears(edit self, mesh: Mesh) {
+  for edit batch in @triangles { batch.follow_tears(mesh) }
   bending.follow_tears(edit @hinges, mesh)
   @inverse_masses = share_masses(mesh, @triangle_masses)
 }

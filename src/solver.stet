@@ -50,7 +50,7 @@ pub fn advance(
     }
 
     bending.correct(edit particles, fabric.hinges, bend_firmness)
-    stretching.correct(edit particles, indices, fabric.rest_lengths, stretch_firmness)
+    stretching.correct(edit particles, fabric.triangles, stretch_firmness)
 
     balls = spheres.balls_at(scene.spheres, substep, material.substeps)
     spheres.push_triangles(edit particles, previous, indices, balls, material.friction)

@@ -1,20 +1,61 @@
 // Pulls each side of each triangle back toward its length at rest.
-import ./geometry { next_corner }
+import arrays
+import ./batches { Row, lanes }
+import ./mesh { Mesh }
 import ./particle { Particle }
 
-// Corrects every side once. `firmness` is a side's stiffness times the square of the substep.
-pub fn correct(edit particles: [Particle], indices: [u32], rest_lengths: [F64], firmness: F64) {
-  for side, rest_length in rest_lengths {
-    (from, to) = (indices[side], indices[next_corner(side)])
-    (a, b) = (particles[from], particles[to])
-    span = b.position - a.position
-    (squared, rest_squared) = (span.length_squared(), rest_length * rest_length)
+// Triangles that share no points.
+pub type Batch {
+  triangles: [Size; lanes],
+  // These are by corner or side, and then by lane.
+  points: [[u32; lanes]; 3],
+  rest_squared: [[F64; lanes]; 3],
+}
 
-    // Near the rest length, (squared - rest_squared) / (squared + rest_squared) is the share of the
-    // span that's too long. It needs no square root, and is finite even if the two points meet.
-    resistance = 1.0 + firmness * (a.inverse_mass + b.inverse_mass)
-    pull = span * (firmness * (squared - rest_squared) / ((squared + rest_squared) * resistance))
-    particles[from].position += pull * a.inverse_mass
-    particles[to].position -= pull * b.inverse_mass
+// Returns all the triangles of a mesh that's at rest.
+pub fn find_batches(mesh: Mesh) -> List<Batch> {
+  items = List.filled_by(mesh.triangle_count(), triangle => mesh.points_of(triangle))
+  batches.schedule(items, mesh.positions.size).map(triangles => Batch {
+    triangles,
+    points: points_of(triangles, mesh),
+    rest_squared: arrays.map(
+      [0, 1, 2],
+      k => arrays.map(triangles, triangle => mesh.length(3 * triangle + k).powi(2)),
+    ),
+  })
+}
+
+pub fn Batch.follow_tears(edit self, mesh: Mesh) { @points = points_of(@triangles, mesh) }
+
+fn points_of(triangles: [Size; lanes], mesh: Mesh) -> [[u32; lanes]; 3] {
+  arrays.map([0, 1, 2], k => arrays.map(triangles, triangle => mesh.indices[3 * triangle + k]))
+}
+
+// Corrects every side once. `firmness` is a side's stiffness times the square of the substep.
+pub simd fn correct(edit particles: [Particle], all: [Batch], firmness: F64) {
+  for batch in all {
+    var a = Row.load(particles, batch.points[0])
+    var b = Row.load(particles, batch.points[1])
+    var c = Row.load(particles, batch.points[2])
+    correct_side(edit a, edit b, batch.rest_squared[0], firmness)
+    correct_side(edit b, edit c, batch.rest_squared[1], firmness)
+    correct_side(edit c, edit a, batch.rest_squared[2], firmness)
+    a.store(edit particles, batch.points[0])
+    b.store(edit particles, batch.points[1])
+    c.store(edit particles, batch.points[2])
+  }
+}
+
+inline fn correct_side(edit a: Row, edit b: Row, rest_squared: [F64; lanes], firmness: F64) {
+  for lane in 0..lanes {
+    span = b.position(lane) - a.position(lane)
+    (now, rest) = (span.length_squared(), rest_squared[lane])
+
+    // Near the rest length, (now - rest) / (now + rest) is the share of the span that's too long.
+    // It needs no square root, and is finite even if the two points meet.
+    resistance = 1.0 + firmness * (a.inverse_mass[lane] + b.inverse_mass[lane])
+    pull = span * (firmness * (now - rest) / ((now + rest) * resistance))
+    a.push(lane, pull)
+    b.push(lane, -pull)
   }
 }

@@ -12,7 +12,7 @@ compile() {
 
 compile banner hosts/c/banner.c hosts/c/picture.c
 dist/banner dist/banner.ppm >dist/banner.txt
-grep -q 'falls from piece 0' dist/banner.txt
+grep -Eq 'of [0-9]{3} triangles, is still pinned, but has left piece 0' dist/banner.txt  # It rips in two.
 test -s dist/banner.ppm
 
 compile checks hosts/c/checks.c

@@ -1,8 +1,10 @@
 // Meshes and measurements that the tests share.
+import random
 import /cloth { Cloth }
 import /src/air { Wind }
 import /src/geometry { Vec3, next_corner }
 import /src/material { Material }
+import /src/particle { Particle }
 import /src/scene { Pin, Scene }
 
 pub data Sheet { positions: List<Vec3>, indices: List<u32> }
@@ -77,4 +79,15 @@ pub fn Sheet.worst_strain(self, subject: Cloth) -> F64 {
 // Returns the same sheet, turned so that it lies level and its rows go along z.
 pub fn Sheet.level(self) -> Sheet {
   Sheet { ..self, positions: @positions.map(position => at(position.x, 0.0, -position.y)) }
+}
+
+// Returns the sheet's points, each moved a little at random, with various masses and some pinned.
+pub fn jostled(sheet: Sheet, seed: u32) -> List<Particle> {
+  var rng = random.new(seed), particles = List<Particle>()
+  for position in sheet.positions {
+    place = moved(position, rng.float() / 20.0, rng.float() / 20.0, rng.float() / 20.0)
+    particles.push(Particle { position: place.widen(), inverse_mass: F64(rng.below(4)) })
+  }
+
+  particles
 }
