@@ -1,6 +1,6 @@
 // What a cloth remembers of its shape at rest. Lengths and masses are kept by triangle and not by
 // point, so they stay true however the points are split.
-import ./bending { Hinge }
+import ./bending
 import ./geometry { Vec3, next_corner, opposite_corner }
 import ./material { Material }
 import ./mesh { Mesh }
@@ -13,7 +13,7 @@ pub type Fabric {
   // For each side.
   pub readonly rest_lengths: List<F64>,
   pub readonly triangles: List<stretching.Batch>,
-  pub readonly hinges: List<Hinge>,
+  pub readonly hinges: List<bending.Batch>,
   // For each point, 1 / its mass. It's 0 for a point that no triangle uses, which so never moves.
   pub readonly inverse_masses: List<F64>,
 }
@@ -24,7 +24,7 @@ pub fn Fabric.new(mesh: Mesh, material: Material) -> Fabric {
   Fabric {
     rest_lengths: List.filled_by(mesh.indices.size, side => mesh.length(side)),
     triangles: stretching.find_batches(mesh),
-    hinges: bending.find_hinges(mesh),
+    hinges: bending.find_batches(mesh),
     inverse_masses: share_masses(mesh, triangle_masses),
     rest_positions: mesh.indices.map(point => mesh.positions[point]),
     triangle_masses,
@@ -34,7 +34,7 @@ pub fn Fabric.new(mesh: Mesh, material: Material) -> Fabric {
 // Catches up with a mesh whose points have been split.
 pub fn Fabric.follow_tears(edit self, mesh: Mesh) {
   for edit batch in @triangles { batch.follow_tears(mesh) }
-  bending.follow_tears(edit @hinges, mesh)
+  for edit batch in @hinges { batch.follow_tears(mesh) }
   @inverse_masses = share_masses(mesh, @triangle_masses)
 }
 
