@@ -12,6 +12,7 @@ pub type Fabric {
   triangle_masses: List<F64>,
   // For each side.
   pub readonly rest_lengths: List<F64>,
+  pub readonly mean_length: F64,
   pub readonly triangles: List<stretching.Batch>,
   pub readonly hinges: List<bending.Batch>,
   // For each point, 1 / its mass. It's 0 for a point that no triangle uses, which so never moves.
@@ -21,8 +22,14 @@ pub type Fabric {
 pub fn Fabric.new(mesh: Mesh, material: Material) -> Fabric {
   triangle_masses =
     List.filled_by(mesh.triangle_count(), triangle => mesh.area(triangle) * material.density)
+  rest_lengths = List.filled_by(mesh.indices.size, side => mesh.length(side))
   Fabric {
-    rest_lengths: List.filled_by(mesh.indices.size, side => mesh.length(side)),
+    mean_length: if rest_lengths.is_empty() {
+      0.0
+    } else {
+      rest_lengths.sum() / F64(rest_lengths.size)
+    },
+    rest_lengths,
     triangles: stretching.find_batches(mesh),
     hinges: bending.find_batches(mesh),
     inverse_masses: share_masses(mesh, triangle_masses),

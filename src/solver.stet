@@ -4,6 +4,7 @@ import ./bending
 import ./fabric { Fabric }
 import ./geometry { Vector }
 import ./material { Material }
+import ./nearby { Nearby }
 import ./particle { Motion, Particle }
 import ./scene { Scene }
 import ./spheres
@@ -41,6 +42,7 @@ pub fn advance(
     point => particles[point].position - motions[point].velocity * seconds,
   )
 
+  var nearby = Nearby.new(fabric.mean_length)
   for substep in 1..=material.substeps {
     progress = F64(substep) / F64(material.substeps)
     coast(edit particles, edit previous, flows, fall)
@@ -53,7 +55,17 @@ pub fn advance(
     stretching.correct(edit particles, fabric.triangles, stretch_firmness)
 
     balls = spheres.balls_at(scene.spheres, substep, material.substeps)
-    spheres.push_triangles(edit particles, previous, indices, balls, material.friction)
+    nearby.update(particles, indices, balls)
+    for pair in nearby.pairs {
+      spheres.push_triangle(
+        edit particles,
+        previous,
+        pair.points,
+        balls[pair.ball],
+        material.friction,
+      )
+    }
+
     spheres.push_points(edit particles, balls)
   }
 

@@ -13,15 +13,6 @@ pub fn Sphere.is_valid(self) -> Bool {
 // A sphere at the end of a substep, and how far it moved in that substep.
 pub data Ball { center: Vector, radius: F64, travel: Vector }
 
-// A box that's square to the axes, for ruling out contacts cheaply.
-data Bounds { low: Vector, high: Vector }
-
-fn Bounds.including(self, place: Vector) -> Bounds {
-  Bounds { low: @low.min(place), high: @high.max(place) }
-}
-
-fn Ball.may_touch(self, bounds: Bounds) -> Bool { @holds(@center.max(bounds.low).min(bounds.high)) }
-
 fn Ball.holds(self, place: Vector) -> Bool {
   (place - @center).length_squared() < @radius * @radius
 }
@@ -43,31 +34,9 @@ pub fn balls_at(spheres: [Sphere], substep: u32, substeps: u32) -> List<Ball> {
   })
 }
 
-// Pushes whole triangles away, so that a sphere that's smaller than one can't slip between its
+// Pushes a whole triangle away, so that a sphere that's smaller than it can't slip between its
 // points. `previous` is where each point was a substep ago.
-pub fn push_triangles(
-  edit particles: [Particle],
-  previous: [Vector],
-  indices: [u32],
-  balls: [Ball],
-  friction: F64,
-) {
-  if balls.is_empty() { return }
-  for first in 0..indices.size by 3 {
-    points = [indices[first], indices[first + 1], indices[first + 2]]
-    a = particles[points[0]].position
-    bounds = Bounds { low: a, high: a }
-      .including(particles[points[1]].position)
-      .including(particles[points[2]].position)
-    for ball in balls {
-      if ball.may_touch(bounds) {
-        push_triangle(edit particles, previous, points, ball, friction)
-      }
-    }
-  }
-}
-
-fn push_triangle(
+pub fn push_triangle(
   edit particles: [Particle],
   previous: [Vector],
   points: [u32; 3],
