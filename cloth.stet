@@ -7,7 +7,7 @@ import ./src/material { BadMaterial, Material }
 import ./src/mesh { BadMesh, Change, Mesh, Split }
 import ./src/particle { Motion }
 import ./src/pieces { Piece, Pieces }
-import ./src/scene { BadStep, Pin, Scene }
+import ./src/scene { BadStep, Pin, Scene, can_hold }
 import ./src/solver
 import ./src/strain { Strain }
 
@@ -22,6 +22,7 @@ pub type Cloth {
   // How far the wind has carried its gusts.
   drift: Vector = Vector.zero(),
 }
+  claim @motions.size == @mesh.positions.size
 
 // Why a cloth couldn't be made.
 pub type BadCloth = mesh(BadMesh) | material(BadMaterial)
@@ -58,6 +59,15 @@ export fn Cloth.new(positions: [Vec3], indices: [u32], material: Material) -> Cl
 
 // Advances the cloth by one tick.
 export fn Cloth.step(edit self, scene: Scene) -> Tick fails BadStep {
+  // A step that's refused changes nothing.
+  claim if fails { identical(self, old self) }
+  claim if succeeds { identical(result.positions, @positions()) }
+
+  // Pinned points stay exactly where the caller puts them.
+  claim if succeeds {
+    every pin in scene.pins { result.positions[pin.point] == pin.position }
+  }
+
   scene.check(@mesh.positions.size)
   motions = solver.advance(@motions, @mesh.indices, @fabric, @material, scene, @drift)
   positions = final_positions(motions, scene.pins)
@@ -91,8 +101,18 @@ export fn Cloth.piece_numbers(self) -> [u32] { @pieces.numbers }
 
 // Rounds the solver's positions for the engine. A pin's is copied, so that no rounding can move it.
 fn final_positions(motions: [Motion], pins: [Pin]) -> List<Vec3> fails BadStep {
+  proved require can_hold(pins, motions.size)
+  claim if succeeds {
+    result.size == motions.size and every pin in pins { result[pin.point] == pin.position }
+  }
+
   var positions = motions.map(motion => narrow(motion.position))
-  for pin in pins { positions[pin.point] = pin.position }
+  for index, pin in pins {
+    invariant every done in pins[..index] { positions[done.point] == done.position }
+
+    positions[pin.point] = pin.position
+  }
+
   if not positions.all(position => position.is_finite()) { fail :overflow }
   positions
 }

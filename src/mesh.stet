@@ -85,6 +85,9 @@ pub data Change { corner: u32, point: u32 }
 pub data Tears { splits: List<Split> = [], changes: List<Change> = [] }
 
 pub fn Mesh.tear(edit self, cuts: [Cut]) -> Tears {
+  claim @positions.size == old @positions.size + result.splits.size
+  claim identical(@positions[..old @positions.size], old @positions)
+
   var tears = Tears {}
   for cut in cuts {
     point = u32(@positions.size)

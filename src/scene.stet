@@ -35,7 +35,18 @@ pub type BadStep =
   // A point would have gone farther than a float can express.
   | overflow
 
+// Whether every pin names a point, and all of them can be obeyed at once.
+pub spec fn can_hold(pins: [Pin], point_count: Int) -> Bool {
+  every pin in pins {
+    pin.point < point_count and pin.position.is_finite() and every other in pins {
+      if other.point == pin.point { other.position == pin.position }
+    }
+  }
+}
+
 pub fn Scene.check(self, point_count: Size) fails BadStep {
+  claim if succeeds { can_hold(@pins, point_count) }
+
   if not is_positive(@seconds) { fail :bad_seconds }
   if not @gravity.is_finite() { fail :bad_gravity }
   if not @wind.velocity.is_finite() or not is_zero_or_more(@wind.gustiness) { fail :bad_wind }
@@ -44,8 +55,16 @@ pub fn Scene.check(self, point_count: Size) fails BadStep {
 }
 
 fn check_pins(pins: [Pin], point_count: Size) fails BadStep {
+  claim succeeds == can_hold(pins, point_count)
+
   var places = Map<u32, Vec3>()
   for index, pin in pins {
+    invariant can_hold(pins[..index], point_count)
+    invariant every done in pins[..index] { places.get(done.point) == done.position }
+    invariant every point, place in places {
+      any done in pins[..index] { done.point == point and done.position == place }
+    }
+
     if pin.point >= point_count or not pin.position.is_finite() { fail :bad_pin(index) }
     if places.get(pin.point) is some(place) and place != pin.position { fail :pinned_twice(index) }
     places[pin.point] = pin.position

@@ -19,6 +19,8 @@ pub fn advance(
   scene: Scene,
   drift: Vector,
 ) -> List<Motion> {
+  claim result.size == motions.size
+
   seconds = F64(scene.seconds) / F64(material.substeps)
   fall = scene.gravity.widen() * (seconds * seconds)
   flows = air.flows(motions, indices, material, scene.wind, drift, seconds)
