@@ -4,7 +4,7 @@ import ./src/cutting
 import ./src/fabric { Fabric }
 import ./src/geometry { Vec3, Vector, narrow }
 import ./src/material { BadMaterial, Material }
-import ./src/mesh { BadMesh, Change, Mesh, Split }
+import ./src/mesh { BadMesh, Change, Mesh, Split, edited, only_follows }
 import ./src/particle { Motion }
 import ./src/pieces { Piece, Pieces }
 import ./src/scene { BadStep, Pin, Scene, can_hold }
@@ -63,6 +63,24 @@ export fn Cloth.step(edit self, scene: Scene) -> Tick fails BadStep {
   claim if fails { identical(self, old self) }
   claim if succeeds { identical(result.positions, @positions()) }
 
+  claim every position in @positions() { position.is_finite() }
+
+  // Tearing never changes the number of triangles, or leaves one pointing at a missing point.
+  claim @indices().size == (old self).indices().size
+  claim every point in @indices() { point < @positions().size }
+
+  // An engine that applies the splits and changes has the same mesh, with its textures in place.
+  claim if succeeds {
+    @indices() == edited((old self).indices(), result.changes)
+      and only_follows((old self).indices(), @indices(), result.splits)
+      and every change in result.changes { change.corner < @indices().size }
+  }
+
+  claim if succeeds {
+    @positions().size == (old self).positions().size + result.splits.size
+      and every index, split in result.splits { split.point == (old self).positions().size + index }
+  }
+
   // Pinned points stay exactly where the caller puts them.
   claim if succeeds {
     every pin in scene.pins { result.positions[pin.point] == pin.position }
@@ -102,6 +120,10 @@ export fn Cloth.piece_numbers(self) -> [u32] { @pieces.numbers }
 // Rounds the solver's positions for the engine. A pin's is copied, so that no rounding can move it.
 fn final_positions(motions: [Motion], pins: [Pin]) -> List<Vec3> fails BadStep {
   proved require can_hold(pins, motions.size)
+  claim if succeeds {
+    every position in result { position.is_finite() }
+  }
+
   claim if succeeds {
     result.size == motions.size and every pin in pins { result[pin.point] == pin.position }
   }

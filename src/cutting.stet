@@ -3,28 +3,30 @@
 // The corners that share a point are its *fan*. A cut gives part of a fan to a new point.
 import ./fabric { Fabric }
 import ./geometry { next_corner, opposite_corner }
-import ./mesh { Cut, Mesh }
+import ./mesh { Cut, Mesh, all_at }
 
 // Returns a cut at one end of each side that's due, the most stretched first. A side that touches
 // the triangles around an earlier cut is left for the next tick, since that cut may relieve it.
 // Otherwise a hard pull would turn the cloth to confetti.
 pub fn choose_cuts(mesh: Mesh, fabric: Fabric, due: [Size]) -> List<Cut> {
+  claim every cut in result { all_at(cut.corners, cut.point, mesh.indices) }
+
   var cuts = List<Cut>()
   if due.is_empty() { return cuts }
 
-  fans = Fans.of(mesh)
+  fans = find_fans(mesh)
   var is_near_cut = List.filled(mesh.positions.size, false)
   for side in due.sorted_by(side => -mesh.length(side) / fabric.rest_lengths[side]) {
     far = next_corner(side)
     if is_near_cut[mesh.indices[side]] or is_near_cut[mesh.indices[far]] { continue }
     choice = better(
-      choice_at(side, far, mesh, fabric, fans),
-      choice_at(far, side, mesh, fabric, fans),
+      choice_at(side, far, mesh, fabric, fans[mesh.indices[side]]),
+      choice_at(far, side, mesh, fabric, fans[mesh.indices[far]]),
     ) else continue
 
     point = mesh.indices[choice.end]
     is_near_cut[point] = true
-    for corner in fans.at(point) {
+    for corner in fans[point] {
       for neighbor in neighbors(mesh, corner) { is_near_cut[neighbor] = true }
     }
 
@@ -54,13 +56,20 @@ fn Choice.rank(self) -> (Bool, Size) { (not @relieves, @edges_opened) }
 
 // Returns how to split the point at corner `end`, across the side that goes to corner `toward`.
 // That side goes with the new point. Returns none if no other triangle has the point.
-fn choice_at(end: Size, toward: Size, mesh: Mesh, fabric: Fabric, fans: Fans) -> Choice? {
-  fan = fans.at(mesh.indices[end])
+fn choice_at(end: Size, toward: Size, mesh: Mesh, fabric: Fabric, fan: [Size]) -> Choice? {
+  claim if result is some(choice) {
+    choice.end == end and every corner in choice.corners { fan.has(corner) }
+  }
 
   // If the point is all that joins two flaps, they just come apart.
   flap = joined_to(end, fan, mesh)
   if flap.size < fan.size {
-    return Choice { end, corners: flap.keys(), relieves: true, edges_opened: 0 }
+    return Choice {
+      end,
+      corners: fan.filter(corner => flap.has(corner)),
+      relieves: true,
+      edges_opened: 0,
+    }
   }
 
   hindmost =
@@ -99,22 +108,12 @@ fn rim(corners: [Size], mesh: Mesh) -> Set<u32> {
   points
 }
 
-// Every point's fan, one after another.
-type Fans { starts: List<Size>, corners: List<Size> }
+// Returns each point's fan.
+fn find_fans(mesh: Mesh) -> List<List<Size>> {
+  claim result.size == mesh.positions.size
+  claim every point, fan in result { all_at(fan, point, mesh.indices) }
 
-fn Fans.of(mesh: Mesh) -> Fans {
-  var starts = List<Size>.filled(mesh.positions.size + 1, 0)
-  for point in mesh.indices { starts[point] += 1 }
-  for point in 1..starts.size { starts[point] += starts[point - 1] }
-
-  // Each start begins at the end of its fan, and moves back as the fan is filled.
-  var corners = List<Size>.filled(mesh.indices.size, 0)
-  for corner, point in reverse mesh.indices {
-    starts[point] -= 1
-    corners[starts[point]] = corner
-  }
-
-  Fans { starts, corners }
+  var fans = List.filled(mesh.positions.size, List<Size>())
+  for corner, point in mesh.indices { fans[point].push(corner) }
+  fans
 }
-
-fn Fans.at(self, point: u32) -> [Size] { @corners[@starts[point]..@starts[Int(point) + 1]] }

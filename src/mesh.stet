@@ -17,6 +17,7 @@ pub type BadMesh =
 pub type Mesh { pub readonly positions: List<Vec3>, pub readonly indices: List<u32> }
   claim @indices.size % 3 == 0
   claim every point in @indices { point < @positions.size }
+  claim every position in @positions { position.is_finite() }
 
 pub fn Mesh.new(positions: [Vec3], indices: [u32]) -> Mesh fails BadMesh {
   claim if succeeds {
@@ -68,6 +69,7 @@ pub fn Mesh.area(self, triangle: Size) -> F64 {
 
 pub fn Mesh.move_to(edit self, take positions: List<Vec3>) {
   require positions.size == @positions.size
+  proved require every position in positions { position.is_finite() }
 
   @positions = positions
 }
@@ -84,7 +86,38 @@ pub data Change { corner: u32, point: u32 }
 
 pub data Tears { splits: List<Split> = [], changes: List<Change> = [] }
 
+// Whether each corner has this point.
+pub spec fn all_at(corners: [Size], point: Int, indices: [u32]) -> Bool {
+  every corner in corners { corner < indices.size and indices[corner] == point }
+}
+
+// Returns the triangle list that an engine has after it makes these edits, in order.
+pub spec fn edited(indices: [u32], changes: [Change]) -> [u32] {
+  claim result.size == indices.size
+
+  last = changes.last() else return indices
+  before = edited(indices, changes[..changes.size - 1])
+  if last.corner >= before.size { return before }
+  before[..last.corner] + [last.point] + before[last.corner + 1..]
+}
+
+// Whether each corner still has its point, or else has a new point that was split from that one.
+pub spec fn only_follows(before: [u32], after: [u32], splits: [Split]) -> Bool {
+  after.size == before.size and every corner, point in after {
+    point == before[corner] or splits.has(Split { point, source: before[corner] })
+  }
+}
+
 pub fn Mesh.tear(edit self, cuts: [Cut]) -> Tears {
+  proved require every cut in cuts { all_at(cut.corners, cut.point, @indices) }
+  claim @indices == edited(old @indices, result.changes)
+  claim every change in result.changes { change.corner < @indices.size }
+  claim only_follows(old @indices, @indices, result.splits)
+  claim result.splits.size == cuts.size
+  claim every index, split in result.splits {
+    split.point == old @positions.size + index and split.source == cuts[index].point
+  }
+
   claim @positions.size == old @positions.size + result.splits.size
   claim identical(@positions[..old @positions.size], old @positions)
 
