@@ -4,12 +4,12 @@ import ./src/cutting
 import ./src/fabric { Fabric }
 import ./src/geometry { Vec3, Vector, narrow }
 import ./src/material { BadMaterial, Material }
-import ./src/mesh { BadMesh, Change, Mesh, Split, edited, only_follows }
+import ./src/mesh { BadMesh, Change, Mesh, Split, edited, ends, is_end, only_follows, span }
 import ./src/particle { Motion }
 import ./src/pieces { Piece, Pieces }
 import ./src/scene { BadStep, Pin, Scene, can_hold }
 import ./src/solver
-import ./src/strain { Strain }
+import ./src/strain { Strain, next_count }
 
 // A sheet of cloth, along with all the pieces that have been torn from it.
 pub type Cloth {
@@ -23,6 +23,13 @@ pub type Cloth {
   drift: Vector = Vector.zero(),
 }
   claim @motions.size == @mesh.positions.size
+  claim @strain.ticks.size == @mesh.indices.size and @fabric.rest_lengths.size == @mesh.indices.size
+  claim @material.ticks_to_tear >= 1
+  claim every count in @strain.ticks { count <= @material.ticks_to_tear }
+  claim every method {
+    identical(@material, old @material)
+      and identical(@fabric.rest_lengths, old @fabric.rest_lengths)
+  }
 
 // Why a cloth couldn't be made.
 pub type BadCloth = mesh(BadMesh) | material(BadMaterial)
@@ -43,6 +50,20 @@ export fn default_material() -> Material { Material {} }
 
 // Makes a cloth that's at rest in the given shape. Each three indices are the points of a triangle.
 export fn Cloth.new(positions: [Vec3], indices: [u32], material: Material) -> Cloth fails BadCloth {
+  claim if succeeds {
+    identical(result.positions(), positions)
+      and result.indices() == indices
+      and identical(result.material, material)
+  }
+
+  // Strain is measured against this shape, and none has been counted yet.
+  claim if succeeds {
+    every side in 0..indices.size {
+      identical(result.fabric.rest_lengths[side], span(positions, ends(indices, side)))
+        and result.strain.ticks[side] == 0
+    }
+  }
+
   material.check() catch problem { fail :material(problem) }
   mesh = Mesh.new(positions, indices) catch problem { fail :mesh(problem) }
   motions =
@@ -79,6 +100,24 @@ export fn Cloth.step(edit self, scene: Scene) -> Tick fails BadStep {
   claim if succeeds {
     @positions().size == (old self).positions().size + result.splits.size
       and every index, split in result.splits { split.point == (old self).positions().size + index }
+  }
+
+  // Each side's count is of the ticks in a row that have ended with it overstretched, going by the
+  // positions that the engine is given.
+  claim if succeeds {
+    every side, count in @strain.ticks {
+      length = span(result.positions, ends((old self).indices(), side))
+      count == next_count((old @strain.ticks)[side], length, @fabric.rest_lengths[side], @material)
+    }
+  }
+
+  // Cloth tears only at the end of a side whose count has reached the set number of ticks.
+  claim if succeeds {
+    every split in result.splits {
+      any side, count in @strain.ticks {
+        count == @material.ticks_to_tear and is_end(split.source, (old self).indices(), side)
+      }
+    }
   }
 
   // Pinned points stay exactly where the caller puts them.

@@ -3,13 +3,18 @@
 // The corners that share a point are its *fan*. A cut gives part of a fan to a new point.
 import ./fabric { Fabric }
 import ./geometry { next_corner, opposite_corner }
-import ./mesh { Cut, Mesh, all_at }
+import ./mesh { Cut, Mesh, all_at, is_end }
 
 // Returns a cut at one end of each side that's due, the most stretched first. A side that touches
 // the triangles around an earlier cut is left for the next tick, since that cut may relieve it.
 // Otherwise a hard pull would turn the cloth to confetti.
 pub fn choose_cuts(mesh: Mesh, fabric: Fabric, due: [Size]) -> List<Cut> {
   claim every cut in result { all_at(cut.corners, cut.point, mesh.indices) }
+  claim every cut in result {
+    any side in due {
+      side < mesh.indices.size and is_end(cut.point, mesh.indices, side)
+    }
+  }
 
   var cuts = List<Cut>()
   if due.is_empty() { return cuts }

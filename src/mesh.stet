@@ -58,7 +58,32 @@ pub fn Mesh.edge(self, side: Size) -> (u32, u32) {
   (min(from, to), max(from, to))
 }
 
+// Returns the two points of a side. Claims use this in place of the code's own helpers.
+pub spec fn ends(indices: [u32], side: Int) -> (u32, u32) {
+  require indices.size % 3 == 0, 0 <= side < indices.size
+
+  (indices[side], indices[side / 3 * 3 + (side + 1) % 3])
+}
+
+// Returns the distance between two points.
+pub spec fn span(positions: [Vec3], points: (u32, u32)) -> F64 {
+  require points.0 < positions.size, points.1 < positions.size
+
+  (a, b) = (positions[points.0], positions[points.1])
+  (x, y, z) = (F64(b.x) - F64(a.x), F64(b.y) - F64(a.y), F64(b.z) - F64(a.z))
+  (x * x + y * y + z * z).sqrt()
+}
+
+// Whether a point is at either end of a side.
+pub spec fn is_end(point: u32, indices: [u32], side: Int) -> Bool {
+  require indices.size % 3 == 0, 0 <= side < indices.size
+
+  point == ends(indices, side).0 or point == ends(indices, side).1
+}
+
 pub fn Mesh.length(self, side: Size) -> F64 {
+  claim identical(result, span(@positions, ends(@indices, side)))
+
   (@position_at(next_corner(side)) - @position_at(side)).length()
 }
 

@@ -1,6 +1,6 @@
 // Keeps track of how long each side has been overstretched, which decides where cloth may tear.
 import ./material { Material }
-import ./mesh { Mesh }
+import ./mesh { Mesh, ends, span }
 
 pub type Strain {
   // For each side, how many ticks in a row have ended with it overstretched. The count stops at
@@ -10,8 +10,27 @@ pub type Strain {
 
 pub fn Strain.new(side_count: Size) -> Strain { Strain { ticks: List.filled(side_count, u32(0)) } }
 
+// Returns what a side's count becomes, when a tick ends with the side at this length.
+pub spec fn next_count(count: u32, length: F64, rest_length: F64, material: Material) -> Int {
+  is_overstretched = length > rest_length * (1.0 + F64(material.strength))
+  if is_overstretched { min(count + 1, material.ticks_to_tear) } else { 0 }
+}
+
 // Counts the tick that has just ended, and returns the sides that are now due to tear.
 pub fn Strain.record(edit self, mesh: Mesh, rest_lengths: [F64], material: Material) -> List<Size> {
+  proved require @ticks.size == mesh.indices.size and rest_lengths.size == mesh.indices.size
+  proved require material.ticks_to_tear >= 1
+  proved require every count in @ticks { count <= material.ticks_to_tear }
+  claim @ticks.size == old @ticks.size
+  claim every side, count in @ticks {
+    length = span(mesh.positions, ends(mesh.indices, side))
+    count == next_count((old @ticks)[side], length, rest_lengths[side], material)
+  }
+
+  claim every side in result {
+    side < @ticks.size and @ticks[side] == material.ticks_to_tear
+  }
+
   var due = List<Size>()
   for side in 0..@ticks.size {
     if mesh.length(side) > rest_lengths[side] * (1.0 + F64(material.strength)) {
