@@ -11,7 +11,7 @@ pub type BadMesh =
   | bad_position(Size)
   // This triangle names a point that isn't there.
   | missing_point(Size)
-  // This triangle has no area, so it would have no mass, and no shape to keep.
+  // This triangle has no area to speak of, so it would have no mass, and no shape to keep.
   | flat_triangle(Size)
 
 pub type Mesh { pub readonly positions: List<Vec3>, pub readonly indices: List<u32> }
@@ -36,7 +36,7 @@ pub fn Mesh.new(positions: [Vec3], indices: [u32]) -> Mesh fails BadMesh {
 
   mesh = Mesh { positions, indices }
   for triangle in 0..mesh.triangle_count() {
-    if mesh.area(triangle) == 0.0 { fail :flat_triangle(triangle) }
+    if mesh.is_flat(triangle) { fail :flat_triangle(triangle) }
   }
 
   mesh
@@ -90,6 +90,14 @@ pub fn Mesh.length(self, side: Size) -> F64 {
 pub fn Mesh.area(self, triangle: Size) -> F64 {
   first = 3 * triangle
   triangle_area(@position_at(first), @position_at(first + 1), @position_at(first + 2))
+}
+
+// Whether a triangle's area is so small for its length that rounding could make its height 0.
+// Bending divides by that height.
+fn Mesh.is_flat(self, triangle: Size) -> Bool {
+  first = 3 * triangle
+  perimeter = @length(first) + @length(first + 1) + @length(first + 2)
+  @area(triangle) <= 1e-14 * perimeter * perimeter
 }
 
 pub fn Mesh.move_to(edit self, take positions: List<Vec3>) {
