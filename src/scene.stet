@@ -59,7 +59,6 @@ fn check_pins(pins: [Pin], point_count: Size) fails BadStep {
 
   var places = Map<u32, Vec3>()
   for index, pin in pins {
-    invariant can_hold(pins[..index], point_count)
     invariant every done in pins[..index] { places.get(done.point) == done.position }
     invariant every point, place in places {
       any done in pins[..index] { done.point == point and done.position == place }
