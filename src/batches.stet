@@ -63,3 +63,10 @@ pub inline fn Row.push(edit self, lane: Size, push: Vector) {
   @y[lane] += push.y * @inverse_mass[lane]
   @z[lane] += push.z * @inverse_mass[lane]
 }
+
+// Like a list's `map`, but makes an array of the same size, which needs no allocation.
+pub fn map_array<T, U: Plain, n>(items: [T; n], convert: fn(T) -> U) -> [U; n] {
+  var converted: [U; n] = [convert(items[0]); n]
+  for index in 1..n { converted[index] = convert(items[index]) }
+  converted
+}

@@ -2,8 +2,7 @@
 //
 // A hinge's *fold* is a weighted sum of its four points. It's zero when the two triangles lie flat,
 // and its length grows with the angle between them, so there's no trigonometry to do.
-import arrays
-import ./batches { Row, lanes }
+import ./batches { Row, lanes, map_array }
 import ./geometry { Vector, next_corner, opposite_corner }
 import ./mesh { Mesh }
 import ./particle { Particle }
@@ -38,10 +37,10 @@ fn find_hinges(mesh: Mesh) -> List<Hinge> {
 fn Hinge.between(mesh: Mesh, side: Size, other: Size) -> Hinge? {
   sides = [u32(side), u32(other)]
   corners = hinge_corners(sides)
-  points = arrays.map(corners, corner => mesh.indices[corner])
+  points = map_array(corners, corner => mesh.indices[corner])
   if points[2] == points[3] { return none }
 
-  places = arrays.map(corners, corner => mesh.position_at(corner))
+  places = map_array(corners, corner => mesh.position_at(corner))
   edge = places[1] - places[0]
   var weights = [0.0; 4], width = 0.0
   for tip in 2..4 {
@@ -80,15 +79,15 @@ pub type Batch {
 pub fn find_batches(mesh: Mesh) -> List<Batch> {
   hinges = find_hinges(mesh)
   batches.schedule(hinges.map(hinge => hinge.points), mesh.positions.size)
-    .map(chosen => { Batch.of(arrays.map(chosen, index => hinges[index])) })
+    .map(chosen => Batch.of(map_array(chosen, index => hinges[index])))
 }
 
 fn Batch.of(hinges: [Hinge; lanes]) -> Batch {
   Batch {
-    sides: arrays.map(hinges, hinge => hinge.sides),
-    points: arrays.map([0, 1, 2, 3], k => arrays.map(hinges, hinge => hinge.points[k])),
-    weights: arrays.map([0, 1, 2, 3], k => arrays.map(hinges, hinge => hinge.weights[k])),
-    rest_fold_squared: arrays.map(hinges, hinge => hinge.rest_fold_squared),
+    sides: map_array(hinges, hinge => hinge.sides),
+    points: map_array([0, 1, 2, 3], k => map_array(hinges, hinge => hinge.points[k])),
+    weights: map_array([0, 1, 2, 3], k => map_array(hinges, hinge => hinge.weights[k])),
+    rest_fold_squared: map_array(hinges, hinge => hinge.rest_fold_squared),
   }
 }
 

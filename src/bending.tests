@@ -3,7 +3,7 @@ import /tests/helpers { grid, jostled }
 
 // Corrects one hinge, the plain way.
 fn correct_plainly(edit particles: [Particle], hinge: Hinge, firmness: F64) {
-  bend = fold(arrays.map(hinge.points, point => particles[point].position), hinge.weights)
+  bend = fold(map_array(hinge.points, point => particles[point].position), hinge.weights)
   (now, rest) = (bend.length_squared(), hinge.rest_fold_squared)
   var resistance = 1.0 / firmness
   for k, point in hinge.points {

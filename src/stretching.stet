@@ -1,6 +1,5 @@
 // Pulls each side of each triangle back toward its length at rest.
-import arrays
-import ./batches { Row, lanes }
+import ./batches { Row, lanes, map_array }
 import ./mesh { Mesh }
 import ./particle { Particle }
 
@@ -18,9 +17,9 @@ pub fn find_batches(mesh: Mesh) -> List<Batch> {
   batches.schedule(items, mesh.positions.size).map(triangles => Batch {
     triangles,
     points: points_of(triangles, mesh),
-    rest_squared: arrays.map(
+    rest_squared: map_array(
       [0, 1, 2],
-      k => arrays.map(triangles, triangle => mesh.length(3 * triangle + k).powi(2)),
+      k => map_array(triangles, triangle => mesh.length(3 * triangle + k).powi(2)),
     ),
   })
 }
@@ -28,7 +27,7 @@ pub fn find_batches(mesh: Mesh) -> List<Batch> {
 pub fn Batch.follow_tears(edit self, mesh: Mesh) { @points = points_of(@triangles, mesh) }
 
 fn points_of(triangles: [Size; lanes], mesh: Mesh) -> [[u32; lanes]; 3] {
-  arrays.map([0, 1, 2], k => arrays.map(triangles, triangle => mesh.indices[3 * triangle + k]))
+  map_array([0, 1, 2], k => map_array(triangles, triangle => mesh.indices[3 * triangle + k]))
 }
 
 // Corrects every side once. `firmness` is a side's stiffness times the square of the substep.
