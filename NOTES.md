@@ -1,5 +1,14 @@
 # Notes
 
+## Open questions about the spec
+- **Should a scrap that hangs by a single point be cut free?** It isn't, until an edge at that point
+  is overstretched, because cloth may tear only where strain has exceeded its strength. So a rip can
+  leave light tatters hanging, and they don't count as separate pieces.
+- **Must the ticks of strain be in a row?** We take it that they must. One tick within the cloth's
+  strength starts an edge's count again.
+- **Can cloth tear off a pin?** It can. The pinned point stays where it's put, and keeps at least one
+  triangle, while the rest leaves on a new point that isn't pinned.
+
 ## Rules that must always hold
 1. Tearing never changes the number of triangles, and never leaves one pointing at a missing point.
 2. Cloth tears only where strain has exceeded its strength for the set number of ticks.
@@ -8,3 +17,18 @@
 5. A piece that comes loose is reported once, in the step that frees it, and nothing holds it back.
 6. A step leaves no unpinned point inside a sphere.
 7. Bad input is refused and changes nothing, and a position is never NaN or infinite.
+
+## Other rules
+- An edge that's due to tear waits a tick if it's beside a more strained one that has just torn.
+- A triangle never breaks, so one that shares no points can be stretched without limit.
+- Points keep their numbers. New ones are added at the end, and none is removed, however far it falls.
+- When a piece breaks, a pinned part keeps its number, or else the largest does. The others are new.
+- A mesh may start in several pieces, which no step reports.
+- A pin wins over a sphere, so a pinned point may be inside one.
+- A point may be pinned twice in a step only if both pins give the same position.
+- A point that no triangle uses moves only if it's pinned. Spheres ignore it.
+- Triangles may be wound either way, be double-sided, or share an edge with several others. One with
+  no area is refused.
+- A step of 0 seconds is refused, so a paused game shouldn't step.
+- Cloth that's perfectly flat, and only pushed within its plane, stays flat. A little wind folds it.
+- The same calls always give the same results, gusts included.

@@ -1,3 +1,93 @@
 # Cloth that tears
-A library for C engines that simulates flags, capes and curtains, and rips them where they're
-overstretched.
+A library for C engines that simulates flags, capes and curtains. The engine gives it a triangle
+mesh, and in each tick the pins, the wind and the spheres. It gets back the points' positions, edits
+to its triangle list, and any pieces that have come loose. Textures and rendering stay with the engine.
+
+## Build it and see it
+```sh
+stet build --lib c cloth.stet -o dist/c
+cc -O2 -iquote dist/c hosts/c/banner.c hosts/c/picture.c dist/c/libcloth.a -pthread -lm -o dist/banner
+dist/banner dist/banner.ppm
+```
+That draws nine frames of a banner that's shot through and then ripped in two. To ship the library,
+write `release` in place of `build`. dist/c/cloth.h documents every call and field.
+
+## Call it
+This hangs a square from two pins, and pulls them apart until it rips. Compile it as the banner is.
+```c
+#include <stdio.h>
+#include "cloth.h"
+
+int main(void) {
+  cloth_Vec3 points[] = {{0, 0, 0}, {1, 0, 0}, {0, -1, 0}, {1, -1, 0}};
+  uint32_t indices[] = {0, 2, 1, 1, 2, 3};
+  cloth_Material material = cloth_default_material();
+  material.strength = 0.2f;    // It tears where it's over a fifth too long,
+  material.ticks_to_tear = 3;  // for three ticks in a row.
+
+  cloth_ClothOrBadCloth made =
+      cloth_Cloth_new((cloth_Vec3Slice){points, 4}, (cloth_U32Slice){indices, 6}, &material);
+  if (made.kind != cloth_ClothOrBadCloth_ok) return 1;
+
+  for (int now = 0; now < 120; now++) {
+    cloth_Pin pins[] = {{.point = 0, .position = {0, 0, 0}},
+                        {.point = 3, .position = {1 + now * 0.02f, -1, 0}}};
+    cloth_Scene scene = {.seconds = 1.0f / 60, .gravity = {0, -9.8f, 0}, .pins = {pins, 2},
+                         .wind = {.velocity = {0, 0, 2}, .gustiness = 0.15f}};
+    cloth_TickOrBadStep step = cloth_Cloth_step(&made.ok, &scene);
+    if (step.kind != cloth_TickOrBadStep_ok) return 1;
+
+    cloth_Tick *tick = &step.ok;
+    for (size_t i = 0; i < tick->splits.size; i++) {
+      // Give the new point a copy of its source's texture coordinates here.
+      printf("point %u splits from %u\n", tick->splits.data[i].point, tick->splits.data[i].source);
+    }
+    for (size_t i = 0; i < tick->changes.size; i++) {
+      indices[tick->changes.data[i].corner] = tick->changes.data[i].point;
+    }
+    for (size_t i = 0; i < tick->pieces.size; i++) {
+      printf("piece %u has separated\n", tick->pieces.data[i].number);
+    }
+    // Draw tick->positions with indices here.
+    cloth_drop_Tick(tick);
+  }
+  cloth_drop_Cloth(&made.ok);
+}
+```
+- Units are meters, kilograms and seconds. Step by a fixed time, since tearing counts ticks.
+- The mesh is the cloth's shape at rest. Triangles are joined only where they share an index, so weld
+  the points along a texture seam.
+- Pins and spheres are given afresh in each step. To snag the cloth, start pinning a point. To let
+  go, leave it out. A pin that jumps far yanks the cloth, so to teleport a cape, make a new one.
+- Only points are pushed clear of spheres exactly, so make a sphere a little larger than it's drawn.
+- The default 16 substeps suit a banner of about 40 points across. Double them each time you halve
+  the spacing, or the cloth will sag and tear too easily.
+- A sphere that passes in fewer than `ticks_to_tear` ticks may leave no hole, and one that moves more
+  than its radius in a substep may miss altogether. Cloth doesn't collide with itself.
+- Different cloths may be stepped on different threads. One cloth takes one call at a time.
+
+On one 2.1 GHz server core, with 16 substeps and four spheres tearing through it, a step takes about
+2 ms for 2,000 triangles, 45 ms for 33,000 and 600 ms for 320,000.
+
+## What's proved
+These hold for every step that returns:
+- Tearing never changes the number of triangles, or leaves one pointing at a missing point.
+- A point splits only if it's an end of an edge that has been longer than its strength allows, at the
+  end of each of the last `ticks_to_tear` steps, going by the positions that were returned.
+- Each pinned point is returned exactly at its pin.
+- Applying a step's changes to the old triangle list gives the new one. A corner only ever moves to a
+  point that the step reports as split from its old one, so textures stay put.
+- A step that's refused changes nothing.
+
+No position is ever NaN or infinite, but that's because it's checked on every call. A step that would
+make one is refused.
+
+## What's only tested
+- That good input is accepted, and that overstretched cloth does tear.
+- Which triangles make up each piece, and that a piece is reported once and falls freely.
+- That no unpinned point ends a step inside a sphere, beyond rounding, even where spheres overlap.
+- How the cloth moves: stretching, bending, wind and friction. The vector code is compared with plain
+  versions.
+- That nothing panics, which would end the process. Indexes are checked as the library runs.
+
+The tests are in tests/ and beside the modules in src/. hosts/c/checks.c tests the built library from C.

@@ -18,3 +18,8 @@ test -s dist/banner.ppm
 compile checks hosts/c/checks.c
 dist/checks 33
 dist/checks 129
+
+# The README's example has to work as it's written.
+sed -n '/^```c$/,/^```$/p' README.md | grep -v '^```' >dist/example.c
+compile example dist/example.c
+dist/example | grep -q 'piece 1 has separated'
