@@ -1,0 +1,39 @@
+// Hangs a rectangular banner for the tests, and steps it at 60 ticks a second on Earth.
+#pragma once
+#include "cloth.h"
+
+// How the squares are cut. A rising diagonal goes from the bottom left to the top right.
+typedef enum { ALL_RISING, ALTERNATING, ALL_FALLING, ALTERNATING_FROM_RISING, CUT_COUNT } Cut;
+
+// The points are numbered row by row from the top left, which is at the origin.
+typedef struct {
+  int columns, rows;
+  double spacing;
+  Cut cut;
+  cloth_Material material;
+} Design;
+
+typedef struct {
+  Design design;
+  cloth_Cloth cloth;
+  cloth_Pin *pins;
+  size_t pin_count;
+  int ticks;       // How many it has been stepped.
+  int first_tear;  // The tick in which a point first split, or 0.
+} Rig;
+
+// The banner that the default material is meant for.
+Design default_banner(Cut cut);
+
+Rig make_rig(Design design);
+void drop_rig(Rig *rig);
+
+// Holds a point where it started. The pin that's returned may be moved.
+cloth_Pin *pin_point(Rig *rig, uint32_t point);
+void pin_row(Rig *rig, int row);
+void pin_column(Rig *rig, int column);
+
+// Steps once in a gusty wind, and checks that the pins are obeyed. `sphere` may be NULL.
+void step_rig(Rig *rig, cloth_Vec3 wind, const cloth_Sphere *sphere);
+
+uint32_t piece_at(const Rig *rig, uint32_t point);
