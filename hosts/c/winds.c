@@ -1,0 +1,68 @@
+// Tests that a banner that only hangs or flaps doesn't tear. Each seed draws how its squares are
+// cut, where it's held, and a wind from any direction, which may come only after a calm.
+#include <math.h>
+#include <stdio.h>
+#include <stdlib.h>
+#include "rig.h"
+
+// The strongest winds that a banner has to bear, in meters per second.
+static const double ON_TWO_CORNERS = 6, ON_A_POLE = 12;
+
+// Returns a number from 0 up to 1. This is SplitMix64, so a seed means the same on every machine.
+static double draw(uint64_t *state) {
+  uint64_t bits = *state += 0x9e3779b97f4a7c15;
+  bits = (bits ^ bits >> 30) * 0xbf58476d1ce4e5b9;
+  bits = (bits ^ bits >> 27) * 0x94d049bb133111eb;
+  return ((bits ^ bits >> 31) >> 11) * 0x1p-53;
+}
+
+// Half of the winds are at the limit. A third blow square to the cloth, which loads it the most.
+static cloth_Vec3 draw_wind(uint64_t *state, double limit) {
+  double speed = fmin(2 * draw(state), 1) * limit;
+  double z = fmax(-1, fmin(3 * draw(state) - 1.5, 1)), angle = 2 * M_PI * draw(state);
+  double along = speed * sqrt(1 - z * z);
+  return (cloth_Vec3){along * cos(angle), along * sin(angle), speed * z};
+}
+
+static bool stays_whole(Design design, int seed, int ticks) {
+  uint64_t state = seed;
+  design.cut = CUT_COUNT * draw(&state);
+  Rig rig = make_rig(design);
+
+  // Any ten seeds in a row try each of the six pairs of corners, and a pole along each edge.
+  static const int pairs[6][2] = {{0, 1}, {0, 2}, {0, 3}, {1, 2}, {1, 3}, {2, 3}};
+  int columns = design.columns, rows = design.rows, hold = seed % 10;
+  uint32_t corners[4] = {0, columns - 1, columns * (rows - 1), columns * rows - 1};
+  if (hold < 6) {
+    for (int k = 0; k < 2; k++) pin_point(&rig, corners[pairs[hold][k]]);
+  } else if (hold < 8) {
+    pin_column(&rig, hold == 6 ? 0 : columns - 1);
+  } else {
+    pin_row(&rig, hold == 8 ? 0 : rows - 1);
+  }
+
+  cloth_Vec3 wind = draw_wind(&state, hold < 6 ? ON_TWO_CORNERS : ON_A_POLE);
+  int calm = fmax(0, 120 * draw(&state) - 60);
+  while (rig.ticks < ticks && !rig.first_tear) step_rig(&rig, rig.ticks < calm ? (cloth_Vec3){0, 0, 0} : wind, NULL);
+
+  if (rig.first_tear) {
+    printf("Seed %d tore at tick %d: cut %d, %zu pins from %u to %u, wind (%.1f, %.1f, %.1f) after %d ticks.\n", seed,
+           rig.first_tear, design.cut, rig.pin_count, rig.pins[0].point, rig.pins[rig.pin_count - 1].point, wind.x,
+           wind.y, wind.z, calm);
+  }
+  drop_rig(&rig);
+  return !rig.first_tear;
+}
+
+int main(int argc, char **argv) {
+  if (argc != 4) {
+    fprintf(stderr, "usage: winds TICKS SEED_COUNT FIRST_SEED\n");
+    return 2;
+  }
+
+  int ticks = atoi(argv[1]), count = atoi(argv[2]), first = atoi(argv[3]), torn = 0;
+  Design design = default_banner(ALL_RISING);
+  for (int seed = first; seed < first + count; seed++) torn += !stays_whole(design, seed, ticks);
+  printf("%d of %d banners tore.\n", torn, count);
+  return torn > 0;
+}
