@@ -126,7 +126,7 @@ export fn Cloth.step(edit self, scene: Scene) -> Tick fails BadStep {
   }
 
   scene.check(@mesh.positions.size)
-  motions = solver.advance(@motions, @mesh.indices, @fabric, @material, scene, @drift)
+  motions = solver.advance(@motions, @mesh, @fabric, @material, scene, @drift)
   positions = final_positions(motions, scene.pins)
 
   // Nothing can fail from here on, so a step that's refused has changed nothing.

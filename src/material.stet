@@ -22,6 +22,10 @@ pub data Material {
   // How many times in each step the cloth is moved and corrected, at least 1. With too few, a
   // fine mesh is stretchier than its stiffness says.
   substeps: u32 = 16,
+  // The most extra corrections that the cloth around the pins gets in each substep, 0 or more. That
+  // cloth bears the whole load, so with too few it's the first to stretch more than its stiffness
+  // says. It gets fewer when it's a large share of the mesh, which keeps a step quick.
+  pin_passes: u32 = 0,
 }
 
 // The field of a Material that's out of range.

@@ -4,16 +4,17 @@ import ./bending
 import ./fabric { Fabric }
 import ./geometry { Vector }
 import ./material { Material }
+import ./mesh { Mesh }
 import ./nearby { Nearby }
 import ./particle { Motion, Particle }
+import ./passes { Passes }
 import ./scene { Scene }
 import ./spheres
-import ./stretching
 
 // Returns each point's motion at the end of the step. `drift` is how far the wind has blown so far.
 pub fn advance(
   motions: [Motion],
-  indices: [u32],
+  mesh: Mesh,
   fabric: Fabric,
   material: Material,
   scene: Scene,
@@ -23,7 +24,7 @@ pub fn advance(
 
   seconds = F64(scene.seconds) / F64(material.substeps)
   fall = scene.gravity.widen() * (seconds * seconds)
-  flows = air.flows(motions, indices, material, scene.wind, drift, seconds)
+  flows = air.flows(motions, mesh.indices, material, scene.wind, drift, seconds)
 
   // Two triangles share most edges, so each side has half of the stiffness.
   stretch_firmness = material.stretch_stiffness / 2.0 * seconds * seconds
@@ -44,6 +45,7 @@ pub fn advance(
     point => particles[point].position - motions[point].velocity * seconds,
   )
 
+  passes = Passes.plan(mesh, fabric, scene.pins, material.pin_passes)
   var nearby = Nearby.new(fabric.mean_length)
   for substep in 1..=material.substeps {
     progress = F64(substep) / F64(material.substeps)
@@ -54,10 +56,10 @@ pub fn advance(
     }
 
     bending.correct(edit particles, fabric.hinges, bend_firmness)
-    stretching.correct(edit particles, fabric.triangles, stretch_firmness)
+    passes.correct(edit particles, stretch_firmness)
 
     balls = spheres.balls_at(scene.spheres, substep, material.substeps)
-    nearby.update(particles, indices, balls)
+    nearby.update(particles, mesh.indices, balls)
     for pair in nearby.pairs {
       spheres.push_triangle(
         edit particles,

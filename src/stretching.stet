@@ -5,7 +5,7 @@ import ./particle { Particle }
 
 // Triangles that share no points.
 pub type Batch {
-  triangles: [Size; lanes],
+  pub readonly triangles: [Size; lanes],
   // These are by corner or side, and then by lane.
   points: [[u32; lanes]; 3],
   rest_squared: [[F64; lanes]; 3],
@@ -13,14 +13,23 @@ pub type Batch {
 
 // Returns all the triangles of a mesh that's at rest.
 pub fn find_batches(mesh: Mesh) -> List<Batch> {
-  items = List.filled_by(mesh.triangle_count(), triangle => mesh.points_of(triangle))
-  batches.schedule(items, mesh.positions.size).map(triangles => Batch {
-    triangles,
-    points: points_of(triangles, mesh),
-    rest_squared: map_array(
-      [0, 1, 2],
-      k => map_array(triangles, triangle => mesh.length(3 * triangle + k).powi(2)),
-    ),
+  triangles = List<Size>.filled_by(mesh.triangle_count(), triangle => triangle)
+  batches_of(triangles, mesh, List.filled_by(mesh.indices.size, side => mesh.length(side)))
+}
+
+// Returns just these triangles. `rest_lengths` has every side of the mesh.
+pub fn batches_of(chosen: [Size], mesh: Mesh, rest_lengths: [F64]) -> List<Batch> {
+  items = chosen.map(triangle => mesh.points_of(triangle))
+  batches.schedule(items, mesh.positions.size).map(group => {
+    triangles = map_array(group, item => chosen[item])
+    Batch {
+      triangles,
+      points: points_of(triangles, mesh),
+      rest_squared: map_array(
+        [0, 1, 2],
+        k => map_array(triangles, triangle => rest_lengths[3 * triangle + k].powi(2)),
+      ),
+    }
   })
 }
 
@@ -30,22 +39,59 @@ fn points_of(triangles: [Size; lanes], mesh: Mesh) -> [[u32; lanes]; 3] {
   map_array([0, 1, 2], k => map_array(triangles, triangle => mesh.indices[3 * triangle + k]))
 }
 
+// How hard each side of a batch has pulled so far in this substep, by side and then by lane.
+type Tensions = [[F64; lanes]; 3]
+
+const slack: Tensions = [[0.0; lanes]; 3]
+
 // Corrects every side once. `firmness` is a side's stiffness times the square of the substep.
 pub simd fn correct(edit particles: [Particle], all: [Batch], firmness: F64) {
   for batch in all {
-    var a = Row.load(particles, batch.points[0])
-    var b = Row.load(particles, batch.points[1])
-    var c = Row.load(particles, batch.points[2])
-    correct_side(edit a, edit b, batch.rest_squared[0], firmness)
-    correct_side(edit b, edit c, batch.rest_squared[1], firmness)
-    correct_side(edit c, edit a, batch.rest_squared[2], firmness)
-    a.store(edit particles, batch.points[0])
-    b.store(edit particles, batch.points[1])
-    c.store(edit particles, batch.points[2])
+    var tensions = slack
+    correct_batch(edit particles, batch, edit tensions, firmness)
   }
 }
 
-inline fn correct_side(edit a: Row, edit b: Row, rest_squared: [F64; lanes], firmness: F64) {
+// Corrects every side `passes` times. Each pass allows for how hard the side has pulled already, so
+// more passes bring the cloth nearer to its stiffness, and don't make it stiffer than that.
+pub simd fn correct_repeatedly(
+  edit particles: [Particle],
+  all: [Batch],
+  firmness: F64,
+  passes: Int,
+) {
+  var tensions = List.filled(all.size, slack)
+  for _ in 0..passes {
+    for index, batch in all {
+      correct_batch(edit particles, batch, edit tensions[index], firmness)
+    }
+  }
+}
+
+inline fn correct_batch(
+  edit particles: [Particle],
+  batch: Batch,
+  edit tensions: Tensions,
+  firmness: F64,
+) {
+  var a = Row.load(particles, batch.points[0])
+  var b = Row.load(particles, batch.points[1])
+  var c = Row.load(particles, batch.points[2])
+  correct_side(edit a, edit b, edit tensions[0], batch.rest_squared[0], firmness)
+  correct_side(edit b, edit c, edit tensions[1], batch.rest_squared[1], firmness)
+  correct_side(edit c, edit a, edit tensions[2], batch.rest_squared[2], firmness)
+  a.store(edit particles, batch.points[0])
+  b.store(edit particles, batch.points[1])
+  c.store(edit particles, batch.points[2])
+}
+
+inline fn correct_side(
+  edit a: Row,
+  edit b: Row,
+  edit tension: [F64; lanes],
+  rest_squared: [F64; lanes],
+  firmness: F64,
+) {
   for lane in 0..lanes {
     span = b.position(lane) - a.position(lane)
     (now, rest) = (span.length_squared(), rest_squared[lane])
@@ -53,7 +99,10 @@ inline fn correct_side(edit a: Row, edit b: Row, rest_squared: [F64; lanes], fir
     // Near the rest length, (now - rest) / (now + rest) is the share of the span that's too long.
     // It needs no square root, and is finite even if the two points meet.
     resistance = 1.0 + firmness * (a.inverse_mass[lane] + b.inverse_mass[lane])
-    pull = span * (firmness * (now - rest) / ((now + rest) * resistance))
+    lacking = firmness * (now - rest) - tension[lane] * (now + rest)
+    added = lacking / ((now + rest) * resistance)
+    tension[lane] += added
+    pull = span * added
     a.push(lane, pull)
     b.push(lane, -pull)
   }

@@ -29,3 +29,12 @@ test "batches give the same answer as one side at a time" (seed: u32) {
     expect (particle.position - plain[point].position).length() < 1e-12
   }
 }
+
+test "one repeated pass is an ordinary one" (seed: u32) {
+  sheet = grid(5, 4)
+  all = find_batches(Mesh.new(sheet.positions, sheet.indices))
+  var repeated = jostled(sheet, seed), once = jostled(sheet, seed)
+  correct_repeatedly(edit repeated, all, 0.7, 1)
+  correct(edit once, all, 0.7)
+  expect repeated == once
+}

@@ -31,6 +31,33 @@ test "a weight sags as far as the stiffness says, whatever the number of substep
   expect distance(cloth.positions()[2], at(0.0, -1.0 - 9.8 / 500.0, 0.0)) < 0.001
 }
 
+test "extra passes near a pin leave a weight sagging as far as the stiffness says" {
+  // It's the same weight, beside a loose sheet that makes it a small share of the mesh.
+  loose = grid(5, 5)
+  sheet = Sheet {
+    positions: loose.positions + [at(-1.0, 0.0, 0.0), at(1.0, 0.0, 0.0), at(0.0, -1.0, 0.0)],
+    indices: loose.indices + [25, 26, 27],
+  }
+
+  pin_passes = each(u32(1), 16)
+  var cloth =
+    sheet.cloth(Material { density: 3.0, stretch_stiffness: 1000.0, substeps: 1, pin_passes })
+  run(edit cloth, on_earth(sheet.pins([25, 26])), 300)
+  expect distance(cloth.positions()[27], at(0.0, -1.0 - 9.8 / 500.0, 0.0)) < 0.001
+}
+
+// Hangs stiff cloth by its top corners, with too few substeps, and returns its worst strain.
+fn strain_on_corners(pin_passes: u32) -> F64 {
+  sheet = grid(13, 13)
+  var cloth = sheet.cloth(Material { substeps: 4, strength: 10.0, pin_passes })
+  run(edit cloth, on_earth(sheet.pins([0, 12])), 60)
+  sheet.worst_strain(cloth)
+}
+
+test "extra passes keep the cloth at a pin from stretching like rubber" {
+  expect strain_on_corners(3) < 0.6 * strain_on_corners(0)
+}
+
 test "cloth follows a pin that drags it" {
   sheet = grid(4, 4)
   var cloth = sheet.cloth()

@@ -1,0 +1,72 @@
+// Decides how many times each triangle's sides are corrected in a substep.
+//
+// A correction moves only a side's two light points, so one pass can carry only so much load,
+// however stiff the cloth is. That's enough where the load is spread out, but all of it goes
+// through the few sides around a pin. Those would stretch far more than their stiffness says, and
+// tear.
+import ./fabric { Fabric }
+import ./mesh { Mesh }
+import ./particle { Particle }
+import ./scene { Pin }
+import ./stretching { Batch, batches_of }
+
+// The most rings of triangles around a pin that get extra passes. By then its load has spread out.
+const most_rings = 7
+
+// Each triangle is in one of the two lists.
+pub type Passes { once: List<Batch>, near_pins: List<Batch> = [], extra: Int = 0 }
+
+// Plans `extra` more passes near the pins. Together they correct at most half as many triangles as
+// the mesh has, so many pins get fewer rings, but then they also share the load.
+//
+// The plan mustn't depend on strain. Cloth that stiffens when it's stretched trembles as it hangs,
+// and slips over a sphere that should go through it.
+pub fn Passes.plan(mesh: Mesh, fabric: Fabric, pins: [Pin], extra: u32) -> Passes {
+  if extra == 0 { return Passes { once: fabric.triangles } }
+
+  is_near = find_near(mesh, pins, mesh.triangle_count() / 2 / extra)
+  near =
+    List<Size>.filled_by(is_near.size, triangle => triangle).filter(triangle => is_near[triangle])
+
+  // A batch that has a near triangle is broken up, and its other triangles make new ones.
+  var once = List<Batch>(), left_over = Set<Size>()
+  for batch in fabric.triangles {
+    if batch.triangles.any(triangle => is_near[triangle]) {
+      left_over.extend(batch.triangles.filter(triangle => not is_near[triangle]))
+    } else {
+      once.push(batch)
+    }
+  }
+
+  once.append(batches_of(left_over.keys(), mesh, fabric.rest_lengths))
+  Passes { once, near_pins: batches_of(near, mesh, fabric.rest_lengths), extra }
+}
+
+// Makes one substep's passes. `firmness` is a side's stiffness times the square of the substep.
+pub fn Passes.correct(self, edit particles: [Particle], firmness: F64) {
+  stretching.correct(edit particles, @once, firmness)
+  if @near_pins.is_empty() { return }
+  stretching.correct_repeatedly(edit particles, @near_pins, firmness, 1 + @extra)
+}
+
+// Says for each triangle whether it's near a pin. It takes whole rings, while they come to no more
+// than `limit` triangles.
+fn find_near(mesh: Mesh, pins: [Pin], limit: Int) -> List<Bool> {
+  var is_reached = List.filled(mesh.positions.size, false)
+  var is_near = List.filled(mesh.triangle_count(), false)
+  for pin in pins { is_reached[pin.point] = true }
+  for _ in 0..most_rings {
+    wider = List.filled_by(
+      is_near.size,
+      triangle => mesh.points_of(triangle).any(point => is_reached[point]),
+    )
+    if wider.count(near => near) > limit { break }
+    is_near = wider
+    for triangle, near in is_near {
+      if not near { continue }
+      for point in mesh.points_of(triangle) { is_reached[point] = true }
+    }
+  }
+
+  is_near
+}
