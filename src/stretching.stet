@@ -39,53 +39,64 @@ fn points_of(triangles: [Size; lanes], mesh: Mesh) -> [[u32; lanes]; 3] {
   map_array([0, 1, 2], k => map_array(triangles, triangle => mesh.indices[3 * triangle + k]))
 }
 
-// How hard each side of a batch has pulled so far in this substep, by side and then by lane.
-type Tensions = [[F64; lanes]; 3]
-
-const slack: Tensions = [[0.0; lanes]; 3]
-
 // Corrects every side once. `firmness` is a side's stiffness times the square of the substep.
 pub simd fn correct(edit particles: [Particle], all: [Batch], firmness: F64) {
   for batch in all {
-    var tensions = slack
-    correct_batch(edit particles, batch, edit tensions, firmness)
+    var a = Row.load(particles, batch.points[0])
+    var b = Row.load(particles, batch.points[1])
+    var c = Row.load(particles, batch.points[2])
+    correct_side(edit a, edit b, batch.rest_squared[0], firmness)
+    correct_side(edit b, edit c, batch.rest_squared[1], firmness)
+    correct_side(edit c, edit a, batch.rest_squared[2], firmness)
+    a.store(edit particles, batch.points[0])
+    b.store(edit particles, batch.points[1])
+    c.store(edit particles, batch.points[2])
+  }
+}
+
+inline fn correct_side(edit a: Row, edit b: Row, rest_squared: [F64; lanes], firmness: F64) {
+  for lane in 0..lanes {
+    span = b.position(lane) - a.position(lane)
+    (now, rest) = (span.length_squared(), rest_squared[lane])
+
+    // Near the rest length, (now - rest) / (now + rest) is the share of the span that's too long.
+    // It needs no square root, and is finite even if the two points meet.
+    resistance = 1.0 + firmness * (a.inverse_mass[lane] + b.inverse_mass[lane])
+    pull = span * (firmness * (now - rest) / ((now + rest) * resistance))
+    a.push(lane, pull)
+    b.push(lane, -pull)
   }
 }
 
 // Corrects every side `passes` times. Each pass allows for how hard the side has pulled already, so
-// more passes bring the cloth nearer to its stiffness, and don't make it stiffer than that.
+// more passes bring the cloth nearer to its stiffness, and don't make it stiffer than that. That
+// takes a fifth longer than a pass of `correct`, which is why they don't share their code.
 pub simd fn correct_repeatedly(
   edit particles: [Particle],
   all: [Batch],
   firmness: F64,
   passes: Int,
 ) {
-  var tensions = List.filled(all.size, slack)
+  // These are by batch, side and lane.
+  var tensions = List.filled(all.size, [[0.0; lanes]; 3])
   for _ in 0..passes {
     for index, batch in all {
-      correct_batch(edit particles, batch, edit tensions[index], firmness)
+      edit tension = tensions[index]
+      var a = Row.load(particles, batch.points[0])
+      var b = Row.load(particles, batch.points[1])
+      var c = Row.load(particles, batch.points[2])
+      adjust_side(edit a, edit b, edit tension[0], batch.rest_squared[0], firmness)
+      adjust_side(edit b, edit c, edit tension[1], batch.rest_squared[1], firmness)
+      adjust_side(edit c, edit a, edit tension[2], batch.rest_squared[2], firmness)
+      a.store(edit particles, batch.points[0])
+      b.store(edit particles, batch.points[1])
+      c.store(edit particles, batch.points[2])
     }
   }
 }
 
-inline fn correct_batch(
-  edit particles: [Particle],
-  batch: Batch,
-  edit tensions: Tensions,
-  firmness: F64,
-) {
-  var a = Row.load(particles, batch.points[0])
-  var b = Row.load(particles, batch.points[1])
-  var c = Row.load(particles, batch.points[2])
-  correct_side(edit a, edit b, edit tensions[0], batch.rest_squared[0], firmness)
-  correct_side(edit b, edit c, edit tensions[1], batch.rest_squared[1], firmness)
-  correct_side(edit c, edit a, edit tensions[2], batch.rest_squared[2], firmness)
-  a.store(edit particles, batch.points[0])
-  b.store(edit particles, batch.points[1])
-  c.store(edit particles, batch.points[2])
-}
-
-inline fn correct_side(
+// Like `correct_side`, but pulls only by what `tension` still lacks, and adds that to it.
+inline fn adjust_side(
   edit a: Row,
   edit b: Row,
   edit tension: [F64; lanes],
@@ -95,12 +106,8 @@ inline fn correct_side(
   for lane in 0..lanes {
     span = b.position(lane) - a.position(lane)
     (now, rest) = (span.length_squared(), rest_squared[lane])
-
-    // Near the rest length, (now - rest) / (now + rest) is the share of the span that's too long.
-    // It needs no square root, and is finite even if the two points meet.
     resistance = 1.0 + firmness * (a.inverse_mass[lane] + b.inverse_mass[lane])
-    lacking = firmness * (now - rest) - tension[lane] * (now + rest)
-    added = lacking / ((now + rest) * resistance)
+    added = (firmness * (now - rest) - tension[lane] * (now + rest)) / ((now + rest) * resistance)
     tension[lane] += added
     pull = span * added
     a.push(lane, pull)
