@@ -22,7 +22,10 @@ pub type Passes { once: List<Batch>, near_pins: List<Batch> = [], extra: Int = 0
 // The plan mustn't depend on strain. Cloth that stiffens when it's stretched trembles as it hangs,
 // and slips over a sphere that should go through it.
 pub fn Passes.plan(mesh: Mesh, fabric: Fabric, pins: [Pin], extra: u32) -> Passes {
-  if extra == 0 { return Passes { once: fabric.triangles } }
+  // Pins that move may be pulling at a snag. If the cloth around that were made stronger, the rip
+  // would come later and somewhere else.
+  is_hanging = pins.all(pin => pin.position == mesh.positions[pin.point])
+  if extra == 0 or not is_hanging { return Passes { once: fabric.triangles } }
 
   is_near = find_near(mesh, pins, mesh.triangle_count() / 2 / extra)
   near =

@@ -1,5 +1,5 @@
 import ./material { Material }
-import /tests/helpers { grid }
+import /tests/helpers { at, grid }
 
 fn plan_for(columns: Size, rows: Size, points: [u32], extra: u32) -> Passes {
   sheet = grid(columns, rows)
@@ -30,4 +30,11 @@ test "a lone pin gets seven rings, and a row of pins gets as many as can be affo
   top_row = List.filled_by(20, point => u32(point))
   expect triangles_in(plan_for(20, 20, top_row, 3).near_pins).size == 3 * 38
   expect plan_for(20, 20, top_row, each(u32(0), u32.max_value())).near_pins.is_empty()
+}
+
+test "no pin gets extra passes while any pin is moving" {
+  sheet = grid(20, 20)
+  rest = Mesh.new(sheet.positions, sheet.indices)
+  pins = sheet.pins([0, 19]) + [Pin { point: 210, position: at(1.0, -1.0, 0.01) }]
+  expect Passes.plan(rest, Fabric.new(rest, Material {}), pins, 3).near_pins.is_empty()
 }
