@@ -6,7 +6,7 @@ pub data Material {
   // Kilograms per square meter, above 0.
   density: F32 = 0.2,
   // How hard the cloth resists being stretched, in newtons per meter, above 0.
-  stretch_stiffness: F32 = 2000.0,
+  stretch_stiffness: F32 = 30_000.0,
   // How hard it resists being folded, in newton meters, 0 or more. Try 1e-4 for silk and 0.05 for
   // leather.
   bend_stiffness: F32 = 2e-3,
@@ -21,11 +21,11 @@ pub data Material {
   ticks_to_tear: u32 = 2,
   // How many times in each step the cloth is moved and corrected, at least 1. With too few, a
   // fine mesh is stretchier than its stiffness says.
-  substeps: u32 = 16,
-  // The most extra corrections that the cloth around the pins gets in each substep, 0 or more. That
-  // cloth bears the whole load, so with too few it's the first to stretch more than its stiffness
-  // says. It gets fewer when it's a large share of the mesh, which keeps a step quick.
-  pin_passes: u32 = 0,
+  substeps: u32 = 42,
+  // How many extra times in each substep the cloth around the pins is corrected, while no pin is
+  // moving. It bears the whole load, so at 0 it's the first to stretch and tear. With more passes
+  // or more pins, a narrower band gets them, and a mesh of a few triangles gets none.
+  pin_passes: u32 = 3,
 }
 
 // The field of a Material that's out of range.

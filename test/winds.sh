@@ -7,3 +7,6 @@ stet build --lib c cloth.stet -o $out
 cc -O2 -Wall -Wextra -Werror -iquote $out hosts/c/winds.c hosts/c/rig.c $out/libcloth.a -pthread -lm -o $out/winds
 
 printf '%s\n' 0 30 | xargs -n 1 -P 2 $out/winds 150 30
+
+# These two gales, one down a pole and one up it, tore the banner when it had 40 substeps.
+printf '%s\n' 407 568 | xargs -n 1 -P 2 $out/winds 150 1
