@@ -37,6 +37,7 @@ pub fn Engine.step(edit self, scene: Scene) -> Tick {
   for pin in scene.pins { expect tick.positions[pin.point] == pin.position }
 
   weak_points = @count_strain(tick.positions)
+  @expect_tears(tick)
   for split in tick.splits {
     expect weak_points.has(split.source)
     expect split.point == @homes.size
@@ -56,6 +57,22 @@ pub fn Engine.step(edit self, scene: Scene) -> Tick {
 
   @follow_pieces(tick, scene)
   tick
+}
+
+// A side that's due to tear has a split at or beside one of its ends, unless neither end is shared
+// with another triangle.
+fn Engine.expect_tears(self, tick: Tick) {
+  var near_split = Set<u32>()
+  for points in @indices.chunks(3) {
+    if tick.splits.any(split => points.has(split.source)) { near_split.extend(points) }
+  }
+
+  for side, ticks in @overstretched_for {
+    if ticks < @material.ticks_to_tear { continue }
+    ends = [@indices[side], @indices[side / 3 * 3 + (side + 1) % 3]]
+    is_loose = ends.all(end => @indices.count(point => point == end) == 1)
+    expect is_loose or ends.any(end => near_split.has(end))
+  }
 }
 
 fn Engine.follow_pieces(edit self, tick: Tick, scene: Scene) {
