@@ -60,14 +60,40 @@ int main(void) {
 - Pins and spheres are given afresh in each step. To snag the cloth, start pinning a point. To let
   go, leave it out. A pin that jumps far yanks the cloth, so to teleport a cape, make a new one.
 - Only points are pushed clear of spheres exactly, so make a sphere a little larger than it's drawn.
-- The default 16 substeps suit a banner of about 40 points across. Double them each time you halve
-  the spacing, or the cloth will sag and tear too easily.
 - A sphere that passes in fewer than `ticks_to_tear` ticks may leave no hole, and one that moves more
   than its radius in a substep may miss altogether. Cloth doesn't collide with itself.
 - Different cloths may be stepped on different threads. One cloth takes one call at a time.
 
-On one 2.1 GHz server core, with 16 substeps and four spheres tearing through it, a step takes about
-2 ms for 2,000 triangles, 45 ms for 33,000 and 600 ms for 320,000.
+## Choose a material
+Start from `cloth_default_material()`. It's made for a banner of 37 by 25 points, 4 cm apart, at 60
+ticks a second. That banner stays whole in winds up to 6 m/s when it's held by any two corners, and
+up to 12 m/s on a pole along any edge, with a gustiness of 0.15. It still rips when it's snagged or hit.
+
+No default suits every mesh. With too few substeps or too little stiffness, cloth stretches and tears
+by itself. These settings were tried in the same winds, from all directions, and with a snag. The
+first three rows are the defaults, and every row leaves the other fields alone.
+
+| Cloth | Points | Spacing in m | `stretch_stiffness` | `substeps` | A step in ms |
+|-|-|-|-|-|-|
+| The banner | 37 by 25 | 0.04 | 30000 | 42 | 3 |
+| Coarser | 19 by 13 | 0.08 | 30000 | 42 | 0.7 |
+| Smaller, with fewer points | 19 by 13 | 0.04 | 30000 | 42 | 0.7 |
+| Smaller, with the same points | 37 by 25 | 0.02 | 30000 | 63 | 4 |
+| Larger, with the same points | 37 by 25 | 0.08 | 60000 | 42 | 3 |
+| Finer | 73 by 49 | 0.02 | 60000 | 126 | 30 |
+| Larger, with more points | 73 by 49 | 0.04 | 120000 | 126 | 30 |
+
+- So for twice the points across, triple the substeps and double the stiffness. For twice the width,
+  double the stiffness too. For other sizes, start from the nearest row that's finer than yours.
+- Those winds were steady, apart from their gusts, or came after a calm. A gale that reverses in one
+  tick hits harder, and can tear the banner.
+- `pin_passes` firms up the cloth around the pins, but only while none of them is moving. So a banner
+  that's carried by two corners bears less wind, and needs more substeps.
+- A material that's written out in C without `pin_passes` has 0 there, and gets no extra passes.
+
+The times are for one 2.7 GHz server core. With the default material and four spheres tearing through
+it, a step takes about 6 ms for 2,000 triangles, 100 ms for 33,000 and 1.3 s for 320,000. The time
+grows in step with the substeps.
 
 ## What's proved
 These hold for every step that returns:
@@ -84,10 +110,13 @@ make one is refused.
 
 ## What's only tested
 - That good input is accepted, and that overstretched cloth does tear.
+- That the cloths in the table stay whole in those winds, and rip when they're snagged. The winds are
+  drawn at random, and flapping is chaotic, so a rare tear near the limits isn't ruled out.
 - Which triangles make up each piece, and that a piece is reported once and falls freely.
 - That no unpinned point ends a step inside a sphere, beyond rounding, even where spheres overlap.
 - How the cloth moves: stretching, bending, wind and friction. The vector code is compared with plain
   versions.
 - That nothing panics, which would end the process. Indexes are checked as the library runs.
 
-The tests are in tests/ and beside the modules in src/. hosts/c/checks.c tests the built library from C.
+The tests are in tests/ and beside the modules in src/. The scripts in test/ try the built library
+from C, and slow/table.sh takes about six minutes to try every row of the table.

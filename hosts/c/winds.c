@@ -1,5 +1,6 @@
 // Tests that a banner that only hangs or flaps doesn't tear. Each seed draws how its squares are
-// cut, where it's held, and a wind from any direction, which may come only after a calm.
+// cut, where it's held, and a wind from any direction, which may come only after a calm. So that
+// rubber can't pass, the banner also has to rip when it's snagged.
 #include <math.h>
 #include <stdio.h>
 #include <stdlib.h>
@@ -54,15 +55,39 @@ static bool stays_whole(Design design, int seed, int ticks) {
   return !rig.first_tear;
 }
 
+// Hangs it from its top row, and pulls its middle out at half of its height a second.
+static bool rips_when_snagged(Design design) {
+  Rig rig = make_rig(design);
+  pin_row(&rig, 0);
+  cloth_Pin *hook = pin_point(&rig, design.rows / 2 * design.columns + design.columns / 2);
+  while (rig.ticks < 60 && !rig.first_tear) {
+    hook->position.z += (design.rows - 1) * design.spacing / 120;
+    step_rig(&rig, (cloth_Vec3){0, 0, 0}, NULL);
+  }
+  drop_rig(&rig);
+  return rig.first_tear;
+}
+
 int main(int argc, char **argv) {
-  if (argc != 4) {
-    fprintf(stderr, "usage: winds TICKS SEED_COUNT FIRST_SEED\n");
+  if (argc != 4 && argc != 9) {
+    fprintf(stderr, "usage: winds [COLUMNS ROWS SPACING STIFFNESS SUBSTEPS] TICKS SEED_COUNT FIRST_SEED\n");
     return 2;
   }
 
-  int ticks = atoi(argv[1]), count = atoi(argv[2]), first = atoi(argv[3]), torn = 0;
   Design design = default_banner(ALL_RISING);
+  if (argc == 9) {
+    design.columns = atoi(argv[1]);
+    design.rows = atoi(argv[2]);
+    design.spacing = atof(argv[3]);
+    design.material.stretch_stiffness = atof(argv[4]);
+    design.material.substeps = atoi(argv[5]);
+  }
+
+  int ticks = atoi(argv[argc - 3]), count = atoi(argv[argc - 2]), first = atoi(argv[argc - 1]), torn = 0;
   for (int seed = first; seed < first + count; seed++) torn += !stays_whole(design, seed, ticks);
   printf("%d of %d banners tore.\n", torn, count);
-  return torn > 0;
+
+  bool rips = rips_when_snagged(design);
+  if (!rips) puts("A snag didn't rip it.");
+  return torn > 0 || !rips;
 }

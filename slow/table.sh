@@ -1,0 +1,18 @@
+#!/bin/sh
+# Tries each row of README.md's table of settings in drawn winds, and then flies the default banner
+# for longer. Run it from the package's folder.
+set -eu
+
+out=dist/table
+stet build --lib c cloth.stet -o $out
+cc -O2 -Wall -Wextra -Werror -iquote $out hosts/c/winds.c hosts/c/rig.c $out/libcloth.a -pthread -lm -o $out/winds
+
+awk -F '|' '$3 ~ /[0-9] by [0-9]/ { sub(" by", "", $3); print $3 $4 $5 $6 }' README.md >$out/rows
+test -s $out/rows
+while read -r row; do
+  echo "Columns, rows, spacing, stiffness and substeps: $row"
+  printf '%s\n' 0 10 20 30 | xargs -n 1 -P 4 $out/winds $row 300 10
+done <$out/rows
+
+echo "The default banner, for 1,200 ticks:"
+printf '%s\n' 1000 1050 1100 1150 | xargs -n 1 -P 4 $out/winds 1200 50
