@@ -1,24 +1,29 @@
 # Notes
 
 ## Open questions about the spec
-- **Should a scrap that hangs by a single point be cut free?** It isn't, until an edge at that point
-  is overstretched, because cloth may tear only where strain has exceeded its strength. So a rip can
-  leave light tatters hanging, and they don't count as separate pieces.
-- **Must the ticks of strain be in a row?** We take it that they must. One tick within the cloth's
-  strength starts an edge's count again.
-- **Can cloth tear off a pin?** It can. The pinned point stays where it's put, and keeps at least one
-  triangle, while the rest leaves on a new point that isn't pinned.
+None.
 
 ## Rules that must always hold
 1. Tearing never changes the number of triangles, and never leaves one pointing at a missing point.
-2. Cloth tears only where strain has exceeded its strength for the set number of ticks.
+2. Cloth tears only where strain has exceeded its strength for the set number of ticks, and it does
+   tear there.
 3. Pinned points stay exactly where the caller puts them.
 4. An engine that applies each step's changes has the same mesh as the library, so textures stay put.
 5. A piece that comes loose is reported once, in the step that frees it, and nothing holds it back.
 6. A step leaves no unpinned point inside a sphere.
 7. Bad input is refused and changes nothing, and a position is never NaN or infinite.
+8. A default banner of 37 by 25 points, 4 cm apart, doesn't tear if it only hangs or flaps, in winds up
+   to 6 m/s on two corners, or 12 m/s on a pole.
 
 ## Other rules
+- The default strength is 0.25 and the default ticks to tear are 2. A banner is kept whole by holding
+  its shape, and never by letting it stretch further or for longer.
+- The ticks of strain have to be in a row. One tick within the cloth's strength starts an edge's
+  count again.
+- A scrap that hangs by a single point stays until an edge there is overstretched. So a rip can leave
+  light tatters, which don't count as separate pieces.
+- Cloth can tear off a pin. The pinned point stays where it's put, and keeps at least one triangle,
+  while the rest leaves on a new point that isn't pinned.
 - An edge that's due to tear waits a tick if it's beside a more strained one that has just torn.
 - A triangle never breaks, so one that shares no points can be stretched without limit.
 - Points keep their numbers. New ones are added at the end, and none is removed, however far it falls.
