@@ -1,7 +1,9 @@
 # Notes
 
 ## Open questions about the spec
-None.
+- Where should a point start that's torn from a pin inside a sphere? It can't both start at its source
+  and end the step outside the sphere. Rule 6 wins for now, so it starts on the surface. The other
+  choice is to let it stay inside for that one tick.
 
 ## Rules that must always hold
 1. Tearing never changes the number of triangles, and never leaves one pointing at a missing point.
@@ -29,7 +31,8 @@ None.
 - Points keep their numbers. New ones are added at the end, and none is removed, however far it falls.
 - When a piece breaks, a pinned part keeps its number, or else the largest does. The others are new.
 - A mesh may start in several pieces, which no step reports.
-- A pin wins over a sphere, so a pinned point may be inside one.
+- A pin wins over a sphere, so a pinned point may be inside one. A point that's torn from it there is
+  pushed out in the same step. Every other new point starts at its source, and at the same speed.
 - A point may be pinned twice in a step only if both pins give the same position.
 - A point that no triangle uses moves only if it's pinned. Spheres ignore it.
 - Triangles may be wound either way, be double-sided, or share an edge with several others. One with

@@ -7,8 +7,9 @@ import ./src/material { BadMaterial, Material }
 import ./src/mesh { BadMesh, Change, Mesh, Split, edited, ends, is_end, only_follows, span }
 import ./src/particle { Motion }
 import ./src/pieces { Piece, Pieces }
-import ./src/scene { BadStep, Pin, Scene, can_hold }
+import ./src/scene { BadStep, Pin, Scene, can_hold, is_pinned_in_sphere }
 import ./src/solver
+import ./src/spheres
 import ./src/strain { Strain, next_count }
 
 // A sheet of cloth, along with all the pieces that have been torn from it.
@@ -102,6 +103,15 @@ export fn Cloth.step(edit self, scene: Scene) -> Tick fails BadStep {
       and every index, split in result.splits { split.point == (old self).positions().size + index }
   }
 
+  // A new point starts at its source and moves as that did, unless it has a sphere to leave.
+  claim if succeeds {
+    every split in result.splits {
+      is_pinned_in_sphere(split.source, scene)
+        or (identical(result.positions[split.point], result.positions[split.source])
+          and identical(@motions[split.point], @motions[split.source]))
+    }
+  }
+
   // Each side's count is of the ticks in a row that have ended with it overstretched, going by the
   // positions that the engine is given.
   claim if succeeds {
@@ -126,17 +136,19 @@ export fn Cloth.step(edit self, scene: Scene) -> Tick fails BadStep {
   }
 
   scene.check(@mesh.positions.size)
-  motions = solver.advance(@motions, @mesh, @fabric, @material, scene, @drift)
-  positions = final_positions(motions, scene.pins)
+  var motions = solver.advance(@motions, @mesh, @fabric, @material, scene, @drift)
+  var mesh = @mesh, strain = @strain
+  mesh.move_to(final_positions(motions, scene.pins))
+
+  due = strain.record(mesh, @fabric.rest_lengths, @material)
+  tears = mesh.tear(cutting.choose_cuts(mesh, @fabric, due))
+  start_new_points(edit mesh, edit motions, tears.splits, scene)
 
   // Nothing can fail from here on, so a step that's refused has changed nothing.
+  @mesh = mesh
   @motions = motions
+  @strain = strain
   @drift += scene.wind.velocity.widen() * scene.seconds
-  @mesh.move_to(positions)
-
-  due = @strain.record(@mesh, @fabric.rest_lengths, @material)
-  tears = @mesh.tear(cutting.choose_cuts(@mesh, @fabric, due))
-  for split in tears.splits { @motions.push(@motions[split.source]) }
 
   var pieces = List<Piece>()
   if not tears.splits.is_empty() {
@@ -176,4 +188,39 @@ fn final_positions(motions: [Motion], pins: [Pin]) -> List<Vec3> fails BadStep {
 
   if not positions.all(position => position.is_finite()) { fail :overflow }
   positions
+}
+
+// Gives each new point the motion of its source. A pin may hold that inside a sphere, but the new
+// point isn't pinned, so it has to leave.
+fn start_new_points(edit mesh: Mesh, edit motions: List<Motion>, splits: [Split], scene: Scene)
+    fails BadStep {
+  spec first = (old motions).size
+  proved require mesh.positions.size == motions.size + splits.size
+  proved require every index, split in splits {
+    split.point == motions.size + index and split.source < motions.size
+  }
+
+  claim mesh.indices == old mesh.indices and mesh.positions.size == old mesh.positions.size
+  claim every point in 0..first {
+    identical(mesh.positions[point], (old mesh.positions)[point])
+  }
+
+  claim if succeeds { motions.size == mesh.positions.size }
+  claim if succeeds {
+    every split in splits {
+      is_pinned_in_sphere(split.source, scene)
+        or (identical(mesh.positions[split.point], (old mesh.positions)[split.point])
+          and identical(motions[split.point], motions[split.source]))
+    }
+  }
+
+  for split in splits {
+    motions.push(motions[split.source])
+    pin = scene.pins.first_where(pin => pin.point == split.source) else continue
+    place = spheres.way_out(pin.position, scene.spheres) else continue
+    position = narrow(place)
+    if not position.is_finite() { fail :overflow }
+    motions[split.point].position = place
+    mesh.move_point(split.point, position)
+  }
 }

@@ -107,11 +107,18 @@ pub fn Mesh.move_to(edit self, take positions: List<Vec3>) {
   @positions = positions
 }
 
+pub fn Mesh.move_point(edit self, point: u32, position: Vec3) {
+  proved require position.is_finite()
+
+  @positions[point] = position
+}
+
 // Gives some of a point's corners to a new point, in the same place.
 pub data Cut { point: u32, corners: List<Size> }
 
-// A point that tearing has added. It starts where `source` is, and should get a copy of whatever
-// the engine keeps for that point, such as its texture coordinates.
+// A point that tearing has added. It should get a copy of whatever the engine keeps for `source`,
+// such as its texture coordinates. It starts where that point is, unless that's pinned inside a
+// sphere. Then it starts just outside the spheres.
 pub data Split { point: u32, source: u32 }
 
 // An edit to the triangle list: `indices[corner]` is now `point`. The triangle is `corner / 3`.
@@ -142,7 +149,10 @@ pub spec fn only_follows(before: [u32], after: [u32], splits: [Split]) -> Bool {
 }
 
 pub fn Mesh.tear(edit self, cuts: [Cut]) -> Tears {
-  proved require every cut in cuts { all_at(cut.corners, cut.point, @indices) }
+  proved require every cut in cuts {
+    cut.point < @positions.size and all_at(cut.corners, cut.point, @indices)
+  }
+
   claim @indices == edited(old @indices, result.changes)
   claim every change in result.changes { change.corner < @indices.size }
   claim only_follows(old @indices, @indices, result.splits)
@@ -153,6 +163,10 @@ pub fn Mesh.tear(edit self, cuts: [Cut]) -> Tears {
 
   claim @positions.size == old @positions.size + result.splits.size
   claim identical(@positions[..old @positions.size], old @positions)
+  claim every split in result.splits {
+    split.source < old @positions.size
+      and identical(@positions[split.point], @positions[split.source])
+  }
 
   var tears = Tears {}
   for cut in cuts {

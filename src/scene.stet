@@ -1,7 +1,7 @@
 // What the engine says about the world in each step.
 import ./air { Wind }
 import ./geometry { Vec3, is_positive, is_zero_or_more }
-import ./spheres { Sphere }
+import ./spheres { Sphere, ends_around }
 
 // Holds a point, which travels in a straight line and ends the step exactly at `position`.
 pub data Pin { point: u32, position: Vec3 }
@@ -41,6 +41,13 @@ pub spec fn can_hold(pins: [Pin], point_count: Int) -> Bool {
     pin.point < point_count and pin.position.is_finite() and every other in pins {
       if other.point == pin.point { other.position == pin.position }
     }
+  }
+}
+
+// Whether a pin holds this point inside a sphere as the step ends.
+pub spec fn is_pinned_in_sphere(point: u32, scene: Scene) -> Bool {
+  any pin in scene.pins {
+    pin.point == point and any sphere in scene.spheres { ends_around(sphere, pin.position) }
   }
 }
 

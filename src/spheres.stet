@@ -10,6 +10,11 @@ pub fn Sphere.is_valid(self) -> Bool {
   @from.is_finite() and @to.is_finite() and is_zero_or_more(@radius)
 }
 
+// Whether a position is inside a sphere as the step ends.
+pub spec fn ends_around(sphere: Sphere, position: Vec3) -> Bool {
+  (position.widen() - sphere.to.widen()).length_squared() < F64(sphere.radius) * F64(sphere.radius)
+}
+
 // A sphere at the end of a substep, and how far it moved in that substep.
 pub data Ball { center: Vector, radius: F64, travel: Vector }
 
@@ -83,6 +88,21 @@ pub fn push_points(edit particles: [Particle], balls: [Ball]) {
       particle.position = escape(particle.position, balls)
     }
   }
+}
+
+// Returns where a point goes that's set free here as a step ends, or none if no sphere is in its
+// way.
+pub fn way_out(position: Vec3, spheres: [Sphere]) -> Vector? {
+  claim (result is not none) == any sphere in spheres { ends_around(sphere, position) }
+
+  balls = spheres.map(sphere => Ball {
+    center: sphere.to.widen(),
+    radius: sphere.radius,
+    travel: Vector.zero(),
+  })
+
+  if not balls.any(ball => ball.holds(position.widen())) { return none }
+  escape(position.widen(), balls)
 }
 
 // Returns a place near `start` that's outside all the balls.

@@ -41,7 +41,8 @@ pub fn Engine.step(edit self, scene: Scene) -> Tick {
   for split in tick.splits {
     expect weak_points.has(split.source)
     expect split.point == @homes.size
-      and tick.positions[split.point] == tick.positions[split.source]
+    expect (tick.positions[split.point] == tick.positions[split.source])
+      or is_pinned_in_sphere(split.source, scene)
     @homes.push(@homes[split.source])
   }
 
@@ -55,8 +56,29 @@ pub fn Engine.step(edit self, scene: Scene) -> Tick {
     expect @indices.has(split.point) and @indices.has(split.source)
   }
 
+  @expect_clear_of_spheres(tick, scene)
   @follow_pieces(tick, scene)
   tick
+}
+
+fn is_pinned_in_sphere(point: u32, scene: Scene) -> Bool {
+  pin = scene.pins.first_where(pin => pin.point == point) else return false
+  scene.spheres.any(sphere => distance(pin.position, sphere.to) <= sphere.radius)
+}
+
+// No point of a triangle is inside a sphere unless it's pinned. That includes the new points.
+fn Engine.expect_clear_of_spheres(self, tick: Tick, scene: Scene) {
+  for point in Set.of(@indices) {
+    if scene.pins.any(pin => pin.point == point) { continue }
+    position = tick.positions[point]
+    for sphere in scene.spheres {
+      // A position is rounded to 32 bits, and the way out of a sphere is worked out in 64.
+      rounding = 1e-7 * position.widen().length()
+        + 1e-11 * (sphere.to.widen().length() + sphere.radius)
+        + 1e-44
+      expect distance(position, sphere.to) >= sphere.radius - rounding
+    }
+  }
 }
 
 // A side that's due to tear has a split at or beside one of its ends, unless neither end is shared

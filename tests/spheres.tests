@@ -1,8 +1,9 @@
 import /src/geometry { Vec3, nearest_weights }
 import /src/material { Material }
-import /src/scene { Scene }
+import /src/scene { Pin, Scene }
 import /src/spheres { Sphere }
-import ./helpers { at, distance, grid, on_earth, run, weightless }
+import ./engine { Engine }
+import ./helpers { Sheet, at, distance, grid, moved, on_earth, run, weightless }
 
 type Tenths = Int where -4 <= it <= 4
 data Spot { x: Tenths, y: Tenths, z: Tenths }
@@ -27,6 +28,38 @@ test "no free point ends a step in a sphere, however the spheres overlap" (
   for position in positions[1..] {
     for sphere in spheres { expect distance(position, sphere.to) > sphere.radius - 1e-6 }
   }
+}
+
+// Returns two triangles that meet only at point 0, and pins that overstretch the second.
+fn pulled_bow_tie() -> (Engine, List<Pin>) {
+  positions =
+    [(0.0, 0.0), (-1.0, 1.0), (-1.0, -1.0), (1.0, 1.0), (1.0, -1.0)].map(((x, y)) => at(x, y, 0.0))
+  sheet = Sheet { positions, indices: [0, 1, 2, 0, 3, 4] }
+  pulled =
+    sheet.pins([3, 4]).map(pin => Pin { ..pin, position: moved(pin.position, 1.0, 0.0, 0.0) })
+  (Engine(sheet, Material { ticks_to_tear: 1 }), sheet.pins([0, 1, 2]) + pulled)
+}
+
+test "a point that's torn from a pin inside a sphere starts on the sphere's surface" {
+  var (engine, pins) = pulled_bow_tie()
+  tick = engine.step(Scene { ..weightless(pins), spheres: [still(at(-0.25, 0.0, 0.0), 0.5)] })
+  expect tick.splits.map(split => (split.point, split.source)) == [(5, 0)]
+  expect tick.positions[0] == at(0.0, 0.0, 0.0) and tick.positions[5] == at(0.25, 0.0, 0.0)
+
+  // It's really there, and doesn't go back once the sphere is gone.
+  brief = Scene { ..weightless(pins), seconds: 1e-9 }
+  expect distance(engine.step(brief).positions[5], at(0.25, 0.0, 0.0)) < 1e-6
+}
+
+test "a tear whose new point would be pushed out of range is refused, and changes nothing" {
+  var (engine, pins) = pulled_bow_tie()
+  far = F64(F32.max_value())
+  lifted = pins.map(pin => Pin { ..pin, position: moved(pin.position, 0.0, 0.0, far) })
+  sphere = still(at(0.0, 0.0, far * 0.75), F32(far / 2.0))
+  expect engine.step(Scene { ..weightless(lifted), spheres: [sphere] }) fails :overflow
+
+  var (untouched, _) = pulled_bow_tie()
+  expect engine.step(weightless(pins)) == untouched.step(weightless(pins))
 }
 
 test "no place in a triangle is nearer than the nearest" (spots: [Spot; 3], spot: Spot) {
