@@ -5,6 +5,7 @@ import /src/geometry { Vec3 }
 import /src/material { Material }
 import /src/scene { Scene }
 import ./helpers { Sheet, distance }
+import ./tear_model { Tearing }
 
 pub data Engine {
   cloth: Cloth,
@@ -36,10 +37,9 @@ pub fn Engine.step(edit self, scene: Scene) -> Tick {
   tick = @cloth.step(scene)
   for pin in scene.pins { expect tick.positions[pin.point] == pin.position }
 
-  weak_points = @count_strain(tick.positions)
-  @expect_tears(tick)
+  due = @count_strain(tick.positions)
+  Tearing { before: @indices, homes: @homes, due }.expect_rules(tick)
   for split in tick.splits {
-    expect weak_points.has(split.source)
     expect split.point == @homes.size
     expect (tick.positions[split.point] == tick.positions[split.source])
       or is_pinned_in_sphere(split.source, scene)
@@ -78,22 +78,6 @@ fn Engine.expect_clear_of_spheres(self, tick: Tick, scene: Scene) {
         + 1e-44
       expect distance(position, sphere.to) >= sphere.radius - rounding
     }
-  }
-}
-
-// A side that's due to tear has a split at or beside one of its ends, unless neither end is shared
-// with another triangle.
-fn Engine.expect_tears(self, tick: Tick) {
-  var near_split = Set<u32>()
-  for points in @indices.chunks(3) {
-    if tick.splits.any(split => points.has(split.source)) { near_split.extend(points) }
-  }
-
-  for side, ticks in @overstretched_for {
-    if ticks < @material.ticks_to_tear { continue }
-    ends = [@indices[side], @indices[side / 3 * 3 + (side + 1) % 3]]
-    is_loose = ends.all(end => @indices.count(point => point == end) == 1)
-    expect is_loose or ends.any(end => near_split.has(end))
   }
 }
 
@@ -147,9 +131,9 @@ fn Engine.label_points(self) -> List<u32> {
   }
 }
 
-// Returns the ends of the sides that have now been overstretched for long enough to tear.
-fn Engine.count_strain(edit self, positions: [Vec3]) -> Set<u32> {
-  var weak_points = Set<u32>()
+// Returns the sides that have now been overstretched for long enough to tear.
+fn Engine.count_strain(edit self, positions: [Vec3]) -> List<Size> {
+  var due = List<Size>()
   for side in 0..@indices.size {
     (a, b) = (@indices[side], @indices[side / 3 * 3 + (side + 1) % 3])
     limit = distance(@homes[a], @homes[b]) * (1.0 + F64(@material.strength))
@@ -159,8 +143,8 @@ fn Engine.count_strain(edit self, positions: [Vec3]) -> Set<u32> {
       0
     }
 
-    if @overstretched_for[side] >= @material.ticks_to_tear { weak_points.extend([a, b]) }
+    if @overstretched_for[side] >= @material.ticks_to_tear { due.push(side) }
   }
 
-  weak_points
+  due
 }
