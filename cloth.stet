@@ -3,11 +3,13 @@
 import ./src/cutting
 import ./src/fabric { Fabric }
 import ./src/geometry { Vec3, Vector, narrow }
-import ./src/material { BadMaterial, Material }
-import ./src/mesh { BadMesh, Change, Mesh, Split, edited, ends, is_end, only_follows, span }
+import ./src/material { BadMaterial, Material, is_good_material }
+import ./src/mesh {
+  BadMesh, Change, Mesh, Split, edited, ends, is_end, is_good_mesh, only_follows, span,
+}
 import ./src/particle { Motion }
 import ./src/pieces { Piece, Pieces }
-import ./src/scene { BadStep, Pin, Scene, can_hold, is_pinned_in_sphere }
+import ./src/scene { BadStep, Pin, Scene, can_hold, is_good_scene, is_pinned_in_sphere }
 import ./src/solver
 import ./src/spheres
 import ./src/strain { Strain, next_count }
@@ -51,6 +53,9 @@ export fn default_material() -> Material { Material {} }
 
 // Makes a cloth that's at rest in the given shape. Each three indices are the points of a triangle.
 export fn Cloth.new(positions: [Vec3], indices: [u32], material: Material) -> Cloth fails BadCloth {
+  // Good input is accepted, and nothing else is.
+  claim succeeds == (is_good_material(material) and is_good_mesh(positions, indices))
+
   claim if succeeds {
     identical(result.positions(), positions)
       and result.indices() == indices
@@ -81,6 +86,10 @@ export fn Cloth.new(positions: [Vec3], indices: [u32], material: Material) -> Cl
 
 // Advances the cloth by one tick.
 export fn Cloth.step(edit self, scene: Scene) -> Tick fails BadStep {
+  // A bad scene is refused. A good one is accepted, unless a point would go out of range.
+  claim is_good_scene(scene, (old self).positions().size) == (succeeds or fails :overflow)
+  claim if fails :overflow { (old self).would_overflow(scene) }
+
   // A step that's refused changes nothing.
   claim if fails { identical(self, old self) }
   claim if succeeds { identical(result.positions, @positions()) }
@@ -159,6 +168,23 @@ export fn Cloth.step(edit self, scene: Scene) -> Tick fails BadStep {
   Tick { positions: @mesh.positions, splits: tears.splits, changes: tears.changes, pieces }
 }
 
+// Whether the solver would put an unpinned point beyond what 32 bits can express, or a pin is in a
+// sphere whose way out is that far.
+spec fn Cloth.would_overflow(self, scene: Scene) -> Bool {
+  motions = solver.advance(@motions, @mesh, @fabric, @material, scene, @drift)
+  is_out_of_range(motions, scene.pins) or any pin in scene.pins { has_no_way_out(pin, scene) }
+}
+
+spec fn is_out_of_range(motions: [Motion], pins: [Pin]) -> Bool {
+  any point, motion in motions {
+    not narrow(motion.position).is_finite() and every pin in pins { pin.point != point }
+  }
+}
+
+spec fn has_no_way_out(pin: Pin, scene: Scene) -> Bool {
+  spheres.way_out(pin.position, scene.spheres) is some(place) and not narrow(place).is_finite()
+}
+
 // Returns where each point is now. The result is borrowed from the cloth.
 export fn Cloth.positions(self) -> [Vec3] { @mesh.positions }
 
@@ -171,6 +197,7 @@ export fn Cloth.piece_numbers(self) -> [u32] { @pieces.numbers }
 // Rounds the solver's positions for the engine. A pin's is copied, so that no rounding can move it.
 fn final_positions(motions: [Motion], pins: [Pin]) -> List<Vec3> fails BadStep {
   proved require can_hold(pins, motions.size)
+  claim if is_out_of_range(motions, pins) { fails :overflow } else { succeeds }
   claim if succeeds {
     every position in result { position.is_finite() }
   }
@@ -182,6 +209,10 @@ fn final_positions(motions: [Motion], pins: [Pin]) -> List<Vec3> fails BadStep {
   var positions = motions.map(motion => narrow(motion.position))
   for index, pin in pins {
     invariant every done in pins[..index] { positions[done.point] == done.position }
+    invariant every point, motion in motions {
+      identical(positions[point], narrow(motion.position))
+        or any done in pins[..index] { done.point == point }
+    }
 
     positions[pin.point] = pin.position
   }
@@ -198,6 +229,10 @@ fn start_new_points(edit mesh: Mesh, edit motions: List<Motion>, splits: [Split]
   proved require mesh.positions.size == motions.size + splits.size
   proved require every index, split in splits {
     split.point == motions.size + index and split.source < motions.size
+  }
+
+  claim if fails {
+    fails :overflow and any pin in scene.pins { has_no_way_out(pin, scene) }
   }
 
   claim mesh.indices == old mesh.indices and mesh.positions.size == old mesh.positions.size

@@ -11,7 +11,12 @@ pub data Vec3 { x: F32, y: F32, z: F32 }
 // which 32 bits would round away a few hundred meters from the origin.
 pub type Vector = vectors.Vec3<F64>
 
-pub fn Vec3.is_finite(self) -> Bool { @x.is_finite() and @y.is_finite() and @z.is_finite() }
+pub fn Vec3.is_finite(self) -> Bool {
+  // Other claims call this, so it has one of its own.
+  claim result == every part in [@x, @y, @z] { is_from(part, -F32.max_value()) }
+
+  @x.is_finite() and @y.is_finite() and @z.is_finite()
+}
 
 pub fn Vec3.widen(self) -> Vector { vectors.vec3(F64(@x), F64(@y), F64(@z)) }
 
@@ -20,6 +25,10 @@ pub fn triangle_area(a: Vector, b: Vector, c: Vector) -> F64 { (b - a).cross(c -
 pub fn narrow(vector: Vector) -> Vec3 {
   Vec3 { x: F32(vector.x), y: F32(vector.y), z: F32(vector.z) }
 }
+
+// Whether a number is from `least` to the largest finite one. Claims use this in place of the
+// code's own helpers.
+pub spec fn is_from(number: F32, least: F32) -> Bool { least <= number <= F32.max_value() }
 
 pub fn is_positive(number: F32) -> Bool { number.is_finite() and number > 0.0 }
 

@@ -1,5 +1,5 @@
 // What a cloth is made of.
-import ./geometry { is_positive, is_zero_or_more }
+import ./geometry { is_from, is_positive, is_zero_or_more }
 
 // How a cloth behaves. Every number has to be finite.
 pub data Material {
@@ -39,7 +39,23 @@ pub type BadMaterial =
   | ticks_to_tear
   | substeps
 
+// Whether every field is in the range that its comment gives.
+pub spec fn is_good_material(material: Material) -> Bool {
+  is_from(material.density, 0.0)
+    and material.density != 0.0
+    and is_from(material.stretch_stiffness, 0.0)
+    and material.stretch_stiffness != 0.0
+    and is_from(material.bend_stiffness, 0.0)
+    and is_from(material.drag, 0.0)
+    and is_from(material.friction, 0.0)
+    and is_from(material.strength, 0.0)
+    and material.ticks_to_tear >= 1
+    and material.substeps >= 1
+}
+
 pub fn Material.check(self) fails BadMaterial {
+  claim succeeds == is_good_material(self)
+
   if not is_positive(@density) { fail :density }
   if not is_positive(@stretch_stiffness) { fail :stretch_stiffness }
   if not is_zero_or_more(@bend_stiffness) { fail :bend_stiffness }

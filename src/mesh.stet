@@ -19,7 +19,30 @@ pub type Mesh { pub readonly positions: List<Vec3>, pub readonly indices: List<u
   claim every point in @indices { point < @positions.size }
   claim every position in @positions { position.is_finite() }
 
+// Whether a mesh has none of the faults that BadMesh lists.
+pub spec fn is_good_mesh(positions: [Vec3], indices: [u32]) -> Bool {
+  indices.size % 3 == 0
+    and positions.size + indices.size < 1 << 32
+    and (every position in positions { position.is_finite() })
+    and (every point in indices { point < positions.size })
+    and every triangle in 0..indices.size / 3 { not has_no_area(positions, indices, triangle) }
+}
+
+// Whether a triangle's area is at most 1e-14 of the square of its perimeter.
+spec fn has_no_area(positions: [Vec3], indices: [u32], triangle: Int) -> Bool {
+  opaque
+
+  require 0 <= triangle < indices.size / 3, every point in indices { point < positions.size }
+
+  (a, b, c) = (indices[3 * triangle], indices[3 * triangle + 1], indices[3 * triangle + 2])
+  perimeter = span(positions, (a, b)) + span(positions, (b, c)) + span(positions, (c, a))
+  (ab, ac) =
+    (positions[b].widen() - positions[a].widen(), positions[c].widen() - positions[a].widen())
+  ab.cross(ac).length() / 2.0 <= 1e-14 * perimeter * perimeter
+}
+
 pub fn Mesh.new(positions: [Vec3], indices: [u32]) -> Mesh fails BadMesh {
+  claim succeeds == is_good_mesh(positions, indices)
   claim if succeeds {
     identical(result.positions, positions) and result.indices == indices
   }
@@ -95,6 +118,8 @@ pub fn Mesh.area(self, triangle: Size) -> F64 {
 // Whether a triangle's area is so small for its length that rounding could make its height 0.
 // Bending divides by that height.
 fn Mesh.is_flat(self, triangle: Size) -> Bool {
+  claim result == has_no_area(@positions, @indices, triangle)
+
   first = 3 * triangle
   perimeter = @length(first) + @length(first + 1) + @length(first + 2)
   @area(triangle) <= 1e-14 * perimeter * perimeter

@@ -1,6 +1,6 @@
 // What the engine says about the world in each step.
 import ./air { Wind }
-import ./geometry { Vec3, is_positive, is_zero_or_more }
+import ./geometry { Vec3, is_from, is_positive, is_zero_or_more }
 import ./spheres { Sphere, ends_around }
 
 // Holds a point, which travels in a straight line and ends the step exactly at `position`.
@@ -51,8 +51,22 @@ pub spec fn is_pinned_in_sphere(point: u32, scene: Scene) -> Bool {
   }
 }
 
+// Whether a scene has none of the faults that BadStep lists, apart from an overflow.
+pub spec fn is_good_scene(scene: Scene, point_count: Int) -> Bool {
+  is_from(scene.seconds, 0.0)
+    and scene.seconds != 0.0
+    and scene.gravity.is_finite()
+    and scene.wind.velocity.is_finite()
+    and is_from(scene.wind.gustiness, 0.0)
+    and can_hold(scene.pins, point_count)
+    and every sphere in scene.spheres {
+      sphere.from.is_finite() and sphere.to.is_finite() and is_from(sphere.radius, 0.0)
+    }
+}
+
 pub fn Scene.check(self, point_count: Size) fails BadStep {
-  claim if succeeds { can_hold(@pins, point_count) }
+  claim succeeds == is_good_scene(self, point_count)
+  claim never (fails :overflow)
 
   if not is_positive(@seconds) { fail :bad_seconds }
   if not @gravity.is_finite() { fail :bad_gravity }
