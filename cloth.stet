@@ -13,6 +13,7 @@ import ./src/scene { BadStep, Pin, Scene, can_hold, is_good_scene, is_pinned_in_
 import ./src/solver
 import ./src/spheres
 import ./src/strain { Strain, next_count }
+import ./src/tear_rules { are_beside, parts }
 
 // A sheet of cloth, along with all the pieces that have been torn from it.
 pub type Cloth {
@@ -32,6 +33,7 @@ pub type Cloth {
   claim every method {
     identical(@material, old @material)
       and identical(@fabric.rest_lengths, old @fabric.rest_lengths)
+      and identical(@fabric.rest_positions, old @fabric.rest_positions)
   }
 
 // Why a cloth couldn't be made.
@@ -66,6 +68,7 @@ export fn Cloth.new(positions: [Vec3], indices: [u32], material: Material) -> Cl
   claim if succeeds {
     every side in 0..indices.size {
       identical(result.fabric.rest_lengths[side], span(positions, ends(indices, side)))
+        and identical(result.fabric.rest_positions[side], positions[indices[side]])
         and result.strain.ticks[side] == 0
     }
   }
@@ -130,11 +133,23 @@ export fn Cloth.step(edit self, scene: Scene) -> Tick fails BadStep {
     }
   }
 
-  // Cloth tears only at the end of a side whose count has reached the set number of ticks.
+  // Cloth tears only at the end of a side whose count has reached the set number of ticks. That
+  // side goes to the new point, with just the corners that belong with it.
   claim if succeeds {
     every split in result.splits {
       any side, count in @strain.ticks {
-        count == @material.ticks_to_tear and is_end(split.source, (old self).indices(), side)
+        count == @material.ticks_to_tear
+          and is_end(split.source, (old self).indices(), side)
+          and parts(split, side, (old self).indices(), @indices(), @fabric.rest_positions)
+      }
+    }
+  }
+
+  // Both points of a split keep a triangle, and no triangle is split at two points at once.
+  claim if succeeds {
+    every index, split in result.splits {
+      @indices().has(split.point) and @indices().has(split.source) and every earlier in 0..index {
+        not are_beside((old self).indices(), result.splits[earlier].source, split.source)
       }
     }
   }
@@ -150,7 +165,7 @@ export fn Cloth.step(edit self, scene: Scene) -> Tick fails BadStep {
   mesh.move_to(final_positions(motions, scene.pins))
 
   due = strain.record(mesh, @fabric.rest_lengths, @material)
-  tears = mesh.tear(cutting.choose_cuts(mesh, @fabric, due))
+  tears = cutting.tear(edit mesh, @fabric, due)
   start_new_points(edit mesh, edit motions, tears.splits, scene)
 
   // Nothing can fail from here on, so a step that's refused has changed nothing.

@@ -2,18 +2,67 @@
 //
 // The corners that share a point are its *fan*. A cut gives part of a fan to a new point.
 import ./fabric { Fabric }
-import ./geometry { next_corner, opposite_corner }
-import ./mesh { Cut, Mesh, all_at, is_end }
+import ./geometry { Vec3, next_corner, opposite_corner }
+import ./mesh { Cut, Mesh, Tears, all_at, edited, only_follows }
+import ./tear_rules {
+  are_beside, far_end, parts, fan_of, is_closed, is_joined, behind_of, hindmost_of, leaves,
+  share_edge,
+}
+
+// Tears a mesh at the sides that are due.
+pub fn tear(edit mesh: Mesh, fabric: Fabric, due: [Size]) -> Tears {
+  spec before = old mesh.indices
+  spec first = old mesh.positions.size
+  proved require fabric.rest_lengths.size == mesh.indices.size
+    and every side in due { side < mesh.indices.size }
+  claim mesh.indices == edited(before, result.changes)
+    and only_follows(before, mesh.indices, result.splits)
+  claim every change in result.changes { change.corner < before.size }
+  claim mesh.positions.size == first + result.splits.size
+    and identical(mesh.positions[..first], old mesh.positions)
+  claim every index, split in result.splits {
+    split.point == first + index
+      and split.source < first
+      and identical(mesh.positions[split.point], mesh.positions[split.source])
+  }
+
+  claim every split in result.splits {
+    mesh.indices.has(split.point) and mesh.indices.has(split.source)
+  }
+
+  claim every split in result.splits {
+    any side in due {
+      parts(split, side, before, mesh.indices, fabric.rest_positions)
+    }
+  }
+
+  claim every index, split in result.splits {
+    every earlier in 0..index {
+      not are_beside(before, result.splits[earlier].source, split.source)
+    }
+  }
+
+  mesh.tear(choose_cuts(mesh, fabric, due))
+}
 
 // Returns a cut at one end of each side that's due, the most stretched first. A side that touches
 // the triangles around an earlier cut is left for the next tick, since that cut may relieve it.
 // Otherwise a hard pull would turn the cloth to confetti.
-pub fn choose_cuts(mesh: Mesh, fabric: Fabric, due: [Size]) -> List<Cut> {
-  claim every cut in result { all_at(cut.corners, cut.point, mesh.indices) }
+fn choose_cuts(mesh: Mesh, fabric: Fabric, due: [Size]) -> List<Cut> {
+  spec indices = mesh.indices
+  proved require fabric.rest_lengths.size == indices.size
+    and every side in due { side < indices.size }
   claim every cut in result {
-    any side in due {
-      side < mesh.indices.size and is_end(cut.point, mesh.indices, side)
-    }
+    cut.point < mesh.positions.size and all_at(cut.corners, cut.point, indices)
+  }
+
+  claim every cut in result { leaves_some(cut, indices) }
+  claim every cut in result {
+    any side in due { is_for(cut, side, indices, fabric.rest_positions) }
+  }
+
+  claim every index, cut in result {
+    every earlier in 0..index { not are_beside(indices, result[earlier].point, cut.point) }
   }
 
   var cuts = List<Cut>()
@@ -22,6 +71,23 @@ pub fn choose_cuts(mesh: Mesh, fabric: Fabric, due: [Size]) -> List<Cut> {
   fans = find_fans(mesh)
   var is_near_cut = List.filled(mesh.positions.size, false)
   for side in due.sorted_by(side => -mesh.length(side) / fabric.rest_lengths[side]) {
+    invariant every cut in cuts {
+      cut.point < mesh.positions.size and all_at(cut.corners, cut.point, indices)
+    }
+
+    invariant every cut in cuts { leaves_some(cut, indices) }
+    invariant every cut in cuts {
+      any done in due { is_for(cut, done, indices, fabric.rest_positions) }
+    }
+
+    invariant every index, cut in cuts {
+      every earlier in 0..index { not are_beside(indices, cuts[earlier].point, cut.point) }
+    }
+
+    invariant every point, is_near in is_near_cut {
+      is_near == any cut in cuts { are_beside(indices, cut.point, point) }
+    }
+
     far = next_corner(side)
     if is_near_cut[mesh.indices[side]] or is_near_cut[mesh.indices[far]] { continue }
     choice = better(
@@ -30,15 +96,49 @@ pub fn choose_cuts(mesh: Mesh, fabric: Fabric, due: [Size]) -> List<Cut> {
     ) else continue
 
     point = mesh.indices[choice.end]
-    is_near_cut[point] = true
-    for corner in fans[point] {
-      for neighbor in neighbors(mesh, corner) { is_near_cut[neighbor] = true }
-    }
-
+    mark_beside(edit is_near_cut, point, mesh, fans[point])
     cuts.push(Cut { point, corners: choice.corners })
   }
 
   cuts
+}
+
+// Whether a cut is the right one for either end of a side.
+spec fn is_for(cut: Cut, side: Int, indices: [u32], rest: [Vec3]) -> Bool {
+  is_at(cut, side, far_end(side), indices, rest) or is_at(cut, far_end(side), side, indices, rest)
+}
+
+spec fn is_at(cut: Cut, end: Int, toward: Int, indices: [u32], rest: [Vec3]) -> Bool {
+  0 <= end < indices.size
+    and indices[end] == cut.point
+    and cut.corners.has(end)
+    and every corner in 0..indices.size {
+      cut.corners.has(corner) == leaves(corner, end, toward, indices, rest)
+    }
+}
+
+spec fn leaves_some(cut: Cut, indices: [u32]) -> Bool {
+  any corner, point in indices { point == cut.point and not cut.corners.has(corner) }
+}
+
+// Marks the points of the triangles around `point`.
+fn mark_beside(edit marks: [Bool], point: u32, mesh: Mesh, fan: [Size]) {
+  proved require fan == fan_of(mesh.indices, point) and not fan.is_empty()
+  claim every other, mark in marks {
+    mark == ((old marks)[other] or are_beside(mesh.indices, point, other))
+  }
+
+  marks[point] = true
+  for index, corner in fan {
+    invariant every other, mark in marks {
+      mark
+        == ((old marks)[other]
+          or other == point
+          or any done in fan[..index] { tear_rules.has_point(mesh.indices, done, other) })
+    }
+
+    for neighbor in neighbors(mesh, corner) { marks[neighbor] = true }
+  }
 }
 
 // A way to split one end of a side.
@@ -62,13 +162,26 @@ fn Choice.rank(self) -> (Bool, Size) { (not @relieves, @edges_opened) }
 // Returns how to split the point at corner `end`, across the side that goes to corner `toward`.
 // That side goes with the new point. Returns none if no other triangle has the point.
 fn choice_at(end: Size, toward: Size, mesh: Mesh, fabric: Fabric, fan: [Size]) -> Choice? {
+  proved require fabric.rest_lengths.size == mesh.indices.size and toward < mesh.indices.size
+  proved require end < mesh.indices.size and fan == fan_of(mesh.indices, mesh.indices[end])
+  claim (result is none) == every corner in fan { corner == end }
   claim if result is some(choice) {
     choice.end == end and every corner in choice.corners { fan.has(corner) }
   }
 
+  claim if result is some(choice) {
+    choice.corners.has(end) and any corner in fan { not choice.corners.has(corner) }
+  }
+
+  claim if result is some(choice) {
+    every corner in 0..mesh.indices.size {
+      choice.corners.has(corner) == leaves(corner, end, toward, mesh.indices, fabric.rest_positions)
+    }
+  }
+
   // If the point is all that joins two flaps, they just come apart.
   flap = joined_to(end, fan, mesh)
-  if flap.size < fan.size {
+  if fan.any(corner => not flap.has(corner)) {
     return Choice {
       end,
       corners: fan.filter(corner => flap.has(corner)),
@@ -77,21 +190,73 @@ fn choice_at(end: Size, toward: Size, mesh: Mesh, fabric: Fabric, fan: [Size]) -
     }
   }
 
-  hindmost =
-    try fan.filter(corner => corner != end).min_by(corner => fabric.lead(corner, end, toward))
-  behind = fan.filter(corner => corner != end and fabric.lead(corner, end, toward) < 0.0)
-  staying = joined_to(hindmost, behind, mesh)
+  (hindmost, behind) = look_back(end, toward, fabric, fan)
+  staying = joined_to(try hindmost, behind, mesh)
   corners = fan.filter(corner => not staying.has(corner))
   edges_opened = rim(corners, mesh).intersection(rim(staying.keys(), mesh)).size
   Choice { end, corners, relieves: not behind.is_empty(), edges_opened }
 }
 
+// Returns the corner of a fan that's farthest behind the side from `end` to `toward`, and all of
+// those that are behind it.
+fn look_back(end: Size, toward: Size, fabric: Fabric, fan: [Size]) -> (Size?, List<Size>) {
+  spec rest = fabric.rest_positions
+  claim result.0 == hindmost_of(fan, end, toward, rest)
+  claim result.1 == behind_of(fan, end, toward, rest)
+
+  var hindmost: Size? = none, least = 0.0, behind = List<Size>()
+  for index, corner in fan {
+    invariant hindmost == hindmost_of(fan[..index], end, toward, rest)
+    invariant if hindmost is some(best) {
+      identical(least, tear_rules.lead(rest, best, end, toward))
+    }
+
+    invariant behind == behind_of(fan[..index], end, toward, rest)
+
+    if corner == end { continue }
+    lead = fabric.lead(corner, end, toward)
+    if lead < 0.0 { behind.push(corner) }
+    if hindmost is none or lead < least { (hindmost, least) = (corner, lead) }
+  }
+
+  (hindmost, behind)
+}
+
 // Returns `start`, and those corners of a fan that can be reached from it across shared edges.
 fn joined_to(start: Size, corners: [Size], mesh: Mesh) -> Set<Size> {
+  claim result.has(start) and every corner in result { corner == start or corners.has(corner) }
+  claim every corner: Size {
+    result.has(corner) == is_joined(start, corner, corners, mesh.indices)
+  }
+
   var reached = Set<Size>.of([start]), waiting: List<Size> = [start]
   while waiting.pop() is some(from) {
+    invariant reached.has(start) and every corner in waiting { reached.has(corner) }
+    invariant every corner in reached { corner == start or corners.has(corner) }
+    invariant every corner in reached { is_joined(start, corner, corners, mesh.indices) }
+    invariant every done in reached {
+      waiting.has(done) or every corner in corners {
+        if share_edge(mesh.indices, done, corner) { reached.has(corner) }
+      }
+    }
+
     ends = neighbors(mesh, from)
-    for corner in corners {
+    for index, corner in corners {
+      invariant reached.has(start)
+        and reached.has(from)
+        and every other in waiting { reached.has(other) }
+      invariant every other in reached { other == start or corners.has(other) }
+      invariant every other in reached { is_joined(start, other, corners, mesh.indices) }
+      invariant every done in reached {
+        done == from or waiting.has(done) or every other in corners {
+          if share_edge(mesh.indices, done, other) { reached.has(other) }
+        }
+      }
+
+      invariant every other in corners[..index] {
+        if share_edge(mesh.indices, from, other) { reached.has(other) }
+      }
+
       if neighbors(mesh, corner).any(point => ends.has(point)) and not reached.has(corner) {
         reached.add(corner)
         waiting.push(corner)
@@ -99,6 +264,7 @@ fn joined_to(start: Size, corners: [Size], mesh: Mesh) -> Set<Size> {
     }
   }
 
+  prove is_closed(reached.keys(), corners, mesh.indices)
   reached
 }
 
@@ -116,9 +282,16 @@ fn rim(corners: [Size], mesh: Mesh) -> Set<u32> {
 // Returns each point's fan.
 fn find_fans(mesh: Mesh) -> List<List<Size>> {
   claim result.size == mesh.positions.size
-  claim every point, fan in result { all_at(fan, point, mesh.indices) }
+  claim every point, fan in result { fan == fan_of(mesh.indices, point) }
 
   var fans = List.filled(mesh.positions.size, List<Size>())
-  for corner, point in mesh.indices { fans[point].push(corner) }
+  for corner, point in mesh.indices {
+    invariant every other, fan in fans {
+      fan == range_list(0, corner).filter(done => mesh.indices[done] == other)
+    }
+
+    fans[point].push(corner)
+  }
+
   fans
 }

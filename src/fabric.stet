@@ -5,10 +5,11 @@ import ./geometry { Vec3, next_corner, opposite_corner }
 import ./material { Material }
 import ./mesh { Mesh }
 import ./stretching
+import ./tear_rules
 
 pub type Fabric {
   // For each corner.
-  rest_positions: List<Vec3>,
+  pub readonly rest_positions: List<Vec3>,
   triangle_masses: List<F64>,
   // For each side.
   pub readonly rest_lengths: List<F64>,
@@ -18,6 +19,7 @@ pub type Fabric {
   // For each point, 1 / its mass. It's 0 for a point that no triangle uses, which so never moves.
   pub readonly inverse_masses: List<F64>,
 }
+  claim @rest_positions.size == @rest_lengths.size and @rest_positions.size % 3 == 0
 
 pub fn Fabric.new(mesh: Mesh, material: Material) -> Fabric {
   triangle_masses =
@@ -49,6 +51,8 @@ pub fn Fabric.follow_tears(edit self, mesh: Mesh) {
 // corner `to`. It's below 0 if the triangle is behind. This goes by the shape at rest, so a
 // crumpled cloth still tears along a clean line.
 pub fn Fabric.lead(self, corner: Size, from: Size, to: Size) -> F64 {
+  claim identical(result, tear_rules.lead(@rest_positions, corner, from, to))
+
   middle = @rest_span(corner, next_corner(corner)) + @rest_span(corner, opposite_corner(corner))
   middle.normalize_or_zero().dot(@rest_span(from, to))
 }

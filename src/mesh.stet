@@ -178,10 +178,24 @@ pub fn Mesh.tear(edit self, cuts: [Cut]) -> Tears {
     cut.point < @positions.size and all_at(cut.corners, cut.point, @indices)
   }
 
+  proved require every a, first in cuts {
+    every b in 0..a { cuts[b].point != first.point }
+  }
+
   claim @indices == edited(old @indices, result.changes)
   claim every change in result.changes { change.corner < @indices.size }
   claim only_follows(old @indices, @indices, result.splits)
   claim result.splits.size == cuts.size
+  claim every index, cut in cuts {
+    every corner, point in @indices {
+      (point == old @positions.size + index) == cut.corners.has(corner)
+    }
+  }
+
+  claim every corner, point in @indices {
+    point >= old @positions.size or point == (old @indices)[corner]
+  }
+
   claim every index, split in result.splits {
     split.point == old @positions.size + index and split.source == cuts[index].point
   }

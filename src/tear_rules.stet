@@ -1,0 +1,127 @@
+// Says where and how cloth has to tear. Only claims use this, and src/cutting.stet is held to it.
+import ./geometry { Vec3 }
+import ./mesh { Split }
+
+// Returns the corner at which a side ends.
+pub spec fn far_end(side: Int) -> Int { side / 3 * 3 + (side + 1) % 3 }
+
+// Whether the triangle at `corner` has this point.
+pub spec fn has_point(indices: [u32], corner: Int, point: Int) -> Bool {
+  first = corner / 3 * 3
+  0 <= corner
+    and first + 2 < indices.size
+    and (indices[first] == point or indices[first + 1] == point or indices[first + 2] == point)
+}
+
+// Whether one triangle has both points.
+pub spec fn are_beside(indices: [u32], a: Int, b: Int) -> Bool {
+  any corner, point in indices { point == a and has_point(indices, corner, b) }
+}
+
+// Returns the corners that have this point.
+pub spec fn fan_of(indices: [u32], point: Int) -> [Int] {
+  claim every corner in result { 0 <= corner < indices.size and indices[corner] == point }
+  claim every corner, other in indices {
+    if other == point { result.has(corner) }
+  }
+
+  range_list(0, indices.size).filter(corner => indices[corner] == point)
+}
+
+// Whether the triangles at two corners of a fan have a second point in common.
+pub spec fn share_edge(indices: [u32], a: Int, b: Int) -> Bool {
+  if indices.size % 3 != 0 or not (0 <= a < indices.size and 0 <= b < indices.size) { return false }
+  (a1, a2) = (indices[far_end(a)], indices[far_end(far_end(a))])
+  (b1, b2) = (indices[far_end(b)], indices[far_end(far_end(b))])
+  a1 == b1 or a1 == b2 or a2 == b1 or a2 == b2
+}
+
+// Whether a group already has each of `corners` that shares an edge with one of its own.
+pub spec fn is_closed(group: [Size], corners: [Int], indices: [u32]) -> Bool {
+  every member in group {
+    every corner in corners {
+      if share_edge(indices, member, corner) { group.has(corner) }
+    }
+  }
+}
+
+// Whether `to` can be reached from `from` across shared edges, by way of `corners`. It can if no
+// closed group has the one without the other.
+pub spec fn is_joined(from: Int, to: Int, corners: [Int], indices: [u32]) -> Bool {
+  every group: List<Size> {
+    if group.has(from) and is_closed(group, corners, indices) { group.has(to) }
+  }
+}
+
+// How far the triangle at `corner` lies ahead of its point, looking from corner `from` to corner
+// `to`. `rest` is where each corner is on the uncut cloth.
+pub spec fn lead(rest: [Vec3], corner: Int, from: Int, to: Int) -> F64 {
+  opaque
+
+  if rest.size % 3 != 0 or any at in [corner, from, to] { at < 0 or at >= rest.size } { return 0.0 }
+  here = rest[corner].widen()
+  middle = (rest[far_end(corner)].widen() - here) + (rest[far_end(far_end(corner))].widen() - here)
+  middle.normalize_or_zero().dot(rest[to].widen() - rest[from].widen())
+}
+
+// Whether a split tore this side: it's at one of the side's ends, and took just the right corners.
+pub spec fn parts(split: Split, side: Int, before: [u32], after: [u32], rest: [Vec3]) -> Bool {
+  parts_at(split, side, far_end(side), before, after, rest)
+    or parts_at(split, far_end(side), side, before, after, rest)
+}
+
+pub spec fn parts_at(
+  split: Split,
+  end: Int,
+  toward: Int,
+  before: [u32],
+  after: [u32],
+  rest: [Vec3],
+) -> Bool {
+  0 <= end < before.size
+    and after.size == before.size
+    and before[end] == split.source
+    and after[end] == split.point
+    and every corner, point in after {
+      (point == split.point) == leaves(corner, end, toward, before, rest)
+    }
+}
+
+// Whether a corner goes to the new point, when the side from `end` to `toward` tears at `end`.
+pub spec fn leaves(corner: Int, end: Int, toward: Int, indices: [u32], rest: [Vec3]) -> Bool {
+  opaque
+
+  if end < 0 or end >= indices.size { return false }
+  fan = fan_of(indices, indices[end])
+  if not fan.has(corner) { return false }
+
+  // If the point is all that joins the side's flap to the rest, just that flap leaves.
+  if any other in fan { not is_joined(end, other, fan, indices) } {
+    return is_joined(end, corner, fan, indices)
+  }
+
+  // Otherwise all leave but the hindmost triangle, and those behind the point that are joined to
+  // it.
+  hindmost = hindmost_of(fan, end, toward, rest) else return false
+  not is_joined(hindmost, corner, behind_of(fan, end, toward, rest), indices)
+}
+
+pub spec fn hindmost_of(fan: [Int], end: Int, toward: Int, rest: [Vec3]) -> Int? {
+  claim if result is some(corner) {
+    corner != end and fan.has(corner)
+  } else {
+    every corner in fan { corner == end }
+  }
+
+  last = fan.last() else return none
+  earlier = hindmost_of(fan[..fan.size - 1], end, toward, rest)
+  if last == end { return earlier }
+  best = earlier else return last
+  if lead(rest, last, end, toward) < lead(rest, best, end, toward) { last } else { best }
+}
+
+pub spec fn behind_of(fan: [Int], end: Int, toward: Int, rest: [Vec3]) -> [Int] {
+  claim not result.has(end)
+
+  fan.filter(corner => corner != end and lead(rest, corner, end, toward) < 0.0)
+}
