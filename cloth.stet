@@ -12,8 +12,8 @@ import ./src/pieces { Piece, Pieces }
 import ./src/scene { BadStep, Pin, Scene, can_hold, is_good_scene, is_pinned_in_sphere }
 import ./src/solver
 import ./src/spheres
-import ./src/strain { Strain, next_count }
-import ./src/tear_rules { are_beside, parts }
+import ./src/strain { Strain, due_sides, next_count }
+import ./src/tear_rules { are_beside, is_loose, parts, tears_or_waits }
 
 // A sheet of cloth, along with all the pieces that have been torn from it.
 pub type Cloth {
@@ -145,6 +145,25 @@ export fn Cloth.step(edit self, scene: Scene) -> Tick fails BadStep {
     }
   }
 
+  // It does tear there. A side that's due and has anything to tear from is parted, unless a split
+  // beside it has parted one that's at least as stretched.
+  claim if succeeds {
+    due = due_sides(@strain.ticks, @material)
+    before = (old self).indices()
+    positions = result.positions[..(old self).positions().size]
+    every side in due {
+      is_loose(before, side)
+        or tears_or_waits(side, due, result.splits, positions, before, @indices(), old @fabric)
+    }
+  }
+
+  // So cloth never just goes on stretching, as long as there's anything to tear.
+  claim if succeeds and result.splits.is_empty() {
+    every side, count in @strain.ticks {
+      count < @material.ticks_to_tear or is_loose(@indices(), side)
+    }
+  }
+
   // Both points of a split keep a triangle, and no triangle is split at two points at once.
   claim if succeeds {
     every index, split in result.splits {
@@ -165,8 +184,14 @@ export fn Cloth.step(edit self, scene: Scene) -> Tick fails BadStep {
   mesh.move_to(final_positions(motions, scene.pins))
 
   due = strain.record(mesh, @fabric.rest_lengths, @material)
+  spec untorn = mesh
   tears = cutting.tear(edit mesh, @fabric, due)
   start_new_points(edit mesh, edit motions, tears.splits, scene)
+  prove identical(mesh.positions[..untorn.positions.size], untorn.positions)
+  prove if tears.splits.is_empty() { mesh.indices == untorn.indices }
+  prove if tears.splits.is_empty() {
+    every side in due { is_loose(mesh.indices, side) }
+  }
 
   // Nothing can fail from here on, so a step that's refused has changed nothing.
   @mesh = mesh
@@ -251,10 +276,7 @@ fn start_new_points(edit mesh: Mesh, edit motions: List<Motion>, splits: [Split]
   }
 
   claim mesh.indices == old mesh.indices and mesh.positions.size == old mesh.positions.size
-  claim every point in 0..first {
-    identical(mesh.positions[point], (old mesh.positions)[point])
-  }
-
+  claim identical(mesh.positions[..first], (old mesh.positions)[..first])
   claim if succeeds { motions.size == mesh.positions.size }
   claim if succeeds {
     every split in splits {

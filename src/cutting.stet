@@ -6,7 +6,7 @@ import ./geometry { Vec3, next_corner, opposite_corner }
 import ./mesh { Cut, Mesh, Tears, all_at, edited, only_follows }
 import ./tear_rules {
   are_beside, far_end, parts, fan_of, is_closed, is_joined, behind_of, hindmost_of, leaves,
-  share_edge,
+  share_edge, stretch, is_loose, is_near, tears_or_waits,
 }
 
 // Tears a mesh at the sides that are due.
@@ -42,7 +42,20 @@ pub fn tear(edit mesh: Mesh, fabric: Fabric, due: [Size]) -> Tears {
     }
   }
 
-  mesh.tear(choose_cuts(mesh, fabric, due))
+  claim every side in due {
+    is_loose(before, side)
+      or tears_or_waits(side, due, result.splits, old mesh.positions, before, mesh.indices, fabric)
+  }
+
+  cuts = choose_cuts(mesh, fabric, due)
+  tears = mesh.tear(cuts)
+  prove every index, cut in cuts {
+    tears.splits[index].source == cut.point
+      and due.has(cut.side)
+      and parts(tears.splits[index], cut.side, before, mesh.indices, fabric.rest_positions)
+  }
+
+  tears
 }
 
 // Returns a cut at one end of each side that's due, the most stretched first. A side that touches
@@ -58,11 +71,15 @@ fn choose_cuts(mesh: Mesh, fabric: Fabric, due: [Size]) -> List<Cut> {
 
   claim every cut in result { leaves_some(cut, indices) }
   claim every cut in result {
-    any side in due { is_for(cut, side, indices, fabric.rest_positions) }
+    due.has(cut.side) and parts_its_side(cut, indices, fabric.rest_positions)
   }
 
   claim every index, cut in result {
     every earlier in 0..index { not are_beside(indices, result[earlier].point, cut.point) }
+  }
+
+  claim every side in due {
+    is_loose(indices, side) or any cut in result { answers(cut, side, mesh, fabric) }
   }
 
   var cuts = List<Cut>()
@@ -70,16 +87,19 @@ fn choose_cuts(mesh: Mesh, fabric: Fabric, due: [Size]) -> List<Cut> {
 
   fans = find_fans(mesh)
   var is_near_cut = List.filled(mesh.positions.size, false)
-  for side in due.sorted_by(side => -mesh.length(side) / fabric.rest_lengths[side]) {
+  order = worst_first(due, mesh, fabric)
+  for place, side in order {
+    invariant every done in order[..place] {
+      is_loose(indices, done) or any cut in cuts { answers(cut, done, mesh, fabric) }
+    }
+
     invariant every cut in cuts {
       cut.point < mesh.positions.size and all_at(cut.corners, cut.point, indices)
     }
 
     invariant every cut in cuts { leaves_some(cut, indices) }
-    invariant every cut in cuts {
-      any done in due { is_for(cut, done, indices, fabric.rest_positions) }
-    }
-
+    invariant every cut in cuts { parts_its_side(cut, indices, fabric.rest_positions) }
+    invariant every cut in cuts { order[..place].has(cut.side) }
     invariant every index, cut in cuts {
       every earlier in 0..index { not are_beside(indices, cuts[earlier].point, cut.point) }
     }
@@ -97,15 +117,50 @@ fn choose_cuts(mesh: Mesh, fabric: Fabric, due: [Size]) -> List<Cut> {
 
     point = mesh.indices[choice.end]
     mark_beside(edit is_near_cut, point, mesh, fans[point])
-    cuts.push(Cut { point, corners: choice.corners })
+    cuts.push(Cut { point, corners: choice.corners, side })
   }
 
   cuts
 }
 
-// Whether a cut is the right one for either end of a side.
-spec fn is_for(cut: Cut, side: Int, indices: [u32], rest: [Vec3]) -> Bool {
-  is_at(cut, side, far_end(side), indices, rest) or is_at(cut, far_end(side), side, indices, rest)
+// Sorts sides by how far they're stretched.
+fn worst_first(due: [Size], mesh: Mesh, fabric: Fabric) -> List<Size> {
+  proved require fabric.rest_lengths.size == mesh.indices.size
+    and every side in due { side < mesh.indices.size }
+  claim every side in result { due.has(side) }
+  claim every side in due { result.has(side) }
+  claim every index, side in result {
+    every earlier in 0..index {
+      not (stretch(result[earlier], mesh.positions, mesh.indices, fabric)
+        < stretch(side, mesh.positions, mesh.indices, fabric))
+    }
+  }
+
+  var ranked = due.map(side => (mesh.length(side) / fabric.rest_lengths[side], side))
+  prove every index, side in due { ranked[index].1 == side }
+  prove every pair in ranked {
+    due.has(pair.1) and identical(pair.0, stretch(pair.1, mesh.positions, mesh.indices, fabric))
+  }
+
+  ranked.sort_by(pair => -pair.0)
+  prove every pair in ranked {
+    due.has(pair.1) and identical(pair.0, stretch(pair.1, mesh.positions, mesh.indices, fabric))
+  }
+
+  ranked.map(pair => pair.1)
+}
+
+// Whether a cut is near a side, and is for one that's at least as stretched, which may be the same.
+spec fn answers(cut: Cut, side: Int, mesh: Mesh, fabric: Fabric) -> Bool {
+  is_near(mesh.indices, cut.point, side)
+    and not (stretch(cut.side, mesh.positions, mesh.indices, fabric)
+      < stretch(side, mesh.positions, mesh.indices, fabric))
+}
+
+// Whether a cut is the right one for either end of its side.
+spec fn parts_its_side(cut: Cut, indices: [u32], rest: [Vec3]) -> Bool {
+  is_at(cut, cut.side, far_end(cut.side), indices, rest)
+    or is_at(cut, far_end(cut.side), cut.side, indices, rest)
 }
 
 spec fn is_at(cut: Cut, end: Int, toward: Int, indices: [u32], rest: [Vec3]) -> Bool {

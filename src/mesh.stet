@@ -138,8 +138,8 @@ pub fn Mesh.move_point(edit self, point: u32, position: Vec3) {
   @positions[point] = position
 }
 
-// Gives some of a point's corners to a new point, in the same place.
-pub data Cut { point: u32, corners: List<Size> }
+// Gives some of a point's corners to a new point, in the same place, in order to tear `side`.
+pub data Cut { point: u32, corners: List<Size>, side: Size }
 
 // A point that tearing has added. It should get a copy of whatever the engine keeps for `source`,
 // such as its texture coordinates. It starts where that point is, unless that's pinned inside a

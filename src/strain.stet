@@ -16,6 +16,19 @@ pub spec fn next_count(count: u32, length: F64, rest_length: F64, material: Mate
   if is_overstretched { min(count + 1, material.ticks_to_tear) } else { 0 }
 }
 
+// Returns the sides whose count has reached the set number of ticks.
+pub spec fn due_sides(ticks: [u32], material: Material) -> [Int] {
+  claim every side in result {
+    0 <= side < ticks.size and ticks[side] == material.ticks_to_tear
+  }
+
+  claim every side, count in ticks {
+    if count == material.ticks_to_tear { result.has(side) }
+  }
+
+  range_list(0, ticks.size).filter(side => ticks[side] == material.ticks_to_tear)
+}
+
 // Counts the tick that has just ended, and returns the sides that are now due to tear.
 pub fn Strain.record(edit self, mesh: Mesh, rest_lengths: [F64], material: Material) -> List<Size> {
   proved require @ticks.size == mesh.indices.size and rest_lengths.size == mesh.indices.size
@@ -27,18 +40,21 @@ pub fn Strain.record(edit self, mesh: Mesh, rest_lengths: [F64], material: Mater
     count == next_count((old @ticks)[side], length, rest_lengths[side], material)
   }
 
-  claim every side in result {
-    side < @ticks.size and @ticks[side] == material.ticks_to_tear
-  }
+  claim result == due_sides(@ticks, material)
 
-  var due = List<Size>()
   for side in 0..@ticks.size {
     if mesh.length(side) > rest_lengths[side] * (1.0 + F64(material.strength)) {
       if @ticks[side] < material.ticks_to_tear { @ticks[side] += 1 }
-      if @ticks[side] >= material.ticks_to_tear { due.push(side) }
     } else {
       @ticks[side] = 0
     }
+  }
+
+  var due = List<Size>()
+  for side, count in @ticks {
+    invariant due == range_list(0, side).filter(done => @ticks[done] == material.ticks_to_tear)
+
+    if count == material.ticks_to_tear { due.push(side) }
   }
 
   due

@@ -1,6 +1,7 @@
 // Says where and how cloth has to tear. Only claims use this, and src/cutting.stet is held to it.
+import ./fabric { Fabric }
 import ./geometry { Vec3 }
-import ./mesh { Split }
+import ./mesh { Split, ends, span }
 
 // Returns the corner at which a side ends.
 pub spec fn far_end(side: Int) -> Int { side / 3 * 3 + (side + 1) % 3 }
@@ -62,6 +63,61 @@ pub spec fn lead(rest: [Vec3], corner: Int, from: Int, to: Int) -> F64 {
   here = rest[corner].widen()
   middle = (rest[far_end(corner)].widen() - here) + (rest[far_end(far_end(corner))].widen() - here)
   middle.normalize_or_zero().dot(rest[to].widen() - rest[from].widen())
+}
+
+// Whether no other triangle has either end of a side, which so has nothing to tear from.
+pub spec fn is_loose(indices: [u32], side: Int) -> Bool {
+  require indices.size % 3 == 0, 0 <= side < indices.size
+
+  every corner, point in indices {
+    (point != indices[side] or corner == side)
+      and (point != indices[far_end(side)] or corner == far_end(side))
+  }
+}
+
+// Whether a point is in a triangle with either end of a side.
+pub spec fn is_near(indices: [u32], point: Int, side: Int) -> Bool {
+  indices.size % 3 == 0
+    and 0 <= side < indices.size
+    and (are_beside(indices, point, indices[side])
+      or are_beside(indices, point, indices[far_end(side)]))
+}
+
+// Returns a side's length, as a multiple of its length at rest.
+pub spec fn stretch(side: Int, positions: [Vec3], indices: [u32], fabric: Fabric) -> F64 {
+  opaque
+
+  if indices.size % 3 != 0 or side < 0 or side >= min(indices.size, fabric.rest_lengths.size) {
+    return 0.0
+  }
+
+  (a, b) = ends(indices, side)
+  if max(a, b) >= positions.size { return 0.0 }
+  span(positions, (a, b)) / fabric.rest_lengths[side]
+}
+
+// Whether a side has torn, or else waits for a tear beside it, of a side that's also due and is at
+// least as stretched.
+pub spec fn tears_or_waits(
+  side: Int,
+  due: [Int],
+  splits: [Split],
+  positions: [Vec3],
+  before: [u32],
+  after: [u32],
+  fabric: Fabric,
+) -> Bool {
+  opaque
+
+  claim if result { not splits.is_empty() }
+
+  any split in splits {
+    is_near(before, split.source, side) and any torn in due {
+      parts(split, torn, before, after, fabric.rest_positions)
+        and not (stretch(torn, positions, before, fabric)
+          < stretch(side, positions, before, fabric))
+    }
+  }
 }
 
 // Whether a split tore this side: it's at one of the side's ends, and took just the right corners.
