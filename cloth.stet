@@ -8,6 +8,7 @@ import ./src/mesh {
   BadMesh, Change, Mesh, Split, edited, ends, is_end, is_good_mesh, only_follows, span,
 }
 import ./src/particle { Motion }
+import ./src/piece_rules { are_pieces, keeps_together, reports, reports_pins }
 import ./src/pieces { Piece, Pieces }
 import ./src/scene { BadStep, Pin, Scene, can_hold, is_good_scene, is_pinned_in_sphere }
 import ./src/solver
@@ -30,6 +31,8 @@ pub type Cloth {
   claim @strain.ticks.size == @mesh.indices.size and @fabric.rest_lengths.size == @mesh.indices.size
   claim @material.ticks_to_tear >= 1
   claim every count in @strain.ticks { count <= @material.ticks_to_tear }
+  // Two triangles have the same piece number exactly if they hang together.
+  claim are_pieces(@pieces.numbers, @mesh.indices)
   claim every method {
     identical(@material, old @material)
       and identical(@fabric.rest_lengths, old @fabric.rest_lengths)
@@ -173,6 +176,13 @@ export fn Cloth.step(edit self, scene: Scene) -> Tick fails BadStep {
     }
   }
 
+  // A step reports just the pieces that it frees, each with its triangles, and under a number that
+  // no piece has had before. So none is reported twice.
+  claim if succeeds { reports(result.pieces, old @pieces, @pieces) }
+  claim if succeeds {
+    reports_pins(result.pieces, @piece_numbers(), @indices(), scene.pins)
+  }
+
   // Pinned points stay exactly where the caller puts them.
   claim if succeeds {
     every pin in scene.pins { result.positions[pin.point] == pin.position }
@@ -191,6 +201,10 @@ export fn Cloth.step(edit self, scene: Scene) -> Tick fails BadStep {
   prove if tears.splits.is_empty() { mesh.indices == untorn.indices }
   prove if tears.splits.is_empty() {
     every side in due { is_loose(mesh.indices, side) }
+  }
+
+  prove keeps_together(@pieces.numbers, mesh.indices) by {
+    joins_nothing(@pieces.numbers, untorn, mesh.indices, tears.splits)
   }
 
   // Nothing can fail from here on, so a step that's refused has changed nothing.
@@ -232,7 +246,11 @@ export fn Cloth.positions(self) -> [Vec3] { @mesh.positions }
 export fn Cloth.indices(self) -> [u32] { @mesh.indices }
 
 // Returns the number of the piece that each triangle is in. The result is borrowed from the cloth.
-export fn Cloth.piece_numbers(self) -> [u32] { @pieces.numbers }
+export fn Cloth.piece_numbers(self) -> [u32] {
+  claim result == @pieces.numbers and are_pieces(result, @indices())
+
+  @pieces.numbers
+}
 
 // Rounds the solver's positions for the engine. A pin's is copied, so that no rounding can move it.
 fn final_positions(motions: [Motion], pins: [Pin]) -> List<Vec3> fails BadStep {
@@ -295,4 +313,11 @@ fn start_new_points(edit mesh: Mesh, edit motions: List<Motion>, splits: [Split]
     motions[split.point].position = place
     mesh.move_point(split.point, position)
   }
+}
+
+// Tearing never joins triangles that were apart.
+proof fn joins_nothing(labels: [u32], untorn: Mesh, after: [u32], splits: [Split]) {
+  require keeps_together(labels, untorn.indices), only_follows(untorn.indices, after, splits)
+  require every index, split in splits { split.point == untorn.positions.size + index }
+  claim keeps_together(labels, after)
 }

@@ -94,6 +94,12 @@ fn Engine.follow_pieces(edit self, tick: Tick, scene: Scene) {
     expect not piece.is_pinned or @is_pinned(piece.parent, scene)
   }
 
+  // Of two parts that are both pinned or both free, the larger keeps the number.
+  for piece in tick.pieces {
+    if piece.is_pinned != @is_pinned(piece.parent, scene) { continue }
+    expect piece.triangles.size <= @piece_numbers.count(number => number == piece.parent)
+  }
+
   expect @piece_numbers == @cloth.piece_numbers()
 
   // Two triangles have the same number exactly if they hang together.
