@@ -6,6 +6,9 @@ import ./engine { Engine }
 import ./helpers { Sheet, at, distance, grid, moved, on_earth, run, weightless }
 
 type Tenths = Int where -4 <= it <= 4
+
+// In kilometers from the origin, where positions are coarser.
+type Offset = Int where 0 <= it <= 1
 data Spot { x: Tenths, y: Tenths, z: Tenths }
 
 fn Spot.place(self) -> Vec3 { at(F64(@x) / 10.0, F64(@y) / 10.0, F64(@z) / 10.0) }
@@ -27,6 +30,25 @@ test "no free point ends a step in a sphere, however the spheres overlap" (
   expect positions[0] == sheet.positions[0]
   for position in positions[1..] {
     for sphere in spheres { expect distance(position, sphere.to) > sphere.radius - 1e-6 }
+  }
+}
+
+test "no free point is left in a sphere while spheres tear the cloth from its pins" (
+  moves: [[(Spot, Spot, Tenths); 3]; 4],
+  offset: Offset,
+) {
+  shift = F64(offset) * 1000.0
+  near = grid(4, 3)
+  sheet = Sheet { ..near, positions: near.positions.map(place => moved(place, shift, 0.0, 0.0)) }
+  var engine = Engine(sheet, Material { substeps: 2, ticks_to_tear: 1 })
+  for turn in moves {
+    spheres = turn.map(((from, to, size)) => Sphere {
+      from: moved(from.place(), shift, 0.0, 0.0),
+      to: moved(to.place(), shift, 0.0, 0.0),
+      radius: F32(size + 4) / 20.0,
+    })
+
+    _ = engine.step(Scene { ..on_earth(sheet.pins([0, 3, 5, 11])), spheres })
   }
 }
 

@@ -93,6 +93,24 @@ fn abuse(sheet: Sheet, yanks: [Yank], ticks_to_tear: Wait) {
     for _ in 0..3 {
       _ = engine.step(Scene { ..on_earth(pins), wind: breeze(3.0, 1.0, 0.2), spheres: [ball] })
     }
+
+    expect_pieces_free(engine)
+  }
+}
+
+// However a piece is pulled, no other piece moves any differently.
+fn expect_pieces_free(engine: Engine) {
+  for number in Set.of(engine.piece_numbers) {
+    triangle = engine.piece_numbers.find(number) else panic("it came from this list")
+    point = engine.indices[3 * triangle]
+    var left = copy engine.cloth, right = copy engine.cloth
+    pulled_left = left.step(on_earth([Pin { point, position: at(-3.0, 1.0, 2.0) }])).positions
+    pulled_right = right.step(on_earth([Pin { point, position: at(3.0, -1.0, -2.0) }])).positions
+    for corner, other in engine.indices {
+      if engine.piece_numbers[corner / 3] != number {
+        expect pulled_left[other] == pulled_right[other]
+      }
+    }
   }
 }
 
