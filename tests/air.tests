@@ -42,3 +42,16 @@ test "a flag flies out in a gusty wind, and goes on flapping" {
   expect mean_reach > 0.5  // The flag is 0.6 long, and its tip curls back at the end of each swing.
   expect 2 <= swings <= 12
 }
+
+test "gusts are carried past cloth that's too heavy to move with them" {
+  var cloth = grid(2, 2).level().cloth(Material { density: 10_000.0 })
+  scene = Scene { ..weightless(), wind: breeze(6.0, 0.0, 0.3) }
+  var heights = List<F64>()
+  for _ in 0..12 {
+    run(edit cloth, scene, 6)
+    heights.push(cloth.positions()[0].y)
+  }
+
+  lifts = List.filled_by(10, i => heights[i + 2] - 2.0 * heights[i + 1] + heights[i])
+  expect lifts.any(lift => lift > 1e-7) and lifts.any(lift => lift < -1e-7)
+}

@@ -38,13 +38,15 @@ pub fn Tearing.expect_rules(self, tick: Tick) {
   }
 }
 
-// Whether a split is at one end of a side, and moved just the corners that should go with that
-// side.
+// Whether a split is at the better end of a side, and moved just the corners that should go with
+// that side.
 fn Tearing.is_parted_by(self, side: Size, split: Split, tick: Tick) -> Bool {
   moved =
     tick.changes.filter(change => change.point == split.point).map(change => Size(change.corner))
   [(side, after(side)), (after(side), side)].any(((end, toward)) => {
-    @before[end] == split.source and moved.sorted() == @leaving(end, toward)
+    @before[end] == split.source
+      and moved.sorted() == @leaving(end, toward)
+      and (@leaving(toward, end).is_empty() or @cost(end, toward) <= @cost(toward, end))
   })
 }
 
@@ -60,6 +62,23 @@ fn Tearing.leaving(self, end: Size, toward: Size) -> List<Size> {
   behind = others.filter(corner => corner == hindmost or @lead(corner, end, toward) < 0.0)
   staying = @flap(hindmost, behind)
   fan.filter(corner => not staying.has(corner))
+}
+
+// It's best to tear at an end where the cloth pulls back, and then where the fewest edges open.
+fn Tearing.cost(self, end: Size, toward: Size) -> (Bool, Size) {
+  point = @before[end]
+  fan = @fan(point)
+  if @flap(end, fan) != fan { return (false, 0) }
+
+  leaving = @leaving(end, toward)
+  staying = fan.filter(corner => not leaving.has(corner))
+  opened = Set.of(@before).count(other => {
+    other != point
+      and leaving.any(corner => @triangle_at(corner).has(other))
+      and staying.any(corner => @triangle_at(corner).has(other))
+  })
+
+  (staying.all(corner => @lead(corner, end, toward) >= 0.0), opened)
 }
 
 fn Tearing.fan(self, point: u32) -> List<Size> {
