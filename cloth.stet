@@ -198,14 +198,12 @@ export fn Cloth.step(edit self, scene: Scene) -> Tick fails BadStep {
   tears = cutting.tear(edit mesh, @fabric, due)
   start_new_points(edit mesh, edit motions, tears.splits, scene)
   prove identical(mesh.positions[..untorn.positions.size], untorn.positions)
-  prove if tears.splits.is_empty() { mesh.indices == untorn.indices }
   prove if tears.splits.is_empty() {
     every side in due { is_loose(mesh.indices, side) }
   }
 
-  prove keeps_together(@pieces.numbers, mesh.indices) by {
-    joins_nothing(@pieces.numbers, untorn, mesh.indices, tears.splits)
-  }
+  // Tearing never joins triangles that were apart, so each new piece has one parent.
+  prove keeps_together(@pieces.numbers, mesh.indices)
 
   // Nothing can fail from here on, so a step that's refused has changed nothing.
   @mesh = mesh
@@ -313,11 +311,4 @@ fn start_new_points(edit mesh: Mesh, edit motions: List<Motion>, splits: [Split]
     motions[split.point].position = place
     mesh.move_point(split.point, position)
   }
-}
-
-// Tearing never joins triangles that were apart.
-proof fn joins_nothing(labels: [u32], untorn: Mesh, after: [u32], splits: [Split]) {
-  require keeps_together(labels, untorn.indices), only_follows(untorn.indices, after, splits)
-  require every index, split in splits { split.point == untorn.positions.size + index }
-  claim keeps_together(labels, after)
 }

@@ -5,8 +5,8 @@ import ./fabric { Fabric }
 import ./geometry { Vec3, next_corner, opposite_corner }
 import ./mesh { Cut, Mesh, Tears, all_at, edited, only_follows }
 import ./tear_rules {
-  are_beside, far_end, parts, fan_of, is_closed, is_joined, behind_of, hindmost_of, leaves,
-  share_edge, stretch, is_loose, is_near, tears_or_waits,
+  are_beside, behind_of, fan_of, far_end, hindmost_of, is_closed, is_joined, is_loose, is_near,
+  leaves, parts, share_edge, stretch, tears_or_waits,
 }
 
 // Tears a mesh at the sides that are due.
@@ -123,7 +123,7 @@ fn choose_cuts(mesh: Mesh, fabric: Fabric, due: [Size]) -> List<Cut> {
   cuts
 }
 
-// Sorts sides by how far they're stretched.
+// Returns the sides that are due, the most stretched first.
 fn worst_first(due: [Size], mesh: Mesh, fabric: Fabric) -> List<Size> {
   proved require fabric.rest_lengths.size == mesh.indices.size
     and every side in due { side < mesh.indices.size }
@@ -172,6 +172,7 @@ spec fn is_at(cut: Cut, end: Int, toward: Int, indices: [u32], rest: [Vec3]) -> 
     }
 }
 
+// Whether a cut's point keeps a corner.
 spec fn leaves_some(cut: Cut, indices: [u32]) -> Bool {
   any corner, point in indices { point == cut.point and not cut.corners.has(corner) }
 }
@@ -265,8 +266,6 @@ fn look_back(end: Size, toward: Size, fabric: Fabric, fan: [Size]) -> (Size?, Li
     invariant if hindmost is some(best) {
       identical(least, tear_rules.lead(rest, best, end, toward))
     }
-
-    invariant behind == behind_of(fan[..index], end, toward, rest)
 
     if corner == end { continue }
     lead = fabric.lead(corner, end, toward)

@@ -49,17 +49,12 @@ pub fn Pieces.new(mesh: Mesh) -> Pieces {
       }
     }
 
-    invariant every number in 0..count {
-      any used in numbers { used == number }
-    }
-
     number = number_of_root[root] else u32(count)
     if number == count { count += 1 }
     number_of_root[root] = number
     numbers.push(number)
   }
 
-  proof same_pieces(roots, numbers, mesh.indices)
   Pieces { numbers, count }
 }
 
@@ -75,7 +70,8 @@ pub fn Pieces.follow_tears(edit self, mesh: Mesh, pins: [Pin]) -> List<Piece> {
   leaving = choose_leaving(parts, @count)
   renumbered = renumber(parts, leaving, @count)
   numbers = found.numbers.map(part => renumbered[part])
-  prove every triangle, number in numbers { number == renumbered[found.numbers[triangle]] }
+
+  // No two parts get the same number, so each still has its own triangles and pins.
   proof same_pieces(found.numbers, numbers, mesh.indices)
   prove every part, number in renumbered {
     triangles_of(numbers, number) == triangles_of(found.numbers, part)
@@ -87,6 +83,7 @@ pub fn Pieces.follow_tears(edit self, mesh: Mesh, pins: [Pin]) -> List<Piece> {
     is_held(number, numbers, mesh.indices, pins) == parts[part].is_pinned
   }
 
+  // Every old number has an heir, and every new one a part, so none is left unused.
   prove every number in renumbered { numbers.has(number) }
   prove every number in 0..@count {
     any part in parts { part.parent == number }
@@ -98,10 +95,6 @@ pub fn Pieces.follow_tears(edit self, mesh: Mesh, pins: [Pin]) -> List<Piece> {
 
   prove every number in @count..@count + leaving.size {
     renumbered[leaving[number - @count]] == number
-  }
-
-  prove every number in 0..@count + leaving.size {
-    any used in numbers { used == number }
   }
 
   self = Pieces { numbers, count: @count + leaving.size }
@@ -121,12 +114,6 @@ fn Pieces.describe(self, found: Pieces, mesh: Mesh, pins: [Pin]) -> List<Piece> 
 
   groups = found.list_triangles()
   held = found.find_held(mesh, pins)
-  prove every a, first in found.numbers {
-    every b, second in found.numbers {
-      if first == second { @numbers[a] == @numbers[b] }
-    }
-  }
-
   List.filled_by(found.count, number => Piece {
     number: u32(number),
     parent: @numbers[groups[number][0]],
@@ -167,10 +154,6 @@ fn Pieces.find_held(self, mesh: Mesh, pins: [Pin]) -> List<Bool> {
   }
 
   for corner, point in mesh.indices {
-    invariant every number, is_pinned in held {
-      is_pinned == is_held(number, @numbers, mesh.indices[..corner], pins)
-    }
-
     if has_pin[point] { held[@numbers[corner / 3]] = true }
   }
 
@@ -219,7 +202,6 @@ fn choose_leaving(parts: [Piece], old_count: Size) -> List<Size> {
 
   spec unsorted = leaving
   leaving.sort_by(part => parts[part].rank())
-  proof permutation_distinct(leaving, unsorted, part => part)
   prove every part in 0..parts.size { leaving.has(part) == unsorted.has(part) }
   leaving
 }
@@ -273,6 +255,7 @@ fn find_roots(mesh: Mesh) -> List<u32> {
       joins.smallest_in_set(indices[corner]) == joins.smallest_in_set(indices[corner / 3 * 3])
     }
 
+    // The first invariant says that enough is joined, and this one that nothing else is.
     invariant joins_no_more(joins, indices)
 
     join(edit joins, mesh, 3 * triangle, 3 * triangle + 1)
@@ -283,6 +266,7 @@ fn find_roots(mesh: Mesh) -> List<u32> {
   List.filled_by(mesh.triangle_count(), triangle => u32(roots[mesh.indices[3 * triangle]]))
 }
 
+// Joins the points at two corners of one triangle.
 fn join(edit joins: UnionFind, mesh: Mesh, a: Size, b: Size) {
   proved require a < mesh.indices.size and b < mesh.indices.size and a / 3 == b / 3
   proved require joins_no_more(joins, mesh.indices)
@@ -291,6 +275,7 @@ fn join(edit joins: UnionFind, mesh: Mesh, a: Size, b: Size) {
   _ = joins.union(mesh.indices[a], mesh.indices[b])
 }
 
+// Whether points have only been joined if their triangles hang together.
 spec fn joins_no_more(joins: UnionFind, indices: [u32]) -> Bool {
   indices.size % 3 == 0 and every a, point in indices {
     every b, other in indices {

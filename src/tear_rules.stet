@@ -162,6 +162,8 @@ pub spec fn leaves(corner: Int, end: Int, toward: Int, indices: [u32], rest: [Ve
   not is_joined(hindmost, corner, behind_of(fan, end, toward, rest), indices)
 }
 
+// Returns the corner other than `end` that has the least lead, or the first of them if there's a
+// tie.
 pub spec fn hindmost_of(fan: [Int], end: Int, toward: Int, rest: [Vec3]) -> Int? {
   claim if result is some(corner) {
     corner != end and fan.has(corner)
