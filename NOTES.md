@@ -26,7 +26,8 @@
   light tatters, which don't count as separate pieces.
 - Cloth can tear off a pin. The pinned point stays where it's put, and keeps at least one triangle,
   while the rest leaves on a new point that isn't pinned.
-- An edge that's due to tear waits a tick if it's beside a more strained one that has just torn.
+- An edge that's due to tear waits a tick if it's beside one that has just torn, and that was at least
+  as strained.
 - A triangle never breaks, so one that shares no points can be stretched without limit.
 - Points keep their numbers. New ones are added at the end, and none is removed, however far it falls.
 - When a piece breaks, a pinned part keeps its number, or else the largest does. The others are new.

@@ -96,27 +96,57 @@ it, a step takes about 6 ms for 2,000 triangles, 100 ms for 33,000 and 1.3 s for
 grows in step with the substeps.
 
 ## What's proved
-These hold for every step that returns:
-- Tearing never changes the number of triangles, or leaves one pointing at a missing point.
-- A point splits only if it's an end of an edge that has been longer than its strength allows, at the
-  end of each of the last `ticks_to_tear` steps, going by the positions that were returned.
-- Each pinned point is returned exactly at its pin.
+These hold for every call that returns. The claims are in cloth.stet, and src/tear_rules.stet and
+src/piece_rules.stet define their terms.
+
+**Tearing**
+- It never changes the number of triangles, or leaves one pointing at a missing point.
+- A point splits only if it's an end of an edge that's *due*. That's one that has been longer than its
+  strength allows at the end of each of the last `ticks_to_tear` steps, going by the positions that
+  were returned.
+- An edge that's due does tear in that step, unless no other triangle has either of its ends, or it
+  waits for one beside it that's at least as stretched, and that tears.
+- The edge's triangle goes to the new point. If the old point was all that joined that triangle's flap
+  to the rest, just that flap goes. Otherwise all go but the hindmost triangle, and those behind the
+  point that are joined to it. Both points keep a triangle, and no triangle has two splits in a step.
+- A new point starts at its source, at the same speed, unless that's pinned inside a sphere.
 - Applying a step's changes to the old triangle list gives the new one. A corner only ever moves to a
   point that the step reports as split from its old one, so textures stay put.
+
+**Pieces**
+- Two triangles have the same piece number exactly if a chain of shared points joins them. This rests
+  on the claims of Stet's own union-find.
+- When a piece breaks, one part keeps its number, and that's a pinned part if there is one. That step
+  reports each other part, with its triangles, its parent, whether it's pinned, and a number that no
+  piece has had before. Nothing else is ever reported, so no piece is reported twice.
+
+**Input**
+- Each pinned point is returned exactly at its pin.
+- A mesh and a material are accepted exactly if they have none of the faults that cloth.h lists.
+- So is a scene, except that a good one is refused as an overflow if the solver, or the way out of a
+  sphere, puts a point beyond the range of a float. The proof doesn't say when they do that.
 - A step that's refused changes nothing.
 
 No position is ever NaN or infinite, but that's because it's checked on every call. A step that would
 make one is refused.
 
 ## What's only tested
-- That good input is accepted, and that overstretched cloth does tear.
+No proof says where the solver moves an unpinned point, so all of that is only tested:
+- That no unpinned point of a triangle ends a step inside a sphere, beyond rounding, even where spheres
+  overlap, and even if it has just been torn from a pin. The tests' engine checks that in every step.
+- That nothing holds a loose piece back, and that it falls freely.
+- That scenes of everyday sizes don't overflow.
 - That the cloths in the table stay whole in those winds, and rip when they're snagged. The winds are
   drawn at random, and flapping is chaotic, so a rare tear near the limits isn't ruled out.
-- Which triangles make up each piece, and that a piece is reported once and falls freely.
-- That no unpinned point ends a step inside a sphere, beyond rounding, even where spheres overlap.
 - How the cloth moves: stretching, bending, wind and friction. The vector code is compared with plain
   versions.
-- That nothing panics, which would end the process. Indexes are checked as the library runs.
+
+So are these:
+- Which of an edge's two ends splits. Each tear in the tests' engine is compared with a plain model.
+- That a step leaves the old number with the largest part, where pins don't decide.
+- Which fault a refusal names.
+- That every call returns, and nothing panics, which would end the process. Indexes are checked as the
+  library runs.
 
 The tests are in tests/ and beside the modules in src/. The scripts in test/ try the built library
 from C, and slow/table.sh takes about six minutes to try every row of the table.
