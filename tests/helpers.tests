@@ -27,6 +27,14 @@ pub fn grid(columns: Size, rows: Size, spacing: F64 = 0.1) -> Sheet {
   sheet
 }
 
+// Returns one mesh that has both sheets, which share no points. The other's are numbered last.
+pub fn Sheet.beside(self, other: Sheet) -> Sheet {
+  Sheet {
+    positions: @positions + other.positions,
+    indices: @indices + other.indices.map(point => point + u32(@positions.size)),
+  }
+}
+
 pub fn Sheet.cloth(self, material: Material = Material {}) -> Cloth {
   Cloth.new(@positions, @indices, material)
 }

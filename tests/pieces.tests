@@ -1,8 +1,8 @@
 import /src/material { Material }
 import /src/pieces { Piece }
-import /src/scene { Pin }
+import /src/scene { Pin, Scene }
 import ./engine { Engine }
-import ./helpers { Sheet, grid, moved, on_earth, weightless }
+import ./helpers { Sheet, at, breeze, grid, moved, on_earth, weightless }
 
 test "a mesh may start in several pieces, which aren't reported as new" {
   var engine =
@@ -40,4 +40,14 @@ test "it's the cloth that falls that's reported, even if it leaves only a scrap"
   for _ in 0..60 { pieces += engine.step(on_earth(sheet.pins([0]))).pieces }
   expect pieces.map(piece => (piece.number, piece.parent, piece.is_pinned, piece.triangles.size))
     == [(1, 0, false, 7)]
+}
+
+test "a default banner bears its wind while a separate scrap is carried off" {
+  sheet = grid(37, 25, 0.04).beside(grid(2, 2, 0.04))
+  var cloth = sheet.cloth()
+  for tick in 1..=12 {
+    hook = Pin { point: 37 * 25, position: at(0.0, 0.0, F64(tick) / 1000.0) }
+    scene = Scene { ..on_earth(sheet.pins([0, 36]) + [hook]), wind: breeze(0.0, 6.0, 0.15) }
+    expect cloth.step(scene).splits.is_empty()
+  }
 }
