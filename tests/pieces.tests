@@ -2,7 +2,7 @@ import /src/material { Material }
 import /src/pieces { Piece }
 import /src/scene { Pin, Scene }
 import ./engine { Engine }
-import ./helpers { Sheet, at, breeze, grid, moved, on_earth, weightless }
+import ./helpers { Sheet, at, breeze, distance, grid, moved, on_earth, weightless }
 
 test "a mesh may start in several pieces, which aren't reported as new" {
   var engine =
@@ -50,4 +50,28 @@ test "a default banner bears its wind while a separate scrap is carried off" {
     scene = Scene { ..on_earth(sheet.pins([0, 36]) + [hook]), wind: breeze(0.0, 6.0, 0.15) }
     expect cloth.step(scene).splits.is_empty()
   }
+}
+
+type Rows = Size where 2 <= it <= 6
+
+// The two runs correct their sides in different orders, so they agree closely but not exactly.
+test "a piece hangs as firmly as it would alone, however another is pinned" (
+  rows: Rows,
+  pinned_rows: Rows,
+  is_pulled: Bool,
+) {
+  (curtain, other) = (grid(9, 9), grid(6, rows))
+  both = curtain.beside(other)
+  material = Material { substeps: 2, strength: F32.max_value() }
+  var alone = curtain.cloth(material), together = both.cloth(material)
+  var others = both.pins(List.filled_by(6 * min(rows, pinned_rows), point => u32(81 + point)))
+  for _ in 0..10 {
+    if is_pulled { others[0].position.x -= 0.01 }
+    _ = alone.step(on_earth(curtain.pins([0, 8])))
+    _ = together.step(on_earth(curtain.pins([0, 8]) + others))
+  }
+
+  // Point 9 hangs right under a pin.
+  sag = distance(alone.positions()[9], curtain.positions[9])
+  expect distance(together.positions()[9], curtain.positions[9]).is_near(sag, sag / 10.0)
 }
