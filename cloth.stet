@@ -189,7 +189,7 @@ export fn Cloth.step(edit self, scene: Scene) -> Tick fails BadStep {
   }
 
   scene.check(@mesh.positions.size)
-  var motions = solver.advance(@motions, @mesh, @fabric, @material, scene, @drift)
+  var motions = solver.advance(@motions, @mesh, @fabric, @pieces, @material, scene, @drift)
   var mesh = @mesh, strain = @strain
   mesh.move_to(final_positions(motions, scene.pins))
 
@@ -223,7 +223,7 @@ export fn Cloth.step(edit self, scene: Scene) -> Tick fails BadStep {
 // Whether the solver would put an unpinned point beyond what 32 bits can express, or a pin is in a
 // sphere whose way out is that far.
 spec fn Cloth.would_overflow(self, scene: Scene) -> Bool {
-  motions = solver.advance(@motions, @mesh, @fabric, @material, scene, @drift)
+  motions = solver.advance(@motions, @mesh, @fabric, @pieces, @material, scene, @drift)
   is_out_of_range(motions, scene.pins) or any pin in scene.pins { has_no_way_out(pin, scene) }
 }
 

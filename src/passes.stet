@@ -7,6 +7,7 @@
 import ./fabric { Fabric }
 import ./mesh { Mesh }
 import ./particle { Particle }
+import ./pieces { Pieces }
 import ./scene { Pin }
 import ./stretching { Batch, batches_of }
 
@@ -17,17 +18,15 @@ const most_rings = 7
 pub type Passes { once: List<Batch>, near_pins: List<Batch> = [], extra: Int = 0 }
 
 // Plans `extra` more passes near the pins. Together they correct at most half as many triangles as
-// the mesh has, so many pins get fewer rings, but then they also share the load.
+// the piece has, so many pins get fewer rings, but then they also share the load. Each piece is
+// planned as if it were alone, since it bears no other's load.
 //
 // The plan mustn't depend on strain. Cloth that stiffens when it's stretched trembles as it hangs,
 // and slips over a sphere that should go through it.
-pub fn Passes.plan(mesh: Mesh, fabric: Fabric, pins: [Pin], extra: u32) -> Passes {
-  // Pins that move may be pulling at a snag. If the cloth around that were made stronger, the rip
-  // would come later and somewhere else.
-  is_hanging = pins.all(pin => pin.position == mesh.positions[pin.point])
-  if extra == 0 or not is_hanging { return Passes { once: fabric.triangles } }
+pub fn Passes.plan(mesh: Mesh, fabric: Fabric, pieces: Pieces, pins: [Pin], extra: u32) -> Passes {
+  if extra == 0 { return Passes { once: fabric.triangles } }
 
-  is_near = find_near(mesh, pins, mesh.triangle_count() / 2 / extra)
+  is_near = find_near(mesh, pieces, pins, find_limits(mesh, pieces, pins, extra))
   near =
     List<Size>.filled_by(is_near.size, triangle => triangle).filter(triangle => is_near[triangle])
 
@@ -52,21 +51,43 @@ pub fn Passes.correct(self, edit particles: [Particle], firmness: F64) {
   stretching.correct_repeatedly(edit particles, @near_pins, firmness, 1 + @extra)
 }
 
-// Says for each triangle whether it's near a pin. It takes whole rings, while they come to no more
-// than `limit` triangles.
-fn find_near(mesh: Mesh, pins: [Pin], limit: Int) -> List<Bool> {
+// Returns how many triangles of each piece may get the extra passes.
+fn find_limits(mesh: Mesh, pieces: Pieces, pins: [Pin], extra: u32) -> List<Int> {
+  var sizes = List.filled(pieces.count, 0)
+  for number in pieces.numbers { sizes[number] += 1 }
+  var limits = sizes.map(size => size / 2 / extra)
+
+  // Pins that move may be pulling at a snag. If the cloth around that were made stronger, the rip
+  // would come later and somewhere else.
+  var piece_at = List<u32?>.filled(mesh.positions.size, none)
+  for corner, point in mesh.indices { piece_at[point] = pieces.numbers[corner / 3] }
+  for pin in pins {
+    number = piece_at[pin.point] else continue
+    if pin.position != mesh.positions[pin.point] { limits[number] = 0 }
+  }
+
+  limits
+}
+
+// Says for each triangle whether it's near a pin. Each piece takes whole rings, while they come to
+// no more triangles than its limit.
+fn find_near(mesh: Mesh, pieces: Pieces, pins: [Pin], limits: [Int]) -> List<Bool> {
   var is_reached = List.filled(mesh.positions.size, false)
-  var is_near = List.filled(mesh.triangle_count(), false)
+  var is_near = List.filled(mesh.triangle_count(), false), left = copy limits
   for pin in pins { is_reached[pin.point] = true }
   for _ in 0..most_rings {
-    wider = List.filled_by(
-      is_near.size,
-      triangle => mesh.points_of(triangle).any(point => is_reached[point]),
-    )
-    if wider.count(near => near) > limit { break }
-    is_near = wider
-    for triangle, near in is_near {
-      if not near { continue }
+    var ring = List<Size>()
+    for triangle, number in pieces.numbers {
+      if not is_near[triangle] and mesh.points_of(triangle).any(point => is_reached[point]) {
+        ring.push(triangle)
+        left[number] -= 1
+      }
+    }
+
+    ring.retain(triangle => left[pieces.numbers[triangle]] >= 0)
+    if ring.is_empty() { break }
+    for triangle in ring {
+      is_near[triangle] = true
       for point in mesh.points_of(triangle) { is_reached[point] = true }
     }
   }

@@ -4,7 +4,7 @@ import /tests/helpers { at, grid }
 fn plan_for(columns: Size, rows: Size, points: [u32], extra: u32) -> Passes {
   sheet = grid(columns, rows)
   rest = Mesh.new(sheet.positions, sheet.indices)
-  Passes.plan(rest, Fabric.new(rest, Material {}), sheet.pins(points), extra)
+  Passes.plan(rest, Fabric.new(rest, Material {}), Pieces.new(rest), sheet.pins(points), extra)
 }
 
 fn triangles_in(all: [Batch]) -> List<Size> {
@@ -32,9 +32,10 @@ test "a lone pin gets seven rings, and a row of pins gets as many as can be affo
   expect plan_for(20, 20, top_row, each(u32(0), u32.max_value())).near_pins.is_empty()
 }
 
-test "no pin gets extra passes while any pin is moving" {
+test "no pin gets extra passes while another on its piece is moving" {
   sheet = grid(20, 20)
   rest = Mesh.new(sheet.positions, sheet.indices)
   pins = sheet.pins([0, 19]) + [Pin { point: 210, position: at(1.0, -1.0, 0.01) }]
-  expect Passes.plan(rest, Fabric.new(rest, Material {}), pins, 3).near_pins.is_empty()
+  expect Passes.plan(rest, Fabric.new(rest, Material {}), Pieces.new(rest), pins, 3).near_pins
+    .is_empty()
 }

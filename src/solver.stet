@@ -8,6 +8,7 @@ import ./mesh { Mesh }
 import ./nearby { Nearby }
 import ./particle { Motion, Particle }
 import ./passes { Passes }
+import ./pieces { Pieces }
 import ./scene { Scene }
 import ./spheres
 
@@ -16,6 +17,7 @@ pub fn advance(
   motions: [Motion],
   mesh: Mesh,
   fabric: Fabric,
+  pieces: Pieces,
   material: Material,
   scene: Scene,
   drift: Vector,
@@ -45,7 +47,7 @@ pub fn advance(
     point => particles[point].position - motions[point].velocity * seconds,
   )
 
-  passes = Passes.plan(mesh, fabric, scene.pins, material.pin_passes)
+  passes = Passes.plan(mesh, fabric, pieces, scene.pins, material.pin_passes)
   var nearby = Nearby.new(fabric.mean_length)
   for substep in 1..=material.substeps {
     progress = F64(substep) / F64(material.substeps)

@@ -32,18 +32,19 @@ test "a weight sags as far as the stiffness says, whatever the number of substep
 }
 
 test "extra passes near a pin leave a weight sagging as far as the stiffness says" {
-  // It's the same weight, beside a loose sheet that makes it a small share of the mesh.
-  loose = grid(5, 5)
+  // It's the same weight, but a sheet hangs from one of its pins, to make it a small share of a
+  // piece.
+  hung = grid(7, 7)
   sheet = Sheet {
-    positions: loose.positions + [at(-1.0, 0.0, 0.0), at(1.0, 0.0, 0.0), at(0.0, -1.0, 0.0)],
-    indices: loose.indices + [25, 26, 27],
+    positions: hung.positions + [at(-2.0, 0.0, 0.0), at(-1.0, -1.0, 0.0)],
+    indices: hung.indices + [49, 0, 50],
   }
 
   pin_passes = each(u32(1), 16)
   var cloth =
     sheet.cloth(Material { density: 3.0, stretch_stiffness: 1000.0, substeps: 1, pin_passes })
-  run(edit cloth, on_earth(sheet.pins([25, 26])), 300)
-  expect distance(cloth.positions()[27], at(0.0, -1.0 - 9.8 / 500.0, 0.0)) < 0.001
+  run(edit cloth, on_earth(sheet.pins([49, 0])), 300)
+  expect distance(cloth.positions()[50], at(-1.0, -1.0 - 9.8 / 500.0, 0.0)) < 0.001
 }
 
 // Hangs stiff cloth by its top corners, with too few substeps, and returns its worst strain.
