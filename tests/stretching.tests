@@ -1,6 +1,6 @@
 import /src/material { Material }
-import /src/scene { Pin }
-import ./helpers { Sheet, at, distance, grid, on_earth, run, weightless }
+import /src/scene { Pin, Scene }
+import ./helpers { Sheet, at, breeze, distance, grid, moved, on_earth, run, weightless }
 
 test "cloth that nothing acts on keeps its shape" {
   sheet = grid(4, 4)
@@ -57,6 +57,15 @@ fn strain_on_corners(pin_passes: u32) -> F64 {
 
 test "extra passes keep the cloth at a pin from stretching like rubber" {
   expect strain_on_corners(3) < 0.6 * strain_on_corners(0)
+}
+
+test "a default banner bears its wind while its pole creeps along" {
+  sheet = grid(37, 25, 0.04)
+  var cloth = sheet.cloth(), pins = sheet.pins([0, 36])
+  for _ in 0..12 {
+    for edit pin in pins { pin.position = moved(pin.position, 0.0, 0.0, 1e-4) }
+    expect cloth.step(Scene { ..on_earth(pins), wind: breeze(0.0, 6.0, 0.15) }).splits.is_empty()
+  }
 }
 
 test "cloth follows a pin that drags it" {
