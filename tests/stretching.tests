@@ -68,6 +68,39 @@ test "a default banner bears its wind while its pole creeps along" {
   }
 }
 
+type Nudge = Int where -3 <= it <= 3
+type Meters = Int where 0 <= it <= 100
+
+test "cloth hangs as firmly from pins that are gently carried and turned as from still ones" (
+  nudges: [Nudge; 4],
+  offset: Meters,
+  is_on_pole: Bool,
+) {
+  near = grid(9, 9)
+  sheet = Sheet {
+    ..near,
+    positions: near.positions.map(place => moved(place, F64(offset), 0.0, 0.0)),
+  }
+
+  still = sheet.pins(if is_on_pole { List.filled_by(9, point => u32(point)) } else { [0, 8] })
+  var hung = sheet.cloth(Material { substeps: 2, strength: F32.max_value() }), carried = copy hung
+  for tick in 1..=10 {
+    shift = nudges.map(nudge => F64(nudge * tick) * 1e-5)
+    pins = still.map(pin => {
+      arm = F64(pin.position.x) - F64(offset)
+      turned = at(F64(offset) + arm * shift[3].cos(), 0.0, arm * shift[3].sin())
+      Pin { ..pin, position: moved(turned, shift[0], shift[1], shift[2]) }
+    })
+
+    _ = hung.step(on_earth(still))
+    _ = carried.step(on_earth(pins))
+  }
+
+  // Point 9 hangs right under point 0, and is 0.1 from it at rest.
+  stretch = distance(hung.positions()[0], hung.positions()[9]) - 0.1
+  expect distance(carried.positions()[0], carried.positions()[9]) - 0.1 < 1.1 * stretch
+}
+
 test "cloth follows a pin that drags it" {
   sheet = grid(4, 4)
   var cloth = sheet.cloth()
