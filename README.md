@@ -87,8 +87,8 @@ first three rows are the defaults, and every row leaves the other fields alone.
   double the stiffness too. For other sizes, start from the nearest row that's finer than yours.
 - Those winds were steady, apart from their gusts, or came after a calm. A gale that reverses in one
   tick hits harder, and can tear the banner.
-- `pin_passes` firms up the cloth around the pins, but only while none on that piece is moving. So a
-  banner that's carried by two corners bears less wind, and needs more substeps.
+- `pin_passes` firms up the cloth around the pins, but only while a piece's pins are still or move as
+  one, as on a pole that's carried. So a banner whose corners move separately bears less wind.
 - A material that's written out in C without `pin_passes` has 0 there, and gets no extra passes.
 
 The times are for one 2.7 GHz server core. With the default material and four spheres tearing through

@@ -57,16 +57,26 @@ fn find_limits(mesh: Mesh, pieces: Pieces, pins: [Pin], extra: u32) -> List<Int>
   for number in pieces.numbers { sizes[number] += 1 }
   var limits = sizes.map(size => size / 2 / extra)
 
-  // Pins that move may be pulling at a snag. If the cloth around that were made stronger, the rip
-  // would come later and somewhere else.
   var piece_at = List<u32?>.filled(mesh.positions.size, none)
   for corner, point in mesh.indices { piece_at[point] = pieces.numbers[corner / 3] }
+
+  // Pins that don't move as one may be pulling at a snag. If the cloth around that were made
+  // stronger, the rip would come later and somewhere else.
+  var first_pins = Map<u32, Pin>()
   for pin in pins {
     number = piece_at[pin.point] else continue
-    if pin.position != mesh.positions[pin.point] { limits[number] = 0 }
+    if not keep_distance(first_pins.get_or_insert(number, pin), pin, mesh) { limits[number] = 0 }
   }
 
   limits
+}
+
+// Whether two pins end the step as far apart as they began it, allowing for the engine's rounding.
+fn keep_distance(a: Pin, b: Pin, mesh: Mesh) -> Bool {
+  before = (mesh.positions[b.point].widen() - mesh.positions[a.point].widen()).length()
+  (from, to) = (a.position.widen(), b.position.widen())
+  rounding = 2.0 * F64(F32.epsilon()) * (from.length() + to.length())
+  (to - from).length().is_near(before, rounding)
 }
 
 // Says for each triangle whether it's near a pin. Each piece takes whole rings, while they come to

@@ -32,7 +32,7 @@ test "a lone pin gets seven rings, and a row of pins gets as many as can be affo
   expect plan_for(20, 20, top_row, each(u32(0), u32.max_value())).near_pins.is_empty()
 }
 
-test "no pin gets extra passes while another on its piece is moving" {
+test "no pin gets extra passes while one on its piece pulls away from the others" {
   sheet = grid(20, 20)
   rest = Mesh.new(sheet.positions, sheet.indices)
   pins = sheet.pins([0, 19]) + [Pin { point: 210, position: at(1.0, -1.0, 0.01) }]
