@@ -118,6 +118,12 @@ test "a sphere that appears in the cloth doesn't throw it" {
   expect cloth.positions().all(position => 0.19 < position.z < 0.5)
 }
 
+test "a sphere that appears between the points doesn't throw the cloth either" {
+  var cloth = grid(2, 2, 1.0).cloth(Material { drag: 0.0 })
+  run(edit cloth, Scene { ..weightless(), spheres: [still(at(0.33, -0.33, -0.015), 0.03)] }, 10)
+  expect cloth.positions().all(position => position.z.abs() < 0.1)
+}
+
 test "a bad sphere is refused" {
   var cloth = grid(2, 2).cloth()
   good = still(at(0.0, 0.0, 0.0), 0.0)
