@@ -124,6 +124,18 @@ test "a sphere that appears between the points doesn't throw the cloth either" {
   expect cloth.positions().all(position => position.z.abs() < 0.1)
 }
 
+// This cloth is too limp to spring back, so any speed that it gets has come from the sphere.
+test "a still sphere gives cloth no speed, wherever it appears" (spot: Spot, size: Tenths) {
+  limp = Material { stretch_stiffness: 1e-9, bend_stiffness: 0.0, drag: 0.0, strength: 1e9 }
+  var cloth = grid(3, 3, 0.2).cloth(limp)
+  center =
+    moved(at(0.213, -0.207, 0.011), F64(spot.x) / 20.0, F64(spot.y) / 20.0, F64(spot.z) / 40.0)
+  before = cloth.step(Scene { ..weightless(), spheres: [still(center, F32(size + 5) / 30.0)] })
+  for point, position in cloth.step(weightless()).positions {
+    expect distance(position, before.positions[point]) * 60.0 < 0.1
+  }
+}
+
 test "a bad sphere is refused" {
   var cloth = grid(2, 2).cloth()
   good = still(at(0.0, 0.0, 0.0), 0.0)
