@@ -10,7 +10,13 @@ import ./particle { Motion, Particle }
 import ./passes { Passes }
 import ./pieces { Pieces }
 import ./scene { Scene }
-import ./spheres
+import ./spheres { Ball }
+
+// In meters per second. Cloth that's pushed no faster than this doesn't look thrown.
+const gentle_speed = 0.01
+
+// Cloth that's pinned in a sphere, or caught between two, may never get clear.
+const most_rounds = 16
 
 // Returns each point's motion at the end of the step. `drift` is how far the wind has blown so far.
 pub fn advance(
@@ -39,7 +45,9 @@ pub fn advance(
   for pin in scene.pins { particles[pin.point].inverse_mass = 0.0 }
 
   // A sphere that has only just appeared should move the cloth aside without throwing it.
-  spheres.push_points(edit particles, spheres.balls_at(scene.spheres, 0, material.substeps))
+  var nearby = Nearby.new(fabric.mean_length)
+  first_balls = spheres.balls_at(scene.spheres, 0, material.substeps)
+  make_room(edit particles, edit nearby, mesh, first_balls, gentle_speed * seconds)
 
   // A velocity is kept as where the point was a substep ago, so moving a point also changes it.
   var previous = List.filled_by(
@@ -48,7 +56,6 @@ pub fn advance(
   )
 
   passes = Passes.plan(mesh, fabric, pieces, scene.pins, material.pin_passes)
-  var nearby = Nearby.new(fabric.mean_length)
   for substep in 1..=material.substeps {
     progress = F64(substep) / F64(material.substeps)
     coast(edit particles, edit previous, flows, fall)
@@ -61,24 +68,52 @@ pub fn advance(
     passes.correct(edit particles, stretch_firmness)
 
     balls = spheres.balls_at(scene.spheres, substep, material.substeps)
-    nearby.update(particles, mesh.indices, balls)
-    for pair in nearby.pairs {
-      spheres.push_triangle(
-        edit particles,
-        previous,
-        pair.points,
-        balls[pair.ball],
-        material.friction,
-      )
-    }
-
-    spheres.push_points(edit particles, balls)
+    push_out(edit particles, edit nearby, previous, mesh, balls, material.friction)
   }
 
   List.filled_by(particles.size, point => {
     position = particles[point].position
     Motion { position, velocity: (position - previous[point]) / seconds }
   })
+}
+
+// Pushes the cloth out of the balls until no point moves by more than `slack`. One round isn't
+// enough, since pushing a triangle out tilts it and its neighbors in.
+fn make_room(
+  edit particles: [Particle],
+  edit nearby: Nearby,
+  mesh: Mesh,
+  balls: [Ball],
+  slack: F64,
+) {
+  for _ in 0..most_rounds {
+    places = particles.map(particle => particle.position)
+    push_out(edit particles, edit nearby, places, mesh, balls, 0.0)
+
+    var farthest = 0.0
+    for point, place in places {
+      farthest = max(farthest, (particles[point].position - place).length())
+    }
+
+    if farthest <= slack { return }
+  }
+}
+
+// Pushes each triangle out of the balls once, and then each point.
+fn push_out(
+  edit particles: [Particle],
+  edit nearby: Nearby,
+  previous: [Vector],
+  mesh: Mesh,
+  balls: [Ball],
+  friction: F64,
+) {
+  nearby.update(particles, mesh.indices, balls)
+  for pair in nearby.pairs {
+    spheres.push_triangle(edit particles, previous, pair.points, balls[pair.ball], friction)
+  }
+
+  spheres.push_points(edit particles, balls)
 }
 
 // Moves each free point as if it weren't joined to any other.
