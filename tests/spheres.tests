@@ -73,6 +73,16 @@ test "a point that's torn from a pin inside a sphere starts on the sphere's surf
   expect distance(engine.step(brief).positions[5], at(0.25, 0.0, 0.0)) < 1e-6
 }
 
+test "a point that's freed where two spheres meet doesn't go through one of them" {
+  var (engine, pins) = pulled_bow_tie()
+  (left, right) = (still(at(-0.195, -0.05, 0.0), 0.2), still(at(0.185, -0.05, 0.0), 0.2))
+  spheres = each([left, right], [right, left])
+  tick = engine.step(Scene { ..weightless(pins), spheres })
+
+  // The crease between them is 13 mm away.
+  expect distance(tick.positions[5], at(0.0, 0.0, 0.0)) < 0.03
+}
+
 test "a tear whose new point would be pushed out of range is refused, and changes nothing" {
   var (engine, pins) = pulled_bow_tie()
   far = F64(F32.max_value())
