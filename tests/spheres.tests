@@ -1,7 +1,8 @@
+import random
 import /src/geometry { Vec3, nearest_weights }
 import /src/material { Material }
 import /src/scene { Pin, Scene }
-import /src/spheres { Sphere }
+import /src/spheres { Sphere, way_out }
 import ./engine { Engine }
 import ./helpers { Sheet, at, distance, grid, moved, on_earth, run, weightless }
 
@@ -81,6 +82,45 @@ test "a point that's freed where two spheres meet doesn't go through one of them
 
   // The crease between them is 13 mm away.
   expect distance(tick.positions[5], at(0.0, 0.0, 0.0)) < 0.03
+}
+
+// Returns how far it is from inside two spheres to the nearest place that's outside both. That's
+// straight out of one of them, or else on the circle where they meet.
+fn shortest_way(start: Vec3, a: Sphere, b: Sphere) -> F64 {
+  var ways = List<F64>()
+  for (own, other) in [(a, b), (b, a)] {
+    exit = own.to.widen() + (start.widen() - own.to.widen()).normalize_or_zero() * F64(own.radius)
+    if (exit - other.to.widen()).length() > other.radius - 1e-6 {
+      ways.push((exit - start.widen()).length())
+    }
+  }
+
+  (ra, rb, apart) = (F64(a.radius), F64(b.radius), distance(a.to, b.to))
+  if (ra - rb).abs() < apart < ra + rb {
+    axis = (b.to.widen() - a.to.widen()) / apart
+    along = (apart * apart + ra * ra - rb * rb) / (2.0 * apart)
+    offset = start.widen() - a.to.widen()
+    across = max(ra * ra - along * along, 0.0).sqrt() - offset.cross(axis).length()
+    ways.push(across.hypot(offset.dot(axis) - along))
+  }
+
+  ways.min() else panic("two spheres have an outside")
+}
+
+test "a point leaves two spheres by nearly the shortest way" (seed: u32) {
+  var rng = random.new(seed)
+  start = at(0.0, 0.0, 0.0)
+  for _ in 0..200 {
+    spheres = List.filled_by(2, _ => {
+      still(
+        at(rng.float() - 0.5, rng.float() - 0.5, rng.float() - 0.5),
+        F32(0.1 + rng.float() / 2.0),
+      )
+    })
+
+    place = way_out(start, spheres) else continue
+    expect place.length() < 3.0 * shortest_way(start, spheres[0], spheres[1]) + 1e-5
+  }
 }
 
 test "a tear whose new point would be pushed out of range is refused, and changes nothing" {
