@@ -107,17 +107,23 @@ pub fn way_out(position: Vec3, spheres: [Sphere]) -> Vector? {
 
 // Returns a place near `start` that's outside all the balls.
 fn escape(start: Vector, balls: [Ball]) -> Vector {
-  var place = start, heading = Vector.zero()
+  var place = start, outward = Vector.zero()
   for ball in balls {
     if not ball.holds(place) { continue }
     outward = ball.outward(place)
     place = ball.center + outward * ball.radius
-    heading += outward
   }
 
   // Where balls overlap, one may have pushed it into another. It then leaves along a straight line,
-  // which can't come back to a ball that it has passed through.
-  direction = heading.normalize() else vec3(0.0, 1.0, 0.0)
+  // which can't come back to a ball that it has passed through. That heads away from all the balls
+  // that it now touches, or sideways if they push straight against each other.
+  var heading = Vector.zero()
+  for ball in balls {
+    if ball.touches(place) { heading += ball.outward(place) }
+  }
+
+  way = if heading.length() > 1e-6 { heading.normalize() } else { outward.unit_perpendicular() }
+  direction = way else vec3(0.0, 1.0, 0.0)
   for _ in balls {
     ball = balls.first_where(ball => ball.holds_deeply(place)) else break
     offset = place - ball.center
@@ -131,6 +137,10 @@ fn escape(start: Vector, balls: [Ball]) -> Vector {
 
 // Whether a place is inside by more than rounding could explain.
 fn Ball.holds_deeply(self, place: Vector) -> Bool {
-  rounding = 1e-12 * (@radius + @center.max_abs_component())
-  (place - @center).length() < @radius - rounding
+  (place - @center).length() < @radius - @rounding()
 }
+
+// Whether a place is inside, or on the surface.
+fn Ball.touches(self, place: Vector) -> Bool { (place - @center).length() <= @radius + @rounding() }
+
+fn Ball.rounding(self) -> F64 { 1e-12 * (@radius + @center.max_abs_component()) }

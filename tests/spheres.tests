@@ -84,6 +84,11 @@ test "a point that's freed where two spheres meet doesn't go through one of them
   expect distance(tick.positions[5], at(0.0, 0.0, 0.0)) < 0.03
 }
 
+test "a point that's right between two spheres leaves sideways" {
+  spheres = [still(at(0.0, 0.19, 0.0), 0.2), still(at(0.0, -0.19, 0.0), 0.2)]
+  expect way_out(at(0.0, 0.0, 0.0), spheres) is some(place) and place.length() < 0.1
+}
+
 // Returns how far it is from inside two spheres to the nearest place that's outside both. That's
 // straight out of one of them, or else on the circle where they meet.
 fn shortest_way(start: Vec3, a: Sphere, b: Sphere) -> F64 {
