@@ -4,6 +4,13 @@
 - Where should a point start that's torn from a pin inside a sphere? It can't both start at its source
   and end the step outside the sphere. Rule 6 wins for now, so it starts on the surface. The other
   choice is to let it stay inside for that one tick.
+- Does rule 8 cover a banner that starts out level, or a gale that reverses in one tick? At the limits,
+  each tore 1 of 100 banners. For now it doesn't. More substeps should help, but every step would pay.
+- Should the two faces of a double-sided triangle always stay together? For now they're two triangles,
+  so a lone pair that's overstretched peels apart. Keeping them together needs an exception to rule 2.
+- Should a sphere that appears deep in the cloth be eased in? For now the cloth is wrapped around it
+  at once, as rule 6 asks, and springs back, at 10 m/s from a depth of 9 cm. Easing it in would leave
+  points inside for a few ticks.
 
 ## Rules that must always hold
 1. Tearing never changes the number of triangles, and never leaves one pointing at a missing point.
@@ -34,6 +41,10 @@
 - A mesh may start in several pieces, which no step reports.
 - A pin wins over a sphere, so a pinned point may be inside one. A point that's torn from it there is
   pushed out in the same step. Every other new point starts at its source, and at the same speed.
+- A sphere that appears in the cloth moves it aside, and gives it no speed but that of springing back.
+- A point leaves two spheres that overlap by nearly the shortest way, in whichever order they're listed.
+- How firmly a piece hangs doesn't depend on another piece's pins, or on whether its own are still or
+  gently carried together.
 - A point may be pinned twice in a step only if both pins give the same position.
 - A point that no triangle uses moves only if it's pinned. Spheres ignore it.
 - Triangles may be wound either way, be double-sided, or share an edge with several others. One with

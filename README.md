@@ -62,6 +62,11 @@ int main(void) {
 - Only points are pushed clear of spheres exactly, so make a sphere a little larger than it's drawn.
 - A sphere that passes in fewer than `ticks_to_tear` ticks may leave no hole, and one that moves more
   than its radius in a substep may miss altogether. Cloth doesn't collide with itself.
+- Move a sphere in from outside. One that appears deep in the cloth stretches it, so that it springs
+  away. Two that close on the cloth until they overlap may tear it.
+- Weld points that are all but in the same place, since an edge of 0.01 mm can tear by itself.
+- The time to make a cloth grows with the square of the number of triangles at one point. It's 0.01 s
+  for 2,000 of them, and 7 s for 64,000.
 - Different cloths may be stepped on different threads. One cloth takes one call at a time.
 
 ## Choose a material
@@ -86,7 +91,7 @@ first three rows are the defaults, and every row leaves the other fields alone.
 - So for twice the points across, triple the substeps and double the stiffness. For twice the width,
   double the stiffness too. For other sizes, start from the nearest row that's finer than yours.
 - Those winds were steady, apart from their gusts, or came after a calm. A gale that reverses in one
-  tick hits harder, and can tear the banner.
+  tick hits harder, and can tear the banner. So can one that catches a banner that starts out level.
 - `pin_passes` firms up the cloth around the pins, but only while a piece's pins are still or move as
   one, as on a pole that's carried. So a banner whose corners move separately bears less wind.
 - A material that's written out in C without `pin_passes` has 0 there, and gets no extra passes.
@@ -123,8 +128,9 @@ src/piece_rules.stet define their terms.
 **Input**
 - Each pinned point is returned exactly at its pin.
 - A mesh and a material are accepted exactly if they have none of the faults that cloth.h lists.
-- So is a scene, except that a good one is refused as an overflow if the solver, or the way out of a
-  sphere, puts a point beyond the range of a float. The proof doesn't say when they do that.
+- So is a scene, except that a good one may be refused as an overflow. That happens only if the solver
+  gives an unpinned point a position that isn't a finite float, or a pin is in a sphere whose way out
+  is beyond a float's range. The proof doesn't say when either is so.
 - A step that's refused changes nothing.
 
 No position is ever NaN or infinite, but that's because it's checked on every call. A step that would
@@ -134,6 +140,7 @@ make one is refused.
 No proof says where the solver moves an unpinned point, so all of that is only tested:
 - That no unpinned point of a triangle ends a step inside a sphere, beyond rounding, even where spheres
   overlap, and even if it has just been torn from a pin. The tests' engine checks that in every step.
+- Where a point starts that's torn from a pin inside a sphere, and that it doesn't go far to leave.
 - That nothing holds a loose piece back, and that it falls freely.
 - That scenes of everyday sizes don't overflow.
 - That the cloths in the table stay whole in those winds, and rip when they're snagged. The winds are
