@@ -53,7 +53,7 @@ static void apply(const cloth_Tick *tick) {
 }
 
 static cloth_Vec3 cannonball_at(int now) {
-  return (cloth_Vec3){0.7f, -0.5f, -4 * (now - BALL_HITS) * SECONDS_PER_TICK};
+  return (cloth_Vec3){0.7f, -0.5f, -2 * (now - BALL_HITS) * SECONDS_PER_TICK};
 }
 
 static float right_pole_at(int now) {
@@ -89,7 +89,7 @@ int main(int argc, char **argv) {
       pins[ROWS + row] = (cloth_Pin){.point = (row + 1) * COLUMNS - 1, .position = {right_pole_at(now), y, 0}};
     }
 
-    cloth_Sphere ball = {.from = cannonball_at(now - 1), .to = cannonball_at(now), .radius = 0.12f};
+    cloth_Sphere ball = {.from = cannonball_at(now - 1), .to = cannonball_at(now), .radius = 0.2f};
     cloth_Scene scene = {
         .seconds = SECONDS_PER_TICK,
         .gravity = {0, -9.8f, 0},
