@@ -4,10 +4,11 @@
 #include <stdlib.h>
 #include <string.h>
 
-Design default_banner(Cut cut) { return (Design){37, 25, 0.04, cut, cloth_default_material()}; }
+Design default_banner(Cut cut) { return (Design){37, 25, 0.04, cut, cloth_default_material(), false}; }
 
 static cloth_Vec3 home(const Design *design, uint32_t point) {
-  return (cloth_Vec3){point % design->columns * design->spacing, point / design->columns * -design->spacing, 0};
+  float across = point % design->columns * design->spacing, y = point / design->columns * -design->spacing;
+  return design->faces_x ? (cloth_Vec3){0, y, across} : (cloth_Vec3){across, y, 0};
 }
 
 // Returns a square's two triangles, as its corners counted counterclockwise from the top left.

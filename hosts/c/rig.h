@@ -11,6 +11,7 @@ typedef struct {
   double spacing;
   Cut cut;
   cloth_Material material;
+  bool faces_x;  // Its rows go along z, and not along x.
 } Design;
 
 typedef struct {
