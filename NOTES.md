@@ -50,5 +50,6 @@
 - Triangles may be wound either way, be double-sided, or share an edge with several others. One with
   no area is refused.
 - A step of 0 seconds is refused, so a paused game shouldn't step.
-- Cloth that's perfectly flat, and only pushed within its plane, stays flat. A little wind folds it.
+- Flat cloth that's pushed together folds, to either side, even in still air. It starts to once an edge
+  is 3% too short, so a default banner that only hangs stays flat.
 - The same calls always give the same results, gusts included.

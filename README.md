@@ -59,6 +59,9 @@ int main(void) {
   the points along a texture seam.
 - Pins and spheres are given afresh in each step. To snag the cloth, start pinning a point. To let
   go, leave it out. A pin that jumps far yanks the cloth, so to teleport a cape, make a new one.
+- A curtain folds when its hooks slide together, but it needs room between them. Leave at least one
+  free point between each two hooks, so 8 cm apart or more on the default banner. An edge that's
+  pinned at every point can't fold, and may tear if it's gathered.
 - Only points are pushed clear of spheres exactly, so make a sphere a little larger than it's drawn.
 - A sphere that passes in fewer than `ticks_to_tear` ticks may leave no hole, and one that moves more
   than its radius in a substep may miss altogether. Cloth doesn't collide with itself.
@@ -145,8 +148,8 @@ No proof says where the solver moves an unpinned point, so all of that is only t
 - That scenes of everyday sizes don't overflow.
 - That the cloths in the table stay whole in those winds, and rip when they're snagged. The winds are
   drawn at random, and flapping is chaotic, so a rare tear near the limits isn't ruled out.
-- How the cloth moves: stretching, bending, wind and friction. The vector code is compared with plain
-  versions.
+- How the cloth moves: stretching, bending, folding, wind and friction. The vector code is compared
+  with plain versions.
 
 So are these:
 - Which of an edge's two ends splits. Each tear in the tests' engine is compared with a plain model.

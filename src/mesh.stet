@@ -115,6 +115,13 @@ pub fn Mesh.area(self, triangle: Size) -> F64 {
   triangle_area(@position_at(first), @position_at(first + 1), @position_at(first + 2))
 }
 
+// Returns a unit vector that's square to a triangle, or zero if it's been crushed into a line.
+pub fn Mesh.normal(self, triangle: Size) -> geometry.Vector {
+  first = @position_at(3 * triangle)
+  (b, c) = (@position_at(3 * triangle + 1), @position_at(3 * triangle + 2))
+  (b - first).cross(c - first).normalize_or_zero()
+}
+
 // Whether a triangle's area is so small for its length that rounding could make its height 0.
 // Bending divides by that height.
 fn Mesh.is_flat(self, triangle: Size) -> Bool {

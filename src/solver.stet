@@ -1,6 +1,7 @@
 // Moves the cloth through one step, in many small substeps.
 import ./air { Airflow }
 import ./bending
+import ./buckling
 import ./fabric { Fabric }
 import ./geometry { Vector }
 import ./material { Material }
@@ -43,6 +44,7 @@ pub fn advance(
   })
 
   for pin in scene.pins { particles[pin.point].inverse_mass = 0.0 }
+  buckling.nudge(edit particles, mesh, fabric.rest_lengths)
 
   // A sphere that has only just appeared should move the cloth aside without throwing it.
   var nearby = Nearby.new(fabric.mean_length)
