@@ -1,6 +1,7 @@
 #undef NDEBUG
 #include "rig.h"
 #include <assert.h>
+#include <math.h>
 #include <stdlib.h>
 #include <string.h>
 
@@ -59,8 +60,12 @@ void pin_column(Rig *rig, int column) {
 }
 
 void step_rig(Rig *rig, cloth_Vec3 wind, const cloth_Sphere *sphere) {
+  step_among(rig, wind, (cloth_SphereSlice){sphere, sphere != NULL});
+}
+
+void step_among(Rig *rig, cloth_Vec3 wind, cloth_SphereSlice spheres) {
   cloth_Scene scene = {.seconds = 1.0f / 60, .gravity = {0, -9.8f, 0}, .wind = {wind, 0.15f},
-                       .pins = {rig->pins, rig->pin_count}, .spheres = {sphere, sphere != NULL}};
+                       .pins = {rig->pins, rig->pin_count}, .spheres = spheres};
   cloth_TickOrBadStep tick = cloth_Cloth_step(&rig->cloth, &scene);
   assert(tick.kind == cloth_TickOrBadStep_ok);
   for (size_t i = 0; i < rig->pin_count; i++) {
@@ -70,6 +75,20 @@ void step_rig(Rig *rig, cloth_Vec3 wind, const cloth_Sphere *sphere) {
   rig->ticks++;
   if (!rig->first_tear && tick.ok.splits.size > 0) rig->first_tear = rig->ticks;
   cloth_drop_Tick(&tick.ok);
+}
+
+double depth_in(const Rig *rig, cloth_Sphere sphere) {
+  cloth_Vec3Slice positions = cloth_Cloth_positions(&rig->cloth);
+  double depth = 0;
+  for (size_t point = 0; point < positions.size; point++) {
+    depth = fmax(depth, sphere.radius - distance(positions.data[point], sphere.to));
+  }
+  return depth;
+}
+
+double distance(cloth_Vec3 a, cloth_Vec3 b) {
+  double x = (double)a.x - b.x, y = (double)a.y - b.y, z = (double)a.z - b.z;
+  return sqrt(x * x + y * y + z * z);
 }
 
 uint32_t piece_at(const Rig *rig, uint32_t point) {

@@ -37,4 +37,12 @@ void pin_column(Rig *rig, int column);
 // Steps once in a gusty wind, and checks that the pins are obeyed. `sphere` may be NULL.
 void step_rig(Rig *rig, cloth_Vec3 wind, const cloth_Sphere *sphere);
 
+// The same, with any number of spheres.
+void step_among(Rig *rig, cloth_Vec3 wind, cloth_SphereSlice spheres);
+
+// Returns how far the deepest point is inside a sphere as its step ends, or 0 if none is.
+double depth_in(const Rig *rig, cloth_Sphere sphere);
+
+double distance(cloth_Vec3 a, cloth_Vec3 b);
+
 uint32_t piece_at(const Rig *rig, uint32_t point);
