@@ -19,7 +19,9 @@
 3. Pinned points stay exactly where the caller puts them.
 4. An engine that applies each step's changes has the same mesh as the library, so textures stay put.
 5. A piece that comes loose is reported once, in the step that frees it, and nothing holds it back.
-6. A step leaves no unpinned point inside a sphere.
+6. A step leaves no unpinned point inside a sphere, apart from a pinch. While two spheres overlap with
+   cloth between them, a point may end a step inside them, by no more than they overlap. Spheres that
+   overlap on the same side of the cloth get no exception.
 7. Bad input is refused and changes nothing, and a position is never NaN or infinite.
 8. A default banner of 37 by 25 points, 4 cm apart, doesn't tear if it only hangs or flaps, in winds up
    to 6 m/s on two corners, or 12 m/s on a pole.
@@ -42,7 +44,11 @@
 - A pin wins over a sphere, so a pinned point may be inside one. A point that's torn from it there is
   pushed out in the same step. Every other new point starts at its source, and at the same speed.
 - A sphere that appears in the cloth moves it aside, and gives it no speed but that of springing back.
-- A point leaves two spheres that overlap by nearly the shortest way, in whichever order they're listed.
+- Cloth is between two spheres if it crosses the line between their centers. If they overlap by no more
+  than 2.5 cm, it's also between them where they press on the two faces of its border.
+- Only the cloth at a pinch may be inside the spheres. A pinch doesn't grip, so cloth can slide out.
+- A point leaves two spheres that overlap on one side of the cloth by nearly the shortest way, in
+  whichever order they're listed.
 - How firmly a piece hangs doesn't depend on another piece's pins, or on whether its own are still or
   gently carried together.
 - A point may be pinned twice in a step only if both pins give the same position.

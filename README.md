@@ -66,7 +66,10 @@ int main(void) {
 - A sphere that passes in fewer than `ticks_to_tear` ticks may leave no hole, and one that moves more
   than its radius in a substep may miss altogether. Cloth doesn't collide with itself.
 - Move a sphere in from outside. One that appears deep in the cloth stretches it, so that it springs
-  away. Two that close on the cloth until they overlap may tear it.
+  away.
+- Two spheres may pinch the cloth from its opposite sides, as a hand and a body do. It stays whole
+  while they overlap by up to 2 cm, and a deeper pinch may tear it. The points there may be inside
+  them, by no more than they overlap, until they part. A pinch doesn't grip, so hold cloth by a pin.
 - Weld points that are all but in the same place, since an edge of 0.01 mm can tear by itself.
 - The time to make a cloth grows with the square of the number of triangles at one point. It's 0.01 s
   for 2,000 of them, and 7 s for 64,000.
@@ -142,7 +145,9 @@ make one is refused.
 ## What's only tested
 No proof says where the solver moves an unpinned point, so all of that is only tested:
 - That no unpinned point of a triangle ends a step inside a sphere, beyond rounding, even where spheres
-  overlap, and even if it has just been torn from a pin. The tests' engine checks that in every step.
+  overlap, and even if it has just been torn from a pin. In a pinch, that none is deeper than the
+  spheres overlap. The tests' engine checks both in every step.
+- That cloth stays whole in a pinch of up to 2 cm.
 - Where a point starts that's torn from a pin inside a sphere, and that it doesn't go far to leave.
 - That nothing holds a loose piece back, and that it falls freely.
 - That scenes of everyday sizes don't overflow.

@@ -2,22 +2,19 @@
 import ./air { Airflow }
 import ./bending
 import ./buckling
+import ./contacts { Contacts }
 import ./fabric { Fabric }
 import ./geometry { Vector }
 import ./material { Material }
 import ./mesh { Mesh }
-import ./nearby { Nearby }
 import ./particle { Motion, Particle }
 import ./passes { Passes }
 import ./pieces { Pieces }
 import ./scene { Scene }
-import ./spheres { Ball }
+import ./spheres
 
 // In meters per second. Cloth that's pushed no faster than this doesn't look thrown.
 const gentle_speed = 0.01
-
-// Cloth that's pinned in a sphere, or caught between two, may never get clear.
-const most_rounds = 16
 
 // Returns each point's motion at the end of the step. `drift` is how far the wind has blown so far.
 pub fn advance(
@@ -47,9 +44,9 @@ pub fn advance(
   buckling.nudge(edit particles, mesh, fabric.rest_lengths)
 
   // A sphere that has only just appeared should move the cloth aside without throwing it.
-  var nearby = Nearby.new(fabric.mean_length)
+  var contacts = Contacts.new(fabric.mean_length)
   first_balls = spheres.balls_at(scene.spheres, 0, material.substeps)
-  make_room(edit particles, edit nearby, mesh, first_balls, gentle_speed * seconds)
+  contacts.make_room(edit particles, mesh, first_balls, gentle_speed * seconds)
 
   // A velocity is kept as where the point was a substep ago, so moving a point also changes it.
   var previous = List.filled_by(
@@ -70,52 +67,19 @@ pub fn advance(
     passes.correct(edit particles, stretch_firmness)
 
     balls = spheres.balls_at(scene.spheres, substep, material.substeps)
-    push_out(edit particles, edit nearby, previous, mesh, balls, material.friction)
+    contacts.push_out(edit particles, previous, mesh, balls, material.friction)
   }
 
-  List.filled_by(particles.size, point => {
-    position = particles[point].position
-    Motion { position, velocity: (position - previous[point]) / seconds }
+  // These are taken first, so that cloth that's left in a pinch that has ended isn't thrown out.
+  velocities =
+    List.filled_by(particles.size, point => (particles[point].position - previous[point]) / seconds)
+  last_balls = spheres.balls_at(scene.spheres, material.substeps, material.substeps)
+  contacts.finish(edit particles, mesh, last_balls)
+
+  List.filled_by(particles.size, point => Motion {
+    position: particles[point].position,
+    velocity: velocities[point],
   })
-}
-
-// Pushes the cloth out of the balls until no point moves by more than `slack`. One round isn't
-// enough, since pushing a triangle out tilts it and its neighbors in.
-fn make_room(
-  edit particles: [Particle],
-  edit nearby: Nearby,
-  mesh: Mesh,
-  balls: [Ball],
-  slack: F64,
-) {
-  for _ in 0..most_rounds {
-    places = particles.map(particle => particle.position)
-    push_out(edit particles, edit nearby, places, mesh, balls, 0.0)
-
-    var farthest = 0.0
-    for point, place in places {
-      farthest = max(farthest, (particles[point].position - place).length())
-    }
-
-    if farthest <= slack { return }
-  }
-}
-
-// Pushes each triangle out of the balls once, and then each point.
-fn push_out(
-  edit particles: [Particle],
-  edit nearby: Nearby,
-  previous: [Vector],
-  mesh: Mesh,
-  balls: [Ball],
-  friction: F64,
-) {
-  nearby.update(particles, mesh.indices, balls)
-  for pair in nearby.pairs {
-    spheres.push_triangle(edit particles, previous, pair.points, balls[pair.ball], friction)
-  }
-
-  spheres.push_points(edit particles, balls)
 }
 
 // Moves each free point as if it weren't joined to any other.

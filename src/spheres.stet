@@ -16,7 +16,22 @@ pub spec fn ends_around(sphere: Sphere, position: Vec3) -> Bool {
 }
 
 // A sphere at the end of a substep, and how far it moved in that substep.
-pub data Ball { center: Vector, radius: F64, travel: Vector }
+pub data Ball { center: Vector, radius: F64, travel: Vector, dents: List<Dent> = [] }
+
+// Where a ball gives way to another that pinches the cloth against it. It gives way by `depth`
+// within `radius` of the other's center, and by less and less over the next `depth` beyond that.
+pub data Dent { center: Vector, radius: F64, depth: F64 }
+
+// Returns how large the ball is for cloth that's at this place.
+fn Ball.radius_at(self, place: Vector) -> F64 {
+  var deepest = 0.0
+  for dent in @dents {
+    gap = max((place - dent.center).length() - dent.radius, 0.0)
+    deepest = max(deepest, dent.depth - gap)
+  }
+
+  @radius - deepest
+}
 
 fn Ball.holds(self, place: Vector) -> Bool {
   (place - @center).length_squared() < @radius * @radius
@@ -63,7 +78,8 @@ pub fn push_triangle(
 
   if not ball.holds(contact) { return }
   outward = ball.outward(contact)
-  depth = ball.radius - (contact - ball.center).length()
+  depth = ball.radius_at(contact) - (contact - ball.center).length()
+  if depth < 0.0 { return }
 
   // Friction takes away sliding, up to an amount that grows with how hard the cloth is pressed.
   slip = contact - before - ball.travel
@@ -81,11 +97,17 @@ pub fn push_triangle(
   }
 }
 
-// Leaves no free point inside any ball.
+// Leaves no free point inside any ball, or deeper than its dents.
 pub fn push_points(edit particles: [Particle], balls: [Ball]) {
   for edit particle in particles {
     if particle.is_free() and balls.any(ball => ball.holds(particle.position)) {
-      particle.position = escape(particle.position, balls)
+      met = balls.map(ball => Ball {
+        center: ball.center,
+        radius: ball.radius_at(particle.position),
+        travel: ball.travel,
+      })
+
+      particle.position = escape(particle.position, met)
     }
   }
 }

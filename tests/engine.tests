@@ -1,9 +1,10 @@
 // Plays the part of an engine that trusts nothing. It keeps its own mesh and its own count of
 // strain, from what each step returns, and holds every step to the rules in NOTES.md.
 import /cloth { Cloth, Tick }
-import /src/geometry { Vec3 }
+import /src/geometry { Vec3, Vector, nearest_weights }
 import /src/material { Material }
 import /src/scene { Scene }
+import /src/spheres { Sphere }
 import ./helpers { Sheet, distance }
 import ./tear_model { Tearing }
 
@@ -37,6 +38,7 @@ pub fn Engine.step(edit self, scene: Scene) -> Tick {
   tick = @cloth.step(scene)
   for pin in scene.pins { expect tick.positions[pin.point] == pin.position }
 
+  untorn = copy @indices
   due = @count_strain(tick.positions)
   Tearing { before: @indices, homes: @homes, due }.expect_rules(tick)
   for split in tick.splits {
@@ -56,7 +58,7 @@ pub fn Engine.step(edit self, scene: Scene) -> Tick {
     expect @indices.has(split.point) and @indices.has(split.source)
   }
 
-  @expect_clear_of_spheres(tick, scene)
+  @expect_clear_of_spheres(tick, scene, untorn)
   @follow_pieces(tick, scene)
   tick
 }
@@ -66,8 +68,9 @@ fn is_pinned_in_sphere(point: u32, scene: Scene) -> Bool {
   scene.spheres.any(sphere => distance(pin.position, sphere.to) <= sphere.radius)
 }
 
-// No point of a triangle is inside a sphere unless it's pinned. That includes the new points.
-fn Engine.expect_clear_of_spheres(self, tick: Tick, scene: Scene) {
+// No point of a triangle is inside a sphere unless it's pinned, or deeper than that sphere overlaps
+// another with cloth between them. That includes the new points.
+fn Engine.expect_clear_of_spheres(self, tick: Tick, scene: Scene, untorn: [u32]) {
   for point in Set.of(@indices) {
     if scene.pins.any(pin => pin.point == point) { continue }
     position = tick.positions[point]
@@ -76,9 +79,41 @@ fn Engine.expect_clear_of_spheres(self, tick: Tick, scene: Scene) {
       rounding = 1e-7 * position.widen().length()
         + 1e-11 * (sphere.to.widen().length() + sphere.radius)
         + 1e-44
-      expect distance(position, sphere.to) >= sphere.radius - rounding
+      depth = sphere.radius - distance(position, sphere.to) - rounding
+      expect depth <= 0.0 or scene.spheres.any(other => {
+        depth <= overlap(sphere, other) and is_pinch(sphere, other, tick.positions, untorn)
+      })
     }
   }
+}
+
+fn overlap(a: Sphere, b: Sphere) -> F64 { F64(a.radius) + F64(b.radius) - distance(a.to, b.to) }
+
+// Whether some triangle has one of the spheres on each side of it, and either crosses the line
+// between their centers, or is no farther from each than they overlap.
+fn is_pinch(a: Sphere, b: Sphere, positions: [Vec3], indices: [u32]) -> Bool {
+  (from, to) = (a.to.widen(), b.to.widen())
+  rounding = 1e-6 * (1.0 + from.length())
+  from != to and indices.chunks(3).any(points => {
+    places = [
+      positions[points[0]].widen(),
+      positions[points[1]].widen(),
+      positions[points[2]].widen(),
+    ]
+    normal = (places[1] - places[0]).cross(places[2] - places[0]).normalize_or_zero()
+    (above, below) = (normal.dot(from - places[0]), normal.dot(to - places[0]))
+    if min(above, below) > rounding or max(above, below) < -rounding { return false }
+
+    crossing = from.mix(to, above / (above - below))
+    reach = overlap(a, b) + rounding
+    gap(places, crossing) < rounding
+      or (gap(places, from) < a.radius + reach and gap(places, to) < b.radius + reach)
+  })
+}
+
+fn gap(triangle: [Vector; 3], place: Vector) -> F64 {
+  weights = nearest_weights(triangle, place)
+  (triangle[0] * weights[0] + triangle[1] * weights[1] + triangle[2] * weights[2] - place).length()
 }
 
 fn Engine.follow_pieces(edit self, tick: Tick, scene: Scene) {

@@ -89,7 +89,9 @@ pub fn Sheet.level(self) -> Sheet {
   Sheet { ..self, positions: @positions.map(position => at(position.x, 0.0, -position.y)) }
 }
 
-pub fn between(edit rng: random.Rng, low: F64, high: F64) -> F64 { low + (high - low) * rng.float() }
+pub fn between(edit rng: random.Rng, low: F64, high: F64) -> F64 {
+  low + (high - low) * rng.float()
+}
 
 // Returns the sheet's points, each moved a little at random, with various masses and some pinned.
 pub fn jostled(sheet: Sheet, seed: u32) -> List<Particle> {
