@@ -8,9 +8,9 @@
   each tore 1 of 100 banners. For now it doesn't. More substeps should help, but every step would pay.
 - Should the two faces of a double-sided triangle always stay together? For now they're two triangles,
   so a lone pair that's overstretched peels apart. Keeping them together needs an exception to rule 2.
-- Should a sphere that appears deep in the cloth be eased in? For now the cloth is wrapped around it
-  at once, as rule 6 asks, and springs back, at 10 m/s from a depth of 9 cm. Easing it in would leave
-  points inside for a few ticks.
+- Should a sphere that appears around a pin leave the cloth whole? If the pin is deeper in it than an
+  edge is long, rules 3 and 6 overstretch that edge, and rule 2 tears it. Those rules win for now. The
+  other choice is to let the points next to such a pin stay inside.
 
 ## Rules that must always hold
 1. Tearing never changes the number of triangles, and never leaves one pointing at a missing point.
@@ -43,7 +43,9 @@
 - A mesh may start in several pieces, which no step reports.
 - A pin wins over a sphere, so a pinned point may be inside one. A point that's torn from it there is
   pushed out in the same step. Every other new point starts at its source, and at the same speed.
-- A sphere that appears in the cloth moves it aside, and gives it no speed but that of springing back.
+- A sphere that appears in the cloth isn't eased in. It moves the cloth aside in that step, and gives
+  it no speed. If a point was over a tenth of an edge deep, its whole piece is drawn in to make slack,
+  and its flutter is damped, less and less, for 2 seconds. So is a piece that's let go inside a sphere.
 - Cloth is between two spheres if it crosses the line between their centers. If they overlap by no more
   than 2.5 cm, it's also between them where they press on the two faces of its border.
 - Only the cloth at a pinch may be inside the spheres. A pinch doesn't grip, so cloth can slide out.

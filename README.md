@@ -65,8 +65,12 @@ int main(void) {
 - Only points are pushed clear of spheres exactly, so make a sphere a little larger than it's drawn.
 - A sphere that passes in fewer than `ticks_to_tear` ticks may leave no hole, and one that moves more
   than its radius in a substep may miss altogether. Cloth doesn't collide with itself.
-- Move a sphere in from outside. One that appears deep in the cloth stretches it, so that it springs
-  away.
+- A still sphere may appear in hanging cloth, up to half its radius and at most 15 cm deep, as when a
+  cape starts partly inside its wearer. The cloth is outside it when that step ends, stays whole, and
+  then settles at no more than 3 m/s. Deeper than that, it may tear or spring away. So may cloth that's
+  held taut, and cloth tears off a pin that's deeper in a sphere than an edge is long.
+- That step can take 20 times as long as the others, and the cloth flutters less for two seconds. So
+  start a moving sphere where it ended the last step, or it appears afresh in each.
 - Two spheres may pinch the cloth from its opposite sides, as a hand and a body do. It stays whole
   while they overlap by up to 2 cm, and a deeper pinch may tear it. The points there may be inside
   them, by no more than they overlap, until they part. A pinch doesn't grip, so hold cloth by a pin.
@@ -147,7 +151,8 @@ No proof says where the solver moves an unpinned point, so all of that is only t
 - That no unpinned point of a triangle ends a step inside a sphere, beyond rounding, even where spheres
   overlap, and even if it has just been torn from a pin. In a pinch, that none is deeper than the
   spheres overlap. The tests' engine checks both in every step.
-- That cloth stays whole in a pinch of up to 2 cm.
+- That default cloth stays whole in a pinch of up to 2 cm, and settles around a sphere that appears.
+  Both are tried in scenes that are drawn at random, so a rare failure isn't ruled out.
 - Where a point starts that's torn from a pin inside a sphere, and that it doesn't go far to leave.
 - That nothing holds a loose piece back, and that it falls freely.
 - That scenes of everyday sizes don't overflow.

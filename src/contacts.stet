@@ -16,6 +16,26 @@ pub fn Contacts.new(margin: F64) -> Contacts {
   Contacts { nearby: Nearby.new(margin), pinches: Pinches.new() }
 }
 
+// Returns the free points that are more than `depth` inside a ball. No step leaves one there, so
+// the ball has just appeared, or a pin has let go.
+pub fn Contacts.find_sunk(
+  edit self,
+  particles: [Particle],
+  mesh: Mesh,
+  balls: [Ball],
+  depth: F64,
+) -> Set<u32> {
+  dented = @meet(particles, mesh, balls)
+  var sunk = Set<u32>()
+  for point, particle in particles {
+    if particle.is_free() and dented.any(ball => ball.depth_of(particle.position) > depth) {
+      sunk.add(u32(point))
+    }
+  }
+
+  sunk
+}
+
 // Pushes the cloth out of the balls until no point moves by more than `slack`. One round isn't
 // enough, since pushing a triangle out tilts it and its neighbors in.
 pub fn Contacts.make_room(
@@ -47,9 +67,7 @@ pub fn Contacts.push_out(
   balls: [Ball],
   friction: F64,
 ) {
-  @nearby.update(particles, mesh.indices, balls)
-  @pinches.find(particles, @nearby, balls)
-  dented = @pinches.dent(balls)
+  dented = @meet(particles, mesh, balls)
   for pair in @nearby.pairs {
     spheres.push_triangle(edit particles, previous, pair.points, dented[pair.ball], friction)
   }
@@ -65,4 +83,11 @@ pub fn Contacts.finish(edit self, edit particles: [Particle], mesh: Mesh, balls:
     if not @pinches.release(particles, @nearby, balls) { return }
     spheres.push_points(edit particles, @pinches.dent(balls))
   }
+}
+
+// Catches up with the cloth and the balls, and returns the balls with their dents.
+fn Contacts.meet(edit self, particles: [Particle], mesh: Mesh, balls: [Ball]) -> List<Ball> {
+  @nearby.update(particles, mesh.indices, balls)
+  @pinches.find(particles, @nearby, balls)
+  @pinches.dent(balls)
 }

@@ -2,7 +2,12 @@
 import ./geometry { Vector }
 
 // What a point carries from one step to the next.
-pub data Motion { position: Vector, velocity: Vector }
+pub data Motion {
+  position: Vector,
+  velocity: Vector,
+  // For how many more seconds its piece is settling around a sphere that appeared in it.
+  settling_for: F64 = 0.0,
+}
 
 // A point during a step.
 pub data Particle {

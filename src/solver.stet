@@ -11,10 +11,8 @@ import ./particle { Motion, Particle }
 import ./passes { Passes }
 import ./pieces { Pieces }
 import ./scene { Scene }
+import ./settling
 import ./spheres
-
-// In meters per second. Cloth that's pushed no faster than this doesn't look thrown.
-const gentle_speed = 0.01
 
 // Returns each point's motion at the end of the step. `drift` is how far the wind has blown so far.
 pub fn advance(
@@ -45,8 +43,24 @@ pub fn advance(
 
   // A sphere that has only just appeared should move the cloth aside without throwing it.
   var contacts = Contacts.new(fabric.mean_length)
-  first_balls = spheres.balls_at(scene.spheres, 0, material.substeps)
-  contacts.make_room(edit particles, mesh, first_balls, gentle_speed * seconds)
+  passes = Passes.plan(mesh, fabric, pieces, scene.pins, material.pin_passes)
+  struck = settling.move_aside(
+    edit particles,
+    edit contacts,
+    mesh,
+    fabric.mean_length,
+    pieces,
+    material,
+    scene,
+    (edit relaxing) => {
+      bending.correct(edit relaxing, fabric.hinges, bend_firmness)
+      passes.correct(edit relaxing, stretch_firmness)
+    },
+  )
+
+  var settling_for = motions.map(motion => motion.settling_for)
+  for point in struck { settling_for[point] = settling.duration }
+  is_settling = settling_for.any(left => left > 0.0)
 
   // A velocity is kept as where the point was a substep ago, so moving a point also changes it.
   var previous = List.filled_by(
@@ -54,9 +68,12 @@ pub fn advance(
     point => particles[point].position - motions[point].velocity * seconds,
   )
 
-  passes = Passes.plan(mesh, fabric, pieces, scene.pins, material.pin_passes)
   for substep in 1..=material.substeps {
     progress = F64(substep) / F64(material.substeps)
+    if is_settling {
+      settling.damp(particles, edit previous, mesh.indices, settling_for, seconds)
+    }
+
     coast(edit particles, edit previous, flows, fall)
     for pin in scene.pins {
       start = motions[pin.point].position
@@ -79,6 +96,7 @@ pub fn advance(
   List.filled_by(particles.size, point => Motion {
     position: particles[point].position,
     velocity: velocities[point],
+    settling_for: max(settling_for[point] - scene.seconds, 0.0),
   })
 }
 

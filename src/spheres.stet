@@ -33,6 +33,9 @@ fn Ball.radius_at(self, place: Vector) -> F64 {
   @radius - deepest
 }
 
+// Returns how far inside a place is, allowing for the dents. It's below 0 for one that's outside.
+pub fn Ball.depth_of(self, place: Vector) -> F64 { @radius_at(place) - (place - @center).length() }
+
 fn Ball.holds(self, place: Vector) -> Bool {
   (place - @center).length_squared() < @radius * @radius
 }
@@ -78,7 +81,7 @@ pub fn push_triangle(
 
   if not ball.holds(contact) { return }
   outward = ball.outward(contact)
-  depth = ball.radius_at(contact) - (contact - ball.center).length()
+  depth = ball.depth_of(contact)
   if depth < 0.0 { return }
 
   // Friction takes away sliding, up to an amount that grows with how hard the cloth is pressed.

@@ -1,0 +1,142 @@
+// Lets cloth settle around a sphere that has appeared in it.
+//
+// Moving the cloth aside stretches it over the sphere like a drum, and it would spring away. So
+// it's first relaxed, with no time passing. It then has to fall into place, where a fold or a
+// corner may crack like a whip, so its flutter is damped for a while.
+import ./contacts { Contacts }
+import ./geometry { Vector }
+import ./material { Material }
+import ./mesh { Mesh }
+import ./particle { Particle }
+import ./pieces { Pieces }
+import ./scene { Scene }
+import ./spheres { Ball }
+
+// In meters per second. Cloth that's pushed no faster than this doesn't look thrown.
+const gentle_speed = 0.01
+
+// In meters per second. Cloth that relaxes no faster than this has little spring left in it.
+const creeping_speed = 0.1
+
+// As a share of a side's length. A sphere that appears no deeper than this hardly stretches cloth.
+const harmless_depth = 0.1
+
+// Relaxing takes up to this many times the work of a step.
+const most_rounds = 16
+
+// The share of its speed that a point keeps from one substep of relaxing to the next. With more,
+// the cloth overshoots and is left high in the air. With less, it takes longer.
+const momentum = 0.85
+
+// How long flutter is damped for, in seconds. The damping fades steadily over that time.
+pub const duration = 2.0
+
+// How fast a triangle's points are brought to the same velocity at first, per second.
+const damping_rate = 300.0
+
+// Moves the cloth out of the spheres as the step begins, without giving it speed. Returns the
+// points of the pieces that had to be relaxed. `correct` makes one substep's corrections to their
+// shape.
+pub fn move_aside(
+  edit particles: [Particle],
+  edit contacts: Contacts,
+  mesh: Mesh,
+  mean_length: F64,
+  pieces: Pieces,
+  material: Material,
+  scene: Scene,
+  correct: fn(edit [Particle]),
+) -> Set<u32> {
+  // No time passes, so friction mustn't carry the cloth along with a sphere that's about to move.
+  balls = spheres.balls_at(scene.spheres, 0, material.substeps)
+    .map(ball => Ball { ..ball, travel: Vector.zero() })
+  slack = gentle_speed * (F64(scene.seconds) / F64(material.substeps))
+  sunk = contacts.find_sunk(particles, mesh, balls, harmless_depth * mean_length)
+  contacts.make_room(edit particles, mesh, balls, slack)
+  if sunk.is_empty() { return Set() }
+
+  struck = whole_pieces(sunk, mesh, pieces)
+  relax(
+    edit particles,
+    struck,
+    material.substeps,
+    creeping_speed * scene.seconds,
+    (edit creeping, previous) => {
+      correct(edit creeping)
+      contacts.push_out(edit creeping, previous, mesh, balls, material.friction)
+    },
+  )
+
+  contacts.make_room(edit particles, mesh, balls, slack)
+  struck
+}
+
+// Returns all the points of the pieces that have any of these.
+fn whole_pieces(points: Set<u32>, mesh: Mesh, pieces: Pieces) -> Set<u32> {
+  var numbers = Set<u32>(), all = Set<u32>()
+  for corner, point in mesh.indices {
+    if points.has(point) { numbers.add(pieces.numbers[corner / 3]) }
+  }
+
+  for corner, point in mesh.indices {
+    if numbers.has(pieces.numbers[corner / 3]) { all.add(point) }
+  }
+
+  all
+}
+
+// Lets the chosen points creep to where the cloth is slack, until a round of `substeps` moves none
+// by more than `slack`. `correct` makes a substep's corrections, given where the points were.
+fn relax(
+  edit particles: [Particle],
+  chosen: Set<u32>,
+  substeps: u32,
+  slack: F64,
+  correct: fn(edit [Particle], [Vector]),
+) {
+  var creeping = copy particles, previous = particles.map(particle => particle.position)
+  for point, edit particle in creeping {
+    if not chosen.has(u32(point)) { particle.inverse_mass = 0.0 }
+  }
+
+  for _ in 0..most_rounds {
+    for _ in 0..substeps {
+      for point, edit particle in creeping {
+        travel = (particle.position - previous[point]) * momentum
+        previous[point] = particle.position
+        particle.position += travel
+      }
+
+      correct(edit creeping, previous)
+    }
+
+    var farthest = 0.0
+    for point, edit particle in particles {
+      farthest = max(farthest, (creeping[point].position - particle.position).length())
+      particle.position = creeping[point].position
+    }
+
+    if farthest <= slack { return }
+  }
+}
+
+// Evens out the velocities within each triangle that's settling, for a substep of `seconds`. That
+// leaves a piece free to fall, swing or be carried. `left` is how long each point has to go.
+pub fn damp(
+  particles: [Particle],
+  edit previous: [Vector],
+  indices: [u32],
+  left: [F64],
+  seconds: F64,
+) {
+  for points in indices.chunks(3) {
+    share = min(damping_rate * seconds * left[points[0]] / duration, 1.0)
+    if share == 0.0 { continue }
+
+    var mean = Vector.zero()
+    for point in points { mean += (particles[point].position - previous[point]) / 3.0 }
+    for point in points {
+      previous[point] = previous[point].mix(particles[point].position - mean, share)
+    }
+  }
+}
