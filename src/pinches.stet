@@ -12,11 +12,15 @@ import ./spheres { Ball, Dent }
 // can pinch the very border of the cloth. Beyond it, they push a border out of their crease.
 const light_overlap = 0.025
 
+// In meters. Balls with no cloth between them are looked at again once they've closed by this much.
+const least_closing = 1e-4
+
 // What's been found during one step. A ball is named by its position in the list.
 pub type Pinches {
-  // Whether there's cloth between them, for each pair that has overlapped. A pinch lasts until
-  // `release`, since cloth that was suddenly squeezed out in a substep would be thrown.
-  is_pinch: Map<(Size, Size), Bool> = Map(),
+  // A pinch lasts until `release`, since cloth that was squeezed out in a substep would be thrown.
+  pairs: Set<(Size, Size)> = Set(),
+  // The pairs that had no cloth between them, and how far they overlapped then.
+  empty_at: Map<(Size, Size), F64> = Map(),
 }
 
 pub fn Pinches.new() -> Pinches { Pinches {} }
@@ -25,34 +29,35 @@ pub fn Pinches.new() -> Pinches { Pinches {} }
 pub fn Pinches.find(edit self, particles: [Particle], nearby: Nearby, balls: [Ball]) {
   for second in 0..balls.size {
     for first in 0..second {
-      depth = overlap(balls[first], balls[second])
-      if depth <= 0.0 { continue }
-
-      // Cloth can't get between balls that already overlap deeply, so one look is enough for them.
       pair = (first, second)
-      if @is_pinch.get(pair) is some(known) and (known or depth > light_overlap) { continue }
-      @is_pinch[pair] = has_cloth_between(pair, particles, nearby, balls)
+      depth = overlap(balls[first], balls[second])
+      if depth <= 0.0 or @pairs.has(pair) { continue }
+
+      // Looking is slow, and only balls that are closing on the cloth can begin to pinch it.
+      if @empty_at.get(pair) is some(before) {
+        if before > light_overlap or depth < before + least_closing { continue }
+      }
+
+      if has_cloth_between(pair, particles, nearby, balls) {
+        @pairs.add(pair)
+      } else {
+        @empty_at[pair] = depth
+      }
     }
   }
 }
 
 // Forgets the pinches that the cloth has left, and returns whether there were any.
 pub fn Pinches.release(edit self, particles: [Particle], nearby: Nearby, balls: [Ball]) -> Bool {
-  var has_released = false
-  for pair, edit is_pinch in @is_pinch {
-    if is_pinch and not has_cloth_between(pair, particles, nearby, balls) {
-      (is_pinch, has_released) = (false, true)
-    }
-  }
-
-  has_released
+  count = @pairs.size
+  @pairs.retain(pair => has_cloth_between(pair, particles, nearby, balls))
+  @pairs.size < count
 }
 
 // Returns the balls as the cloth meets them.
 pub fn Pinches.dent(self, balls: [Ball]) -> List<Ball> {
   var dented = copy balls
-  for (first, second), is_pinch in @is_pinch {
-    if not is_pinch { continue }
+  for (first, second) in @pairs {
     dented[first].dents.push(dent_in(balls[first], balls[second]))
     dented[second].dents.push(dent_in(balls[second], balls[first]))
   }
