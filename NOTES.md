@@ -1,13 +1,6 @@
 # Notes
 
 ## Open questions about the spec
-- Where should a point start that's torn from a pin inside a sphere? It can't both start at its source
-  and end the step outside the sphere. Rule 6 wins for now, so it starts on the surface. The other
-  choice is to let it stay inside for that one tick.
-- Does rule 8 cover a banner that starts out level, or a gale that reverses in one tick? At the limits,
-  each tore 1 of 100 banners. For now it doesn't. More substeps should help, but every step would pay.
-- Should the two faces of a double-sided triangle always stay together? For now they're two triangles,
-  so a lone pair that's overstretched peels apart. Keeping them together needs an exception to rule 2.
 - Should a sphere that appears around a pin leave the cloth whole? If the pin is deeper in it than an
   edge is long, rules 3 and 6 overstretch that edge, and rule 2 tears it. Those rules win for now. The
   other choice is to let the points next to such a pin stay inside.
@@ -24,7 +17,8 @@
    overlap on the same side of the cloth get no exception.
 7. Bad input is refused and changes nothing, and a position is never NaN or infinite.
 8. A default banner of 37 by 25 points, 4 cm apart, doesn't tear if it only hangs or flaps, in winds up
-   to 6 m/s on two corners, or 12 m/s on a pole.
+   to 6 m/s on two corners, or 12 m/s on a pole. That doesn't cover a banner that starts level, or a
+   gale that reverses in one tick.
 
 ## Other rules
 - The default strength is 0.25 and the default ticks to tear are 2. A banner is kept whole by holding
@@ -41,8 +35,8 @@
 - Points keep their numbers. New ones are added at the end, and none is removed, however far it falls.
 - When a piece breaks, a pinned part keeps its number, or else the largest does. The others are new.
 - A mesh may start in several pieces, which no step reports.
-- A pin wins over a sphere, so a pinned point may be inside one. A point that's torn from it there is
-  pushed out in the same step. Every other new point starts at its source, and at the same speed.
+- A pin wins over a sphere, so a pinned point may be inside one. A point that's torn from it there
+  starts on the surface. Every other new point starts at its source, and at the same speed.
 - A sphere that appears in the cloth isn't eased in. It moves the cloth aside in that step, and gives
   it no speed. If a point was over a tenth of an edge deep, its whole piece is drawn in to make slack,
   and its flutter is damped, less and less, for 2 seconds. So is a piece that's let go inside a sphere.
@@ -56,7 +50,7 @@
 - A point may be pinned twice in a step only if both pins give the same position.
 - A point that no triangle uses moves only if it's pinned. Spheres ignore it.
 - Triangles may be wound either way, be double-sided, or share an edge with several others. One with
-  no area is refused.
+  no area is refused. The faces of a double-sided triangle are two triangles, and may peel apart.
 - A step of 0 seconds is refused, so a paused game shouldn't step.
 - Flat cloth that's pushed together folds, to either side, even in still air. It starts to once an edge
   is 3% too short, so a default banner that only hangs stays flat.

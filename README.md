@@ -57,6 +57,8 @@ int main(void) {
 - Units are meters, kilograms and seconds. Step by a fixed time, since tearing counts ticks.
 - The mesh is the cloth's shape at rest. Triangles are joined only where they share an index, so weld
   the points along a texture seam.
+- Give the library just one face of double-sided cloth, and draw both. To the library, two faces are
+  two triangles, which may peel apart.
 - Pins and spheres are given afresh in each step. To snag the cloth, start pinning a point. To let
   go, leave it out. A pin that jumps far yanks the cloth, so to teleport a cape, make a new one.
 - A curtain folds when its hooks slide together, but it needs room between them. Leave at least one
