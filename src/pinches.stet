@@ -1,5 +1,4 @@
-// Finds the pairs of balls that overlap with cloth between them, and dents them to make room for
-// it.
+// Finds the pairs of balls that overlap with cloth between them, and dents them to make room.
 //
 // There's no way between two such balls. Cloth that had to be outside both would be forced away
 // from the middle in every direction, which makes a hole.
@@ -27,9 +26,14 @@ pub fn Pinches.new() -> Pinches { Pinches {} }
 
 // Adds the pinches that have begun. `nearby` has to be up to date.
 pub fn Pinches.find(edit self, particles: [Particle], nearby: Nearby, balls: [Ball]) {
-  for second in 0..balls.size {
-    for first in 0..second {
-      pair = (first, second)
+  // A scene may have many balls, and only a pair that has one near the cloth can pinch it.
+  var is_near = List.filled(balls.size, false)
+  for near in nearby.pairs { is_near[near.ball] = true }
+  for first in 0..balls.size {
+    if not is_near[first] { continue }
+    for second in 0..balls.size {
+      if is_near[second] and second <= first { continue }
+      pair = (min(first, second), max(first, second))
       depth = overlap(balls[first], balls[second])
       if depth <= 0.0 or @pairs.has(pair) { continue }
 
@@ -95,8 +99,8 @@ fn has_cloth_between(
     is_border_near = is_border_near or is_pressed(triangle, a, b)
   }
 
-  // It isn't caught if any of it is a fold that lies in the crease between the balls. Each layer of
-  // a fold hides the other from one of them.
+  // What looks like a border may be a fold that lies in the crease, with both balls on one side of
+  // it. Each layer of such a fold hides the other from one of them.
   is_border_near and nearby.pairs.all(near => {
     triangle = Triangle.at(near.points, particles)
     not is_pressed(triangle, a, b)
