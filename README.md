@@ -68,13 +68,13 @@ int main(void) {
 - A sphere that passes in fewer than `ticks_to_tear` ticks may leave no hole, and one that moves more
   than its radius in a substep may miss altogether. Cloth doesn't collide with itself.
 - A still sphere may appear in hanging cloth, up to half its radius and at most 15 cm deep, as when a
-  cape starts partly inside its wearer. The cloth is outside it when that step ends, stays whole, and
-  then settles at no more than 3 m/s. Deeper than that, it may tear or spring away. So may cloth that's
-  held taut, and cloth tears off a pin that's deeper in a sphere than an edge is long.
-- That step can take 20 times as long as the others, and the cloth flutters less for two seconds. So
-  start a moving sphere where it ended the last step, or it appears afresh in each.
-- Two spheres may pinch the cloth from its opposite sides, as a hand and a body do. It stays whole
-  while they overlap by up to 2 cm, and a deeper pinch may tear it. The points there may be inside
+  cape starts partly inside its wearer. The cloth is outside it when that step ends. Default cloth
+  stays whole, and then settles at no more than 3 m/s. It may tear or spring away if the sphere is
+  deeper or the cloth is held taut, and it tears at a pin that's deeper inside than an edge is long.
+- A step in which a sphere appears can take 20 times as long as usual, and the cloth then flutters less
+  for two seconds. So start a moving sphere where it ended the last step, or it appears in every step.
+- Two spheres may pinch the cloth from its opposite sides, as a hand and a body do. Default cloth stays
+  whole while they overlap by up to 2 cm, and a deeper pinch may tear it. The points there may be inside
   them, by no more than they overlap, until they part. A pinch doesn't grip, so hold cloth by a pin.
 - Weld points that are all but in the same place, since an edge of 0.01 mm can tear by itself.
 - The time to make a cloth grows with the square of the number of triangles at one point. It's 0.01 s
