@@ -1,14 +1,14 @@
 # Notes
 
 ## Open questions about the spec
-- Should a sphere that appears around a pin leave the cloth whole? If the pin is deeper in it than an
-  edge is long, rules 3 and 6 overstretch that edge, and rule 2 tears it. Those rules win for now. The
-  other choice is to let the points next to such a pin stay inside.
+- Should a seam along the border weaken the point where another seam meets it? Such a seam "does
+  nothing", but a stitched point has the least strength of "the seams through it". For now it counts
+  there, like any other seam. It never makes a point stitched that has just one panel.
 
 ## Rules that must always hold
 1. Tearing never changes the number of triangles, and never leaves one pointing at a missing point.
-2. Cloth tears only where strain has exceeded its strength for the set number of ticks, and it does
-   tear there.
+2. A point splits only where an edge has exceeded that point's strength for the set number of ticks,
+   and the cloth does tear there.
 3. Pinned points stay exactly where the caller puts them.
 4. An engine that applies each step's changes has the same mesh as the library, so textures stay put.
 5. A piece that comes loose is reported once, in the step that frees it, and nothing holds it back.
@@ -19,18 +19,37 @@
 8. A default banner of 37 by 25 points, 4 cm apart, doesn't tear if it only hangs or flaps, in winds up
    to 6 m/s on two corners, or 12 m/s on a pole. That doesn't cover a banner that starts level, or a
    gale that reverses in one tick.
+9. A stitched point only ever parts along its seams.
+10. Neither paint nor seams change how a cloth moves before its first split.
 
 ## Other rules
 - The default strength is 0.25 and the default ticks to tear are 2. A banner is kept whole by holding
   its shape, and never by letting it stretch further or for longer.
-- The ticks of strain have to be in a row. One tick within the cloth's strength starts an edge's
-  count again.
+- The ticks of strain have to be in a row. One tick within a point's strength starts an edge's count
+  there again.
+- A painted strength takes the place of the material's, and a new point has its source's. A painted or
+  seam strength of the largest finite value is never exceeded, however far an edge is stretched.
+- An edge is *due at one of its ends* when it has exceeded the strength that this point has now, at the
+  end of each of the last set number of ticks. So once a seam has opened, just the ticks over the
+  point's own strength count, including those from before it opened.
+- Only an end where an edge is due may split. If neither can, the edge just stretches.
+- Around a point of a seam, the *panels* are the groups of triangles that are joined across edges there
+  that no seam runs along, in the mesh as it was made. The point is *stitched* while it has several.
+- A stitched point has the least of its own strength and those of all the seams that were made through
+  it, even if one of them has already opened there. Any other point has its own.
+- A stitched point with a due edge *opens*: the whole panel of its most stretched due edge goes to a new
+  point, and nothing else does. The step reports that split as an opening.
+- Openings come before other tears, and the most stretched is first.
+- A stitched point waits a tick only if all of its due edges do. If some don't, it opens, and it's still
+  the panel of the most stretched that goes.
+- Strengths that are given have to be one for each point, so an empty list isn't the same as no paint.
+  A strength that's negative or not finite is refused. So is a seam that has under two points, names a
+  missing point, or has two in a row that no edge joins.
 - A scrap that hangs by a single point stays until an edge there is overstretched. So a rip can leave
   light tatters, which don't count as separate pieces.
 - Cloth can tear off a pin. The pinned point stays where it's put, and keeps at least one triangle,
   while the rest leaves on a new point that isn't pinned.
-- An edge that's due to tear waits a tick if it's beside one that has just torn, and that was at least
-  as strained.
+- An edge that's due waits a tick if it's beside a split that came before it in that step.
 - A triangle never breaks, so one that shares no points can be stretched without limit.
 - Points keep their numbers. New ones are added at the end, and none is removed, however far it falls.
 - When a piece breaks, a pinned part keeps its number, or else the largest does. The others are new.
@@ -40,6 +59,7 @@
 - A sphere that appears in the cloth isn't eased in. It moves the cloth aside in that step, and gives
   it no speed. If a point was over a tenth of an edge deep, its whole piece is drawn in to make slack,
   and its flutter is damped, less and less, for 2 seconds. So is a piece that's let go inside a sphere.
+- A sphere that appears around a pin may tear the cloth there.
 - Cloth is between two spheres if it crosses the line between their centers. If they overlap by no more
   than 2.5 cm, it's also between them where they press on the two faces of its border.
 - Only the cloth at a pinch may be inside the spheres. A pinch doesn't grip, so cloth can slide out.
