@@ -4,17 +4,15 @@ import ./src/cutting
 import ./src/fabric { Fabric }
 import ./src/geometry { Vec3, Vector, narrow }
 import ./src/material { BadMaterial, Material, is_good_material }
-import ./src/mesh {
-  BadMesh, Change, Mesh, Split, edited, ends, is_end, is_good_mesh, only_follows, span,
-}
+import ./src/mesh { BadMesh, Change, Mesh, Split, edited, ends, is_good_mesh, only_follows, span }
 import ./src/particle { Motion }
 import ./src/piece_rules { are_pieces, keeps_together, reports, reports_pins }
 import ./src/pieces { Piece, Pieces }
 import ./src/scene { BadStep, Pin, Scene, can_hold, is_good_scene, is_pinned_in_sphere }
 import ./src/solver
 import ./src/spheres
-import ./src/strain { Strain, due_sides, next_count }
-import ./src/tear_rules { are_beside, is_loose, parts, tears_or_waits }
+import ./src/strain { Strain, due_pulls, next_count }
+import ./src/tear_rules { are_beside, end_of, is_loose, parts, tears_or_waits }
 
 // A sheet of cloth, along with all the pieces that have been torn from it.
 pub type Cloth {
@@ -22,19 +20,23 @@ pub type Cloth {
   mesh: Mesh,
   fabric: Fabric,
   motions: List<Motion>,
+  // For each corner, the strength of its point.
+  strengths: List<F32>,
   strain: Strain,
   pieces: Pieces,
   // How far the wind has carried its gusts.
   drift: Vector = Vector.zero(),
 }
   claim @motions.size == @mesh.positions.size
-  claim @strain.ticks.size == @mesh.indices.size and @fabric.rest_lengths.size == @mesh.indices.size
+  claim @fabric.rest_lengths.size == @mesh.indices.size and @strengths.size == @mesh.indices.size
+  claim @strain.ticks.size == 2 * @mesh.indices.size
   claim @material.ticks_to_tear >= 1
   claim every count in @strain.ticks { count <= @material.ticks_to_tear }
   // Two triangles have the same piece number exactly if they hang together.
   claim are_pieces(@pieces.numbers, @mesh.indices)
   claim every method {
     identical(@material, old @material)
+      and identical(@strengths, old @strengths)
       and identical(@fabric.rest_lengths, old @fabric.rest_lengths)
       and identical(@fabric.rest_positions, old @fabric.rest_positions)
   }
@@ -72,8 +74,12 @@ export fn Cloth.new(positions: [Vec3], indices: [u32], material: Material) -> Cl
     every side in 0..indices.size {
       identical(result.fabric.rest_lengths[side], span(positions, ends(indices, side)))
         and identical(result.fabric.rest_positions[side], positions[indices[side]])
-        and result.strain.ticks[side] == 0
+        and identical(result.strengths[side], material.strength)
     }
+  }
+
+  claim if succeeds {
+    every count in result.strain.ticks { count == 0 }
   }
 
   material.check() catch problem { fail :material(problem) }
@@ -86,6 +92,7 @@ export fn Cloth.new(positions: [Vec3], indices: [u32], material: Material) -> Cl
     pieces: Pieces.new(mesh),
     mesh,
     motions,
+    strengths: List.filled(indices.size, material.strength),
     strain: Strain.new(indices.size),
   }
 }
@@ -127,44 +134,42 @@ export fn Cloth.step(edit self, scene: Scene) -> Tick fails BadStep {
     }
   }
 
-  // Each side's count is of the ticks in a row that have ended with it overstretched, going by the
-  // positions that the engine is given.
+  // Each pull's count is of the ticks in a row that have ended with its side over its point's
+  // strength, going by the positions that the engine is given.
   claim if succeeds {
-    every side, count in @strain.ticks {
-      length = span(result.positions, ends((old self).indices(), side))
-      count == next_count((old @strain.ticks)[side], length, @fabric.rest_lengths[side], @material)
+    every pull, count in @strain.ticks {
+      length = span(result.positions, ends((old self).indices(), pull / 2))
+      (rest_length, strength) = (@fabric.rest_lengths[pull / 2], @strengths[end_of(pull)])
+      was = (old @strain.ticks)[pull]
+      count == next_count(was, length, rest_length, strength, @material.ticks_to_tear)
     }
   }
 
-  // Cloth tears only at the end of a side whose count has reached the set number of ticks. That
-  // side goes to the new point, with just the corners that belong with it.
+  // Cloth tears only at a pull whose count has reached the set number of ticks. Its side goes to
+  // the new point, with just the corners that belong with it.
   claim if succeeds {
     every split in result.splits {
-      any side, count in @strain.ticks {
-        count == @material.ticks_to_tear
-          and is_end(split.source, (old self).indices(), side)
-          and parts(split, side, (old self).indices(), @indices(), @fabric.rest_positions)
+      any pull in due_pulls(@strain.ticks, @material) {
+        parts(split, pull, (old self).indices(), @indices(), @fabric.rest_positions)
       }
     }
   }
 
-  // It does tear there. A side that's due and has anything to tear from is parted, unless a split
+  // It does tear there. A side that's due at a point that can split is parted, unless a split
   // beside it has parted one that's at least as stretched.
   claim if succeeds {
-    due = due_sides(@strain.ticks, @material)
+    due = due_pulls(@strain.ticks, @material)
     before = (old self).indices()
     positions = result.positions[..(old self).positions().size]
-    every side in due {
-      is_loose(before, side)
-        or tears_or_waits(side, due, result.splits, positions, before, @indices(), old @fabric)
+    every pull in due {
+      is_loose(before, pull)
+        or tears_or_waits(pull, due, result.splits, positions, before, @indices(), old @fabric)
     }
   }
 
   // So cloth never just goes on stretching, as long as there's anything to tear.
   claim if succeeds and result.splits.is_empty() {
-    every side, count in @strain.ticks {
-      count < @material.ticks_to_tear or is_loose(@indices(), side)
-    }
+    every pull in due_pulls(@strain.ticks, @material) { is_loose(@indices(), pull) }
   }
 
   // Both points of a split keep a triangle, and no triangle is split at two points at once.
@@ -193,13 +198,13 @@ export fn Cloth.step(edit self, scene: Scene) -> Tick fails BadStep {
   var mesh = @mesh, strain = @strain
   mesh.move_to(final_positions(motions, scene.pins))
 
-  due = strain.record(mesh, @fabric.rest_lengths, @material)
+  due = strain.record(mesh, @fabric.rest_lengths, @strengths, @material)
   spec untorn = mesh
   tears = cutting.tear(edit mesh, @fabric, due)
   start_new_points(edit mesh, edit motions, tears.splits, scene)
   prove identical(mesh.positions[..untorn.positions.size], untorn.positions)
   prove if tears.splits.is_empty() {
-    every side in due { is_loose(mesh.indices, side) }
+    every pull in due { is_loose(mesh.indices, pull) }
   }
 
   // Tearing never joins triangles that were apart, so each new piece has one parent.

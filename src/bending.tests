@@ -45,7 +45,7 @@ test "a hinge that's torn open at either end moves nothing" {
   sheet = grid(2, 2)
   var square = Mesh.new(sheet.positions, sheet.indices), all = find_batches(square)
   corner = each(1, 2, 3, 4)
-  _ = square.tear([Cut { point: sheet.indices[corner], corners: [corner], side: corner }])
+  _ = square.tear([Cut { point: sheet.indices[corner], corners: [corner], pull: 2 * corner }])
   for edit batch in all { batch.follow_tears(square) }
 
   before = jostled(grid(5, 1), 1).map(particle => Particle { ..particle, inverse_mass: 1.0 })

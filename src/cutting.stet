@@ -1,20 +1,20 @@
-// Chooses where to split the cloth, given the sides that are due to tear.
+// Chooses where to split the cloth, given the pulls that are due to tear.
 //
 // The corners that share a point are its *fan*. A cut gives part of a fan to a new point.
 import ./fabric { Fabric }
-import ./geometry { Vec3, next_corner, opposite_corner }
+import ./geometry { Vec3, next_corner, opposite_corner, opposite_pull, pulled_corner }
 import ./mesh { Cut, Mesh, Tears, all_at, edited, only_follows }
 import ./tear_rules {
-  are_beside, behind_of, fan_of, far_end, hindmost_of, is_closed, is_joined, is_loose, is_near,
-  leaves, parts, share_edge, stretch, tears_or_waits,
+  are_beside, behind_of, end_of, fan_of, hindmost_of, is_closed, is_joined, is_loose, is_near,
+  leaves, parts, share_edge, stretch, tears_or_waits, toward_of,
 }
 
-// Tears a mesh at the sides that are due.
+// Tears a mesh at the pulls that are due.
 pub fn tear(edit mesh: Mesh, fabric: Fabric, due: [Size]) -> Tears {
   spec before = old mesh.indices
   spec first = old mesh.positions.size
   proved require fabric.rest_lengths.size == mesh.indices.size
-    and every side in due { side < mesh.indices.size }
+    and every pull in due { pull < 2 * mesh.indices.size }
   claim mesh.indices == edited(before, result.changes)
     and only_follows(before, mesh.indices, result.splits)
   claim every change in result.changes { change.corner < before.size }
@@ -31,8 +31,8 @@ pub fn tear(edit mesh: Mesh, fabric: Fabric, due: [Size]) -> Tears {
   }
 
   claim every split in result.splits {
-    any side in due {
-      parts(split, side, before, mesh.indices, fabric.rest_positions)
+    any pull in due {
+      parts(split, pull, before, mesh.indices, fabric.rest_positions)
     }
   }
 
@@ -42,53 +42,53 @@ pub fn tear(edit mesh: Mesh, fabric: Fabric, due: [Size]) -> Tears {
     }
   }
 
-  claim every side in due {
-    is_loose(before, side)
-      or tears_or_waits(side, due, result.splits, old mesh.positions, before, mesh.indices, fabric)
+  claim every pull in due {
+    is_loose(before, pull)
+      or tears_or_waits(pull, due, result.splits, old mesh.positions, before, mesh.indices, fabric)
   }
 
   cuts = choose_cuts(mesh, fabric, due)
   tears = mesh.tear(cuts)
   prove every index, cut in cuts {
     tears.splits[index].source == cut.point
-      and due.has(cut.side)
-      and parts(tears.splits[index], cut.side, before, mesh.indices, fabric.rest_positions)
+      and due.has(cut.pull)
+      and parts(tears.splits[index], cut.pull, before, mesh.indices, fabric.rest_positions)
   }
 
   tears
 }
 
-// Returns a cut at one end of each side that's due, the most stretched first. A side that touches
-// the triangles around an earlier cut is left for the next tick, since that cut may relieve it.
-// Otherwise a hard pull would turn the cloth to confetti.
+// Returns a cut for each side that's due, at an end where it's due, the most stretched first. A
+// side that touches the triangles around an earlier cut is left for the next tick, since that cut
+// may relieve it. Otherwise a hard pull would turn the cloth to confetti.
 fn choose_cuts(mesh: Mesh, fabric: Fabric, due: [Size]) -> List<Cut> {
   spec indices = mesh.indices
   proved require fabric.rest_lengths.size == indices.size
-    and every side in due { side < indices.size }
+    and every pull in due { pull < 2 * indices.size }
   claim every cut in result {
     cut.point < mesh.positions.size and all_at(cut.corners, cut.point, indices)
   }
 
   claim every cut in result { leaves_some(cut, indices) }
   claim every cut in result {
-    due.has(cut.side) and parts_its_side(cut, indices, fabric.rest_positions)
+    due.has(cut.pull) and parts_its_side(cut, indices, fabric.rest_positions)
   }
 
   claim every index, cut in result {
     every earlier in 0..index { not are_beside(indices, result[earlier].point, cut.point) }
   }
 
-  claim every side in due {
-    is_loose(indices, side) or any cut in result { answers(cut, side, mesh, fabric) }
+  claim every pull in due {
+    is_loose(indices, pull) or any cut in result { answers(cut, pull, mesh, fabric) }
   }
 
   var cuts = List<Cut>()
   if due.is_empty() { return cuts }
 
-  fans = find_fans(mesh)
+  (fans, due_at) = (find_fans(mesh), group_by_point(due, mesh))
   var is_near_cut = List.filled(mesh.positions.size, false)
   order = worst_first(due, mesh, fabric)
-  for place, side in order {
+  for place, pull in order {
     invariant every done in order[..place] {
       is_loose(indices, done) or any cut in cuts { answers(cut, done, mesh, fabric) }
     }
@@ -99,7 +99,7 @@ fn choose_cuts(mesh: Mesh, fabric: Fabric, due: [Size]) -> List<Cut> {
 
     invariant every cut in cuts { leaves_some(cut, indices) }
     invariant every cut in cuts { parts_its_side(cut, indices, fabric.rest_positions) }
-    invariant every cut in cuts { order[..place].has(cut.side) }
+    invariant every cut in cuts { order[..place].has(cut.pull) }
     invariant every index, cut in cuts {
       every earlier in 0..index { not are_beside(indices, cuts[earlier].point, cut.point) }
     }
@@ -108,67 +108,83 @@ fn choose_cuts(mesh: Mesh, fabric: Fabric, due: [Size]) -> List<Cut> {
       is_near == any cut in cuts { are_beside(indices, cut.point, point) }
     }
 
-    far = next_corner(side)
-    if is_near_cut[mesh.indices[side]] or is_near_cut[mesh.indices[far]] { continue }
-    choice = better(
-      choice_at(side, far, mesh, fabric, fans[mesh.indices[side]]),
-      choice_at(far, side, mesh, fabric, fans[mesh.indices[far]]),
-    ) else continue
-
-    point = mesh.indices[choice.end]
-    mark_beside(edit is_near_cut, point, mesh, fans[point])
-    cuts.push(Cut { point, corners: choice.corners, side })
+    if waits(pull, is_near_cut, mesh) { continue }
+    cut = tear_side(pull, mesh, fabric, fans, due_at) else continue
+    mark_beside(edit is_near_cut, cut.point, mesh, fans[cut.point])
+    cuts.push(cut)
   }
 
   cuts
 }
 
-// Returns the sides that are due, the most stretched first.
+fn waits(pull: Size, is_near_cut: [Bool], mesh: Mesh) -> Bool {
+  is_near_cut[point_of(pull, mesh)] or is_near_cut[point_of(opposite_pull(pull), mesh)]
+}
+
+fn point_of(pull: Size, mesh: Mesh) -> u32 { mesh.indices[pulled_corner(pull)] }
+
+// Returns a cut at a pull that's due, or at the opposite one if that's due too and is better.
+fn tear_side(
+  pull: Size,
+  mesh: Mesh,
+  fabric: Fabric,
+  fans: [List<Size>],
+  due_at: [List<Size>],
+) -> Cut? {
+  var best = choice_at(pull, mesh, fabric, fans[point_of(pull, mesh)])
+  opposite = opposite_pull(pull)
+  far = point_of(opposite, mesh)
+  if due_at[far].has(opposite) {
+    best = better(best, choice_at(opposite, mesh, fabric, fans[far]))
+  }
+
+  choice = try best
+  Cut { point: point_of(choice.pull, mesh), corners: choice.corners, pull: choice.pull }
+}
+
+// Returns the pulls that are due, the most stretched first.
 fn worst_first(due: [Size], mesh: Mesh, fabric: Fabric) -> List<Size> {
   proved require fabric.rest_lengths.size == mesh.indices.size
-    and every side in due { side < mesh.indices.size }
-  claim every side in result { due.has(side) }
-  claim every side in due { result.has(side) }
-  claim every index, side in result {
+    and every pull in due { pull < 2 * mesh.indices.size }
+  claim every pull in result { due.has(pull) }
+  claim every pull in due { result.has(pull) }
+  claim every index, pull in result {
     every earlier in 0..index {
-      not (stretch(result[earlier], mesh.positions, mesh.indices, fabric)
-        < stretch(side, mesh.positions, mesh.indices, fabric))
+      not (stretch(result[earlier] / 2, mesh.positions, mesh.indices, fabric)
+        < stretch(pull / 2, mesh.positions, mesh.indices, fabric))
     }
   }
 
-  var ranked = due.map(side => (mesh.length(side) / fabric.rest_lengths[side], side))
-  prove every index, side in due { ranked[index].1 == side }
+  var ranked = due.map(pull => (mesh.length(pull / 2) / fabric.rest_lengths[pull / 2], pull))
+  prove every index, pull in due { ranked[index].1 == pull }
   prove every pair in ranked {
-    due.has(pair.1) and identical(pair.0, stretch(pair.1, mesh.positions, mesh.indices, fabric))
+    due.has(pair.1) and identical(pair.0, stretch(pair.1 / 2, mesh.positions, mesh.indices, fabric))
   }
 
   ranked.sort_by(pair => -pair.0)
   prove every pair in ranked {
-    due.has(pair.1) and identical(pair.0, stretch(pair.1, mesh.positions, mesh.indices, fabric))
+    due.has(pair.1) and identical(pair.0, stretch(pair.1 / 2, mesh.positions, mesh.indices, fabric))
   }
 
   ranked.map(pair => pair.1)
 }
 
-// Whether a cut is near a side, and is for one that's at least as stretched, which may be the same.
-spec fn answers(cut: Cut, side: Int, mesh: Mesh, fabric: Fabric) -> Bool {
-  is_near(mesh.indices, cut.point, side)
-    and not (stretch(cut.side, mesh.positions, mesh.indices, fabric)
-      < stretch(side, mesh.positions, mesh.indices, fabric))
+// Whether a cut is near a pull's side, and is for one that's at least as stretched, which may be
+// the same.
+spec fn answers(cut: Cut, pull: Int, mesh: Mesh, fabric: Fabric) -> Bool {
+  is_near(mesh.indices, cut.point, pull / 2)
+    and not (stretch(cut.pull / 2, mesh.positions, mesh.indices, fabric)
+      < stretch(pull / 2, mesh.positions, mesh.indices, fabric))
 }
 
-// Whether a cut is the right one for either end of its side.
+// Whether a cut is the right one for its pull.
 spec fn parts_its_side(cut: Cut, indices: [u32], rest: [Vec3]) -> Bool {
-  is_at(cut, cut.side, far_end(cut.side), indices, rest)
-    or is_at(cut, far_end(cut.side), cut.side, indices, rest)
-}
-
-spec fn is_at(cut: Cut, end: Int, toward: Int, indices: [u32], rest: [Vec3]) -> Bool {
+  end = end_of(cut.pull)
   0 <= end < indices.size
     and indices[end] == cut.point
     and cut.corners.has(end)
     and every corner in 0..indices.size {
-      cut.corners.has(corner) == leaves(corner, end, toward, indices, rest)
+      cut.corners.has(corner) == leaves(corner, end, toward_of(cut.pull), indices, rest)
     }
 }
 
@@ -199,7 +215,7 @@ fn mark_beside(edit marks: [Bool], point: u32, mesh: Mesh, fan: [Size]) {
 
 // A way to split one end of a side.
 data Choice {
-  end: Size,
+  pull: Size,
   corners: List<Size>,
   // Whether any of the cloth that stays is behind the point, and so is pulling against the side.
   relieves: Bool,
@@ -215,31 +231,34 @@ fn better(take a: Choice?, take b: Choice?) -> Choice? {
 
 fn Choice.rank(self) -> (Bool, Size) { (not @relieves, @edges_opened) }
 
-// Returns how to split the point at corner `end`, across the side that goes to corner `toward`.
-// That side goes with the new point. Returns none if no other triangle has the point.
-fn choice_at(end: Size, toward: Size, mesh: Mesh, fabric: Fabric, fan: [Size]) -> Choice? {
-  proved require fabric.rest_lengths.size == mesh.indices.size and toward < mesh.indices.size
-  proved require end < mesh.indices.size and fan == fan_of(mesh.indices, mesh.indices[end])
-  claim (result is none) == every corner in fan { corner == end }
+// Returns how to split a pull's point, across its side. That side goes with the new point. Returns
+// none if no other triangle has the point.
+fn choice_at(pull: Size, mesh: Mesh, fabric: Fabric, fan: [Size]) -> Choice? {
+  proved require fabric.rest_lengths.size == mesh.indices.size and pull < 2 * mesh.indices.size
+  proved require fan == fan_of(mesh.indices, mesh.indices[end_of(pull)])
+  claim (result is none) == every corner in fan { corner == end_of(pull) }
   claim if result is some(choice) {
-    choice.end == end and every corner in choice.corners { fan.has(corner) }
+    choice.pull == pull and every corner in choice.corners { fan.has(corner) }
   }
 
   claim if result is some(choice) {
-    choice.corners.has(end) and any corner in fan { not choice.corners.has(corner) }
+    choice.corners.has(end_of(pull)) and any corner in fan { not choice.corners.has(corner) }
   }
 
   claim if result is some(choice) {
     every corner in 0..mesh.indices.size {
-      choice.corners.has(corner) == leaves(corner, end, toward, mesh.indices, fabric.rest_positions)
+      choice.corners.has(corner)
+        == leaves(corner, end_of(pull), toward_of(pull), mesh.indices, fabric.rest_positions)
     }
   }
+
+  (end, toward) = (pulled_corner(pull), pulled_corner(opposite_pull(pull)))
 
   // If the point is all that joins two flaps, they just come apart.
   flap = joined_to(end, fan, mesh)
   if fan.any(corner => not flap.has(corner)) {
     return Choice {
-      end,
+      pull,
       corners: fan.filter(corner => flap.has(corner)),
       relieves: true,
       edges_opened: 0,
@@ -250,7 +269,7 @@ fn choice_at(end: Size, toward: Size, mesh: Mesh, fabric: Fabric, fan: [Size]) -
   staying = joined_to(try hindmost, behind, mesh)
   corners = fan.filter(corner => not staying.has(corner))
   edges_opened = rim(corners, mesh).intersection(rim(staying.keys(), mesh)).size
-  Choice { end, corners, relieves: not behind.is_empty(), edges_opened }
+  Choice { pull, corners, relieves: not behind.is_empty(), edges_opened }
 }
 
 // Returns the corner of a fan that's farthest behind the side from `end` to `toward`, and all of
@@ -348,4 +367,11 @@ fn find_fans(mesh: Mesh) -> List<List<Size>> {
   }
 
   fans
+}
+
+// Returns for each point those of these pulls that are at it.
+fn group_by_point(pulls: [Size], mesh: Mesh) -> List<List<Size>> {
+  var groups = List.filled(mesh.positions.size, List<Size>())
+  for pull in pulls { groups[point_of(pull, mesh)].push(pull) }
+  groups
 }

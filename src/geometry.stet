@@ -2,6 +2,7 @@
 //
 // A *corner* is a position in the list of indices, so triangle t has corners 3t, 3t + 1 and 3t + 2.
 // A *side* runs from a corner to the next one in its triangle, and is numbered by where it starts.
+// It *pulls* at both of its corners. Pull 2s is where side s starts, and 2s + 1 is where it ends.
 import vectors
 
 // A position or a velocity, as the engine stores it.
@@ -39,6 +40,15 @@ pub fn next_corner(corner: Size) -> Size {
 
 // Returns the corner that's across its triangle from `side`.
 pub fn opposite_corner(side: Size) -> Size { next_corner(next_corner(side)) }
+
+pub fn pulled_corner(pull: Size) -> Size {
+  if pull % 2 == 0 { pull / 2 } else { next_corner(pull / 2) }
+}
+
+// Returns the pull at the other end of the same side.
+pub fn opposite_pull(pull: Size) -> Size {
+  if pull % 2 == 0 { pull + 1 } else { pull - 1 }
+}
 
 pub fn is_zero_or_more(number: F32) -> Bool { number.is_finite() and number >= 0.0 }
 

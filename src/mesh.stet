@@ -97,13 +97,6 @@ pub spec fn span(positions: [Vec3], points: (u32, u32)) -> F64 {
   (x * x + y * y + z * z).sqrt()
 }
 
-// Whether a point is at either end of a side.
-pub spec fn is_end(point: u32, indices: [u32], side: Int) -> Bool {
-  require indices.size % 3 == 0, 0 <= side < indices.size
-
-  point == ends(indices, side).0 or point == ends(indices, side).1
-}
-
 pub fn Mesh.length(self, side: Size) -> F64 {
   claim identical(result, span(@positions, ends(@indices, side)))
 
@@ -145,8 +138,8 @@ pub fn Mesh.move_point(edit self, point: u32, position: Vec3) {
   @positions[point] = position
 }
 
-// Gives some of a point's corners to a new point, in the same place, in order to tear `side`.
-pub data Cut { point: u32, corners: List<Size>, side: Size }
+// Gives some of a point's corners to a new point, in the same place, in order to relieve `pull`.
+pub data Cut { point: u32, corners: List<Size>, pull: Size }
 
 // A point that tearing has added. It should get a copy of whatever the engine keeps for `source`,
 // such as its texture coordinates. It starts where that point is, unless that's pinned inside a

@@ -6,6 +6,16 @@ import ./mesh { Split, ends, span }
 // Returns the corner at which a side ends.
 pub spec fn far_end(side: Int) -> Int { side / 3 * 3 + (side + 1) % 3 }
 
+// Returns the corner that a pull is at.
+pub spec fn end_of(pull: Int) -> Int {
+  if pull % 2 == 0 { pull / 2 } else { far_end(pull / 2) }
+}
+
+// Returns the corner at the other end of a pull's side.
+pub spec fn toward_of(pull: Int) -> Int {
+  if pull % 2 == 0 { far_end(pull / 2) } else { pull / 2 }
+}
+
 // Whether the triangle at `corner` has this point.
 pub spec fn has_point(indices: [u32], corner: Int, point: Int) -> Bool {
   first = corner / 3 * 3
@@ -65,14 +75,11 @@ pub spec fn lead(rest: [Vec3], corner: Int, from: Int, to: Int) -> F64 {
   middle.normalize_or_zero().dot(rest[to].widen() - rest[from].widen())
 }
 
-// Whether no other triangle has either end of a side, which so has nothing to tear from.
-pub spec fn is_loose(indices: [u32], side: Int) -> Bool {
-  require indices.size % 3 == 0, 0 <= side < indices.size
+// Whether no other triangle has a pull's point, which so can't split.
+pub spec fn is_loose(indices: [u32], pull: Int) -> Bool {
+  require indices.size % 3 == 0, 0 <= pull < 2 * indices.size
 
-  every corner, point in indices {
-    (point != indices[side] or corner == side)
-      and (point != indices[far_end(side)] or corner == far_end(side))
-  }
+  every corner, point in indices { point != indices[end_of(pull)] or corner == end_of(pull) }
 }
 
 // Whether a point is in a triangle with either end of a side.
@@ -96,10 +103,10 @@ pub spec fn stretch(side: Int, positions: [Vec3], indices: [u32], fabric: Fabric
   span(positions, (a, b)) / fabric.rest_lengths[side]
 }
 
-// Whether a side has torn, or else waits for a tear beside it, of a side that's also due and is at
-// least as stretched.
+// Whether a pull's side has torn, or else waits for a tear beside it, of a side that's also due and
+// is at least as stretched.
 pub spec fn tears_or_waits(
-  side: Int,
+  pull: Int,
   due: [Int],
   splits: [Split],
   positions: [Vec3],
@@ -112,34 +119,23 @@ pub spec fn tears_or_waits(
   claim if result { not splits.is_empty() }
 
   any split in splits {
-    is_near(before, split.source, side) and any torn in due {
+    is_near(before, split.source, pull / 2) and any torn in due {
       parts(split, torn, before, after, fabric.rest_positions)
-        and not (stretch(torn, positions, before, fabric)
-          < stretch(side, positions, before, fabric))
+        and not (stretch(torn / 2, positions, before, fabric)
+          < stretch(pull / 2, positions, before, fabric))
     }
   }
 }
 
-// Whether a split tore this side: it's at one of the side's ends, and took just the right corners.
-pub spec fn parts(split: Split, side: Int, before: [u32], after: [u32], rest: [Vec3]) -> Bool {
-  parts_at(split, side, far_end(side), before, after, rest)
-    or parts_at(split, far_end(side), side, before, after, rest)
-}
-
-pub spec fn parts_at(
-  split: Split,
-  end: Int,
-  toward: Int,
-  before: [u32],
-  after: [u32],
-  rest: [Vec3],
-) -> Bool {
+// Whether a split is at this pull's point, and took just the right corners with its side.
+pub spec fn parts(split: Split, pull: Int, before: [u32], after: [u32], rest: [Vec3]) -> Bool {
+  end = end_of(pull)
   0 <= end < before.size
     and after.size == before.size
     and before[end] == split.source
     and after[end] == split.point
     and every corner, point in after {
-      (point == split.point) == leaves(corner, end, toward, before, rest)
+      (point == split.point) == leaves(corner, end, toward_of(pull), before, rest)
     }
 }
 
