@@ -12,6 +12,9 @@ import ./src/scene { BadStep, Pin, Scene, can_hold, is_good_scene, is_pinned_in_
 import ./src/solver
 import ./src/spheres
 import ./src/strain { Strain, due_pulls, next_count }
+import ./src/strengths { Strengths }
+import ./src/tailoring { BadTailoring, Tailoring, is_good_tailoring }
+import ./src/tailoring_rules { own_strength }
 import ./src/tear_rules { are_beside, end_of, is_loose, parts, tears_or_waits }
 
 // A sheet of cloth, along with all the pieces that have been torn from it.
@@ -20,15 +23,15 @@ pub type Cloth {
   mesh: Mesh,
   fabric: Fabric,
   motions: List<Motion>,
-  // For each corner, the strength of its point.
-  strengths: List<F32>,
+  strengths: Strengths,
   strain: Strain,
   pieces: Pieces,
   // How far the wind has carried its gusts.
   drift: Vector = Vector.zero(),
 }
   claim @motions.size == @mesh.positions.size
-  claim @fabric.rest_lengths.size == @mesh.indices.size and @strengths.size == @mesh.indices.size
+  claim @fabric.rest_lengths.size == @mesh.indices.size
+    and @strengths.own.size == @mesh.indices.size
   claim @strain.ticks.size == 2 * @mesh.indices.size
   claim @material.ticks_to_tear >= 1
   claim every count in @strain.ticks { count <= @material.ticks_to_tear }
@@ -36,13 +39,13 @@ pub type Cloth {
   claim are_pieces(@pieces.numbers, @mesh.indices)
   claim every method {
     identical(@material, old @material)
-      and identical(@strengths, old @strengths)
+      and identical(@strengths.own, old @strengths.own)
       and identical(@fabric.rest_lengths, old @fabric.rest_lengths)
       and identical(@fabric.rest_positions, old @fabric.rest_positions)
   }
 
 // Why a cloth couldn't be made.
-pub type BadCloth = mesh(BadMesh) | material(BadMaterial)
+pub type BadCloth = mesh(BadMesh) | material(BadMaterial) | tailoring(BadTailoring)
 
 // What one step did.
 pub data Tick {
@@ -64,26 +67,30 @@ export fn Cloth.new(positions: [Vec3], indices: [u32], material: Material) -> Cl
   claim succeeds == (is_good_material(material) and is_good_mesh(positions, indices))
 
   claim if succeeds {
-    identical(result.positions(), positions)
-      and result.indices() == indices
-      and identical(result.material, material)
+    result.is_made_from(positions, indices, material, Tailoring {})
   }
 
-  // Strain is measured against this shape, and none has been counted yet.
-  claim if succeeds {
-    every side in 0..indices.size {
-      identical(result.fabric.rest_lengths[side], span(positions, ends(indices, side)))
-        and identical(result.fabric.rest_positions[side], positions[indices[side]])
-        and identical(result.strengths[side], material.strength)
-    }
-  }
+  Cloth.new_tailored(positions, indices, material, Tailoring {})
+}
 
-  claim if succeeds {
-    every count in result.strain.ticks { count == 0 }
-  }
+// Makes a cloth as Cloth.new does, but with painted strengths.
+export fn Cloth.new_tailored(
+  positions: [Vec3],
+  indices: [u32],
+  material: Material,
+  tailoring: Tailoring,
+) -> Cloth fails BadCloth {
+  // Good input is accepted, and nothing else is.
+  claim succeeds
+    == (is_good_material(material)
+      and is_good_mesh(positions, indices)
+      and is_good_tailoring(tailoring, positions.size))
+
+  claim if succeeds { result.is_made_from(positions, indices, material, tailoring) }
 
   material.check() catch problem { fail :material(problem) }
   mesh = Mesh.new(positions, indices) catch problem { fail :mesh(problem) }
+  tailoring.check(mesh) catch problem { fail :tailoring(problem) }
   motions =
     positions.map(position => Motion { position: position.widen(), velocity: Vector.zero() })
   Cloth {
@@ -92,9 +99,29 @@ export fn Cloth.new(positions: [Vec3], indices: [u32], material: Material) -> Cl
     pieces: Pieces.new(mesh),
     mesh,
     motions,
-    strengths: List.filled(indices.size, material.strength),
+    strengths: Strengths.new(mesh, material, tailoring),
     strain: Strain.new(indices.size),
   }
+}
+
+// Whether a cloth has just what it was given. Strain is measured against that shape, and none has
+// been counted yet.
+spec fn Cloth.is_made_from(
+  self,
+  positions: [Vec3],
+  indices: [u32],
+  material: Material,
+  tailoring: Tailoring,
+) -> Bool {
+  identical(@positions(), positions)
+    and @indices() == indices
+    and identical(@material, material)
+    and (every count in @strain.ticks { count == 0 })
+    and every side, point in indices {
+      identical(@fabric.rest_lengths[side], span(positions, ends(indices, side)))
+        and identical(@fabric.rest_positions[side], positions[point])
+        and identical(@strengths.own[side], own_strength(point, material, tailoring))
+    }
 }
 
 // Advances the cloth by one tick.
@@ -139,7 +166,7 @@ export fn Cloth.step(edit self, scene: Scene) -> Tick fails BadStep {
   claim if succeeds {
     every pull, count in @strain.ticks {
       length = span(result.positions, ends((old self).indices(), pull / 2))
-      (rest_length, strength) = (@fabric.rest_lengths[pull / 2], @strengths[end_of(pull)])
+      (rest_length, strength) = (@fabric.rest_lengths[pull / 2], @strengths.own[end_of(pull)])
       was = (old @strain.ticks)[pull]
       count == next_count(was, length, rest_length, strength, @material.ticks_to_tear)
     }
@@ -198,7 +225,7 @@ export fn Cloth.step(edit self, scene: Scene) -> Tick fails BadStep {
   var mesh = @mesh, strain = @strain
   mesh.move_to(final_positions(motions, scene.pins))
 
-  due = strain.record(mesh, @fabric.rest_lengths, @strengths, @material)
+  due = strain.record(mesh, @fabric.rest_lengths, @strengths.own, @material)
   spec untorn = mesh
   tears = cutting.tear(edit mesh, @fabric, due)
   start_new_points(edit mesh, edit motions, tears.splits, scene)

@@ -3,10 +3,12 @@
 import /cloth { Cloth, Tick }
 import /src/geometry { Vec3, Vector, nearest_weights }
 import /src/material { Material }
+import /src/mesh { Split }
 import /src/scene { Scene }
 import /src/spheres { Sphere }
-import ./helpers { Sheet, distance }
-import ./tear_model { Tearing }
+import /src/tailoring { Tailoring }
+import ./helpers { Sheet, distance, never_tears }
+import ./tear_model { End, Tearing, after }
 
 pub data Engine {
   cloth: Cloth,
@@ -16,13 +18,19 @@ pub data Engine {
   homes: List<Vec3>,
   // The same for each corner, which should never change.
   corner_homes: List<Vec3>,
-  // For each side, how many ticks in a row it has been overstretched.
-  overstretched_for: List<Int>,
+  // For each point. It's infinite for one that never tears.
+  strengths: List<F32>,
+  // The length of each side, as each of the last `ticks_to_tear` ticks ended.
+  lengths: List<List<F64>> = [],
   piece_numbers: List<u32>,
 }
 
-pub fn Engine.new(sheet: Sheet, material: Material = Material {}) -> Engine {
-  subject = sheet.cloth(material)
+pub fn Engine.new(
+  sheet: Sheet,
+  material: Material = Material {},
+  tailoring: Tailoring = Tailoring {},
+) -> Engine {
+  subject = Cloth.new_tailored(sheet.positions, sheet.indices, material, tailoring)
   Engine {
     piece_numbers: subject.piece_numbers(),
     cloth: subject,
@@ -30,8 +38,26 @@ pub fn Engine.new(sheet: Sheet, material: Material = Material {}) -> Engine {
     indices: sheet.indices,
     homes: sheet.positions,
     corner_homes: sheet.indices.map(point => sheet.positions[point]),
-    overstretched_for: List.filled(sheet.indices.size, 0),
+    strengths: if tailoring.strengths is some(painted) {
+      painted.map(limit_for)
+    } else {
+      List.filled(sheet.positions.size, material.strength)
+    },
   }
+}
+
+fn limit_for(strength: F32) -> F32 {
+  if strength == never_tears { F32.infinity() } else { strength }
+}
+
+// Steps several times, and returns each split with its tick, counting from 1.
+pub fn Engine.splits_in(edit self, ticks: Size, scene: Scene) -> List<(Int, Split)> {
+  var splits = List<(Int, Split)>()
+  for now in 1..=ticks {
+    for split in @step(scene).splits { splits.push((now, split)) }
+  }
+
+  splits
 }
 
 pub fn Engine.step(edit self, scene: Scene) -> Tick {
@@ -46,6 +72,7 @@ pub fn Engine.step(edit self, scene: Scene) -> Tick {
     expect (tick.positions[split.point] == tick.positions[split.source])
       or is_pinned_in_sphere(split.source, scene)
     @homes.push(@homes[split.source])
+    @strengths.push(@strengths[split.source])
   }
 
   for change in tick.changes { @indices[change.corner] = change.point }
@@ -172,19 +199,22 @@ fn Engine.label_points(self) -> List<u32> {
   }
 }
 
-// Returns the sides that have now been overstretched for long enough to tear.
-fn Engine.count_strain(edit self, positions: [Vec3]) -> List<Size> {
-  var due = List<Size>()
-  for side in 0..@indices.size {
-    (a, b) = (@indices[side], @indices[side / 3 * 3 + (side + 1) % 3])
-    limit = distance(@homes[a], @homes[b]) * (1.0 + F64(@material.strength))
-    @overstretched_for[side] = if distance(positions[a], positions[b]) > limit {
-      @overstretched_for[side] + 1
-    } else {
-      0
-    }
+// Returns the ends at which a side has now been over the point's strength for long enough to tear.
+fn Engine.count_strain(edit self, positions: [Vec3]) -> List<End> {
+  @lengths.push(List.filled_by(@indices.size, side => {
+    distance(positions[@indices[side]], positions[@indices[after(side)]])
+  }))
 
-    if @overstretched_for[side] >= @material.ticks_to_tear { due.push(side) }
+  if @lengths.size < @material.ticks_to_tear { return [] }
+  if @lengths.size > @material.ticks_to_tear { _ = @lengths.remove(0) }
+
+  var due = List<End>()
+  for side in 0..@indices.size {
+    rest_length = distance(@corner_homes[side], @corner_homes[after(side)])
+    for end in [End { at: side, toward: after(side) }, End { at: after(side), toward: side }] {
+      limit = rest_length * (1.0 + F64(@strengths[@indices[end.at]]))
+      if @lengths.all(lengths => lengths[side] > limit) { due.push(end) }
+    }
   }
 
   due

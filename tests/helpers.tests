@@ -27,6 +27,23 @@ pub fn grid(columns: Size, rows: Size, spacing: F64 = 0.1) -> Sheet {
   sheet
 }
 
+// Returns two squares of a meter each. Points 0 to 2 are along the top, and 3 to 5 along the
+// bottom.
+pub fn strip() -> Sheet { grid(3, 2, 1.0) }
+
+// Returns these pins, with others that hold the rest of the strip where it starts.
+pub fn strip_pins(pulling: [Pin]) -> List<Pin> {
+  strip().pins([0, 1, 2, 3, 4, 5]).filter(pin => pulling.all(other => other.point != pin.point))
+    + pulling
+}
+
+pub const never_tears = F32.max_value()
+
+// Returns the strip's strengths, which are the default but at these points.
+pub fn painted(points: [u32], strength: F32) -> List<F32> {
+  List.filled_by(6, point => if points.has(u32(point)) { strength } else { 0.25 })
+}
+
 // Returns one mesh that has both sheets, which share no points. The other's are numbered last.
 pub fn Sheet.beside(self, other: Sheet) -> Sheet {
   Sheet {

@@ -4,50 +4,54 @@ import /src/geometry { Vec3 }
 import /src/mesh { Split }
 import ./helpers { distance }
 
+// One end of a side, which runs from corner `at` to corner `toward`, or else back.
+pub data End { at: Size, toward: Size }
+
 // A cloth that's about to tear.
 pub data Tearing {
   // The triangle list.
   before: List<u32>,
   // Where each point was on the uncut sheet.
   homes: List<Vec3>,
-  // The sides that have been overstretched for long enough.
-  due: List<Size>,
+  // The ends at which a side has been over the point's strength for long enough.
+  due: List<End>,
 }
 
 pub fn Tearing.expect_rules(self, tick: Tick) {
-  // Each split parts a side that's due, and no triangle has two.
-  var torn = List<(Size, u32)>()
+  // Each split parts a side at an end where it's due, and no triangle has two.
+  var torn = List<End>()
   for split in tick.splits {
-    sides = @due.filter(side => @is_parted_by(side, split, tick))
-    expect not sides.is_empty()
+    ends = @due.filter(end => @is_parted_by(end, split, tick))
+    expect not ends.is_empty()
     expect tick.splits.count(other => @are_beside(other.source, split.source)) == 1
-    torn += sides.map(side => (side, split.source))
+    torn += ends
   }
 
   // A side that's due is torn itself, unless it has nothing to tear from, or has to wait for one
   // beside it that's at least as strained.
-  for side in @due {
-    ends = [@before[side], @before[after(side)]]
-    is_torn = torn.any(((other, _)) => other == side)
-    is_loose = ends.all(end => @fan(end).size == 1)
-    waits = torn.any(((other, source)) => {
-      @stretch(other, tick) >= @stretch(side, tick) and ends.any(end => @are_beside(end, source))
+  for end in @due {
+    points = [@before[end.at], @before[end.toward]]
+    is_loose = @fan(points[0]).size == 1
+    waits = torn.any(other => {
+      @stretch(other, tick) >= @stretch(end, tick)
+        and points.any(point => @are_beside(point, @before[other.at]))
     })
 
-    expect is_torn or is_loose or waits
+    expect torn.has(end) or is_loose or waits
   }
 }
 
-// Whether a split is at the better end of a side, and moved just the corners that should go with
-// that side.
-fn Tearing.is_parted_by(self, side: Size, split: Split, tick: Tick) -> Bool {
+// Whether a split is at this end, the other is no better, and just the corners have moved that
+// should go with the side.
+fn Tearing.is_parted_by(self, end: End, split: Split, tick: Tick) -> Bool {
+  End { at, toward } = end
+  if @before[at] != split.source { return false }
+
   moved =
     tick.changes.filter(change => change.point == split.point).map(change => Size(change.corner))
-  [(side, after(side)), (after(side), side)].any(((end, toward)) => {
-    @before[end] == split.source
-      and moved.sorted() == @leaving(end, toward)
-      and (@leaving(toward, end).is_empty() or @cost(end, toward) <= @cost(toward, end))
-  })
+  has_choice = @due.has(End { at: toward, toward: at }) and not @leaving(toward, at).is_empty()
+  moved.sorted() == @leaving(at, toward)
+    and (not has_choice or @cost(at, toward) <= @cost(toward, at))
 }
 
 // Returns the corners that go to the new point, when a side that runs to `toward` tears at `end`.
@@ -112,9 +116,9 @@ fn Tearing.lead(self, corner: Size, end: Size, toward: Size) -> F64 {
   ((a - here) + (b - here)).normalize_or_zero().dot(there - here)
 }
 
-fn Tearing.stretch(self, side: Size, tick: Tick) -> F64 {
-  (a, b) = (@before[side], @before[after(side)])
+fn Tearing.stretch(self, end: End, tick: Tick) -> F64 {
+  (a, b) = (@before[end.at], @before[end.toward])
   distance(tick.positions[a], tick.positions[b]) / distance(@homes[a], @homes[b])
 }
 
-fn after(corner: Size) -> Size { corner / 3 * 3 + (corner + 1) % 3 }
+pub fn after(corner: Size) -> Size { corner / 3 * 3 + (corner + 1) % 3 }

@@ -1,8 +1,9 @@
 import /src/material { Material }
 import /src/scene { Pin, Scene }
 import /src/spheres { Sphere }
+import /src/tailoring { Tailoring }
 import ./engine { Engine }
-import ./helpers { Sheet, at, breeze, distance, grid, moved, on_earth, weightless }
+import ./helpers { Sheet, at, breeze, distance, grid, moved, never_tears, on_earth, weightless }
 
 // Holds the left edge of a 4 by 3 grid, and holds its right edge `extra` meters too far away.
 fn stretched(sheet: Sheet, extra: F64) -> List<Pin> {
@@ -79,8 +80,8 @@ type Wait = u32 where 1 <= it <= 3
 data Yank { point: Point, x: Tenths, y: Tenths, z: Tenths, has_ball: Bool }
 
 // Yanks the cloth about, with three ticks for each yank.
-fn abuse(sheet: Sheet, yanks: [Yank], ticks_to_tear: Wait) {
-  var engine = Engine(sheet, Material { ticks_to_tear, substeps: 2 })
+fn abuse(sheet: Sheet, yanks: [Yank], ticks_to_tear: Wait, tailoring: Tailoring = Tailoring {}) {
+  var engine = Engine(sheet, Material { ticks_to_tear, substeps: 2 }, tailoring)
   for yank in yanks {
     place = at(F64(yank.x) / 10.0, F64(yank.y) / 10.0, F64(yank.z) / 10.0)
     pins = [Pin { point: yank.point, position: place }] + sheet.pins([(yank.point + 5) % 12])
@@ -125,4 +126,22 @@ test "the rules hold for any tangle of triangles" (triangles: [[Point; 3]; 10], 
     .filter(points => Set.of(points).size == 3)
     .flat_map(points => points.map(point => u32(point)))
   abuse(Sheet { positions, indices }, yanks, 1)
+}
+
+table Grade | strength: F32 {
+  nothing   | 0.0
+  weak      | 0.1
+  plain     | 0.25
+  strong    | 1.0
+  endless   | never_tears
+}
+
+test "the rules hold however a sheet is painted" (
+  paint: [Grade; 12],
+  yanks: [Yank; 4],
+  ticks_to_tear: Wait,
+) {
+  abuse(grid(4, 3), yanks, ticks_to_tear, Tailoring {
+    strengths: paint.map(grade => grade.strength),
+  })
 }
