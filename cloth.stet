@@ -73,7 +73,7 @@ export fn Cloth.new(positions: [Vec3], indices: [u32], material: Material) -> Cl
   Cloth.new_tailored(positions, indices, material, Tailoring {})
 }
 
-// Makes a cloth as Cloth.new does, but with painted strengths.
+// Makes a cloth as Cloth.new does, but with painted strengths, seams, both or neither.
 export fn Cloth.new_tailored(
   positions: [Vec3],
   indices: [u32],
@@ -84,7 +84,7 @@ export fn Cloth.new_tailored(
   claim succeeds
     == (is_good_material(material)
       and is_good_mesh(positions, indices)
-      and is_good_tailoring(tailoring, positions.size))
+      and is_good_tailoring(tailoring, positions.size, indices))
 
   claim if succeeds { result.is_made_from(positions, indices, material, tailoring) }
 

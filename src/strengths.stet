@@ -10,7 +10,7 @@ pub type Strengths {
 }
 
 pub fn Strengths.new(mesh: Mesh, material: Material, tailoring: Tailoring) -> Strengths {
-  proved require is_good_tailoring(tailoring, mesh.positions.size)
+  proved require is_good_tailoring(tailoring, mesh.positions.size, mesh.indices)
   claim result.own.size == mesh.indices.size
   claim every corner, point in mesh.indices {
     identical(result.own[corner], own_strength(point, material, tailoring))
