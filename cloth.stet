@@ -5,6 +5,7 @@ import ./src/fabric { Fabric }
 import ./src/geometry { Vec3, Vector, narrow }
 import ./src/material { BadMaterial, Material, is_good_material }
 import ./src/mesh { BadMesh, Change, Mesh, Split, edited, ends, is_good_mesh, only_follows, span }
+import ./src/panels { Panels }
 import ./src/particle { Motion }
 import ./src/piece_rules { are_pieces, keeps_together, reports, reports_pins }
 import ./src/pieces { Piece, Pieces }
@@ -14,8 +15,8 @@ import ./src/spheres
 import ./src/strain { Strain, due_pulls, next_count }
 import ./src/strengths { Strengths }
 import ./src/tailoring { BadTailoring, Tailoring, is_good_tailoring }
-import ./src/tailoring_rules { own_strength }
-import ./src/tear_rules { are_beside, end_of, is_loose, parts, tears_or_waits }
+import ./src/tailoring_rules { are_panels, is_stitched, own_strength }
+import ./src/tear_rules { are_beside, end_of, is_loose, is_worst, parts, tears_or_waits }
 
 // A sheet of cloth, along with all the pieces that have been torn from it.
 pub type Cloth {
@@ -24,6 +25,7 @@ pub type Cloth {
   fabric: Fabric,
   motions: List<Motion>,
   strengths: Strengths,
+  panels: Panels,
   strain: Strain,
   pieces: Pieces,
   // How far the wind has carried its gusts.
@@ -33,6 +35,7 @@ pub type Cloth {
   claim @fabric.rest_lengths.size == @mesh.indices.size
     and @strengths.own.size == @mesh.indices.size
   claim @strain.ticks.size == 2 * @mesh.indices.size
+  claim @panels.fits(@mesh)
   claim @material.ticks_to_tear >= 1
   claim every count in @strain.ticks { count <= @material.ticks_to_tear }
   // Two triangles have the same piece number exactly if they hang together.
@@ -40,6 +43,7 @@ pub type Cloth {
   claim every method {
     identical(@material, old @material)
       and identical(@strengths.own, old @strengths.own)
+      and @panels.numbers == old @panels.numbers
       and identical(@fabric.rest_lengths, old @fabric.rest_lengths)
       and identical(@fabric.rest_positions, old @fabric.rest_positions)
   }
@@ -96,6 +100,7 @@ export fn Cloth.new_tailored(
   Cloth {
     material,
     fabric: Fabric.new(mesh, material),
+    panels: Panels.new(mesh, tailoring.seams),
     pieces: Pieces.new(mesh),
     mesh,
     motions,
@@ -116,6 +121,7 @@ spec fn Cloth.is_made_from(
   identical(@positions(), positions)
     and @indices() == indices
     and identical(@material, material)
+    and are_panels(@panels.numbers, indices, tailoring.seams)
     and (every count in @strain.ticks { count == 0 })
     and every side, point in indices {
       identical(@fabric.rest_lengths[side], span(positions, ends(indices, side)))
@@ -172,25 +178,49 @@ export fn Cloth.step(edit self, scene: Scene) -> Tick fails BadStep {
     }
   }
 
-  // Cloth tears only at a pull whose count has reached the set number of ticks. Its side goes to
-  // the new point, with just the corners that belong with it.
+  // A point splits only at a pull that's due. Its side goes to the new point, with just the corners
+  // that belong with it. An opening is at the most stretched of its point's.
   claim if succeeds {
+    due = due_pulls(@strain.ticks, @material)
+    before = (old self).indices()
+    positions = result.positions[..(old self).positions().size]
     every split in result.splits {
-      any pull in due_pulls(@strain.ticks, @material) {
-        parts(split, pull, (old self).indices(), @indices(), @fabric.rest_positions)
+      any pull in due {
+        parts(split, pull, before, @indices(), @fabric.rest_positions, @panels.numbers)
+          and (not split.is_opening or is_worst(pull, due, positions, before, old @fabric))
       }
     }
   }
 
-  // It does tear there. A side that's due at a point that can split is parted, unless a split
-  // beside it has parted one that's at least as stretched.
+  // A stitched point only ever parts along its seams, so none of its panels is ever divided.
+  claim every a, point in (old self).indices() {
+    every b, other in (old self).indices() {
+      if point == other
+          and @panels.numbers[a] == @panels.numbers[b]
+          and is_stitched(point, (old self).indices(), @panels.numbers) {
+        @indices()[a] == @indices()[b]
+      }
+    }
+  }
+
+  // It does tear there. A side that's due at a point that can split is parted, unless it waits for
+  // a split beside it that it doesn't outrank.
   claim if succeeds {
     due = due_pulls(@strain.ticks, @material)
     before = (old self).indices()
     positions = result.positions[..(old self).positions().size]
     every pull in due {
       is_loose(before, pull)
-        or tears_or_waits(pull, due, result.splits, positions, before, @indices(), old @fabric)
+        or tears_or_waits(
+          pull,
+          due,
+          result.splits,
+          positions,
+          before,
+          @indices(),
+          old @fabric,
+          @panels.numbers,
+        )
     }
   }
 
@@ -227,7 +257,7 @@ export fn Cloth.step(edit self, scene: Scene) -> Tick fails BadStep {
 
   due = strain.record(mesh, @fabric.rest_lengths, @strengths.own, @material)
   spec untorn = mesh
-  tears = cutting.tear(edit mesh, @fabric, due)
+  tears = cutting.tear(edit mesh, @fabric, @panels, due)
   start_new_points(edit mesh, edit motions, tears.splits, scene)
   prove identical(mesh.positions[..untorn.positions.size], untorn.positions)
   prove if tears.splits.is_empty() {
@@ -246,6 +276,7 @@ export fn Cloth.step(edit self, scene: Scene) -> Tick fails BadStep {
   var pieces = List<Piece>()
   if not tears.splits.is_empty() {
     @fabric.follow_tears(@mesh)
+    @panels.follow_tears(@mesh)
     pieces = @pieces.follow_tears(@mesh, scene.pins)
   }
 

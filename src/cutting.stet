@@ -4,17 +4,20 @@
 import ./fabric { Fabric }
 import ./geometry { Vec3, next_corner, opposite_corner, opposite_pull, pulled_corner }
 import ./mesh { Cut, Mesh, Tears, all_at, edited, only_follows }
+import ./panels { Panels }
 import ./tear_rules {
-  are_beside, behind_of, end_of, fan_of, hindmost_of, is_closed, is_joined, is_loose, is_near,
-  leaves, parts, share_edge, stretch, tears_or_waits, toward_of,
+  are_beside, behind_of, end_of, fan_of, goes_with, hindmost_of, is_at_stitch, is_closed, is_joined,
+  is_loose, is_near, is_worst, leaves, outranks, parts, share_edge, stretch, tears_or_waits,
+  toward_of,
 }
 
 // Tears a mesh at the pulls that are due.
-pub fn tear(edit mesh: Mesh, fabric: Fabric, due: [Size]) -> Tears {
+pub fn tear(edit mesh: Mesh, fabric: Fabric, panels: Panels, due: [Size]) -> Tears {
   spec before = old mesh.indices
   spec first = old mesh.positions.size
   proved require fabric.rest_lengths.size == mesh.indices.size
     and every pull in due { pull < 2 * mesh.indices.size }
+  proved require panels.fits(mesh)
   claim mesh.indices == edited(before, result.changes)
     and only_follows(before, mesh.indices, result.splits)
   claim every change in result.changes { change.corner < before.size }
@@ -32,7 +35,8 @@ pub fn tear(edit mesh: Mesh, fabric: Fabric, due: [Size]) -> Tears {
 
   claim every split in result.splits {
     any pull in due {
-      parts(split, pull, before, mesh.indices, fabric.rest_positions)
+      parts(split, pull, before, mesh.indices, fabric.rest_positions, panels.numbers)
+        and (not split.is_opening or is_worst(pull, due, old mesh.positions, before, fabric))
     }
   }
 
@@ -44,34 +48,55 @@ pub fn tear(edit mesh: Mesh, fabric: Fabric, due: [Size]) -> Tears {
 
   claim every pull in due {
     is_loose(before, pull)
-      or tears_or_waits(pull, due, result.splits, old mesh.positions, before, mesh.indices, fabric)
+      or tears_or_waits(
+        pull,
+        due,
+        result.splits,
+        old mesh.positions,
+        before,
+        mesh.indices,
+        fabric,
+        panels.numbers,
+      )
   }
 
-  cuts = choose_cuts(mesh, fabric, due)
+  cuts = choose_cuts(mesh, fabric, panels, due)
   tears = mesh.tear(cuts)
   prove every index, cut in cuts {
     tears.splits[index].source == cut.point
       and due.has(cut.pull)
-      and parts(tears.splits[index], cut.pull, before, mesh.indices, fabric.rest_positions)
+      and parts(
+        tears.splits[index],
+        cut.pull,
+        before,
+        mesh.indices,
+        fabric.rest_positions,
+        panels.numbers,
+      )
   }
 
   tears
 }
 
-// Returns a cut for each side that's due, at an end where it's due, the most stretched first. A
-// side that touches the triangles around an earlier cut is left for the next tick, since that cut
-// may relieve it. Otherwise a hard pull would turn the cloth to confetti.
-fn choose_cuts(mesh: Mesh, fabric: Fabric, due: [Size]) -> List<Cut> {
+// Returns a cut for each side that's due, at an end where it's due. Openings come first, and then
+// the most stretched. A side that touches the triangles around an earlier cut is left for the next
+// tick, since that cut may relieve it. Otherwise a hard pull would turn the cloth to confetti.
+fn choose_cuts(mesh: Mesh, fabric: Fabric, panels: Panels, due: [Size]) -> List<Cut> {
   spec indices = mesh.indices
   proved require fabric.rest_lengths.size == indices.size
     and every pull in due { pull < 2 * indices.size }
+  proved require panels.fits(mesh)
   claim every cut in result {
     cut.point < mesh.positions.size and all_at(cut.corners, cut.point, indices)
   }
 
   claim every cut in result { leaves_some(cut, indices) }
   claim every cut in result {
-    due.has(cut.pull) and parts_its_side(cut, indices, fabric.rest_positions)
+    due.has(cut.pull) and parts_its_side(cut, indices, fabric.rest_positions, panels.numbers)
+  }
+
+  claim every cut in result {
+    not cut.is_opening or is_worst(cut.pull, due, mesh.positions, indices, fabric)
   }
 
   claim every index, cut in result {
@@ -79,7 +104,8 @@ fn choose_cuts(mesh: Mesh, fabric: Fabric, due: [Size]) -> List<Cut> {
   }
 
   claim every pull in due {
-    is_loose(indices, pull) or any cut in result { answers(cut, pull, mesh, fabric) }
+    is_loose(indices, pull)
+      or any cut in result { answers(cut, pull, mesh, fabric, panels.numbers) }
   }
 
   var cuts = List<Cut>()
@@ -87,10 +113,11 @@ fn choose_cuts(mesh: Mesh, fabric: Fabric, due: [Size]) -> List<Cut> {
 
   (fans, due_at) = (find_fans(mesh), group_by_point(due, mesh))
   var is_near_cut = List.filled(mesh.positions.size, false)
-  order = worst_first(due, mesh, fabric)
+  order = openings_first(due, mesh, fabric, panels)
   for place, pull in order {
     invariant every done in order[..place] {
-      is_loose(indices, done) or any cut in cuts { answers(cut, done, mesh, fabric) }
+      is_loose(indices, done)
+        or any cut in cuts { answers(cut, done, mesh, fabric, panels.numbers) }
     }
 
     invariant every cut in cuts {
@@ -98,7 +125,10 @@ fn choose_cuts(mesh: Mesh, fabric: Fabric, due: [Size]) -> List<Cut> {
     }
 
     invariant every cut in cuts { leaves_some(cut, indices) }
-    invariant every cut in cuts { parts_its_side(cut, indices, fabric.rest_positions) }
+    invariant every cut in cuts {
+      parts_its_side(cut, indices, fabric.rest_positions, panels.numbers)
+    }
+
     invariant every cut in cuts { order[..place].has(cut.pull) }
     invariant every index, cut in cuts {
       every earlier in 0..index { not are_beside(indices, cuts[earlier].point, cut.point) }
@@ -108,8 +138,16 @@ fn choose_cuts(mesh: Mesh, fabric: Fabric, due: [Size]) -> List<Cut> {
       is_near == any cut in cuts { are_beside(indices, cut.point, point) }
     }
 
-    if waits(pull, is_near_cut, mesh) { continue }
-    cut = tear_side(pull, mesh, fabric, fans, due_at) else continue
+    point = point_of(pull, mesh)
+    cut = if panels.stitched[point] {
+      // It opens at its first pull or not at all, and that's its most stretched.
+      if due_at[point].all(other => waits(other, is_near_cut, mesh)) { continue }
+      open_seam(pull, mesh, panels, fans[point])
+    } else {
+      if waits(pull, is_near_cut, mesh) { continue }
+      tear_side(pull, mesh, fabric, fans, due_at) else continue
+    }
+
     mark_beside(edit is_near_cut, cut.point, mesh, fans[cut.point])
     cuts.push(cut)
   }
@@ -122,6 +160,13 @@ fn waits(pull: Size, is_near_cut: [Bool], mesh: Mesh) -> Bool {
 }
 
 fn point_of(pull: Size, mesh: Mesh) -> u32 { mesh.indices[pulled_corner(pull)] }
+
+// Returns a cut that takes a pull's whole panel from its point, which is stitched.
+fn open_seam(pull: Size, mesh: Mesh, panels: Panels, fan: [Size]) -> Cut {
+  panel = panels.numbers[pulled_corner(pull)]
+  corners = fan.filter(corner => panels.numbers[corner] == panel)
+  Cut { point: point_of(pull, mesh), corners, pull, is_opening: true }
+}
 
 // Returns a cut at a pull that's due, or at the opposite one if that's due too and is better.
 fn tear_side(
@@ -142,7 +187,14 @@ fn tear_side(
   Cut { point: point_of(choice.pull, mesh), corners: choice.corners, pull: choice.pull }
 }
 
-// Returns the pulls that are due, the most stretched first.
+// Returns the pulls that are due, in the order that they get their turns.
+fn openings_first(due: [Size], mesh: Mesh, fabric: Fabric, panels: Panels) -> List<Size> {
+  openings = due.filter(pull => panels.stitched[point_of(pull, mesh)])
+  others = due.filter(pull => not panels.stitched[point_of(pull, mesh)])
+  worst_first(openings, mesh, fabric) + worst_first(others, mesh, fabric)
+}
+
+// Returns these pulls, the most stretched first.
 fn worst_first(due: [Size], mesh: Mesh, fabric: Fabric) -> List<Size> {
   proved require fabric.rest_lengths.size == mesh.indices.size
     and every pull in due { pull < 2 * mesh.indices.size }
@@ -169,22 +221,22 @@ fn worst_first(due: [Size], mesh: Mesh, fabric: Fabric) -> List<Size> {
   ranked.map(pair => pair.1)
 }
 
-// Whether a cut is near a pull's side, and is for one that's at least as stretched, which may be
-// the same.
-spec fn answers(cut: Cut, pull: Int, mesh: Mesh, fabric: Fabric) -> Bool {
+// Whether a cut is near a pull's side, and is for one that it doesn't outrank, which may be the
+// same.
+spec fn answers(cut: Cut, pull: Int, mesh: Mesh, fabric: Fabric, panels: [Size]) -> Bool {
   is_near(mesh.indices, cut.point, pull / 2)
-    and not (stretch(cut.pull / 2, mesh.positions, mesh.indices, fabric)
-      < stretch(pull / 2, mesh.positions, mesh.indices, fabric))
+    and not outranks(pull, cut.pull, mesh.positions, mesh.indices, fabric, panels)
 }
 
 // Whether a cut is the right one for its pull.
-spec fn parts_its_side(cut: Cut, indices: [u32], rest: [Vec3]) -> Bool {
+spec fn parts_its_side(cut: Cut, indices: [u32], rest: [Vec3], panels: [Size]) -> Bool {
   end = end_of(cut.pull)
   0 <= end < indices.size
     and indices[end] == cut.point
     and cut.corners.has(end)
+    and cut.is_opening == is_at_stitch(cut.pull, indices, panels)
     and every corner in 0..indices.size {
-      cut.corners.has(corner) == leaves(corner, end, toward_of(cut.pull), indices, rest)
+      cut.corners.has(corner) == goes_with(corner, cut.pull, indices, rest, panels)
     }
 }
 

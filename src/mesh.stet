@@ -139,12 +139,17 @@ pub fn Mesh.move_point(edit self, point: u32, position: Vec3) {
 }
 
 // Gives some of a point's corners to a new point, in the same place, in order to relieve `pull`.
-pub data Cut { point: u32, corners: List<Size>, pull: Size }
+pub data Cut { point: u32, corners: List<Size>, pull: Size, is_opening: Bool = false }
 
 // A point that tearing has added. It should get a copy of whatever the engine keeps for `source`,
 // such as its texture coordinates. It starts where that point is, unless that's pinned inside a
 // sphere. Then it starts just outside the spheres.
-pub data Split { point: u32, source: u32 }
+pub data Split {
+  point: u32,
+  source: u32,
+  // Whether it opened a seam. If not, the cloth itself tore.
+  is_opening: Bool,
+}
 
 // An edit to the triangle list: `indices[corner]` is now `point`. The triangle is `corner / 3`.
 pub data Change { corner: u32, point: u32 }
@@ -169,7 +174,8 @@ pub spec fn edited(indices: [u32], changes: [Change]) -> [u32] {
 // Whether each corner still has its point, or else has a new point that was split from that one.
 pub spec fn only_follows(before: [u32], after: [u32], splits: [Split]) -> Bool {
   after.size == before.size and every corner, point in after {
-    point == before[corner] or splits.has(Split { point, source: before[corner] })
+    point == before[corner]
+      or any split in splits { split.point == point and split.source == before[corner] }
   }
 }
 
@@ -197,7 +203,9 @@ pub fn Mesh.tear(edit self, cuts: [Cut]) -> Tears {
   }
 
   claim every index, split in result.splits {
-    split.point == old @positions.size + index and split.source == cuts[index].point
+    split.point == old @positions.size + index
+      and split.source == cuts[index].point
+      and split.is_opening == cuts[index].is_opening
   }
 
   claim @positions.size == old @positions.size + result.splits.size
@@ -211,7 +219,7 @@ pub fn Mesh.tear(edit self, cuts: [Cut]) -> Tears {
   for cut in cuts {
     point = u32(@positions.size)
     @positions.push(@positions[cut.point])
-    tears.splits.push(Split { point, source: cut.point })
+    tears.splits.push(Split { point, source: cut.point, is_opening: cut.is_opening })
     for corner in cut.corners {
       @indices[corner] = point
       tears.changes.push(Change { corner: u32(corner), point })

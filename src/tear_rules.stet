@@ -2,6 +2,7 @@
 import ./fabric { Fabric }
 import ./geometry { Vec3 }
 import ./mesh { Split, ends, span }
+import ./tailoring_rules { is_stitched }
 
 // Returns the corner at which a side ends.
 pub spec fn far_end(side: Int) -> Int { side / 3 * 3 + (side + 1) % 3 }
@@ -103,8 +104,44 @@ pub spec fn stretch(side: Int, positions: [Vec3], indices: [u32], fabric: Fabric
   span(positions, (a, b)) / fabric.rest_lengths[side]
 }
 
-// Whether a pull's side has torn, or else waits for a tear beside it, of a side that's also due and
-// is at least as stretched.
+// Whether a pull is at a point that's stitched.
+pub spec fn is_at_stitch(pull: Int, indices: [u32], panels: [Size]) -> Bool {
+  0 <= end_of(pull) < indices.size and is_stitched(indices[end_of(pull)], indices, panels)
+}
+
+// Whether one pull comes before another. Openings come first, and then the most stretched.
+pub spec fn outranks(
+  a: Int,
+  b: Int,
+  positions: [Vec3],
+  indices: [u32],
+  fabric: Fabric,
+  panels: [Size],
+) -> Bool {
+  opens = is_at_stitch(a, indices, panels)
+  if opens != is_at_stitch(b, indices, panels) { return opens }
+  stretch(b / 2, positions, indices, fabric) < stretch(a / 2, positions, indices, fabric)
+}
+
+// Whether no pull that's due at the same point is more stretched than this one.
+pub spec fn is_worst(
+  pull: Int,
+  due: [Int],
+  positions: [Vec3],
+  indices: [u32],
+  fabric: Fabric,
+) -> Bool {
+  opaque
+
+  every other in due {
+    indices.get(end_of(other)) != indices.get(end_of(pull))
+      or not (stretch(pull / 2, positions, indices, fabric)
+        < stretch(other / 2, positions, indices, fabric))
+  }
+}
+
+// Whether a pull's side has torn, or else waits for a split beside it, at a pull that's also due
+// and that it doesn't outrank.
 pub spec fn tears_or_waits(
   pull: Int,
   due: [Int],
@@ -113,6 +150,7 @@ pub spec fn tears_or_waits(
   before: [u32],
   after: [u32],
   fabric: Fabric,
+  panels: [Size],
 ) -> Bool {
   opaque
 
@@ -120,26 +158,51 @@ pub spec fn tears_or_waits(
 
   any split in splits {
     is_near(before, split.source, pull / 2) and any torn in due {
-      parts(split, torn, before, after, fabric.rest_positions)
-        and not (stretch(torn / 2, positions, before, fabric)
-          < stretch(pull / 2, positions, before, fabric))
+      parts(split, torn, before, after, fabric.rest_positions, panels)
+        and not outranks(pull, torn, positions, before, fabric, panels)
     }
   }
 }
 
-// Whether a split is at this pull's point, and took just the right corners with its side.
-pub spec fn parts(split: Split, pull: Int, before: [u32], after: [u32], rest: [Vec3]) -> Bool {
+// Whether a split is at this pull's point, and took just the right corners with its side. It's an
+// opening exactly if that point was stitched.
+pub spec fn parts(
+  split: Split,
+  pull: Int,
+  before: [u32],
+  after: [u32],
+  rest: [Vec3],
+  panels: [Size],
+) -> Bool {
   end = end_of(pull)
   0 <= end < before.size
     and after.size == before.size
     and before[end] == split.source
     and after[end] == split.point
+    and split.is_opening == is_at_stitch(pull, before, panels)
     and every corner, point in after {
-      (point == split.point) == leaves(corner, end, toward_of(pull), before, rest)
+      (point == split.point) == goes_with(corner, pull, before, rest, panels)
     }
 }
 
-// Whether a corner goes to the new point, when the side from `end` to `toward` tears at `end`.
+// Whether a corner goes to the new point, when a pull splits its point. At a stitched point, just
+// the pull's panel does.
+pub spec fn goes_with(
+  corner: Int,
+  pull: Int,
+  indices: [u32],
+  rest: [Vec3],
+  panels: [Size],
+) -> Bool {
+  end = end_of(pull)
+  if is_at_stitch(pull, indices, panels) {
+    0 <= corner < indices.size and indices[corner] == indices[end] and panels[corner] == panels[end]
+  } else {
+    leaves(corner, end, toward_of(pull), indices, rest)
+  }
+}
+
+// The same for ordinary cloth, when the side from `end` to `toward` tears at `end`.
 pub spec fn leaves(corner: Int, end: Int, toward: Int, indices: [u32], rest: [Vec3]) -> Bool {
   opaque
 

@@ -8,7 +8,7 @@ import /src/scene { Scene }
 import /src/spheres { Sphere }
 import /src/tailoring { Tailoring }
 import ./helpers { Sheet, distance, never_tears }
-import ./tear_model { End, Tearing, after }
+import ./tear_model { End, Tearing, after, find_panels }
 
 pub data Engine {
   cloth: Cloth,
@@ -20,6 +20,8 @@ pub data Engine {
   corner_homes: List<Vec3>,
   // For each point. It's infinite for one that never tears.
   strengths: List<F32>,
+  // For each corner, its panel on the uncut sheet.
+  panels: List<Size>,
   // The length of each side, as each of the last `ticks_to_tear` ticks ended.
   lengths: List<List<F64>> = [],
   piece_numbers: List<u32>,
@@ -38,6 +40,7 @@ pub fn Engine.new(
     indices: sheet.indices,
     homes: sheet.positions,
     corner_homes: sheet.indices.map(point => sheet.positions[point]),
+    panels: find_panels(sheet.indices, tailoring.seams),
     strengths: if tailoring.strengths is some(painted) {
       painted.map(limit_for)
     } else {
@@ -66,7 +69,7 @@ pub fn Engine.step(edit self, scene: Scene) -> Tick {
 
   untorn = copy @indices
   due = @count_strain(tick.positions)
-  Tearing { before: @indices, homes: @homes, due }.expect_rules(tick)
+  Tearing { before: @indices, homes: @homes, panels: @panels, due }.expect_rules(tick)
   for split in tick.splits {
     expect split.point == @homes.size
     expect (tick.positions[split.point] == tick.positions[split.source])

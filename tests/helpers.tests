@@ -4,6 +4,7 @@ import /cloth { Cloth }
 import /src/air { Wind }
 import /src/geometry { Vec3, next_corner }
 import /src/material { Material }
+import /src/mesh { Split }
 import /src/particle { Particle }
 import /src/scene { Pin, Scene }
 
@@ -43,6 +44,10 @@ pub const never_tears = F32.max_value()
 pub fn painted(points: [u32], strength: F32) -> List<F32> {
   List.filled_by(6, point => if points.has(u32(point)) { strength } else { 0.25 })
 }
+
+pub fn torn(point: u32, source: u32) -> Split { Split { point, source, is_opening: false } }
+
+pub fn opened(point: u32, source: u32) -> Split { Split { point, source, is_opening: true } }
 
 // Returns one mesh that has both sheets, which share no points. The other's are numbered last.
 pub fn Sheet.beside(self, other: Sheet) -> Sheet {

@@ -1,10 +1,9 @@
 import /cloth { Cloth }
 import /src/material { Material }
-import /src/mesh { Split }
 import /src/scene { Pin }
 import /src/tailoring { Tailoring }
 import ./engine { Engine }
-import ./helpers { Sheet, at, grid, never_tears, painted, strip, strip_pins, weightless }
+import ./helpers { Sheet, at, grid, never_tears, painted, strip, strip_pins, torn, weightless }
 
 test "a point that's painted weak splits where plain cloth holds" {
   pins = strip_pins([Pin { point: 2, position: at(2.15, 0.0, 0.0) }])
@@ -13,7 +12,7 @@ test "a point that's painted weak splits where plain cloth holds" {
 
   (weak, third) = each((u32(1), [u32(6), 4, 2]), (2, [1, 4, 6]))
   var engine = Engine(strip(), tailoring: Tailoring { strengths: painted([weak], 0.1) })
-  expect engine.splits_in(10, weightless(pins)) == [(2, Split { point: 6, source: weak })]
+  expect engine.splits_in(10, weightless(pins)) == [(2, torn(6, weak))]
   expect engine.indices[6..9] == third
 }
 
@@ -43,10 +42,10 @@ test "a new point has its source's strength" {
   sheet = Sheet { positions, indices: [0, 3, 4, 0, 4, 5, 0, 5, 2] }
   var engine = Engine(sheet, tailoring: Tailoring { strengths: painted([0], 0.1) })
   pins = sheet.pins([0, 3, 4, 5]) + [Pin { point: 2, position: at(2.4, 0.0, 0.0) }]
-  expect engine.splits_in(2, weightless(pins)) == [(2, Split { point: 6, source: 0 })]
+  expect engine.splits_in(2, weightless(pins)) == [(2, torn(6, 0))]
 
   held = weightless(pins + [Pin { point: 6, position: positions[0] }])
-  expect engine.splits_in(2, held) == [(1, Split { point: 7, source: 6 })]
+  expect engine.splits_in(2, held) == [(1, torn(7, 6))]
 }
 
 test "strengths are refused unless there's a good one for each point" {

@@ -2,6 +2,7 @@
 import /cloth { Tick }
 import /src/geometry { Vec3 }
 import /src/mesh { Split }
+import /src/tailoring { Seam }
 import ./helpers { distance }
 
 // One end of a side, which runs from corner `at` to corner `toward`, or else back.
@@ -13,6 +14,8 @@ pub data Tearing {
   before: List<u32>,
   // Where each point was on the uncut sheet.
   homes: List<Vec3>,
+  // For each corner, its panel on the uncut sheet.
+  panels: List<Size>,
   // The ends at which a side has been over the point's strength for long enough.
   due: List<End>,
 }
@@ -27,13 +30,20 @@ pub fn Tearing.expect_rules(self, tick: Tick) {
     torn += ends
   }
 
+  // The splits are in their order of rank.
+  for place in 1..tick.splits.size {
+    earlier = torn.filter(end => @before[end.at] == tick.splits[place - 1].source)
+    later = torn.filter(end => @before[end.at] == tick.splits[place].source)
+    expect earlier.any(a => later.any(b => @rank(a, tick) >= @rank(b, tick)))
+  }
+
   // A side that's due is torn itself, unless it has nothing to tear from, or has to wait for one
-  // beside it that's at least as strained.
+  // beside it that ranks at least as high.
   for end in @due {
     points = [@before[end.at], @before[end.toward]]
     is_loose = @fan(points[0]).size == 1
     waits = torn.any(other => {
-      @stretch(other, tick) >= @stretch(end, tick)
+      @rank(other, tick) >= @rank(end, tick)
         and points.any(point => @are_beside(point, @before[other.at]))
     })
 
@@ -49,6 +59,14 @@ fn Tearing.is_parted_by(self, end: End, split: Split, tick: Tick) -> Bool {
 
   moved =
     tick.changes.filter(change => change.point == split.point).map(change => Size(change.corner))
+  if split.is_opening != @is_stitched(split.source) { return false }
+  if split.is_opening {
+    return moved.sorted() == @fan(split.source).filter(corner => @panels[corner] == @panels[at])
+      and @due.all(
+        other => @before[other.at] != split.source or @stretch(other, tick) <= @stretch(end, tick)
+      )
+  }
+
   has_choice = @due.has(End { at: toward, toward: at }) and not @leaving(toward, at).is_empty()
   moved.sorted() == @leaving(at, toward)
     and (not has_choice or @cost(at, toward) <= @cost(toward, at))
@@ -83,6 +101,13 @@ fn Tearing.cost(self, end: Size, toward: Size) -> (Bool, Size) {
   })
 
   (staying.all(corner => @lead(corner, end, toward) >= 0.0), opened)
+}
+
+fn Tearing.is_stitched(self, point: u32) -> Bool { is_stitched(point, @before, @panels) }
+
+// Openings come first, and then the most stretched.
+fn Tearing.rank(self, end: End, tick: Tick) -> (Bool, F64) {
+  (@is_stitched(@before[end.at]), @stretch(end, tick))
 }
 
 fn Tearing.fan(self, point: u32) -> List<Size> {
@@ -122,3 +147,50 @@ fn Tearing.stretch(self, end: End, tick: Tick) -> F64 {
 }
 
 pub fn after(corner: Size) -> Size { corner / 3 * 3 + (corner + 1) % 3 }
+
+pub fn is_stitched(point: u32, indices: [u32], panels: [Size]) -> Bool {
+  first = indices.find(point) else return false
+  for corner, other in indices {
+    if other == point and panels[corner] != panels[first] { return true }
+  }
+
+  false
+}
+
+// Labels each corner of a seam's point with the lowest corner of its panel, and the others with 0.
+pub fn find_panels(indices: [u32], seams: [Seam]) -> List<Size> {
+  var labels = List.filled(indices.size, Size(0))
+  for point in Set.of(seams.flat_map(seam => copy seam.points)) {
+    fan = List<Size>
+      .filled_by(indices.size, corner => corner)
+      .filter(corner => indices[corner] == point)
+    for corner in fan { labels[corner] = corner }
+    for _ in fan {
+      for a in fan {
+        for b in fan {
+          shared = others(a, indices).filter(other => others(b, indices).has(other))
+          if shared.any(other => not is_sewn(point, other, seams)) {
+            labels[a] = min(labels[a], labels[b])
+          }
+        }
+      }
+    }
+  }
+
+  labels
+}
+
+fn others(corner: Size, indices: [u32]) -> List<u32> {
+  [indices[after(corner)], indices[after(after(corner))]]
+}
+
+fn is_sewn(a: u32, b: u32, seams: [Seam]) -> Bool {
+  for seam in seams {
+    for next in 1..seam.points.size {
+      step = seam.points[next - 1..=next]
+      if step == [a, b] or step == [b, a] { return true }
+    }
+  }
+
+  false
+}

@@ -1,7 +1,7 @@
 import /src/material { Material }
 import /src/scene { Pin, Scene }
 import /src/spheres { Sphere }
-import /src/tailoring { Tailoring }
+import /src/tailoring { Seam, Tailoring }
 import ./engine { Engine }
 import ./helpers { Sheet, at, breeze, distance, grid, moved, never_tears, on_earth, weightless }
 
@@ -119,13 +119,17 @@ test "the rules hold however a sheet is yanked" (yanks: [Yank; 4], ticks_to_tear
   abuse(grid(4, 3), yanks, ticks_to_tear)
 }
 
-test "the rules hold for any tangle of triangles" (triangles: [[Point; 3]; 10], yanks: [Yank; 3]) {
+fn tangle(triangles: [[Point; 3]]) -> Sheet {
   // No three points of this curve are in line.
   positions = List.filled_by(12, i => at(F64(i) / 30.0, -F64(i * i) / 400.0, F64(i % 2) / 20.0))
   indices = triangles
     .filter(points => Set.of(points).size == 3)
     .flat_map(points => points.map(point => u32(point)))
-  abuse(Sheet { positions, indices }, yanks, 1)
+  Sheet { positions, indices }
+}
+
+test "the rules hold for any tangle of triangles" (triangles: [[Point; 3]; 10], yanks: [Yank; 3]) {
+  abuse(tangle(triangles), yanks, 1)
 }
 
 table Grade | strength: F32 {
@@ -144,4 +148,51 @@ test "the rules hold however a sheet is painted" (
   abuse(grid(4, 3), yanks, ticks_to_tear, Tailoring {
     strengths: paint.map(grade => grade.strength),
   })
+}
+
+// A seam that wanders from a corner's point, taking one of the edges there at each turn.
+data Walk { start: u8, turns: [u8; 4], grade: Grade }
+
+fn Walk.points(self, indices: [u32]) -> List<u32> {
+  var points: List<u32> = [indices[@start % indices.size]]
+  for turn in @turns {
+    here = points[points.size - 1]
+    around = indices.chunks(3)
+      .filter(triangle => triangle.has(here))
+      .flat_map(triangle => triangle.filter(point => point != here))
+    points.push(around[turn % around.size])
+  }
+
+  points
+}
+
+fn abuse_sewn(sheet: Sheet, paint: [Grade], walks: [Walk], yanks: [Yank], ticks_to_tear: Wait) {
+  chains = walks.map(walk => walk.points(sheet.indices))
+  seams = List.filled_by(walks.size, index => Seam {
+    points: chains[index],
+    strength: walks[index].grade.strength,
+  })
+
+  abuse(sheet, yanks, ticks_to_tear, Tailoring {
+    strengths: paint.map(grade => grade.strength),
+    seams,
+  })
+}
+
+test "the rules hold however a sheet is sewn" (
+  paint: [Grade; 12],
+  walks: [Walk; 3],
+  yanks: [Yank; 4],
+  ticks_to_tear: Wait,
+) {
+  abuse_sewn(grid(4, 3), paint, walks, yanks, ticks_to_tear)
+}
+
+test "the rules hold however a tangle is sewn" (
+  triangles: [[Point; 3]; 9],
+  paint: [Grade; 12],
+  walks: [Walk; 3],
+  yanks: [Yank; 3],
+) {
+  abuse_sewn(tangle([[0, 1, 2]] + triangles), paint, walks, yanks, 1)
 }
