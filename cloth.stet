@@ -12,10 +12,10 @@ import ./src/pieces { Piece, Pieces }
 import ./src/scene { BadStep, Pin, Scene, can_hold, is_good_scene, is_pinned_in_sphere }
 import ./src/solver
 import ./src/spheres
-import ./src/strain { Strain, due_pulls, next_count }
+import ./src/strain { Strain, due_pulls, is_counted }
 import ./src/strengths { Strengths }
 import ./src/tailoring { BadTailoring, Tailoring, is_good_tailoring }
-import ./src/tailoring_rules { are_panels, is_stitched, own_strength }
+import ./src/tailoring_rules { are_panels, is_stitched, is_stitched_strength, own_strength }
 import ./src/tear_rules { are_beside, end_of, is_loose, is_worst, parts, tears_or_waits }
 
 // A sheet of cloth, along with all the pieces that have been torn from it.
@@ -37,12 +37,12 @@ pub type Cloth {
   claim @strain.ticks.size == 2 * @mesh.indices.size
   claim @panels.fits(@mesh)
   claim @material.ticks_to_tear >= 1
-  claim every count in @strain.ticks { count <= @material.ticks_to_tear }
+  claim every count in @strain.ticks { max(count.own, count.stitched) <= @material.ticks_to_tear }
   // Two triangles have the same piece number exactly if they hang together.
   claim are_pieces(@pieces.numbers, @mesh.indices)
   claim every method {
     identical(@material, old @material)
-      and identical(@strengths.own, old @strengths.own)
+      and identical(@strengths, old @strengths)
       and @panels.numbers == old @panels.numbers
       and identical(@fabric.rest_lengths, old @fabric.rest_lengths)
       and identical(@fabric.rest_positions, old @fabric.rest_positions)
@@ -122,11 +122,17 @@ spec fn Cloth.is_made_from(
     and @indices() == indices
     and identical(@material, material)
     and are_panels(@panels.numbers, indices, tailoring.seams)
-    and (every count in @strain.ticks { count == 0 })
+    and (every count in @strain.ticks { count.own == 0 and count.stitched == 0 })
     and every side, point in indices {
       identical(@fabric.rest_lengths[side], span(positions, ends(indices, side)))
         and identical(@fabric.rest_positions[side], positions[point])
         and identical(@strengths.own[side], own_strength(point, material, tailoring))
+        and is_stitched_strength(
+          @strengths.stitched[side],
+          @strengths.own[side],
+          point,
+          tailoring.seams,
+        )
     }
 }
 
@@ -167,21 +173,21 @@ export fn Cloth.step(edit self, scene: Scene) -> Tick fails BadStep {
     }
   }
 
-  // Each pull's count is of the ticks in a row that have ended with its side over its point's
-  // strength, going by the positions that the engine is given.
+  // Each pull's counts are of the ticks in a row that have ended with its side over its point's
+  // strengths, going by the positions that the engine is given.
   claim if succeeds {
     every pull, count in @strain.ticks {
+      (was, rest_length) = ((old @strain.ticks)[pull], @fabric.rest_lengths[pull / 2])
       length = span(result.positions, ends((old self).indices(), pull / 2))
-      (rest_length, strength) = (@fabric.rest_lengths[pull / 2], @strengths.own[end_of(pull)])
-      was = (old @strain.ticks)[pull]
-      count == next_count(was, length, rest_length, strength, @material.ticks_to_tear)
+      (own, stitched) = (@strengths.own[end_of(pull)], @strengths.stitched[end_of(pull)])
+      is_counted(was, count, length, rest_length, own, stitched, @material.ticks_to_tear)
     }
   }
 
   // A point splits only at a pull that's due. Its side goes to the new point, with just the corners
   // that belong with it. An opening is at the most stretched of its point's.
   claim if succeeds {
-    due = due_pulls(@strain.ticks, @material)
+    due = @due_in((old self).indices())
     before = (old self).indices()
     positions = result.positions[..(old self).positions().size]
     every split in result.splits {
@@ -206,7 +212,7 @@ export fn Cloth.step(edit self, scene: Scene) -> Tick fails BadStep {
   // It does tear there. A side that's due at a point that can split is parted, unless it waits for
   // a split beside it that it doesn't outrank.
   claim if succeeds {
-    due = due_pulls(@strain.ticks, @material)
+    due = @due_in((old self).indices())
     before = (old self).indices()
     positions = result.positions[..(old self).positions().size]
     every pull in due {
@@ -226,7 +232,7 @@ export fn Cloth.step(edit self, scene: Scene) -> Tick fails BadStep {
 
   // So cloth never just goes on stretching, as long as there's anything to tear.
   claim if succeeds and result.splits.is_empty() {
-    every pull in due_pulls(@strain.ticks, @material) { is_loose(@indices(), pull) }
+    every pull in @due_in((old self).indices()) { is_loose(@indices(), pull) }
   }
 
   // Both points of a split keep a triangle, and no triangle is split at two points at once.
@@ -255,7 +261,8 @@ export fn Cloth.step(edit self, scene: Scene) -> Tick fails BadStep {
   var mesh = @mesh, strain = @strain
   mesh.move_to(final_positions(motions, scene.pins))
 
-  due = strain.record(mesh, @fabric.rest_lengths, @strengths.own, @material)
+  strain.record(mesh, @fabric.rest_lengths, @strengths, @material.ticks_to_tear)
+  due = strain.due(mesh, @panels, @material.ticks_to_tear)
   spec untorn = mesh
   tears = cutting.tear(edit mesh, @fabric, @panels, due)
   start_new_points(edit mesh, edit motions, tears.splits, scene)
@@ -281,6 +288,11 @@ export fn Cloth.step(edit self, scene: Scene) -> Tick fails BadStep {
   }
 
   Tick { positions: @mesh.positions, splits: tears.splits, changes: tears.changes, pieces }
+}
+
+// Returns the pulls that are due, with each point as it is in this triangle list.
+spec fn Cloth.due_in(self, indices: [u32]) -> [Int] {
+  due_pulls(@strain.ticks, indices, @panels.numbers, @material.ticks_to_tear)
 }
 
 // Whether the solver would put an unpinned point beyond what 32 bits can express, or a pin is in a

@@ -1,83 +1,112 @@
 // Keeps track of how long each side has been too much for the point at each of its ends, which
 // decides where cloth may tear.
-import ./geometry { next_corner }
-import ./material { Material }
+import ./geometry { next_corner, pulled_corner }
 import ./mesh { Mesh, ends, span }
-import ./tear_rules { end_of }
+import ./panels { Panels }
+import ./strengths { Strengths }
+import ./tear_rules { end_of, is_at_stitch }
+
+// How many ticks in a row have ended with a side over each of a point's two strengths, up to
+// `ticks_to_tear`. Both are always counted, since a side is judged by the one that its point has
+// now, even for the ticks before a seam opened.
+pub data Count { own: u32 = 0, stitched: u32 = 0 }
 
 pub type Strain {
-  // For each pull, how many ticks in a row have ended with its side over its point's strength. The
-  // count stops at `ticks_to_tear`.
-  pub readonly ticks: List<u32>,
+  // For each pull.
+  pub readonly ticks: List<Count>,
 }
 
 pub fn Strain.new(side_count: Size) -> Strain {
-  Strain { ticks: List.filled(2 * side_count, u32(0)) }
+  Strain { ticks: List.filled(2 * side_count, Count {}) }
 }
 
 // Returns what a count becomes, when a tick ends with its side at this length.
-pub spec fn next_count(
-  count: u32,
-  length: F64,
-  rest_length: F64,
-  strength: F32,
-  limit: u32,
-) -> Int {
+spec fn next_count(count: u32, length: F64, rest_length: F64, strength: F32, limit: u32) -> Int {
   is_overstretched = length > rest_length * (1.0 + F64(strength))
   if is_overstretched { min(count + 1, limit) } else { 0 }
 }
 
-// Returns the pulls whose count has reached the set number of ticks.
-pub spec fn due_pulls(ticks: [u32], material: Material) -> [Int] {
-  claim every pull in result {
-    0 <= pull < ticks.size and ticks[pull] == material.ticks_to_tear
-  }
-
-  claim every pull, count in ticks {
-    if count == material.ticks_to_tear { result.has(pull) }
-  }
-
-  range_list(0, ticks.size).filter(pull => ticks[pull] == material.ticks_to_tear)
+// Whether a pull's counts have gone from `was` to `now` as they should.
+pub spec fn is_counted(
+  was: Count,
+  now: Count,
+  length: F64,
+  rest_length: F64,
+  own: F32,
+  stitched: F32,
+  limit: u32,
+) -> Bool {
+  now.own == next_count(was.own, length, rest_length, own, limit)
+    and now.stitched == next_count(was.stitched, length, rest_length, stitched, limit)
 }
 
-// Counts the tick that has just ended, and returns the pulls that are now due to tear. There's a
-// strength for each corner.
-pub fn Strain.record(
-  edit self,
-  mesh: Mesh,
-  rest_lengths: [F64],
-  strengths: [F32],
-  material: Material,
-) -> List<Size> {
+// Whether a side has been over the strength that a pull's point has now for the set number of
+// ticks.
+pub spec fn is_due(pull: Int, ticks: [Count], indices: [u32], panels: [Size], limit: u32) -> Bool {
+  count = ticks.get(pull) else return false
+  (if is_at_stitch(pull, indices, panels) { count.stitched } else { count.own }) == limit
+}
+
+pub spec fn due_pulls(ticks: [Count], indices: [u32], panels: [Size], limit: u32) -> [Int] {
+  claim every pull in result {
+    0 <= pull < ticks.size and is_due(pull, ticks, indices, panels, limit)
+  }
+
+  claim every pull in 0..ticks.size {
+    if is_due(pull, ticks, indices, panels, limit) { result.has(pull) }
+  }
+
+  range_list(0, ticks.size).filter(pull => is_due(pull, ticks, indices, panels, limit))
+}
+
+// Counts the tick that has just ended.
+pub fn Strain.record(edit self, mesh: Mesh, rest_lengths: [F64], strengths: Strengths, limit: u32) {
   spec sides = mesh.indices.size
-  proved require @ticks.size == 2 * sides and rest_lengths.size == sides and strengths.size == sides
-  proved require material.ticks_to_tear >= 1
-  proved require every count in @ticks { count <= material.ticks_to_tear }
+  proved require @ticks.size == 2 * sides
+    and rest_lengths.size == sides
+    and strengths.own.size == sides
   claim @ticks.size == old @ticks.size
   claim every pull, count in @ticks {
     length = span(mesh.positions, ends(mesh.indices, pull / 2))
-    (rest_length, strength) = (rest_lengths[pull / 2], strengths[end_of(pull)])
-    count == next_count((old @ticks)[pull], length, rest_length, strength, material.ticks_to_tear)
+    (own, stitched) = (strengths.own[end_of(pull)], strengths.stitched[end_of(pull)])
+    is_counted((old @ticks)[pull], count, length, rest_lengths[pull / 2], own, stitched, limit)
   }
 
-  claim result == due_pulls(@ticks, material)
-
-  limit = material.ticks_to_tear
   for side, rest_length in rest_lengths {
     length = mesh.length(side)
-    (start, end) = (2 * side, 2 * side + 1)
-    @ticks[start] = counted(@ticks[start], length, rest_length, strengths[side], limit)
-    @ticks[end] = counted(@ticks[end], length, rest_length, strengths[next_corner(side)], limit)
+    @ticks[2 * side].add(length, rest_length, strengths, side, limit)
+    @ticks[2 * side + 1].add(length, rest_length, strengths, next_corner(side), limit)
   }
+}
+
+// Returns the pulls that are due to tear.
+pub fn Strain.due(self, mesh: Mesh, panels: Panels, limit: u32) -> List<Size> {
+  proved require @ticks.size == 2 * mesh.indices.size and panels.fits(mesh)
+  claim result == due_pulls(@ticks, mesh.indices, panels.numbers, limit)
 
   var due = List<Size>()
   for pull, count in @ticks {
-    invariant due == range_list(0, pull).filter(done => @ticks[done] == material.ticks_to_tear)
+    invariant due == range_list(0, pull)
+      .filter(done => is_due(done, @ticks, mesh.indices, panels.numbers, limit))
 
-    if count == material.ticks_to_tear { due.push(pull) }
+    if count.own != limit and count.stitched != limit { continue }
+    is_stitched = panels.stitched[mesh.indices[pulled_corner(pull)]]
+    if (if is_stitched { count.stitched } else { count.own }) == limit { due.push(pull) }
   }
 
   due
+}
+
+fn Count.add(
+  edit self,
+  length: F64,
+  rest_length: F64,
+  strengths: Strengths,
+  corner: Size,
+  limit: u32,
+) {
+  @own = counted(@own, length, rest_length, strengths.own[corner], limit)
+  @stitched = counted(@stitched, length, rest_length, strengths.stitched[corner], limit)
 }
 
 fn counted(count: u32, length: F64, rest_length: F64, strength: F32, limit: u32) -> u32 {

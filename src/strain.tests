@@ -1,4 +1,6 @@
 import ./geometry { Vec3 }
+import ./material { Material }
+import ./tailoring { Tailoring }
 
 // Returns a right triangle whose side 0 has the given length, and is 1 long at rest.
 fn triangle(length: F32) -> Mesh {
@@ -8,20 +10,30 @@ fn triangle(length: F32) -> Mesh {
 
 const rest_lengths: [F64; 3] = [1.0, 10.0, 10.0]
 
+// Counts a tick in which side 0 has this length, and returns the pulls that are then due.
+fn Strain.tick(
+  edit self,
+  length: F32,
+  ticks_to_tear: u32 = 1,
+  paint: [F32] = [0.25; 3],
+) -> List<Size> {
+  shape = triangle(length)
+  strengths = Strengths.new(shape, Material {}, Tailoring { strengths: paint })
+  @record(shape, rest_lengths, strengths, ticks_to_tear)
+  @due(shape, Panels.new(shape, []), ticks_to_tear)
+}
+
 test "a side that's exactly at its strength, or squeezed, isn't overstretched" {
   var strain = Strain.new(3)
-  (strengths, material) = ([F32(0.25); 3], Material { ticks_to_tear: 1 })
-  bearable = triangle(each(F32(0.1), 1.25))
-  expect strain.record(bearable, rest_lengths, strengths, material).is_empty()
-  expect strain.record(triangle(1.2501), rest_lengths, strengths, material) == [0, 1]
+  expect strain.tick(each(F32(0.1), 1.25)).is_empty()
+  expect strain.tick(1.2501) == [0, 1]
 }
 
 test "a side is due just at the end whose strength it has exceeded" {
   var strain = Strain.new(3)
   weak_end = each(0, 1)
-  strengths = List.filled_by(3, corner => if corner == weak_end { F32(0.1) } else { 0.25 })
-  due = strain.record(triangle(1.2), rest_lengths, strengths, Material { ticks_to_tear: 1 })
-  expect due == [weak_end]
+  paint = List.filled_by(3, corner => if corner == weak_end { F32(0.1) } else { 0.25 })
+  expect strain.tick(1.2, paint: paint) == [weak_end]
 }
 
 type Wait = u32 where 1 <= it <= 4
@@ -31,10 +43,8 @@ test "a side is due when its last ticks were all overstretched" (
   ticks_to_tear: Wait,
 ) {
   var strain = Strain.new(3)
-  (strengths, material) = ([F32(0.25); 3], Material { ticks_to_tear })
   for now, is_overstretched in history {
-    shape = triangle(if is_overstretched { 1.5 } else { 1.0 })
-    due = strain.record(shape, rest_lengths, strengths, material)
+    due = strain.tick(if is_overstretched { 1.5 } else { 1.0 }, ticks_to_tear)
     is_due = history[..now + 1].last_items(ticks_to_tear).count(was => was) == ticks_to_tear
     expect if is_due { due == [0, 1] } else { due.is_empty() }
   }

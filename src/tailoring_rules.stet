@@ -15,6 +15,17 @@ pub spec fn own_strength(point: Int, material: Material, tailoring: Tailoring) -
   limit_of(strengths.get(point) else material.strength)
 }
 
+// Whether a strength is the least of a point's own and those of the seams through it.
+pub spec fn is_stitched_strength(strength: F32, own: F32, point: u32, seams: [Seam]) -> Bool {
+  strength <= own
+    and (every seam in seams {
+      not seam.points.has(point) or strength <= limit_of(seam.strength)
+    })
+    and (strength == own or any seam in seams {
+      seam.points.has(point) and strength == limit_of(seam.strength)
+    })
+}
+
 pub spec fn is_on_seam(point: u32, seams: [Seam]) -> Bool {
   any seam in seams { seam.points.has(point) }
 }

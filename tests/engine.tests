@@ -8,7 +8,7 @@ import /src/scene { Scene }
 import /src/spheres { Sphere }
 import /src/tailoring { Tailoring }
 import ./helpers { Sheet, distance, never_tears }
-import ./tear_model { End, Tearing, after, find_panels }
+import ./tear_model { End, Tearing, after, find_panels, is_stitched }
 
 pub data Engine {
   cloth: Cloth,
@@ -20,6 +20,8 @@ pub data Engine {
   corner_homes: List<Vec3>,
   // For each point. It's infinite for one that never tears.
   strengths: List<F32>,
+  // For each point, the strengths of the seams through it.
+  seam_strengths: List<List<F32>>,
   // For each corner, its panel on the uncut sheet.
   panels: List<Size>,
   // The length of each side, as each of the last `ticks_to_tear` ticks ended.
@@ -40,6 +42,10 @@ pub fn Engine.new(
     indices: sheet.indices,
     homes: sheet.positions,
     corner_homes: sheet.indices.map(point => sheet.positions[point]),
+    seam_strengths: List.filled_by(sheet.positions.size, point => {
+      through = tailoring.seams.filter(seam => seam.points.has(u32(point)))
+      through.map(seam => limit_for(seam.strength))
+    }),
     panels: find_panels(sheet.indices, tailoring.seams),
     strengths: if tailoring.strengths is some(painted) {
       painted.map(limit_for)
@@ -76,6 +82,7 @@ pub fn Engine.step(edit self, scene: Scene) -> Tick {
       or is_pinned_in_sphere(split.source, scene)
     @homes.push(@homes[split.source])
     @strengths.push(@strengths[split.source])
+    @seam_strengths.push(@seam_strengths[split.source])
   }
 
   for change in tick.changes { @indices[change.corner] = change.point }
@@ -215,10 +222,19 @@ fn Engine.count_strain(edit self, positions: [Vec3]) -> List<End> {
   for side in 0..@indices.size {
     rest_length = distance(@corner_homes[side], @corner_homes[after(side)])
     for end in [End { at: side, toward: after(side) }, End { at: after(side), toward: side }] {
-      limit = rest_length * (1.0 + F64(@strengths[@indices[end.at]]))
+      limit = rest_length * (1.0 + F64(@strength_now(@indices[end.at])))
       if @lengths.all(lengths => lengths[side] > limit) { due.push(end) }
     }
   }
 
   due
+}
+
+fn Engine.strength_now(self, point: u32) -> F32 {
+  weakest = @seam_strengths[point].min_by(strength => strength) else return @strengths[point]
+  if is_stitched(point, @indices, @panels) {
+    min(weakest, @strengths[point])
+  } else {
+    @strengths[point]
+  }
 }
