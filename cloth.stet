@@ -32,8 +32,7 @@ pub type Cloth {
   drift: Vector = Vector.zero(),
 }
   claim @motions.size == @mesh.positions.size
-  claim @fabric.rest_lengths.size == @mesh.indices.size
-    and @strengths.own.size == @mesh.indices.size
+  claim @fabric.rest_lengths.size == @mesh.indices.size and @strengths.fits(@fabric.rest_lengths)
   claim @strain.ticks.size == 2 * @mesh.indices.size
   claim @panels.fits(@mesh)
   claim @material.ticks_to_tear >= 1
@@ -97,14 +96,15 @@ export fn Cloth.new_tailored(
   tailoring.check(mesh) catch problem { fail :tailoring(problem) }
   motions =
     positions.map(position => Motion { position: position.widen(), velocity: Vector.zero() })
+  fabric = Fabric.new(mesh, material)
   Cloth {
     material,
-    fabric: Fabric.new(mesh, material),
+    strengths: Strengths.new(mesh, fabric.rest_lengths, material, tailoring),
+    fabric,
     panels: Panels.new(mesh, tailoring.seams),
     pieces: Pieces.new(mesh),
     mesh,
     motions,
-    strengths: Strengths.new(mesh, material, tailoring),
     strain: Strain.new(indices.size),
   }
 }
@@ -258,10 +258,10 @@ export fn Cloth.step(edit self, scene: Scene) -> Tick fails BadStep {
 
   scene.check(@mesh.positions.size)
   var motions = solver.advance(@motions, @mesh, @fabric, @pieces, @material, scene, @drift)
-  var mesh = @mesh, strain = @strain
+  var mesh = @mesh
   mesh.move_to(final_positions(motions, scene.pins))
 
-  strain.record(mesh, @fabric.rest_lengths, @strengths, @material.ticks_to_tear)
+  strain = @strain.after_tick(mesh, @fabric.rest_lengths, @strengths, @material.ticks_to_tear)
   due = strain.due(mesh, @panels, @material.ticks_to_tear)
   spec untorn = mesh
   tears = cutting.tear(edit mesh, @fabric, @panels, due)

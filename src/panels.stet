@@ -41,6 +41,8 @@ pub spec fn Panels.fits(self, mesh: Mesh) -> Bool {
 fn number_panels(mesh: Mesh, seams: [Seam]) -> List<Size> {
   claim are_panels(result, mesh.indices, seams)
 
+  if seams.is_empty() { return List.filled(mesh.indices.size, Size(0)) }
+
   var on_seam = List.filled(mesh.positions.size, false), sewn = Set<(u32, u32)>()
   for seam in seams {
     for point in seam.points { on_seam[point] = true }

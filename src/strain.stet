@@ -3,7 +3,7 @@
 import ./geometry { next_corner, pulled_corner }
 import ./mesh { Mesh, ends, span }
 import ./panels { Panels }
-import ./strengths { Strengths }
+import ./strengths { Strengths, is_over, longest }
 import ./tear_rules { end_of, is_at_stitch }
 
 // How many ticks in a row have ended with a side over each of a point's two strengths, up to
@@ -22,8 +22,7 @@ pub fn Strain.new(side_count: Size) -> Strain {
 
 // Returns what a count becomes, when a tick ends with its side at this length.
 spec fn next_count(count: u32, length: F64, rest_length: F64, strength: F32, limit: u32) -> Int {
-  is_overstretched = length > rest_length * (1.0 + F64(strength))
-  if is_overstretched { min(count + 1, limit) } else { 0 }
+  if is_over(length, rest_length, strength) { min(count + 1, limit) } else { 0 }
 }
 
 // Whether a pull's counts have gone from `was` to `now` as they should.
@@ -59,24 +58,37 @@ pub spec fn due_pulls(ticks: [Count], indices: [u32], panels: [Size], limit: u32
   range_list(0, ticks.size).filter(pull => is_due(pull, ticks, indices, panels, limit))
 }
 
-// Counts the tick that has just ended.
-pub fn Strain.record(edit self, mesh: Mesh, rest_lengths: [F64], strengths: Strengths, limit: u32) {
-  spec sides = mesh.indices.size
-  proved require @ticks.size == 2 * sides
-    and rest_lengths.size == sides
-    and strengths.own.size == sides
-  claim @ticks.size == old @ticks.size
-  claim every pull, count in @ticks {
+// Returns the counts, with the tick that has just ended.
+pub fn Strain.after_tick(
+  self,
+  mesh: Mesh,
+  rest_lengths: [F64],
+  strengths: Strengths,
+  limit: u32,
+) -> Strain {
+  proved require @ticks.size == 2 * mesh.indices.size and rest_lengths.size == mesh.indices.size
+  proved require strengths.fits(rest_lengths)
+  claim result.ticks.size == @ticks.size
+  claim every pull, count in result.ticks {
     length = span(mesh.positions, ends(mesh.indices, pull / 2))
     (own, stitched) = (strengths.own[end_of(pull)], strengths.stitched[end_of(pull)])
-    is_counted((old @ticks)[pull], count, length, rest_lengths[pull / 2], own, stitched, limit)
+    is_counted(@ticks[pull], count, length, rest_lengths[pull / 2], own, stitched, limit)
   }
 
-  for side, rest_length in rest_lengths {
+  var ticks = List.filled(@ticks.size, Count {})
+  for side, safe_length in strengths.safe_lengths {
     length = mesh.length(side)
-    @ticks[2 * side].add(length, rest_length, strengths, side, limit)
-    @ticks[2 * side + 1].add(length, rest_length, strengths, next_corner(side), limit)
+    if length <= safe_length { continue }
+    for (pull, corner) in [(2 * side, side), (2 * side + 1, next_corner(side))] {
+      (was, rest_length) = (@ticks[pull], rest_lengths[side])
+      ticks[pull] = Count {
+        own: counted(was.own, length, rest_length, strengths.own[corner], limit),
+        stitched: counted(was.stitched, length, rest_length, strengths.stitched[corner], limit),
+      }
+    }
   }
+
+  Strain { ticks }
 }
 
 // Returns the pulls that are due to tear.
@@ -97,19 +109,7 @@ pub fn Strain.due(self, mesh: Mesh, panels: Panels, limit: u32) -> List<Size> {
   due
 }
 
-fn Count.add(
-  edit self,
-  length: F64,
-  rest_length: F64,
-  strengths: Strengths,
-  corner: Size,
-  limit: u32,
-) {
-  @own = counted(@own, length, rest_length, strengths.own[corner], limit)
-  @stitched = counted(@stitched, length, rest_length, strengths.stitched[corner], limit)
-}
-
 fn counted(count: u32, length: F64, rest_length: F64, strength: F32, limit: u32) -> u32 {
-  if not (length > rest_length * (1.0 + F64(strength))) { return 0 }
+  if not (length > longest(rest_length, strength)) { return 0 }
   if count < limit { count + 1 } else { limit }
 }

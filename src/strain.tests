@@ -18,8 +18,8 @@ fn Strain.tick(
   paint: [F32] = [0.25; 3],
 ) -> List<Size> {
   shape = triangle(length)
-  strengths = Strengths.new(shape, Material {}, Tailoring { strengths: paint })
-  @record(shape, rest_lengths, strengths, ticks_to_tear)
+  strengths = Strengths.new(shape, rest_lengths, Material {}, Tailoring { strengths: paint })
+  self = @after_tick(shape, rest_lengths, strengths, ticks_to_tear)
   @due(shape, Panels.new(shape, []), ticks_to_tear)
 }
 
