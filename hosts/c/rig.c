@@ -21,7 +21,9 @@ static const int *triangles_of(Cut cut, int column, int row) {
   return turned[(row + column + (cut == ALTERNATING_FROM_RISING)) % 4];
 }
 
-Rig make_rig(Design design) {
+Rig make_rig(Design design) { return make_tailored_rig(design, NULL); }
+
+Rig make_tailored_rig(Design design, const cloth_Tailoring *tailoring) {
   size_t point_count = design.columns * design.rows, index_count = 0;
   cloth_Vec3 *positions = calloc(point_count, sizeof(cloth_Vec3));
   uint32_t *indices = calloc(6 * point_count, sizeof(uint32_t));
@@ -33,8 +35,10 @@ Rig make_rig(Design design) {
     for (int k = 0; k < 6; k++) indices[index_count++] = square[triangles_of(design.cut, column, row)[k]];
   }
 
-  cloth_ClothOrBadCloth made = cloth_Cloth_new((cloth_Vec3Slice){positions, point_count},
-                                               (cloth_U32Slice){indices, index_count}, &design.material);
+  cloth_Vec3Slice points = {positions, point_count};
+  cloth_U32Slice triangles = {indices, index_count};
+  cloth_ClothOrBadCloth made = tailoring ? cloth_Cloth_new_tailored(points, triangles, &design.material, tailoring)
+                                         : cloth_Cloth_new(points, triangles, &design.material);
   assert(made.kind == cloth_ClothOrBadCloth_ok);
   free(positions);
   free(indices);
@@ -43,6 +47,7 @@ Rig make_rig(Design design) {
 
 void drop_rig(Rig *rig) {
   cloth_drop_Cloth(&rig->cloth);
+  if (rig->ticks > 0) cloth_drop_Tick(&rig->last);
   free(rig->pins);
 }
 
@@ -72,9 +77,9 @@ void step_among(Rig *rig, cloth_Vec3 wind, cloth_SphereSlice spheres) {
     assert(memcmp(&tick.ok.positions.data[rig->pins[i].point], &rig->pins[i].position, sizeof(cloth_Vec3)) == 0);
   }
 
-  rig->ticks++;
+  if (rig->ticks++ > 0) cloth_drop_Tick(&rig->last);
+  rig->last = tick.ok;
   if (!rig->first_tear && tick.ok.splits.size > 0) rig->first_tear = rig->ticks;
-  cloth_drop_Tick(&tick.ok);
 }
 
 double depth_in(const Rig *rig, cloth_Sphere sphere) {

@@ -21,12 +21,14 @@ typedef struct {
   size_t pin_count;
   int ticks;       // How many it has been stepped.
   int first_tear;  // The tick in which a point first split, or 0.
+  cloth_Tick last;  // What the latest step returned.
 } Rig;
 
 // The banner that the default material is meant for.
 Design default_banner(Cut cut);
 
 Rig make_rig(Design design);
+Rig make_tailored_rig(Design design, const cloth_Tailoring *tailoring);
 void drop_rig(Rig *rig);
 
 // Holds a point where it started. The pin that's returned may be moved.

@@ -1,0 +1,129 @@
+// Tests that a default banner rips where it's painted and sewn to, and nowhere else.
+#undef NDEBUG
+#include <assert.h>
+#include <float.h>
+#include <string.h>
+#include "rig.h"
+
+enum { COLUMNS = 37, ROWS = 25, POINTS = COLUMNS * ROWS, MIDDLE = 18, HEM = 4 };
+static const cloth_Vec3 STILL_AIR = {0, 0, 0};
+
+static bool is_in_hem(uint32_t point) { return point % COLUMNS < HEM || point % COLUMNS >= COLUMNS - HEM; }
+
+// Makes a banner whose hems never tear, and which has this strength between them. `seam` may be NULL.
+static Rig make_banner(float strength, const cloth_Seam *seam) {
+  float strengths[POINTS];
+  for (uint32_t point = 0; point < POINTS; point++) strengths[point] = is_in_hem(point) ? FLT_MAX : strength;
+  cloth_Tailoring tailoring = {.strengths = {true, {strengths, POINTS}}, .seams = {seam, seam != NULL}};
+  return make_tailored_rig(default_banner(ALL_RISING), &tailoring);
+}
+
+static cloth_Seam middle_seam(void) {
+  static uint32_t points[ROWS];
+  for (int row = 0; row < ROWS; row++) points[row] = row * COLUMNS + MIDDLE;
+  return (cloth_Seam){.points = {points, ROWS}, .strength = 0.12f};
+}
+
+// Steps a banner that's pinned by its first and last columns, and moves the last one away.
+static void pull(Rig *rig) {
+  for (int row = 0; row < ROWS; row++) rig->pins[ROWS + row].position.x = 1.44 + (rig->ticks + 1) / 120.0;
+  step_rig(rig, STILL_AIR, NULL);
+}
+
+// What a rig's steps have reported.
+typedef struct {
+  int openings, openings_from[POINTS], pieces;
+  size_t last_piece_size;
+  bool is_last_piece_pinned;
+} Tally;
+
+static void count_openings(Tally *tally, const cloth_Tick *tick) {
+  for (size_t i = 0; i < tick->splits.size; i++) {
+    cloth_Split split = tick->splits.data[i];
+    assert(split.is_opening && split.source < POINTS);
+    tally->openings++;
+    tally->openings_from[split.source]++;
+  }
+  for (size_t i = 0; i < tick->pieces.size; i++) {
+    tally->pieces++;
+    tally->last_piece_size = tick->pieces.data[i].triangles.size;
+    tally->is_last_piece_pinned = tick->pieces.data[i].is_pinned;
+  }
+}
+
+static void part_down_the_middle(void) {
+  cloth_Seam seam = middle_seam();
+  Rig rig = make_banner(FLT_MAX, &seam);
+  pin_column(&rig, 0);
+  pin_column(&rig, COLUMNS - 1);
+  Tally tally = {0};
+  while (rig.ticks < 120) {
+    pull(&rig);
+    count_openings(&tally, &rig.last);
+  }
+
+  assert(rig.first_tear == 13 && tally.openings == ROWS);
+  for (int row = 0; row < ROWS; row++) assert(tally.openings_from[seam.points.data[row]] == 1);
+  assert(tally.pieces == 1 && tally.last_piece_size == 864);
+  drop_rig(&rig);
+}
+
+static void pull_out_a_patch(void) {
+  static const int steps[4] = {1, COLUMNS, -1, -COLUMNS};
+  uint32_t loop[17] = {10 * COLUMNS + 16};
+  for (int i = 0; i < 16; i++) loop[i + 1] = loop[i] + steps[i / 4];
+  Rig rig = make_banner(FLT_MAX, &(cloth_Seam){.points = {loop, 17}, .strength = 0.12f});
+  pin_row(&rig, 0);
+  cloth_Pin *hook = pin_point(&rig, 462);
+  Tally tally = {0};
+  while (rig.ticks < 240) {
+    hook->position = (cloth_Vec3){0.72f, -0.48f, (rig.ticks + 1) / 120.0f};
+    step_rig(&rig, STILL_AIR, NULL);
+    count_openings(&tally, &rig.last);
+  }
+
+  assert(rig.first_tear == 14 && tally.openings == 16);
+  assert(tally.pieces == 1 && tally.is_last_piece_pinned && tally.last_piece_size == 32);
+  cloth_U32Slice numbers = cloth_Cloth_piece_numbers(&rig.cloth);
+  for (size_t triangle = 0; triangle < numbers.size; triangle++) {
+    int column = triangle / 2 % (COLUMNS - 1), row = triangle / 2 / (COLUMNS - 1);
+    assert(numbers.data[triangle] == (10 <= row && row < 14 && 16 <= column && column < 20));
+  }
+  drop_rig(&rig);
+}
+
+// A hem's point never splits, so no new point can come from one.
+static void spare_the_hems(void) {
+  Rig rig = make_banner(0.25f, NULL);
+  pin_column(&rig, 0);
+  pin_column(&rig, COLUMNS - 1);
+  while (rig.ticks < 120) {
+    pull(&rig);
+    for (size_t i = 0; i < rig.last.splits.size; i++) {
+      cloth_Split split = rig.last.splits.data[i];
+      assert(!split.is_opening && (split.source >= POINTS || !is_in_hem(split.source)));
+    }
+  }
+
+  assert(rig.first_tear);
+  drop_rig(&rig);
+}
+
+static void flap_like_plain_cloth(void) {
+  cloth_Seam seam = middle_seam();
+  Rig rigs[2] = {make_banner(0.25f, &seam), make_rig(default_banner(ALL_RISING))};
+  for (int i = 0; i < 2; i++) pin_column(&rigs[i], 0);
+  while (rigs[0].ticks < 600) {
+    for (int i = 0; i < 2; i++) step_rig(&rigs[i], (cloth_Vec3){6, 0, 0.6f}, NULL);
+    assert(!rigs[0].first_tear && !rigs[1].first_tear);
+    assert(memcmp(rigs[0].last.positions.data, rigs[1].last.positions.data, POINTS * sizeof(cloth_Vec3)) == 0);
+  }
+  for (int i = 0; i < 2; i++) drop_rig(&rigs[i]);
+}
+
+int main(void) {
+  part_down_the_middle();
+  pull_out_a_patch();
+  spare_the_hems();
+  flap_like_plain_cloth();
+}
