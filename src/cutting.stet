@@ -61,6 +61,10 @@ pub fn tear(edit mesh: Mesh, fabric: Fabric, panels: Panels, due: [Size]) -> Tea
   }
 
   cuts = choose_cuts(mesh, fabric, panels, due)
+  prove every cut in cuts {
+    all_at(cut.corners, cut.point, before) and leaves_some(cut, before)
+  }
+
   tears = mesh.tear(cuts)
   prove every index, cut in cuts {
     tears.splits[index].source == cut.point
@@ -87,12 +91,7 @@ fn choose_cuts(mesh: Mesh, fabric: Fabric, panels: Panels, due: [Size]) -> List<
     and every pull in due { pull < 2 * indices.size }
   proved require panels.fits(mesh)
   claim every cut in result {
-    cut.point < mesh.positions.size and all_at(cut.corners, cut.point, indices)
-  }
-
-  claim every cut in result { leaves_some(cut, indices) }
-  claim every cut in result {
-    due.has(cut.pull) and parts_its_side(cut, indices, fabric.rest_positions, panels.numbers)
+    due.has(cut.pull) and is_sound(cut, mesh, fabric, panels.numbers)
   }
 
   claim every cut in result {
@@ -121,15 +120,19 @@ fn choose_cuts(mesh: Mesh, fabric: Fabric, panels: Panels, due: [Size]) -> List<
     }
 
     invariant every cut in cuts {
-      cut.point < mesh.positions.size and all_at(cut.corners, cut.point, indices)
+      due.has(cut.pull) and is_sound(cut, mesh, fabric, panels.numbers)
     }
 
-    invariant every cut in cuts { leaves_some(cut, indices) }
     invariant every cut in cuts {
-      parts_its_side(cut, indices, fabric.rest_positions, panels.numbers)
+      not cut.is_opening or is_worst(cut.pull, due, mesh.positions, indices, fabric)
     }
 
-    invariant every cut in cuts { order[..place].has(cut.pull) }
+    invariant every cut in cuts {
+      every later in place..order.size {
+        not outranks(order[later], cut.pull, mesh.positions, indices, fabric, panels.numbers)
+      }
+    }
+
     invariant every index, cut in cuts {
       every earlier in 0..index { not are_beside(indices, cuts[earlier].point, cut.point) }
     }
@@ -138,16 +141,53 @@ fn choose_cuts(mesh: Mesh, fabric: Fabric, panels: Panels, due: [Size]) -> List<
       is_near == any cut in cuts { are_beside(indices, cut.point, point) }
     }
 
-    point = point_of(pull, mesh)
-    cut = if panels.stitched[point] {
-      // It opens at its first pull or not at all, and that's its most stretched.
-      if due_at[point].all(other => waits(other, is_near_cut, mesh)) { continue }
-      open_seam(pull, mesh, panels, fans[point])
-    } else {
-      if waits(pull, is_near_cut, mesh) { continue }
-      tear_side(pull, mesh, fabric, fans, due_at) else continue
+    // Once a stitched point has had a turn, all that's due there waits. So it opens at its first
+    // pull or not at all, and that's its most stretched.
+    invariant every done in order[..place] {
+      here = indices[end_of(done)]
+      not panels.stitched[here] or is_near_cut[here] or every other in due {
+        indices[end_of(other)] != here or is_near_cut[indices[toward_of(other)]]
+      }
     }
 
+    point = mesh.point_of(pull)
+    prove if waits(pull, is_near_cut, mesh) {
+      any cut in cuts { answers(cut, pull, mesh, fabric, panels.numbers) }
+    }
+
+    prove due_at[point].has(pull)
+    cut = if panels.stitched[point] {
+      if all_wait(due_at[point], is_near_cut, mesh) { continue }
+      prove not is_near_cut[point]
+      prove every done in order[..place] { mesh.point_of(done) != point }
+      prove is_worst(pull, due, mesh.positions, indices, fabric)
+      open_seam(pull, mesh, fabric, panels, fans[point])
+    } else {
+      if waits(pull, is_near_cut, mesh) { continue }
+      opposite = opposite_pull(pull)
+      has_choice = due_at[mesh.point_of(opposite)].has(opposite)
+      prove if has_choice { due.has(opposite) and order.has(opposite) }
+      prove end_of(opposite) == toward_of(pull) and toward_of(opposite) == end_of(pull)
+      prove not is_at_stitch(pull, indices, panels.numbers)
+      prove every later in place..order.size {
+        not is_at_stitch(order[later], indices, panels.numbers)
+      }
+
+      prove is_at_stitch(opposite, indices, panels.numbers)
+        == panels.stitched[mesh.point_of(opposite)]
+      prove if has_choice and panels.stitched[mesh.point_of(opposite)] {
+        order[..place].has(opposite)
+      }
+
+      prove if has_choice {
+        due.has(opposite) and not panels.stitched[mesh.point_of(opposite)]
+      }
+
+      tear_side(pull, has_choice, mesh, fabric, panels, fans) else continue
+    }
+
+    prove not is_near_cut[cut.point]
+    prove answers(cut, pull, mesh, fabric, panels.numbers)
     mark_beside(edit is_near_cut, cut.point, mesh, fans[cut.point])
     cuts.push(cut)
   }
@@ -156,41 +196,79 @@ fn choose_cuts(mesh: Mesh, fabric: Fabric, panels: Panels, due: [Size]) -> List<
 }
 
 fn waits(pull: Size, is_near_cut: [Bool], mesh: Mesh) -> Bool {
-  is_near_cut[point_of(pull, mesh)] or is_near_cut[point_of(opposite_pull(pull), mesh)]
+  is_near_cut[mesh.point_of(pull)] or is_near_cut[mesh.point_of(opposite_pull(pull))]
 }
 
-fn point_of(pull: Size, mesh: Mesh) -> u32 { mesh.indices[pulled_corner(pull)] }
+fn all_wait(pulls: [Size], is_near_cut: [Bool], mesh: Mesh) -> Bool {
+  proved require is_near_cut.size == mesh.positions.size
+    and every pull in pulls { pull < 2 * mesh.indices.size }
+  claim result == every pull in pulls {
+    is_near_cut[mesh.indices[end_of(pull)]] or is_near_cut[mesh.indices[toward_of(pull)]]
+  }
+
+  pulls.all(pull => waits(pull, is_near_cut, mesh))
+}
 
 // Returns a cut that takes a pull's whole panel from its point, which is stitched.
-fn open_seam(pull: Size, mesh: Mesh, panels: Panels, fan: [Size]) -> Cut {
+fn open_seam(pull: Size, mesh: Mesh, fabric: Fabric, panels: Panels, fan: [Size]) -> Cut {
+  proved require pull < 2 * mesh.indices.size and is_at_stitch(pull, mesh.indices, panels.numbers)
+  proved require fan == fan_of(mesh.indices, mesh.indices[end_of(pull)])
+  claim result.pull == pull and is_sound(result, mesh, fabric, panels.numbers)
+
   panel = panels.numbers[pulled_corner(pull)]
   corners = fan.filter(corner => panels.numbers[corner] == panel)
-  Cut { point: point_of(pull, mesh), corners, pull, is_opening: true }
+  Cut { point: mesh.point_of(pull), corners, pull, is_opening: true }
 }
 
-// Returns a cut at a pull that's due, or at the opposite one if that's due too and is better.
+// Returns a cut through ordinary cloth at a pull, or at the opposite one if there's a choice and
+// that is better.
 fn tear_side(
   pull: Size,
+  has_choice: Bool,
   mesh: Mesh,
   fabric: Fabric,
+  panels: Panels,
   fans: [List<Size>],
-  due_at: [List<Size>],
 ) -> Cut? {
-  var best = choice_at(pull, mesh, fabric, fans[point_of(pull, mesh)])
-  opposite = opposite_pull(pull)
-  far = point_of(opposite, mesh)
-  if due_at[far].has(opposite) {
-    best = better(best, choice_at(opposite, mesh, fabric, fans[far]))
+  spec indices = mesh.indices
+  proved require fabric.rest_lengths.size == indices.size and pull < 2 * indices.size
+  proved require fans.size == mesh.positions.size
+    and every point, fan in fans { fan == fan_of(indices, point) }
+  proved require not is_at_stitch(pull, indices, panels.numbers)
+  proved require not has_choice or not is_at_stitch(opposite_pull(pull), indices, panels.numbers)
+  claim if result is some(cut) {
+    (cut.pull == pull or (has_choice and cut.pull == opposite_pull(pull)))
+      and not cut.is_opening
+      and is_sound(cut, mesh, fabric, panels.numbers)
+  } else {
+    is_loose(indices, pull)
+  }
+
+  var best = choice_at(pull, mesh, fabric, fans[mesh.point_of(pull)])
+  if has_choice {
+    opposite = opposite_pull(pull)
+    best = better(best, choice_at(opposite, mesh, fabric, fans[mesh.point_of(opposite)]))
   }
 
   choice = try best
-  Cut { point: point_of(choice.pull, mesh), corners: choice.corners, pull: choice.pull }
+  Cut { point: mesh.point_of(choice.pull), corners: choice.corners, pull: choice.pull }
 }
 
 // Returns the pulls that are due, in the order that they get their turns.
 fn openings_first(due: [Size], mesh: Mesh, fabric: Fabric, panels: Panels) -> List<Size> {
-  openings = due.filter(pull => panels.stitched[point_of(pull, mesh)])
-  others = due.filter(pull => not panels.stitched[point_of(pull, mesh)])
+  proved require fabric.rest_lengths.size == mesh.indices.size
+    and every pull in due { pull < 2 * mesh.indices.size }
+  proved require panels.fits(mesh)
+  claim every pull in result { due.has(pull) }
+  claim every pull in due { result.has(pull) }
+  claim every index, pull in result {
+    every earlier in 0..index {
+      not outranks(pull, result[earlier], mesh.positions, mesh.indices, fabric, panels.numbers)
+    }
+  }
+
+  openings = due.filter(pull => panels.stitched[mesh.point_of(pull)])
+  others = due.filter(pull => not panels.stitched[mesh.point_of(pull)])
   worst_first(openings, mesh, fabric) + worst_first(others, mesh, fabric)
 }
 
@@ -229,14 +307,22 @@ spec fn answers(cut: Cut, pull: Int, mesh: Mesh, fabric: Fabric, panels: [Size])
 }
 
 // Whether a cut is the right one for its pull.
-spec fn parts_its_side(cut: Cut, indices: [u32], rest: [Vec3], panels: [Size]) -> Bool {
-  end = end_of(cut.pull)
-  0 <= end < indices.size
-    and indices[end] == cut.point
-    and cut.corners.has(end)
+spec fn is_sound(cut: Cut, mesh: Mesh, fabric: Fabric, panels: [Size]) -> Bool {
+  opaque
+
+  claim if result {
+    cut.pull < 2 * mesh.indices.size and cut.point == mesh.indices[end_of(cut.pull)]
+  }
+
+  indices = mesh.indices
+  cut.pull < 2 * indices.size
+    and cut.point == indices[end_of(cut.pull)]
     and cut.is_opening == is_at_stitch(cut.pull, indices, panels)
+    and cut.corners.has(end_of(cut.pull))
+    and all_at(cut.corners, cut.point, indices)
+    and leaves_some(cut, indices)
     and every corner in 0..indices.size {
-      cut.corners.has(corner) == goes_with(corner, cut.pull, indices, rest, panels)
+      cut.corners.has(corner) == goes_with(corner, cut.pull, indices, fabric.rest_positions, panels)
     }
 }
 
@@ -423,7 +509,25 @@ fn find_fans(mesh: Mesh) -> List<List<Size>> {
 
 // Returns for each point those of these pulls that are at it.
 fn group_by_point(pulls: [Size], mesh: Mesh) -> List<List<Size>> {
+  proved require every pull in pulls { pull < 2 * mesh.indices.size }
+  claim are_grouped(result, pulls, mesh)
+
   var groups = List.filled(mesh.positions.size, List<Size>())
-  for pull in pulls { groups[point_of(pull, mesh)].push(pull) }
+  for index, pull in pulls {
+    invariant are_grouped(groups, pulls[..index], mesh)
+
+    groups[mesh.point_of(pull)].push(pull)
+  }
+
   groups
+}
+
+spec fn are_grouped(groups: [List<Size>], pulls: [Size], mesh: Mesh) -> Bool {
+  require every pull in pulls { pull < 2 * mesh.indices.size }
+
+  groups.size == mesh.positions.size
+    and (every pull in pulls { groups[mesh.indices[end_of(pull)]].has(pull) })
+    and every point, group in groups {
+      every pull in group { pulls.has(pull) and mesh.indices[end_of(pull)] == point }
+    }
 }

@@ -1,5 +1,5 @@
 // The cloth as the engine sees it: points, and the triangles that join them.
-import ./geometry { Vec3, next_corner, triangle_area }
+import ./geometry { Vec3, next_corner, pulled_corner, triangle_area }
 
 // Why a mesh was refused.
 pub type BadMesh =
@@ -74,6 +74,8 @@ pub fn Mesh.points_of(self, triangle: Size) -> [u32; 3] {
 pub fn Mesh.position_at(self, corner: Size) -> geometry.Vector {
   @positions[@indices[corner]].widen()
 }
+
+pub fn Mesh.point_of(self, pull: Size) -> u32 { @indices[pulled_corner(pull)] }
 
 // Returns the two points of a side, in the same order whichever way the side runs.
 pub fn Mesh.edge(self, side: Size) -> (u32, u32) {

@@ -1,6 +1,6 @@
 // How much strain each point can bear. It's kept by corner, so a new point has its source's.
 import ./geometry { next_corner }
-import ./material { Material }
+import ./material { Material, is_good_material }
 import ./mesh { Mesh }
 import ./tailoring { Seam, Tailoring, is_good_tailoring }
 import ./tailoring_rules { is_stitched_strength, own_strength }
@@ -23,7 +23,8 @@ pub fn Strengths.new(
   material: Material,
   tailoring: Tailoring,
 ) -> Strengths {
-  proved require is_good_tailoring(tailoring, mesh.positions.size, mesh.indices)
+  proved require is_good_material(material)
+    and is_good_tailoring(tailoring, mesh.positions.size, mesh.indices)
   proved require rest_lengths.size == mesh.indices.size
   claim result.fits(rest_lengths)
   claim every corner, point in mesh.indices {
@@ -78,10 +79,25 @@ fn safe_length(rest_length: F64, strengths: [F32; 4]) -> F64 {
 
 // Returns for each point the least of its own strength and those of the seams through it.
 fn weaken(own: [F32], seams: [Seam]) -> List<F32> {
+  proved require every strength in own { strength >= 0.0 }
+  proved require every seam in seams { seam.strength >= 0.0 }
+  claim result.size == own.size
+  claim every point, strength in result { is_stitched_strength(strength, own[point], point, seams) }
+
   var least = copy own
-  for seam in seams {
+  for index, seam in seams {
+    invariant every point, strength in least {
+      is_stitched_strength(strength, own[point], point, seams[..index])
+    }
+
     strength = bearable(seam.strength)
-    for point in seam.points {
+    spec before = least
+    for place, point in seam.points {
+      invariant every other, now in least {
+        is_weaker = seam.points[..place].has(other) and strength < before[other]
+        identical(now, if is_weaker { strength } else { before[other] })
+      }
+
       if strength < least[point] { least[point] = strength }
     }
   }

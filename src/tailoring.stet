@@ -83,13 +83,27 @@ pub fn Tailoring.check(self, mesh: Mesh) fails BadTailoring {
 }
 
 // Returns the edge from a seam's previous point to this one, in the form that Mesh.edge does.
-pub fn Seam.edge_to(self, next: Size) -> (u32, u32) {
+fn Seam.edge_to(self, next: Size) -> (u32, u32) {
   (from, to) = (@points[next - 1], @points[next])
   (min(from, to), max(from, to))
 }
 
 fn find_edges(mesh: Mesh) -> Set<(u32, u32)> {
+  claim every a: u32 {
+    every b: u32 {
+      result.has((min(a, b), max(a, b))) == is_edge(a, b, mesh.indices)
+    }
+  }
+
   var edges = Set<(u32, u32)>()
-  for side in 0..mesh.indices.size { edges.add(mesh.edge(side)) }
+  for side in 0..mesh.indices.size {
+    invariant every done in 0..side { edges.has(mesh.edge(done)) }
+    invariant every edge in edges {
+      any done in 0..side { mesh.edge(done) == edge }
+    }
+
+    edges.add(mesh.edge(side))
+  }
+
   edges
 }

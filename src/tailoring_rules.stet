@@ -2,7 +2,7 @@
 // held to it.
 import ./material { Material }
 import ./tailoring { Seam, Tailoring }
-import ./tear_rules { has_point }
+import ./tear_rules { end_of, toward_of }
 
 // Returns the strain that a strength from the artist can bear.
 pub spec fn limit_of(strength: F32) -> F32 {
@@ -16,7 +16,7 @@ pub spec fn own_strength(point: Int, material: Material, tailoring: Tailoring) -
 }
 
 // Whether a strength is the least of a point's own and those of the seams through it.
-pub spec fn is_stitched_strength(strength: F32, own: F32, point: u32, seams: [Seam]) -> Bool {
+pub spec fn is_stitched_strength(strength: F32, own: F32, point: Int, seams: [Seam]) -> Bool {
   strength <= own
     and (every seam in seams {
       not seam.points.has(point) or strength <= limit_of(seam.strength)
@@ -30,36 +30,34 @@ pub spec fn is_on_seam(point: u32, seams: [Seam]) -> Bool {
   any seam in seams { seam.points.has(point) }
 }
 
-// Whether a seam runs along the edge between two points, in either direction.
+// Whether a seam runs along the edge between two points.
 pub spec fn is_sewn(a: u32, b: u32, seams: [Seam]) -> Bool {
-  any seam in seams {
-    any next in 1..seam.points.size {
-      (from, to) = (seam.points[next - 1], seam.points[next])
-      (from == a and to == b) or (from == b and to == a)
-    }
+  any seam in seams { runs_along(seam.points, a, b) }
+}
+
+// Whether a chain has two points in a row, in either order.
+pub spec fn runs_along(chain: [u32], a: u32, b: u32) -> Bool {
+  any next in 1..chain.size {
+    (chain[next - 1] == a and chain[next] == b) or (chain[next - 1] == b and chain[next] == a)
   }
 }
 
-// Whether two corners have the same point, and no seam comes between them. Either their triangles
-// share an edge there that isn't sewn, or the point is on no seam.
+// Whether two pulls are at the same point, and nothing there parts their triangles. Either they're
+// along the same edge and it isn't sewn, or the point is on no seam.
 pub spec fn are_one_cloth(a: Int, b: Int, indices: [u32], seams: [Seam]) -> Bool {
-  require 0 <= a < indices.size, 0 <= b < indices.size
+  require indices.size % 3 == 0, 0 <= a < 2 * indices.size, 0 <= b < 2 * indices.size
 
-  point = indices[a]
-  indices[b] == point
-    and (not is_on_seam(point, seams) or any other in indices {
-      other != point
-        and has_point(indices, a, other)
-        and has_point(indices, b, other)
-        and not is_sewn(point, other, seams)
-    })
+  (point, far) = (indices[end_of(a)], indices[toward_of(a)])
+  indices[end_of(b)] == point
+    and (not is_on_seam(point, seams)
+      or (indices[toward_of(b)] == far and not is_sewn(point, far, seams)))
 }
 
-// Whether there's a label for each corner, which is the same for any two that are one cloth.
+// Whether there's a label for each corner, which is the same wherever two pulls are one cloth.
 pub spec fn keeps_panels(labels: [Size], indices: [u32], seams: [Seam]) -> Bool {
-  labels.size == indices.size and every a in 0..indices.size {
-    every b in 0..indices.size {
-      if are_one_cloth(a, b, indices, seams) { labels[a] == labels[b] }
+  indices.size % 3 == 0 and labels.size == indices.size and every a in 0..2 * indices.size {
+    every b in 0..2 * indices.size {
+      if are_one_cloth(a, b, indices, seams) { labels[end_of(a)] == labels[end_of(b)] }
     }
   }
 }
