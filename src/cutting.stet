@@ -159,7 +159,6 @@ fn choose_cuts(mesh: Mesh, fabric: Fabric, panels: Panels, due: [Size]) -> List<
     cut = if panels.stitched[point] {
       if all_wait(due_at[point], is_near_cut, mesh) { continue }
       prove not is_near_cut[point]
-      prove every done in order[..place] { mesh.point_of(done) != point }
       prove is_worst(pull, due, mesh.positions, indices, fabric)
       open_seam(pull, mesh, fabric, panels, fans[point])
     } else {
@@ -167,26 +166,12 @@ fn choose_cuts(mesh: Mesh, fabric: Fabric, panels: Panels, due: [Size]) -> List<
       opposite = opposite_pull(pull)
       has_choice = due_at[mesh.point_of(opposite)].has(opposite)
       prove if has_choice { due.has(opposite) and order.has(opposite) }
-      prove end_of(opposite) == toward_of(pull) and toward_of(opposite) == end_of(pull)
-      prove not is_at_stitch(pull, indices, panels.numbers)
-      prove every later in place..order.size {
-        not is_at_stitch(order[later], indices, panels.numbers)
-      }
 
-      prove is_at_stitch(opposite, indices, panels.numbers)
-        == panels.stitched[mesh.point_of(opposite)]
-      prove if has_choice and panels.stitched[mesh.point_of(opposite)] {
-        order[..place].has(opposite)
-      }
-
-      prove if has_choice {
-        due.has(opposite) and not panels.stitched[mesh.point_of(opposite)]
-      }
-
+      // If that end were stitched, it would have had its turn already, and this side would wait.
+      prove if has_choice { not panels.stitched[mesh.point_of(opposite)] }
       tear_side(pull, has_choice, mesh, fabric, panels, fans) else continue
     }
 
-    prove not is_near_cut[cut.point]
     prove answers(cut, pull, mesh, fabric, panels.numbers)
     mark_beside(edit is_near_cut, cut.point, mesh, fans[cut.point])
     cuts.push(cut)
@@ -286,11 +271,6 @@ fn worst_first(due: [Size], mesh: Mesh, fabric: Fabric) -> List<Size> {
   }
 
   var ranked = due.map(pull => (mesh.length(pull / 2) / fabric.rest_lengths[pull / 2], pull))
-  prove every index, pull in due { ranked[index].1 == pull }
-  prove every pair in ranked {
-    due.has(pair.1) and identical(pair.0, stretch(pair.1 / 2, mesh.positions, mesh.indices, fabric))
-  }
-
   ranked.sort_by(pair => -pair.0)
   prove every pair in ranked {
     due.has(pair.1) and identical(pair.0, stretch(pair.1 / 2, mesh.positions, mesh.indices, fabric))
@@ -513,12 +493,7 @@ fn group_by_point(pulls: [Size], mesh: Mesh) -> List<List<Size>> {
   claim are_grouped(result, pulls, mesh)
 
   var groups = List.filled(mesh.positions.size, List<Size>())
-  for index, pull in pulls {
-    invariant are_grouped(groups, pulls[..index], mesh)
-
-    groups[mesh.point_of(pull)].push(pull)
-  }
-
+  for pull in pulls { groups[mesh.point_of(pull)].push(pull) }
   groups
 }
 

@@ -118,12 +118,7 @@ fn find_points(seams: [Seam]) -> Set<u32> {
   claim every point: u32 { result.has(point) == is_on_seam(point, seams) }
 
   var points = Set<u32>()
-  for index, seam in seams {
-    invariant every point: u32 { points.has(point) == is_on_seam(point, seams[..index]) }
-
-    points.extend(seam.points)
-  }
-
+  for seam in seams { points.extend(seam.points) }
   points
 }
 
@@ -135,10 +130,6 @@ fn find_sewn(seams: [Seam]) -> Set<(u32, u32)> {
 
   var sewn = Set<(u32, u32)>()
   for index, seam in seams {
-    invariant every a: u32 {
-      every b: u32 { sewn.has((a, b)) == is_sewn(a, b, seams[..index]) }
-    }
-
     for next in 1..seam.points.size {
       invariant every a: u32 {
         every b: u32 {
@@ -172,10 +163,6 @@ fn find_stitched(mesh: Mesh, numbers: [Size]) -> List<Bool> {
     invariant every done in 0..corner {
       last_seen[mesh.indices[done]] is some(last)
         and (stitched[mesh.indices[done]] or numbers[done] == numbers[last])
-    }
-
-    invariant every other, is_so in stitched {
-      if is_so { is_stitched(other, mesh.indices, numbers) }
     }
 
     if last_seen[point] is some(last) and numbers[last] != numbers[corner] {

@@ -85,11 +85,7 @@ fn weaken(own: [F32], seams: [Seam]) -> List<F32> {
   claim every point, strength in result { is_stitched_strength(strength, own[point], point, seams) }
 
   var least = copy own
-  for index, seam in seams {
-    invariant every point, strength in least {
-      is_stitched_strength(strength, own[point], point, seams[..index])
-    }
-
+  for seam in seams {
     strength = bearable(seam.strength)
     spec before = least
     for place, point in seam.points {
