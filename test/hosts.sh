@@ -12,7 +12,9 @@ compile() {
 
 compile banner hosts/c/banner.c hosts/c/picture.c
 dist/banner dist/banner.ppm >dist/banner.txt
-grep -Eq 'of [0-9]{3} triangles, is still pinned, but has left piece 0' dist/banner.txt  # It rips in two.
+grep -q 'of 864 triangles, is still pinned, but has left piece 0' dist/banner.txt  # It parts in half.
+test "$(grep -c 'the seam opens' dist/banner.txt)" = 25
+grep -q 'the cloth tears' dist/banner.txt
 test -s dist/banner.ppm
 
 compile checks hosts/c/checks.c

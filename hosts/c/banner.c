@@ -1,12 +1,14 @@
 // A banner billows between two poles. A cannonball goes through it, and then one pole pulls away,
-// rips it in two and lets go. This plays the part of the engine: it keeps the mesh and the texture,
-// and draws a page of frames.
+// parts it along its seam and lets go. This plays the part of the engine: it keeps the mesh and the
+// texture, and draws a page of frames.
+#include <float.h>
 #include <stdio.h>
 #include <stdlib.h>
 #include "cloth.h"
 #include "picture.h"
 
 enum { COLUMNS = 37, ROWS = 25, INDEX_COUNT = (COLUMNS - 1) * (ROWS - 1) * 6, TICKS_PER_FRAME = 20 };
+enum { HEM_WIDTH = 4, SEAM_COLUMN = COLUMNS / 2 };  // In points.
 enum { BALL_HITS = 36, POLE_MOVES = 60, POLE_LETS_GO = 130 };  // In ticks.
 static const float SPACING = 0.04f, SECONDS_PER_TICK = 1.0f / 60;
 
@@ -30,8 +32,20 @@ static cloth_Cloth make_banner(void) {
   }
 
   cloth_Material material = cloth_default_material();
-  cloth_ClothOrBadCloth made = cloth_Cloth_new(
-      (cloth_Vec3Slice){positions, COLUMNS * ROWS}, (cloth_U32Slice){indices, INDEX_COUNT}, &material);
+
+  // A hem along each pole never tears, and a weak seam runs down the middle.
+  static float strengths[COLUMNS * ROWS];
+  for (int point = 0; point < COLUMNS * ROWS; point++) {
+    int column = point % COLUMNS;
+    strengths[point] = column < HEM_WIDTH || column >= COLUMNS - HEM_WIDTH ? FLT_MAX : material.strength;
+  }
+  uint32_t chain[ROWS];
+  for (int row = 0; row < ROWS; row++) chain[row] = row * COLUMNS + SEAM_COLUMN;
+  cloth_Seam seam = {.points = {chain, ROWS}, .strength = 0.15f};
+  cloth_Tailoring tailoring = {.strengths = {true, {strengths, COLUMNS * ROWS}}, .seams = {&seam, 1}};
+
+  cloth_ClothOrBadCloth made = cloth_Cloth_new_tailored(
+      (cloth_Vec3Slice){positions, COLUMNS * ROWS}, (cloth_U32Slice){indices, INDEX_COUNT}, &material, &tailoring);
   if (made.kind != cloth_ClothOrBadCloth_ok) {
     fprintf(stderr, "The banner was refused.\n");
     exit(1);
@@ -104,6 +118,11 @@ int main(int argc, char **argv) {
     }
 
     apply(&tick.ok);
+    for (size_t i = 0; i < tick.ok.splits.size; i++) {
+      // A game would play one sound for stitches, and another for cloth.
+      cloth_Split split = tick.ok.splits.data[i];
+      printf("Tick %d: %s at point %u.\n", now, split.is_opening ? "the seam opens" : "the cloth tears", split.source);
+    }
     for (size_t i = 0; i < tick.ok.pieces.size; i++) {
       const cloth_Piece *piece = &tick.ok.pieces.data[i];
       printf("Tick %d: piece %u, of %zu triangles, %s piece %u.\n", now, piece->number, piece->triangles.size,
