@@ -11,17 +11,17 @@ static const cloth_Vec3 STILL_AIR = {0, 0, 0};
 static bool is_in_hem(uint32_t point) { return point % COLUMNS < HEM || point % COLUMNS >= COLUMNS - HEM; }
 
 // Makes a banner whose hems never tear, and which has this strength between them. `seam` may be NULL.
-static Rig make_banner(float strength, const cloth_Seam *seam) {
+static Rig make_banner(Cut cut, float strength, const cloth_Seam *seam) {
   float strengths[POINTS];
   for (uint32_t point = 0; point < POINTS; point++) strengths[point] = is_in_hem(point) ? FLT_MAX : strength;
   cloth_Tailoring tailoring = {.strengths = {true, {strengths, POINTS}}, .seams = {seam, seam != NULL}};
-  return make_tailored_rig(default_banner(ALL_RISING), &tailoring);
+  return make_tailored_rig(default_banner(cut), &tailoring);
 }
 
-static cloth_Seam middle_seam(void) {
+static cloth_Seam middle_seam(float strength) {
   static uint32_t points[ROWS];
   for (int row = 0; row < ROWS; row++) points[row] = row * COLUMNS + MIDDLE;
-  return (cloth_Seam){.points = {points, ROWS}, .strength = 0.12f};
+  return (cloth_Seam){.points = {points, ROWS}, .strength = strength};
 }
 
 // Steps a banner that's pinned by its first and last columns, and moves the last one away.
@@ -52,8 +52,8 @@ static void count_openings(Tally *tally, const cloth_Tick *tick) {
 }
 
 static void part_down_the_middle(void) {
-  cloth_Seam seam = middle_seam();
-  Rig rig = make_banner(FLT_MAX, &seam);
+  cloth_Seam seam = middle_seam(0.12f);
+  Rig rig = make_banner(ALL_RISING, FLT_MAX, &seam);
   pin_column(&rig, 0);
   pin_column(&rig, COLUMNS - 1);
   Tally tally = {0};
@@ -72,7 +72,7 @@ static void pull_out_a_patch(void) {
   static const int steps[4] = {1, COLUMNS, -1, -COLUMNS};
   uint32_t loop[17] = {10 * COLUMNS + 16};
   for (int i = 0; i < 16; i++) loop[i + 1] = loop[i] + steps[i / 4];
-  Rig rig = make_banner(FLT_MAX, &(cloth_Seam){.points = {loop, 17}, .strength = 0.12f});
+  Rig rig = make_banner(ALL_RISING, FLT_MAX, &(cloth_Seam){.points = {loop, 17}, .strength = 0.12f});
   pin_row(&rig, 0);
   cloth_Pin *hook = pin_point(&rig, 462);
   Tally tally = {0};
@@ -94,7 +94,7 @@ static void pull_out_a_patch(void) {
 
 // A hem's point never splits, so no new point can come from one.
 static void spare_the_hems(void) {
-  Rig rig = make_banner(0.25f, NULL);
+  Rig rig = make_banner(ALL_RISING, 0.25f, NULL);
   pin_column(&rig, 0);
   pin_column(&rig, COLUMNS - 1);
   while (rig.ticks < 120) {
@@ -110,8 +110,8 @@ static void spare_the_hems(void) {
 }
 
 static void flap_like_plain_cloth(void) {
-  cloth_Seam seam = middle_seam();
-  Rig rigs[2] = {make_banner(0.25f, &seam), make_rig(default_banner(ALL_RISING))};
+  cloth_Seam seam = middle_seam(0.12f);
+  Rig rigs[2] = {make_banner(ALL_RISING, 0.25f, &seam), make_rig(default_banner(ALL_RISING))};
   for (int i = 0; i < 2; i++) pin_column(&rigs[i], 0);
   while (rigs[0].ticks < 600) {
     for (int i = 0; i < 2; i++) step_rig(&rigs[i], (cloth_Vec3){6, 0, 0.6f}, NULL);
@@ -121,9 +121,30 @@ static void flap_like_plain_cloth(void) {
   for (int i = 0; i < 2; i++) drop_rig(&rigs[i]);
 }
 
+// Default cloth may fray as well, but cloth that's painted stronger doesn't.
+static void open_the_advised_seam(Cut cut, float strength) {
+  cloth_Seam seam = middle_seam(ADVISED_SEAM);
+  Rig rig = make_banner(cut, strength, &seam);
+  pin_column(&rig, 0);
+  pin_column(&rig, COLUMNS - 1);
+  int openings = 0, tears = 0;
+  while (rig.ticks < 60) {
+    pull(&rig);
+    for (size_t i = 0; i < rig.last.splits.size; i++) rig.last.splits.data[i].is_opening ? openings++ : tears++;
+  }
+
+  assert(openings == ROWS && piece_at(&rig, 0) != piece_at(&rig, COLUMNS - 1));
+  assert(tears == 0 || strength == 0.25f);
+  drop_rig(&rig);
+}
+
 int main(void) {
   part_down_the_middle();
   pull_out_a_patch();
   spare_the_hems();
   flap_like_plain_cloth();
+  for (Cut cut = 0; cut < CUT_COUNT; cut++) {
+    open_the_advised_seam(cut, 0.25f);
+    open_the_advised_seam(cut, 1);
+  }
 }

@@ -1,9 +1,11 @@
 // Tests that a banner that only hangs or flaps doesn't tear. Each seed draws how its squares are
 // cut, where it's held, and a wind from any direction, which may come only after a calm. So that
-// rubber can't pass, the banner also has to rip when it's snagged.
+// rubber can't pass, the banner also has to rip when it's snagged. With --sewn, it has the seam that
+// README.md advises down its middle, which mustn't open either.
 #include <math.h>
 #include <stdio.h>
 #include <stdlib.h>
+#include <string.h>
 #include "rig.h"
 
 // The strongest winds that a banner has to bear, in meters per second.
@@ -25,10 +27,17 @@ static cloth_Vec3 draw_wind(uint64_t *state, double limit) {
   return (cloth_Vec3){along * cos(angle), along * sin(angle), speed * z};
 }
 
-static bool stays_whole(Design design, int seed, int ticks) {
+static Rig make_sewn_rig(Design design) {
+  uint32_t chain[design.rows];
+  for (int row = 0; row < design.rows; row++) chain[row] = row * design.columns + design.columns / 2;
+  cloth_Seam seam = {.points = {chain, design.rows}, .strength = ADVISED_SEAM};
+  return make_tailored_rig(design, &(cloth_Tailoring){.seams = {&seam, 1}});
+}
+
+static bool stays_whole(Design design, bool is_sewn, int seed, int ticks) {
   uint64_t state = seed;
   design.cut = CUT_COUNT * draw(&state);
-  Rig rig = make_rig(design);
+  Rig rig = is_sewn ? make_sewn_rig(design) : make_rig(design);
 
   // Any ten seeds in a row try each of the six pairs of corners, and a pole along each edge.
   static const int pairs[6][2] = {{0, 1}, {0, 2}, {0, 3}, {1, 2}, {1, 3}, {2, 3}};
@@ -69,8 +78,9 @@ static bool rips_when_snagged(Design design) {
 }
 
 int main(int argc, char **argv) {
-  if (argc != 4 && argc != 9) {
-    fprintf(stderr, "usage: winds [COLUMNS ROWS SPACING STIFFNESS SUBSTEPS] TICKS SEED_COUNT FIRST_SEED\n");
+  bool is_sewn = argc == 5 && strcmp(argv[1], "--sewn") == 0;
+  if (argc != 4 && argc != 9 && !is_sewn) {
+    fprintf(stderr, "usage: winds [--sewn | COLUMNS ROWS SPACING STIFFNESS SUBSTEPS] TICKS SEED_COUNT FIRST_SEED\n");
     return 2;
   }
 
@@ -84,7 +94,7 @@ int main(int argc, char **argv) {
   }
 
   int ticks = atoi(argv[argc - 3]), count = atoi(argv[argc - 2]), first = atoi(argv[argc - 1]), torn = 0;
-  for (int seed = first; seed < first + count; seed++) torn += !stays_whole(design, seed, ticks);
+  for (int seed = first; seed < first + count; seed++) torn += !stays_whole(design, is_sewn, seed, ticks);
   printf("%d of %d banners tore.\n", torn, count);
 
   bool rips = rips_when_snagged(design);
