@@ -9,8 +9,8 @@ stet build --lib c cloth.stet -o dist/c
 cc -O2 -iquote dist/c hosts/c/banner.c hosts/c/picture.c dist/c/libcloth.a -pthread -lm -o dist/banner
 dist/banner dist/banner.ppm
 ```
-That draws nine frames of a banner that's shot through and then ripped in two. To ship the library,
-write `release` in place of `build`. dist/c/cloth.h documents every call and field.
+That draws nine frames of a banner that's shot through and then parted along its seam. To ship the
+library, write `release` in place of `build`. dist/c/cloth.h documents every call and field.
 
 ## Call it
 This hangs a square from two pins, and pulls them apart until it rips. Compile it as the banner is.
@@ -112,20 +112,97 @@ The times are for one 2.7 GHz server core. With the default material and four sp
 it, a step takes about 6 ms for 2,000 triangles, 100 ms for 33,000 and 1.3 s for 320,000. The time
 grows in step with the substeps.
 
+## Choose where it rips
+Plain cloth that's pulled tears beside its pins. `cloth_Cloth_new_tailored` also takes a strength for
+each point, seams, or both. This banner has a hem along each pole and a seam down its middle, and is
+pulled until it parts there.
+```c
+#include <float.h>
+#include <stdio.h>
+#include "cloth.h"
+
+enum { COLUMNS = 37, ROWS = 25, POINTS = COLUMNS * ROWS };
+
+int main(void) {
+  static cloth_Vec3 points[POINTS];
+  static float strengths[POINTS];
+  static uint32_t indices[6 * POINTS], chain[ROWS];
+  size_t index_count = 0;
+  for (uint32_t point = 0; point < POINTS; point++) {
+    int column = point % COLUMNS, row = point / COLUMNS;
+    points[point] = (cloth_Vec3){0.04f * column, -0.04f * row, 0};
+    strengths[point] = column < 4 || column >= COLUMNS - 4 ? FLT_MAX : 1;  // The hems never tear.
+    if (column == COLUMNS / 2) chain[row] = point;
+    if (column == 0 || row == 0) continue;
+    uint32_t above = point - COLUMNS, square[] = {above - 1, point - 1, above, above, point - 1, point};
+    for (int k = 0; k < 6; k++) indices[index_count++] = square[k];
+  }
+
+  cloth_Material material = cloth_default_material();
+  cloth_Seam seam = {.points = {chain, ROWS}, .strength = 0.15f};
+  cloth_Tailoring tailoring = {.strengths = {.is_some = true, .value = {strengths, POINTS}},
+                               .seams = {&seam, 1}};  // Either field may be left out.
+  cloth_ClothOrBadCloth made = cloth_Cloth_new_tailored(
+      (cloth_Vec3Slice){points, POINTS}, (cloth_U32Slice){indices, index_count}, &material, &tailoring);
+  if (made.kind != cloth_ClothOrBadCloth_ok) return 1;
+
+  for (int now = 1; now <= 60; now++) {
+    cloth_Pin pins[2 * ROWS];
+    for (int row = 0; row < ROWS; row++) {
+      uint32_t left = row * COLUMNS, right = left + COLUMNS - 1;
+      pins[row] = (cloth_Pin){.point = left, .position = points[left]};
+      pins[ROWS + row] = (cloth_Pin){.point = right, .position = points[right]};
+      pins[ROWS + row].position.x += now / 120.0f;
+    }
+    cloth_Scene scene = {.seconds = 1.0f / 60, .gravity = {0, -9.8f, 0}, .pins = {pins, 2 * ROWS}};
+    cloth_TickOrBadStep step = cloth_Cloth_step(&made.ok, &scene);
+    if (step.kind != cloth_TickOrBadStep_ok) return 1;
+
+    // Apply the splits and changes as before. An opening is a split like any other.
+    for (size_t i = 0; i < step.ok.splits.size; i++) {
+      puts(step.ok.splits.data[i].is_opening ? "a stitch pops" : "cloth rips");
+    }
+    cloth_drop_Tick(&step.ok);
+  }
+  cloth_drop_Cloth(&made.ok);
+}
+```
+- A painted strength takes the place of the material's. A point at `FLT_MAX` never tears, though its
+  weaker neighbor still can.
+- A seam is a chain of points that edges join. Seams may loop, cross, overlap or end inside the cloth.
+  They divide the triangles around their points into *panels*.
+- A point with several panels is *stitched*. It has the least of its own strength and its seams', so a
+  seam can run through a hem. It only ever *opens*, giving one whole panel to a new point.
+- A point with one panel is ordinary cloth. So is a seam's end inside the cloth, or an opened seam.
+- Neither paint nor seams change how cloth moves before its first split, and a step takes about as long.
+
+**Start a seam at 0.15.** Down the middle of the default banner, that bears all the winds that the
+banner does, and opens from top to bottom when a pole is pulled away at half a meter a second.
+- Gales strain that seam by up to about 0.13. One of 0.12 bears 6 m/s on a pole, but may open at 12.
+- A seam elsewhere may be strained more, so try it in your own winds. One along the middle row reached
+  0.18, and one four columns from the pole 0.14.
+- From 0.18 up, default cloth may rip somewhere else first, even with hems. At 0.15 it can still fray
+  as the seam opens. For a clean rip, paint the rest of the cloth stronger, as the example does.
+
 ## What's proved
-These hold for every call that returns. The claims are in cloth.stet, and src/tear_rules.stet and
-src/piece_rules.stet define their terms.
+These hold for every call that returns. The claims are in cloth.stet, and the three files
+src/*_rules.stet define most of their terms.
 
 **Tearing**
 - It never changes the number of triangles, or leaves one pointing at a missing point.
-- A point splits only if it's an end of an edge that's *due*. That's one that has been longer than its
-  strength allows at the end of each of the last `ticks_to_tear` steps, going by the positions that
-  were returned.
-- An edge that's due does tear in that step, unless no other triangle has either of its ends, or it
-  waits for one beside it that's at least as stretched, and that tears.
-- The edge's triangle goes to the new point. If the old point was all that joined that triangle's flap
-  to the rest, just that flap goes. Otherwise all go but the hindmost triangle, and those behind the
-  point that are joined to it. Both points keep a triangle, and no triangle has two splits in a step.
+- A point splits only if an edge is *due* there. That's one that has been longer than the point's
+  present strength allows at the end of each of the last `ticks_to_tear` steps, going by the positions
+  that were returned. That strength is the painted one or else the material's, and for a stitched point
+  the least of that and its seams'. A painted or seam strength of `FLT_MAX` counts as infinite.
+- An edge that's due at a point that another triangle shares does tear in that step, unless it's beside
+  a split that ranks at least as high. Openings rank above other tears, and then the more stretched.
+- A stitched point only ever parts along its seams. The whole panel of its most stretched due edge goes
+  to the new point, and nothing else does. Just those splits are reported as openings. That the panels
+  are the right ones rests on the claims of Stet's own union-find.
+- At any other point, the edge's triangle goes to the new point. If the old point was all that joined
+  that triangle's flap to the rest, just that flap goes. Otherwise all go but the hindmost triangle,
+  and those behind the point that are joined to it.
+- Both points keep a triangle, and no triangle has two splits in a step.
 - A new point starts at its source, at the same speed, unless that's pinned inside a sphere.
 - Applying a step's changes to the old triangle list gives the new one. A corner only ever moves to a
   point that the step reports as split from its old one, so textures stay put.
@@ -139,7 +216,8 @@ src/piece_rules.stet define their terms.
 
 **Input**
 - Each pinned point is returned exactly at its pin.
-- A mesh and a material are accepted exactly if they have none of the faults that cloth.h lists.
+- A mesh, a material, paint and seams are accepted exactly if they have none of the faults that
+  cloth.h lists.
 - So is a scene, except that a good one may be refused as an overflow. That happens only if the solver
   gives an unpinned point a position that isn't a finite float, or a pin is in a sphere whose way out
   is beyond a float's range. The proof doesn't say when either is so.
@@ -164,11 +242,13 @@ No proof says where the solver moves an unpinned point, so all of that is only t
   with plain versions.
 
 So are these:
-- Which of an edge's two ends splits. Each tear in the tests' engine is compared with a plain model.
+- Which end of an edge splits, if it's due at both, and the order of a step's splits. Each tear in the
+  tests' engine is compared with a plain model.
+- That paint and seams leave a cloth's motion alone, and the advice on a seam's strength.
 - That a step leaves the old number with the largest part, where pins don't decide.
-- Which fault a refusal names.
+- Which fault a refusal names, and which point or seam.
 - That every call returns, and nothing panics, which would end the process. Indexes are checked as the
   library runs.
 
 The tests are in tests/ and beside the modules in src/. The scripts in test/ try the built library
-from C, and slow/table.sh takes about six minutes to try every row of the table.
+from C, and slow/table.sh takes about eight minutes to try every row of the table.

@@ -11,7 +11,7 @@ pub data Seam {
 }
 
 // Decides where a cloth rips, and doesn't change how it moves until then. Each strength is a
-// strain, like the material's, and has to be finite and 0 or more. One of FLT_MAX is never
+// strain, like the material's, and has to be finite and 0 or more. A strength of FLT_MAX is never
 // exceeded.
 pub data Tailoring {
   // A strength for each point, in place of the material's.

@@ -21,7 +21,16 @@ compile checks hosts/c/checks.c
 dist/checks 33
 dist/checks 129
 
-# The README's example has to work as it's written.
-sed -n '/^```c$/,/^```$/p' README.md | grep -v '^```' >dist/example.c
-compile example dist/example.c
+# The README's examples have to work as they're written.
+compile_example() {
+  awk -v wanted="$1" '/^```/ { inside = $0 == "```c" && ++seen == wanted; next } inside' README.md >dist/example.c
+  compile example dist/example.c
+}
+
+compile_example 1
 dist/example | grep -q 'piece 1 has separated'
+
+compile_example 2
+dist/example >dist/example.txt
+test "$(grep -c 'a stitch pops' dist/example.txt)" = 25
+test "$(wc -l <dist/example.txt)" -eq 25
