@@ -176,13 +176,12 @@ int main(void) {
 - A point with one panel is ordinary cloth. So is a seam's end inside the cloth, or an opened seam.
 - Neither paint nor seams change how cloth moves before its first split, and a step takes about as long.
 
-**Start a seam at 0.15.** Down the middle of the default banner, that bears all the winds that the
-banner does, and opens from top to bottom when a pole is pulled away at half a meter a second.
-- Gales strain that seam by up to about 0.13. One of 0.12 bears 6 m/s on a pole, but may open at 12.
-- A seam elsewhere may be strained more, so try it in your own winds. One along the middle row reached
-  0.18, and one four columns from the pole 0.14.
-- From 0.18 up, default cloth may rip somewhere else first, even with hems. At 0.15 it can still fray
-  as the seam opens. For a clean rip, paint the rest of the cloth stronger, as the example does.
+**Start a seam at 0.15.** Down the middle of the default banner, that bears winds up to 6 m/s, on a pole
+or on two corners. It opens from top to bottom when a pole is pulled away at half a meter a second.
+- Default cloth can fray as that seam opens. For a clean rip, paint the rest stronger, as the example does.
+- For gales up to 12 m/s, use 0.2, since a few whip that seam past 0.15. The rest then has to be painted
+  stronger, or a pull may rip it somewhere else first, even with hems.
+- Those figures are for that one seam. Try any other in your own winds.
 
 ## What's proved
 These hold for every call that returns. The claims are in cloth.stet, and the three files
@@ -251,4 +250,4 @@ So are these:
   library runs.
 
 The tests are in tests/ and beside the modules in src/. The scripts in test/ try the built library
-from C, and slow/table.sh takes about eight minutes to try every row of the table.
+from C, and slow/table.sh takes about twelve minutes to try every row of the table.

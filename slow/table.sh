@@ -17,5 +17,7 @@ done <$out/rows
 echo "The default banner, for 1,200 ticks:"
 printf '%s\n' 1000 1050 1100 1150 | xargs -n 1 -P 4 $out/winds 1200 50
 
-echo "The default banner, with a seam:"
-printf '%s\n' 2000 2050 2100 2150 | xargs -n 1 -P 4 $out/winds --sewn 300 50
+for sewing in '0.15 6' '0.2 12'; do
+  echo "The default banner, with this seam and wind: $sewing"
+  printf '%s\n' 2000 2050 2100 2150 | xargs -n 1 -P 4 $out/winds --sewn $sewing 300 50
+done

@@ -21,7 +21,7 @@ int main(int argc, char **argv) {
   for (size_t seam = 0; seam < 2 * lines; seam++) {
     size_t line = seam / 2 * PATCH;
     for (size_t i = 0; i < side; i++) chains[seam * side + i] = seam % 2 ? line * side + i : i * side + line;
-    seams[seam] = (cloth_Seam){.points = {chains + seam * side, side}, .strength = ADVISED_SEAM};
+    seams[seam] = (cloth_Seam){.points = {chains + seam * side, side}, .strength = 0.15f};
   }
 
   Design design = default_banner(ALL_RISING);

@@ -24,9 +24,6 @@ typedef struct {
   cloth_Tick last;  // What the latest step returned.
 } Rig;
 
-// The strength that README.md advises for a seam down the default banner's middle.
-#define ADVISED_SEAM 0.15f
-
 // The banner that the default material is meant for.
 Design default_banner(Cut cut);
 

@@ -122,8 +122,8 @@ static void flap_like_plain_cloth(void) {
 }
 
 // Default cloth may fray as well, but cloth that's painted stronger doesn't.
-static void open_the_advised_seam(Cut cut, float strength) {
-  cloth_Seam seam = middle_seam(ADVISED_SEAM);
+static void open_the_advised_seam(Cut cut, float seam_strength, float strength) {
+  cloth_Seam seam = middle_seam(seam_strength);
   Rig rig = make_banner(cut, strength, &seam);
   pin_column(&rig, 0);
   pin_column(&rig, COLUMNS - 1);
@@ -144,7 +144,8 @@ int main(void) {
   spare_the_hems();
   flap_like_plain_cloth();
   for (Cut cut = 0; cut < CUT_COUNT; cut++) {
-    open_the_advised_seam(cut, 0.25f);
-    open_the_advised_seam(cut, 1);
+    open_the_advised_seam(cut, 0.15f, 0.25f);
+    open_the_advised_seam(cut, 0.15f, 1);
+    open_the_advised_seam(cut, 0.2f, 1);
   }
 }

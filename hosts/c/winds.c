@@ -1,7 +1,7 @@
 // Tests that a banner that only hangs or flaps doesn't tear. Each seed draws how its squares are
 // cut, where it's held, and a wind from any direction, which may come only after a calm. So that
-// rubber can't pass, the banner also has to rip when it's snagged. With --sewn, it has the seam that
-// README.md advises down its middle, which mustn't open either.
+// rubber can't pass, the banner also has to rip when it's snagged. With --sewn, it has a seam down
+// its middle, which mustn't open in winds up to the speed that's given.
 #include <math.h>
 #include <stdio.h>
 #include <stdlib.h>
@@ -27,17 +27,20 @@ static cloth_Vec3 draw_wind(uint64_t *state, double limit) {
   return (cloth_Vec3){along * cos(angle), along * sin(angle), speed * z};
 }
 
-static Rig make_sewn_rig(Design design) {
+typedef struct { float strength; double most_wind; } Sewing;
+
+static Rig make_sewn_rig(Design design, float strength) {
   uint32_t chain[design.rows];
   for (int row = 0; row < design.rows; row++) chain[row] = row * design.columns + design.columns / 2;
-  cloth_Seam seam = {.points = {chain, design.rows}, .strength = ADVISED_SEAM};
+  cloth_Seam seam = {.points = {chain, design.rows}, .strength = strength};
   return make_tailored_rig(design, &(cloth_Tailoring){.seams = {&seam, 1}});
 }
 
-static bool stays_whole(Design design, bool is_sewn, int seed, int ticks) {
+// `sewing` may be NULL.
+static bool stays_whole(Design design, const Sewing *sewing, int seed, int ticks) {
   uint64_t state = seed;
   design.cut = CUT_COUNT * draw(&state);
-  Rig rig = is_sewn ? make_sewn_rig(design) : make_rig(design);
+  Rig rig = sewing ? make_sewn_rig(design, sewing->strength) : make_rig(design);
 
   // Any ten seeds in a row try each of the six pairs of corners, and a pole along each edge.
   static const int pairs[6][2] = {{0, 1}, {0, 2}, {0, 3}, {1, 2}, {1, 3}, {2, 3}};
@@ -51,7 +54,7 @@ static bool stays_whole(Design design, bool is_sewn, int seed, int ticks) {
     pin_row(&rig, hold == 8 ? 0 : rows - 1);
   }
 
-  cloth_Vec3 wind = draw_wind(&state, hold < 6 ? ON_TWO_CORNERS : ON_A_POLE);
+  cloth_Vec3 wind = draw_wind(&state, fmin(hold < 6 ? ON_TWO_CORNERS : ON_A_POLE, sewing ? sewing->most_wind : INFINITY));
   int calm = fmax(0, 120 * draw(&state) - 60);
   while (rig.ticks < ticks && !rig.first_tear) step_rig(&rig, rig.ticks < calm ? (cloth_Vec3){0, 0, 0} : wind, NULL);
 
@@ -78,9 +81,10 @@ static bool rips_when_snagged(Design design) {
 }
 
 int main(int argc, char **argv) {
-  bool is_sewn = argc == 5 && strcmp(argv[1], "--sewn") == 0;
+  bool is_sewn = argc == 7 && strcmp(argv[1], "--sewn") == 0;
   if (argc != 4 && argc != 9 && !is_sewn) {
-    fprintf(stderr, "usage: winds [--sewn | COLUMNS ROWS SPACING STIFFNESS SUBSTEPS] TICKS SEED_COUNT FIRST_SEED\n");
+    fprintf(stderr, "usage: winds [--sewn STRENGTH WIND | COLUMNS ROWS SPACING STIFFNESS SUBSTEPS]"
+                    " TICKS SEED_COUNT FIRST_SEED\n");
     return 2;
   }
 
@@ -93,8 +97,9 @@ int main(int argc, char **argv) {
     design.material.substeps = atoi(argv[5]);
   }
 
+  const Sewing *sewing = is_sewn ? &(Sewing){atof(argv[2]), atof(argv[3])} : NULL;
   int ticks = atoi(argv[argc - 3]), count = atoi(argv[argc - 2]), first = atoi(argv[argc - 1]), torn = 0;
-  for (int seed = first; seed < first + count; seed++) torn += !stays_whole(design, is_sewn, seed, ticks);
+  for (int seed = first; seed < first + count; seed++) torn += !stays_whole(design, sewing, seed, ticks);
   printf("%d of %d banners tore.\n", torn, count);
 
   bool rips = rips_when_snagged(design);
