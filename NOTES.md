@@ -1,9 +1,9 @@
 # Notes
 
 ## Open questions about the spec
-- Should a seam along the border weaken the point where another seam meets it? Such a seam "does
-  nothing", but a stitched point has the least strength of "the seams through it". For now it counts
-  there, like any other seam. It never makes a point stitched that has just one panel.
+- After a repaint, do the ticks from before it count by the old strength or the new? The ticket doesn't
+  say. For now it's the new, as it is when a seam opens, since rule 2 goes by the strength that a point
+  has now. So taut cloth that's scorched may tear in the very next step.
 
 ## Rules that must always hold
 1. Tearing never changes the number of triangles, and never leaves one pointing at a missing point.
@@ -21,22 +21,32 @@
    gale that reverses in one tick.
 9. A stitched point only ever parts along its seams.
 10. Neither paint nor seams change how a cloth moves before its first split.
+11. Repainting changes only the strengths of the points that it names. It moves nothing, and neither
+    makes nor closes a tear by itself.
+12. A repaint that's refused changes nothing.
 
 ## Other rules
 - The default strength is 0.25 and the default ticks to tear are 2. A banner is kept whole by holding
   its shape, and never by letting it stretch further or for longer.
 - The ticks of strain have to be in a row. One tick within a point's strength starts an edge's count
   there again.
-- A painted strength takes the place of the material's, and a new point has its source's. A painted or
-  seam strength of the largest finite value is never exceeded, however far an edge is stretched.
+- A painted strength takes the place of the material's. A painted, repainted or seam strength of the
+  largest finite value is never exceeded, however far an edge is stretched.
+- Between steps, any point of any cloth may be repainted, weaker or stronger. That becomes its own
+  strength, and seams keep theirs. If a point is listed twice, the last entry counts.
+- A new point gets the strength that its source has when it splits. Then they're repainted separately.
+- A repaint is refused if an entry names a missing point, or else has a strength that's negative or not
+  finite. The refusal names the first such entry, even if a later one is for the same point.
 - An edge is *due at one of its ends* when it has exceeded the strength that this point has now, at the
   end of each of the last set number of ticks. So once a seam has opened, just the ticks over the
-  point's own strength count, including those from before it opened.
+  point's own strength count, including those from before it opened. A repaint doesn't start the count
+  again either: the ticks from before it are judged by the new strength.
 - Only an end where an edge is due may split. If neither can, the edge just stretches.
 - Around a point of a seam, the *panels* are the groups of triangles that are joined across edges there
   that no seam runs along, in the mesh as it was made. The point is *stitched* while it has several.
 - A stitched point has the least of its own strength and those of all the seams that were made through
-  it, even if one of them has already opened there. Any other point has its own.
+  it, even if one of them has already opened there, or runs along the border. Any other point has its
+  own. A seam along the border never makes a point stitched that has just one panel.
 - A stitched point with a due edge *opens*: the whole panel of its most stretched due edge goes to a new
   point, and nothing else does. The step reports that split as an opening.
 - Openings come before other tears, and the most stretched is first.
