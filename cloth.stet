@@ -4,7 +4,9 @@ import ./src/cutting
 import ./src/fabric { Fabric }
 import ./src/geometry { Vec3, Vector, narrow }
 import ./src/material { BadMaterial, Material, is_good_material }
-import ./src/mesh { BadMesh, Change, Mesh, Split, edited, ends, is_good_mesh, only_follows, span }
+import ./src/mesh {
+  BadMesh, Change, Mesh, Split, edited, ends, is_good_mesh, only_follows, span, spans,
+}
 import ./src/panels { Panels }
 import ./src/particle { Motion }
 import ./src/piece_rules { are_pieces, keeps_together, reports, reports_pins }
@@ -12,11 +14,11 @@ import ./src/pieces { Piece, Pieces }
 import ./src/scene { BadStep, Pin, Scene, can_hold, is_good_scene, is_pinned_in_sphere }
 import ./src/solver
 import ./src/spheres
-import ./src/strain { Strain, due_pulls, is_counted }
+import ./src/strain { Strain }
 import ./src/strengths { Strengths }
 import ./src/tailoring { BadTailoring, Tailoring, is_good_tailoring }
 import ./src/tailoring_rules { are_panels, is_stitched, is_stitched_strength, own_strength }
-import ./src/tear_rules { are_beside, end_of, is_loose, is_worst, parts, tears_or_waits }
+import ./src/tear_rules { are_beside, is_loose, is_worst, parts, tears_or_waits }
 
 // A sheet of cloth, along with all the pieces that have been torn from it.
 pub type Cloth {
@@ -33,10 +35,9 @@ pub type Cloth {
 }
   claim @motions.size == @mesh.positions.size
   claim @fabric.rest_lengths.size == @mesh.indices.size and @strengths.fits(@fabric.rest_lengths)
-  claim @strain.ticks.size == 2 * @mesh.indices.size
+  claim @strain.sides.size == @mesh.indices.size
+    and @strain.ticks_to_tear == @material.ticks_to_tear
   claim @panels.fits(@mesh)
-  claim @material.ticks_to_tear >= 1
-  claim every count in @strain.ticks { max(count.own, count.stitched) <= @material.ticks_to_tear }
   // Two triangles have the same piece number exactly if they hang together.
   claim are_pieces(@pieces.numbers, @mesh.indices)
   claim every method {
@@ -105,12 +106,12 @@ export fn Cloth.new_tailored(
     pieces: Pieces.new(mesh),
     mesh,
     motions,
-    strain: Strain.new(indices.size),
+    strain: Strain.new(indices.size, material.ticks_to_tear),
   }
 }
 
 // Whether a cloth has just what it was given. Strain is measured against that shape, and none has
-// been counted yet.
+// been recorded yet.
 spec fn Cloth.is_made_from(
   self,
   positions: [Vec3],
@@ -122,7 +123,7 @@ spec fn Cloth.is_made_from(
     and @indices() == indices
     and identical(@material, material)
     and are_panels(@panels.numbers, indices, tailoring.seams)
-    and (every count in @strain.ticks { count.own == 0 and count.stitched == 0 })
+    and (every recent in @strain.sides { recent.lengths.is_empty() })
     and every side, point in indices {
       identical(@fabric.rest_lengths[side], span(positions, ends(indices, side)))
         and identical(@fabric.rest_positions[side], positions[point])
@@ -173,23 +174,20 @@ export fn Cloth.step(edit self, scene: Scene) -> Tick fails BadStep {
     }
   }
 
-  // Each pull's counts are of the ticks in a row that have ended with its side over its point's
-  // strengths, going by the positions that the engine is given.
+  // Each side's strain goes by its lengths in the positions that the engine has been given.
   claim if succeeds {
-    every pull, count in @strain.ticks {
-      (was, rest_length) = ((old @strain.ticks)[pull], @fabric.rest_lengths[pull / 2])
-      length = span(result.positions, ends((old self).indices(), pull / 2))
-      (own, stitched) = (@strengths.own[end_of(pull)], @strengths.stitched[end_of(pull)])
-      is_counted(was, count, length, rest_length, own, stitched, @material.ticks_to_tear)
+    every side, recent in @strain.sides {
+      length = span(result.positions, ends((old self).indices(), side))
+      identical(recent.lengths, (old @strain.sides)[side].lengths + [length])
     }
   }
 
   // A point splits only at a pull that's due. Its side goes to the new point, with just the corners
   // that belong with it. An opening is at the most stretched of its point's.
   claim if succeeds {
-    due = @due_in((old self).indices())
     before = (old self).indices()
     positions = result.positions[..(old self).positions().size]
+    due = (old self).due_at(positions)
     every split in result.splits {
       any pull in due {
         parts(split, pull, before, @indices(), @fabric.rest_positions, @panels.numbers)
@@ -212,9 +210,9 @@ export fn Cloth.step(edit self, scene: Scene) -> Tick fails BadStep {
   // It does tear there. A side that's due at a point that can split is parted, unless it waits for
   // a split beside it that it doesn't outrank.
   claim if succeeds {
-    due = @due_in((old self).indices())
     before = (old self).indices()
     positions = result.positions[..(old self).positions().size]
+    due = (old self).due_at(positions)
     every pull in due {
       is_loose(before, pull)
         or tears_or_waits(
@@ -232,7 +230,7 @@ export fn Cloth.step(edit self, scene: Scene) -> Tick fails BadStep {
 
   // So cloth never just goes on stretching, as long as there's anything to tear.
   claim if succeeds and result.splits.is_empty() {
-    every pull in @due_in((old self).indices()) { is_loose(@indices(), pull) }
+    every pull in (old self).due_at(result.positions) { is_loose(@indices(), pull) }
   }
 
   // Both points of a split keep a triangle, and no triangle is split at two points at once.
@@ -261,8 +259,8 @@ export fn Cloth.step(edit self, scene: Scene) -> Tick fails BadStep {
   var mesh = @mesh
   mesh.move_to(final_positions(motions, scene.pins))
 
-  strain = @strain.after_tick(mesh, @fabric.rest_lengths, @strengths, @material.ticks_to_tear)
-  due = strain.due(mesh, @panels, @material.ticks_to_tear)
+  lengths = mesh.lengths()
+  due = @strain.due(lengths, @fabric.rest_lengths, @strengths, mesh, @panels)
   spec untorn = mesh
   tears = cutting.tear(edit mesh, @fabric, @panels, due)
   start_new_points(edit mesh, edit motions, tears.splits, scene)
@@ -277,7 +275,7 @@ export fn Cloth.step(edit self, scene: Scene) -> Tick fails BadStep {
   // Nothing can fail from here on, so a step that's refused has changed nothing.
   @mesh = mesh
   @motions = motions
-  @strain = strain
+  @strain.record(lengths)
   @drift += scene.wind.velocity.widen() * scene.seconds
 
   var pieces = List<Piece>()
@@ -290,9 +288,12 @@ export fn Cloth.step(edit self, scene: Scene) -> Tick fails BadStep {
   Tick { positions: @mesh.positions, splits: tears.splits, changes: tears.changes, pieces }
 }
 
-// Returns the pulls that are due, with each point as it is in this triangle list.
-spec fn Cloth.due_in(self, indices: [u32]) -> [Int] {
-  due_pulls(@strain.ticks, indices, @panels.numbers, @material.ticks_to_tear)
+// Returns the pulls that are due, if the next tick ends with the points here.
+spec fn Cloth.due_at(self, positions: [Vec3]) -> [Int] {
+  require positions.size == @positions().size
+
+  lengths = spans(positions, @indices())
+  @strain.due_pulls(lengths, @fabric.rest_lengths, @strengths, @indices(), @panels.numbers)
 }
 
 // Whether the solver would put an unpinned point beyond what 32 bits can express, or a pin is in a

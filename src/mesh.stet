@@ -105,6 +105,20 @@ pub fn Mesh.length(self, side: Size) -> F64 {
   (@position_at(next_corner(side)) - @position_at(side)).length()
 }
 
+// Returns the length of each side.
+pub spec fn spans(positions: [Vec3], indices: [u32]) -> [F64] {
+  require indices.size % 3 == 0, every point in indices { point < positions.size }
+
+  range_list(0, indices.size).map(side => span(positions, ends(indices, side)))
+}
+
+pub fn Mesh.lengths(self) -> List<F64> {
+  claim identical(result, spans(@positions, @indices))
+  claim every length in result { length >= 0.0 }
+
+  List.filled_by(@indices.size, side => @length(side))
+}
+
 pub fn Mesh.area(self, triangle: Size) -> F64 {
   first = 3 * triangle
   triangle_area(@position_at(first), @position_at(first + 1), @position_at(first + 2))

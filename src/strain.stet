@@ -1,115 +1,93 @@
-// Keeps track of how long each side has been too much for the point at each of its ends, which
+// Keeps track of whether each side has been too much for the point at each of its ends, which
 // decides where cloth may tear.
-import ./geometry { next_corner, pulled_corner }
-import ./mesh { Mesh, ends, span }
+import ./geometry { pulled_corner }
+import ./mesh { Mesh }
 import ./panels { Panels }
+import ./recent { Recent }
 import ./strengths { Strengths, is_over, longest }
 import ./tear_rules { end_of, is_at_stitch }
 
-// How many ticks in a row have ended with a side over each of a point's two strengths, up to
-// `ticks_to_tear`. Both are always counted, since a side is judged by the one that its point has
-// now, even for the ticks before a seam opened.
-pub data Count { own: u32 = 0, stitched: u32 = 0 }
-
+// It keeps lengths, and not counts of ticks, since a side is judged by the strength that its point
+// has now, even for the ticks before that changed.
 pub type Strain {
-  // For each pull.
-  pub readonly ticks: List<Count>,
+  pub readonly ticks_to_tear: u32,
+  // How many ticks have ended.
+  pub readonly tick_count: Size,
+  // For each side. With the tick that's being judged, these make up `ticks_to_tear`.
+  pub readonly sides: List<Recent>,
+}
+  claim @ticks_to_tear >= 1
+  claim every side in @sides { side.fits(@tick_count, @ticks_to_tear - 1) }
+
+pub fn Strain.new(side_count: Size, ticks_to_tear: u32) -> Strain {
+  proved require ticks_to_tear >= 1
+
+  Strain { ticks_to_tear, tick_count: 0, sides: List.filled(side_count, Recent.new()) }
 }
 
-pub fn Strain.new(side_count: Size) -> Strain {
-  Strain { ticks: List.filled(2 * side_count, Count {}) }
-}
-
-// Returns what a count becomes, when a tick ends with its side at this length.
-spec fn next_count(count: u32, length: F64, rest_length: F64, strength: F32, limit: u32) -> Int {
-  if is_over(length, rest_length, strength) { min(count + 1, limit) } else { 0 }
-}
-
-// Whether a pull's counts have gone from `was` to `now` as they should.
-pub spec fn is_counted(
-  was: Count,
-  now: Count,
-  length: F64,
-  rest_length: F64,
-  own: F32,
-  stitched: F32,
-  limit: u32,
-) -> Bool {
-  now.own == next_count(was.own, length, rest_length, own, limit)
-    and now.stitched == next_count(was.stitched, length, rest_length, stitched, limit)
-}
-
-// Whether a side has been over the strength that a pull's point has now for the set number of
-// ticks.
-pub spec fn is_due(pull: Int, ticks: [Count], indices: [u32], panels: [Size], limit: u32) -> Bool {
-  count = ticks.get(pull) else return false
-  (if is_at_stitch(pull, indices, panels) { count.stitched } else { count.own }) == limit
-}
-
-pub spec fn due_pulls(ticks: [Count], indices: [u32], panels: [Size], limit: u32) -> [Int] {
-  claim every pull in result {
-    0 <= pull < ticks.size and is_due(pull, ticks, indices, panels, limit)
+// Whether each of a side's last `limit` lengths exceeds a strength.
+pub spec fn has_been_over(lengths: [F64], rest_length: F64, strength: F32, limit: u32) -> Bool {
+  lengths.size >= limit and every tick in lengths.size - limit..lengths.size {
+    is_over(lengths[tick], rest_length, strength)
   }
-
-  claim every pull in 0..ticks.size {
-    if is_due(pull, ticks, indices, panels, limit) { result.has(pull) }
-  }
-
-  range_list(0, ticks.size).filter(pull => is_due(pull, ticks, indices, panels, limit))
 }
 
-// Returns the counts, with the tick that has just ended.
-pub fn Strain.after_tick(
+// Returns the pulls whose sides have been over the strength that their point has now for the set
+// number of ticks, if one more ends with these lengths.
+pub spec fn Strain.due_pulls(
   self,
-  mesh: Mesh,
+  lengths: [F64],
   rest_lengths: [F64],
   strengths: Strengths,
-  limit: u32,
-) -> Strain {
-  proved require @ticks.size == 2 * mesh.indices.size and rest_lengths.size == mesh.indices.size
-  proved require strengths.fits(rest_lengths)
-  claim result.ticks.size == @ticks.size
-  claim every pull, count in result.ticks {
-    length = span(mesh.positions, ends(mesh.indices, pull / 2))
-    (own, stitched) = (strengths.own[end_of(pull)], strengths.stitched[end_of(pull)])
-    is_counted(@ticks[pull], count, length, rest_lengths[pull / 2], own, stitched, limit)
-  }
+  indices: [u32],
+  panels: [Size],
+) -> [Int] {
+  require indices.size % 3 == 0, @sides.size == indices.size, strengths.own.size == indices.size
+  require lengths.size == indices.size, rest_lengths.size == indices.size
 
-  var ticks = List.filled(@ticks.size, Count {})
-  for side, safe_length in strengths.safe_lengths {
-    length = mesh.length(side)
-    if length <= safe_length { continue }
-    for (pull, corner) in [(2 * side, side), (2 * side + 1, next_corner(side))] {
-      (was, rest_length) = (@ticks[pull], rest_lengths[side])
-      ticks[pull] = Count {
-        own: counted(was.own, length, rest_length, strengths.own[corner], limit),
-        stitched: counted(was.stitched, length, rest_length, strengths.stitched[corner], limit),
-      }
-    }
-  }
-
-  Strain { ticks }
+  range_list(0, 2 * indices.size).filter(pull => {
+    now = if is_at_stitch(pull, indices, panels) { strengths.stitched } else { strengths.own }
+    all = @sides[pull / 2].lengths + [lengths[pull / 2]]
+    has_been_over(all, rest_lengths[pull / 2], now[end_of(pull)], @ticks_to_tear)
+  })
 }
 
-// Returns the pulls that are due to tear.
-pub fn Strain.due(self, mesh: Mesh, panels: Panels, limit: u32) -> List<Size> {
-  proved require @ticks.size == 2 * mesh.indices.size and panels.fits(mesh)
-  claim result == due_pulls(@ticks, mesh.indices, panels.numbers, limit)
+// Returns the pulls that are due to tear, in a tick that ends with these lengths. It's recorded
+// separately, since the step may yet be refused.
+pub fn Strain.due(
+  self,
+  lengths: [F64],
+  rest_lengths: [F64],
+  strengths: Strengths,
+  mesh: Mesh,
+  panels: Panels,
+) -> List<Size> {
+  proved require @sides.size == mesh.indices.size and lengths.size == mesh.indices.size
+  proved require rest_lengths.size == mesh.indices.size and strengths.fits(rest_lengths)
+  proved require panels.fits(mesh)
+  claim result == @due_pulls(lengths, rest_lengths, strengths, mesh.indices, panels.numbers)
 
   var due = List<Size>()
-  for pull, count in @ticks {
-    invariant due == range_list(0, pull)
-      .filter(done => is_due(done, @ticks, mesh.indices, panels.numbers, limit))
-
-    if count.own != limit and count.stitched != limit { continue }
-    is_stitched = panels.stitched[mesh.indices[pulled_corner(pull)]]
-    if (if is_stitched { count.stitched } else { count.own }) == limit { due.push(pull) }
+  if @tick_count < @ticks_to_tear - 1 { return due }
+  for pull in 0..2 * lengths.size {
+    (side, corner) = (pull / 2, pulled_corner(pull))
+    if lengths[side] <= strengths.safe_lengths[side] { continue }
+    now = if panels.stitched[mesh.indices[corner]] { strengths.stitched } else { strengths.own }
+    bound = longest(rest_lengths[side], now[corner])
+    if lengths[side] > bound and @sides[side].has_exceeded(bound) { due.push(pull) }
   }
 
   due
 }
 
-fn counted(count: u32, length: F64, rest_length: F64, strength: F32, limit: u32) -> u32 {
-  if not (length > longest(rest_length, strength)) { return 0 }
-  if count < limit { count + 1 } else { limit }
+// Adds a tick that has ended with these lengths.
+pub fn Strain.record(edit self, lengths: [F64]) {
+  proved require lengths.size == @sides.size and every length in lengths { length >= 0.0 }
+  claim @ticks_to_tear == old @ticks_to_tear and @sides.size == old @sides.size
+  claim every side, recent in @sides {
+    identical(recent.lengths, (old @sides)[side].lengths + [lengths[side]])
+  }
+
+  for side, edit recent in @sides { recent.add(@tick_count, lengths[side], @ticks_to_tear - 1) }
+  @tick_count += 1
 }
