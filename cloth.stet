@@ -17,7 +17,7 @@ import ./src/spheres
 import ./src/strain { Strain }
 import ./src/strengths { Strengths }
 import ./src/tailoring { BadTailoring, Tailoring, is_good_tailoring }
-import ./src/tailoring_rules { are_panels, is_stitched, is_stitched_strength, own_strength }
+import ./src/tailoring_rules { are_panels, is_seam_strength, is_stitched, own_strength }
 import ./src/tear_rules { are_beside, is_loose, is_worst, parts, tears_or_waits }
 
 // A sheet of cloth, along with all the pieces that have been torn from it.
@@ -34,7 +34,8 @@ pub type Cloth {
   drift: Vector = Vector.zero(),
 }
   claim @motions.size == @mesh.positions.size
-  claim @fabric.rest_lengths.size == @mesh.indices.size and @strengths.fits(@fabric.rest_lengths)
+  claim @fabric.rest_lengths.size == @mesh.indices.size
+  claim @strengths.own.size == @mesh.positions.size
   claim @strain.sides.size == @mesh.indices.size
     and @strain.ticks_to_tear == @material.ticks_to_tear
   claim @panels.fits(@mesh)
@@ -42,7 +43,6 @@ pub type Cloth {
   claim are_pieces(@pieces.numbers, @mesh.indices)
   claim every method {
     identical(@material, old @material)
-      and identical(@strengths, old @strengths)
       and @panels.numbers == old @panels.numbers
       and identical(@fabric.rest_lengths, old @fabric.rest_lengths)
       and identical(@fabric.rest_positions, old @fabric.rest_positions)
@@ -97,11 +97,10 @@ export fn Cloth.new_tailored(
   tailoring.check(mesh) catch problem { fail :tailoring(problem) }
   motions =
     positions.map(position => Motion { position: position.widen(), velocity: Vector.zero() })
-  fabric = Fabric.new(mesh, material)
   Cloth {
     material,
-    strengths: Strengths.new(mesh, fabric.rest_lengths, material, tailoring),
-    fabric,
+    strengths: Strengths.new(mesh, material, tailoring),
+    fabric: Fabric.new(mesh, material),
     panels: Panels.new(mesh, tailoring.seams),
     pieces: Pieces.new(mesh),
     mesh,
@@ -124,16 +123,13 @@ spec fn Cloth.is_made_from(
     and identical(@material, material)
     and are_panels(@panels.numbers, indices, tailoring.seams)
     and (every recent in @strain.sides { recent.lengths.is_empty() })
+    and (every point, own in @strengths.own {
+      identical(own, own_strength(point, material, tailoring))
+        and is_seam_strength(@strengths.seams[point], point, tailoring.seams)
+    })
     and every side, point in indices {
       identical(@fabric.rest_lengths[side], span(positions, ends(indices, side)))
         and identical(@fabric.rest_positions[side], positions[point])
-        and identical(@strengths.own[side], own_strength(point, material, tailoring))
-        and is_stitched_strength(
-          @strengths.stitched[side],
-          @strengths.own[side],
-          point,
-          tailoring.seams,
-        )
     }
 }
 
@@ -173,6 +169,9 @@ export fn Cloth.step(edit self, scene: Scene) -> Tick fails BadStep {
           and identical(@motions[split.point], @motions[split.source]))
     }
   }
+
+  // A step changes no point's strengths, and a new point gets those that its source has.
+  claim if succeeds { @strengths.are_inherited(old @strengths, result.splits) }
 
   // Each side's strain goes by its lengths in the positions that the engine has been given.
   claim if succeeds {
@@ -282,6 +281,7 @@ export fn Cloth.step(edit self, scene: Scene) -> Tick fails BadStep {
   if not tears.splits.is_empty() {
     @fabric.follow_tears(@mesh)
     @panels.follow_tears(@mesh)
+    @strengths.follow_tears(tears.splits)
     pieces = @pieces.follow_tears(@mesh, scene.pins)
   }
 

@@ -1,11 +1,11 @@
 // Keeps track of whether each side has been too much for the point at each of its ends, which
 // decides where cloth may tear.
-import ./geometry { pulled_corner }
 import ./mesh { Mesh }
 import ./panels { Panels }
 import ./recent { Recent }
 import ./strengths { Strengths, is_over, longest }
-import ./tear_rules { end_of, is_at_stitch }
+import ./tailoring_rules { strength_now }
+import ./tear_rules { end_of }
 
 // It keeps lengths, and not counts of ticks, since a side is judged by the strength that its point
 // has now, even for the ticks before that changed.
@@ -42,13 +42,14 @@ pub spec fn Strain.due_pulls(
   indices: [u32],
   panels: [Size],
 ) -> [Int] {
-  require indices.size % 3 == 0, @sides.size == indices.size, strengths.own.size == indices.size
+  require indices.size % 3 == 0, @sides.size == indices.size
   require lengths.size == indices.size, rest_lengths.size == indices.size
+  require every point in indices { point < strengths.own.size }
 
   range_list(0, 2 * indices.size).filter(pull => {
-    now = if is_at_stitch(pull, indices, panels) { strengths.stitched } else { strengths.own }
+    strength = strength_now(indices[end_of(pull)], strengths, indices, panels)
     all = @sides[pull / 2].lengths + [lengths[pull / 2]]
-    has_been_over(all, rest_lengths[pull / 2], now[end_of(pull)], @ticks_to_tear)
+    has_been_over(all, rest_lengths[pull / 2], strength, @ticks_to_tear)
   })
 }
 
@@ -63,17 +64,15 @@ pub fn Strain.due(
   panels: Panels,
 ) -> List<Size> {
   proved require @sides.size == mesh.indices.size and lengths.size == mesh.indices.size
-  proved require rest_lengths.size == mesh.indices.size and strengths.fits(rest_lengths)
-  proved require panels.fits(mesh)
+  proved require rest_lengths.size == mesh.indices.size and panels.fits(mesh)
+  proved require strengths.own.size == mesh.positions.size
   claim result == @due_pulls(lengths, rest_lengths, strengths, mesh.indices, panels.numbers)
 
   var due = List<Size>()
   if @tick_count < @ticks_to_tear - 1 { return due }
   for pull in 0..2 * lengths.size {
-    (side, corner) = (pull / 2, pulled_corner(pull))
-    if lengths[side] <= strengths.safe_lengths[side] { continue }
-    now = if panels.stitched[mesh.indices[corner]] { strengths.stitched } else { strengths.own }
-    bound = longest(rest_lengths[side], now[corner])
+    (side, point) = (pull / 2, mesh.point_of(pull))
+    bound = longest(rest_lengths[side], strengths.at(point, panels.stitched[point]))
     if lengths[side] > bound and @sides[side].has_exceeded(bound) { due.push(pull) }
   }
 

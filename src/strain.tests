@@ -13,7 +13,7 @@ const rest_lengths: [F64; 3] = [1.0, 10.0, 10.0]
 // Records a tick in which side 0 has this length, and returns the pulls that are then due.
 fn Strain.tick(edit self, length: F32, paint: [F32] = [0.25; 3]) -> List<Size> {
   shape = triangle(length)
-  strengths = Strengths.new(shape, rest_lengths, Material {}, Tailoring { strengths: paint })
+  strengths = Strengths.new(shape, Material {}, Tailoring { strengths: paint })
   due = @due(shape.lengths(), rest_lengths, strengths, shape, Panels.new(shape, []))
   @record(shape.lengths())
   due

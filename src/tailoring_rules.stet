@@ -1,6 +1,7 @@
 // Says what a Tailoring means. Only claims use this, and src/strengths.stet and src/panels.stet are
 // held to it.
 import ./material { Material }
+import ./strengths { Strengths }
 import ./tailoring { Seam, Tailoring }
 import ./tear_rules { end_of, toward_of }
 
@@ -15,15 +16,23 @@ pub spec fn own_strength(point: Int, material: Material, tailoring: Tailoring) -
   limit_of(strengths.get(point) else material.strength)
 }
 
-// Whether a strength is the least of a point's own and those of the seams through it.
-pub spec fn is_stitched_strength(strength: F32, own: F32, point: Int, seams: [Seam]) -> Bool {
-  strength <= own
-    and (every seam in seams {
-      not seam.points.has(point) or strength <= limit_of(seam.strength)
-    })
-    and (strength == own or any seam in seams {
+// Whether a strength is the least of those of the seams through a point, or infinite if there are
+// none.
+pub spec fn is_seam_strength(strength: F32, point: Int, seams: [Seam]) -> Bool {
+  (every seam in seams {
+    not seam.points.has(point) or strength <= limit_of(seam.strength)
+  })
+    and (strength == F32.infinity() or any seam in seams {
       seam.points.has(point) and strength == limit_of(seam.strength)
     })
+}
+
+// Returns the strength that a point has now. Its seams only count while it's stitched.
+pub spec fn strength_now(point: Int, strengths: Strengths, indices: [u32], panels: [Size]) -> F32 {
+  require 0 <= point < strengths.own.size
+
+  own = strengths.own[point]
+  if is_stitched(point, indices, panels) { min(own, strengths.seams[point]) } else { own }
 }
 
 pub spec fn is_on_seam(point: u32, seams: [Seam]) -> Bool {
