@@ -11,13 +11,16 @@ import ./src/panels { Panels }
 import ./src/particle { Motion }
 import ./src/piece_rules { are_pieces, keeps_together, reports, reports_pins }
 import ./src/pieces { Piece, Pieces }
+import ./src/repainting { BadRepaint, PointStrength, is_first_fault, is_good_repaint }
 import ./src/scene { BadStep, Pin, Scene, can_hold, is_good_scene, is_pinned_in_sphere }
 import ./src/solver
 import ./src/spheres
 import ./src/strain { Strain }
 import ./src/strengths { Strengths }
 import ./src/tailoring { BadTailoring, Tailoring, is_good_tailoring }
-import ./src/tailoring_rules { are_panels, is_seam_strength, is_stitched, own_strength }
+import ./src/tailoring_rules {
+  are_panels, is_seam_strength, is_stitched, own_strength, repainted_strength,
+}
 import ./src/tear_rules { are_beside, is_loose, is_worst, parts, tears_or_waits }
 
 // A sheet of cloth, along with all the pieces that have been torn from it.
@@ -131,6 +134,34 @@ spec fn Cloth.is_made_from(
       identical(@fabric.rest_lengths[side], span(positions, ends(indices, side)))
         and identical(@fabric.rest_positions[side], positions[point])
     }
+}
+
+// Gives these points new strengths of their own, as if they had been painted so. Seams keep theirs.
+// If a point is listed twice, the last entry counts. The ticks that have already passed are judged
+// by the new strengths too, so taut cloth that's weakened may tear in the next step.
+export fn Cloth.repaint(edit self, entries: [PointStrength]) fails BadRepaint {
+  // A good list is accepted. Any other is refused for its first fault, and changes nothing.
+  claim succeeds == is_good_repaint(entries, (old self).positions().size)
+  claim if fails BadRepaint(fault) {
+    is_first_fault(fault, entries, @positions().size) and identical(self, old self)
+  }
+
+  claim if succeeds {
+    every point, own in @strengths.own {
+      identical(own, repainted_strength(point, (old @strengths.own)[point], entries))
+    }
+  }
+
+  // It changes only the own strengths of the points that it names. So it moves nothing, makes and
+  // closes no tear, and forgets no strain.
+  claim identical(self, Cloth { ..old self, strengths: @strengths })
+  claim identical(@strengths.seams, old @strengths.seams)
+  claim every point, own in @strengths.own {
+    identical(own, (old @strengths.own)[point]) or any entry in entries { entry.point == point }
+  }
+
+  repainting.check(entries, @mesh.positions.size)
+  @strengths.repaint(entries)
 }
 
 // Advances the cloth by one tick.

@@ -1,8 +1,9 @@
 // How much strain each point can bear.
 import ./material { Material, is_good_material }
 import ./mesh { Mesh, Split }
+import ./repainting { PointStrength }
 import ./tailoring { Seam, Tailoring, is_good_tailoring }
-import ./tailoring_rules { is_seam_strength, own_strength }
+import ./tailoring_rules { is_seam_strength, own_strength, repainted_strength }
 
 pub type Strengths {
   // For each point, its own strength.
@@ -33,6 +34,16 @@ pub fn Strengths.new(mesh: Mesh, material: Material, tailoring: Tailoring) -> St
 // Returns the strength that a point has now.
 pub fn Strengths.at(self, point: Size, is_stitched: Bool) -> F32 {
   if is_stitched { min(@own[point], @seams[point]) } else { @own[point] }
+}
+
+pub fn Strengths.repaint(edit self, entries: [PointStrength]) {
+  proved require every entry in entries { entry.point < @own.size }
+  claim identical(@seams, old @seams)
+  claim every point, own in @own {
+    identical(own, repainted_strength(point, (old @own)[point], entries))
+  }
+
+  for entry in entries { @own[entry.point] = bearable(entry.strength) }
 }
 
 // Gives each new point the strengths of its source.

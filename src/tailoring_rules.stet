@@ -1,6 +1,7 @@
-// Says what a Tailoring means. Only claims use this, and src/strengths.stet and src/panels.stet are
-// held to it.
+// Says what a Tailoring and a repaint mean. Only claims use this, and src/strengths.stet and
+// src/panels.stet are held to it.
 import ./material { Material }
+import ./repainting { PointStrength }
 import ./strengths { Strengths }
 import ./tailoring { Seam, Tailoring }
 import ./tear_rules { end_of, toward_of }
@@ -14,6 +15,13 @@ pub spec fn limit_of(strength: F32) -> F32 {
 pub spec fn own_strength(point: Int, material: Material, tailoring: Tailoring) -> F32 {
   strengths = tailoring.strengths else return material.strength
   limit_of(strengths.get(point) else material.strength)
+}
+
+// Returns a point's own strength after a repaint. It's that of its last entry, or else what it was.
+pub spec fn repainted_strength(point: Int, was: F32, entries: [PointStrength]) -> F32 {
+  last = entries.last() else return was
+  if last.point == point { return limit_of(last.strength) }
+  repainted_strength(point, was, entries[..entries.size - 1])
 }
 
 // Whether a strength is the least of those of the seams through a point, or infinite if there are

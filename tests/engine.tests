@@ -4,6 +4,7 @@ import /cloth { Cloth, Tick }
 import /src/geometry { Vec3, Vector, nearest_weights }
 import /src/material { Material }
 import /src/mesh { Split }
+import /src/repainting { PointStrength }
 import /src/scene { Scene }
 import /src/spheres { Sphere }
 import /src/tailoring { Tailoring }
@@ -57,6 +58,14 @@ pub fn Engine.new(
 
 fn limit_for(strength: F32) -> F32 {
   if strength == never_tears { F32.infinity() } else { strength }
+}
+
+pub fn Engine.repaint(edit self, entries: [PointStrength]) {
+  positions = copy @cloth.positions()
+  @cloth.repaint(entries)
+  for entry in entries { @strengths[entry.point] = limit_for(entry.strength) }
+  expect @cloth.positions() == positions and @cloth.indices() == @indices
+  expect @cloth.piece_numbers() == @piece_numbers
 }
 
 // Steps several times, and returns each split with its tick, counting from 1.

@@ -6,6 +6,7 @@ import /src/geometry { Vec3, next_corner }
 import /src/material { Material }
 import /src/mesh { Split }
 import /src/particle { Particle }
+import /src/repainting { PointStrength }
 import /src/scene { Pin, Scene }
 
 pub data Sheet { positions: List<Vec3>, indices: List<u32> }
@@ -43,6 +44,16 @@ pub const never_tears = F32.max_value()
 // Returns the strip's strengths, which are the default but at these points.
 pub fn painted(points: [u32], strength: F32) -> List<F32> {
   List.filled_by(6, point => if points.has(u32(point)) { strength } else { 0.25 })
+}
+
+// Returns a repaint that gives all these points one strength.
+pub fn all_to(points: [u32], strength: F32) -> List<PointStrength> {
+  points.map(point => PointStrength { point, strength })
+}
+
+// Returns the pins that pull the strip's right edge.
+pub fn pulling_right() -> List<Pin> {
+  [Pin { point: 2, position: at(2.2, 0.0, 0.0) }, Pin { point: 5, position: at(2.15, -1.0, 0.0) }]
 }
 
 pub fn torn(point: u32, source: u32) -> Split { Split { point, source, is_opening: false } }

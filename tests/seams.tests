@@ -4,7 +4,7 @@ import /src/scene { Pin }
 import /src/tailoring { Seam, Tailoring }
 import ./engine { Engine }
 import ./helpers {
-  Sheet, at, grid, never_tears, opened, painted, strip, strip_pins, torn, weightless,
+  Sheet, at, grid, never_tears, opened, painted, pulling_right, strip, strip_pins, torn, weightless,
 }
 
 // Makes the strip with a good seam, and then this one.
@@ -60,11 +60,6 @@ test "a point opens if any of its due edges needn't wait, and it's the worst one
 }
 
 const down_the_middle: [u32; 2] = [1, 4]
-
-// Returns the pins that pull the strip's right edge.
-fn pulling_right() -> List<Pin> {
-  [Pin { point: 2, position: at(2.2, 0.0, 0.0) }, Pin { point: 5, position: at(2.15, -1.0, 0.0) }]
-}
 
 test "a weak seam parts the strip in two, even through points that never tear" {
   strengths = painted([0, 1, 2, 3, 4, 5], each(F32(0.25), never_tears))
