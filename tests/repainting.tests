@@ -1,9 +1,9 @@
 import /src/material { Material }
-import /src/scene { Pin, Scene }
+import /src/scene { Pin }
 import /src/tailoring { Seam, Tailoring }
 import ./engine { Engine }
 import ./helpers {
-  all_to, at, grid, never_tears, opened, painted, pulling_right, strip, strip_pins, torn,
+  Sheet, all_to, at, grid, never_tears, opened, painted, pulling_right, strip, strip_pins, torn,
   weightless,
 }
 
@@ -108,4 +108,48 @@ test "a list is refused for its first bad entry, and changes nothing" {
   }
 
   expect engine.splits_in(9, weightless(point_2_at(2.15))).is_empty()
+}
+
+test "taut cloth that's weakened tears in the next step, and not before" {
+  var engine = Engine(strip())
+  taut = weightless(point_2_at(2.15))
+  expect engine.splits_in(3, taut).is_empty()
+  engine.repaint(all_to([1], 0.1))
+  expect engine.splits_in(3, taut) == [(1, torn(6, 1))]
+}
+
+test "once a point is strengthened, just the ticks over its new strength count" {
+  // The first two ticks are over the old strength. The edge is over the new one from the tick
+  // that's chosen.
+  (harder_from, tears_in) = each((1, 3), (2, 4), (3, 5))
+  strengths = painted([2], never_tears)
+  var engine = Engine(strip(), Material { ticks_to_tear: 3 }, Tailoring { strengths })
+  for now in 1..=tears_in {
+    if now == 3 { engine.repaint(all_to([1], 0.32)) }
+    tick = engine.step(weightless(point_2_at(if now < harder_from { 2.3 } else { 2.34 })))
+    expect if now == tears_in { tick.splits == [torn(6, 1)] } else { tick.splits.is_empty() }
+  }
+}
+
+test "a point that's repainted before every step still tears on time" {
+  var engine = Engine(strip(), Material { ticks_to_tear: 3 })
+  for now, strength in [F32(0.12), 0.11, 0.1] {
+    engine.repaint(all_to([1], strength))
+    expect engine.step(weightless(point_2_at(2.15))).splits.size == Int(now == 2)
+  }
+}
+
+test "a repaint that's undone before the next step leaves no trace" {
+  var engine = Engine(strip(), tailoring: Tailoring { strengths: painted([1], 0.1) })
+  taut = weightless(point_2_at(2.15))
+  expect engine.splits_in(1, taut).is_empty()
+  engine.repaint(all_to([1], each(F32(0.0), never_tears)))
+  engine.repaint(all_to([1], 0.1))
+  expect engine.splits_in(3, taut) == [(1, torn(6, 1))]
+}
+
+test "a point that no triangle uses may be repainted" {
+  var engine = Engine(Sheet { ..strip(), indices: [0, 3, 1, 1, 3, 4] })
+  engine.repaint(all_to([2], 0.0))
+  expect engine.splits_in(3, weightless(point_2_at(3.0))).is_empty()
 }

@@ -1,4 +1,5 @@
 import /src/material { Material }
+import /src/repainting { PointStrength }
 import /src/scene { Pin, Scene }
 import /src/spheres { Sphere }
 import /src/tailoring { Seam, Tailoring }
@@ -79,10 +80,20 @@ type Point = u32 where it < 12
 type Wait = u32 where 1 <= it <= 3
 data Yank { point: Point, x: Tenths, y: Tenths, z: Tenths, has_ball: Bool }
 
-// Yanks the cloth about, with three ticks for each yank.
-fn abuse(sheet: Sheet, yanks: [Yank], ticks_to_tear: Wait, tailoring: Tailoring = Tailoring {}) {
+// An entry of a repaint. It may be for any point that the cloth has by then.
+data Dab { place: u8, grade: Grade }
+
+// Yanks the cloth about, with three ticks for each yank. Each tick follows a repaint, as long as
+// there are any left.
+fn abuse(
+  sheet: Sheet,
+  yanks: [Yank],
+  ticks_to_tear: Wait,
+  tailoring: Tailoring = Tailoring {},
+  repaints: [[Dab; 4]] = [],
+) {
   var engine = Engine(sheet, Material { ticks_to_tear, substeps: 2 }, tailoring)
-  for yank in yanks {
+  for index, yank in yanks {
     place = at(F64(yank.x) / 10.0, F64(yank.y) / 10.0, F64(yank.z) / 10.0)
     pins = [Pin { point: yank.point, position: place }] + sheet.pins([(yank.point + 5) % 12])
     ball = Sphere {
@@ -91,7 +102,14 @@ fn abuse(sheet: Sheet, yanks: [Yank], ticks_to_tear: Wait, tailoring: Tailoring 
       radius: if yank.has_ball { 0.1 } else { 0.0 },
     }
 
-    for _ in 0..3 {
+    for now in 3 * index..3 * index + 3 {
+      if repaints.get(now) is some(dabs) {
+        engine.repaint(dabs[..].map(dab => PointStrength {
+          point: u32(dab.place % engine.homes.size),
+          strength: dab.grade.strength,
+        }))
+      }
+
       _ = engine.step(Scene { ..on_earth(pins), wind: breeze(3.0, 1.0, 0.2), spheres: [ball] })
     }
 
@@ -166,17 +184,22 @@ fn Walk.points(self, indices: [u32]) -> List<u32> {
   points
 }
 
-fn abuse_sewn(sheet: Sheet, paint: [Grade], walks: [Walk], yanks: [Yank], ticks_to_tear: Wait) {
+fn abuse_sewn(
+  sheet: Sheet,
+  paint: [Grade],
+  walks: [Walk],
+  yanks: [Yank],
+  ticks_to_tear: Wait,
+  repaints: [[Dab; 4]] = [],
+) {
   chains = walks.map(walk => walk.points(sheet.indices))
   seams = List.filled_by(walks.size, index => Seam {
     points: chains[index],
     strength: walks[index].grade.strength,
   })
 
-  abuse(sheet, yanks, ticks_to_tear, Tailoring {
-    strengths: paint.map(grade => grade.strength),
-    seams,
-  })
+  strengths = paint.map(grade => grade.strength)
+  abuse(sheet, yanks, ticks_to_tear, Tailoring { strengths, seams }, repaints)
 }
 
 test "the rules hold however a sheet is sewn" (
@@ -195,4 +218,22 @@ test "the rules hold however a tangle is sewn" (
   yanks: [Yank; 3],
 ) {
   abuse_sewn(tangle([[0, 1, 2]] + triangles), paint, walks, yanks, 1)
+}
+
+test "the rules hold however a plain sheet is repainted" (
+  repaints: [[Dab; 4]; 12],
+  yanks: [Yank; 4],
+  ticks_to_tear: Wait,
+) {
+  abuse(grid(4, 3), yanks, ticks_to_tear, repaints: repaints)
+}
+
+test "the rules hold however a sewn sheet is repainted" (
+  paint: [Grade; 12],
+  walks: [Walk; 3],
+  repaints: [[Dab; 4]; 12],
+  yanks: [Yank; 4],
+  ticks_to_tear: Wait,
+) {
+  abuse_sewn(grid(4, 3), paint, walks, yanks, ticks_to_tear, repaints)
 }
