@@ -324,7 +324,16 @@ spec fn Cloth.due_at(self, positions: [Vec3]) -> [Int] {
   require positions.size == @positions().size
 
   lengths = spans(positions, @indices())
-  @strain.due_pulls(lengths, @fabric.rest_lengths, @strengths, @indices(), @panels.numbers)
+  range_list(0, 2 * lengths.size).filter(
+    pull => @strain.is_due(
+      pull,
+      lengths,
+      @fabric.rest_lengths,
+      @strengths,
+      @indices(),
+      @panels.numbers,
+    )
+  )
 }
 
 // Whether the solver would put an unpinned point beyond what 32 bits can express, or a pin is in a

@@ -18,13 +18,24 @@ pub fn Recent.new() -> Recent { Recent {} }
 pub spec fn Recent.fits(self, tick_count: Int, kept: Int) -> Bool {
   (lows, start) = (@lows.items(), max(tick_count - kept, 0))
   @lengths.size == tick_count
-    and (if lows.last() is some(last) { last.tick == tick_count - 1 } else { start >= tick_count })
-    and every place, low in lows {
-      from = if place == 0 { start } else { lows[place - 1].tick + 1 }
-      start <= from <= low.tick < tick_count
-        and low.length == @lengths[low.tick]
-        and every tick in from..tick_count { low.length <= @lengths[tick] }
-    }
+    and are_lows(lows, @lengths, start)
+    and tick_after(lows, start) == tick_count
+}
+
+// Whether each low is the least of the lengths after the one before it, or else from `start` on.
+spec fn are_lows(lows: [Low], lengths: [F64], start: Int) -> Bool {
+  require start >= 0
+
+  every place, low in lows {
+    from = if place == 0 { start } else { lows[place - 1].tick + 1 }
+    start <= from <= low.tick < lengths.size
+      and low.length == lengths[low.tick]
+      and every tick in from..lengths.size { low.length <= lengths[tick] }
+  }
+}
+
+spec fn tick_after(lows: [Low], start: Int) -> Int {
+  if lows.last() is some(last) { last.tick + 1 } else { start }
 }
 
 // Adds the length in a tick, and forgets those from before the last `kept` ticks.
@@ -32,10 +43,19 @@ pub fn Recent.add(edit self, tick: Size, length: F64, kept: Size) {
   proved require @fits(tick, kept) and length >= 0.0
   claim @fits(tick + 1, kept) and identical(@lengths, old @lengths + [length])
 
+  spec before = @lengths
+  spec start = max(tick + 1 - kept, 0)
   @lengths = proof_only(@lengths + [length])
   if kept == 0 { return }
   if @lows.first() is some(first) and first.tick + kept <= tick { @lows.pop_front() }
-  while @lows.last() is some(last) and last.length >= length { @lows.pop_back() }
+  while @lows.last() is some(last) and last.length >= length {
+    invariant identical(@lengths, before + [length]) and are_lows(@lows.items(), before, start)
+    invariant every later in tick_after(@lows.items(), start)..tick { length <= before[later] }
+
+    @lows.pop_back()
+  }
+
+  prove every low in @lows.items() { low.length < length }
   @lows.push_back(Low { tick, length })
 }
 

@@ -32,25 +32,26 @@ pub spec fn has_been_over(lengths: [F64], rest_length: F64, strength: F32, limit
   }
 }
 
-// Returns the pulls whose sides have been over the strength that their point has now for the set
-// number of ticks, if one more ends with these lengths.
-pub spec fn Strain.due_pulls(
+// Whether a side has been over the strength that a pull's point has now for the set number of
+// ticks, if one more ends with these lengths.
+pub spec fn Strain.is_due(
   self,
+  pull: Int,
   lengths: [F64],
   rest_lengths: [F64],
   strengths: Strengths,
   indices: [u32],
   panels: [Size],
-) -> [Int] {
-  require indices.size % 3 == 0, @sides.size == indices.size
+) -> Bool {
+  opaque
+
+  require indices.size % 3 == 0, @sides.size == indices.size, 0 <= pull < 2 * indices.size
   require lengths.size == indices.size, rest_lengths.size == indices.size
   require every point in indices { point < strengths.own.size }
 
-  range_list(0, 2 * indices.size).filter(pull => {
-    strength = strength_now(indices[end_of(pull)], strengths, indices, panels)
-    all = @sides[pull / 2].lengths + [lengths[pull / 2]]
-    has_been_over(all, rest_lengths[pull / 2], strength, @ticks_to_tear)
-  })
+  strength = strength_now(indices[end_of(pull)], strengths, indices, panels)
+  all = @sides[pull / 2].lengths + [lengths[pull / 2]]
+  has_been_over(all, rest_lengths[pull / 2], strength, @ticks_to_tear)
 }
 
 // Returns the pulls that are due to tear, in a tick that ends with these lengths. It's recorded
@@ -66,17 +67,30 @@ pub fn Strain.due(
   proved require @sides.size == mesh.indices.size and lengths.size == mesh.indices.size
   proved require rest_lengths.size == mesh.indices.size and panels.fits(mesh)
   proved require strengths.own.size == mesh.positions.size
-  claim result == @due_pulls(lengths, rest_lengths, strengths, mesh.indices, panels.numbers)
+  claim result == range_list(0, 2 * lengths.size)
+    .filter(pull => @is_due(pull, lengths, rest_lengths, strengths, mesh.indices, panels.numbers))
 
   var due = List<Size>()
-  if @tick_count < @ticks_to_tear - 1 { return due }
   for pull in 0..2 * lengths.size {
+    invariant due == range_list(0, pull)
+      .filter(done => @is_due(done, lengths, rest_lengths, strengths, mesh.indices, panels.numbers))
+
     (side, point) = (pull / 2, mesh.point_of(pull))
-    bound = longest(rest_lengths[side], strengths.at(point, panels.stitched[point]))
-    if lengths[side] > bound and @sides[side].has_exceeded(bound) { due.push(pull) }
+    strength = strengths.at(point, panels.stitched[point])
+    if @is_overstrained(side, lengths[side], rest_lengths[side], strength) { due.push(pull) }
   }
 
   due
+}
+
+// Whether a side has been over a strength for long enough, if one more tick ends at this length.
+fn Strain.is_overstrained(self, side: Size, length: F64, rest_length: F64, strength: F32) -> Bool {
+  proved require side < @sides.size
+  claim result
+    == has_been_over(@sides[side].lengths + [length], rest_length, strength, @ticks_to_tear)
+
+  bound = longest(rest_length, strength)
+  length > bound and @tick_count >= @ticks_to_tear - 1 and @sides[side].has_exceeded(bound)
 }
 
 // Adds a tick that has ended with these lengths.
