@@ -50,12 +50,13 @@ pub fn Recent.add(edit self, tick: Size, length: F64, kept: Size) {
   if @lows.first() is some(first) and first.tick + kept <= tick { @lows.pop_front() }
   while @lows.last() is some(last) and last.length >= length {
     invariant identical(@lengths, before + [length]) and are_lows(@lows.items(), before, start)
+
+    // The new length stands in for each low that it removes, and for all that those stood for.
     invariant every later in tick_after(@lows.items(), start)..tick { length <= before[later] }
 
     @lows.pop_back()
   }
 
-  prove every low in @lows.items() { low.length < length }
   @lows.push_back(Low { tick, length })
 }
 
