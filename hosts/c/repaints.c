@@ -1,0 +1,126 @@
+// Tests that a banner can be repainted from C, and that doing so is cheap.
+#undef NDEBUG
+#include <assert.h>
+#include <float.h>
+#include <math.h>
+#include <stdio.h>
+#include <stdlib.h>
+#include <string.h>
+#include <time.h>
+#include "rig.h"
+
+enum { COLUMNS = 37, ROWS = 25, POINTS = COLUMNS * ROWS, HEM = 4 };
+static const cloth_Vec3 STILL_AIR = {0, 0, 0}, WIND = {6, 0, 0.6f};
+
+static void repaint(Rig *rig, const cloth_PointStrength *entries, size_t count) {
+  cloth_NothingOrBadRepaint result = cloth_Cloth_repaint(&rig->cloth, (cloth_PointStrengthSlice){entries, count});
+  assert(result.kind == cloth_NothingOrBadRepaint_ok);
+}
+
+// Returns the time that the library took to give the first `count` points this strength.
+static clock_t repaint_first(Rig *rig, size_t count, float strength) {
+  cloth_PointStrength *entries = calloc(count, sizeof *entries);
+  for (uint32_t point = 0; point < count; point++) entries[point] = (cloth_PointStrength){point, strength};
+  clock_t start = clock();
+  repaint(rig, entries, count);
+  clock_t spent = clock() - start;
+  free(entries);
+  return spent;
+}
+
+static void assert_same_tick(const cloth_Tick *a, const cloth_Tick *b) {
+  assert(a->positions.size == b->positions.size && a->splits.size == b->splits.size);
+  assert(a->changes.size == b->changes.size && a->pieces.size == b->pieces.size);
+  assert(memcmp(a->positions.data, b->positions.data, a->positions.size * sizeof(cloth_Vec3)) == 0);
+  for (size_t i = 0; i < a->splits.size; i++) {
+    cloth_Split x = a->splits.data[i], y = b->splits.data[i];
+    assert(x.point == y.point && x.source == y.source && x.is_opening == y.is_opening);
+  }
+  for (size_t i = 0; i < a->changes.size; i++) {
+    cloth_Change x = a->changes.data[i], y = b->changes.data[i];
+    assert(x.corner == y.corner && x.point == y.point);
+  }
+  for (size_t i = 0; i < a->pieces.size; i++) {
+    const cloth_Piece *x = &a->pieces.data[i], *y = &b->pieces.data[i];
+    assert(x->number == y->number && x->parent == y->parent && x->is_pinned == y->is_pinned);
+    assert(x->triangles.size == y->triangles.size);
+    assert(memcmp(x->triangles.data, y->triangles.data, x->triangles.size * sizeof(uint32_t)) == 0);
+  }
+}
+
+static void tear_like_painted_cloth(void) {
+  float strengths[POINTS];
+  cloth_PointStrength hems[2 * HEM * ROWS];
+  size_t count = 0;
+  for (uint32_t point = 0; point < POINTS; point++) {
+    bool is_in_hem = point % COLUMNS < HEM || point % COLUMNS >= COLUMNS - HEM;
+    strengths[point] = is_in_hem ? FLT_MAX : 0.25f;
+    if (is_in_hem) hems[count++] = (cloth_PointStrength){point, FLT_MAX};
+  }
+
+  Design design = default_banner(ALL_RISING);
+  Rig rigs[2] = {make_rig(design), make_tailored_rig(design, &(cloth_Tailoring){.strengths = {true, {strengths, POINTS}}})};
+  repaint(&rigs[0], hems, count);
+  for (int i = 0; i < 2; i++) {
+    pin_column(&rigs[i], 0);
+    pin_column(&rigs[i], COLUMNS - 1);
+  }
+
+  for (int now = 1; now <= 120; now++) {
+    for (int i = 0; i < 2; i++) {
+      for (int row = 0; row < ROWS; row++) rigs[i].pins[ROWS + row].position.x = 1.44 + now / 120.0;
+      step_rig(&rigs[i], STILL_AIR, NULL);
+    }
+    assert_same_tick(&rigs[0].last, &rigs[1].last);
+  }
+
+  assert(rigs[0].first_tear);
+  for (int i = 0; i < 2; i++) drop_rig(&rigs[i]);
+}
+
+// Repainting the whole banner also has to take much less time than a step.
+static void flap_like_plain_cloth(int columns, int rows, int ticks) {
+  Design design = default_banner(ALL_RISING);
+  design.columns = columns;
+  design.rows = rows;
+  Rig rigs[2] = {make_rig(design), make_rig(design)};
+  for (int i = 0; i < 2; i++) pin_column(&rigs[i], 0);
+  clock_t repainting = 0, stepping = 0;
+  for (int now = 1; now <= ticks; now++) {
+    repainting += repaint_first(&rigs[0], columns * rows, now % 2 ? 1 : FLT_MAX);
+    clock_t start = clock();
+    step_rig(&rigs[0], WIND, NULL);
+    stepping += clock() - start;
+    step_rig(&rigs[1], WIND, NULL);
+    assert(!rigs[0].first_tear);
+    assert_same_tick(&rigs[0].last, &rigs[1].last);
+  }
+
+  printf("%d points: %.4f ms to repaint them all, %.2f ms a step\n", columns * rows,
+         1000.0 * repainting / CLOCKS_PER_SEC / ticks, 1000.0 * stepping / CLOCKS_PER_SEC / ticks);
+  assert(20 * repainting < stepping);
+  for (int i = 0; i < 2; i++) drop_rig(&rigs[i]);
+}
+
+static void refuse_bad_entries(void) {
+  Rig rig = make_rig(default_banner(ALL_RISING));
+  repaint(&rig, NULL, 0);
+
+  cloth_PointStrength entries[] = {{1, 0.1f}, {UINT32_MAX, -1}};
+  cloth_NothingOrBadRepaint result = cloth_Cloth_repaint(&rig.cloth, (cloth_PointStrengthSlice){entries, 2});
+  assert(result.kind == cloth_NothingOrBadRepaint_failed);
+  assert(result.failed.kind == cloth_BadRepaint_missing_point && result.failed.missing_point == 1);
+
+  entries[1] = (cloth_PointStrength){3, NAN};
+  result = cloth_Cloth_repaint(&rig.cloth, (cloth_PointStrengthSlice){entries, 2});
+  assert(result.kind == cloth_NothingOrBadRepaint_failed);
+  assert(result.failed.kind == cloth_BadRepaint_bad_strength && result.failed.bad_strength == 1);
+  drop_rig(&rig);
+}
+
+int main(void) {
+  tear_like_painted_cloth();
+  flap_like_plain_cloth(COLUMNS, ROWS, 600);
+  flap_like_plain_cloth(401, 401, 2);
+  refuse_bad_entries();
+}
