@@ -79,6 +79,9 @@ int main(void) {
 - Weld points that are all but in the same place, since an edge of 0.01 mm can tear by itself.
 - The time to make a cloth grows with the square of the number of triangles at one point. It's 0.01 s
   for 2,000 of them, and 7 s for 64,000.
+- A cloth remembers up to `ticks_to_tear` lengths for each side of a triangle, in case it's repainted.
+  So for cloth that never tears, use a strength of `FLT_MAX`, and not a huge `ticks_to_tear`. With that,
+  the default banner grows by about 100 KB a step for as long as it's stretched ever further.
 - Different cloths may be stepped on different threads. One cloth takes one call at a time.
 
 ## Choose a material
@@ -183,6 +186,74 @@ or on two corners. It opens from top to bottom when a pole is pulled away at hal
   stronger, or a pull may rip it somewhere else first, even with hems.
 - Those figures are for that one seam. Try any other in your own winds.
 
+## Scorch it or ward it
+Between steps, `cloth_Cloth_repaint` gives new strengths to points of any cloth, which keeps its tears
+and its motion. Here a fire climbs a banner as it flies, until the wind takes the far half away.
+```c
+#include <math.h>
+#include <stdio.h>
+#include "cloth.h"
+
+enum { COLUMNS = 37, ROWS = 25, POINTS = COLUMNS * ROWS };
+
+int main(void) {
+  static cloth_Vec3 homes[6 * POINTS];  // Where each point was on the uncut banner.
+  static uint32_t indices[6 * POINTS];
+  size_t point_count = POINTS, index_count = 0;
+  cloth_Pin pins[ROWS];
+  for (uint32_t point = 0; point < POINTS; point++) {
+    int column = point % COLUMNS, row = point / COLUMNS;
+    homes[point] = (cloth_Vec3){0.04f * column, -0.04f * row, 0};
+    if (column == 0) pins[row] = (cloth_Pin){.point = point, .position = homes[point]};
+    if (column == 0 || row == 0) continue;
+    uint32_t above = point - COLUMNS, square[] = {above - 1, point - 1, above, above, point - 1, point};
+    for (int k = 0; k < 6; k++) indices[index_count++] = square[k];
+  }
+
+  cloth_Material material = cloth_default_material();
+  cloth_ClothOrBadCloth made =
+      cloth_Cloth_new((cloth_Vec3Slice){homes, POINTS}, (cloth_U32Slice){indices, index_count}, &material);
+  if (made.kind != cloth_ClothOrBadCloth_ok) return 1;
+
+  for (int now = 1; now <= 240; now++) {
+    // After a second, the fire starts to climb a strip of the banner, at half a meter a second.
+    static cloth_PointStrength scorched[6 * POINTS];
+    size_t count = 0;
+    for (uint32_t point = 0; point < point_count; point++) {
+      bool is_burnt = fabsf(homes[point].x - 0.72f) < 0.06f && homes[point].y < (now - 60) / 120.0f - 1;
+      if (is_burnt) scorched[count++] = (cloth_PointStrength){.point = point, .strength = 0.01f};
+    }
+    cloth_NothingOrBadRepaint repaint = cloth_Cloth_repaint(&made.ok, (cloth_PointStrengthSlice){scorched, count});
+    if (repaint.kind != cloth_NothingOrBadRepaint_ok) return 1;
+
+    cloth_Scene scene = {.seconds = 1.0f / 60, .gravity = {0, -9.8f, 0}, .pins = {pins, ROWS},
+                         .wind = {.velocity = {6, 0, 0.6f}, .gustiness = 0.15f}};
+    cloth_TickOrBadStep step = cloth_Cloth_step(&made.ok, &scene);
+    if (step.kind != cloth_TickOrBadStep_ok) return 1;
+
+    for (size_t i = 0; i < step.ok.splits.size; i++) {
+      cloth_Vec3 home = homes[point_count++] = homes[step.ok.splits.data[i].source];
+      printf("tick %d: it rips %.2f m from the pole\n", now, home.x);
+    }
+    for (size_t i = 0; i < step.ok.pieces.size; i++) {
+      printf("tick %d: %zu triangles blow away\n", now, step.ok.pieces.data[i].triangles.size);
+    }
+    cloth_drop_Tick(&step.ok);
+  }
+  cloth_drop_Cloth(&made.ok);
+}
+```
+- A point may be made weaker or stronger, and `FLT_MAX` wards it, so that it never tears. Seams keep
+  their strengths, so a warded seam still opens.
+- A new point gets the strength that its source has when it splits. After that they're repainted
+  separately, so a fire has to name the new points too, as this one does.
+- A repaint tears nothing by itself. The next step judges the last `ticks_to_tear` ticks by the new
+  strength, even those from before the repaint. So taut cloth that's scorched may tear in that step.
+- If a point is listed twice, the last entry counts. If an entry names a missing point, or has a strength
+  that's negative or not finite, the whole list is refused, and the refusal names the first such entry.
+- The time goes by the length of the list. Repainting the whole banner takes about 0.003 ms, which is a
+  thousandth of a step.
+
 ## What's proved
 These hold for every call that returns. The claims are in cloth.stet, and the three files
 src/*_rules.stet define most of their terms.
@@ -191,8 +262,10 @@ src/*_rules.stet define most of their terms.
 - It never changes the number of triangles, or leaves one pointing at a missing point.
 - A point splits only if an edge is *due* there. That's one that has been longer than the point's
   present strength allows at the end of each of the last `ticks_to_tear` steps, going by the positions
-  that were returned. That strength is the painted one or else the material's, and for a stitched point
-  the least of that and its seams'. A painted or seam strength of `FLT_MAX` counts as infinite.
+  that were returned. That strength is the last that was painted or repainted, or else the material's,
+  and for a stitched point the least of that and its seams'. A painted, repainted or seam strength of
+  `FLT_MAX` counts as infinite.
+- A new point gets the strength that its source has, and a step changes no other point's own strength.
 - An edge that's due at a point that another triangle shares does tear in that step, unless it's beside
   a split that ranks at least as high. Openings rank above other tears, and then the more stretched.
 - A stitched point only ever parts along its seams. The whole panel of its most stretched due edge goes
@@ -212,6 +285,12 @@ src/*_rules.stet define most of their terms.
 - When a piece breaks, one part keeps its number, and that's a pinned part if there is one. That step
   reports each other part, with its triangles, its parent, whether it's pinned, and a number that no
   piece has had before. Nothing else is ever reported, so no piece is reported twice.
+
+**Repainting**
+- Each point that's named gets the strength of its last entry, and nothing else about the cloth changes.
+  So a repaint moves nothing, makes and closes no tear, and leaves the seams' strengths alone.
+- A list is refused exactly if an entry names a missing point or has a bad strength. The refusal names
+  the first such entry and its fault, and changes nothing.
 
 **Input**
 - Each pinned point is returned exactly at its pin.
@@ -243,9 +322,11 @@ No proof says where the solver moves an unpinned point, so all of that is only t
 So are these:
 - Which end of an edge splits, if it's due at both, and the order of a step's splits. Each tear in the
   tests' engine is compared with a plain model.
-- That paint and seams leave a cloth's motion alone, and the advice on a seam's strength.
+- That paint, repaints and seams leave a cloth's later motion alone until it splits, and the advice on
+  a seam's strength.
+- That a repaint takes much less time than a step.
 - That a step leaves the old number with the largest part, where pins don't decide.
-- Which fault a refusal names, and which point or seam.
+- Which fault a refusal names, and which point or seam, when a cloth is made or stepped.
 - That every call returns, and nothing panics, which would end the process. Indexes are checked as the
   library runs.
 

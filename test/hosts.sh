@@ -34,3 +34,8 @@ compile_example 2
 dist/example >dist/example.txt
 test "$(grep -c 'a stitch pops' dist/example.txt)" = 25
 test "$(wc -l <dist/example.txt)" -eq 25
+
+compile_example 3
+dist/example >dist/example.txt
+grep -q ': 8[0-9][0-9] triangles blow away' dist/example.txt  # That's about half of the banner.
+awk '$2 + 0 <= 60 || (/rips/ && ($5 < 0.68 || $5 > 0.76)) { exit 1 }' dist/example.txt  # Just burnt cloth rips.
