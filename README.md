@@ -256,32 +256,35 @@ int main(void) {
 
 ## What's proved
 These hold for every call that returns. The claims are in cloth.stet, and the three files
-src/*_rules.stet define most of their terms.
+src/*_rules.stet define most of their terms. The rules for panels and pieces also rest on the claims
+of Stet's own union-find.
 
-**Tearing**
-- It never changes the number of triangles, or leaves one pointing at a missing point.
-- A point splits only if an edge is *due* there. That's one that has been longer than the point's
-  present strength allows at the end of each of the last `ticks_to_tear` steps, going by the positions
-  that were returned. That strength is the last that was painted or repainted, or else the material's,
-  and for a stitched point the least of that and its seams'. A painted, repainted or seam strength of
-  `FLT_MAX` counts as infinite.
-- A new point gets the strength that its source has, and a step changes no other point's own strength.
-- An edge that's due at a point that another triangle shares does tear in that step, unless it's beside
-  a split that ranks at least as high. Openings rank above other tears, and then the more stretched.
-- A stitched point only ever parts along its seams. The whole panel of its most stretched due edge goes
-  to the new point, and nothing else does. Just those splits are reported as openings. That the panels
-  are the right ones rests on the claims of Stet's own union-find.
-- At any other point, the edge's triangle goes to the new point. If the old point was all that joined
-  that triangle's flap to the rest, just that flap goes. Otherwise all go but the hindmost triangle,
-  and those behind the point that are joined to it.
-- Both points keep a triangle, and no triangle has two splits in a step.
-- A new point starts at its source, at the same speed, unless that's pinned inside a sphere.
+**When it tears**
+- A point splits only if an edge is *due* there. That means that the edge was stretched beyond the
+  point's strength at the end of each of the last `ticks_to_tear` steps, going by the positions that
+  were returned.
+- All of those steps are judged by the strength that the point has now. That's the last one that was
+  painted or repainted, or else the material's. A stitched point has the least of that and its seams'.
+  A painted, repainted or seam strength of `FLT_MAX` counts as infinite.
+- If an edge is due at a point, that point splits in that step, with two exceptions. A point of just
+  one triangle can't split. And a nearby split may go first, if it's in a triangle with either end of
+  the edge and ranks at least as high. Openings rank above other tears, and then the more stretched.
+
+**How it tears**
+- Tearing never changes the number of triangles, or leaves one pointing at a missing point.
 - Applying a step's changes to the old triangle list gives the new one. A corner only ever moves to a
   point that the step reports as split from its old one, so textures stay put.
+- A stitched point only ever parts along its seams. The whole panel of its most stretched due edge goes
+  to the new point, and nothing else does. Just those splits are reported as openings.
+- Any other point splits across the due edge, whose triangle goes to the new point. If the point was
+  all that joined that triangle's flap to the rest, just that flap goes. Otherwise the old point keeps
+  the triangle that points farthest from the edge, and those joined to it that also point away.
+- Both points keep a triangle, and no triangle has two splits in a step.
+- A new point starts at its source, at the same speed, unless that's pinned inside a sphere.
+- A new point gets the strength that its source has, and a step changes no other point's own strength.
 
 **Pieces**
-- Two triangles have the same piece number exactly if a chain of shared points joins them. This rests
-  on the claims of Stet's own union-find.
+- Two triangles have the same piece number exactly if a chain of shared points joins them.
 - When a piece breaks, one part keeps its number, and that's a pinned part if there is one. That step
   reports each other part, with its triangles, its parent, whether it's pinned, and a number that no
   piece has had before. Nothing else is ever reported, so no piece is reported twice.
@@ -296,9 +299,9 @@ src/*_rules.stet define most of their terms.
 - Each pinned point is returned exactly at its pin.
 - A mesh, a material, paint and seams are accepted exactly if they have none of the faults that
   cloth.h lists.
-- So is a scene, except that a good one may be refused as an overflow. That happens only if the solver
-  gives an unpinned point a position that isn't a finite float, or a pin is in a sphere whose way out
-  is beyond a float's range. The proof doesn't say when either is so.
+- So is a scene, except that a good one may be refused as an overflow. That happens only if an unpinned
+  point would get a position that isn't a finite float, or if a pin is in a sphere whose way out is
+  beyond a float's range. The proof doesn't say which scenes do that.
 - A step that's refused changes nothing.
 
 No position is ever NaN or infinite, but that's because it's checked on every call. A step that would
@@ -310,9 +313,11 @@ No proof says where the solver moves an unpinned point, so all of that is only t
   overlap, and even if it has just been torn from a pin. In a pinch, that none is deeper than the
   spheres overlap. The tests' engine checks both in every step.
 - That default cloth stays whole in a pinch of up to 2 cm, and settles around a sphere that appears.
-  Both are tried in scenes that are drawn at random, so a rare failure isn't ruled out.
+  Both are tried in scenes that are drawn at random, so a rare failure isn't ruled out, and only on
+  cloth that's pinned all along its top. A sphere that appears at the top of a curtain on a few hooks
+  can tear it, as REVIEWS.md shows.
 - Where a point starts that's torn from a pin inside a sphere, and that it doesn't go far to leave.
-- That nothing holds a loose piece back, and that it falls freely.
+- That a split eases the strain, that nothing holds a loose piece back, and that it falls freely.
 - That scenes of everyday sizes don't overflow.
 - That the cloths in the table stay whole in those winds, and rip when they're snagged. The winds are
   drawn at random, and flapping is chaotic, so a rare tear near the limits isn't ruled out.
