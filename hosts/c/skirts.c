@@ -1,0 +1,80 @@
+// Tests that default cloth that only hangs from still pins, in still air, comes to rest and stays so.
+#undef NDEBUG
+#include <assert.h>
+#include <math.h>
+#include <stdio.h>
+#include <string.h>
+#include "rig.h"
+
+enum { MOST_POINTS = 40 * 20, RESTS_FROM = 601 };
+static const double RESTING_SPEED = 0.01;  // In meters per second.
+
+// A tube with alternating diagonals, which hangs from its top row.
+typedef struct {
+  int columns, rows;
+  double radius;
+  bool is_puffed;  // By a wind of 1 m/s, for half a second.
+  bool is_weightless;
+} Skirt;
+
+static cloth_Cloth make_skirt(Skirt skirt) {
+  cloth_Vec3 positions[MOST_POINTS];
+  uint32_t indices[6 * MOST_POINTS];
+  size_t point_count = skirt.columns * skirt.rows, index_count = 0;
+  for (uint32_t a = 0; a < point_count; a++) {
+    int column = a % skirt.columns, row = a / skirt.columns;
+    double angle = 2 * M_PI * column / skirt.columns;
+    positions[a] = (cloth_Vec3){skirt.radius * cos(angle), -0.04 * row, skirt.radius * sin(angle)};
+    if (row == skirt.rows - 1) continue;
+
+    uint32_t d = row * skirt.columns + (column + 1) % skirt.columns, b = a + skirt.columns, c = d + skirt.columns;
+    uint32_t squares[2][6] = {{a, b, d, d, b, c}, {a, b, c, a, c, d}};
+    for (int k = 0; k < 6; k++) indices[index_count++] = squares[(row + column) % 2][k];
+  }
+
+  cloth_Material material = cloth_default_material();
+  cloth_ClothOrBadCloth made =
+      cloth_Cloth_new((cloth_Vec3Slice){positions, point_count}, (cloth_U32Slice){indices, index_count}, &material);
+  assert(made.kind == cloth_ClothOrBadCloth_ok);
+  return made.ok;
+}
+
+static bool comes_to_rest(Skirt skirt, int ticks) {
+  cloth_Cloth cloth = make_skirt(skirt);
+  cloth_Pin pins[MOST_POINTS];
+  for (int point = 0; point < skirt.columns; point++) {
+    pins[point] = (cloth_Pin){.point = point, .position = cloth_Cloth_positions(&cloth).data[point]};
+  }
+
+  double fastest = 0;
+  for (int now = 1; now <= ticks; now++) {
+    cloth_Vec3 before[MOST_POINTS];
+    memcpy(before, cloth_Cloth_positions(&cloth).data, skirt.columns * skirt.rows * sizeof(cloth_Vec3));
+    cloth_Scene scene = {.seconds = 1.0f / 60, .gravity = {0, skirt.is_weightless ? 0 : -9.8f, 0},
+                         .wind = {.velocity = {0, 0, skirt.is_puffed && now <= 30}}, .pins = {pins, skirt.columns}};
+    cloth_TickOrBadStep step = cloth_Cloth_step(&cloth, &scene);
+    assert(step.kind == cloth_TickOrBadStep_ok && step.ok.splits.size == 0);
+    for (size_t point = 0; now >= RESTS_FROM && point < step.ok.positions.size; point++) {
+      fastest = fmax(fastest, 60 * distance(before[point], step.ok.positions.data[point]));
+    }
+    cloth_drop_Tick(&step.ok);
+  }
+
+  cloth_drop_Cloth(&cloth);
+  if (fastest > RESTING_SPEED) printf("%d rows of %d points moved at %.3f m/s.\n", skirt.rows, skirt.columns, fastest);
+  return fastest <= RESTING_SPEED;
+}
+
+int main(void) {
+  Skirt skirts[] = {
+      {.columns = 24, .rows = 10, .radius = 0.15},
+      {.columns = 32, .rows = 20, .radius = 0.2},
+      {.columns = 40, .rows = 10, .radius = 0.25},
+      {.columns = 24, .rows = 10, .radius = 0.15, .is_puffed = true},
+      {.columns = 24, .rows = 10, .radius = 0.15, .is_puffed = true, .is_weightless = true},
+  };
+
+  int failures = 0;
+  for (size_t i = 0; i < sizeof skirts / sizeof *skirts; i++) failures += !comes_to_rest(skirts[i], 3600);
+  return failures > 0;
+}
