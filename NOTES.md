@@ -24,6 +24,7 @@
 11. Repainting changes only the strengths of the points that it names. It moves nothing, and neither
     makes nor closes a tear by itself.
 12. A repaint that's refused changes nothing.
+13. Cloth that only hangs from still pins, in still air, comes to rest and stays at rest.
 
 ## Other rules
 - The default strength is 0.25 and the default ticks to tear are 2. A banner is kept whole by holding

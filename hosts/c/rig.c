@@ -103,3 +103,12 @@ uint32_t piece_at(const Rig *rig, uint32_t point) {
   }
   abort();
 }
+
+double draw(uint64_t *state) {
+  uint64_t bits = *state += 0x9e3779b97f4a7c15;
+  bits = (bits ^ bits >> 30) * 0xbf58476d1ce4e5b9;
+  bits = (bits ^ bits >> 27) * 0x94d049bb133111eb;
+  return ((bits ^ bits >> 31) >> 11) * 0x1p-53;
+}
+
+double draw_between(uint64_t *state, double low, double high) { return low + (high - low) * draw(state); }

@@ -48,3 +48,7 @@ double depth_in(const Rig *rig, cloth_Sphere sphere);
 double distance(cloth_Vec3 a, cloth_Vec3 b);
 
 uint32_t piece_at(const Rig *rig, uint32_t point);
+
+// Returns a number from 0 up to 1. This is SplitMix64, so a seed means the same on every machine.
+double draw(uint64_t *state);
+double draw_between(uint64_t *state, double low, double high);

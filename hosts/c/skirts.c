@@ -1,18 +1,26 @@
 // Tests that default cloth that only hangs from still pins, in still air, comes to rest and stays so.
+// Given a count and a first seed, it draws the shapes.
 #undef NDEBUG
 #include <assert.h>
 #include <math.h>
 #include <stdio.h>
+#include <stdlib.h>
 #include <string.h>
 #include "rig.h"
 
 enum { MOST_POINTS = 40 * 20, RESTS_FROM = 601 };
 static const double RESTING_SPEED = 0.01;  // In meters per second.
 
-// A tube with alternating diagonals, which hangs from its top row.
+typedef enum { CHECKERED, MATCHING, STRIPED, SCATTERED } Diagonals;
+
+// A tube that hangs from its top row, or a cape that's part of one.
 typedef struct {
   int columns, rows;
   double radius;
+  double flare;      // How much the radius grows with each row.
+  double left_open;  // The share of the circle that a cape leaves out. Near 1, it's all but flat.
+  Diagonals diagonals;
+  int skipped;     // How many points hang free between each two pins.
   bool is_puffed;  // By a wind of 1 m/s, for half a second.
   bool is_weightless;
 } Skirt;
@@ -21,15 +29,17 @@ static cloth_Cloth make_skirt(Skirt skirt) {
   cloth_Vec3 positions[MOST_POINTS];
   uint32_t indices[6 * MOST_POINTS];
   size_t point_count = skirt.columns * skirt.rows, index_count = 0;
+  uint64_t state = point_count;
   for (uint32_t a = 0; a < point_count; a++) {
     int column = a % skirt.columns, row = a / skirt.columns;
-    double angle = 2 * M_PI * column / skirt.columns;
-    positions[a] = (cloth_Vec3){skirt.radius * cos(angle), -0.04 * row, skirt.radius * sin(angle)};
-    if (row == skirt.rows - 1) continue;
+    double angle = 2 * M_PI * (1 - skirt.left_open) * column / skirt.columns, radius = skirt.radius + skirt.flare * row;
+    positions[a] = (cloth_Vec3){radius * cos(angle), -0.04 * row, radius * sin(angle)};
+    if (row == skirt.rows - 1 || (column == skirt.columns - 1 && skirt.left_open > 0)) continue;
 
     uint32_t d = row * skirt.columns + (column + 1) % skirt.columns, b = a + skirt.columns, c = d + skirt.columns;
     uint32_t squares[2][6] = {{a, b, d, d, b, c}, {a, b, c, a, c, d}};
-    for (int k = 0; k < 6; k++) indices[index_count++] = squares[(row + column) % 2][k];
+    int cuts[] = {[CHECKERED] = row + column, [MATCHING] = 0, [STRIPED] = row, [SCATTERED] = 2 * draw(&state)};
+    for (int k = 0; k < 6; k++) indices[index_count++] = squares[cuts[skirt.diagonals] % 2][k];
   }
 
   cloth_Material material = cloth_default_material();
@@ -42,8 +52,9 @@ static cloth_Cloth make_skirt(Skirt skirt) {
 static bool comes_to_rest(Skirt skirt, int ticks) {
   cloth_Cloth cloth = make_skirt(skirt);
   cloth_Pin pins[MOST_POINTS];
-  for (int point = 0; point < skirt.columns; point++) {
-    pins[point] = (cloth_Pin){.point = point, .position = cloth_Cloth_positions(&cloth).data[point]};
+  size_t pin_count = 0;
+  for (int point = 0; point < skirt.columns; point += 1 + skirt.skipped) {
+    pins[pin_count++] = (cloth_Pin){.point = point, .position = cloth_Cloth_positions(&cloth).data[point]};
   }
 
   double fastest = 0;
@@ -51,7 +62,7 @@ static bool comes_to_rest(Skirt skirt, int ticks) {
     cloth_Vec3 before[MOST_POINTS];
     memcpy(before, cloth_Cloth_positions(&cloth).data, skirt.columns * skirt.rows * sizeof(cloth_Vec3));
     cloth_Scene scene = {.seconds = 1.0f / 60, .gravity = {0, skirt.is_weightless ? 0 : -9.8f, 0},
-                         .wind = {.velocity = {0, 0, skirt.is_puffed && now <= 30}}, .pins = {pins, skirt.columns}};
+                         .wind = {.velocity = {0, 0, skirt.is_puffed && now <= 30}}, .pins = {pins, pin_count}};
     cloth_TickOrBadStep step = cloth_Cloth_step(&cloth, &scene);
     assert(step.kind == cloth_TickOrBadStep_ok && step.ok.splits.size == 0);
     for (size_t point = 0; now >= RESTS_FROM && point < step.ok.positions.size; point++) {
@@ -65,7 +76,30 @@ static bool comes_to_rest(Skirt skirt, int ticks) {
   return fastest <= RESTING_SPEED;
 }
 
-int main(void) {
+static Skirt draw_skirt(uint64_t state) {
+  Skirt skirt = {0};
+  skirt.columns = 2 * (int)draw_between(&state, 4, 21);
+  skirt.rows = draw_between(&state, 3, 15);
+  skirt.left_open = fmax(0, draw_between(&state, -1, 1));
+  skirt.radius = skirt.columns * draw_between(&state, 0.025, 0.06) / (2 * M_PI * (1 - skirt.left_open));
+  skirt.flare = fmax(0, draw_between(&state, -0.02, 0.012));
+  skirt.diagonals = fmax(0, draw_between(&state, -2, 4));
+  skirt.skipped = fmax(0, draw_between(&state, -4, 4));
+  skirt.is_puffed = draw(&state) < 0.5;
+  skirt.is_weightless = draw(&state) < 0.2;
+  return skirt;
+}
+
+static int hang_drawn(int count, int first) {
+  int failures = 0;
+  for (int seed = first; seed < first + count; seed++) failures += !comes_to_rest(draw_skirt(seed), 1200);
+  printf("%d of %d drawn skirts and capes kept moving.\n", failures, count);
+  return failures > 0;
+}
+
+int main(int argc, char **argv) {
+  if (argc == 3) return hang_drawn(atoi(argv[1]), atoi(argv[2]));
+
   Skirt skirts[] = {
       {.columns = 24, .rows = 10, .radius = 0.15},
       {.columns = 32, .rows = 20, .radius = 0.2},

@@ -11,14 +11,6 @@
 // The strongest winds that a banner has to bear, in meters per second.
 static const double ON_TWO_CORNERS = 6, ON_A_POLE = 12;
 
-// Returns a number from 0 up to 1. This is SplitMix64, so a seed means the same on every machine.
-static double draw(uint64_t *state) {
-  uint64_t bits = *state += 0x9e3779b97f4a7c15;
-  bits = (bits ^ bits >> 30) * 0xbf58476d1ce4e5b9;
-  bits = (bits ^ bits >> 27) * 0x94d049bb133111eb;
-  return ((bits ^ bits >> 31) >> 11) * 0x1p-53;
-}
-
 // Half of the winds are at the limit. A third blow square to the cloth, which loads it the most.
 static cloth_Vec3 draw_wind(uint64_t *state, double limit) {
   double speed = fmin(2 * draw(state), 1) * limit;
