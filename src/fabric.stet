@@ -1,6 +1,7 @@
 // What a cloth remembers of its shape at rest. Lengths and masses are kept by triangle and not by
 // point, so they stay true however the points are split.
 import ./bending
+import ./cover { Cover }
 import ./geometry { Vec3, next_corner, opposite_corner }
 import ./material { Material }
 import ./mesh { Mesh }
@@ -15,6 +16,7 @@ pub type Fabric {
   pub readonly rest_lengths: List<F64>,
   pub readonly mean_length: F64,
   pub readonly triangles: List<stretching.Batch>,
+  pub readonly cover: Cover,
   pub readonly hinges: List<bending.Batch>,
   // For each point, 1 / its mass. It's 0 for a point that no triangle uses, which so never moves.
   pub readonly inverse_masses: List<F64>,
@@ -31,6 +33,7 @@ pub fn Fabric.new(mesh: Mesh, material: Material) -> Fabric {
     } else {
       rest_lengths.sum() / F64(rest_lengths.size)
     },
+    cover: Cover.new(mesh, rest_lengths),
     rest_lengths,
     triangles: stretching.find_batches(mesh),
     hinges: bending.find_batches(mesh),
@@ -43,6 +46,7 @@ pub fn Fabric.new(mesh: Mesh, material: Material) -> Fabric {
 // Catches up with a mesh whose points have been split.
 pub fn Fabric.follow_tears(edit self, mesh: Mesh) {
   for edit batch in @triangles { batch.follow_tears(mesh) }
+  @cover.follow_tears(mesh, @rest_lengths)
   for edit batch in @hinges { batch.follow_tears(mesh) }
   @inverse_masses = share_masses(mesh, @triangle_masses)
 }
