@@ -1,9 +1,17 @@
-// Decides how many times each triangle's sides are corrected in a substep.
+// Decides how many times each triangle's sides are corrected in a substep, and in what order.
+//
+// A pass that only goes one way is lopsided, since each side feels those before it and not those
+// after. Unlike a spring, it can then feed a vibration, and curved cloth would shake by itself. So
+// each pass is made again backward, which leaves nothing lopsided, and can only take energy away.
 //
 // A correction moves only a side's two light points, so one pass can carry only so much load,
 // however stiff the cloth is. That's enough where the load is spread out, but all of it goes
 // through the few sides around a pin. Those would stretch far more than their stiffness says, and
 // tear.
+//
+// Both of those spread the strain. A piece that's snagged gets neither, but just one pass, or the
+// rip would come later and somewhere else.
+import ./cover { Cover }
 import ./fabric { Fabric }
 import ./mesh { Mesh }
 import ./particle { Particle }
@@ -14,8 +22,21 @@ import ./stretching { Batch, batches_of }
 // The most rings of triangles around a pin that get extra passes. By then its load has spread out.
 const most_rings = 7
 
-// Each triangle is in one of the two lists.
-pub type Passes { once: List<Batch>, near_pins: List<Batch> = [], extra: Int = 0 }
+// Two pulls of half the stiffness, one after the other, come to more than one whole pull. This much
+// ease makes up for that.
+const ease_each_way = 1.5
+
+// A snagged piece has all its triangles in `snagged`. Any other has just those of the cover, each
+// in one of the two trips.
+pub type Passes { snagged: List<Batch>, once: RoundTrip, near_pins: RoundTrip, extra: Int }
+
+// The same corrections in opposite orders, each with half of the stiffness.
+data RoundTrip { there: List<Batch>, back: List<Batch> }
+
+fn RoundTrip.new(all: [Batch], cover: Cover) -> RoundTrip {
+  there = all.map(batch => batch.weighted(side => cover.weight(side) / 2.0))
+  RoundTrip { back: there.reversed().map(batch => batch.reversed()), there }
+}
 
 // Plans `extra` more passes near the pins. Together they correct at most half as many triangles as
 // the piece has, so many pins get fewer rings, but then they also share the load. Each piece is
@@ -24,51 +45,73 @@ pub type Passes { once: List<Batch>, near_pins: List<Batch> = [], extra: Int = 0
 // The plan mustn't depend on strain. Cloth that stiffens when it's stretched trembles as it hangs,
 // and slips over a sphere that should go through it.
 pub fn Passes.plan(mesh: Mesh, fabric: Fabric, pieces: Pieces, pins: [Pin], extra: u32) -> Passes {
-  if extra == 0 { return Passes { once: fabric.triangles } }
+  is_snagged = find_snagged(mesh, pieces, pins)
+  is_near = find_near(mesh, pieces, pins, find_limits(pieces, is_snagged, extra))
+  near = List<Size>
+    .filled_by(is_near.size, triangle => triangle)
+    .filter(triangle => is_near[triangle] and fabric.cover.has(triangle))
+  once = only(fabric.cover.batches(), mesh, fabric, triangle => {
+    not is_near[triangle] and not is_snagged[pieces.numbers[triangle]]
+  })
 
-  is_near = find_near(mesh, pieces, pins, find_limits(mesh, pieces, pins, extra))
-  near =
-    List<Size>.filled_by(is_near.size, triangle => triangle).filter(triangle => is_near[triangle])
-
-  // A batch that has a near triangle is broken up, and its other triangles make new ones.
-  var once = List<Batch>(), left_over = Set<Size>()
-  for batch in fabric.triangles {
-    if batch.triangles.any(triangle => is_near[triangle]) {
-      left_over.extend(batch.triangles.filter(triangle => not is_near[triangle]))
-    } else {
-      once.push(batch)
-    }
+  Passes {
+    snagged: only(fabric.triangles, mesh, fabric, triangle => is_snagged[pieces.numbers[triangle]]),
+    once: RoundTrip.new(once, fabric.cover),
+    near_pins: RoundTrip.new(batches_of(near, mesh, fabric.rest_lengths), fabric.cover),
+    extra,
   }
-
-  once.append(batches_of(left_over.keys(), mesh, fabric.rest_lengths))
-  Passes { once, near_pins: batches_of(near, mesh, fabric.rest_lengths), extra }
 }
 
 // Makes one substep's passes. `firmness` is a side's stiffness times the square of the substep.
 pub fn Passes.correct(self, edit particles: [Particle], firmness: F64) {
-  stretching.correct(edit particles, @once, firmness)
-  if @near_pins.is_empty() { return }
-  stretching.correct_repeatedly(edit particles, @near_pins, firmness, 1 + @extra)
+  stretching.correct(edit particles, @snagged, firmness)
+  stretching.correct(edit particles, @once.there, firmness, ease_each_way)
+  if not @near_pins.there.is_empty() {
+    stretching.correct_repeatedly(edit particles, @near_pins.there, firmness, 1 + @extra)
+    stretching.correct_repeatedly(edit particles, @near_pins.back, firmness, 1 + @extra)
+  }
+
+  stretching.correct(edit particles, @once.back, firmness, ease_each_way)
+}
+
+// Returns just the wanted triangles. A batch that has others is broken up, and makes new ones.
+fn only(all: [Batch], mesh: Mesh, fabric: Fabric, is_wanted: fn(Size) -> Bool) -> List<Batch> {
+  var whole = List<Batch>(), left_over = Set<Size>()
+  for batch in all {
+    if batch.triangles.all(is_wanted) {
+      whole.push(batch)
+    } else {
+      for triangle in batch.triangles {
+        if is_wanted(triangle) { left_over.add(triangle) }
+      }
+    }
+  }
+
+  whole + batches_of(left_over.keys(), mesh, fabric.rest_lengths)
 }
 
 // Returns how many triangles of each piece may get the extra passes.
-fn find_limits(mesh: Mesh, pieces: Pieces, pins: [Pin], extra: u32) -> List<Int> {
+fn find_limits(pieces: Pieces, is_snagged: [Bool], extra: u32) -> List<Int> {
   var sizes = List.filled(pieces.count, 0)
   for number in pieces.numbers { sizes[number] += 1 }
-  var limits = sizes.map(size => size / 2 / extra)
+  List.filled_by(sizes.size, number => {
+    if extra == 0 or is_snagged[number] { 0 } else { sizes[number] / 2 / extra }
+  })
+}
 
+// Says for each piece whether its pins don't move as one, and so may be pulling at a snag.
+fn find_snagged(mesh: Mesh, pieces: Pieces, pins: [Pin]) -> List<Bool> {
   var piece_at = List<u32?>.filled(mesh.positions.size, none)
   for corner, point in mesh.indices { piece_at[point] = pieces.numbers[corner / 3] }
 
-  // Pins that don't move as one may be pulling at a snag. If the cloth around that were made
-  // stronger, the rip would come later and somewhere else.
-  var first_pins = Map<u32, Pin>()
+  var is_snagged = List.filled(pieces.count, false), first_pins = Map<u32, Pin>()
   for pin in pins {
     number = piece_at[pin.point] else continue
-    if not keep_distance(first_pins.get_or_insert(number, pin), pin, mesh) { limits[number] = 0 }
+    first = first_pins.get_or_insert(number, pin)
+    if not keep_distance(first, pin, mesh) { is_snagged[number] = true }
   }
 
-  limits
+  is_snagged
 }
 
 // Whether two pins end the step as far apart as they began it, allowing for the engine's rounding.

@@ -9,6 +9,8 @@ pub type Batch {
   // These are by corner or side, and then by lane.
   points: [[u32; lanes]; 3],
   rest_squared: [[F64; lanes]; 3],
+  // How hard each side pulls, as a multiple of its own stiffness.
+  weights: [[F64; lanes]; 3] = [[1.0; lanes]; 3],
 }
 
 // Returns all the triangles of a mesh that's at rest.
@@ -24,45 +26,67 @@ pub fn batches_of(chosen: [Size], mesh: Mesh, rest_lengths: [F64]) -> List<Batch
     triangles = map_array(group, item => chosen[item])
     Batch {
       triangles,
-      points: points_of(triangles, mesh),
-      rest_squared: map_array(
-        [0, 1, 2],
-        k => map_array(triangles, triangle => rest_lengths[3 * triangle + k].powi(2)),
-      ),
+      points: by_corner(triangles, corner => mesh.indices[corner]),
+      rest_squared: by_corner(triangles, side => rest_lengths[side].powi(2)),
     }
   })
 }
 
-pub fn Batch.follow_tears(edit self, mesh: Mesh) { @points = points_of(@triangles, mesh) }
+pub fn Batch.follow_tears(edit self, mesh: Mesh) {
+  @points = by_corner(@triangles, corner => mesh.indices[corner])
+}
 
-fn points_of(triangles: [Size; lanes], mesh: Mesh) -> [[u32; lanes]; 3] {
-  map_array([0, 1, 2], k => map_array(triangles, triangle => mesh.indices[3 * triangle + k]))
+pub fn Batch.weighted(self, weight_of: fn(Size) -> F64) -> Batch {
+  Batch { ..self, weights: by_corner(@triangles, weight_of) }
+}
+
+// Returns a batch that corrects the same sides in the opposite order.
+pub fn Batch.reversed(self) -> Batch {
+  Batch {
+    triangles: @triangles,
+    points: [@points[0], @points[2], @points[1]],
+    rest_squared: [@rest_squared[2], @rest_squared[1], @rest_squared[0]],
+    weights: [@weights[2], @weights[1], @weights[0]],
+  }
+}
+
+fn by_corner<T: Plain>(triangles: [Size; lanes], value: fn(Size) -> T) -> [[T; lanes]; 3] {
+  map_array([0, 1, 2], k => map_array(triangles, triangle => value(3 * triangle + k)))
 }
 
 // Corrects every side once. `firmness` is a side's stiffness times the square of the substep.
-pub simd fn correct(edit particles: [Particle], all: [Batch], firmness: F64) {
+// However stiff it is, a side is taken no more than 1 / `ease` of the way to its length at rest.
+pub simd fn correct(edit particles: [Particle], all: [Batch], firmness: F64, ease: F64 = 1.0) {
   for batch in all {
     var a = Row.load(particles, batch.points[0])
     var b = Row.load(particles, batch.points[1])
     var c = Row.load(particles, batch.points[2])
-    correct_side(edit a, edit b, batch.rest_squared[0], firmness)
-    correct_side(edit b, edit c, batch.rest_squared[1], firmness)
-    correct_side(edit c, edit a, batch.rest_squared[2], firmness)
+    correct_side(edit a, edit b, batch, 0, firmness, ease)
+    correct_side(edit b, edit c, batch, 1, firmness, ease)
+    correct_side(edit c, edit a, batch, 2, firmness, ease)
     a.store(edit particles, batch.points[0])
     b.store(edit particles, batch.points[1])
     c.store(edit particles, batch.points[2])
   }
 }
 
-inline fn correct_side(edit a: Row, edit b: Row, rest_squared: [F64; lanes], firmness: F64) {
+inline fn correct_side(
+  edit a: Row,
+  edit b: Row,
+  batch: Batch,
+  side: Size,
+  firmness: F64,
+  ease: F64,
+) {
   for lane in 0..lanes {
     span = b.position(lane) - a.position(lane)
-    (now, rest) = (span.length_squared(), rest_squared[lane])
+    (now, rest) = (span.length_squared(), batch.rest_squared[side][lane])
+    own = firmness * batch.weights[side][lane]
 
     // Near the rest length, (now - rest) / (now + rest) is the share of the span that's too long.
     // It needs no square root, and is finite even if the two points meet.
-    resistance = 1.0 + firmness * (a.inverse_mass[lane] + b.inverse_mass[lane])
-    pull = span * (firmness * (now - rest) / ((now + rest) * resistance))
+    resistance = 1.0 + ease * own * (a.inverse_mass[lane] + b.inverse_mass[lane])
+    pull = span * (own * (now - rest) / ((now + rest) * resistance))
     a.push(lane, pull)
     b.push(lane, -pull)
   }
@@ -85,9 +109,9 @@ pub simd fn correct_repeatedly(
       var a = Row.load(particles, batch.points[0])
       var b = Row.load(particles, batch.points[1])
       var c = Row.load(particles, batch.points[2])
-      adjust_side(edit a, edit b, edit tension[0], batch.rest_squared[0], firmness)
-      adjust_side(edit b, edit c, edit tension[1], batch.rest_squared[1], firmness)
-      adjust_side(edit c, edit a, edit tension[2], batch.rest_squared[2], firmness)
+      adjust_side(edit a, edit b, edit tension[0], batch, 0, firmness)
+      adjust_side(edit b, edit c, edit tension[1], batch, 1, firmness)
+      adjust_side(edit c, edit a, edit tension[2], batch, 2, firmness)
       a.store(edit particles, batch.points[0])
       b.store(edit particles, batch.points[1])
       c.store(edit particles, batch.points[2])
@@ -100,14 +124,16 @@ inline fn adjust_side(
   edit a: Row,
   edit b: Row,
   edit tension: [F64; lanes],
-  rest_squared: [F64; lanes],
+  batch: Batch,
+  side: Size,
   firmness: F64,
 ) {
   for lane in 0..lanes {
     span = b.position(lane) - a.position(lane)
-    (now, rest) = (span.length_squared(), rest_squared[lane])
-    resistance = 1.0 + firmness * (a.inverse_mass[lane] + b.inverse_mass[lane])
-    added = (firmness * (now - rest) - tension[lane] * (now + rest)) / ((now + rest) * resistance)
+    (now, rest) = (span.length_squared(), batch.rest_squared[side][lane])
+    own = firmness * batch.weights[side][lane]
+    resistance = 1.0 + own * (a.inverse_mass[lane] + b.inverse_mass[lane])
+    added = (own * (now - rest) - tension[lane] * (now + rest)) / ((now + rest) * resistance)
     tension[lane] += added
     pull = span * added
     a.push(lane, pull)

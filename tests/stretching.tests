@@ -96,9 +96,7 @@ test "cloth hangs as firmly from pins that are gently carried and turned as from
     _ = carried.step(on_earth(pins))
   }
 
-  // Point 9 hangs right under point 0, and is 0.1 from it at rest.
-  stretch = distance(hung.positions()[0], hung.positions()[9]) - 0.1
-  expect distance(carried.positions()[0], carried.positions()[9]) - 0.1 < 1.1 * stretch
+  expect sheet.worst_strain(carried) < 1.1 * sheet.worst_strain(hung)
 }
 
 test "cloth follows a pin that drags it" {
