@@ -85,4 +85,6 @@
 - A step of 0 seconds is refused, so a paused game shouldn't step.
 - Flat cloth that's pushed together folds, to either side, even in still air. It starts to once an edge
   is 3% too short, so a default banner that only hangs stays flat.
+- Air that passes the cloth at under 0.5 m/s drags its face in step with that speed, and not its square,
+  so a swing dies out within seconds. Flat cloth that swings edge on from one pin takes minutes.
 - The same calls always give the same results, gusts included.

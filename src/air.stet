@@ -17,6 +17,10 @@ const air_density = 1.2
 // Air that slides along the cloth drags it by this share of what it would head on.
 const skin_friction = 0.05
 
+// In meters per second. Drag goes by the square of the speed, so a slow swing would all but never
+// end. Below this speed, head-on drag goes by just the speed, as it does in a viscous flow.
+const viscous_speed = 0.5
+
 // How the air acts on one point, in each substep of a step.
 pub data Airflow {
   // How far the air moves.
@@ -53,12 +57,14 @@ pub fn flows(
   List.filled_by(motions.size, point => {
     motion = motions[point]
     velocity = steady + gust(motion.position - drift) * gust_speed
-    grip = grip_per_speed * (velocity - motion.velocity).length()
+    speed = (velocity - motion.velocity).length()
+    grip = grip_per_speed * max(speed, viscous_speed)
+    rub = grip_per_speed * speed * skin_friction
     Airflow {
       travel: velocity * seconds,
       normal: normals[point].normalize_or_zero(),
       head_on_share: grip / (1.0 + grip),
-      sliding_share: grip * skin_friction / (1.0 + grip * skin_friction),
+      sliding_share: rub / (1.0 + rub),
     }
   })
 }
