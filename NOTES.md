@@ -17,8 +17,8 @@
    overlap on the same side of the cloth get no exception.
 7. Bad input is refused and changes nothing, and a position is never NaN or infinite.
 8. A default banner of 37 by 25 points, 4 cm apart, doesn't tear if it only hangs or flaps, in winds up
-   to 6 m/s on two corners, or 12 m/s on a pole. That doesn't cover a banner that starts level, or a
-   gale that reverses in one tick.
+   to 6 m/s on two corners, or 12 m/s on a pole. The corners may tremble by 1 mm, or come gently
+   together. That doesn't cover a banner that starts level, or a gale that reverses in one tick.
 9. A stitched point only ever parts along its seams.
 10. Neither paint nor seams change how a cloth moves before its first split.
 11. Repainting changes only the strengths of the points that it names. It moves nothing, and neither

@@ -112,3 +112,8 @@ double draw(uint64_t *state) {
 }
 
 double draw_between(uint64_t *state, double low, double high) { return low + (high - low) * draw(state); }
+
+cloth_Vec3 draw_vector(uint64_t *state, double length) {
+  double z = draw_between(state, -1, 1), angle = 2 * M_PI * draw(state), across = sqrt(1 - z * z);
+  return (cloth_Vec3){length * across * cos(angle), length * across * sin(angle), length * z};
+}

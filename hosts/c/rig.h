@@ -52,3 +52,6 @@ uint32_t piece_at(const Rig *rig, uint32_t point);
 // Returns a number from 0 up to 1. This is SplitMix64, so a seed means the same on every machine.
 double draw(uint64_t *state);
 double draw_between(uint64_t *state, double low, double high);
+
+// Returns a vector of this length, in any direction.
+cloth_Vec3 draw_vector(uint64_t *state, double length);
