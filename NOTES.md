@@ -76,8 +76,9 @@
 - Only the cloth at a pinch may be inside the spheres. A pinch doesn't grip, so cloth can slide out.
 - A point leaves two spheres that overlap on one side of the cloth by nearly the shortest way, in
   whichever order they're listed.
-- How firmly a piece hangs doesn't depend on another piece's pins, or on whether its own are still or
-  gently carried together.
+- How firmly a piece hangs doesn't depend on another piece's pins, or on how its own move, unless it's
+  *snagged*. That's while a pin is moving away from the piece's first or last pinned point, and is over
+  5 mm farther from it than when it was pinned or last stopped pulling. Snagged cloth rips sooner.
 - A point may be pinned twice in a step only if both pins give the same position.
 - A point that no triangle uses moves only if it's pinned. Spheres ignore it.
 - Triangles may be wound either way, be double-sided, or share an edge with several others. One with

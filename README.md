@@ -107,8 +107,9 @@ first three rows are the defaults, and every row leaves the other fields alone.
   double the stiffness too. For other sizes, start from the nearest row that's finer than yours.
 - Those winds were steady, apart from their gusts, or came after a calm. A gale that reverses in one
   tick hits harder, and can tear the banner. So can one that catches a banner that starts out level.
-- `pin_passes` firms up the cloth around the pins, but only while a piece's pins are still or move as
-  one, as on a pole that's carried. So a banner whose corners move separately bears less wind.
+- Pins may be carried, tremble by up to 1 mm, or come gently together, and the banner bears the same
+  winds. While they're being pulled over 5 mm farther apart than they began, it counts as snagged. It
+  then rips sooner, and loses the `pin_passes` that firm up the cloth around its pins.
 - A material that's written out in C without `pin_passes` has 0 there, and gets no extra passes.
 
 The times are for one 2.7 GHz server core. With the default material and four spheres tearing through

@@ -22,8 +22,8 @@ pub data Material {
   // How many times in each step the cloth is moved and corrected, at least 1. With too few, a
   // fine mesh is stretchier than its stiffness says.
   substeps: u32 = 42,
-  // How many extra times in each substep the cloth around the pins is corrected, while a piece's
-  // pins are still or move as one. It bears the whole load, so at 0 it's the first to stretch and
+  // How many extra times in each substep the cloth around the pins is corrected, unless a piece's
+  // pins are being pulled apart. It bears the whole load, so at 0 it's the first to stretch and
   // tear. With more passes or more pins, a narrower band gets them, and a piece of a few triangles
   // gets none.
   pin_passes: u32 = 3,

@@ -44,8 +44,14 @@ fn RoundTrip.new(all: [Batch], cover: Cover) -> RoundTrip {
 //
 // The plan mustn't depend on strain. Cloth that stiffens when it's stretched trembles as it hangs,
 // and slips over a sphere that should go through it.
-pub fn Passes.plan(mesh: Mesh, fabric: Fabric, pieces: Pieces, pins: [Pin], extra: u32) -> Passes {
-  is_snagged = find_snagged(mesh, pieces, pins)
+pub fn Passes.plan(
+  mesh: Mesh,
+  fabric: Fabric,
+  pieces: Pieces,
+  pins: [Pin],
+  is_snagged: [Bool],
+  extra: u32,
+) -> Passes {
   is_near = find_near(mesh, pieces, pins, find_limits(pieces, is_snagged, extra))
   near = List<Size>
     .filled_by(is_near.size, triangle => triangle)
@@ -97,29 +103,6 @@ fn find_limits(pieces: Pieces, is_snagged: [Bool], extra: u32) -> List<Int> {
   List.filled_by(sizes.size, number => {
     if extra == 0 or is_snagged[number] { 0 } else { sizes[number] / 2 / extra }
   })
-}
-
-// Says for each piece whether its pins don't move as one, and so may be pulling at a snag.
-fn find_snagged(mesh: Mesh, pieces: Pieces, pins: [Pin]) -> List<Bool> {
-  var piece_at = List<u32?>.filled(mesh.positions.size, none)
-  for corner, point in mesh.indices { piece_at[point] = pieces.numbers[corner / 3] }
-
-  var is_snagged = List.filled(pieces.count, false), first_pins = Map<u32, Pin>()
-  for pin in pins {
-    number = piece_at[pin.point] else continue
-    first = first_pins.get_or_insert(number, pin)
-    if not keep_distance(first, pin, mesh) { is_snagged[number] = true }
-  }
-
-  is_snagged
-}
-
-// Whether two pins end the step as far apart as they began it, allowing for the engine's rounding.
-fn keep_distance(a: Pin, b: Pin, mesh: Mesh) -> Bool {
-  before = (mesh.positions[b.point].widen() - mesh.positions[a.point].widen()).length()
-  (from, to) = (a.position.widen(), b.position.widen())
-  rounding = 2.0 * F64(F32.epsilon()) * (from.length() + to.length())
-  (to - from).length().is_near(before, rounding)
 }
 
 // Says for each triangle whether it's near a pin. Each piece takes whole rings, while they come to

@@ -2,12 +2,19 @@ import random
 import vectors { vec3 }
 import ./geometry { Vector }
 import ./material { Material }
-import /tests/helpers { Sheet, at, grid, jostled }
+import /tests/helpers { Sheet, grid, jostled }
 
 fn plan_for(columns: Size, rows: Size, points: [u32], extra: u32) -> Passes {
   sheet = grid(columns, rows)
   rest = Mesh.new(sheet.positions, sheet.indices)
-  Passes.plan(rest, Fabric.new(rest, Material {}), Pieces.new(rest), sheet.pins(points), extra)
+  Passes.plan(
+    rest,
+    Fabric.new(rest, Material {}),
+    Pieces.new(rest),
+    sheet.pins(points),
+    [false],
+    extra,
+  )
 }
 
 fn triangles_in(all: [Batch]) -> List<Size> {
@@ -53,11 +60,11 @@ test "a lone pin gets seven rings, and a row of pins gets as many as can be affo
   expect near_for(20, 20, top_row, each(u32(0), u32.max_value())).is_empty()
 }
 
-test "every triangle gets just one pass while a pin on its piece pulls away from the others" {
+test "every triangle of a snagged piece gets just one pass" {
   sheet = grid(20, 20)
   rest = Mesh.new(sheet.positions, sheet.indices)
-  pins = sheet.pins([0, 19]) + [Pin { point: 210, position: at(1.0, -1.0, 0.01) }]
-  plan = Passes.plan(rest, Fabric.new(rest, Material {}), Pieces.new(rest), pins, 3)
+  pins = sheet.pins([0, 19, 210])
+  plan = Passes.plan(rest, Fabric.new(rest, Material {}), Pieces.new(rest), pins, [true], 3)
   expect plan.near_pins.there.is_empty() and plan.once.there.is_empty()
   expect triangles_in(plan.snagged).sorted() == List.filled_by(722, triangle => triangle)
 }
@@ -83,8 +90,14 @@ test "one move does as much work against a second's forces as the second does ag
   bumps = jostled(flat, seed)
   sheet = Sheet { ..flat, positions: bumps.map(bump => geometry.narrow(bump.position)) }
   rest = Mesh.new(sheet.positions, sheet.indices)
-  plan =
-    Passes.plan(rest, Fabric.new(rest, Material {}), Pieces.new(rest), sheet.pins([pin]), extra)
+  plan = Passes.plan(
+    rest,
+    Fabric.new(rest, Material {}),
+    Pieces.new(rest),
+    sheet.pins([pin]),
+    [false],
+    extra,
+  )
   resting = List.filled_by(120, point => Particle {
     position: sheet.positions[point].widen(),
     inverse_mass: 1.0 + bumps[point].inverse_mass,

@@ -12,6 +12,7 @@ import ./passes { Passes }
 import ./pieces { Pieces }
 import ./scene { Scene }
 import ./settling
+import ./snags { Snags }
 import ./spheres
 
 // Returns each point's motion at the end of the step. `drift` is how far the wind has blown so far.
@@ -41,9 +42,11 @@ pub fn advance(
   for pin in scene.pins { particles[pin.point].inverse_mass = 0.0 }
   buckling.nudge(edit particles, mesh, fabric.rest_lengths)
 
+  snags = Snags.find(motions, mesh, pieces, scene.pins)
+  passes = Passes.plan(mesh, fabric, pieces, scene.pins, snags.is_snagged, material.pin_passes)
+
   // A sphere that has only just appeared should move the cloth aside without throwing it.
   var contacts = Contacts.new(fabric.mean_length)
-  passes = Passes.plan(mesh, fabric, pieces, scene.pins, material.pin_passes)
   struck = settling.move_aside(
     edit particles,
     edit contacts,
@@ -97,6 +100,7 @@ pub fn advance(
     position: particles[point].position,
     velocity: velocities[point],
     settling_for: max(settling_for[point] - scene.seconds, 0.0),
+    parted: snags.parted[point],
   })
 }
 
