@@ -70,5 +70,10 @@ int main(void) {
   // This one catches just the side of a cape, which then snaps into a fold.
   cloth_Sphere shoulder = still((cloth_Vec3){0, -0.72f, -0.139f}, 0.278f);
   settle(ALL_RISING, 15, (cloth_SphereSlice){&shoulder, 1});
+
+  // These are in the cloth's plane: a ball under its hem, a floor, and a ball at its side.
+  cloth_Sphere at_edge[] = {still((cloth_Vec3){0.72f, -1.06f, 0}, 0.2f), still((cloth_Vec3){0.72f, -10.81f, 0}, 10),
+                            still((cloth_Vec3){1.84f, -0.64f, 0}, 0.5f)};
+  for (int i = 0; i < 3; i++) settle(ALL_RISING, 37, (cloth_SphereSlice){&at_edge[i], 1});
   return failures > 0;
 }
