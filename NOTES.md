@@ -25,6 +25,8 @@
     makes nor closes a tear by itself.
 12. A repaint that's refused changes nothing.
 13. Cloth that only hangs from still pins, in still air, comes to rest and stays at rest.
+14. A still sphere that appears within README.md's limits neither tears default cloth nor throws it at
+    over 3 m/s.
 
 ## Other rules
 - The default strength is 0.25 and the default ticks to tear are 2. A banner is kept whole by holding

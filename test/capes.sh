@@ -5,4 +5,6 @@ set -eu
 out=dist/capes
 stet build --lib c cloth.stet -o $out
 cc -O2 -Wall -Wextra -Werror -iquote $out hosts/c/capes.c hosts/c/rig.c $out/libcloth.a -pthread -lm -o $out/capes
+
+printf '%s\n' '30 0' '30 30' | xargs -L 1 -P 2 $out/capes
 $out/capes

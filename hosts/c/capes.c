@@ -1,7 +1,8 @@
 // Tests that cloth that starts partly inside a sphere just settles, and still rips if it's snagged
-// meanwhile.
+// meanwhile. Given a count and a first seed, it draws spheres that are within README.md's limits.
 #include <math.h>
 #include <stdio.h>
+#include <stdlib.h>
 #include <string.h>
 #include "rig.h"
 
@@ -20,22 +21,26 @@ static void expect(bool holds, const Rig *rig, const char *what) {
 
 static cloth_Sphere still(cloth_Vec3 center, float radius) { return (cloth_Sphere){center, center, radius}; }
 
-static void settle(Cut cut, int columns, cloth_SphereSlice spheres) {
+static Rig hang(Cut cut, int columns) {
   Design design = default_banner(cut);
   design.columns = columns;
   Rig rig = make_rig(design);
   pin_row(&rig, 0);
+  return rig;
+}
 
+static void settle(Rig rig, cloth_SphereSlice spheres) {
+  int point_count = rig.design.columns * rig.design.rows;
   cloth_Vec3 before[MOST_POINTS];
   double deepest = 0, farthest = 0;
   while (rig.ticks < 240) {
-    memcpy(before, cloth_Cloth_positions(&rig.cloth).data, columns * design.rows * sizeof(cloth_Vec3));
+    memcpy(before, cloth_Cloth_positions(&rig.cloth).data, point_count * sizeof(cloth_Vec3));
     step_among(&rig, STILL_AIR, spheres);
     for (size_t i = 0; i < spheres.size; i++) deepest = fmax(deepest, depth_in(&rig, spheres.data[i]));
     if (rig.ticks == 1) continue;
 
     cloth_Vec3Slice after = cloth_Cloth_positions(&rig.cloth);
-    for (int point = 0; point < columns * design.rows; point++) {
+    for (int point = 0; point < point_count; point++) {
       farthest = fmax(farthest, distance(before[point], after.data[point]));
     }
   }
@@ -47,8 +52,7 @@ static void settle(Cut cut, int columns, cloth_SphereSlice spheres) {
 }
 
 static void snag(Cut cut, cloth_Sphere sphere) {
-  Rig rig = make_rig(default_banner(cut));
-  pin_row(&rig, 0);
+  Rig rig = hang(cut, 37);
   cloth_Pin *hook = pin_point(&rig, SNAG);
   while (rig.ticks < 60) {
     hook->position.z += 1 / 120.0f;
@@ -58,22 +62,61 @@ static void snag(Cut cut, cloth_Sphere sphere) {
   drop_rig(&rig);
 }
 
-int main(void) {
+// Returns a sphere on the cloth's face, an edge or a corner, which misses the pins. Most are as deep
+// as they may be, and half of those that aren't on the face are in the cloth's plane.
+static cloth_Sphere draw_sphere(uint64_t *state, const Rig *rig) {
+  double width = (rig->design.columns - 1) * rig->design.spacing, height = (rig->design.rows - 1) * rig->design.spacing;
+  for (;;) {
+    double radius = draw(state) < 0.2 ? draw_between(state, 1, 10) : draw_between(state, 0.02, 0.7);
+    double depth = fmin(radius / 2, 0.15) * fmin(1, draw_between(state, 0, 4));
+
+    // It comes from a place around the cloth, and reaches the nearest part of it.
+    double x = draw_between(state, -0.4, width + 0.4), y = draw_between(state, -height - 0.4, 0.4);
+    double near_x = fmax(0, fmin(x, width)), near_y = fmax(-height, fmin(y, 0));
+    bool is_in_plane = draw(state) < 0.5 && (x != near_x || y != near_y);
+    double z = is_in_plane ? 0 : pow(draw_between(state, -0.7, 0.7), 3);
+    double scale = (radius - depth) / hypot(hypot(x - near_x, y - near_y), z);
+    cloth_Vec3 center = {near_x + (x - near_x) * scale, near_y + (y - near_y) * scale, z * scale};
+
+    bool is_allowed = true;
+    for (size_t i = 0; i < rig->pin_count; i++) is_allowed &= distance(rig->pins[i].position, center) > radius;
+    if (is_allowed) return still(center, radius);
+  }
+}
+
+static void settle_drawn(uint64_t state) {
+  Cut cut = CUT_COUNT * draw(&state);
+  Rig rig = hang(cut, draw(&state) < 0.3 ? 37 : 13);
+  cloth_Sphere sphere = draw_sphere(&state, &rig);
+  settle(rig, (cloth_SphereSlice){&sphere, 1});
+}
+
+int main(int argc, char **argv) {
+  if (argc == 3) {
+    int count = atoi(argv[1]), first = atoi(argv[2]);
+    for (int seed = first; seed < first + count; seed++) {
+      int before = failures;
+      settle_drawn(seed);
+      if (failures > before) printf("That was seed %d.\n", seed);
+    }
+    return failures > 0;
+  }
+
   cloth_Sphere wearer[] = {still((cloth_Vec3){0.28f, -0.3f, -0.1f}, 0.2f), still((cloth_Vec3){0.28f, -0.55f, -0.1f}, 0.2f)};
   cloth_Sphere boulder = still((cloth_Vec3){0.71f, -0.47f, -0.15f}, 0.3f);
   for (Cut cut = ALL_RISING; cut <= ALTERNATING; cut++) {
-    settle(cut, 15, (cloth_SphereSlice){wearer, 2});
-    settle(cut, 37, (cloth_SphereSlice){&boulder, 1});
+    settle(hang(cut, 15), (cloth_SphereSlice){wearer, 2});
+    settle(hang(cut, 37), (cloth_SphereSlice){&boulder, 1});
     snag(cut, boulder);
   }
 
   // This one catches just the side of a cape, which then snaps into a fold.
   cloth_Sphere shoulder = still((cloth_Vec3){0, -0.72f, -0.139f}, 0.278f);
-  settle(ALL_RISING, 15, (cloth_SphereSlice){&shoulder, 1});
+  settle(hang(ALL_RISING, 15), (cloth_SphereSlice){&shoulder, 1});
 
   // These are in the cloth's plane: a ball under its hem, a floor, and a ball at its side.
   cloth_Sphere at_edge[] = {still((cloth_Vec3){0.72f, -1.06f, 0}, 0.2f), still((cloth_Vec3){0.72f, -10.81f, 0}, 10),
                             still((cloth_Vec3){1.84f, -0.64f, 0}, 0.5f)};
-  for (int i = 0; i < 3; i++) settle(ALL_RISING, 37, (cloth_SphereSlice){&at_edge[i], 1});
+  for (int i = 0; i < 3; i++) settle(hang(ALL_RISING, 37), (cloth_SphereSlice){&at_edge[i], 1});
   return failures > 0;
 }
