@@ -71,7 +71,8 @@
   starts on the surface. Every other new point starts at its source, and at the same speed.
 - A sphere that appears in the cloth isn't eased in. It moves the cloth aside in that step, and gives
   it no speed. If a point was over a tenth of an edge deep, its whole piece is drawn in to make slack,
-  and its flutter is damped, less and less, for 2 seconds. So is a piece that's let go inside a sphere.
+  or bows out to either side if the sphere is at its edge. Its flutter is then damped, less and less, for
+  2 seconds. So is that of a piece that's let go inside a sphere.
 - A sphere that appears around a pin may tear the cloth there.
 - Cloth is between two spheres if it crosses the line between their centers. If they overlap by no more
   than 2.5 cm, it's also between them where they press on the two faces of its border.

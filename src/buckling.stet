@@ -2,6 +2,7 @@
 //
 // Every force on such cloth is within its plane, so it would stay balanced there and be crushed.
 // The least unevenness is enough to tip it over, and the solver does the rest.
+import ./geometry { next_corner }
 import ./mesh { Mesh }
 import ./particle { Particle }
 
@@ -16,7 +17,8 @@ const largest_nudge = 1e-4
 pub fn nudge(edit particles: [Particle], mesh: Mesh, rest_lengths: [F64]) {
   var is_nudged = List.filled(particles.size, false)
   for side, point in mesh.indices {
-    if mesh.length(side) >= squashed_share * rest_lengths[side] { continue }
+    span = particles[mesh.indices[next_corner(side)]].position - particles[point].position
+    if span.length() >= squashed_share * rest_lengths[side] { continue }
 
     // A second nudge could undo the first, if its triangle is wound the other way.
     if is_nudged[point] or not particles[point].is_free() { continue }

@@ -1,9 +1,12 @@
 // Lets cloth settle around a sphere that has appeared in it.
 //
-// Moving the cloth aside stretches it over the sphere like a drum, and it would spring away. So
-// it's first relaxed, with no time passing. It then has to fall into place, where a fold or a
-// corner may crack like a whip, so its flutter is damped for a while.
+// Moving the cloth aside stretches it over the sphere like a drum, or crushes it if the sphere is
+// at its edge, and it would spring away. So the sphere is swollen in stages and the cloth is
+// relaxed, with no time passing. It then has to fall into place, where a fold or a corner may crack
+// like a whip, so its flutter is damped for a while.
+import ./buckling
 import ./contacts { Contacts }
+import ./fabric { Fabric }
 import ./geometry { Vector }
 import ./material { Material }
 import ./mesh { Mesh }
@@ -24,6 +27,17 @@ const harmless_depth = 0.1
 // Relaxing takes up to this many times the work of a step.
 const most_rounds = 16
 
+// How many of those rounds may be stages of swelling.
+const most_stages = 10
+
+// As a share of a side's length. A stage that swells a sphere by no more than this can't push a
+// point past its neighbor.
+const stage_depth = 1.0 / 3.0
+
+// How many times harder cloth is to bend while a sphere swells. It then bows out in one curve, and
+// not in tight creases that would snap open later.
+const stiffening = 50.0
+
 // The share of its speed that a point keeps from one substep of relaxing to the next. With more,
 // the cloth overshoots and is left high in the air. With less, it takes longer.
 const momentum = 0.85
@@ -36,39 +50,69 @@ const damping_rate = 300.0
 
 // Moves the cloth out of the spheres as the step begins, without giving it speed. Returns the
 // points of the pieces that had to be relaxed. `correct` makes one substep's corrections to their
-// shape.
+// shape, given how many times harder they should be to bend.
 pub fn move_aside(
   edit particles: [Particle],
   edit contacts: Contacts,
   mesh: Mesh,
-  mean_length: F64,
+  fabric: Fabric,
   pieces: Pieces,
   material: Material,
   scene: Scene,
-  correct: fn(edit [Particle]),
+  correct: fn(edit [Particle], F64),
 ) -> Set<u32> {
   // No time passes, so friction mustn't carry the cloth along with a sphere that's about to move.
   balls = spheres.balls_at(scene.spheres, 0, material.substeps)
     .map(ball => Ball { ..ball, travel: Vector.zero() })
   slack = gentle_speed * (F64(scene.seconds) / F64(material.substeps))
-  sunk = contacts.find_sunk(particles, mesh, balls, harmless_depth * mean_length)
-  contacts.make_room(edit particles, mesh, balls, slack)
-  if sunk.is_empty() { return Set() }
+  sunk = contacts.find_sunk(particles, mesh, balls, harmless_depth * fabric.mean_length)
+  if sunk.is_empty() {
+    contacts.make_room(edit particles, mesh, balls, slack)
+    return Set()
+  }
 
   struck = whole_pieces(sunk, mesh, pieces)
-  relax(
-    edit particles,
-    struck,
-    material.substeps,
-    creeping_speed * scene.seconds,
-    (edit creeping, previous) => {
-      correct(edit creeping)
-      contacts.push_out(edit creeping, previous, mesh, balls, material.friction)
-    },
-  )
+  creep = creeping_speed * scene.seconds
+  stages = swelling(balls, sunk.map(point => particles[point].position), fabric.mean_length)
+  for swollen in stages {
+    // A Contacts is only good for balls of one size. These have no friction, so cloth can slide
+    // off.
+    var early = Contacts.new(fabric.mean_length)
+    early.make_room(edit particles, mesh, swollen, slack)
+    buckling.nudge(edit particles, mesh, fabric.rest_lengths)
+    relax(edit particles, struck, 1, material.substeps, creep, (edit creeping, previous) => {
+      correct(edit creeping, stiffening)
+      early.push_out(edit creeping, previous, mesh, swollen, 0.0)
+    })
+  }
+
+  rounds = most_rounds - stages.size
+  relax(edit particles, struck, rounds, material.substeps, creep, (edit creeping, previous) => {
+    correct(edit creeping, 1.0)
+    contacts.push_out(edit creeping, previous, mesh, balls, material.friction)
+  })
 
   contacts.make_room(edit particles, mesh, balls, slack)
   struck
+}
+
+// Returns the balls at each stage, as they swell from just touching these places to their full
+// size.
+fn swelling(balls: [Ball], places: [Vector], mean_length: F64) -> List<List<Ball>> {
+  var depths = List.filled(balls.size, 0.0), deepest = 0.0
+  for index, ball in balls {
+    for place in places { depths[index] = max(depths[index], ball.depth_of(place)) }
+    deepest = max(deepest, depths[index])
+  }
+
+  count = (deepest / (stage_depth * mean_length)).ceil().to_int_clamped(1, most_stages)
+  List.filled_by(count, stage => {
+    left = 1.0 - F64(stage + 1) / F64(count)
+    List.filled_by(balls.size, index => Ball {
+      ..balls[index],
+      radius: balls[index].radius - left * depths[index],
+    })
+  })
 }
 
 // Returns all the points of the pieces that have any of these.
@@ -85,11 +129,12 @@ fn whole_pieces(points: Set<u32>, mesh: Mesh, pieces: Pieces) -> Set<u32> {
   all
 }
 
-// Lets the chosen points creep to where the cloth is slack, until a round of `substeps` moves none
-// by more than `slack`. `correct` makes a substep's corrections, given where the points were.
+// Lets the chosen points creep to where the cloth is slack, for `rounds` of `substeps` or until one
+// moves none by more than `slack`. `correct` makes a substep's corrections, given where they were.
 fn relax(
   edit particles: [Particle],
   chosen: Set<u32>,
+  rounds: Int,
   substeps: u32,
   slack: F64,
   correct: fn(edit [Particle], [Vector]),
@@ -99,7 +144,7 @@ fn relax(
     if not chosen.has(u32(point)) { particle.inverse_mass = 0.0 }
   }
 
-  for _ in 0..most_rounds {
+  for _ in 0..rounds {
     for _ in 0..substeps {
       for point, edit particle in creeping {
         travel = (particle.position - previous[point]) * momentum

@@ -51,12 +51,12 @@ pub fn advance(
     edit particles,
     edit contacts,
     mesh,
-    fabric.mean_length,
+    fabric,
     pieces,
     material,
     scene,
-    (edit relaxing) => {
-      bending.correct(edit relaxing, fabric.hinges, bend_firmness)
+    (edit relaxing, stiffening) => {
+      bending.correct(edit relaxing, fabric.hinges, stiffening * bend_firmness)
       passes.correct(edit relaxing, stretch_firmness)
     },
   )
