@@ -21,11 +21,12 @@ static void expect(bool holds, const Rig *rig, const char *what) {
 
 static cloth_Sphere still(cloth_Vec3 center, float radius) { return (cloth_Sphere){center, center, radius}; }
 
-static Rig hang(Cut cut, int columns) {
+// Hangs it with a hook at every `gap` points of its top row.
+static Rig hang(Cut cut, int columns, int gap) {
   Design design = default_banner(cut);
   design.columns = columns;
   Rig rig = make_rig(design);
-  pin_row(&rig, 0);
+  for (int column = 0; column < columns; column += gap) pin_point(&rig, column);
   return rig;
 }
 
@@ -52,7 +53,7 @@ static void settle(Rig rig, cloth_SphereSlice spheres) {
 }
 
 static void snag(Cut cut, cloth_Sphere sphere) {
-  Rig rig = hang(cut, 37);
+  Rig rig = hang(cut, 37, 1);
   cloth_Pin *hook = pin_point(&rig, SNAG);
   while (rig.ticks < 60) {
     hook->position.z += 1 / 120.0f;
@@ -86,7 +87,7 @@ static cloth_Sphere draw_sphere(uint64_t *state, const Rig *rig) {
 
 static void settle_drawn(uint64_t state) {
   Cut cut = CUT_COUNT * draw(&state);
-  Rig rig = hang(cut, draw(&state) < 0.3 ? 37 : 13);
+  Rig rig = hang(cut, draw(&state) < 0.3 ? 37 : 13, 1);
   cloth_Sphere sphere = draw_sphere(&state, &rig);
   settle(rig, (cloth_SphereSlice){&sphere, 1});
 }
@@ -104,19 +105,23 @@ int main(int argc, char **argv) {
 
   cloth_Sphere wearer[] = {still((cloth_Vec3){0.28f, -0.3f, -0.1f}, 0.2f), still((cloth_Vec3){0.28f, -0.55f, -0.1f}, 0.2f)};
   cloth_Sphere boulder = still((cloth_Vec3){0.71f, -0.47f, -0.15f}, 0.3f);
+  cloth_Sphere among_seven_hooks = still((cloth_Vec3){0.6f, 0, -0.06f}, 0.12f);
+  cloth_Sphere among_four_hooks = still((cloth_Vec3){0.65f, 0, -0.08f}, 0.16f);
   for (Cut cut = ALL_RISING; cut <= ALTERNATING; cut++) {
-    settle(hang(cut, 15), (cloth_SphereSlice){wearer, 2});
-    settle(hang(cut, 37), (cloth_SphereSlice){&boulder, 1});
+    settle(hang(cut, 15, 1), (cloth_SphereSlice){wearer, 2});
+    settle(hang(cut, 37, 1), (cloth_SphereSlice){&boulder, 1});
+    settle(hang(cut, 37, 6), (cloth_SphereSlice){&among_seven_hooks, 1});
+    settle(hang(cut, 37, 12), (cloth_SphereSlice){&among_four_hooks, 1});
     snag(cut, boulder);
   }
 
   // This one catches just the side of a cape, which then snaps into a fold.
   cloth_Sphere shoulder = still((cloth_Vec3){0, -0.72f, -0.139f}, 0.278f);
-  settle(hang(ALL_RISING, 15), (cloth_SphereSlice){&shoulder, 1});
+  settle(hang(ALL_RISING, 15, 1), (cloth_SphereSlice){&shoulder, 1});
 
   // These are in the cloth's plane: a ball under its hem, a floor, and a ball at its side.
   cloth_Sphere at_edge[] = {still((cloth_Vec3){0.72f, -1.06f, 0}, 0.2f), still((cloth_Vec3){0.72f, -10.81f, 0}, 10),
                             still((cloth_Vec3){1.84f, -0.64f, 0}, 0.5f)};
-  for (int i = 0; i < 3; i++) settle(hang(ALL_RISING, 37), (cloth_SphereSlice){&at_edge[i], 1});
+  for (int i = 0; i < 3; i++) settle(hang(ALL_RISING, 37, 1), (cloth_SphereSlice){&at_edge[i], 1});
   return failures > 0;
 }
