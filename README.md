@@ -71,6 +71,9 @@ int main(void) {
   cape starts partly inside its wearer. The cloth is outside it when that step ends. Default cloth
   stays whole, and then settles at no more than 3 m/s. It may tear or spring away if the sphere is
   deeper or the cloth is held taut, and it tears at a pin that's deeper inside than an edge is long.
+- **Between two hooks, keep that depth to a sixth of their gap,** so 4 cm for hooks that are 24 cm apart.
+  That's for a sphere that touches the edge that they hold. A deeper one may leave too little cloth to
+  go round it, and tear it.
 - A step in which a sphere appears can take 20 times as long as usual, and the cloth then flutters less
   for two seconds. So start a moving sphere where it ended the last step, or it appears in every step.
 - Two spheres may pinch the cloth from its opposite sides, as a hand and a body do. Default cloth stays

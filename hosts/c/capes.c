@@ -65,21 +65,25 @@ static void snag(Cut cut, cloth_Sphere sphere) {
 
 // Returns a sphere on the cloth's face, an edge or a corner, which misses the pins. Most are as deep
 // as they may be, and half of those that aren't on the face are in the cloth's plane.
-static cloth_Sphere draw_sphere(uint64_t *state, const Rig *rig) {
+static cloth_Sphere draw_sphere(uint64_t *state, const Rig *rig, bool is_at_top) {
+  double most_at_top = distance(rig->pins[0].position, rig->pins[1].position) / 6;
   double width = (rig->design.columns - 1) * rig->design.spacing, height = (rig->design.rows - 1) * rig->design.spacing;
   for (;;) {
     double radius = draw(state) < 0.2 ? draw_between(state, 1, 10) : draw_between(state, 0.02, 0.7);
+    if (is_at_top) radius = most_at_top * draw_between(state, 2, 5);
     double depth = fmin(radius / 2, 0.15) * fmin(1, draw_between(state, 0, 4));
+    if (is_at_top) depth = fmin(depth, most_at_top);
 
     // It comes from a place around the cloth, and reaches the nearest part of it.
     double x = draw_between(state, -0.4, width + 0.4), y = draw_between(state, -height - 0.4, 0.4);
+    if (is_at_top) y = fmax(0, y + 0.3);
     double near_x = fmax(0, fmin(x, width)), near_y = fmax(-height, fmin(y, 0));
     bool is_in_plane = draw(state) < 0.5 && (x != near_x || y != near_y);
     double z = is_in_plane ? 0 : pow(draw_between(state, -0.7, 0.7), 3);
     double scale = (radius - depth) / hypot(hypot(x - near_x, y - near_y), z);
     cloth_Vec3 center = {near_x + (x - near_x) * scale, near_y + (y - near_y) * scale, z * scale};
 
-    bool is_allowed = true;
+    bool is_allowed = depth <= most_at_top || distance((cloth_Vec3){near_x, 0, 0}, center) > radius;
     for (size_t i = 0; i < rig->pin_count; i++) is_allowed &= distance(rig->pins[i].position, center) > radius;
     if (is_allowed) return still(center, radius);
   }
@@ -87,8 +91,10 @@ static cloth_Sphere draw_sphere(uint64_t *state, const Rig *rig) {
 
 static void settle_drawn(uint64_t state) {
   Cut cut = CUT_COUNT * draw(&state);
-  Rig rig = hang(cut, draw(&state) < 0.3 ? 37 : 13, 1);
-  cloth_Sphere sphere = draw_sphere(&state, &rig);
+  static const int gaps[] = {1, 1, 1, 2, 3, 4, 6, 6, 12, 12};
+  int columns = draw(&state) < 0.3 ? 37 : 13, gap = gaps[(int)(10 * draw(&state))];
+  Rig rig = hang(cut, columns, gap);
+  cloth_Sphere sphere = draw_sphere(&state, &rig, gap > 1 && draw(&state) < 0.5);
   settle(rig, (cloth_SphereSlice){&sphere, 1});
 }
 
