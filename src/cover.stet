@@ -42,6 +42,16 @@ fn find_twins(mesh: Mesh) -> List<Size?> {
 
 pub fn Cover.has(self, triangle: Size) -> Bool { not @is_left_out[triangle] }
 
+// Returns the edges that are a side of just one triangle.
+pub fn Cover.border(self, mesh: Mesh) -> List<(u32, u32)> {
+  var edges = List<(u32, u32)>()
+  for side, twin in @twins {
+    if twin is none { edges.push(mesh.edge(side)) }
+  }
+
+  edges
+}
+
 pub fn Cover.batches(self) -> List<Batch> { @first + @added }
 
 // Returns how many sides this one pulls for, counting itself.

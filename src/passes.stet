@@ -42,8 +42,8 @@ fn RoundTrip.new(all: [Batch], cover: Cover) -> RoundTrip {
 // the piece has, so many pins get fewer rings, but then they also share the load. Each piece is
 // planned as if it were alone, since it bears no other's load.
 //
-// The plan mustn't depend on strain. Cloth that stiffens when it's stretched trembles as it hangs,
-// and slips over a sphere that should go through it.
+// The plan mustn't depend on strain. Cloth that gets more passes wherever it's stretched trembles
+// as it hangs, and slips over a sphere that should go through it.
 pub fn Passes.plan(
   mesh: Mesh,
   fabric: Fabric,
@@ -52,7 +52,8 @@ pub fn Passes.plan(
   is_snagged: [Bool],
   extra: u32,
 ) -> Passes {
-  is_near = find_near(mesh, pieces, pins, find_limits(pieces, is_snagged, extra))
+  limits = find_limits(pieces, is_snagged, extra)
+  is_near = find_near(mesh, fabric.cover.border(mesh), pieces, pins, limits)
   near = List<Size>
     .filled_by(is_near.size, triangle => triangle)
     .filter(triangle => is_near[triangle] and fabric.cover.has(triangle))
@@ -106,12 +107,23 @@ fn find_limits(pieces: Pieces, is_snagged: [Bool], extra: u32) -> List<Int> {
 }
 
 // Says for each triangle whether it's near a pin. Each piece takes whole rings, while they come to
-// no more triangles than its limit.
-fn find_near(mesh: Mesh, pieces: Pieces, pins: [Pin], limits: [Int]) -> List<Bool> {
+// no more triangles than its limit. They spread twice as fast along the border, where the load has
+// just one side to spread to.
+fn find_near(
+  mesh: Mesh,
+  border: [(u32, u32)],
+  pieces: Pieces,
+  pins: [Pin],
+  limits: [Int],
+) -> List<Bool> {
   var is_reached = List.filled(mesh.positions.size, false)
   var is_near = List.filled(mesh.triangle_count(), false), left = copy limits
   for pin in pins { is_reached[pin.point] = true }
   for _ in 0..most_rings {
+    for (a, b) in border.filter(((from, to)) => is_reached[from] != is_reached[to]) {
+      (is_reached[a], is_reached[b]) = (true, true)
+    }
+
     var ring = List<Size>()
     for triangle, number in pieces.numbers {
       if not is_near[triangle] and mesh.points_of(triangle).any(point => is_reached[point]) {

@@ -46,17 +46,27 @@ fn near_for(columns: Size, rows: Size, points: [u32], extra: u32) -> List<Size> 
   sheet = grid(columns, rows)
   rest = Mesh.new(sheet.positions, sheet.indices)
   whole = Pieces.new(rest)
-  is_near = find_near(rest, whole, sheet.pins(points), find_limits(whole, [false], extra))
+  is_near = find_near(
+    rest,
+    Cover.new(rest, rest.lengths()).border(rest),
+    whole,
+    sheet.pins(points),
+    find_limits(whole, [false], extra),
+  )
   planned = triangles_in(plan_for(columns, rows, points, extra).near_pins.there)
   expect planned.sorted() == cover_of(columns, rows).filter(triangle => is_near[triangle]).sorted()
   List<Size>.filled_by(is_near.size, triangle => triangle).filter(triangle => is_near[triangle])
 }
 
 test "a lone pin gets seven rings, and a row of pins gets as many as can be afforded" {
-  expect near_for(20, 20, [0], 3).size == 7 * 7
+  // Point 820 is in the middle. Point 0 is at a corner, so its rings run on along the border.
+  expect near_for(40, 40, [820], 3).size == 6 * 7 * 7
+  expect near_for(20, 20, [0], 3).size == 104
 
   top_row = List.filled_by(20, point => u32(point))
-  expect near_for(20, 20, top_row, 3).size == 3 * 38
+
+  // A row of squares has 38 triangles, and the rings also run down the two sides.
+  expect near_for(20, 20, top_row, 3).size == 2 * 38 + 9
   expect near_for(20, 20, top_row, each(u32(0), u32.max_value())).is_empty()
 }
 

@@ -92,9 +92,15 @@ inline fn correct_side(
   }
 }
 
+// Under a heavy load, repeated passes that each pull all the way would leave some sides slack, and
+// all the strain in others. So they have this much ease. Half of it has faded by `fading_strain`,
+// so the sides that are nearest to tearing pull the hardest.
+const most_ease = 5.0
+const fading_strain = 1.0 / 6.0
+
 // Corrects every side `passes` times. Each pass allows for how hard the side has pulled already, so
 // more passes bring the cloth nearer to its stiffness, and don't make it stiffer than that. That
-// takes a fifth longer than a pass of `correct`, which is why they don't share their code.
+// takes longer than a pass of `correct`, which is why they don't share their code.
 pub simd fn correct_repeatedly(
   edit particles: [Particle],
   all: [Batch],
@@ -132,8 +138,14 @@ inline fn adjust_side(
     span = b.position(lane) - a.position(lane)
     (now, rest) = (span.length_squared(), batch.rest_squared[side][lane])
     own = firmness * batch.weights[side][lane]
-    resistance = 1.0 + own * (a.inverse_mass[lane] + b.inverse_mass[lane])
-    added = (own * (now - rest) - tension[lane] * (now + rest)) / ((now + rest) * resistance)
+    strain = (now - rest) / (now + rest)
+    mobility = a.inverse_mass[lane] + b.inverse_mass[lane]
+
+    // Its ease is (most_ease + fade) / (1 + fade), which is multiplied out to save a division.
+    square = strain * strain * (1.0 / (fading_strain * fading_strain))
+    fade = square * square
+    resistance = 1.0 + fade + (most_ease + fade) * (own * mobility)
+    added = (own * strain - tension[lane]) * (1.0 + fade) / resistance
     tension[lane] += added
     pull = span * added
     a.push(lane, pull)

@@ -34,11 +34,23 @@ test "batches give the same answer as one side at a time" (seed: u32) {
   }
 }
 
-test "one repeated pass is an ordinary one" (seed: u32) {
+test "one repeated pass is an ordinary one, with each side eased for its strain" (seed: u32) {
   sheet = grid(5, 4)
-  all = find_batches(Mesh.new(sheet.positions, sheet.indices))
-  var repeated = jostled(sheet, seed), once = jostled(sheet, seed)
+  rest = Mesh.new(sheet.positions, sheet.indices)
+  all = find_batches(rest)
+  var repeated = jostled(sheet, seed), plain = jostled(sheet, seed)
   correct_repeatedly(edit repeated, all, 0.7, 1)
-  correct(edit once, all, 0.7)
-  expect repeated == once
+
+  for triangle in all.flat_map(batch => Set.of(batch.triangles).keys()) {
+    for side in 3 * triangle..3 * triangle + 3 {
+      (from, to) = (rest.indices[side], rest.indices[next_corner(side)])
+      ratio = ((plain[to].position - plain[from].position).length() / rest.length(side)).powi(2)
+      strain = (ratio - 1.0) / (ratio + 1.0)
+      correct_plainly(edit plain, rest, side, 0.7, 1.0 + 4.0 / (1.0 + (6.0 * strain).powi(4)))
+    }
+  }
+
+  for point, particle in repeated {
+    expect (particle.position - plain[point].position).length() < 1e-12
+  }
 }
