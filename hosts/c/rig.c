@@ -42,7 +42,7 @@ Rig make_tailored_rig(Design design, const cloth_Tailoring *tailoring) {
   assert(made.kind == cloth_ClothOrBadCloth_ok);
   free(positions);
   free(indices);
-  return (Rig){.design = design, .cloth = made.ok, .pins = calloc(point_count, sizeof(cloth_Pin))};
+  return (Rig){.design = design, .cloth = made.ok, .pins = calloc(point_count, sizeof(cloth_Pin)), .gustiness = 0.15f};
 }
 
 void drop_rig(Rig *rig) {
@@ -69,7 +69,7 @@ void step_rig(Rig *rig, cloth_Vec3 wind, const cloth_Sphere *sphere) {
 }
 
 void step_among(Rig *rig, cloth_Vec3 wind, cloth_SphereSlice spheres) {
-  cloth_Scene scene = {.seconds = 1.0f / 60, .gravity = {0, -9.8f, 0}, .wind = {wind, 0.15f},
+  cloth_Scene scene = {.seconds = 1.0f / 60, .gravity = {0, -9.8f, 0}, .wind = {wind, rig->gustiness},
                        .pins = {rig->pins, rig->pin_count}, .spheres = spheres};
   cloth_TickOrBadStep tick = cloth_Cloth_step(&rig->cloth, &scene);
   assert(tick.kind == cloth_TickOrBadStep_ok);

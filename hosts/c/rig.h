@@ -19,6 +19,7 @@ typedef struct {
   cloth_Cloth cloth;
   cloth_Pin *pins;
   size_t pin_count;
+  float gustiness;  // It starts at 0.15.
   int ticks;       // How many it has been stepped.
   int first_tear;  // The tick in which a point first split, or 0.
   cloth_Tick last;  // What the latest step returned.
