@@ -1,5 +1,7 @@
 // Moves the cloth through one step, in many small substeps.
+import vectors { vec3 }
 import ./air { Airflow }
+import ./batches { map_array }
 import ./bending
 import ./buckling
 import ./contacts { Contacts }
@@ -14,6 +16,9 @@ import ./scene { Scene }
 import ./settling
 import ./snags { Snags }
 import ./spheres
+
+// It's far below the least 32-bit number, so the engine can't tell it from 0.
+const speck = 1e-60
 
 // Returns each point's motion at the end of the step. `drift` is how far the wind has blown so far.
 pub fn advance(
@@ -97,8 +102,8 @@ pub fn advance(
   contacts.finish(edit particles, mesh, last_balls)
 
   List.filled_by(particles.size, point => Motion {
-    position: particles[point].position,
-    velocity: velocities[point],
+    position: without_specks(particles[point].position),
+    velocity: without_specks(velocities[point]),
     settling_for: max(settling_for[point] - scene.seconds, 0.0),
     parted: snags.parted[point],
   })
@@ -111,4 +116,11 @@ fn coast(edit particles: [Particle], edit previous: [Vector], flows: [Airflow], 
     previous[point] = particle.position
     if particle.is_free() { particle.position += travel }
   }
+}
+
+// What's left of a motion would shrink for ever, down to numbers that a processor is very slow on.
+fn without_specks(vector: Vector) -> Vector {
+  parts =
+    map_array([vector.x, vector.y, vector.z], part => if part.abs() < speck { 0.0 } else { part })
+  vec3(parts[0], parts[1], parts[2])
 }
