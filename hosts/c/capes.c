@@ -3,11 +3,11 @@
 #include <math.h>
 #include <stdio.h>
 #include <stdlib.h>
-#include <string.h>
 #include "rig.h"
 
-enum { MOST_POINTS = 37 * 25, SNAG = 526 };
-static const double ROUNDING = 1e-5, LONGEST_MOVE = 0.05;  // In meters.
+enum { SNAG = 526 };
+static const double ROUNDING = 1e-5;  // In meters.
+static const double MOST_SPEED = 3;   // In meters per second.
 static const cloth_Vec3 STILL_AIR = {0, 0, 0};
 
 static int failures;
@@ -31,24 +31,16 @@ static Rig hang(Cut cut, int columns, int gap) {
 }
 
 static void settle(Rig rig, cloth_SphereSlice spheres) {
-  int point_count = rig.design.columns * rig.design.rows;
-  cloth_Vec3 before[MOST_POINTS];
-  double deepest = 0, farthest = 0;
+  double deepest = 0, fastest = 0;
   while (rig.ticks < 240) {
-    memcpy(before, cloth_Cloth_positions(&rig.cloth).data, point_count * sizeof(cloth_Vec3));
     step_among(&rig, STILL_AIR, spheres);
     for (size_t i = 0; i < spheres.size; i++) deepest = fmax(deepest, depth_in(&rig, spheres.data[i]));
-    if (rig.ticks == 1) continue;
-
-    cloth_Vec3Slice after = cloth_Cloth_positions(&rig.cloth);
-    for (int point = 0; point < point_count; point++) {
-      farthest = fmax(farthest, distance(before[point], after.data[point]));
-    }
+    fastest = fmax(fastest, rig.speed);
   }
 
   expect(!rig.first_tear, &rig, "it stays whole");
   expect(deepest <= ROUNDING, &rig, "no point ends a tick inside a sphere");
-  expect(farthest <= LONGEST_MOVE, &rig, "no point moves over 5 cm in a tick, after the first");
+  expect(fastest <= MOST_SPEED, &rig, "no point moves over 5 cm in a tick, after the first");
   drop_rig(&rig);
 }
 

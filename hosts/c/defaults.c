@@ -28,21 +28,23 @@ static void hang(Cut cut, uint32_t corner, uint32_t other, cloth_Vec3 wind) {
   drop_rig(&rig);
 }
 
-// In the second half of the run, the free edge has to swing over `least_swing` meters.
-static void fly(Cut cut, float speed, float least_swing) {
+// In the second half of the run, the free edge has to swing over `least_swing` meters, and the fastest
+// point has to average `least_pace` meters a second.
+static void fly(Cut cut, float speed, float least_swing, float least_pace) {
   Rig rig = make_rig(default_banner(cut));
   pin_column(&rig, 0);
   cloth_Vec3 wind = {speed, 0, speed / 10};
-  float low = INFINITY, high = -INFINITY;
+  float low = INFINITY, high = -INFINITY, pace = 0;
   while (rig.ticks < LONG_RUN) {
     step_rig(&rig, wind, NULL);
     if (rig.ticks <= LONG_RUN / 2) continue;
     float z = cloth_Cloth_positions(&rig.cloth).data[FREE_EDGE_MIDDLE].z;
+    pace += rig.speed / (LONG_RUN / 2);
     low = fminf(low, z);
     high = fmaxf(high, z);
   }
   expect(!rig.first_tear, &rig, wind, "it stays whole on a pole");
-  expect(high - low >= least_swing, &rig, wind, "it flaps");
+  expect(high - low >= least_swing && pace >= least_pace, &rig, wind, "it flaps");
   drop_rig(&rig);
 }
 
@@ -88,10 +90,10 @@ int main(int argc, char **argv) {
   hang(cut, TOP_LEFT, BOTTOM_LEFT, (cloth_Vec3){6, 0, 0.6f});
   hang(cut, TOP_LEFT, TOP_RIGHT, (cloth_Vec3){6, 0, 0.6f});
   hang(cut, TOP_LEFT, TOP_RIGHT, (cloth_Vec3){0, 0, 3});
-  fly(cut, 0.5f, 0);
-  fly(cut, 2, 0);
-  fly(cut, 6, 0.3f);
-  fly(cut, 12, 0);
+  fly(cut, 0.5f, 0, 0);
+  fly(cut, 2, 0, 0);
+  fly(cut, 6, 0.3f, 6);
+  fly(cut, 12, 0, 0);
   snag(cut);
   hit(cut);
   return failures > 0;

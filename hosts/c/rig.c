@@ -77,6 +77,11 @@ void step_among(Rig *rig, cloth_Vec3 wind, cloth_SphereSlice spheres) {
     assert(memcmp(&tick.ok.positions.data[rig->pins[i].point], &rig->pins[i].position, sizeof(cloth_Vec3)) == 0);
   }
 
+  rig->speed = 0;
+  for (size_t point = 0; point < rig->last.positions.size; point++) {
+    rig->speed = fmax(rig->speed, 60 * distance(rig->last.positions.data[point], tick.ok.positions.data[point]));
+  }
+
   if (rig->ticks++ > 0) cloth_drop_Tick(&rig->last);
   rig->last = tick.ok;
   if (!rig->first_tear && tick.ok.splits.size > 0) rig->first_tear = rig->ticks;

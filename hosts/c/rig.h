@@ -22,6 +22,7 @@ typedef struct {
   float gustiness;  // It starts at 0.15.
   int ticks;       // How many it has been stepped.
   int first_tear;  // The tick in which a point first split, or 0.
+  double speed;    // How far the fastest point moved in the latest step after the first, times 60.
   cloth_Tick last;  // What the latest step returned.
 } Rig;
 
