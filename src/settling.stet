@@ -71,33 +71,38 @@ pub fn move_aside(
     return Set()
   }
 
+  // The other pieces are held still.
   struck = whole_pieces(sunk, mesh, pieces)
+  var moving = copy particles
+  for point, edit particle in moving {
+    if not struck.has(u32(point)) { particle.inverse_mass = 0.0 }
+  }
+
   creep = creeping_speed * scene.seconds
   stages = swelling(balls, sunk.map(point => particles[point].position), fabric.mean_length)
   for swollen in stages {
-    // A Contacts is only good for balls of one size. These have no friction, so cloth can slide
-    // off.
+    // A Contacts is only good for balls of one size. With no friction, cloth can slide off these.
     var early = Contacts.new(fabric.mean_length)
-    early.make_room(edit particles, mesh, swollen, slack)
-    buckling.nudge(edit particles, mesh, fabric.rest_lengths)
-    relax(edit particles, struck, 1, material.substeps, creep, (edit creeping, previous) => {
+    early.make_room(edit moving, mesh, swollen, slack)
+    buckling.nudge(edit moving, mesh, fabric.rest_lengths)
+    relax(edit moving, 1, material.substeps, creep, (edit creeping, previous) => {
       correct(edit creeping, stiffening)
       early.push_out(edit creeping, previous, mesh, swollen, 0.0)
     })
   }
 
   rounds = most_rounds - stages.size
-  relax(edit particles, struck, rounds, material.substeps, creep, (edit creeping, previous) => {
+  relax(edit moving, rounds, material.substeps, creep, (edit creeping, previous) => {
     correct(edit creeping, 1.0)
     contacts.push_out(edit creeping, previous, mesh, balls, material.friction)
   })
 
+  for point in struck { particles[point].position = moving[point].position }
   contacts.make_room(edit particles, mesh, balls, slack)
   struck
 }
 
-// Returns the balls at each stage, as they swell from just touching these places to their full
-// size.
+// Returns the balls at each stage, as they swell from just touching these places to full size.
 fn swelling(balls: [Ball], places: [Vector], mean_length: F64) -> List<List<Ball>> {
   var depths = List.filled(balls.size, 0.0), deepest = 0.0
   for index, ball in balls {
@@ -129,36 +134,31 @@ fn whole_pieces(points: Set<u32>, mesh: Mesh, pieces: Pieces) -> Set<u32> {
   all
 }
 
-// Lets the chosen points creep to where the cloth is slack, for `rounds` of `substeps` or until one
-// moves none by more than `slack`. `correct` makes a substep's corrections, given where they were.
+// Lets the points creep to where the cloth is slack, for `rounds` of `substeps` or until one moves
+// none by more than `slack`. `correct` makes a substep's corrections, given where they were.
 fn relax(
   edit particles: [Particle],
-  chosen: Set<u32>,
   rounds: Int,
   substeps: u32,
   slack: F64,
   correct: fn(edit [Particle], [Vector]),
 ) {
-  var creeping = copy particles, previous = particles.map(particle => particle.position)
-  for point, edit particle in creeping {
-    if not chosen.has(u32(point)) { particle.inverse_mass = 0.0 }
-  }
-
+  var previous = particles.map(particle => particle.position)
   for _ in 0..rounds {
+    starts = particles.map(particle => particle.position)
     for _ in 0..substeps {
-      for point, edit particle in creeping {
+      for point, edit particle in particles {
         travel = (particle.position - previous[point]) * momentum
         previous[point] = particle.position
         particle.position += travel
       }
 
-      correct(edit creeping, previous)
+      correct(edit particles, previous)
     }
 
     var farthest = 0.0
-    for point, edit particle in particles {
-      farthest = max(farthest, (creeping[point].position - particle.position).length())
-      particle.position = creeping[point].position
+    for point, start in starts {
+      farthest = max(farthest, (particles[point].position - start).length())
     }
 
     if farthest <= slack { return }

@@ -1,6 +1,6 @@
 import random
 import /src/material { Material }
-import /src/scene { Scene }
+import /src/scene { Pin, Scene }
 import /src/spheres { Sphere }
 import ./engine { Engine }
 import ./helpers { Sheet, at, between, breeze, distance, grid, moved, on_earth, run, weightless }
@@ -54,6 +54,21 @@ test "a sphere that appears in one piece leaves another alone" {
   run(edit untouched, scene, 5)
   expect struck.positions()[..16] != untouched.positions()[..16]
   expect struck.positions()[16..] == untouched.positions()[16..]
+}
+
+test "nor does it disturb another that's being crushed" {
+  far = grid(3, 3)
+  sheet = grid(4, 4).beside(Sheet {
+    ..far,
+    positions: far.positions.map(position => moved(position, 5.0, 0.0, 0.0)),
+  })
+
+  scene = on_earth(sheet.pins([0, 3, 16]) + [Pin { point: 18, position: at(5.1, 0.0, 0.0) }])
+  var struck = sheet.cloth()
+  _ = struck.step(scene)
+  var untouched = copy struck
+  tick = struck.step(Scene { ..scene, spheres: [still(0.15, -0.35, 0.0, 0.1)] })
+  expect tick.positions[16..] == untouched.step(scene).positions[16..]
 }
 
 test "loose cloth falls freely while it settles" {
