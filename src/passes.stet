@@ -20,7 +20,7 @@ import ./scene { Pin }
 import ./stretching { Batch, batches_of }
 
 // The most rings of triangles around a pin that get extra passes. By then its load has spread out.
-const most_rings = 7
+const most_rings = 5
 
 // Two pulls of half the stiffness, one after the other, come to more than one whole pull. This much
 // ease makes up for that.

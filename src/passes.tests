@@ -58,10 +58,10 @@ fn near_for(columns: Size, rows: Size, points: [u32], extra: u32) -> List<Size> 
   List<Size>.filled_by(is_near.size, triangle => triangle).filter(triangle => is_near[triangle])
 }
 
-test "a lone pin gets seven rings, and a row of pins gets as many as can be afforded" {
+test "a lone pin gets five rings, and a row of pins gets as many as can be afforded" {
   // Point 820 is in the middle. Point 0 is at a corner, so its rings run on along the border.
-  expect near_for(40, 40, [820], 3).size == 6 * 7 * 7
-  expect near_for(20, 20, [0], 3).size == 104
+  expect near_for(40, 40, [820], 3).size == 6 * 5 * 5
+  expect near_for(20, 20, [0], 3).size == 73
 
   top_row = List.filled_by(20, point => u32(point))
 
