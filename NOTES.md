@@ -1,9 +1,7 @@
 # Notes
 
 ## Open questions about the spec
-- After a repaint, do the ticks from before it count by the old strength or the new? The ticket doesn't
-  say. For now it's the new, as it is when a seam opens, since rule 2 goes by the strength that a point
-  has now. So taut cloth that's scorched may tear in the very next step.
+None.
 
 ## Rules that must always hold
 1. Tearing never changes the number of triangles, and never leaves one pointing at a missing point.
@@ -71,24 +69,27 @@
   starts on the surface. Every other new point starts at its source, and at the same speed.
 - A sphere that appears in the cloth isn't eased in. It moves the cloth aside in that step, and gives
   it no speed. If a point was over a tenth of an edge deep, its whole piece is drawn in to make slack,
-  or bows out to either side if the sphere is at its edge. Its flutter is then damped, less and less, for
-  2 seconds. So is that of a piece that's let go inside a sphere.
-- A sphere that appears around a pin may tear the cloth there.
+  or bows out to either side if the sphere is at its edge. Its flutter is then damped, less and less,
+  for 2 seconds. A piece that's let go inside a sphere is treated the same.
+- A sphere that appears around a pin may tear the cloth there, at any depth.
+- Cloth that has come to rest steps no slower than it did while it moved.
 - Cloth is between two spheres if it crosses the line between their centers. If they overlap by no more
   than 2.5 cm, it's also between them where they press on the two faces of its border.
 - Only the cloth at a pinch may be inside the spheres. A pinch doesn't grip, so cloth can slide out.
 - A point leaves two spheres that overlap on one side of the cloth by nearly the shortest way, in
   whichever order they're listed.
 - How firmly a piece hangs doesn't depend on another piece's pins, or on how its own move, unless it's
-  *snagged*. That's while a pin is moving away from the piece's first or last pinned point, and is over
-  5 mm farther from it than when it was pinned or last stopped pulling. Snagged cloth rips sooner.
+  *snagged*. That's while a pin is moving away from the piece's lowest- or highest-numbered pinned
+  point, and is over 5 mm farther from it than when it was pinned or last stopped pulling.
 - A point may be pinned twice in a step only if both pins give the same position.
 - A point that no triangle uses moves only if it's pinned. Spheres ignore it.
 - Triangles may be wound either way, be double-sided, or share an edge with several others. One with
   no area is refused. The faces of a double-sided triangle are two triangles, and may peel apart.
 - A step of 0 seconds is refused, so a paused game shouldn't step.
 - Flat cloth that's pushed together folds, to either side, even in still air. It starts to once an edge
-  is 3% too short, so a default banner that only hangs stays flat.
-- Air that passes the cloth at under 0.5 m/s drags its face in step with that speed, and not its square,
-  so a swing dies out within seconds. Flat cloth that swings edge on from one pin takes minutes.
+  is 3% too short, so a default banner that only hangs from its top row stays flat. On two corners, it
+  may sag a few centimeters out of its plane.
+- Air that passes the cloth at under 0.5 m/s drags its face in step with that speed, and not with its
+  square, so a swing dies out in 10 to 30 seconds. Flat cloth that swings edge on from one pin takes
+  many minutes.
 - The same calls always give the same results, gusts included.

@@ -65,12 +65,14 @@ int main(void) {
   free point between each two hooks, so 8 cm apart or more on the default banner. An edge that's
   pinned at every point can't fold, and may tear if it's gathered.
 - Only points are pushed clear of spheres exactly, so make a sphere a little larger than it's drawn.
-- A sphere that passes in fewer than `ticks_to_tear` ticks may leave no hole, and one that moves more
-  than its radius in a substep may miss altogether. Cloth doesn't collide with itself.
-- A still sphere may appear in hanging cloth, up to half its radius and at most 15 cm deep, as when a
-  cape starts partly inside its wearer. The cloth is outside it when that step ends. Default cloth
-  stays whole, and then settles at no more than 3 m/s. It may tear or spring away if the sphere is
-  deeper or the cloth is held taut, and it tears at a pin that's deeper inside than an edge is long.
+- A sphere may slip through and leave no hole, if it's fast, or small beside the mesh, or the cloth
+  can't tear. It's fast if it passes in fewer than `ticks_to_tear` ticks, and one that moves more than
+  its radius in a substep may miss altogether. Cloth doesn't collide with itself.
+- A still sphere may appear in cloth that hangs from its top, up to half its radius and at most 15 cm
+  deep, as when a cape starts partly inside its wearer. It may be at the cloth's face or at its edge. The
+  cloth is outside it when that step ends. Default cloth stays whole, and then settles at no more than
+  3 m/s. It may tear or spring away if the sphere is deeper or the cloth is held taut, and a flag that
+  stands out from a pole may topple faster. A sphere that appears around a pin may tear it at any depth.
 - **Between two hooks, keep that depth to a sixth of their gap,** so 4 cm for hooks that are 24 cm apart.
   That's for a sphere that touches the edge that they hold. A deeper one may leave too little cloth to
   go round it, and tear it.
@@ -79,12 +81,17 @@ int main(void) {
 - Two spheres may pinch the cloth from its opposite sides, as a hand and a body do. Default cloth stays
   whole while they overlap by up to 2 cm, and a deeper pinch may tear it. The points there may be inside
   them, by no more than they overlap, until they part. A pinch doesn't grip, so hold cloth by a pin.
+- Cloth that only hangs from still pins, in still air, comes to rest, whether it's flat or curved. A
+  banner on two corners may sag a few centimeters out of its plane.
+- **Keep cloth within 1 km of the origin,** and drop a cloth that has blown or fallen beyond that. Strain
+  goes by the 32-bit positions, so far away their rounding can tear cloth, and weak cloth first. Within
+  1 km it adds under 0.003 to the strain of a 4 cm edge. At 7 km it tears a strength of 0.01.
 - Weld points that are all but in the same place, since an edge of 0.01 mm can tear by itself.
 - The time to make a cloth grows with the square of the number of triangles at one point. It's 0.01 s
   for 2,000 of them, and 7 s for 64,000.
-- A cloth remembers up to `ticks_to_tear` lengths for each side of a triangle, in case it's repainted.
-  So for cloth that never tears, use a strength of `FLT_MAX`, and not a huge `ticks_to_tear`. With that,
-  the default banner grows by about 100 KB a step for as long as it's stretched ever further.
+- A huge `ticks_to_tear` costs memory, since a cloth remembers up to that many lengths for each side of
+  a triangle, in case it's repainted. The default banner then grows by about 100 KB a step for as long as
+  it's stretched ever further. So for cloth that never tears, use a strength of `FLT_MAX` instead.
 - Different cloths may be stepped on different threads. One cloth takes one call at a time.
 
 ## Choose a material
@@ -317,14 +324,17 @@ No proof says where the solver moves an unpinned point, so all of that is only t
   overlap, and even if it has just been torn from a pin. In a pinch, that none is deeper than the
   spheres overlap. The tests' engine checks both in every step.
 - That default cloth stays whole in a pinch of up to 2 cm, and settles around a sphere that appears.
-  Both are tried in scenes that are drawn at random, so a rare failure isn't ruled out, and only on
-  cloth that's pinned all along its top. A sphere that appears at the top of a curtain on a few hooks
-  can tear it, as REVIEWS.md shows.
+  Both are tried in scenes that are drawn at random, so a rare failure isn't ruled out. The cloth is
+  flat, and pinned all along its top, or for a sphere that appears, also on hooks.
+- That default cloth that only hangs comes to rest. Skirts and capes are drawn at random, and after ten
+  seconds no point may move faster than 1 cm/s.
 - Where a point starts that's torn from a pin inside a sphere, and that it doesn't go far to leave.
 - That a split eases the strain, that nothing holds a loose piece back, and that it falls freely.
 - That scenes of everyday sizes don't overflow.
 - That the cloths in the table stay whole in those winds, and rip when they're snagged. The winds are
-  drawn at random, and flapping is chaotic, so a rare tear near the limits isn't ruled out.
+  drawn at random, and flapping is chaotic, so a rare tear near the limits isn't ruled out. Only the
+  default banner is tried on corners that tremble or come together.
+- That rounding doesn't tear weak cloth within 1 km of the origin.
 - How the cloth moves: stretching, bending, folding, wind and friction. The vector code is compared
   with plain versions.
 
@@ -333,7 +343,7 @@ So are these:
   tests' engine is compared with a plain model.
 - That paint, repaints and seams leave a cloth's later motion alone until it splits, and the advice on
   a seam's strength.
-- That a repaint takes much less time than a step.
+- That a repaint takes much less time than a step, and that cloth at rest steps no slower.
 - That a step leaves the old number with the largest part, where pins don't decide.
 - Which fault a refusal names, and which point or seam, when a cloth is made or stepped.
 - That every call returns, and nothing panics, which would end the process. Indexes are checked as the

@@ -10,6 +10,17 @@ test "with no air, loose cloth falls 4.9 meters in a second, even far from the o
   expect distance(cloth.positions()[0], at(0.0, height - 4.9, 0.0)) < 0.01
 }
 
+test "rounding doesn't tear cloth of strength 0.01 that's within a kilometer of the origin" {
+  near = grid(9, 6, 0.04)
+  (x, y, z) = each((999.0, 0.0, 0.0), (0.0, -999.0, 0.0), (577.0, 577.0, 577.0))
+  sheet = Sheet { ..near, positions: near.positions.map(place => moved(place, x, y, z)) }
+  pins = sheet.pins(List.filled_by(9, point => u32(point)))
+  var cloth = sheet.cloth(Material { strength: 0.01 })
+  for _ in 0..60 {
+    expect cloth.step(Scene { ..on_earth(pins), wind: breeze(0.3, 0.5, 0.15) }).splits.is_empty()
+  }
+}
+
 test "a point that no triangle uses stays where it is" {
   sheet = Sheet { positions: grid(2, 2).positions, indices: [0, 1, 2] }
   var cloth = sheet.cloth()
