@@ -193,8 +193,8 @@ int main(void) {
 **Start a seam at 0.15.** Down the middle of the default banner, that bears winds up to 6 m/s, on a pole
 or on two corners. It opens from top to bottom when a pole is pulled away at half a meter a second.
 - Default cloth can fray as that seam opens. For a clean rip, paint the rest stronger, as the example does.
-- For gales up to 12 m/s, use 0.2, since a few whip that seam past 0.15. The rest then has to be painted
-  stronger, or a pull may rip it somewhere else first, even with hems.
+- For gales up to 12 m/s, use 0.2, to allow for a rare one that whips it hard. The rest then has to be
+  painted stronger, or a pull may rip it somewhere else first, even with hems.
 - Those figures are for that one seam. Try any other in your own winds.
 
 ## Scorch it or ward it

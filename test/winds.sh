@@ -14,5 +14,5 @@ printf '%s\n' 407 568 | xargs -n 1 -P 2 $out/winds 150 1
 # These are the seams that README.md advises.
 printf '%s\n' '0.15 6 150 10 0' '0.2 12 150 10 10' | xargs -L 1 -P 2 $out/winds --sewn
 
-# These three gales open a seam of 0.15.
+# These three gales are hard on that seam. They opened one of 0.15 when the passes went just one way.
 printf '%s\n' 2166 2376 2428 | xargs -n 1 -P 2 $out/winds --sewn 0.2 12 150 1
