@@ -349,5 +349,5 @@ So are these:
 - That every call returns, and nothing panics, which would end the process. Indexes are checked as the
   library runs.
 
-The tests are in tests/ and beside the modules in src/. The scripts in test/ try the built library
-from C, and slow/table.sh takes about twelve minutes to try every row of the table.
+The tests are in tests/ and beside the modules in src/. The scripts in test/ run the programs in test/c,
+which try the built library, and slow/table.sh takes about twelve minutes to try every row of the table.

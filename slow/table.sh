@@ -1,11 +1,9 @@
 #!/bin/sh
-# Tries each row of README.md's table of settings in drawn winds, and then flies the default banner
+# Tries each row of README.md's table of settings in random winds, and then flies the default banner
 # for longer. Run it from the package's folder.
-set -eu
+. test/c/build.sh
 
-out=dist/table
-stet build --lib c cloth.stet -o $out
-cc -O2 -Wall -Wextra -Werror -iquote $out hosts/c/winds.c hosts/c/rig.c $out/libcloth.a -pthread -lm -o $out/winds
+compile_test winds
 
 awk -F '|' '$3 ~ /[0-9] by [0-9]/ { sub(" by", "", $3); print $3 $4 $5 $6 }' README.md >$out/rows
 test -s $out/rows

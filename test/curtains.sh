@@ -1,8 +1,6 @@
 #!/bin/sh
-# Draws default curtains in still air. It runs in the package's folder.
-set -eu
+# Gathers default curtains in still air.
+. test/c/build.sh
 
-out=dist/curtains
-stet build --lib c cloth.stet -o $out
-cc -O2 -Wall -Wextra -Werror -iquote $out hosts/c/curtains.c hosts/c/rig.c $out/libcloth.a -pthread -lm -o $out/curtains
+compile_test curtains
 $out/curtains

@@ -1,9 +1,6 @@
 #!/bin/sh
-# Hangs, flies, snags and hits a banner of the default material. It runs in the package's folder.
-set -eu
+# Hangs, flies, snags and hits a banner of the default material.
+. test/c/build.sh
 
-out=dist/defaults
-stet build --lib c cloth.stet -o $out
-cc -O2 -Wall -Wextra -Werror -iquote $out hosts/c/defaults.c hosts/c/rig.c $out/libcloth.a -pthread -lm -o $out/defaults
-
+compile_test defaults
 printf '%s\n' rising alternating | xargs -n 1 -P 2 $out/defaults

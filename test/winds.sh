@@ -1,10 +1,8 @@
 #!/bin/sh
-# Hangs default banners in winds that are drawn at random. It runs in the package's folder.
-set -eu
+# Hangs default banners in winds that are chosen at random.
+. test/c/build.sh
 
-out=dist/winds
-stet build --lib c cloth.stet -o $out
-cc -O2 -Wall -Wextra -Werror -iquote $out hosts/c/winds.c hosts/c/rig.c $out/libcloth.a -pthread -lm -o $out/winds
+compile_test winds
 
 printf '%s\n' 0 30 | xargs -n 1 -P 2 $out/winds 150 30
 
