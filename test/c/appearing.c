@@ -1,23 +1,12 @@
-// Tests that cloth that starts partly inside a sphere just settles, and still rips if it's snagged
-// meanwhile. Given a count and a first seed, it draws spheres that are within README.md's limits.
+// Tests that cloth just settles when a sphere appears in it, and still rips if it's snagged meanwhile.
+// Given a count and a first seed, it tries random spheres that are within README.md's limits.
 #include <math.h>
-#include <stdio.h>
 #include <stdlib.h>
-#include "rig.h"
+#include "harness.h"
 
 enum { SNAG = 526 };
 static const double ROUNDING = 1e-5;  // In meters.
 static const double MOST_SPEED = 3;   // In meters per second.
-static const cloth_Vec3 STILL_AIR = {0, 0, 0};
-
-static int failures;
-
-static void expect(bool holds, const Rig *rig, const char *what) {
-  if (holds) return;
-  failures++;
-  printf("Failed: %s. Cut %d, %d columns, first tear at tick %d.\n", what, rig->design.cut, rig->design.columns,
-         rig->first_tear);
-}
 
 static cloth_Sphere still(cloth_Vec3 center, float radius) { return (cloth_Sphere){center, center, radius}; }
 
@@ -57,21 +46,21 @@ static void snag(Cut cut, cloth_Sphere sphere) {
 
 // Returns a sphere on the cloth's face, an edge or a corner, which misses the pins. Most are as deep
 // as they may be, and half of those that aren't on the face are in the cloth's plane.
-static cloth_Sphere draw_sphere(uint64_t *state, const Rig *rig, bool is_at_top) {
+static cloth_Sphere random_sphere(uint64_t *state, const Rig *rig, bool is_at_top) {
   double most_at_top = distance(rig->pins[0].position, rig->pins[1].position) / 6;
   double width = (rig->design.columns - 1) * rig->design.spacing, height = (rig->design.rows - 1) * rig->design.spacing;
   for (;;) {
-    double radius = draw(state) < 0.2 ? draw_between(state, 1, 10) : draw_between(state, 0.02, 0.7);
-    if (is_at_top) radius = most_at_top * draw_between(state, 2, 5);
-    double depth = fmin(radius / 2, 0.15) * fmin(1, draw_between(state, 0, 4));
+    double radius = random_share(state) < 0.2 ? random_between(state, 1, 10) : random_between(state, 0.02, 0.7);
+    if (is_at_top) radius = most_at_top * random_between(state, 2, 5);
+    double depth = fmin(radius / 2, 0.15) * fmin(1, random_between(state, 0, 4));
     if (is_at_top) depth = fmin(depth, most_at_top);
 
     // It comes from a place around the cloth, and reaches the nearest part of it.
-    double x = draw_between(state, -0.4, width + 0.4), y = draw_between(state, -height - 0.4, 0.4);
+    double x = random_between(state, -0.4, width + 0.4), y = random_between(state, -height - 0.4, 0.4);
     if (is_at_top) y = fmax(0, y + 0.3);
     double near_x = fmax(0, fmin(x, width)), near_y = fmax(-height, fmin(y, 0));
-    bool is_in_plane = draw(state) < 0.5 && (x != near_x || y != near_y);
-    double z = is_in_plane ? 0 : pow(draw_between(state, -0.7, 0.7), 3);
+    bool is_in_plane = random_share(state) < 0.5 && (x != near_x || y != near_y);
+    double z = is_in_plane ? 0 : pow(random_between(state, -0.7, 0.7), 3);
     double scale = (radius - depth) / hypot(hypot(x - near_x, y - near_y), z);
     cloth_Vec3 center = {near_x + (x - near_x) * scale, near_y + (y - near_y) * scale, z * scale};
 
@@ -81,24 +70,19 @@ static cloth_Sphere draw_sphere(uint64_t *state, const Rig *rig, bool is_at_top)
   }
 }
 
-static void settle_drawn(uint64_t state) {
-  Cut cut = CUT_COUNT * draw(&state);
+static void settle_at_random(uint64_t state) {
+  Cut cut = CUT_COUNT * random_share(&state);
   static const int gaps[] = {1, 1, 1, 2, 3, 4, 6, 6, 12, 12};
-  int columns = draw(&state) < 0.3 ? 37 : 13, gap = gaps[(int)(10 * draw(&state))];
+  int columns = random_share(&state) < 0.3 ? 37 : 13, gap = gaps[(int)(10 * random_share(&state))];
   Rig rig = hang(cut, columns, gap);
-  cloth_Sphere sphere = draw_sphere(&state, &rig, gap > 1 && draw(&state) < 0.5);
+  cloth_Sphere sphere = random_sphere(&state, &rig, gap > 1 && random_share(&state) < 0.5);
   settle(rig, (cloth_SphereSlice){&sphere, 1});
 }
 
 int main(int argc, char **argv) {
   if (argc == 3) {
-    int count = atoi(argv[1]), first = atoi(argv[2]);
-    for (int seed = first; seed < first + count; seed++) {
-      int before = failures;
-      settle_drawn(seed);
-      if (failures > before) printf("That was seed %d.\n", seed);
-    }
-    return failures > 0;
+    try_seeds(atoi(argv[1]), atoi(argv[2]), settle_at_random);
+    return exit_status();
   }
 
   cloth_Sphere wearer[] = {still((cloth_Vec3){0.28f, -0.3f, -0.1f}, 0.2f), still((cloth_Vec3){0.28f, -0.55f, -0.1f}, 0.2f)};
@@ -121,5 +105,5 @@ int main(int argc, char **argv) {
   cloth_Sphere at_edge[] = {still((cloth_Vec3){0.72f, -1.06f, 0}, 0.2f), still((cloth_Vec3){0.72f, -10.81f, 0}, 10),
                             still((cloth_Vec3){1.84f, -0.64f, 0}, 0.5f)};
   for (int i = 0; i < 3; i++) settle(hang(ALL_RISING, 37, 1), (cloth_SphereSlice){&at_edge[i], 1});
-  return failures > 0;
+  return exit_status();
 }

@@ -1,16 +1,6 @@
-// Tests that a flat curtain folds when it's drawn in still air, and stays flat if it only hangs.
+// Tests that a flat curtain folds when it's gathered in still air, and stays flat if it only hangs.
 #include <math.h>
-#include <stdio.h>
-#include "rig.h"
-
-static int failures;
-
-static void expect(bool holds, const Rig *rig, const char *what) {
-  if (holds) return;
-  failures++;
-  printf("Failed: %s. Cut %d, facing %c, %zu hooks, first tear at tick %d.\n", what, rig->design.cut,
-         rig->design.faces_x ? 'x' : 'z', rig->pin_count, rig->first_tear);
-}
+#include "harness.h"
 
 // Hangs it with a hook at every `gap` points of its top row.
 static Rig hang(Design design, int gap) {
@@ -32,23 +22,23 @@ static float depth_of_folds(const Rig *rig) {
 }
 
 // Slides the hooks together over two seconds, by `share` of the width.
-static void draw_together(Design design, int gap, double share) {
+static void gather(Design design, int gap, double share) {
   Rig rig = hang(design, gap);
   for (int now = 1; now <= 300; now++) {
     for (cloth_Pin *hook = rig.pins; hook < rig.pins + rig.pin_count; hook++) {
       float *across = design.faces_x ? &hook->position.z : &hook->position.x;
       *across = hook->point * design.spacing * (1 - share * fmin(1, now / 120.0));
     }
-    step_rig(&rig, (cloth_Vec3){0, 0, 0}, NULL);
+    step_rig(&rig, STILL_AIR, NULL);
   }
-  expect(!rig.first_tear, &rig, "it stays whole when it's drawn");
-  expect(depth_of_folds(&rig) >= 0.05f, &rig, "it folds when it's drawn");
+  expect(!rig.first_tear, &rig, "it stays whole when it's gathered");
+  expect(depth_of_folds(&rig) >= 0.05f, &rig, "it folds when it's gathered");
   drop_rig(&rig);
 }
 
 static void leave_hanging(Design design, int gap) {
   Rig rig = hang(design, gap);
-  while (rig.ticks < 600) step_rig(&rig, (cloth_Vec3){0, 0, 0}, NULL);
+  while (rig.ticks < 600) step_rig(&rig, STILL_AIR, NULL);
   expect(!rig.first_tear && depth_of_folds(&rig) <= 0.001f, &rig, "it stays whole and flat if it only hangs");
   drop_rig(&rig);
 }
@@ -60,10 +50,10 @@ int main(void) {
     leave_hanging(design, 36);
     for (int turns = 0; turns < 2; turns++) {
       design.faces_x = turns;
-      draw_together(design, 6, 0.7);
-      draw_together(design, 36, 0.3);
-      draw_together(design, 2, 0.9);  // README.md says that hooks may be this close.
+      gather(design, 6, 0.7);
+      gather(design, 36, 0.3);
+      gather(design, 2, 0.9);  // README.md says that hooks may be this close.
     }
   }
-  return failures > 0;
+  return exit_status();
 }

@@ -4,27 +4,17 @@
 #include <stdio.h>
 #include <stdlib.h>
 #include <string.h>
-#include "rig.h"
+#include "harness.h"
 
 enum { TOP_LEFT = 0, TOP_MIDDLE = 18, TOP_RIGHT = 36, FREE_EDGE_MIDDLE = 480, SNAG = 536, BOTTOM_LEFT = 888 };
 enum { LONG_RUN = 1200 };  // In ticks.
-static const cloth_Vec3 STILL_AIR = {0, 0, 0};
 
-static int failures;
-
-static void expect(bool holds, const Rig *rig, cloth_Vec3 wind, const char *what) {
-  if (holds) return;
-  failures++;
-  printf("Failed: %s. Cut %d, wind (%g, %g, %g), first tear at tick %d.\n", what, rig->design.cut, wind.x, wind.y,
-         wind.z, rig->first_tear);
-}
-
-static void hang(Cut cut, uint32_t corner, uint32_t other, cloth_Vec3 wind) {
+static void hang_by_corners(Cut cut, uint32_t corner, uint32_t other, cloth_Vec3 wind) {
   Rig rig = make_rig(default_banner(cut));
   pin_point(&rig, corner);
   pin_point(&rig, other);
   while (rig.ticks < LONG_RUN) step_rig(&rig, wind, NULL);
-  expect(!rig.first_tear, &rig, wind, "it stays whole on two corners");
+  expect(!rig.first_tear, &rig, "it stays whole on two corners");
   drop_rig(&rig);
 }
 
@@ -43,8 +33,8 @@ static void fly(Cut cut, float speed, float least_swing, float least_pace) {
     low = fminf(low, z);
     high = fmaxf(high, z);
   }
-  expect(!rig.first_tear, &rig, wind, "it stays whole on a pole");
-  expect(high - low >= least_swing && pace >= least_pace, &rig, wind, "it flaps");
+  expect(!rig.first_tear, &rig, "it stays whole on a pole");
+  expect(high - low >= least_swing && pace >= least_pace, &rig, "it flaps");
   drop_rig(&rig);
 }
 
@@ -56,8 +46,8 @@ static void snag(Cut cut) {
     hook->position = (cloth_Vec3){0.72f, -0.56f, now / 120.0f};
     step_rig(&rig, STILL_AIR, NULL);
   }
-  expect(rig.first_tear && rig.first_tear <= 60, &rig, STILL_AIR, "a snag rips it within a second");
-  expect(piece_at(&rig, SNAG) != piece_at(&rig, TOP_MIDDLE), &rig, STILL_AIR, "a snag tears a piece off");
+  expect(rig.first_tear && rig.first_tear <= 60, &rig, "a snag rips it within a second");
+  expect(piece_at(&rig, SNAG) != piece_at(&rig, TOP_MIDDLE), &rig, "a snag tears a piece off");
   drop_rig(&rig);
 }
 
@@ -69,7 +59,7 @@ static void hit(Cut cut) {
     cloth_Sphere ball = {{0.7f, -0.5f, 1 - (now - 1) * 4 / 60.0f}, {0.7f, -0.5f, 1 - now * 4 / 60.0f}, 0.12f};
     step_rig(&rig, STILL_AIR, &ball);
   }
-  expect(rig.first_tear >= 14, &rig, STILL_AIR, "a ball rips it");  // That's when the ball gets there.
+  expect(rig.first_tear >= 14, &rig, "a ball rips it");  // That's when the ball gets there.
   drop_rig(&rig);
 }
 
@@ -81,20 +71,18 @@ int main(int argc, char **argv) {
 
   Cut cut = strcmp(argv[1], "rising") == 0 ? ALL_RISING : ALTERNATING;
   cloth_Material material = cloth_default_material();
-  if (material.strength != 0.25f || material.ticks_to_tear != 2) {
-    puts("Failed: by default, it tears after 2 ticks beyond a strain of 0.25.");
-    failures++;
-  }
+  expect(material.strength == 0.25f && material.ticks_to_tear == 2, NULL,
+         "it tears after 2 ticks beyond a strain of 0.25");
 
-  hang(cut, TOP_LEFT, BOTTOM_LEFT, STILL_AIR);
-  hang(cut, TOP_LEFT, BOTTOM_LEFT, (cloth_Vec3){6, 0, 0.6f});
-  hang(cut, TOP_LEFT, TOP_RIGHT, (cloth_Vec3){6, 0, 0.6f});
-  hang(cut, TOP_LEFT, TOP_RIGHT, (cloth_Vec3){0, 0, 3});
+  hang_by_corners(cut, TOP_LEFT, BOTTOM_LEFT, STILL_AIR);
+  hang_by_corners(cut, TOP_LEFT, BOTTOM_LEFT, (cloth_Vec3){6, 0, 0.6f});
+  hang_by_corners(cut, TOP_LEFT, TOP_RIGHT, (cloth_Vec3){6, 0, 0.6f});
+  hang_by_corners(cut, TOP_LEFT, TOP_RIGHT, (cloth_Vec3){0, 0, 3});
   fly(cut, 0.5f, 0, 0);
   fly(cut, 2, 0, 0);
   fly(cut, 6, 0.3f, 6);
   fly(cut, 12, 0, 0);
   snag(cut);
   hit(cut);
-  return failures > 0;
+  return exit_status();
 }

@@ -2,7 +2,7 @@
 #include <stdio.h>
 #include <stdlib.h>
 #include <time.h>
-#include "rig.h"
+#include "harness.h"
 
 enum { MINUTE = 3600 };  // In ticks.
 
@@ -38,7 +38,7 @@ static double median(double times[MINUTE]) {
 }
 
 // One panel's tenth minute and another's first take turns, so that a busy machine slows both alike.
-static bool keeps_its_pace(int size) {
+static void keep_pace(int size) {
   Rig rested = make_panel(size), fresh = make_panel(size);
   while (rested.ticks < 9 * MINUTE) timed_step(&rested);
 
@@ -51,11 +51,10 @@ static bool keeps_its_pace(int size) {
   drop_rig(&rested);
   drop_rig(&fresh);
   printf("A step of %d by %d points takes %.3f ms, and then %.3f ms.\n", size, size, median(first), median(tenth));
-  return median(tenth) <= 1.5 * median(first);
+  expect(median(tenth) <= 1.5 * median(first), NULL, "it keeps its pace");
 }
 
 int main(void) {
-  int failures = 0;
-  for (int size = 4; size <= 5; size++) failures += !keeps_its_pace(size);
-  return failures > 0;
+  for (int size = 4; size <= 5; size++) keep_pace(size);
+  return exit_status();
 }

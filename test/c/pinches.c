@@ -1,20 +1,10 @@
 // Tests that a banner stays whole when a hand presses it against a body, and still rips if it's
 // snagged meanwhile.
 #include <math.h>
-#include <stdio.h>
-#include "rig.h"
+#include "harness.h"
 
 enum { SNAG = 526 };
 static const double ROUNDING = 1e-5;  // In meters.
-
-static int failures;
-
-static void expect(bool holds, const Rig *rig, float hand_radius, const char *what) {
-  if (holds) return;
-  failures++;
-  printf("Failed: %s. Cut %d, hand of radius %g, first tear at tick %d.\n", what, rig->design.cut, hand_radius,
-         rig->first_tear);
-}
 
 // The hand overlaps the body by 2 cm from tick 60 to tick 120, and is clear of it from tick 130.
 static cloth_Vec3 hand_at(float radius, int now) {
@@ -30,16 +20,16 @@ static void pinch(Cut cut, float hand_radius, bool is_snagged) {
   for (int now = 1; now <= 180; now++) {
     if (hook) hook->position = (cloth_Vec3){0.32f, -0.56f, now / 120.0f};
     cloth_Sphere hand = {hand_at(hand_radius, now - 1), hand_at(hand_radius, now), hand_radius};
-    step_among(&rig, (cloth_Vec3){0, 0, 0}, (cloth_SphereSlice){(cloth_Sphere[]){body, hand}, 2});
+    step_among(&rig, STILL_AIR, (cloth_SphereSlice){(cloth_Sphere[]){body, hand}, 2});
     double overlap = fmax(0, body.radius + hand.radius - distance(body.to, hand.to));
     was_too_deep |= fmax(depth_in(&rig, body), depth_in(&rig, hand)) > overlap + ROUNDING;
   }
 
-  expect(!was_too_deep, &rig, hand_radius, "no point is deeper in a sphere than the two overlap");
+  expect(!was_too_deep, &rig, "no point is deeper than the body and a hand of radius %g overlap", hand_radius);
   if (is_snagged) {
-    expect(rig.first_tear && rig.first_tear <= 120, &rig, hand_radius, "a snag rips it");
+    expect(rig.first_tear && rig.first_tear <= 120, &rig, "a snag rips it");
   } else {
-    expect(!rig.first_tear, &rig, hand_radius, "it stays whole");
+    expect(!rig.first_tear, &rig, "it stays whole under a hand of radius %g", hand_radius);
   }
   drop_rig(&rig);
 }
@@ -50,5 +40,5 @@ int main(void) {
     pinch(cut, 0.2f, false);
     pinch(cut, 0.06f, true);
   }
-  return failures > 0;
+  return exit_status();
 }

@@ -39,7 +39,7 @@ int main(int argc, char **argv) {
   size_t openings = 0, pieces = 0;
   for (int now = 1; now <= TICKS; now++) {
     cloth_Sphere ball = {{width / 2, -width / 2, speed * (now - 12)}, {width / 2, -width / 2, speed * (now - 11)}, width / 4};
-    step_rig(&rig, (cloth_Vec3){0, 0, 0}, &ball);
+    step_rig(&rig, STILL_AIR, &ball);
     for (size_t i = 0; i < rig.last.splits.size; i++, openings++) assert(rig.last.splits.data[i].is_opening);
     for (size_t i = 0; i < rig.last.pieces.size; i++, pieces++) {
       assert(rig.last.pieces.data[i].triangles.size % (2 * PATCH * PATCH) == 0);

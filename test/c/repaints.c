@@ -10,7 +10,7 @@
 #include "rig.h"
 
 enum { COLUMNS = 37, ROWS = 25, POINTS = COLUMNS * ROWS, HEM = 4 };
-static const cloth_Vec3 STILL_AIR = {0, 0, 0}, WIND = {6, 0, 0.6f};
+static const cloth_Vec3 WIND = {6, 0, 0.6f};
 
 static void repaint(Rig *rig, const cloth_PointStrength *entries, size_t count) {
   cloth_NothingOrBadRepaint result = cloth_Cloth_repaint(&rig->cloth, (cloth_PointStrengthSlice){entries, count});

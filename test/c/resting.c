@@ -1,12 +1,11 @@
 // Tests that default cloth that only hangs from still pins, in still air, comes to rest and stays so.
-// Given a count and a first seed, it draws the shapes.
+// Given a count and a first seed, it tries random shapes.
 #undef NDEBUG
 #include <assert.h>
 #include <math.h>
-#include <stdio.h>
 #include <stdlib.h>
 #include <string.h>
-#include "rig.h"
+#include "harness.h"
 
 enum { MOST_POINTS = 40 * 20, RESTS_FROM = 601 };
 static const double RESTING_SPEED = 0.01;  // In meters per second.
@@ -38,7 +37,7 @@ static cloth_Cloth make_skirt(Skirt skirt) {
 
     uint32_t d = row * skirt.columns + (column + 1) % skirt.columns, b = a + skirt.columns, c = d + skirt.columns;
     uint32_t squares[2][6] = {{a, b, d, d, b, c}, {a, b, c, a, c, d}};
-    int cuts[] = {[CHECKERED] = row + column, [MATCHING] = 0, [STRIPED] = row, [SCATTERED] = 2 * draw(&state)};
+    int cuts[] = {[CHECKERED] = row + column, [MATCHING] = 0, [STRIPED] = row, [SCATTERED] = 2 * random_share(&state)};
     for (int k = 0; k < 6; k++) indices[index_count++] = squares[cuts[skirt.diagonals] % 2][k];
   }
 
@@ -49,7 +48,7 @@ static cloth_Cloth make_skirt(Skirt skirt) {
   return made.ok;
 }
 
-static bool comes_to_rest(Skirt skirt, int ticks) {
+static void come_to_rest(Skirt skirt, int ticks) {
   cloth_Cloth cloth = make_skirt(skirt);
   cloth_Pin pins[MOST_POINTS];
   size_t pin_count = 0;
@@ -72,33 +71,31 @@ static bool comes_to_rest(Skirt skirt, int ticks) {
   }
 
   cloth_drop_Cloth(&cloth);
-  if (fastest > RESTING_SPEED) printf("%d rows of %d points moved at %.3f m/s.\n", skirt.rows, skirt.columns, fastest);
-  return fastest <= RESTING_SPEED;
+  expect(fastest <= RESTING_SPEED, NULL, "%d rows of %d points rest, but moved at %.3f m/s", skirt.rows, skirt.columns,
+         fastest);
 }
 
-static Skirt draw_skirt(uint64_t state) {
+static Skirt random_skirt(uint64_t state) {
   Skirt skirt = {0};
-  skirt.columns = 2 * (int)draw_between(&state, 4, 21);
-  skirt.rows = draw_between(&state, 3, 15);
-  skirt.left_open = fmax(0, draw_between(&state, -1, 1));
-  skirt.radius = skirt.columns * draw_between(&state, 0.025, 0.06) / (2 * M_PI * (1 - skirt.left_open));
-  skirt.flare = fmax(0, draw_between(&state, -0.02, 0.012));
-  skirt.diagonals = fmax(0, draw_between(&state, -2, 4));
-  skirt.skipped = fmax(0, draw_between(&state, -4, 4));
-  skirt.is_puffed = draw(&state) < 0.5;
-  skirt.is_weightless = draw(&state) < 0.2;
+  skirt.columns = 2 * (int)random_between(&state, 4, 21);
+  skirt.rows = random_between(&state, 3, 15);
+  skirt.left_open = fmax(0, random_between(&state, -1, 1));
+  skirt.radius = skirt.columns * random_between(&state, 0.025, 0.06) / (2 * M_PI * (1 - skirt.left_open));
+  skirt.flare = fmax(0, random_between(&state, -0.02, 0.012));
+  skirt.diagonals = fmax(0, random_between(&state, -2, 4));
+  skirt.skipped = fmax(0, random_between(&state, -4, 4));
+  skirt.is_puffed = random_share(&state) < 0.5;
+  skirt.is_weightless = random_share(&state) < 0.2;
   return skirt;
 }
 
-static int hang_drawn(int count, int first) {
-  int failures = 0;
-  for (int seed = first; seed < first + count; seed++) failures += !comes_to_rest(draw_skirt(seed), 1200);
-  printf("%d of %d drawn skirts and capes kept moving.\n", failures, count);
-  return failures > 0;
-}
+static void rest_at_random(uint64_t seed) { come_to_rest(random_skirt(seed), 1200); }
 
 int main(int argc, char **argv) {
-  if (argc == 3) return hang_drawn(atoi(argv[1]), atoi(argv[2]));
+  if (argc == 3) {
+    try_seeds(atoi(argv[1]), atoi(argv[2]), rest_at_random);
+    return exit_status();
+  }
 
   Skirt skirts[] = {
       {.columns = 24, .rows = 10, .radius = 0.15},
@@ -108,7 +105,6 @@ int main(int argc, char **argv) {
       {.columns = 24, .rows = 10, .radius = 0.15, .is_puffed = true, .is_weightless = true},
   };
 
-  int failures = 0;
-  for (size_t i = 0; i < sizeof skirts / sizeof *skirts; i++) failures += !comes_to_rest(skirts[i], 3600);
-  return failures > 0;
+  for (size_t i = 0; i < sizeof skirts / sizeof *skirts; i++) come_to_rest(skirts[i], 3600);
+  return exit_status();
 }

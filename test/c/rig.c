@@ -2,6 +2,7 @@
 #include "rig.h"
 #include <assert.h>
 #include <math.h>
+#include <stdio.h>
 #include <stdlib.h>
 #include <string.h>
 
@@ -51,6 +52,14 @@ void drop_rig(Rig *rig) {
   free(rig->pins);
 }
 
+void print_rig(const Rig *rig) {
+  printf("  %d by %d points, cut %d, facing %c, with %zu pins", rig->design.columns, rig->design.rows, rig->design.cut,
+         rig->design.faces_x ? 'x' : 'z', rig->pin_count);
+  if (rig->pin_count > 0) printf(" from %u to %u", rig->pins[0].point, rig->pins[rig->pin_count - 1].point);
+  printf(", in a wind of (%g, %g, %g). First tear at tick %d.\n", rig->wind.x, rig->wind.y, rig->wind.z,
+         rig->first_tear);
+}
+
 cloth_Pin *pin_point(Rig *rig, uint32_t point) {
   rig->pins[rig->pin_count] = (cloth_Pin){.point = point, .position = home(&rig->design, point)};
   return &rig->pins[rig->pin_count++];
@@ -84,6 +93,7 @@ void step_among(Rig *rig, cloth_Vec3 wind, cloth_SphereSlice spheres) {
 
   if (rig->ticks++ > 0) cloth_drop_Tick(&rig->last);
   rig->last = tick.ok;
+  rig->wind = wind;
   if (!rig->first_tear && tick.ok.splits.size > 0) rig->first_tear = rig->ticks;
 }
 
@@ -107,18 +117,4 @@ uint32_t piece_at(const Rig *rig, uint32_t point) {
     if (indices.data[corner] == point) return cloth_Cloth_piece_numbers(&rig->cloth).data[corner / 3];
   }
   abort();
-}
-
-double draw(uint64_t *state) {
-  uint64_t bits = *state += 0x9e3779b97f4a7c15;
-  bits = (bits ^ bits >> 30) * 0xbf58476d1ce4e5b9;
-  bits = (bits ^ bits >> 27) * 0x94d049bb133111eb;
-  return ((bits ^ bits >> 31) >> 11) * 0x1p-53;
-}
-
-double draw_between(uint64_t *state, double low, double high) { return low + (high - low) * draw(state); }
-
-cloth_Vec3 draw_vector(uint64_t *state, double length) {
-  double z = draw_between(state, -1, 1), angle = 2 * M_PI * draw(state), across = sqrt(1 - z * z);
-  return (cloth_Vec3){length * across * cos(angle), length * across * sin(angle), length * z};
 }

@@ -2,6 +2,8 @@
 #pragma once
 #include "cloth.h"
 
+static const cloth_Vec3 STILL_AIR = {0, 0, 0};
+
 // How the squares are cut. A rising diagonal goes from the bottom left to the top right.
 typedef enum { ALL_RISING, ALTERNATING, ALL_FALLING, ALTERNATING_FROM_RISING, CUT_COUNT } Cut;
 
@@ -23,6 +25,7 @@ typedef struct {
   int ticks;       // How many it has been stepped.
   int first_tear;  // The tick in which a point first split, or 0.
   double speed;    // How far the fastest point moved in the latest step after the first, times 60.
+  cloth_Vec3 wind;  // What the latest step was given.
   cloth_Tick last;  // What the latest step returned.
 } Rig;
 
@@ -32,6 +35,7 @@ Design default_banner(Cut cut);
 Rig make_rig(Design design);
 Rig make_tailored_rig(Design design, const cloth_Tailoring *tailoring);
 void drop_rig(Rig *rig);
+void print_rig(const Rig *rig);
 
 // Holds a point where it started. The pin that's returned may be moved.
 cloth_Pin *pin_point(Rig *rig, uint32_t point);
@@ -50,10 +54,3 @@ double depth_in(const Rig *rig, cloth_Sphere sphere);
 double distance(cloth_Vec3 a, cloth_Vec3 b);
 
 uint32_t piece_at(const Rig *rig, uint32_t point);
-
-// Returns a number from 0 up to 1. This is SplitMix64, so a seed means the same on every machine.
-double draw(uint64_t *state);
-double draw_between(uint64_t *state, double low, double high);
-
-// Returns a vector of this length, in any direction.
-cloth_Vec3 draw_vector(uint64_t *state, double length);

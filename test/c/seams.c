@@ -6,7 +6,6 @@
 #include "rig.h"
 
 enum { COLUMNS = 37, ROWS = 25, POINTS = COLUMNS * ROWS, MIDDLE = 18, HEM = 4 };
-static const cloth_Vec3 STILL_AIR = {0, 0, 0};
 
 static bool is_in_hem(uint32_t point) { return point % COLUMNS < HEM || point % COLUMNS >= COLUMNS - HEM; }
 

@@ -2,12 +2,11 @@
 // and prints how long a step took. The argument is the number of points along a side.
 #undef NDEBUG
 #include <assert.h>
-#include <math.h>
 #include <stdio.h>
 #include <stdlib.h>
 #include <string.h>
 #include <time.h>
-#include "cloth.h"
+#include "rig.h"
 
 enum { TICKS = 90, SPHERES = 4 };
 static const float SPACING = 0.04f;
@@ -19,11 +18,6 @@ typedef struct {
   uint32_t *indices, *piece_numbers, *overstretched_for;
   int *last_weak;  // The latest tick in which each point was the end of a side that was due to tear.
 } Engine;
-
-static double distance(cloth_Vec3 a, cloth_Vec3 b) {
-  double x = (double)a.x - b.x, y = (double)a.y - b.y, z = (double)a.z - b.z;
-  return sqrt(x * x + y * y + z * z);
-}
 
 static Engine make_curtain(uint32_t side) {
   size_t count = (size_t)(side - 1) * (side - 1) * 6, filled = 0;

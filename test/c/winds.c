@@ -1,4 +1,4 @@
-// Tests that a banner that only hangs or flaps doesn't tear. Each seed draws how its squares are
+// Tests that a banner that only hangs or flaps doesn't tear. Each seed picks how its squares are
 // cut, where it's held, and a wind from any direction, which may come only after a calm. So that
 // rubber can't pass, the banner also has to rip when it's snagged. With --sewn, it has a seam down
 // its middle, which mustn't open in winds up to the speed that's given.
@@ -6,20 +6,27 @@
 #include <stdio.h>
 #include <stdlib.h>
 #include <string.h>
-#include "rig.h"
+#include "harness.h"
 
 // The strongest winds that a banner has to bear, in meters per second.
 static const double ON_TWO_CORNERS = 6, ON_A_POLE = 12;
 
 // Half of the winds are at the limit. A third blow square to the cloth, which loads it the most.
-static cloth_Vec3 draw_wind(uint64_t *state, double limit) {
-  double speed = fmin(2 * draw(state), 1) * limit;
-  double z = fmax(-1, fmin(3 * draw(state) - 1.5, 1)), angle = 2 * M_PI * draw(state);
+static cloth_Vec3 random_wind(uint64_t *state, double limit) {
+  double speed = fmin(2 * random_share(state), 1) * limit;
+  double z = fmax(-1, fmin(3 * random_share(state) - 1.5, 1)), angle = 2 * M_PI * random_share(state);
   double along = speed * sqrt(1 - z * z);
   return (cloth_Vec3){along * cos(angle), along * sin(angle), speed * z};
 }
 
-typedef struct { float strength; double most_wind; } Sewing;
+// What the arguments ask for.
+static struct {
+  Design design;
+  int ticks;
+  bool is_sewn;
+  float seam_strength;
+  double most_wind;
+} options = {.most_wind = INFINITY};
 
 static Rig make_sewn_rig(Design design, float strength) {
   uint32_t chain[design.rows];
@@ -28,11 +35,11 @@ static Rig make_sewn_rig(Design design, float strength) {
   return make_tailored_rig(design, &(cloth_Tailoring){.seams = {&seam, 1}});
 }
 
-// `sewing` may be NULL.
-static bool stays_whole(Design design, const Sewing *sewing, int seed, int ticks) {
+static void fly_at_random(uint64_t seed) {
   uint64_t state = seed;
-  design.cut = CUT_COUNT * draw(&state);
-  Rig rig = sewing ? make_sewn_rig(design, sewing->strength) : make_rig(design);
+  Design design = options.design;
+  design.cut = CUT_COUNT * random_share(&state);
+  Rig rig = options.is_sewn ? make_sewn_rig(design, options.seam_strength) : make_rig(design);
 
   // Any ten seeds in a row try each of the six pairs of corners, and a pole along each edge.
   static const int pairs[6][2] = {{0, 1}, {0, 2}, {0, 3}, {1, 2}, {1, 3}, {2, 3}};
@@ -46,35 +53,30 @@ static bool stays_whole(Design design, const Sewing *sewing, int seed, int ticks
     pin_row(&rig, hold == 8 ? 0 : rows - 1);
   }
 
-  cloth_Vec3 wind = draw_wind(&state, fmin(hold < 6 ? ON_TWO_CORNERS : ON_A_POLE, sewing ? sewing->most_wind : INFINITY));
-  int calm = fmax(0, 120 * draw(&state) - 60);
-  while (rig.ticks < ticks && !rig.first_tear) step_rig(&rig, rig.ticks < calm ? (cloth_Vec3){0, 0, 0} : wind, NULL);
+  cloth_Vec3 wind = random_wind(&state, fmin(hold < 6 ? ON_TWO_CORNERS : ON_A_POLE, options.most_wind));
+  int calm = fmax(0, 120 * random_share(&state) - 60);
+  while (rig.ticks < options.ticks && !rig.first_tear) step_rig(&rig, rig.ticks < calm ? STILL_AIR : wind, NULL);
 
-  if (rig.first_tear) {
-    printf("Seed %d tore at tick %d: cut %d, %zu pins from %u to %u, wind (%.1f, %.1f, %.1f) after %d ticks.\n", seed,
-           rig.first_tear, design.cut, rig.pin_count, rig.pins[0].point, rig.pins[rig.pin_count - 1].point, wind.x,
-           wind.y, wind.z, calm);
-  }
+  expect(!rig.first_tear, &rig, "it stays whole, after %d ticks of calm", calm);
   drop_rig(&rig);
-  return !rig.first_tear;
 }
 
 // Hangs it from its top row, and pulls its middle out at half of its height a second.
-static bool rips_when_snagged(Design design) {
+static void snag(Design design) {
   Rig rig = make_rig(design);
   pin_row(&rig, 0);
   cloth_Pin *hook = pin_point(&rig, design.rows / 2 * design.columns + design.columns / 2);
   while (rig.ticks < 60 && !rig.first_tear) {
     hook->position.z += (design.rows - 1) * design.spacing / 120;
-    step_rig(&rig, (cloth_Vec3){0, 0, 0}, NULL);
+    step_rig(&rig, STILL_AIR, NULL);
   }
+  expect(rig.first_tear, &rig, "a snag rips it");
   drop_rig(&rig);
-  return rig.first_tear;
 }
 
 int main(int argc, char **argv) {
-  bool is_sewn = argc == 7 && strcmp(argv[1], "--sewn") == 0;
-  if (argc != 4 && argc != 9 && !is_sewn) {
+  options.is_sewn = argc == 7 && strcmp(argv[1], "--sewn") == 0;
+  if (argc != 4 && argc != 9 && !options.is_sewn) {
     fprintf(stderr, "usage: winds [--sewn STRENGTH WIND | COLUMNS ROWS SPACING STIFFNESS SUBSTEPS]"
                     " TICKS SEED_COUNT FIRST_SEED\n");
     return 2;
@@ -89,12 +91,14 @@ int main(int argc, char **argv) {
     design.material.substeps = atoi(argv[5]);
   }
 
-  const Sewing *sewing = is_sewn ? &(Sewing){atof(argv[2]), atof(argv[3])} : NULL;
-  int ticks = atoi(argv[argc - 3]), count = atoi(argv[argc - 2]), first = atoi(argv[argc - 1]), torn = 0;
-  for (int seed = first; seed < first + count; seed++) torn += !stays_whole(design, sewing, seed, ticks);
-  printf("%d of %d banners tore.\n", torn, count);
+  options.design = design;
+  options.ticks = atoi(argv[argc - 3]);
+  if (options.is_sewn) {
+    options.seam_strength = atof(argv[2]);
+    options.most_wind = atof(argv[3]);
+  }
 
-  bool rips = rips_when_snagged(design);
-  if (!rips) puts("A snag didn't rip it.");
-  return torn > 0 || !rips;
+  try_seeds(atoi(argv[argc - 2]), atoi(argv[argc - 1]), fly_at_random);
+  snag(design);
+  return exit_status();
 }
