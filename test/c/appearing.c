@@ -2,6 +2,7 @@
 // Given a count and a first seed, it tries random spheres that are within README.md's limits.
 #include <math.h>
 #include <stdlib.h>
+#include "banners.h"
 #include "harness.h"
 
 enum { SNAG = 526 };
@@ -10,13 +11,10 @@ static const double MOST_SPEED = 3;   // In meters per second.
 
 static cloth_Sphere still(cloth_Vec3 center, float radius) { return (cloth_Sphere){center, center, radius}; }
 
-// Hangs it with a hook at every `gap` points of its top row.
-static Rig hang(Cut cut, int columns, int gap) {
+static Design cape(Cut cut, int columns) {
   Design design = default_banner(cut);
   design.columns = columns;
-  Rig rig = make_rig(design);
-  for (int column = 0; column < columns; column += gap) pin_point(&rig, column);
-  return rig;
+  return design;
 }
 
 static void settle(Rig rig, cloth_SphereSlice spheres) {
@@ -34,7 +32,7 @@ static void settle(Rig rig, cloth_SphereSlice spheres) {
 }
 
 static void snag(Cut cut, cloth_Sphere sphere) {
-  Rig rig = hang(cut, 37, 1);
+  Rig rig = hang_banner(default_banner(cut), 1);
   cloth_Pin *hook = pin_point(&rig, SNAG);
   while (rig.ticks < 60) {
     hook->position.z += 1 / 120.0f;
@@ -46,9 +44,9 @@ static void snag(Cut cut, cloth_Sphere sphere) {
 
 // Returns a sphere on the cloth's face, an edge or a corner, which misses the pins. Most are as deep
 // as they may be, and half of those that aren't on the face are in the cloth's plane.
-static cloth_Sphere random_sphere(uint64_t *state, const Rig *rig, bool is_at_top) {
+static cloth_Sphere random_sphere(uint64_t *state, Design design, const Rig *rig, bool is_at_top) {
   double most_at_top = distance(rig->pins[0].position, rig->pins[1].position) / 6;
-  double width = (rig->design.columns - 1) * rig->design.spacing, height = (rig->design.rows - 1) * rig->design.spacing;
+  double width = (design.columns - 1) * design.spacing, height = (design.rows - 1) * design.spacing;
   for (;;) {
     double radius = random_share(state) < 0.2 ? random_between(state, 1, 10) : random_between(state, 0.02, 0.7);
     if (is_at_top) radius = most_at_top * random_between(state, 2, 5);
@@ -73,9 +71,10 @@ static cloth_Sphere random_sphere(uint64_t *state, const Rig *rig, bool is_at_to
 static void settle_at_random(uint64_t state) {
   Cut cut = CUT_COUNT * random_share(&state);
   static const int gaps[] = {1, 1, 1, 2, 3, 4, 6, 6, 12, 12};
-  int columns = random_share(&state) < 0.3 ? 37 : 13, gap = gaps[(int)(10 * random_share(&state))];
-  Rig rig = hang(cut, columns, gap);
-  cloth_Sphere sphere = random_sphere(&state, &rig, gap > 1 && random_share(&state) < 0.5);
+  int columns = random_share(&state) < 0.3 ? COLUMNS : 13, gap = gaps[(int)(10 * random_share(&state))];
+  Design design = cape(cut, columns);
+  Rig rig = hang_banner(design, gap);
+  cloth_Sphere sphere = random_sphere(&state, design, &rig, gap > 1 && random_share(&state) < 0.5);
   settle(rig, (cloth_SphereSlice){&sphere, 1});
 }
 
@@ -85,25 +84,26 @@ int main(int argc, char **argv) {
     return exit_status();
   }
 
-  cloth_Sphere wearer[] = {still((cloth_Vec3){0.28f, -0.3f, -0.1f}, 0.2f), still((cloth_Vec3){0.28f, -0.55f, -0.1f}, 0.2f)};
+  cloth_Sphere wearer[] = {still((cloth_Vec3){0.28f, -0.3f, -0.1f}, 0.2f),
+                           still((cloth_Vec3){0.28f, -0.55f, -0.1f}, 0.2f)};
   cloth_Sphere boulder = still((cloth_Vec3){0.71f, -0.47f, -0.15f}, 0.3f);
   cloth_Sphere among_seven_hooks = still((cloth_Vec3){0.6f, 0, -0.06f}, 0.12f);
   cloth_Sphere among_four_hooks = still((cloth_Vec3){0.65f, 0, -0.08f}, 0.16f);
   for (Cut cut = ALL_RISING; cut <= ALTERNATING; cut++) {
-    settle(hang(cut, 15, 1), (cloth_SphereSlice){wearer, 2});
-    settle(hang(cut, 37, 1), (cloth_SphereSlice){&boulder, 1});
-    settle(hang(cut, 37, 6), (cloth_SphereSlice){&among_seven_hooks, 1});
-    settle(hang(cut, 37, 12), (cloth_SphereSlice){&among_four_hooks, 1});
+    settle(hang_banner(cape(cut, 15), 1), (cloth_SphereSlice){wearer, 2});
+    settle(hang_banner(default_banner(cut), 1), (cloth_SphereSlice){&boulder, 1});
+    settle(hang_banner(default_banner(cut), 6), (cloth_SphereSlice){&among_seven_hooks, 1});
+    settle(hang_banner(default_banner(cut), 12), (cloth_SphereSlice){&among_four_hooks, 1});
     snag(cut, boulder);
   }
 
   // This one catches just the side of a cape, which then snaps into a fold.
   cloth_Sphere shoulder = still((cloth_Vec3){0, -0.72f, -0.139f}, 0.278f);
-  settle(hang(ALL_RISING, 15, 1), (cloth_SphereSlice){&shoulder, 1});
+  settle(hang_banner(cape(ALL_RISING, 15), 1), (cloth_SphereSlice){&shoulder, 1});
 
   // These are in the cloth's plane: a ball under its hem, a floor, and a ball at its side.
   cloth_Sphere at_edge[] = {still((cloth_Vec3){0.72f, -1.06f, 0}, 0.2f), still((cloth_Vec3){0.72f, -10.81f, 0}, 10),
                             still((cloth_Vec3){1.84f, -0.64f, 0}, 0.5f)};
-  for (int i = 0; i < 3; i++) settle(hang(ALL_RISING, 37, 1), (cloth_SphereSlice){&at_edge[i], 1});
+  for (int i = 0; i < 3; i++) settle(hang_banner(default_banner(ALL_RISING), 1), (cloth_SphereSlice){&at_edge[i], 1});
   return exit_status();
 }

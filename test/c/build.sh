@@ -13,4 +13,4 @@ compile() {
 }
 
 # Makes $out/NAME from test/c/NAME.c, and the code that the tests share.
-compile_test() { compile "$1" "test/c/$1.c" test/c/harness.c test/c/rig.c; }
+compile_test() { compile "$1" "test/c/$1.c" test/c/banners.c test/c/harness.c test/c/rig.c; }

@@ -2,13 +2,13 @@
 // Given a count and a first seed, it tries random corners, movements and winds.
 #include <math.h>
 #include <stdlib.h>
+#include "banners.h"
 #include "harness.h"
 
-enum { TOP_LEFT = 0, TOP_RIGHT = 36, BOTTOM_LEFT = 888, BOTTOM_RIGHT = 924 };
 static const cloth_Vec3 HEAD_WIND = {0, 0, 6};
 
 static void tremble(float x_in_odd_ticks) {
-  Rig rig = make_rig(default_banner(ALL_RISING));
+  Rig rig = make_banner(default_banner(ALL_RISING));
   pin_point(&rig, TOP_LEFT);
   cloth_Pin *right = pin_point(&rig, TOP_RIGHT);
   for (int now = 1; now <= 600 && !rig.first_tear; now++) {
@@ -20,7 +20,7 @@ static void tremble(float x_in_odd_ticks) {
 }
 
 static void come_together(void) {
-  Rig rig = make_rig(default_banner(ALL_RISING));
+  Rig rig = make_banner(default_banner(ALL_RISING));
   cloth_Pin *left = pin_point(&rig, TOP_LEFT), *right = pin_point(&rig, TOP_RIGHT);
   for (int now = 1; now <= 600 && !rig.first_tear; now++) {
     double inward = 0.05 * fmin(1, now / 60.0);
@@ -38,7 +38,7 @@ static void fly_at_random(uint64_t state) {
   static const uint32_t pairs[6][2] = {{TOP_LEFT, TOP_RIGHT},    {TOP_LEFT, BOTTOM_LEFT},   {TOP_LEFT, BOTTOM_RIGHT},
                                        {TOP_RIGHT, BOTTOM_LEFT}, {TOP_RIGHT, BOTTOM_RIGHT}, {BOTTOM_LEFT, BOTTOM_RIGHT}};
   const uint32_t *pair = pairs[state % 6];
-  Rig rig = make_rig(default_banner(CUT_COUNT * random_share(&state)));
+  Rig rig = make_banner(default_banner(CUT_COUNT * random_share(&state)));
   cloth_Vec3 homes[2];
   for (int k = 0; k < 2; k++) homes[k] = pin_point(&rig, pair[k])->position;
 

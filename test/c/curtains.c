@@ -1,20 +1,14 @@
 // Tests that a flat curtain folds when it's gathered in still air, and stays flat if it only hangs.
 #include <math.h>
+#include "banners.h"
 #include "harness.h"
 
-// Hangs it with a hook at every `gap` points of its top row.
-static Rig hang(Design design, int gap) {
-  Rig rig = make_rig(design);
-  for (int column = 0; column < design.columns; column += gap) pin_point(&rig, column);
-  return rig;
-}
-
 // Returns how far it is from the front of the folds to their back.
-static float depth_of_folds(const Rig *rig) {
+static float depth_of_folds(const Rig *rig, Design design) {
   cloth_Vec3Slice positions = cloth_Cloth_positions(&rig->cloth);
   float low = INFINITY, high = -INFINITY;
   for (size_t point = 0; point < positions.size; point++) {
-    float out = rig->design.faces_x ? positions.data[point].x : positions.data[point].z;
+    float out = design.faces_x ? positions.data[point].x : positions.data[point].z;
     low = fminf(low, out);
     high = fmaxf(high, out);
   }
@@ -23,7 +17,7 @@ static float depth_of_folds(const Rig *rig) {
 
 // Slides the hooks together over two seconds, by `share` of the width.
 static void gather(Design design, int gap, double share) {
-  Rig rig = hang(design, gap);
+  Rig rig = hang_banner(design, gap);
   for (int now = 1; now <= 300; now++) {
     for (cloth_Pin *hook = rig.pins; hook < rig.pins + rig.pin_count; hook++) {
       float *across = design.faces_x ? &hook->position.z : &hook->position.x;
@@ -32,14 +26,14 @@ static void gather(Design design, int gap, double share) {
     step_rig(&rig, STILL_AIR, NULL);
   }
   expect(!rig.first_tear, &rig, "it stays whole when it's gathered");
-  expect(depth_of_folds(&rig) >= 0.05f, &rig, "it folds when it's gathered");
+  expect(depth_of_folds(&rig, design) >= 0.05f, &rig, "it folds when it's gathered");
   drop_rig(&rig);
 }
 
 static void leave_hanging(Design design, int gap) {
-  Rig rig = hang(design, gap);
+  Rig rig = hang_banner(design, gap);
   while (rig.ticks < 600) step_rig(&rig, STILL_AIR, NULL);
-  expect(!rig.first_tear && depth_of_folds(&rig) <= 0.001f, &rig, "it stays whole and flat if it only hangs");
+  expect(!rig.first_tear && depth_of_folds(&rig, design) <= 0.001f, &rig, "it stays whole and flat if it only hangs");
   drop_rig(&rig);
 }
 

@@ -4,13 +4,14 @@
 #include <stdio.h>
 #include <stdlib.h>
 #include <string.h>
+#include "banners.h"
 #include "harness.h"
 
-enum { TOP_LEFT = 0, TOP_MIDDLE = 18, TOP_RIGHT = 36, FREE_EDGE_MIDDLE = 480, SNAG = 536, BOTTOM_LEFT = 888 };
+enum { TOP_MIDDLE = 18, FREE_EDGE_MIDDLE = 480, SNAG = 536 };
 enum { LONG_RUN = 1200 };  // In ticks.
 
 static void hang_by_corners(Cut cut, uint32_t corner, uint32_t other, cloth_Vec3 wind) {
-  Rig rig = make_rig(default_banner(cut));
+  Rig rig = make_banner(default_banner(cut));
   pin_point(&rig, corner);
   pin_point(&rig, other);
   while (rig.ticks < LONG_RUN) step_rig(&rig, wind, NULL);
@@ -21,7 +22,7 @@ static void hang_by_corners(Cut cut, uint32_t corner, uint32_t other, cloth_Vec3
 // In the second half of the run, the free edge has to swing over `least_swing` meters, and the fastest
 // point has to average `least_pace` meters a second.
 static void fly(Cut cut, float speed, float least_swing, float least_pace) {
-  Rig rig = make_rig(default_banner(cut));
+  Rig rig = make_banner(default_banner(cut));
   pin_column(&rig, 0);
   cloth_Vec3 wind = {speed, 0, speed / 10};
   float low = INFINITY, high = -INFINITY, pace = 0;
@@ -39,7 +40,7 @@ static void fly(Cut cut, float speed, float least_swing, float least_pace) {
 }
 
 static void snag(Cut cut) {
-  Rig rig = make_rig(default_banner(cut));
+  Rig rig = make_banner(default_banner(cut));
   pin_row(&rig, 0);
   cloth_Pin *hook = pin_point(&rig, SNAG);
   for (int now = 1; now <= 240; now++) {
@@ -52,9 +53,8 @@ static void snag(Cut cut) {
 }
 
 static void hit(Cut cut) {
-  Rig rig = make_rig(default_banner(cut));
-  pin_column(&rig, 0);
-  pin_column(&rig, 36);
+  Rig rig = make_banner(default_banner(cut));
+  pin_poles(&rig);
   for (int now = 1; now <= 60; now++) {
     cloth_Sphere ball = {{0.7f, -0.5f, 1 - (now - 1) * 4 / 60.0f}, {0.7f, -0.5f, 1 - now * 4 / 60.0f}, 0.12f};
     step_rig(&rig, STILL_AIR, &ball);

@@ -2,6 +2,7 @@
 #include <stdio.h>
 #include <stdlib.h>
 #include <time.h>
+#include "banners.h"
 #include "harness.h"
 
 enum { MINUTE = 3600 };  // In ticks.
@@ -9,7 +10,7 @@ enum { MINUTE = 3600 };  // In ticks.
 static Rig make_panel(int size) {
   Design design = default_banner(ALL_RISING);
   design.columns = design.rows = size;
-  Rig rig = make_rig(design);
+  Rig rig = make_banner(design);
   rig.gustiness = 0;
   for (int point = 0; point < size * size; point++) {
     int column = point % size, row = point / size;

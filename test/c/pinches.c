@@ -1,6 +1,7 @@
 // Tests that a banner stays whole when a hand presses it against a body, and still rips if it's
 // snagged meanwhile.
 #include <math.h>
+#include "banners.h"
 #include "harness.h"
 
 enum { SNAG = 526 };
@@ -12,7 +13,7 @@ static cloth_Vec3 hand_at(float radius, int now) {
 }
 
 static void pinch(Cut cut, float hand_radius, bool is_snagged) {
-  Rig rig = make_rig(default_banner(cut));
+  Rig rig = make_banner(default_banner(cut));
   pin_row(&rig, 0);
   cloth_Pin *hook = is_snagged ? pin_point(&rig, SNAG) : NULL;
   cloth_Sphere body = {{0.71f, -0.47f, -0.2f}, {0.71f, -0.47f, -0.2f}, 0.2f};

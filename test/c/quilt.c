@@ -6,7 +6,7 @@
 #include <stdio.h>
 #include <stdlib.h>
 #include <time.h>
-#include "rig.h"
+#include "banners.h"
 
 enum { PATCH = 4, TICKS = 40 };
 
@@ -27,7 +27,7 @@ int main(int argc, char **argv) {
   Design design = default_banner(ALL_RISING);
   design.columns = design.rows = side;
   clock_t start = clock();
-  Rig rig = make_tailored_rig(design, &(cloth_Tailoring){{true, {strengths, side * side}}, {seams, 2 * lines}});
+  Rig rig = make_tailored_banner(design, &(cloth_Tailoring){{true, {strengths, side * side}}, {seams, 2 * lines}});
   clock_t made = clock();
   free(strengths);
   free(chains);

@@ -5,11 +5,9 @@
 #include <math.h>
 #include <stdio.h>
 #include <stdlib.h>
-#include <string.h>
 #include <time.h>
-#include "rig.h"
+#include "banners.h"
 
-enum { COLUMNS = 37, ROWS = 25, POINTS = COLUMNS * ROWS, HEM = 4 };
 static const cloth_Vec3 WIND = {6, 0, 0.6f};
 
 static void repaint(Rig *rig, const cloth_PointStrength *entries, size_t count) {
@@ -28,49 +26,18 @@ static clock_t repaint_first(Rig *rig, size_t count, float strength) {
   return spent;
 }
 
-static void assert_same_tick(const cloth_Tick *a, const cloth_Tick *b) {
-  assert(a->positions.size == b->positions.size && a->splits.size == b->splits.size);
-  assert(a->changes.size == b->changes.size && a->pieces.size == b->pieces.size);
-  assert(memcmp(a->positions.data, b->positions.data, a->positions.size * sizeof(cloth_Vec3)) == 0);
-  for (size_t i = 0; i < a->splits.size; i++) {
-    cloth_Split x = a->splits.data[i], y = b->splits.data[i];
-    assert(x.point == y.point && x.source == y.source && x.is_opening == y.is_opening);
-  }
-  for (size_t i = 0; i < a->changes.size; i++) {
-    cloth_Change x = a->changes.data[i], y = b->changes.data[i];
-    assert(x.corner == y.corner && x.point == y.point);
-  }
-  for (size_t i = 0; i < a->pieces.size; i++) {
-    const cloth_Piece *x = &a->pieces.data[i], *y = &b->pieces.data[i];
-    assert(x->number == y->number && x->parent == y->parent && x->is_pinned == y->is_pinned);
-    assert(x->triangles.size == y->triangles.size);
-    assert(memcmp(x->triangles.data, y->triangles.data, x->triangles.size * sizeof(uint32_t)) == 0);
-  }
-}
-
 static void tear_like_painted_cloth(void) {
-  float strengths[POINTS];
   cloth_PointStrength hems[2 * HEM * ROWS];
   size_t count = 0;
   for (uint32_t point = 0; point < POINTS; point++) {
-    bool is_in_hem = point % COLUMNS < HEM || point % COLUMNS >= COLUMNS - HEM;
-    strengths[point] = is_in_hem ? FLT_MAX : 0.25f;
-    if (is_in_hem) hems[count++] = (cloth_PointStrength){point, FLT_MAX};
+    if (is_in_hem(point)) hems[count++] = (cloth_PointStrength){point, FLT_MAX};
   }
 
-  Design design = default_banner(ALL_RISING);
-  Rig rigs[2] = {make_rig(design), make_tailored_rig(design, &(cloth_Tailoring){.strengths = {true, {strengths, POINTS}}})};
+  Rig rigs[2] = {make_banner(default_banner(ALL_RISING)), make_hemmed_banner(ALL_RISING, 0.25f, NULL)};
   repaint(&rigs[0], hems, count);
-  for (int i = 0; i < 2; i++) {
-    pin_column(&rigs[i], 0);
-    pin_column(&rigs[i], COLUMNS - 1);
-  }
-
-  for (int now = 1; now <= 120; now++) {
-    for (int i = 0; i < 2; i++) {
-      for (int row = 0; row < ROWS; row++) rigs[i].pins[ROWS + row].position.x = 1.44 + now / 120.0;
-      step_rig(&rigs[i], STILL_AIR, NULL);
-    }
+  for (int i = 0; i < 2; i++) pin_poles(&rigs[i]);
+  while (rigs[0].ticks < 120) {
+    for (int i = 0; i < 2; i++) pull_pole(&rigs[i]);
     assert_same_tick(&rigs[0].last, &rigs[1].last);
   }
 
@@ -83,7 +50,7 @@ static void flap_like_plain_cloth(int columns, int rows, int ticks) {
   Design design = default_banner(ALL_RISING);
   design.columns = columns;
   design.rows = rows;
-  Rig rigs[2] = {make_rig(design), make_rig(design)};
+  Rig rigs[2] = {make_banner(design), make_banner(design)};
   for (int i = 0; i < 2; i++) pin_column(&rigs[i], 0);
   clock_t repainting = 0, stepping = 0;
   for (int now = 1; now <= ticks; now++) {
@@ -103,7 +70,7 @@ static void flap_like_plain_cloth(int columns, int rows, int ticks) {
 }
 
 static void refuse_bad_entries(void) {
-  Rig rig = make_rig(default_banner(ALL_RISING));
+  Rig rig = make_banner(default_banner(ALL_RISING));
   repaint(&rig, NULL, 0);
 
   cloth_PointStrength entries[] = {{1, 0.1f}, {UINT32_MAX, -1}};

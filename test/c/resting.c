@@ -1,13 +1,10 @@
 // Tests that default cloth that only hangs from still pins, in still air, comes to rest and stays so.
 // Given a count and a first seed, it tries random shapes.
-#undef NDEBUG
-#include <assert.h>
 #include <math.h>
+#include <stdio.h>
 #include <stdlib.h>
-#include <string.h>
 #include "harness.h"
 
-enum { MOST_POINTS = 40 * 20, RESTS_FROM = 601 };
 static const double RESTING_SPEED = 0.01;  // In meters per second.
 
 typedef enum { CHECKERED, MATCHING, STRIPED, SCATTERED } Diagonals;
@@ -19,61 +16,50 @@ typedef struct {
   double flare;      // How much the radius grows with each row.
   double left_open;  // The share of the circle that a cape leaves out. Near 1, it's all but flat.
   Diagonals diagonals;
-  int skipped;     // How many points hang free between each two pins.
-  bool is_puffed;  // By a wind of 1 m/s, for half a second.
-  bool is_weightless;
+  int skipped;  // How many points hang free between each two pins.
+  bool is_puffed, is_weightless;
 } Skirt;
 
-static cloth_Cloth make_skirt(Skirt skirt) {
-  cloth_Vec3 positions[MOST_POINTS];
-  uint32_t indices[6 * MOST_POINTS];
-  size_t point_count = skirt.columns * skirt.rows, index_count = 0;
+static Rig hang_skirt(Skirt skirt) {
+  Grid grid = new_grid(skirt.columns, skirt.rows);
+  snprintf(grid.name, sizeof grid.name, "A skirt of radius %g", skirt.radius);
+  size_t point_count = skirt.columns * skirt.rows;
   uint64_t state = point_count;
   for (uint32_t a = 0; a < point_count; a++) {
     int column = a % skirt.columns, row = a / skirt.columns;
     double angle = 2 * M_PI * (1 - skirt.left_open) * column / skirt.columns, radius = skirt.radius + skirt.flare * row;
-    positions[a] = (cloth_Vec3){radius * cos(angle), -0.04 * row, radius * sin(angle)};
+    grid.positions[a] = (cloth_Vec3){radius * cos(angle), -0.04 * row, radius * sin(angle)};
     if (row == skirt.rows - 1 || (column == skirt.columns - 1 && skirt.left_open > 0)) continue;
 
     uint32_t d = row * skirt.columns + (column + 1) % skirt.columns, b = a + skirt.columns, c = d + skirt.columns;
     uint32_t squares[2][6] = {{a, b, d, d, b, c}, {a, b, c, a, c, d}};
     int cuts[] = {[CHECKERED] = row + column, [MATCHING] = 0, [STRIPED] = row, [SCATTERED] = 2 * random_share(&state)};
-    for (int k = 0; k < 6; k++) indices[index_count++] = squares[cuts[skirt.diagonals] % 2][k];
+    for (int k = 0; k < 6; k++) grid.indices[grid.index_count++] = squares[cuts[skirt.diagonals] % 2][k];
   }
 
   cloth_Material material = cloth_default_material();
-  cloth_ClothOrBadCloth made =
-      cloth_Cloth_new((cloth_Vec3Slice){positions, point_count}, (cloth_U32Slice){indices, index_count}, &material);
-  assert(made.kind == cloth_ClothOrBadCloth_ok);
-  return made.ok;
+  Rig rig = make_rig(grid, &material, NULL);
+  pin_hooks(&rig, 1 + skirt.skipped);
+  if (skirt.is_weightless) rig.gravity.y = 0;
+  return rig;
 }
 
-static void come_to_rest(Skirt skirt, int ticks) {
-  cloth_Cloth cloth = make_skirt(skirt);
-  cloth_Pin pins[MOST_POINTS];
-  size_t pin_count = 0;
-  for (int point = 0; point < skirt.columns; point += 1 + skirt.skipped) {
-    pins[pin_count++] = (cloth_Pin){.point = point, .position = cloth_Cloth_positions(&cloth).data[point]};
-  }
-
+// Runs it for `ticks`, and expects it to be at rest from tick `rests_from` on. A puff is a steady
+// wind of 1 m/s, for the first half second.
+static void come_to_rest(Rig rig, bool is_puffed, int rests_from, int ticks) {
+  rig.gustiness = 0;
   double fastest = 0;
-  for (int now = 1; now <= ticks; now++) {
-    cloth_Vec3 before[MOST_POINTS];
-    memcpy(before, cloth_Cloth_positions(&cloth).data, skirt.columns * skirt.rows * sizeof(cloth_Vec3));
-    cloth_Scene scene = {.seconds = 1.0f / 60, .gravity = {0, skirt.is_weightless ? 0 : -9.8f, 0},
-                         .wind = {.velocity = {0, 0, skirt.is_puffed && now <= 30}}, .pins = {pins, pin_count}};
-    cloth_TickOrBadStep step = cloth_Cloth_step(&cloth, &scene);
-    assert(step.kind == cloth_TickOrBadStep_ok && step.ok.splits.size == 0);
-    for (size_t point = 0; now >= RESTS_FROM && point < step.ok.positions.size; point++) {
-      fastest = fmax(fastest, 60 * distance(before[point], step.ok.positions.data[point]));
-    }
-    cloth_drop_Tick(&step.ok);
+  while (rig.ticks < ticks) {
+    step_rig(&rig, (cloth_Vec3){0, 0, is_puffed && rig.ticks < 30}, NULL);
+    if (rig.ticks >= rests_from) fastest = fmax(fastest, rig.speed);
   }
 
-  cloth_drop_Cloth(&cloth);
-  expect(fastest <= RESTING_SPEED, NULL, "%d rows of %d points rest, but moved at %.3f m/s", skirt.rows, skirt.columns,
-         fastest);
+  expect(!rig.first_tear, &rig, "it stays whole");
+  expect(fastest <= RESTING_SPEED, &rig, "it comes to rest, but it moved at %.3f m/s", fastest);
+  drop_rig(&rig);
 }
+
+static void rest_skirt(Skirt skirt, int ticks) { come_to_rest(hang_skirt(skirt), skirt.is_puffed, 601, ticks); }
 
 static Skirt random_skirt(uint64_t state) {
   Skirt skirt = {0};
@@ -89,7 +75,7 @@ static Skirt random_skirt(uint64_t state) {
   return skirt;
 }
 
-static void rest_at_random(uint64_t seed) { come_to_rest(random_skirt(seed), 1200); }
+static void rest_at_random(uint64_t seed) { rest_skirt(random_skirt(seed), 1200); }
 
 int main(int argc, char **argv) {
   if (argc == 3) {
@@ -105,6 +91,6 @@ int main(int argc, char **argv) {
       {.columns = 24, .rows = 10, .radius = 0.15, .is_puffed = true, .is_weightless = true},
   };
 
-  for (size_t i = 0; i < sizeof skirts / sizeof *skirts; i++) come_to_rest(skirts[i], 3600);
+  for (size_t i = 0; i < sizeof skirts / sizeof *skirts; i++) rest_skirt(skirts[i], 3600);
   return exit_status();
 }

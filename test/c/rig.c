@@ -6,71 +6,52 @@
 #include <stdlib.h>
 #include <string.h>
 
-Design default_banner(Cut cut) { return (Design){37, 25, 0.04, cut, cloth_default_material(), false}; }
-
-static cloth_Vec3 home(const Design *design, uint32_t point) {
-  float across = point % design->columns * design->spacing, y = point / design->columns * -design->spacing;
-  return design->faces_x ? (cloth_Vec3){0, y, across} : (cloth_Vec3){across, y, 0};
+Grid new_grid(int columns, int rows) {
+  size_t count = columns * rows;
+  return (Grid){columns, rows, .positions = calloc(count, sizeof(cloth_Vec3)),
+                .indices = calloc(6 * count, sizeof(uint32_t))};
 }
 
-// Returns a square's two triangles, as its corners counted counterclockwise from the top left.
-static const int *triangles_of(Cut cut, int column, int row) {
-  static const int rising[6] = {0, 1, 3, 3, 1, 2};
-  static const int turned[4][6] = {{0, 1, 2, 0, 2, 3}, {1, 2, 3, 1, 3, 0}, {2, 3, 0, 2, 0, 1}, {3, 0, 1, 3, 1, 2}};
-  if (cut == ALL_RISING) return rising;
-  if (cut == ALL_FALLING) return turned[0];
-  return turned[(row + column + (cut == ALTERNATING_FROM_RISING)) % 4];
-}
-
-Rig make_rig(Design design) { return make_tailored_rig(design, NULL); }
-
-Rig make_tailored_rig(Design design, const cloth_Tailoring *tailoring) {
-  size_t point_count = design.columns * design.rows, index_count = 0;
-  cloth_Vec3 *positions = calloc(point_count, sizeof(cloth_Vec3));
-  uint32_t *indices = calloc(6 * point_count, sizeof(uint32_t));
-  for (uint32_t point = 0; point < point_count; point++) {
-    int column = point % design.columns, row = point / design.columns;
-    positions[point] = home(&design, point);
-    if (column == 0 || row == 0) continue;
-    uint32_t square[4] = {point - design.columns - 1, point - 1, point, point - design.columns};
-    for (int k = 0; k < 6; k++) indices[index_count++] = square[triangles_of(design.cut, column, row)[k]];
-  }
-
-  cloth_Vec3Slice points = {positions, point_count};
-  cloth_U32Slice triangles = {indices, index_count};
-  cloth_ClothOrBadCloth made = tailoring ? cloth_Cloth_new_tailored(points, triangles, &design.material, tailoring)
-                                         : cloth_Cloth_new(points, triangles, &design.material);
+Rig make_rig(Grid grid, const cloth_Material *material, const cloth_Tailoring *tailoring) {
+  cloth_Vec3Slice points = {grid.positions, grid.columns * grid.rows};
+  cloth_U32Slice triangles = {grid.indices, grid.index_count};
+  cloth_ClothOrBadCloth made = tailoring ? cloth_Cloth_new_tailored(points, triangles, material, tailoring)
+                                         : cloth_Cloth_new(points, triangles, material);
   assert(made.kind == cloth_ClothOrBadCloth_ok);
-  free(positions);
-  free(indices);
-  return (Rig){.design = design, .cloth = made.ok, .pins = calloc(point_count, sizeof(cloth_Pin)), .gustiness = 0.15f};
+  return (Rig){.grid = grid, .cloth = made.ok, .pins = calloc(points.size, sizeof(cloth_Pin)),
+               .gravity = {0, -9.8f, 0}, .gustiness = 0.15f};
 }
 
 void drop_rig(Rig *rig) {
   cloth_drop_Cloth(&rig->cloth);
   if (rig->ticks > 0) cloth_drop_Tick(&rig->last);
   free(rig->pins);
+  free(rig->grid.positions);
+  free(rig->grid.indices);
 }
 
 void print_rig(const Rig *rig) {
-  printf("  %d by %d points, cut %d, facing %c, with %zu pins", rig->design.columns, rig->design.rows, rig->design.cut,
-         rig->design.faces_x ? 'x' : 'z', rig->pin_count);
+  printf("  %s, of %d by %d points, with %zu pins", rig->grid.name, rig->grid.columns, rig->grid.rows, rig->pin_count);
   if (rig->pin_count > 0) printf(" from %u to %u", rig->pins[0].point, rig->pins[rig->pin_count - 1].point);
   printf(", in a wind of (%g, %g, %g). First tear at tick %d.\n", rig->wind.x, rig->wind.y, rig->wind.z,
          rig->first_tear);
 }
 
 cloth_Pin *pin_point(Rig *rig, uint32_t point) {
-  rig->pins[rig->pin_count] = (cloth_Pin){.point = point, .position = home(&rig->design, point)};
+  rig->pins[rig->pin_count] = (cloth_Pin){.point = point, .position = rig->grid.positions[point]};
   return &rig->pins[rig->pin_count++];
 }
 
 void pin_row(Rig *rig, int row) {
-  for (int column = 0; column < rig->design.columns; column++) pin_point(rig, row * rig->design.columns + column);
+  for (int column = 0; column < rig->grid.columns; column++) pin_point(rig, row * rig->grid.columns + column);
 }
 
 void pin_column(Rig *rig, int column) {
-  for (int row = 0; row < rig->design.rows; row++) pin_point(rig, row * rig->design.columns + column);
+  for (int row = 0; row < rig->grid.rows; row++) pin_point(rig, row * rig->grid.columns + column);
+}
+
+void pin_hooks(Rig *rig, int gap) {
+  for (int column = 0; column < rig->grid.columns; column += gap) pin_point(rig, column);
 }
 
 void step_rig(Rig *rig, cloth_Vec3 wind, const cloth_Sphere *sphere) {
@@ -78,7 +59,7 @@ void step_rig(Rig *rig, cloth_Vec3 wind, const cloth_Sphere *sphere) {
 }
 
 void step_among(Rig *rig, cloth_Vec3 wind, cloth_SphereSlice spheres) {
-  cloth_Scene scene = {.seconds = 1.0f / 60, .gravity = {0, -9.8f, 0}, .wind = {wind, rig->gustiness},
+  cloth_Scene scene = {.seconds = 1.0f / 60, .gravity = rig->gravity, .wind = {wind, rig->gustiness},
                        .pins = {rig->pins, rig->pin_count}, .spheres = spheres};
   cloth_TickOrBadStep tick = cloth_Cloth_step(&rig->cloth, &scene);
   assert(tick.kind == cloth_TickOrBadStep_ok);
@@ -95,6 +76,26 @@ void step_among(Rig *rig, cloth_Vec3 wind, cloth_SphereSlice spheres) {
   rig->last = tick.ok;
   rig->wind = wind;
   if (!rig->first_tear && tick.ok.splits.size > 0) rig->first_tear = rig->ticks;
+}
+
+void assert_same_tick(const cloth_Tick *a, const cloth_Tick *b) {
+  assert(a->positions.size == b->positions.size && a->splits.size == b->splits.size);
+  assert(a->changes.size == b->changes.size && a->pieces.size == b->pieces.size);
+  assert(memcmp(a->positions.data, b->positions.data, a->positions.size * sizeof(cloth_Vec3)) == 0);
+  for (size_t i = 0; i < a->splits.size; i++) {
+    cloth_Split x = a->splits.data[i], y = b->splits.data[i];
+    assert(x.point == y.point && x.source == y.source && x.is_opening == y.is_opening);
+  }
+  for (size_t i = 0; i < a->changes.size; i++) {
+    cloth_Change x = a->changes.data[i], y = b->changes.data[i];
+    assert(x.corner == y.corner && x.point == y.point);
+  }
+  for (size_t i = 0; i < a->pieces.size; i++) {
+    const cloth_Piece *x = &a->pieces.data[i], *y = &b->pieces.data[i];
+    assert(x->number == y->number && x->parent == y->parent && x->is_pinned == y->is_pinned);
+    assert(x->triangles.size == y->triangles.size);
+    assert(memcmp(x->triangles.data, y->triangles.data, x->triangles.size * sizeof(uint32_t)) == 0);
+  }
 }
 
 double depth_in(const Rig *rig, cloth_Sphere sphere) {

@@ -2,32 +2,7 @@
 #undef NDEBUG
 #include <assert.h>
 #include <float.h>
-#include <string.h>
-#include "rig.h"
-
-enum { COLUMNS = 37, ROWS = 25, POINTS = COLUMNS * ROWS, MIDDLE = 18, HEM = 4 };
-
-static bool is_in_hem(uint32_t point) { return point % COLUMNS < HEM || point % COLUMNS >= COLUMNS - HEM; }
-
-// Makes a banner whose hems never tear, and which has this strength between them. `seam` may be NULL.
-static Rig make_banner(Cut cut, float strength, const cloth_Seam *seam) {
-  float strengths[POINTS];
-  for (uint32_t point = 0; point < POINTS; point++) strengths[point] = is_in_hem(point) ? FLT_MAX : strength;
-  cloth_Tailoring tailoring = {.strengths = {true, {strengths, POINTS}}, .seams = {seam, seam != NULL}};
-  return make_tailored_rig(default_banner(cut), &tailoring);
-}
-
-static cloth_Seam middle_seam(float strength) {
-  static uint32_t points[ROWS];
-  for (int row = 0; row < ROWS; row++) points[row] = row * COLUMNS + MIDDLE;
-  return (cloth_Seam){.points = {points, ROWS}, .strength = strength};
-}
-
-// Steps a banner that's pinned by its first and last columns, and moves the last one away.
-static void pull(Rig *rig) {
-  for (int row = 0; row < ROWS; row++) rig->pins[ROWS + row].position.x = 1.44 + (rig->ticks + 1) / 120.0;
-  step_rig(rig, STILL_AIR, NULL);
-}
+#include "banners.h"
 
 // What a rig's steps have reported.
 typedef struct {
@@ -52,12 +27,11 @@ static void count_openings(Tally *tally, const cloth_Tick *tick) {
 
 static void part_down_the_middle(void) {
   cloth_Seam seam = middle_seam(0.12f);
-  Rig rig = make_banner(ALL_RISING, FLT_MAX, &seam);
-  pin_column(&rig, 0);
-  pin_column(&rig, COLUMNS - 1);
+  Rig rig = make_hemmed_banner(ALL_RISING, FLT_MAX, &seam);
+  pin_poles(&rig);
   Tally tally = {0};
   while (rig.ticks < 120) {
-    pull(&rig);
+    pull_pole(&rig);
     count_openings(&tally, &rig.last);
   }
 
@@ -71,7 +45,7 @@ static void pull_out_a_patch(void) {
   static const int steps[4] = {1, COLUMNS, -1, -COLUMNS};
   uint32_t loop[17] = {10 * COLUMNS + 16};
   for (int i = 0; i < 16; i++) loop[i + 1] = loop[i] + steps[i / 4];
-  Rig rig = make_banner(ALL_RISING, FLT_MAX, &(cloth_Seam){.points = {loop, 17}, .strength = 0.12f});
+  Rig rig = make_hemmed_banner(ALL_RISING, FLT_MAX, &(cloth_Seam){.points = {loop, 17}, .strength = 0.12f});
   pin_row(&rig, 0);
   cloth_Pin *hook = pin_point(&rig, 462);
   Tally tally = {0};
@@ -93,11 +67,10 @@ static void pull_out_a_patch(void) {
 
 // A hem's point never splits, so no new point can come from one.
 static void spare_the_hems(void) {
-  Rig rig = make_banner(ALL_RISING, 0.25f, NULL);
-  pin_column(&rig, 0);
-  pin_column(&rig, COLUMNS - 1);
+  Rig rig = make_hemmed_banner(ALL_RISING, 0.25f, NULL);
+  pin_poles(&rig);
   while (rig.ticks < 120) {
-    pull(&rig);
+    pull_pole(&rig);
     for (size_t i = 0; i < rig.last.splits.size; i++) {
       cloth_Split split = rig.last.splits.data[i];
       assert(!split.is_opening && (split.source >= POINTS || !is_in_hem(split.source)));
@@ -110,12 +83,12 @@ static void spare_the_hems(void) {
 
 static void flap_like_plain_cloth(void) {
   cloth_Seam seam = middle_seam(0.12f);
-  Rig rigs[2] = {make_banner(ALL_RISING, 0.25f, &seam), make_rig(default_banner(ALL_RISING))};
+  Rig rigs[2] = {make_hemmed_banner(ALL_RISING, 0.25f, &seam), make_banner(default_banner(ALL_RISING))};
   for (int i = 0; i < 2; i++) pin_column(&rigs[i], 0);
   while (rigs[0].ticks < 600) {
     for (int i = 0; i < 2; i++) step_rig(&rigs[i], (cloth_Vec3){6, 0, 0.6f}, NULL);
     assert(!rigs[0].first_tear && !rigs[1].first_tear);
-    assert(memcmp(rigs[0].last.positions.data, rigs[1].last.positions.data, POINTS * sizeof(cloth_Vec3)) == 0);
+    assert_same_tick(&rigs[0].last, &rigs[1].last);
   }
   for (int i = 0; i < 2; i++) drop_rig(&rigs[i]);
 }
@@ -123,12 +96,11 @@ static void flap_like_plain_cloth(void) {
 // Default cloth may fray as well, but cloth that's painted stronger doesn't.
 static void open_the_advised_seam(Cut cut, float seam_strength, float strength) {
   cloth_Seam seam = middle_seam(seam_strength);
-  Rig rig = make_banner(cut, strength, &seam);
-  pin_column(&rig, 0);
-  pin_column(&rig, COLUMNS - 1);
+  Rig rig = make_hemmed_banner(cut, strength, &seam);
+  pin_poles(&rig);
   int openings = 0, tears = 0;
   while (rig.ticks < 60) {
-    pull(&rig);
+    pull_pole(&rig);
     for (size_t i = 0; i < rig.last.splits.size; i++) rig.last.splits.data[i].is_opening ? openings++ : tears++;
   }
 

@@ -6,6 +6,7 @@
 #include <stdio.h>
 #include <stdlib.h>
 #include <string.h>
+#include "banners.h"
 #include "harness.h"
 
 // The strongest winds that a banner has to bear, in meters per second.
@@ -24,22 +25,15 @@ static struct {
   Design design;
   int ticks;
   bool is_sewn;
-  float seam_strength;
+  cloth_Seam seam;
   double most_wind;
 } options = {.most_wind = INFINITY};
-
-static Rig make_sewn_rig(Design design, float strength) {
-  uint32_t chain[design.rows];
-  for (int row = 0; row < design.rows; row++) chain[row] = row * design.columns + design.columns / 2;
-  cloth_Seam seam = {.points = {chain, design.rows}, .strength = strength};
-  return make_tailored_rig(design, &(cloth_Tailoring){.seams = {&seam, 1}});
-}
 
 static void fly_at_random(uint64_t seed) {
   uint64_t state = seed;
   Design design = options.design;
   design.cut = CUT_COUNT * random_share(&state);
-  Rig rig = options.is_sewn ? make_sewn_rig(design, options.seam_strength) : make_rig(design);
+  Rig rig = make_tailored_banner(design, options.is_sewn ? &(cloth_Tailoring){.seams = {&options.seam, 1}} : NULL);
 
   // Any ten seeds in a row try each of the six pairs of corners, and a pole along each edge.
   static const int pairs[6][2] = {{0, 1}, {0, 2}, {0, 3}, {1, 2}, {1, 3}, {2, 3}};
@@ -63,7 +57,7 @@ static void fly_at_random(uint64_t seed) {
 
 // Hangs it from its top row, and pulls its middle out at half of its height a second.
 static void snag(Design design) {
-  Rig rig = make_rig(design);
+  Rig rig = make_banner(design);
   pin_row(&rig, 0);
   cloth_Pin *hook = pin_point(&rig, design.rows / 2 * design.columns + design.columns / 2);
   while (rig.ticks < 60 && !rig.first_tear) {
@@ -94,7 +88,7 @@ int main(int argc, char **argv) {
   options.design = design;
   options.ticks = atoi(argv[argc - 3]);
   if (options.is_sewn) {
-    options.seam_strength = atof(argv[2]);
+    options.seam = middle_seam(atof(argv[2]));
     options.most_wind = atof(argv[3]);
   }
 
