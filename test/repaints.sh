@@ -1,5 +1,5 @@
 #!/bin/sh
-# Repaints banners that are pulled and flown.
+# Repaints banners that are pulled, flown and scorched.
 . test/c/build.sh
 
 compile_test repaints

@@ -1,5 +1,5 @@
 #!/bin/sh
-# Hangs default skirts in still air.
+# Hangs default skirts and a banner in still air.
 . test/c/build.sh
 
 compile_test resting

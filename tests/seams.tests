@@ -90,6 +90,18 @@ test "a seam along the border does nothing" {
   expect engine.splits_in(10, weightless(strip_pins(pulling_right()))).is_empty()
 }
 
+test "a seam along the border does weaken a point that another seam has stitched" {
+  middle = Seam { points: down_the_middle, strength: 0.5 }
+  border = Seam { points: [0, 1, 2], strength: 0.1 }
+  scene = weightless(strip_pins([Pin { point: 2, position: at(2.2, 0.0, 0.0) }]))
+  var both = Engine(strip(), tailoring: Tailoring { seams: [middle, border] })
+  expect both.splits_in(10, scene) == [(2, opened(6, 1))]
+  expect both.indices[6..9] == [6, 4, 2]
+
+  var one = Engine(strip(), tailoring: Tailoring { seams: [each(middle, border)] })
+  expect one.splits_in(10, scene).is_empty()
+}
+
 test "once a seam has opened, just the ticks over the point's own strength count" {
   // Point 1 opens to the right in tick 3. Its edge to point 0 is over the seam's strength from the
   // start, and over the point's own from the tick that's chosen.

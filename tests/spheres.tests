@@ -4,7 +4,7 @@ import /src/material { Material }
 import /src/scene { Pin, Scene }
 import /src/spheres { Sphere, way_out }
 import ./engine { Engine }
-import ./helpers { Sheet, at, distance, grid, moved, on_earth, run, weightless }
+import ./helpers { Sheet, at, distance, grid, moved, on_earth, run, strip, weightless }
 
 type Tenths = Int where -4 <= it <= 4
 
@@ -186,6 +186,16 @@ test "a still sphere gives cloth no speed, wherever it appears" (spot: Spot, siz
   for point, position in cloth.step(weightless()).positions {
     expect distance(position, before.positions[point]) * 60.0 < 0.1
   }
+}
+
+test "a point that no triangle uses stays in a sphere, and goes just where it's pinned" {
+  var engine = Engine(Sheet { ..strip(), indices: [0, 3, 1, 1, 3, 4] })
+  scene = Scene { ..on_earth(), spheres: [still(at(2.0, -1.0, 0.1), 0.3)] }
+  expect engine.step(scene).positions[5] == at(2.0, -1.0, 0.0)
+
+  pin = Pin { point: 5, position: at(2.0, -1.0, 0.25) }
+  expect engine.step(Scene { ..scene, pins: [pin] }).positions[5] == pin.position
+  for _ in 3..=4 { expect engine.step(scene).positions[5] == pin.position }
 }
 
 test "a bad sphere is refused" {

@@ -1,11 +1,14 @@
 // Tests that cloth just settles when a sphere appears in it, and still rips if it's snagged meanwhile.
-// Given a count and a first seed, it tries random spheres that are within README.md's limits.
+// Given `curtains` or `flags`, a count and a first seed, it tries random spheres that are within
+// README.md's limits.
 #include <math.h>
 #include <stdlib.h>
+#include <string.h>
 #include "banners.h"
 #include "harness.h"
 
 enum { SNAG = 526 };
+enum { RUN = 240 };  // In ticks.
 static const double ROUNDING = 1e-5;  // In meters.
 static const double MOST_SPEED = 3;   // In meters per second.
 
@@ -17,18 +20,48 @@ static Design cape(Cut cut, int columns) {
   return design;
 }
 
-static void settle(Rig rig, cloth_SphereSlice spheres) {
+// Steps until tick `last`, and expects the cloth to stay whole and outside the spheres. Returns its
+// greatest speed, after the tick in which they move it aside.
+static double stay_whole(Rig *rig, cloth_SphereSlice spheres, int last) {
   double deepest = 0, fastest = 0;
-  while (rig.ticks < 240) {
-    step_among(&rig, STILL_AIR, spheres);
-    for (size_t i = 0; i < spheres.size; i++) deepest = fmax(deepest, depth_in(&rig, spheres.data[i]));
-    fastest = fmax(fastest, rig.speed);
+  for (int first = rig->ticks + 1; rig->ticks < last;) {
+    step_among(rig, STILL_AIR, spheres);
+    for (size_t i = 0; i < spheres.size; i++) deepest = fmax(deepest, depth_in(rig, spheres.data[i]));
+    if (rig->ticks > first) fastest = fmax(fastest, rig->speed);
   }
 
-  expect(!rig.first_tear, &rig, "it stays whole");
-  expect(deepest <= ROUNDING, &rig, "no point ends a tick inside a sphere");
-  expect(fastest <= MOST_SPEED, &rig, "no point moves over 5 cm in a tick, after the first");
+  expect(!rig->first_tear, rig, "it stays whole");
+  expect(deepest <= ROUNDING, rig, "no point ends a tick inside a sphere");
+  return fastest;
+}
+
+static void settle(Rig rig, cloth_SphereSlice spheres, int last) {
+  double fastest = stay_whole(&rig, spheres, last);
+  expect(fastest <= MOST_SPEED, &rig, "it just settles, but it moved at %.2f m/s", fastest);
   drop_rig(&rig);
+}
+
+// A flag that stands out from its pole topples once it's knocked, so it may go at any speed.
+static void knock_flag(void) {
+  Rig rig = make_banner(default_banner(ALL_RISING));
+  pin_column(&rig, 0);
+  cloth_Sphere sphere = still((cloth_Vec3){0.72f, -0.48f, -0.1f}, 0.2f);
+  stay_whole(&rig, (cloth_SphereSlice){&sphere, 1}, 300);
+  drop_rig(&rig);
+}
+
+// Pins hold the cloth inside a sphere for a tick, so it's as if that appears in the next.
+static void let_go_inside(void) {
+  enum { HEM_MIDDLE = 906 };
+  Rig rig = make_banner(default_banner(ALL_RISING));
+  for (int row = 0; row < ROWS; row++) pin_row(&rig, row);
+  cloth_Sphere sphere = still((cloth_Vec3){0.72f, -0.96f, -0.1f}, 0.2f);
+  step_rig(&rig, STILL_AIR, &sphere);
+  double depth = sphere.radius - distance(rig.last.positions.data[HEM_MIDDLE], sphere.to);
+  expect(fabs(depth - 0.1) <= ROUNDING, &rig, "a pin holds its point inside the sphere");
+
+  rig.pin_count = COLUMNS;  // That leaves the top row.
+  settle(rig, (cloth_SphereSlice){&sphere, 1}, 180);
 }
 
 static void snag(Cut cut, cloth_Sphere sphere) {
@@ -43,9 +76,9 @@ static void snag(Cut cut, cloth_Sphere sphere) {
 }
 
 // Returns a sphere on the cloth's face, an edge or a corner, which misses the pins. Most are as deep
-// as they may be, and half of those that aren't on the face are in the cloth's plane.
-static cloth_Sphere random_sphere(uint64_t *state, Design design, const Rig *rig, bool is_at_top) {
-  double most_at_top = distance(rig->pins[0].position, rig->pins[1].position) / 6;
+// as they may be, and half of those that aren't on the face are in the cloth's plane. One that touches
+// the top edge is no deeper than `most_at_top`.
+static cloth_Sphere random_sphere(uint64_t *state, Design design, const Rig *rig, double most_at_top, bool is_at_top) {
   double width = (design.columns - 1) * design.spacing, height = (design.rows - 1) * design.spacing;
   for (;;) {
     double radius = random_share(state) < 0.2 ? random_between(state, 1, 10) : random_between(state, 0.02, 0.7);
@@ -74,13 +107,23 @@ static void settle_at_random(uint64_t state) {
   int columns = random_share(&state) < 0.3 ? COLUMNS : 13, gap = gaps[(int)(10 * random_share(&state))];
   Design design = cape(cut, columns);
   Rig rig = hang_banner(design, gap);
-  cloth_Sphere sphere = random_sphere(&state, design, &rig, gap > 1 && random_share(&state) < 0.5);
-  settle(rig, (cloth_SphereSlice){&sphere, 1});
+  double most_at_top = distance(rig.pins[0].position, rig.pins[1].position) / 6;
+  cloth_Sphere sphere = random_sphere(&state, design, &rig, most_at_top, gap > 1 && random_share(&state) < 0.5);
+  settle(rig, (cloth_SphereSlice){&sphere, 1}, RUN);
+}
+
+static void knock_flag_at_random(uint64_t state) {
+  Design design = default_banner(CUT_COUNT * random_share(&state));
+  Rig rig = make_banner(design);
+  pin_column(&rig, 0);
+  cloth_Sphere sphere = random_sphere(&state, design, &rig, INFINITY, false);
+  stay_whole(&rig, (cloth_SphereSlice){&sphere, 1}, RUN);
+  drop_rig(&rig);
 }
 
 int main(int argc, char **argv) {
-  if (argc == 3) {
-    try_seeds(atoi(argv[1]), atoi(argv[2]), settle_at_random);
+  if (argc == 4) {
+    try_seeds(atoi(argv[2]), atoi(argv[3]), strcmp(argv[1], "flags") == 0 ? knock_flag_at_random : settle_at_random);
     return exit_status();
   }
 
@@ -90,20 +133,25 @@ int main(int argc, char **argv) {
   cloth_Sphere among_seven_hooks = still((cloth_Vec3){0.6f, 0, -0.06f}, 0.12f);
   cloth_Sphere among_four_hooks = still((cloth_Vec3){0.65f, 0, -0.08f}, 0.16f);
   for (Cut cut = ALL_RISING; cut <= ALTERNATING; cut++) {
-    settle(hang_banner(cape(cut, 15), 1), (cloth_SphereSlice){wearer, 2});
-    settle(hang_banner(default_banner(cut), 1), (cloth_SphereSlice){&boulder, 1});
-    settle(hang_banner(default_banner(cut), 6), (cloth_SphereSlice){&among_seven_hooks, 1});
-    settle(hang_banner(default_banner(cut), 12), (cloth_SphereSlice){&among_four_hooks, 1});
+    settle(hang_banner(cape(cut, 15), 1), (cloth_SphereSlice){wearer, 2}, RUN);
+    settle(hang_banner(default_banner(cut), 1), (cloth_SphereSlice){&boulder, 1}, RUN);
+    settle(hang_banner(default_banner(cut), 6), (cloth_SphereSlice){&among_seven_hooks, 1}, RUN);
+    settle(hang_banner(default_banner(cut), 12), (cloth_SphereSlice){&among_four_hooks, 1}, RUN);
     snag(cut, boulder);
   }
 
   // This one catches just the side of a cape, which then snaps into a fold.
   cloth_Sphere shoulder = still((cloth_Vec3){0, -0.72f, -0.139f}, 0.278f);
-  settle(hang_banner(cape(ALL_RISING, 15), 1), (cloth_SphereSlice){&shoulder, 1});
+  settle(hang_banner(cape(ALL_RISING, 15), 1), (cloth_SphereSlice){&shoulder, 1}, RUN);
 
   // These are in the cloth's plane: a ball under its hem, a floor, and a ball at its side.
   cloth_Sphere at_edge[] = {still((cloth_Vec3){0.72f, -1.06f, 0}, 0.2f), still((cloth_Vec3){0.72f, -10.81f, 0}, 10),
                             still((cloth_Vec3){1.84f, -0.64f, 0}, 0.5f)};
-  for (int i = 0; i < 3; i++) settle(hang_banner(default_banner(ALL_RISING), 1), (cloth_SphereSlice){&at_edge[i], 1});
+  for (int i = 0; i < 3; i++) {
+    settle(hang_banner(default_banner(ALL_RISING), 1), (cloth_SphereSlice){&at_edge[i], 1}, RUN);
+  }
+
+  knock_flag();
+  let_go_inside();
   return exit_status();
 }

@@ -69,6 +69,56 @@ static void flap_like_plain_cloth(int columns, int rows, int ticks) {
   for (int i = 0; i < 2; i++) drop_rig(&rigs[i]);
 }
 
+static bool is_in_strip(uint32_t point) { return 17 <= point % COLUMNS && point % COLUMNS <= 19; }
+
+// Steps for a second, and then repaints a strip down the middle.
+static void scorch(Rig *rig, cloth_Vec3 wind, float strength) {
+  while (rig->ticks < 60) step_rig(rig, wind, NULL);
+  for (uint32_t point = 0; point < POINTS; point++) {
+    if (is_in_strip(point)) repaint(rig, &(cloth_PointStrength){point, strength}, 1);
+  }
+}
+
+static void hold_when_scorched_in_still_air(void) {
+  Rig rig = hang_banner(default_banner(ALL_RISING), 1);
+  scorch(&rig, STILL_AIR, 0.01f);
+  while (rig.ticks < 300) step_rig(&rig, STILL_AIR, NULL);
+  assert(!rig.first_tear);
+  drop_rig(&rig);
+}
+
+// Just the strip's points split, so every new point has come from one of them.
+static void crumble_when_burnt_in_still_air(void) {
+  Rig rig = hang_banner(default_banner(ALL_RISING), 1);
+  scorch(&rig, STILL_AIR, 0);
+  while (rig.ticks < 300) {
+    step_rig(&rig, STILL_AIR, NULL);
+    for (size_t i = 0; i < rig.last.splits.size; i++) {
+      uint32_t source = rig.last.splits.data[i].source;
+      assert(source >= POINTS || is_in_strip(source));
+    }
+  }
+
+  assert(rig.first_tear == 61);
+  drop_rig(&rig);
+}
+
+static void part_when_scorched_in_wind(void) {
+  Rig rig = make_banner(default_banner(ALL_RISING));
+  pin_column(&rig, 0);
+  scorch(&rig, WIND, 0.01f);
+  bool has_parted = false;
+  while (rig.ticks < 300) {
+    step_rig(&rig, WIND, NULL);
+    for (size_t i = 0; i < rig.last.pieces.size; i++) {
+      has_parted |= !rig.last.pieces.data[i].is_pinned && rig.last.pieces.data[i].triangles.size > 800;
+    }
+  }
+
+  assert(has_parted);
+  drop_rig(&rig);
+}
+
 static void refuse_bad_entries(void) {
   Rig rig = make_banner(default_banner(ALL_RISING));
   repaint(&rig, NULL, 0);
@@ -89,5 +139,8 @@ int main(void) {
   tear_like_painted_cloth();
   flap_like_plain_cloth(COLUMNS, ROWS, 600);
   flap_like_plain_cloth(401, 401, 2);
+  hold_when_scorched_in_still_air();
+  crumble_when_burnt_in_still_air();
+  part_when_scorched_in_wind();
   refuse_bad_entries();
 }

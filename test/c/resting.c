@@ -3,6 +3,7 @@
 #include <math.h>
 #include <stdio.h>
 #include <stdlib.h>
+#include "banners.h"
 #include "harness.h"
 
 static const double RESTING_SPEED = 0.01;  // In meters per second.
@@ -92,5 +93,10 @@ int main(int argc, char **argv) {
   };
 
   for (size_t i = 0; i < sizeof skirts / sizeof *skirts; i++) rest_skirt(skirts[i], 3600);
+
+  Rig banner = make_banner(default_banner(ALL_RISING));
+  pin_point(&banner, TOP_LEFT);
+  pin_point(&banner, BOTTOM_LEFT);
+  come_to_rest(banner, true, 1801, 3600);
   return exit_status();
 }
