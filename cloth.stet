@@ -13,6 +13,7 @@ import ./src/piece_rules { are_pieces, keeps_together, reports, reports_pins }
 import ./src/pieces { Piece, Pieces }
 import ./src/repainting { BadRepaint, PointStrength, is_first_fault, is_good_repaint }
 import ./src/scene { BadStep, Pin, Scene, can_hold, is_good_scene, is_pinned_in_sphere }
+import ./src/snags { PinHistory, Snags }
 import ./src/solver
 import ./src/spheres
 import ./src/strain { Strain }
@@ -29,6 +30,7 @@ pub type Cloth {
   mesh: Mesh,
   fabric: Fabric,
   motions: List<Motion>,
+  pin_history: PinHistory,
   strengths: Strengths,
   panels: Panels,
   strain: Strain,
@@ -37,6 +39,7 @@ pub type Cloth {
   drift: Vector = Vector.zero(),
 }
   claim @motions.size == @mesh.positions.size
+  claim @pin_history.partings.size == @mesh.positions.size
   claim @fabric.rest_lengths.size == @mesh.indices.size
   claim @strengths.own.size == @mesh.positions.size
   claim @strain.sides.size == @mesh.indices.size
@@ -108,6 +111,7 @@ export fn Cloth.new_tailored(
     pieces: Pieces.new(mesh),
     mesh,
     motions,
+    pin_history: PinHistory.new(positions.size),
     strain: Strain.new(indices.size, material.ticks_to_tear),
   }
 }
@@ -197,7 +201,8 @@ export fn Cloth.step(edit self, scene: Scene) -> Tick fails BadStep {
     every split in result.splits {
       is_pinned_in_sphere(split.source, scene)
         or (identical(result.positions[split.point], result.positions[split.source])
-          and identical(@motions[split.point], @motions[split.source]))
+          and identical(@motions[split.point], @motions[split.source])
+          and identical(@pin_history.partings[split.point], @pin_history.partings[split.source]))
     }
   }
 
@@ -285,7 +290,9 @@ export fn Cloth.step(edit self, scene: Scene) -> Tick fails BadStep {
   }
 
   scene.check(@mesh.positions.size)
-  var motions = solver.advance(@motions, @mesh, @fabric, @pieces, @material, scene, @drift)
+  snags = Snags.find(@pin_history, @mesh, @pieces, scene.pins)
+  var motions =
+    solver.advance(@motions, @mesh, @fabric, @pieces, @material, scene, snags.is_snagged, @drift)
   var mesh = @mesh
   mesh.move_to(final_positions(motions, scene.pins))
 
@@ -305,6 +312,7 @@ export fn Cloth.step(edit self, scene: Scene) -> Tick fails BadStep {
   // Nothing can fail from here on, so a step that's refused has changed nothing.
   @mesh = mesh
   @motions = motions
+  @pin_history = take snags.history
   @strain.record(lengths)
   @drift += scene.wind.velocity.widen() * scene.seconds
 
@@ -312,6 +320,7 @@ export fn Cloth.step(edit self, scene: Scene) -> Tick fails BadStep {
   if not tears.splits.is_empty() {
     @fabric.follow_tears(@mesh)
     @panels.follow_tears(@mesh)
+    @pin_history.follow_tears(tears.splits)
     @strengths.follow_tears(tears.splits)
     pieces = @pieces.follow_tears(@mesh, scene.pins)
   }
@@ -339,7 +348,9 @@ spec fn Cloth.due_at(self, positions: [Vec3]) -> [Int] {
 // Whether the solver would put an unpinned point beyond what 32 bits can express, or a pin is in a
 // sphere whose way out is that far.
 spec fn Cloth.would_overflow(self, scene: Scene) -> Bool {
-  motions = solver.advance(@motions, @mesh, @fabric, @pieces, @material, scene, @drift)
+  snags = Snags.find(@pin_history, @mesh, @pieces, scene.pins)
+  motions =
+    solver.advance(@motions, @mesh, @fabric, @pieces, @material, scene, snags.is_snagged, @drift)
   is_out_of_range(motions, scene.pins) or any pin in scene.pins { has_no_way_out(pin, scene) }
 }
 

@@ -7,9 +7,6 @@ pub data Motion {
   velocity: Vector,
   // For how many more seconds its piece is settling around a sphere that appeared in it.
   settling_for: F64 = 0.0,
-  // If it's pinned, how far it has been drawn away from its piece's first and last pinned points.
-  // That's below 0 if it has come nearer.
-  parted: [F64; 2] = [0.0; 2],
 }
 
 // A point during a step.

@@ -6,16 +6,12 @@ import /tests/helpers { at, between, grid, moved }
 fn snagged_ticks(places: [Vec3]) -> List<Size> {
   sheet = grid(5, 3)
   var cloth = Mesh.new(sheet.positions, sheet.indices), ticks = List<Size>()
-  var motions = sheet.positions.map(place => Motion {
-    position: place.widen(),
-    velocity: geometry.Vector.zero(),
-  })
-
+  var history = PinHistory.new(sheet.positions.size)
   for tick, position in places {
     pins = sheet.pins([0, 4]) + [Pin { point: 7, position }]
-    snags = Snags.find(motions, cloth, Pieces.new(cloth), pins)
+    snags = Snags.find(history, cloth, Pieces.new(cloth), pins)
     if snags.is_snagged == [true] { ticks.push(tick) }
-    for point, edit motion in motions { motion.parted = snags.parted[point] }
+    history = snags.history
     cloth.move_point(7, position)
   }
 

@@ -14,7 +14,6 @@ import ./passes { Passes }
 import ./pieces { Pieces }
 import ./scene { Scene }
 import ./settling
-import ./snags { Snags }
 import ./spheres
 
 // It's far below the least 32-bit number, so the engine can't tell it from 0.
@@ -28,6 +27,7 @@ pub fn advance(
   pieces: Pieces,
   material: Material,
   scene: Scene,
+  is_snagged: [Bool],
   drift: Vector,
 ) -> List<Motion> {
   claim result.size == motions.size
@@ -47,8 +47,7 @@ pub fn advance(
   for pin in scene.pins { particles[pin.point].inverse_mass = 0.0 }
   buckling.nudge(edit particles, mesh, fabric.rest_lengths)
 
-  snags = Snags.find(motions, mesh, pieces, scene.pins)
-  passes = Passes.plan(mesh, fabric, pieces, scene.pins, snags.is_snagged, material.pin_passes)
+  passes = Passes.plan(mesh, fabric, pieces, scene.pins, is_snagged, material.pin_passes)
 
   // A sphere that has only just appeared should move the cloth aside without throwing it.
   var contacts = Contacts.new(fabric.mean_length)
@@ -105,7 +104,6 @@ pub fn advance(
     position: without_specks(particles[point].position),
     velocity: without_specks(velocities[point]),
     settling_for: max(settling_for[point] - scene.seconds, 0.0),
-    parted: snags.parted[point],
   })
 }
 
