@@ -11,6 +11,7 @@ import ./src/panels { Panels }
 import ./src/particle { Motion }
 import ./src/piece_rules { are_pieces, keeps_together, reports, reports_pins }
 import ./src/pieces { Piece, Pieces }
+import ./src/plan { Plan }
 import ./src/repainting { BadRepaint, PointStrength, is_first_fault, is_good_repaint }
 import ./src/scene { BadStep, Pin, Scene, can_hold, is_good_scene, is_pinned_in_sphere }
 import ./src/snags { PinHistory, Snags }
@@ -291,8 +292,8 @@ export fn Cloth.step(edit self, scene: Scene) -> Tick fails BadStep {
 
   scene.check(@mesh.positions.size)
   snags = Snags.find(@pin_history, @mesh, @pieces, scene.pins)
-  var motions =
-    solver.advance(@motions, @mesh, @fabric, @pieces, @material, scene, snags.is_snagged, @drift)
+  plan = Plan.new(@mesh, @fabric, @pieces, @material, scene, snags.is_snagged)
+  var motions = solver.advance(@motions, plan, @drift)
   var mesh = @mesh
   mesh.move_to(final_positions(motions, scene.pins))
 
@@ -349,8 +350,8 @@ spec fn Cloth.due_at(self, positions: [Vec3]) -> [Int] {
 // sphere whose way out is that far.
 spec fn Cloth.would_overflow(self, scene: Scene) -> Bool {
   snags = Snags.find(@pin_history, @mesh, @pieces, scene.pins)
-  motions =
-    solver.advance(@motions, @mesh, @fabric, @pieces, @material, scene, snags.is_snagged, @drift)
+  plan = Plan.new(@mesh, @fabric, @pieces, @material, scene, snags.is_snagged)
+  motions = solver.advance(@motions, plan, @drift)
   is_out_of_range(motions, scene.pins) or any pin in scene.pins { has_no_way_out(pin, scene) }
 }
 

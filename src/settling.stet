@@ -6,13 +6,11 @@
 // like a whip, so its flutter is damped for a while.
 import ./buckling
 import ./contacts { Contacts }
-import ./fabric { Fabric }
 import ./geometry { Vector }
-import ./material { Material }
 import ./mesh { Mesh }
-import ./particle { Particle }
+import ./particle { Motion, Particle }
 import ./pieces { Pieces }
-import ./scene { Scene }
+import ./plan { Plan }
 import ./spheres { Ball }
 
 // In meters per second. Cloth that's pushed no faster than this doesn't look thrown.
@@ -43,63 +41,63 @@ const stiffening = 50.0
 const momentum = 0.85
 
 // How long flutter is damped for, in seconds. The damping fades steadily over that time.
-pub const duration = 2.0
+const duration = 2.0
 
 // How fast a triangle's points are brought to the same velocity at first, per second.
 const damping_rate = 300.0
 
 // Moves the cloth out of the spheres as the step begins, without giving it speed. Returns the
-// points of the pieces that had to be relaxed. `correct` makes one substep's corrections to their
-// shape, given how many times harder they should be to bend.
-pub fn move_aside(
+// points of the pieces that had to be relaxed.
+pub fn move_aside(edit particles: [Particle], edit contacts: Contacts, plan: Plan) -> Set<u32> {
+  // No time passes, so friction mustn't carry the cloth along with a sphere that's about to move.
+  balls = plan.balls_at(0).map(ball => Ball { ..ball, travel: Vector.zero() })
+  sunk = contacts.find_sunk(particles, plan.mesh, balls, harmless_depth * plan.fabric.mean_length)
+  var struck = Set<u32>()
+  if not sunk.is_empty() {
+    struck = whole_pieces(sunk, plan.mesh, plan.pieces)
+
+    // The other pieces are held still.
+    var moving = copy particles
+    for point, edit particle in moving {
+      if not struck.has(u32(point)) { particle.inverse_mass = 0.0 }
+    }
+
+    drape(edit moving, edit contacts, plan, balls, sunk)
+    for point in struck { particles[point].position = moving[point].position }
+  }
+
+  contacts.make_room(edit particles, plan.mesh, balls, gentle_push(plan))
+  struck
+}
+
+// Returns how far a point moves in a substep, at the gentle speed.
+fn gentle_push(plan: Plan) -> F64 { gentle_speed * plan.substep_seconds() }
+
+// Swells the balls from under the points that are sunk in them, and lets the cloth relax over them.
+fn drape(
   edit particles: [Particle],
   edit contacts: Contacts,
-  mesh: Mesh,
-  fabric: Fabric,
-  pieces: Pieces,
-  material: Material,
-  scene: Scene,
-  correct: fn(edit [Particle], F64),
-) -> Set<u32> {
-  // No time passes, so friction mustn't carry the cloth along with a sphere that's about to move.
-  balls = spheres.balls_at(scene.spheres, 0, material.substeps)
-    .map(ball => Ball { ..ball, travel: Vector.zero() })
-  slack = gentle_speed * (F64(scene.seconds) / F64(material.substeps))
-  sunk = contacts.find_sunk(particles, mesh, balls, harmless_depth * fabric.mean_length)
-  if sunk.is_empty() {
-    contacts.make_room(edit particles, mesh, balls, slack)
-    return Set()
-  }
-
-  // The other pieces are held still.
-  struck = whole_pieces(sunk, mesh, pieces)
-  var moving = copy particles
-  for point, edit particle in moving {
-    if not struck.has(u32(point)) { particle.inverse_mass = 0.0 }
-  }
-
-  creep = creeping_speed * scene.seconds
+  plan: Plan,
+  balls: [Ball],
+  sunk: Set<u32>,
+) {
+  Plan { mesh, fabric, material, .. } = plan
   stages = swelling(balls, sunk.map(point => particles[point].position), fabric.mean_length)
   for swollen in stages {
     // A Contacts is only good for balls of one size. With no friction, cloth can slide off these.
     var early = Contacts.new(fabric.mean_length)
-    early.make_room(edit moving, mesh, swollen, slack)
-    buckling.nudge(edit moving, mesh, fabric.rest_lengths)
-    relax(edit moving, 1, material.substeps, creep, (edit creeping, previous) => {
-      correct(edit creeping, stiffening)
+    early.make_room(edit particles, mesh, swollen, gentle_push(plan))
+    buckling.nudge(edit particles, mesh, fabric.rest_lengths)
+    relax(edit particles, plan, 1, (edit creeping, previous) => {
+      plan.correct_shape(edit creeping, stiffening)
       early.push_out(edit creeping, previous, mesh, swollen, 0.0)
     })
   }
 
-  rounds = most_rounds - stages.size
-  relax(edit moving, rounds, material.substeps, creep, (edit creeping, previous) => {
-    correct(edit creeping, 1.0)
+  relax(edit particles, plan, most_rounds - stages.size, (edit creeping, previous) => {
+    plan.correct_shape(edit creeping)
     contacts.push_out(edit creeping, previous, mesh, balls, material.friction)
   })
-
-  for point in struck { particles[point].position = moving[point].position }
-  contacts.make_room(edit particles, mesh, balls, slack)
-  struck
 }
 
 // Returns the balls at each stage, as they swell from just touching these places to full size.
@@ -134,19 +132,19 @@ fn whole_pieces(points: Set<u32>, mesh: Mesh, pieces: Pieces) -> Set<u32> {
   all
 }
 
-// Lets the points creep to where the cloth is slack, for `rounds` of `substeps` or until one moves
-// none by more than `slack`. `correct` makes a substep's corrections, given where they were.
+// Lets the points creep to where the cloth is slack, for `rounds` of a step's substeps, or until
+// they all but stop. `correct` makes a substep's corrections, given where they were.
 fn relax(
   edit particles: [Particle],
+  plan: Plan,
   rounds: Int,
-  substeps: u32,
-  slack: F64,
   correct: fn(edit [Particle], [Vector]),
 ) {
+  creep = creeping_speed * plan.scene.seconds
   var previous = particles.map(particle => particle.position)
   for _ in 0..rounds {
     starts = particles.map(particle => particle.position)
-    for _ in 0..substeps {
+    for _ in 0..plan.material.substeps {
       for point, edit particle in particles {
         travel = (particle.position - previous[point]) * momentum
         previous[point] = particle.position
@@ -161,21 +159,42 @@ fn relax(
       farthest = max(farthest, (particles[point].position - start).length())
     }
 
-    if farthest <= slack { return }
+    if farthest <= creep { return }
   }
 }
 
+// Which points have their flutter damped in a step, and how much.
+pub type Damping {
+  // For each point, how many seconds it has to go as the step begins.
+  left: List<F64>,
+  is_needed: Bool,
+}
+
+// The points that a sphere has just struck start afresh, and the others go on counting down.
+pub fn Damping.new(motions: [Motion], struck: Set<u32>) -> Damping {
+  var left = motions.map(motion => motion.settling_for)
+  for point in struck { left[point] = duration }
+  Damping { is_needed: left.any(seconds => seconds > 0.0), left }
+}
+
+// Returns how long a point has to go, after a step of this length.
+pub fn Damping.left_after(self, point: Size, seconds: F32) -> F64 {
+  max(@left[point] - seconds, 0.0)
+}
+
 // Evens out the velocities within each triangle that's settling, for a substep of `seconds`. That
-// leaves a piece free to fall, swing or be carried. `left` is how long each point has to go.
-pub fn damp(
+// leaves a piece free to fall, swing or be carried.
+pub fn Damping.apply(
+  self,
   particles: [Particle],
   edit previous: [Vector],
   indices: [u32],
-  left: [F64],
   seconds: F64,
 ) {
+  if not @is_needed { return }
+
   for points in indices.chunks(3) {
-    share = min(damping_rate * seconds * left[points[0]] / duration, 1.0)
+    share = min(damping_rate * seconds * @left[points[0]] / duration, 1.0)
     if share == 0.0 { continue }
 
     var mean = Vector.zero()

@@ -2,72 +2,60 @@
 import vectors { vec3 }
 import ./air { Airflow }
 import ./batches { map_array }
-import ./bending
 import ./buckling
 import ./contacts { Contacts }
-import ./fabric { Fabric }
 import ./geometry { Vector }
-import ./material { Material }
-import ./mesh { Mesh }
 import ./particle { Motion, Particle }
-import ./passes { Passes }
-import ./pieces { Pieces }
-import ./scene { Scene }
-import ./settling
-import ./spheres
+import ./plan { Plan }
+import ./scene { Pin }
+import ./settling { Damping }
 
 // It's far below the least 32-bit number, so the engine can't tell it from 0.
 const speck = 1e-60
 
 // Returns each point's motion at the end of the step. `drift` is how far the wind has blown so far.
-pub fn advance(
-  motions: [Motion],
-  mesh: Mesh,
-  fabric: Fabric,
-  pieces: Pieces,
-  material: Material,
-  scene: Scene,
-  is_snagged: [Bool],
-  drift: Vector,
-) -> List<Motion> {
+pub fn advance(motions: [Motion], plan: Plan, drift: Vector) -> List<Motion> {
   claim result.size == motions.size
 
-  seconds = F64(scene.seconds) / F64(material.substeps)
-  fall = scene.gravity.widen() * (seconds * seconds)
-  flows = air.flows(motions, mesh.indices, material, scene.wind, drift, seconds)
+  var particles = find_particles(motions, plan), contacts = Contacts.new(plan.fabric.mean_length)
+  buckling.nudge(edit particles, plan.mesh, plan.fabric.rest_lengths)
+  struck = settling.move_aside(edit particles, edit contacts, plan)
+  damping = Damping.new(motions, struck)
+  velocities = run_substeps(edit particles, edit contacts, motions, plan, damping, drift)
 
-  // Two triangles share most edges, so each side has half of the stiffness.
-  stretch_firmness = material.stretch_stiffness / 2.0 * seconds * seconds
-  bend_firmness = material.bend_stiffness * seconds * seconds
+  // The velocities don't include this, so cloth that's left in a pinch that has ended isn't thrown.
+  contacts.finish(edit particles, plan.mesh, plan.balls_at(plan.material.substeps))
 
+  List.filled_by(motions.size, point => Motion {
+    position: without_specks(particles[point].position),
+    velocity: without_specks(velocities[point]),
+    settling_for: damping.left_after(point, plan.scene.seconds),
+  })
+}
+
+// Returns the points as the step begins. Only their pins may move those that are pinned.
+fn find_particles(motions: [Motion], plan: Plan) -> List<Particle> {
   var particles = List.filled_by(motions.size, point => {
-    Particle { position: motions[point].position, inverse_mass: fabric.inverse_masses[point] }
+    Particle { position: motions[point].position, inverse_mass: plan.fabric.inverse_masses[point] }
   })
 
-  for pin in scene.pins { particles[pin.point].inverse_mass = 0.0 }
-  buckling.nudge(edit particles, mesh, fabric.rest_lengths)
+  for pin in plan.scene.pins { particles[pin.point].inverse_mass = 0.0 }
+  particles
+}
 
-  passes = Passes.plan(mesh, fabric, pieces, scene.pins, is_snagged, material.pin_passes)
-
-  // A sphere that has only just appeared should move the cloth aside without throwing it.
-  var contacts = Contacts.new(fabric.mean_length)
-  struck = settling.move_aside(
-    edit particles,
-    edit contacts,
-    mesh,
-    fabric,
-    pieces,
-    material,
-    scene,
-    (edit relaxing, stiffening) => {
-      bending.correct(edit relaxing, fabric.hinges, stiffening * bend_firmness)
-      passes.correct(edit relaxing, stretch_firmness)
-    },
-  )
-
-  var settling_for = motions.map(motion => motion.settling_for)
-  for point in struck { settling_for[point] = settling.duration }
-  is_settling = settling_for.any(left => left > 0.0)
+// Lets the step's time pass, and returns each point's velocity at the end.
+fn run_substeps(
+  edit particles: [Particle],
+  edit contacts: Contacts,
+  motions: [Motion],
+  plan: Plan,
+  damping: Damping,
+  drift: Vector,
+) -> List<Vector> {
+  Plan { mesh, material, scene, .. } = plan
+  seconds = plan.substep_seconds()
+  fall = scene.gravity.widen() * (seconds * seconds)
+  flows = air.flows(motions, mesh.indices, material, scene.wind, drift, seconds)
 
   // A velocity is kept as where the point was a substep ago, so moving a point also changes it.
   var previous = List.filled_by(
@@ -76,35 +64,14 @@ pub fn advance(
   )
 
   for substep in 1..=material.substeps {
-    progress = F64(substep) / F64(material.substeps)
-    if is_settling {
-      settling.damp(particles, edit previous, mesh.indices, settling_for, seconds)
-    }
-
+    damping.apply(particles, edit previous, mesh.indices, seconds)
     coast(edit particles, edit previous, flows, fall)
-    for pin in scene.pins {
-      start = motions[pin.point].position
-      particles[pin.point].position = start.mix(pin.position.widen(), progress)
-    }
-
-    bending.correct(edit particles, fabric.hinges, bend_firmness)
-    passes.correct(edit particles, stretch_firmness)
-
-    balls = spheres.balls_at(scene.spheres, substep, material.substeps)
-    contacts.push_out(edit particles, previous, mesh, balls, material.friction)
+    carry_pins(edit particles, motions, scene.pins, F64(substep) / F64(material.substeps))
+    plan.correct_shape(edit particles)
+    contacts.push_out(edit particles, previous, mesh, plan.balls_at(substep), material.friction)
   }
 
-  // These are taken first, so that cloth that's left in a pinch that has ended isn't thrown out.
-  velocities =
-    List.filled_by(particles.size, point => (particles[point].position - previous[point]) / seconds)
-  last_balls = spheres.balls_at(scene.spheres, material.substeps, material.substeps)
-  contacts.finish(edit particles, mesh, last_balls)
-
-  List.filled_by(particles.size, point => Motion {
-    position: without_specks(particles[point].position),
-    velocity: without_specks(velocities[point]),
-    settling_for: max(settling_for[point] - scene.seconds, 0.0),
-  })
+  List.filled_by(particles.size, point => (particles[point].position - previous[point]) / seconds)
 }
 
 // Moves each free point as if it weren't joined to any other.
@@ -113,6 +80,13 @@ fn coast(edit particles: [Particle], edit previous: [Vector], flows: [Airflow], 
     travel = flows[point].drag(particle.position - previous[point] + fall)
     previous[point] = particle.position
     if particle.is_free() { particle.position += travel }
+  }
+}
+
+// Puts each pinned point this share of the way from where it began the step to its pin.
+fn carry_pins(edit particles: [Particle], motions: [Motion], pins: [Pin], progress: F64) {
+  for pin in pins {
+    particles[pin.point].position = motions[pin.point].position.mix(pin.position.widen(), progress)
   }
 }
 

@@ -1,3 +1,8 @@
+import ./fabric { Fabric }
+import ./material { Material }
+import ./mesh { Mesh }
+import ./pieces { Pieces }
+import ./scene { Scene }
 import /tests/helpers { breeze, grid, on_earth, weightless }
 
 type Side = Size where 3 <= it <= 5
@@ -33,7 +38,7 @@ test "cloth that comes to rest carries no number that's small enough to slow a s
     sheet.positions.map(place => Motion { position: place.widen(), velocity: Vector.zero() })
   for tick in 0..500 {
     now = if tick == 0 { Scene { ..calm, wind: breeze(0.0, 0.1) } } else { calm }
-    motions = advance(motions, rest, stuff, whole, material, now, [false], Vector.zero())
+    motions = advance(motions, Plan.new(rest, stuff, whole, material, now, [false]), Vector.zero())
     expect motions.all(motion => is_quick(motion.position) and is_quick(motion.velocity))
   }
 }
