@@ -6,13 +6,13 @@ fn Cover.triangles(self) -> List<Size> {
   @batches().flat_map(batch => Set.of(batch.triangles).keys())
 }
 
-fn expect_every_edge_pulled(cover: Cover, mesh: Mesh) {
+fn expect_every_edge_pulled(cover: Cover, twins: Twins, mesh: Mesh) {
   var sides = Map<(u32, u32), F64>(), weights = Map<(u32, u32), F64>()
   for side in 0..mesh.indices.size { sides.get_or_insert(mesh.edge(side), 0.0) += 1.0 }
   for triangle in cover.triangles() {
     expect cover.has(triangle)
     for side in 3 * triangle..3 * triangle + 3 {
-      weights.get_or_insert(mesh.edge(side), 0.0) += cover.weight(side)
+      weights.get_or_insert(mesh.edge(side), 0.0) += cover.weight(side, twins)
     }
   }
 
@@ -31,17 +31,19 @@ test "each edge is pulled for all its sides, however the mesh is ordered and tor
 
   var torn = Mesh.new(sheet.positions, triangles.flat_map(points => points))
   rest_lengths = torn.lengths()
-  var cover = Cover.new(torn, rest_lengths)
+  var twins = Twins.new(torn), cover = Cover.new(torn, twins, rest_lengths)
   for _ in 0..20 {
-    expect_every_edge_pulled(cover, torn)
+    expect_every_edge_pulled(cover, twins, torn)
     corner = rng.below(torn.indices.size)
     _ = torn.tear([Cut { point: torn.indices[corner], corners: [corner], pull: 2 * corner }])
-    cover.follow_tears(torn, rest_lengths)
+    twins.follow_tears(torn)
+    cover.follow_tears(torn, twins, rest_lengths)
   }
 }
 
 test "a banner's cover has little more than half of its triangles" {
   sheet = grid(37, 25)
   banner = Mesh.new(sheet.positions, sheet.indices)
-  expect Cover.new(banner, banner.lengths()).triangles().size * 100 < banner.triangle_count() * 55
+  cover = Cover.new(banner, Twins.new(banner), banner.lengths())
+  expect cover.triangles().size * 100 < banner.triangle_count() * 55
 }

@@ -7,6 +7,7 @@ import ./material { Material }
 import ./mesh { Mesh }
 import ./stretching
 import ./tear_rules
+import ./twins { Twins }
 
 pub type Fabric {
   // For each corner.
@@ -15,8 +16,11 @@ pub type Fabric {
   // For each side.
   pub readonly rest_lengths: List<F64>,
   pub readonly mean_length: F64,
-  pub readonly triangles: List<stretching.Batch>,
+  pub readonly twins: Twins,
+  // The triangles whose sides are corrected as a rule. src/passes.stet says how often.
   pub readonly cover: Cover,
+  // What takes the cover's place in a piece that's snagged. It has every triangle.
+  pub readonly batches_if_snagged: List<stretching.Batch>,
   pub readonly hinges: List<bending.Batch>,
   // For each point, 1 / its mass. It's 0 for a point that no triangle uses, which so never moves.
   pub readonly inverse_masses: List<F64>,
@@ -26,16 +30,17 @@ pub type Fabric {
 pub fn Fabric.new(mesh: Mesh, material: Material) -> Fabric {
   triangle_masses =
     List.filled_by(mesh.triangle_count(), triangle => mesh.area(triangle) * material.density)
-  rest_lengths = List.filled_by(mesh.indices.size, side => mesh.length(side))
+  (rest_lengths, twins) = (mesh.lengths(), Twins.new(mesh))
   Fabric {
     mean_length: if rest_lengths.is_empty() {
       0.0
     } else {
       rest_lengths.sum() / F64(rest_lengths.size)
     },
-    cover: Cover.new(mesh, rest_lengths),
+    cover: Cover.new(mesh, twins, rest_lengths),
+    batches_if_snagged: stretching.all_batches(mesh, rest_lengths),
+    twins,
     rest_lengths,
-    triangles: stretching.find_batches(mesh),
     hinges: bending.find_batches(mesh),
     inverse_masses: share_masses(mesh, triangle_masses),
     rest_positions: mesh.indices.map(point => mesh.positions[point]),
@@ -45,8 +50,9 @@ pub fn Fabric.new(mesh: Mesh, material: Material) -> Fabric {
 
 // Catches up with a mesh whose points have been split.
 pub fn Fabric.follow_tears(edit self, mesh: Mesh) {
-  for edit batch in @triangles { batch.follow_tears(mesh) }
-  @cover.follow_tears(mesh, @rest_lengths)
+  @twins.follow_tears(mesh)
+  @cover.follow_tears(mesh, @twins, @rest_lengths)
+  for edit batch in @batches_if_snagged { batch.follow_tears(mesh) }
   for edit batch in @hinges { batch.follow_tears(mesh) }
   @inverse_masses = share_masses(mesh, @triangle_masses)
 }

@@ -1,23 +1,41 @@
-// Decides how many times each triangle's sides are corrected in a substep, and in what order.
+// Decides which triangles have their sides corrected in a substep, how often, and in what order.
+// `Treatment` gives the answer, which departs from one pass over every triangle in three ways.
 //
-// A pass that only goes one way is lopsided, since each side feels those before it and not those
-// after. Unlike a spring, it can then feed a vibration, and curved cloth would shake by itself. So
-// each pass is made again backward, which leaves nothing lopsided, and can only take energy away.
+// 1. Each pass is made again backward. A pass that only goes one way is lopsided, since each side
+//    feels those before it and not those after. Unlike a spring, it can then feed a vibration, and
+//    curved cloth would shake by itself. A round trip can only take energy away.
+// 2. To pay for that, just the triangles of the *cover* are corrected. That's about every other
+//    one, and they pull for the rest.
+// 3. Those near a pin get extra passes. A correction moves only a side's two light points, so one
+//    pass can carry only so much load, however stiff the cloth is. All of the load goes through the
+//    few sides around a pin, which would stretch far more than their stiffness says, and tear.
 //
-// A correction moves only a side's two light points, so one pass can carry only so much load,
-// however stiff the cloth is. That's enough where the load is spread out, but all of it goes
-// through the few sides around a pin. Those would stretch far more than their stiffness says, and
-// tear.
-//
-// Both of those spread the strain. A piece that's snagged gets neither, but just one pass, or the
-// rip would come later and somewhere else.
-import ./cover { Cover }
+// The round trip and the extra passes both spread the strain, so a rip would come later and
+// somewhere else. That's why a piece that's snagged gets just the one plain pass.
 import ./fabric { Fabric }
 import ./mesh { Mesh }
 import ./particle { Particle }
 import ./pieces { Pieces }
 import ./scene { Pin }
 import ./stretching { Batch, batches_of }
+
+// How often a triangle is corrected in each substep.
+type Treatment =
+  // Once, at full stiffness.
+  | snagged
+  // Never, since a neighbor in the cover pulls for each of its sides.
+  | left_out
+  // Twice, as it's on a round trip.
+  | far_from_pins
+  // On a round trip, with each way repeated for the material's `pin_passes`.
+  | near_pins
+
+table treatment(is_snagged: Bool, is_in_cover: Bool, is_near_pin: Bool) -> Treatment {
+  true  | _     | _     => :snagged
+  false | false | _     => :left_out
+  false | true  | false => :far_from_pins
+  false | true  | true  => :near_pins
+}
 
 // The most rings of triangles around a pin that get extra passes. By then its load has spread out.
 const most_rings = 5
@@ -26,15 +44,14 @@ const most_rings = 5
 // ease makes up for that.
 const ease_each_way = 1.5
 
-// A snagged piece has all its triangles in `snagged`. Any other has just those of the cover, each
-// in one of the two trips.
-pub type Passes { snagged: List<Batch>, once: RoundTrip, near_pins: RoundTrip, extra: Int }
+// The triangles that get each treatment.
+pub type Passes { snagged: List<Batch>, far_from_pins: RoundTrip, near_pins: RoundTrip, extra: Int }
 
 // The same corrections in opposite orders, each with half of the stiffness.
 data RoundTrip { there: List<Batch>, back: List<Batch> }
 
-fn RoundTrip.new(all: [Batch], cover: Cover) -> RoundTrip {
-  there = all.map(batch => batch.weighted(side => cover.weight(side) / 2.0))
+fn RoundTrip.new(all: [Batch], fabric: Fabric) -> RoundTrip {
+  there = all.map(batch => batch.weighted(side => fabric.cover.weight(side, fabric.twins) / 2.0))
   RoundTrip { back: there.reversed().map(batch => batch.reversed()), there }
 }
 
@@ -53,18 +70,30 @@ pub fn Passes.plan(
   extra: u32,
 ) -> Passes {
   limits = find_limits(pieces, is_snagged, extra)
-  is_near = find_near(mesh, fabric.cover.border(mesh), pieces, pins, limits)
-  near = List<Size>
-    .filled_by(is_near.size, triangle => triangle)
-    .filter(triangle => is_near[triangle] and fabric.cover.has(triangle))
-  once = only(fabric.cover.batches(), mesh, fabric, triangle => {
-    not is_near[triangle] and not is_snagged[pieces.numbers[triangle]]
+  is_near = find_near(mesh, fabric.twins.border(mesh), pieces, pins, limits)
+  treatments = List.filled_by(mesh.triangle_count(), triangle => {
+    treatment(is_snagged[pieces.numbers[triangle]], fabric.cover.has(triangle), is_near[triangle])
   })
 
+  snagged = filter_batches(
+    fabric.batches_if_snagged,
+    mesh,
+    fabric,
+    triangle => treatments[triangle] is :snagged,
+  )
+  far = filter_batches(
+    fabric.cover.batches(),
+    mesh,
+    fabric,
+    triangle => treatments[triangle] is :far_from_pins,
+  )
+  near = List<Size>
+    .filled_by(treatments.size, triangle => triangle)
+    .filter(triangle => treatments[triangle] is :near_pins)
   Passes {
-    snagged: only(fabric.triangles, mesh, fabric, triangle => is_snagged[pieces.numbers[triangle]]),
-    once: RoundTrip.new(once, fabric.cover),
-    near_pins: RoundTrip.new(batches_of(near, mesh, fabric.rest_lengths), fabric.cover),
+    snagged,
+    far_from_pins: RoundTrip.new(far, fabric),
+    near_pins: RoundTrip.new(batches_of(near, mesh, fabric.rest_lengths), fabric),
     extra,
   }
 }
@@ -72,17 +101,22 @@ pub fn Passes.plan(
 // Makes one substep's passes. `firmness` is a side's stiffness times the square of the substep.
 pub fn Passes.correct(self, edit particles: [Particle], firmness: F64) {
   stretching.correct(edit particles, @snagged, firmness)
-  stretching.correct(edit particles, @once.there, firmness, ease_each_way)
+  stretching.correct(edit particles, @far_from_pins.there, firmness, ease_each_way)
   if not @near_pins.there.is_empty() {
     stretching.correct_repeatedly(edit particles, @near_pins.there, firmness, 1 + @extra)
     stretching.correct_repeatedly(edit particles, @near_pins.back, firmness, 1 + @extra)
   }
 
-  stretching.correct(edit particles, @once.back, firmness, ease_each_way)
+  stretching.correct(edit particles, @far_from_pins.back, firmness, ease_each_way)
 }
 
-// Returns just the wanted triangles. A batch that has others is broken up, and makes new ones.
-fn only(all: [Batch], mesh: Mesh, fabric: Fabric, is_wanted: fn(Size) -> Bool) -> List<Batch> {
+// Returns batches of just the wanted triangles. One that has others too is broken up and regrouped.
+fn filter_batches(
+  all: [Batch],
+  mesh: Mesh,
+  fabric: Fabric,
+  is_wanted: fn(Size) -> Bool,
+) -> List<Batch> {
   var whole = List<Batch>(), left_over = Set<Size>()
   for batch in all {
     if batch.triangles.all(is_wanted) {

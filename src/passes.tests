@@ -4,18 +4,31 @@ import ./geometry { Vector }
 import ./material { Material }
 import /tests/helpers { Sheet, grid, jostled }
 
-fn plan_for(columns: Size, rows: Size, points: [u32], extra: u32) -> Passes {
-  sheet = grid(columns, rows)
+// A sheet of one piece, at rest, that's held at some of its points.
+data Held { mesh: Mesh, fabric: Fabric, pieces: Pieces, pins: List<Pin> }
+
+fn Held.new(sheet: Sheet, points: [u32]) -> Held {
   rest = Mesh.new(sheet.positions, sheet.indices)
-  Passes.plan(
-    rest,
-    Fabric.new(rest, Material {}),
-    Pieces.new(rest),
-    sheet.pins(points),
-    [false],
-    extra,
-  )
+  Held {
+    fabric: Fabric.new(rest, Material {}),
+    pieces: Pieces.new(rest),
+    mesh: rest,
+    pins: sheet.pins(points),
+  }
 }
+
+fn Held.plan(self, extra: u32, is_snagged: Bool = false) -> Passes {
+  Passes.plan(@mesh, @fabric, @pieces, @pins, [is_snagged], extra)
+}
+
+// Returns the triangles near the pins, whether or not they're in the cover.
+fn Held.near(self, extra: u32) -> List<Size> {
+  limits = find_limits(@pieces, [false], extra)
+  is_near = find_near(@mesh, @fabric.twins.border(@mesh), @pieces, @pins, limits)
+  List<Size>.filled_by(is_near.size, triangle => triangle).filter(triangle => is_near[triangle])
+}
+
+fn Held.cover(self) -> List<Size> { triangles_in(@fabric.cover.batches()).sorted() }
 
 fn triangles_in(all: [Batch]) -> List<Size> {
   all.flat_map(batch => Set.of(batch.triangles).keys())
@@ -28,54 +41,35 @@ test "each triangle of the cover is planned once, and extra passes cost at most 
   points: [Point; 2],
   extra: Extra,
 ) {
-  plan = plan_for(12, 10, points.map(point => u32(point)), extra)
-  near = triangles_in(plan.near_pins.there)
-  expect (triangles_in(plan.once.there) + near).sorted() == cover_of(12, 10).sorted()
-  expect plan.snagged.is_empty()
-    and near_for(12, 10, points.map(point => u32(point)), extra).size * plan.extra <= 99
-}
-
-fn cover_of(columns: Size, rows: Size) -> List<Size> {
-  sheet = grid(columns, rows)
-  rest = Mesh.new(sheet.positions, sheet.indices)
-  triangles_in(Cover.new(rest, rest.lengths()).batches())
-}
-
-// Returns the triangles near the pins, once it has checked that those of the cover are planned so.
-fn near_for(columns: Size, rows: Size, points: [u32], extra: u32) -> List<Size> {
-  sheet = grid(columns, rows)
-  rest = Mesh.new(sheet.positions, sheet.indices)
-  whole = Pieces.new(rest)
-  is_near = find_near(
-    rest,
-    Cover.new(rest, rest.lengths()).border(rest),
-    whole,
-    sheet.pins(points),
-    find_limits(whole, [false], extra),
-  )
-  planned = triangles_in(plan_for(columns, rows, points, extra).near_pins.there)
-  expect planned.sorted() == cover_of(columns, rows).filter(triangle => is_near[triangle]).sorted()
-  List<Size>.filled_by(is_near.size, triangle => triangle).filter(triangle => is_near[triangle])
+  held = Held.new(grid(12, 10), points.map(point => u32(point)))
+  (plan, near) = (held.plan(extra), held.near(extra))
+  repeated = triangles_in(plan.near_pins.there)
+  expect repeated.sorted() == held.cover().filter(triangle => near.has(triangle))
+  expect (triangles_in(plan.far_from_pins.there) + repeated).sorted() == held.cover()
+  expect plan.snagged.is_empty() and near.size * plan.extra <= 99
 }
 
 test "a lone pin gets five rings, and a row of pins gets as many as can be afforded" {
-  // Point 820 is in the middle. Point 0 is at a corner, so its rings run on along the border.
-  expect near_for(40, 40, [820], 3).size == 6 * 5 * 5
-  expect near_for(20, 20, [0], 3).size == 73
+  top_row = Held.new(grid(20, 20), List.filled_by(20, point => u32(point)))
+  (held, extra, count) = each(
+    // Point 820 is in the middle. Point 0 is at a corner, so its rings run on along the border.
+    (Held.new(grid(40, 40), [820]), u32(3), 6 * 5 * 5),
+    (Held.new(grid(20, 20), [0]), u32(3), 73),
+    // A row of squares has 38 triangles, and the rings also run down the two sides.
+    (top_row, u32(3), 2 * 38 + 9),
+    (top_row, u32(0), 0),
+    (top_row, u32.max_value(), 0),
+  )
 
-  top_row = List.filled_by(20, point => u32(point))
-
-  // A row of squares has 38 triangles, and the rings also run down the two sides.
-  expect near_for(20, 20, top_row, 3).size == 2 * 38 + 9
-  expect near_for(20, 20, top_row, each(u32(0), u32.max_value())).is_empty()
+  near = held.near(extra)
+  expect near.size == count
+  expect triangles_in(held.plan(extra).near_pins.there).sorted()
+    == held.cover().filter(triangle => near.has(triangle))
 }
 
 test "every triangle of a snagged piece gets just one pass" {
-  sheet = grid(20, 20)
-  rest = Mesh.new(sheet.positions, sheet.indices)
-  pins = sheet.pins([0, 19, 210])
-  plan = Passes.plan(rest, Fabric.new(rest, Material {}), Pieces.new(rest), pins, [true], 3)
-  expect plan.near_pins.there.is_empty() and plan.once.there.is_empty()
+  plan = Held.new(grid(20, 20), [0, 19, 210]).plan(3, is_snagged: true)
+  expect plan.near_pins.there.is_empty() and plan.far_from_pins.there.is_empty()
   expect triangles_in(plan.snagged).sorted() == List.filled_by(722, triangle => triangle)
 }
 
@@ -99,15 +93,7 @@ test "one move does as much work against a second's forces as the second does ag
   flat = grid(12, 10)
   bumps = jostled(flat, seed)
   sheet = Sheet { ..flat, positions: bumps.map(bump => geometry.narrow(bump.position)) }
-  rest = Mesh.new(sheet.positions, sheet.indices)
-  plan = Passes.plan(
-    rest,
-    Fabric.new(rest, Material {}),
-    Pieces.new(rest),
-    sheet.pins([pin]),
-    [false],
-    extra,
-  )
+  plan = Held.new(sheet, [pin]).plan(extra)
   resting = List.filled_by(120, point => Particle {
     position: sheet.positions[point].widen(),
     inverse_mass: 1.0 + bumps[point].inverse_mass,

@@ -1,4 +1,5 @@
-// Pulls each side of each triangle back toward its length at rest.
+// Pulls the sides of triangles back toward their lengths at rest. src/passes.stet decides which
+// triangles, and how often.
 import ./batches { Row, lanes, map_array }
 import ./mesh { Mesh }
 import ./particle { Particle }
@@ -13,10 +14,9 @@ pub type Batch {
   weights: [[F64; lanes]; 3] = [[1.0; lanes]; 3],
 }
 
-// Returns all the triangles of a mesh that's at rest.
-pub fn find_batches(mesh: Mesh) -> List<Batch> {
-  triangles = List<Size>.filled_by(mesh.triangle_count(), triangle => triangle)
-  batches_of(triangles, mesh, List.filled_by(mesh.indices.size, side => mesh.length(side)))
+// Returns all the triangles of a mesh.
+pub fn all_batches(mesh: Mesh, rest_lengths: [F64]) -> List<Batch> {
+  batches_of(List<Size>.filled_by(mesh.triangle_count(), triangle => triangle), mesh, rest_lengths)
 }
 
 // Returns just these triangles. `rest_lengths` has every side of the mesh.

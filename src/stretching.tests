@@ -16,7 +16,7 @@ fn correct_plainly(edit particles: [Particle], mesh: Mesh, side: Size, firmness:
 test "batches give the same answer as one side at a time" (seed: u32) {
   sheet = grid(5, 4)
   rest = Mesh.new(sheet.positions, sheet.indices)
-  all = find_batches(rest).map(batch => batch.weighted(side => F64(1 + side % 2)))
+  all = all_batches(rest, rest.lengths()).map(batch => batch.weighted(side => F64(1 + side % 2)))
   ease = each(1.0, 1.5)
   var fast = jostled(sheet, seed), plain = jostled(sheet, seed)
   correct(edit fast, all, 0.7, ease)
@@ -37,7 +37,7 @@ test "batches give the same answer as one side at a time" (seed: u32) {
 test "one repeated pass is an ordinary one, with each side eased for its strain" (seed: u32) {
   sheet = grid(5, 4)
   rest = Mesh.new(sheet.positions, sheet.indices)
-  all = find_batches(rest)
+  all = all_batches(rest, rest.lengths())
   var repeated = jostled(sheet, seed), plain = jostled(sheet, seed)
   correct_repeatedly(edit repeated, all, 0.7, 1)
 
