@@ -7,7 +7,8 @@ import ./mesh { Cut, Mesh, Tears, all_at, edited, only_follows }
 import ./panels { Panels }
 import ./splitting { is_sound, leaves_some, open_seam, tear_side }
 import ./tear_rules {
-  are_beside, end_of, is_loose, is_near, is_worst, outranks, parts, tears_or_waits, toward_of,
+  are_beside, end_of, fan_of, is_loose, is_near, is_worst, outranks, parts, tears_or_waits,
+  toward_of,
 }
 import ./turns { all_wait, group_by_point, mark_beside, openings_first, waits }
 
@@ -117,22 +118,11 @@ fn choose_cuts(mesh: Mesh, fabric: Fabric, panels: Panels, due: [Size]) -> List<
         or any cut in cuts { answers(cut, done, mesh, fabric, panels.numbers) }
     }
 
-    invariant every cut in cuts {
-      due.has(cut.pull) and is_sound(cut, mesh, fabric, panels.numbers)
-    }
-
-    invariant every cut in cuts {
-      not cut.is_opening or is_worst(cut.pull, due, mesh.positions, indices, fabric)
-    }
-
+    // No pull that's still to come outranks a cut that has been made.
     invariant every cut in cuts {
       every later in place..order.size {
         not outranks(order[later], cut.pull, mesh.positions, indices, fabric, panels.numbers)
       }
-    }
-
-    invariant every index, cut in cuts {
-      every earlier in 0..index { not are_beside(indices, cuts[earlier].point, cut.point) }
     }
 
     invariant every point, is_near in is_near_cut {
@@ -148,34 +138,62 @@ fn choose_cuts(mesh: Mesh, fabric: Fabric, panels: Panels, due: [Size]) -> List<
       }
     }
 
-    point = mesh.point_of(pull)
     prove if waits(pull, is_near_cut, mesh) {
       any cut in cuts { answers(cut, pull, mesh, fabric, panels.numbers) }
     }
 
-    prove due_at[point].has(pull)
-    cut = if panels.stitched[point] {
-      if all_wait(due_at[point], is_near_cut, mesh) { continue }
-      prove not is_near_cut[point]
-      prove is_worst(pull, due, mesh.positions, indices, fabric)
-      open_seam(pull, mesh, fabric, panels, fans[point])
-    } else {
-      if waits(pull, is_near_cut, mesh) { continue }
-      opposite = opposite_pull(pull)
-      has_choice = due_at[mesh.point_of(opposite)].has(opposite)
-      prove if has_choice { due.has(opposite) and order.has(opposite) }
+    // These are what `take_turn` needs to know of the order.
+    prove due_at[mesh.point_of(pull)].has(pull)
+      and if due.has(opposite_pull(pull)) { order.has(opposite_pull(pull)) }
 
-      // If that end were stitched, it would have had its turn already, and this side would wait.
-      prove if has_choice { not panels.stitched[mesh.point_of(opposite)] }
-      tear_side(pull, has_choice, mesh, fabric, panels, fans) else continue
-    }
+    cut = take_turn(pull, due_at, is_near_cut, mesh, fabric, panels, fans) else continue
 
+    // These steps make the proof quicker.
+    prove not is_near_cut[cut.point]
+    prove if cut.is_opening { is_worst(pull, due, mesh.positions, indices, fabric) }
     prove answers(cut, pull, mesh, fabric, panels.numbers)
+
     mark_beside(edit is_near_cut, cut.point, mesh, fans[cut.point])
     cuts.push(cut)
   }
 
   cuts
+}
+
+// Returns the cut that's made in a pull's turn. There's none if it waits, or its point can't split.
+fn take_turn(
+  pull: Size,
+  due_at: [List<Size>],
+  is_near_cut: [Bool],
+  mesh: Mesh,
+  fabric: Fabric,
+  panels: Panels,
+  fans: [List<Size>],
+) -> Cut? {
+  proved require fabric.rest_lengths.size == mesh.indices.size and pull < 2 * mesh.indices.size
+  proved require panels.fits(mesh) and is_near_cut.size == mesh.positions.size
+  proved require fans.size == mesh.positions.size
+    and every point, fan in fans { fan == fan_of(mesh.indices, point) }
+  proved require every group in due_at {
+    every other in group { other < 2 * mesh.indices.size }
+  }
+
+  // Openings have had their turns by the time that ordinary cloth gets one.
+  spec far = mesh.point_of(opposite_pull(pull))
+  proved require if panels.stitched[far] and due_at[far].has(opposite_pull(pull)) {
+    panels.stitched[mesh.point_of(pull)] or waits(pull, is_near_cut, mesh)
+  }
+
+  point = mesh.point_of(pull)
+  if panels.stitched[point] {
+    if all_wait(due_at[point], is_near_cut, mesh) { return none }
+    return open_seam(pull, mesh, fabric, panels, fans[point])
+  }
+
+  if waits(pull, is_near_cut, mesh) { return none }
+  opposite = opposite_pull(pull)
+  has_choice = due_at[mesh.point_of(opposite)].has(opposite)
+  tear_side(pull, has_choice, mesh, fabric, panels, fans)
 }
 
 // Whether a cut is near a pull's side, and is for one that it doesn't outrank, which may be the
