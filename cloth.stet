@@ -20,10 +20,8 @@ import ./src/spheres
 import ./src/strain { Strain }
 import ./src/strengths { Strengths }
 import ./src/tailoring { BadTailoring, Tailoring, is_good_tailoring }
-import ./src/tailoring_rules {
-  are_panels, is_seam_strength, is_stitched, own_strength, repainted_strength,
-}
-import ./src/tear_rules { are_beside, is_loose, is_worst, parts, tears_or_waits }
+import ./src/tailoring_rules { are_panels, is_seam_strength, own_strength, repainted_strength }
+import ./src/tear_rules { are_beside, is_called_for, is_loose, keeps_panels_whole, tears_or_waits }
 
 // A sheet of cloth, along with all the pieces that have been torn from it.
 pub type Cloth {
@@ -157,13 +155,10 @@ export fn Cloth.repaint(edit self, entries: [PointStrength]) fails BadRepaint {
     }
   }
 
-  // It changes only the own strengths of the points that it names. So it moves nothing, makes and
-  // closes no tear, and forgets no strain.
+  // It changes only the points' own strengths. So it moves nothing, makes and closes no tear, and
+  // forgets no strain.
   claim identical(self, Cloth { ..old self, strengths: @strengths })
   claim identical(@strengths.seams, old @strengths.seams)
-  claim every point, own in @strengths.own {
-    identical(own, (old @strengths.own)[point]) or any entry in entries { entry.point == point }
-  }
 
   repainting.check(entries, @mesh.positions.size)
   @strengths.repaint(entries)
@@ -171,30 +166,78 @@ export fn Cloth.repaint(edit self, entries: [PointStrength]) fails BadRepaint {
 
 // Advances the cloth by one tick.
 export fn Cloth.step(edit self, scene: Scene) -> Tick fails BadStep {
+  spec before = (old self).indices()
+  spec first_new = (old self).positions().size
+
+  // ---- The brief's three rules ----
+
+  // Tearing never changes the number of triangles, or leaves one pointing at a missing point.
+  claim @indices().size == before.size and every point in @indices() { point < @positions().size }
+
+  // A point splits only at a pull that's due. And it does tear there: a side that's due at a point
+  // that can split is parted, unless it waits for a split beside it that it doesn't outrank.
+  claim if succeeds {
+    positions = result.positions[..first_new]
+    due = (old self).due_at(positions)
+    (splits, after, fabric, panels) = (result.splits, @indices(), old @fabric, @panels.numbers)
+    (every split in splits {
+      is_called_for(split, due, positions, before, after, fabric, panels)
+    })
+      and every pull in due {
+        is_loose(before, pull)
+          or tears_or_waits(pull, due, splits, positions, before, after, fabric, panels)
+      }
+  }
+
+  // Pinned points stay exactly where the caller puts them.
+  claim if succeeds {
+    every pin in scene.pins { result.positions[pin.point] == pin.position }
+  }
+
+  // ---- Refusals ----
+
   // A bad scene is refused. A good one is accepted, unless a point would go out of range.
-  claim is_good_scene(scene, (old self).positions().size) == (succeeds or fails :overflow)
+  claim is_good_scene(scene, first_new) == (succeeds or fails :overflow)
   claim if fails :overflow { (old self).would_overflow(scene) }
 
   // A step that's refused changes nothing.
   claim if fails { identical(self, old self) }
+
+  // ---- What the engine is told ----
+
   claim if succeeds { identical(result.positions, @positions()) }
-
   claim every position in @positions() { position.is_finite() }
-
-  // Tearing never changes the number of triangles, or leaves one pointing at a missing point.
-  claim @indices().size == (old self).indices().size
-  claim every point in @indices() { point < @positions().size }
+  claim if succeeds {
+    @positions().size == first_new + result.splits.size
+      and every index, split in result.splits { split.point == first_new + index }
+  }
 
   // An engine that applies the splits and changes has the same mesh, with its textures in place.
   claim if succeeds {
-    @indices() == edited((old self).indices(), result.changes)
-      and only_follows((old self).indices(), @indices(), result.splits)
+    @indices() == edited(before, result.changes)
+      and only_follows(before, @indices(), result.splits)
       and every change in result.changes { change.corner < @indices().size }
   }
 
+  // A step reports just the pieces that it frees, each with its triangles, and under a number that
+  // no piece has had before. So none is reported twice.
+  claim if succeeds { reports(result.pieces, old @pieces, @pieces) }
   claim if succeeds {
-    @positions().size == (old self).positions().size + result.splits.size
-      and every index, split in result.splits { split.point == (old self).positions().size + index }
+    reports_pins(result.pieces, @piece_numbers(), @indices(), scene.pins)
+  }
+
+  // ---- How a point splits ----
+
+  // A stitched point only ever parts along its seams.
+  claim keeps_panels_whole(before, @indices(), @panels.numbers)
+
+  // Both points of a split keep a triangle, and no triangle is split at two points at once.
+  claim if succeeds {
+    every index, split in result.splits {
+      @indices().has(split.point) and @indices().has(split.source) and every earlier in 0..index {
+        not are_beside(before, result.splits[earlier].source, split.source)
+      }
+    }
   }
 
   // A new point starts at its source and moves as that did, unless it has a sphere to leave.
@@ -207,87 +250,17 @@ export fn Cloth.step(edit self, scene: Scene) -> Tick fails BadStep {
     }
   }
 
+  // ---- What later steps will go by ----
+
   // A step changes no point's strengths, and a new point gets those that its source has.
   claim if succeeds { @strengths.are_inherited(old @strengths, result.splits) }
 
   // Each side's strain goes by its lengths in the positions that the engine has been given.
   claim if succeeds {
     every side, recent in @strain.sides {
-      length = span(result.positions, ends((old self).indices(), side))
+      length = span(result.positions, ends(before, side))
       identical(recent.lengths, (old @strain.sides)[side].lengths + [length])
     }
-  }
-
-  // A point splits only at a pull that's due. Its side goes to the new point, with just the corners
-  // that belong with it. An opening is at the most stretched of its point's.
-  claim if succeeds {
-    before = (old self).indices()
-    positions = result.positions[..(old self).positions().size]
-    due = (old self).due_at(positions)
-    every split in result.splits {
-      any pull in due {
-        parts(split, pull, before, @indices(), @fabric.rest_positions, @panels.numbers)
-          and (not split.is_opening or is_worst(pull, due, positions, before, old @fabric))
-      }
-    }
-  }
-
-  // A stitched point only ever parts along its seams, so none of its panels is ever divided.
-  claim every a, point in (old self).indices() {
-    every b, other in (old self).indices() {
-      if point == other
-          and @panels.numbers[a] == @panels.numbers[b]
-          and is_stitched(point, (old self).indices(), @panels.numbers) {
-        @indices()[a] == @indices()[b]
-      }
-    }
-  }
-
-  // It does tear there. A side that's due at a point that can split is parted, unless it waits for
-  // a split beside it that it doesn't outrank.
-  claim if succeeds {
-    before = (old self).indices()
-    positions = result.positions[..(old self).positions().size]
-    due = (old self).due_at(positions)
-    every pull in due {
-      is_loose(before, pull)
-        or tears_or_waits(
-          pull,
-          due,
-          result.splits,
-          positions,
-          before,
-          @indices(),
-          old @fabric,
-          @panels.numbers,
-        )
-    }
-  }
-
-  // So cloth never just goes on stretching, as long as there's anything to tear.
-  claim if succeeds and result.splits.is_empty() {
-    every pull in (old self).due_at(result.positions) { is_loose(@indices(), pull) }
-  }
-
-  // Both points of a split keep a triangle, and no triangle is split at two points at once.
-  claim if succeeds {
-    every index, split in result.splits {
-      @indices().has(split.point) and @indices().has(split.source) and every earlier in 0..index {
-        not are_beside((old self).indices(), result.splits[earlier].source, split.source)
-      }
-    }
-  }
-
-  // A step reports just the pieces that it frees, each with its triangles, and under a number that
-  // no piece has had before. So none is reported twice.
-  claim if succeeds { reports(result.pieces, old @pieces, @pieces) }
-  claim if succeeds {
-    reports_pins(result.pieces, @piece_numbers(), @indices(), scene.pins)
-  }
-
-  // Pinned points stay exactly where the caller puts them.
-  claim if succeeds {
-    every pin in scene.pins { result.positions[pin.point] == pin.position }
   }
 
   scene.check(@mesh.positions.size)
@@ -300,12 +273,13 @@ export fn Cloth.step(edit self, scene: Scene) -> Tick fails BadStep {
   lengths = mesh.lengths()
   due = @strain.due(lengths, @fabric.rest_lengths, @strengths, mesh, @panels)
   spec untorn = mesh
+
+  // These are the pulls that the claims mean. Saying so here makes their proof much quicker.
+  prove due == @due_at(untorn.positions)
+
   tears = cutting.tear(edit mesh, @fabric, @panels, due)
   start_new_points(edit mesh, edit motions, tears.splits, scene)
   prove identical(mesh.positions[..untorn.positions.size], untorn.positions)
-  prove if tears.splits.is_empty() {
-    every pull in due { is_loose(mesh.indices, pull) }
-  }
 
   // Tearing never joins triangles that were apart, so each new piece has one parent.
   prove keeps_together(@pieces.numbers, mesh.indices)

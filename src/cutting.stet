@@ -7,8 +7,8 @@ import ./mesh { Cut, Mesh, Tears, all_at, edited, only_follows }
 import ./panels { Panels }
 import ./splitting { is_sound, leaves_some, open_seam, tear_side }
 import ./tear_rules {
-  are_beside, end_of, fan_of, is_loose, is_near, is_worst, outranks, parts, tears_or_waits,
-  toward_of,
+  are_beside, end_of, fan_of, is_called_for, is_loose, is_near, is_worst, outranks, parts,
+  tears_or_waits, toward_of,
 }
 import ./turns { all_wait, group_by_point, mark_beside, openings_first, waits }
 
@@ -35,10 +35,7 @@ pub fn tear(edit mesh: Mesh, fabric: Fabric, panels: Panels, due: [Size]) -> Tea
   }
 
   claim every split in result.splits {
-    any pull in due {
-      parts(split, pull, before, mesh.indices, fabric.rest_positions, panels.numbers)
-        and (not split.is_opening or is_worst(pull, due, old mesh.positions, before, fabric))
-    }
+    is_called_for(split, due, old mesh.positions, before, mesh.indices, fabric, panels.numbers)
   }
 
   claim every index, split in result.splits {

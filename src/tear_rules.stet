@@ -140,6 +140,36 @@ pub spec fn is_worst(
   }
 }
 
+// Whether a split is at a pull that's due, whose side it took to the new point, with just the
+// corners that belong with it. An opening has to be at the most stretched of its point's.
+pub spec fn is_called_for(
+  split: Split,
+  due: [Int],
+  positions: [Vec3],
+  before: [u32],
+  after: [u32],
+  fabric: Fabric,
+  panels: [Size],
+) -> Bool {
+  opaque
+
+  any pull in due {
+    parts(split, pull, before, after, fabric.rest_positions, panels)
+      and (not split.is_opening or is_worst(pull, due, positions, before, fabric))
+  }
+}
+
+// Whether no panel of a stitched point has been divided.
+pub spec fn keeps_panels_whole(before: [u32], after: [u32], panels: [Size]) -> Bool {
+  every a, point in before {
+    every b, other in before {
+      if point == other and panels[a] == panels[b] and is_stitched(point, before, panels) {
+        after[a] == after[b]
+      }
+    }
+  }
+}
+
 // Whether a pull's side has torn, or else waits for a split beside it, at a pull that's also due
 // and that it doesn't outrank.
 pub spec fn tears_or_waits(
@@ -154,6 +184,7 @@ pub spec fn tears_or_waits(
 ) -> Bool {
   opaque
 
+  // So cloth never just goes on stretching, as long as there's anything to tear.
   claim if result { not splits.is_empty() }
 
   any split in splits {
