@@ -50,11 +50,12 @@ test "each triangle of the cover is planned once, and extra passes cost at most 
 }
 
 test "a lone pin gets five rings, and a row of pins gets as many as can be afforded" {
-  top_row = Held.new(grid(20, 20), List.filled_by(20, point => u32(point)))
+  sheet = grid(20, 20)
+  top_row = Held.new(sheet, sheet.top_row())
   (held, extra, count) = each(
     // Point 820 is in the middle. Point 0 is at a corner, so its rings run on along the border.
     (Held.new(grid(40, 40), [820]), u32(3), 6 * 5 * 5),
-    (Held.new(grid(20, 20), [0]), u32(3), 73),
+    (Held.new(sheet, [0]), u32(3), 73),
     // A row of squares has 38 triangles, and the rings also run down the two sides.
     (top_row, u32(3), 2 * 38 + 9),
     (top_row, u32(0), 0),

@@ -8,6 +8,7 @@ import /src/mesh { Split }
 import /src/particle { Particle }
 import /src/repainting { PointStrength }
 import /src/scene { Pin, Scene }
+import /src/spheres { Sphere }
 
 pub data Sheet { positions: List<Vec3>, indices: List<u32> }
 
@@ -68,6 +69,10 @@ pub fn Sheet.beside(self, other: Sheet) -> Sheet {
   }
 }
 
+pub fn Sheet.moved(self, x: F64, y: F64, z: F64) -> Sheet {
+  Sheet { ..self, positions: @positions.map(position => moved(position, x, y, z)) }
+}
+
 pub fn Sheet.cloth(self, material: Material = Material {}) -> Cloth {
   Cloth.new(@positions, @indices, material)
 }
@@ -75,6 +80,17 @@ pub fn Sheet.cloth(self, material: Material = Material {}) -> Cloth {
 // Returns pins that hold these points where the sheet has them.
 pub fn Sheet.pins(self, points: [u32]) -> List<Pin> {
   points.map(point => Pin { point, position: @positions[point] })
+}
+
+// Returns the points that are as high as the first, which in an upright grid are its top row.
+pub fn Sheet.top_row(self) -> List<u32> {
+  List
+    .filled_by(@positions.size, point => u32(point))
+    .filter(point => @positions[point].y == @positions[0].y)
+}
+
+pub fn still(center: Vec3, radius: F64) -> Sphere {
+  Sphere { from: center, to: center, radius: F32(radius) }
 }
 
 pub fn breeze(x: F64, z: F64, gustiness: F32 = 0.0) -> Wind {

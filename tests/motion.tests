@@ -11,10 +11,9 @@ test "with no air, loose cloth falls 4.9 meters in a second, even far from the o
 }
 
 test "rounding doesn't tear cloth of strength 0.01 that's within a kilometer of the origin" {
-  near = grid(9, 6, 0.04)
   (x, y, z) = each((999.0, 0.0, 0.0), (0.0, -999.0, 0.0), (577.0, 577.0, 577.0))
-  sheet = Sheet { ..near, positions: near.positions.map(place => moved(place, x, y, z)) }
-  pins = sheet.pins(List.filled_by(9, point => u32(point)))
+  sheet = grid(9, 6, 0.04).moved(x, y, z)
+  pins = sheet.pins(sheet.top_row())
   var cloth = sheet.cloth(Material { strength: 0.01 })
   for _ in 0..60 {
     expect cloth.step(Scene { ..on_earth(pins), wind: breeze(0.3, 0.5, 0.15) }).splits.is_empty()

@@ -10,7 +10,7 @@ import ./helpers { Sheet, between, breeze, distance, grid, on_earth }
 // Returns a sheet that's 32 cm square, and the pins that hold its top row.
 fn hanging() -> (Sheet, List<Pin>) {
   sheet = grid(9, 9, 0.04)
-  (sheet, sheet.pins(List.filled_by(9, point => u32(point))))
+  (sheet, sheet.pins(sheet.top_row()))
 }
 
 // Returns a sphere on its way through a tick, where `path` says where it is at the end of each.

@@ -3,17 +3,13 @@ import /src/material { Material }
 import /src/scene { Pin, Scene }
 import /src/spheres { Sphere }
 import ./engine { Engine }
-import ./helpers { Sheet, at, between, breeze, distance, grid, moved, on_earth, run, weightless }
-
-fn still(x: F64, y: F64, z: F64, radius: F64) -> Sphere {
-  Sphere { from: at(x, y, z), to: at(x, y, z), radius: F32(radius) }
-}
+import ./helpers { at, between, breeze, distance, grid, moved, on_earth, run, still, weightless }
 
 // The engine checks that the points are outside the sphere, from the first step on.
 test "hanging cloth just settles, wherever a still sphere appears in it" (seed: u32) {
   var rng = random.new(seed)
   sheet = grid(9, 13, 0.04)
-  pins = sheet.pins(List.filled_by(9, point => u32(point)))
+  pins = sheet.pins(sheet.top_row())
   var engine = Engine(sheet)
   for _ in 0..rng.below(3) { _ = engine.step(on_earth(pins)) }
 
@@ -23,7 +19,7 @@ test "hanging cloth just settles, wherever a still sphere appears in it" (seed: 
   circle = (depth * (2.0 * radius - depth)).sqrt()
   (x, y) = (between(edit rng, -0.04, 0.36), -circle - between(edit rng, 0.0, 0.3))
   side = if rng.below(2) == 0 { 1.0 } else { -1.0 }
-  scene = Scene { ..on_earth(pins), spheres: [still(x, y, side * (radius - depth), radius)] }
+  scene = Scene { ..on_earth(pins), spheres: [still(at(x, y, side * (radius - depth)), radius)] }
 
   var before = engine.step(scene)
   expect before.splits.is_empty()
@@ -39,41 +35,31 @@ test "hanging cloth just settles, wherever a still sphere appears in it" (seed: 
 }
 
 test "a sphere that appears in one piece leaves another alone" {
-  far = grid(4, 4)
-  sheet = grid(4, 4).beside(Sheet {
-    ..far,
-    positions: far.positions.map(position => moved(position, 5.0, 0.0, 0.0)),
-  })
-
+  sheet = grid(4, 4).beside(grid(4, 4).moved(5.0, 0.0, 0.0))
   scene = Scene { ..on_earth(sheet.pins([0, 3, 16])), wind: breeze(3.0, 2.0, 0.15) }
   var struck = sheet.cloth()
   run(edit struck, scene, 5)
   var untouched = copy struck
   middle = struck.positions()[10]
-  run(edit struck, Scene { ..scene, spheres: [still(middle.x, middle.y, middle.z - 0.05, 0.1)] }, 5)
+  run(edit struck, Scene { ..scene, spheres: [still(moved(middle, 0.0, 0.0, -0.05), 0.1)] }, 5)
   run(edit untouched, scene, 5)
   expect struck.positions()[..16] != untouched.positions()[..16]
   expect struck.positions()[16..] == untouched.positions()[16..]
 }
 
 test "nor does it disturb another that's being crushed" {
-  far = grid(3, 3)
-  sheet = grid(4, 4).beside(Sheet {
-    ..far,
-    positions: far.positions.map(position => moved(position, 5.0, 0.0, 0.0)),
-  })
-
+  sheet = grid(4, 4).beside(grid(3, 3).moved(5.0, 0.0, 0.0))
   scene = on_earth(sheet.pins([0, 3, 16]) + [Pin { point: 18, position: at(5.1, 0.0, 0.0) }])
   var struck = sheet.cloth()
   _ = struck.step(scene)
   var untouched = copy struck
-  tick = struck.step(Scene { ..scene, spheres: [still(0.15, -0.35, 0.0, 0.1)] })
+  tick = struck.step(Scene { ..scene, spheres: [still(at(0.15, -0.35, 0.0), 0.1)] })
   expect tick.positions[16..] == untouched.step(scene).positions[16..]
 }
 
 test "loose cloth falls freely while it settles" {
   var falling = grid(5, 5).cloth(Material { drag: 0.0 })
-  _ = falling.step(Scene { ..weightless(), spheres: [still(0.2, -0.2, -0.1, 0.2)] })
+  _ = falling.step(Scene { ..weightless(), spheres: [still(at(0.2, -0.2, -0.1), 0.2)] })
   var floating = copy falling
   run(edit falling, on_earth(), 60)
   run(edit floating, weightless(), 60)
@@ -97,5 +83,5 @@ fn flapping_after(spheres: [Sphere]) -> F64 {
 }
 
 test "a flag flaps about as freely as ever once it has settled" {
-  expect flapping_after([still(0.3, -0.15, -0.05, 0.1)]) > 0.7 * flapping_after([])
+  expect flapping_after([still(at(0.3, -0.15, -0.05), 0.1)]) > 0.7 * flapping_after([])
 }

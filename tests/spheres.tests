@@ -4,7 +4,7 @@ import /src/material { Material }
 import /src/scene { Pin, Scene }
 import /src/spheres { Sphere, way_out }
 import ./engine { Engine }
-import ./helpers { Sheet, at, distance, grid, moved, on_earth, run, strip, weightless }
+import ./helpers { Sheet, at, distance, grid, moved, on_earth, run, still, strip, weightless }
 
 type Tenths = Int where -4 <= it <= 4
 
@@ -13,8 +13,6 @@ type Offset = Int where 0 <= it <= 1
 data Spot { x: Tenths, y: Tenths, z: Tenths }
 
 fn Spot.place(self) -> Vec3 { at(F64(@x) / 10.0, F64(@y) / 10.0, F64(@z) / 10.0) }
-
-fn still(center: Vec3, radius: F32) -> Sphere { Sphere { from: center, to: center, radius } }
 
 // The engine checks that.
 test "apart from a pinch, no free point ends a step in a sphere, however the spheres overlap" (
@@ -36,8 +34,7 @@ test "no free point is left in a sphere while spheres tear the cloth from its pi
   offset: Offset,
 ) {
   shift = F64(offset) * 1000.0
-  near = grid(4, 3)
-  sheet = Sheet { ..near, positions: near.positions.map(place => moved(place, shift, 0.0, 0.0)) }
+  sheet = grid(4, 3).moved(shift, 0.0, 0.0)
   var engine = Engine(sheet, Material { substeps: 2, ticks_to_tear: 1 })
   for turn in moves {
     spheres = turn.map(((from, to, size)) => Sphere {
@@ -114,10 +111,7 @@ test "a point leaves two spheres by nearly the shortest way" (seed: u32) {
   start = at(0.0, 0.0, 0.0)
   for _ in 0..200 {
     spheres = List.filled_by(2, _ => {
-      still(
-        at(rng.float() - 0.5, rng.float() - 0.5, rng.float() - 0.5),
-        F32(0.1 + rng.float() / 2.0),
-      )
+      still(at(rng.float() - 0.5, rng.float() - 0.5, rng.float() - 0.5), 0.1 + rng.float() / 2.0)
     })
 
     place = way_out(start, spheres) else continue
@@ -129,7 +123,7 @@ test "a tear whose new point would be pushed out of range is refused, and change
   var (engine, pins) = pulled_bow_tie()
   far = F64(F32.max_value())
   lifted = pins.map(pin => Pin { ..pin, position: moved(pin.position, 0.0, 0.0, far) })
-  sphere = still(at(0.0, 0.0, far * 0.75), F32(far / 2.0))
+  sphere = still(at(0.0, 0.0, far * 0.75), far / 2.0)
   expect engine.step(Scene { ..weightless(lifted), spheres: [sphere] }) fails :overflow
 
   var (untouched, _) = pulled_bow_tie()
@@ -182,7 +176,7 @@ test "a still sphere gives cloth no speed, wherever it appears" (spot: Spot, siz
   var cloth = grid(3, 3, 0.2).cloth(limp)
   center =
     moved(at(0.213, -0.207, 0.011), F64(spot.x) / 20.0, F64(spot.y) / 20.0, F64(spot.z) / 40.0)
-  before = cloth.step(Scene { ..weightless(), spheres: [still(center, F32(size + 5) / 30.0)] })
+  before = cloth.step(Scene { ..weightless(), spheres: [still(center, F64(size + 5) / 30.0)] })
   for point, position in cloth.step(weightless()).positions {
     expect distance(position, before.positions[point]) * 60.0 < 0.1
   }

@@ -76,13 +76,8 @@ test "cloth hangs as firmly from pins that are gently carried and turned as from
   offset: Meters,
   is_on_pole: Bool,
 ) {
-  near = grid(9, 9)
-  sheet = Sheet {
-    ..near,
-    positions: near.positions.map(place => moved(place, F64(offset), 0.0, 0.0)),
-  }
-
-  still = sheet.pins(if is_on_pole { List.filled_by(9, point => u32(point)) } else { [0, 8] })
+  sheet = grid(9, 9).moved(F64(offset), 0.0, 0.0)
+  still = sheet.pins(if is_on_pole { sheet.top_row() } else { [0, 8] })
   var hung = sheet.cloth(Material { substeps: 2, strength: F32.max_value() }), carried = copy hung
   for tick in 1..=10 {
     shift = nudges.map(nudge => F64(nudge * tick) * 1e-5)
