@@ -14,6 +14,13 @@ pub data Sheet { positions: List<Vec3>, indices: List<u32> }
 
 pub fn at(x: F64, y: F64, z: F64) -> Vec3 { Vec3 { x: F32(x), y: F32(y), z: F32(z) } }
 
+pub type Tenths = Int where -4 <= it <= 4
+
+// A place near the origin, for a test to draw at random.
+pub data Spot { x: Tenths, y: Tenths, z: Tenths }
+
+pub fn Spot.place(self) -> Vec3 { at(F64(@x) / 10.0, F64(@y) / 10.0, F64(@z) / 10.0) }
+
 // Returns an upright grid of points, numbered row by row from its top left, which is the origin.
 pub fn grid(columns: Size, rows: Size, spacing: F64 = 0.1) -> Sheet {
   var sheet = Sheet { positions: [], indices: [] }

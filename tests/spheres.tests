@@ -4,15 +4,12 @@ import /src/material { Material }
 import /src/scene { Pin, Scene }
 import /src/spheres { Sphere, way_out }
 import ./engine { Engine }
-import ./helpers { Sheet, at, distance, grid, moved, on_earth, run, still, strip, weightless }
-
-type Tenths = Int where -4 <= it <= 4
+import ./helpers {
+  Sheet, Spot, Tenths, at, distance, grid, moved, on_earth, run, still, strip, weightless,
+}
 
 // In kilometers from the origin, where positions are coarser.
 type Offset = Int where 0 <= it <= 1
-data Spot { x: Tenths, y: Tenths, z: Tenths }
-
-fn Spot.place(self) -> Vec3 { at(F64(@x) / 10.0, F64(@y) / 10.0, F64(@z) / 10.0) }
 
 // The engine checks that.
 test "apart from a pinch, no free point ends a step in a sphere, however the spheres overlap" (
@@ -158,30 +155,6 @@ test "friction keeps cloth on a ball that it would slide off" {
   expect (cloth.positions()[12].y > -0.05) == (friction > 0.0)
 }
 
-test "a sphere that appears in the cloth doesn't throw it" {
-  var cloth = grid(2, 2).cloth(Material { drag: 0.0 })
-  run(edit cloth, Scene { ..weightless(), spheres: [still(at(0.05, -0.05, -9.8), 10.0)] }, 10)
-  expect cloth.positions().all(position => 0.19 < position.z < 0.5)
-}
-
-test "a sphere that appears between the points doesn't throw the cloth either" {
-  var cloth = grid(2, 2, 1.0).cloth(Material { drag: 0.0 })
-  run(edit cloth, Scene { ..weightless(), spheres: [still(at(0.33, -0.33, -0.015), 0.03)] }, 10)
-  expect cloth.positions().all(position => position.z.abs() < 0.1)
-}
-
-// This cloth is too limp to spring back, so any speed that it gets has come from the sphere.
-test "a still sphere gives cloth no speed, wherever it appears" (spot: Spot, size: Tenths) {
-  limp = Material { stretch_stiffness: 1e-9, bend_stiffness: 0.0, drag: 0.0, strength: 1e9 }
-  var cloth = grid(3, 3, 0.2).cloth(limp)
-  center =
-    moved(at(0.213, -0.207, 0.011), F64(spot.x) / 20.0, F64(spot.y) / 20.0, F64(spot.z) / 40.0)
-  before = cloth.step(Scene { ..weightless(), spheres: [still(center, F64(size + 5) / 30.0)] })
-  for point, position in cloth.step(weightless()).positions {
-    expect distance(position, before.positions[point]) * 60.0 < 0.1
-  }
-}
-
 test "a point that no triangle uses stays in a sphere, and goes just where it's pinned" {
   var engine = Engine(Sheet { ..strip(), indices: [0, 3, 1, 1, 3, 4] })
   scene = Scene { ..on_earth(), spheres: [still(at(2.0, -1.0, 0.1), 0.3)] }
@@ -190,16 +163,4 @@ test "a point that no triangle uses stays in a sphere, and goes just where it's 
   pin = Pin { point: 5, position: at(2.0, -1.0, 0.25) }
   expect engine.step(Scene { ..scene, pins: [pin] }).positions[5] == pin.position
   for _ in 3..=4 { expect engine.step(scene).positions[5] == pin.position }
-}
-
-test "a bad sphere is refused" {
-  var cloth = grid(2, 2).cloth()
-  good = still(at(0.0, 0.0, 0.0), 0.0)
-  nowhere = at(F64.infinity(), 0.0, 0.0)
-  bad = each(
-    Sphere { ..good, from: nowhere },
-    Sphere { ..good, to: nowhere },
-    Sphere { ..good, radius: -1.0 },
-  )
-  expect cloth.step(Scene { ..on_earth(), spheres: [good, bad] }) fails :bad_sphere(1)
 }

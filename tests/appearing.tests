@@ -1,9 +1,36 @@
+// Tests spheres that are already in the cloth when a step begins.
 import random
 import /src/material { Material }
 import /src/scene { Pin, Scene }
 import /src/spheres { Sphere }
 import ./engine { Engine }
-import ./helpers { at, between, breeze, distance, grid, moved, on_earth, run, still, weightless }
+import ./helpers {
+  Spot, Tenths, at, between, breeze, distance, grid, moved, on_earth, run, still, weightless,
+}
+
+test "a sphere that appears in the cloth doesn't throw it" {
+  var cloth = grid(2, 2).cloth(Material { drag: 0.0 })
+  run(edit cloth, Scene { ..weightless(), spheres: [still(at(0.05, -0.05, -9.8), 10.0)] }, 10)
+  expect cloth.positions().all(position => 0.19 < position.z < 0.5)
+}
+
+test "a sphere that appears between the points doesn't throw the cloth either" {
+  var cloth = grid(2, 2, 1.0).cloth(Material { drag: 0.0 })
+  run(edit cloth, Scene { ..weightless(), spheres: [still(at(0.33, -0.33, -0.015), 0.03)] }, 10)
+  expect cloth.positions().all(position => position.z.abs() < 0.1)
+}
+
+// This cloth is too limp to spring back, so any speed that it gets has come from the sphere.
+test "a still sphere gives cloth no speed, wherever it appears" (spot: Spot, size: Tenths) {
+  limp = Material { stretch_stiffness: 1e-9, bend_stiffness: 0.0, drag: 0.0, strength: 1e9 }
+  var cloth = grid(3, 3, 0.2).cloth(limp)
+  center =
+    moved(at(0.213, -0.207, 0.011), F64(spot.x) / 20.0, F64(spot.y) / 20.0, F64(spot.z) / 40.0)
+  before = cloth.step(Scene { ..weightless(), spheres: [still(center, F64(size + 5) / 30.0)] })
+  for point, position in cloth.step(weightless()).positions {
+    expect distance(position, before.positions[point]) * 60.0 < 0.1
+  }
+}
 
 // The engine checks that the points are outside the sphere, from the first step on.
 test "hanging cloth just settles, wherever a still sphere appears in it" (seed: u32) {
