@@ -62,7 +62,7 @@ None.
 - A pin wins over a sphere, so a pinned point may be inside one. A point that's torn from it there
   starts on the surface.
 - A sphere that appears in the cloth moves it aside without giving it speed. If a point was over a tenth
-  of an edge deep, its whole piece is drawn in to make slack, or bows out to either side if the sphere
+  of an edge deep, its whole piece is pulled in to make slack, or bows out to either side if the sphere
   is at its edge. The damping of its flutter then fades steadily. A piece that's let go inside a sphere
   is treated the same.
 - Cloth is between two spheres if it crosses the line between their centers. If they overlap by no more

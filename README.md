@@ -1,19 +1,25 @@
 # Cloth that tears
-A library for C engines that simulates flags, capes and curtains. The engine gives it a triangle
-mesh, and in each tick the pins, the wind and the spheres. It gets back the points' positions, edits
-to its triangle list, and any pieces that have come loose. Textures and rendering stay with the engine.
+This is a library for game engines that are written in C. It simulates flags, capes and curtains that
+flap in the wind, and that rip when they're snagged or hit.
+
+The engine makes a cloth from a triangle mesh. In each tick it steps that cloth, and says where the pins
+that hold it are, how the wind blows and which spheres are in its way. It gets back the points'
+positions, edits to its triangle list, and any pieces that have come loose. Textures and rendering stay
+with the engine.
 
 ## Build it and see it
+Run these commands in this folder. They build the library, and then the example in hosts/c.
 ```sh
 stet build --lib c cloth.stet -o dist/c
 cc -O2 -iquote dist/c hosts/c/banner.c hosts/c/picture.c dist/c/libcloth.a -pthread -lm -o dist/banner
 dist/banner dist/banner.ppm
 ```
-That draws nine frames of a banner that's shot through and then parted along its seam. To ship the
-library, write `release` in place of `build`. dist/c/cloth.h documents every call and field.
+The last one draws nine frames of a banner that's shot through and then parted along its seam. To ship
+the library, write `release` in place of `build`. The header, dist/c/cloth.h, documents every call and
+field.
 
 ## Call it
-This hangs a square from two pins, and pulls them apart until it rips. Compile it as the banner is.
+This program hangs a square from two pins, and pulls them apart until it rips.
 ```c
 #include <stdio.h>
 #include "cloth.h"
@@ -54,44 +60,24 @@ int main(void) {
   cloth_drop_Cloth(&made.ok);
 }
 ```
+Save it as dist/square.c, and run it. It prints each split, and then "piece 1 has separated".
+```sh
+cc -O2 -iquote dist/c dist/square.c dist/c/libcloth.a -pthread -lm -o dist/square
+dist/square
+```
+
+Every caller needs to know these things. The rarer cases are under [Limits](#limits).
 - Units are meters, kilograms and seconds. Step by a fixed time, since tearing counts ticks.
 - The mesh is the cloth's shape at rest. Triangles are joined only where they share an index, so weld
   the points along a texture seam.
-- Give the library just one face of double-sided cloth, and draw both. To the library, two faces are
-  two triangles, which may peel apart.
+- A *strength* is how far an edge may be stretched. The default is 0.25, so cloth tears where an edge is
+  over a quarter too long. It has to stay so for `ticks_to_tear` ticks in a row, which is 2 by default.
+- Cloth tears by splitting a point in two, so it gains points and keeps all of its triangles.
 - Pins and spheres are given afresh in each step. To snag the cloth, start pinning a point. To let
   go, leave it out. A pin that jumps far yanks the cloth, so to teleport a cape, make a new one.
-- A curtain folds when its hooks slide together, but it needs room between them. Leave at least one
-  free point between each two hooks, so 8 cm apart or more on the default banner. An edge that's
-  pinned at every point can't fold, and may tear if it's gathered.
-- Only points are pushed clear of spheres exactly, so make a sphere a little larger than it's drawn.
-- A sphere may slip through and leave no hole, if it's fast, or small beside the mesh, or the cloth
-  can't tear. It's fast if it passes in fewer than `ticks_to_tear` ticks, and one that moves more than
-  its radius in a substep may miss altogether. Cloth doesn't collide with itself.
-- A still sphere may appear in cloth that hangs from its top, up to half its radius and at most 15 cm
-  deep, as when a cape starts partly inside its wearer. It may be at the cloth's face or at its edge. The
-  cloth is outside it when that step ends. Default cloth stays whole, and then settles at no more than
-  3 m/s. It may tear or spring away if the sphere is deeper or the cloth is held taut, and a flag that
-  stands out from a pole may topple faster. A sphere that appears around a pin may tear it at any depth.
-- **Between two hooks, keep that depth to a sixth of their gap,** so 4 cm for hooks that are 24 cm apart.
-  That's for a sphere that touches the edge that they hold. A deeper one may leave too little cloth to
-  go round it, and tear it.
-- A step in which a sphere appears can take 20 times as long as usual, and the cloth then flutters less
-  for two seconds. So start a moving sphere where it ended the last step, or it appears in every step.
-- Two spheres may pinch the cloth from its opposite sides, as a hand and a body do. Default cloth stays
-  whole while they overlap by up to 2 cm, and a deeper pinch may tear it. The points there may be inside
-  them, by no more than they overlap, until they part. A pinch doesn't grip, so hold cloth by a pin.
-- Cloth that only hangs from still pins, in still air, comes to rest, whether it's flat or curved. A
-  banner on two corners may sag a few centimeters out of its plane.
-- **Keep cloth within 1 km of the origin,** and drop a cloth that has blown or fallen beyond that. Strain
-  goes by the 32-bit positions, so far away their rounding can tear cloth, and weak cloth first. Within
-  1 km it adds under 0.003 to the strain of a 4 cm edge. At 7 km it tears a strength of 0.01.
-- Weld points that are all but in the same place, since an edge of 0.01 mm can tear by itself.
-- The time to make a cloth grows with the square of the number of triangles at one point. It's 0.01 s
-  for 2,000 of them, and 7 s for 64,000.
-- A huge `ticks_to_tear` costs memory, since a cloth remembers up to that many lengths for each side of
-  a triangle, in case it's repainted. The default banner then grows by about 100 KB a step for as long as
-  it's stretched ever further. So for cloth that never tears, use a strength of `FLT_MAX` instead.
+- Start a moving sphere where it ended the last step. Only points are pushed clear of it exactly, so make
+  it a little larger than it looks.
+- Cloth doesn't collide with itself.
 - Different cloths may be stepped on different threads. One cloth takes one call at a time.
 
 ## Choose a material
@@ -254,6 +240,9 @@ int main(void) {
   cloth_drop_Cloth(&made.ok);
 }
 ```
+- **Burn cloth with a strength of 0.01 if there's a wind, or with 0 if there isn't.** On the default
+  banner, a strip of 0.01 parts in a wind of 6 m/s, but holds in still air. A strip of 0 crumbles
+  even there.
 - A point may be made weaker or stronger, and `FLT_MAX` wards it, so that it never tears. Seams keep
   their strengths, so a warded seam still opens.
 - A new point gets the strength that its source has when it splits. After that they're repainted
@@ -264,6 +253,55 @@ int main(void) {
   that's negative or not finite, the whole list is refused, and the refusal names the first such entry.
 - The time goes by the length of the list. Repainting the whole banner takes about 0.003 ms, which is a
   thousandth of a step.
+
+## Limits
+### The mesh
+- Give the library just one face of double-sided cloth, and draw both. To the library, two faces are
+  two triangles, which may peel apart.
+- Weld points that are all but in the same place, since an edge of 0.01 mm can tear by itself.
+- **Keep cloth within 1 km of the origin,** and drop a cloth that has blown or fallen beyond that. Strain
+  goes by the 32-bit positions, so far away their rounding can tear cloth, and weak cloth first. Within
+  1 km it adds under 0.003 to the strain of a 4 cm edge. At 7 km it tears a strength of 0.01.
+
+### Cloth that hangs
+- Cloth that only hangs from still pins, in still air, comes to rest, whether it's flat or curved. "At
+  rest" means that no point moves faster than 1 cm/s. Cloth that swings from one pin can take minutes to
+  get there.
+- A banner on two corners may sag a few centimeters out of its plane.
+- A curtain folds when its hooks slide together, but it needs room between them. Leave at least one
+  free point between each two hooks, so 8 cm apart or more on the default banner. An edge that's
+  pinned at every point can't fold, and may tear if it's gathered.
+
+### Spheres that hit or pinch
+- A sphere may slip through and leave no hole, if it's fast, or small beside the mesh, or the cloth
+  can't tear. It's fast if it passes in fewer than `ticks_to_tear` ticks, and one that moves more than
+  its radius in a substep may miss altogether.
+- Two spheres may pinch the cloth from its opposite sides, as a hand and a body do. Default cloth stays
+  whole while they overlap by up to 2 cm, and a deeper pinch may tear it. The points there may be inside
+  them, by no more than they overlap, until they part. A pinch doesn't grip, so hold cloth by a pin.
+
+### Spheres that appear
+A sphere *appears* if it's already in the cloth when a step begins, as when a cape starts partly inside
+its wearer. It may be at the cloth's face or at its edge. The cloth is outside it when that step ends.
+- A still sphere may appear up to half its radius deep, and at most 15 cm. Default cloth then stays whole,
+  whether it hangs from its top or is a flag on a pole.
+- Cloth that hangs from its top then settles at no more than 3 m/s. A flag that stands out from its pole
+  may topple faster.
+- **Between two hooks, keep that depth to a sixth of their gap,** so 4 cm for hooks that are 24 cm apart.
+  That's for a sphere that touches the edge that they hold. A deeper one may leave too little cloth to
+  go round it, and tear it.
+- Cloth may tear or spring away if the sphere is deeper, or if the cloth is held taut. A sphere that
+  appears around a pin may tear it at any depth.
+- A step in which a sphere appears can take 20 times as long as usual, and the cloth then flutters less
+  for two seconds. A moving sphere appears in every step, unless it starts where it ended the last one.
+
+### Time and memory
+- The time that a step takes is under [Choose a material](#choose-a-material).
+- The time to make a cloth grows with the square of the number of triangles at one point. It's 0.01 s
+  for 2,000 of them, and 7 s for 64,000.
+- A huge `ticks_to_tear` costs memory, since a cloth remembers up to that many lengths for each side of
+  a triangle, in case it's repainted. The default banner then grows by about 100 KB a step for as long as
+  it's stretched ever further. So for cloth that never tears, use a strength of `FLT_MAX` instead.
 
 ## What's proved
 These hold for every call that returns. The claims are in cloth.stet, and the three files
@@ -324,30 +362,35 @@ No proof says where the solver moves an unpinned point, so all of that is only t
   overlap, and even if it has just been torn from a pin. In a pinch, that none is deeper than the
   spheres overlap. The tests' engine checks both in every step.
 - That default cloth stays whole in a pinch of up to 2 cm, and settles around a sphere that appears.
-  Both are tried in scenes that are drawn at random, so a rare failure isn't ruled out. The cloth is
-  flat, and pinned all along its top, or for a sphere that appears, also on hooks.
-- That default cloth that only hangs comes to rest. Skirts and capes are drawn at random, and after ten
-  seconds no point may move faster than 1 cm/s.
+  Both are tried in random scenes, so a rare failure isn't ruled out. The cloth is flat, and pinned all
+  along its top. Spheres also appear in cloth on hooks, and in flags on a pole, in still air.
+- That default cloth that only hangs comes to rest. Random skirts and capes have ten seconds to do so,
+  and a banner that swings from two corners has thirty. Cloth on one pin isn't tried.
 - Where a point starts that's torn from a pin inside a sphere, and that it doesn't go far to leave.
 - That a split eases the strain, that nothing holds a loose piece back, and that it falls freely.
 - That scenes of everyday sizes don't overflow.
 - That the cloths in the table stay whole in those winds, and rip when they're snagged. The winds are
-  drawn at random, and flapping is chaotic, so a rare tear near the limits isn't ruled out. Only the
+  random, and flapping is chaotic, so a rare tear near the limits isn't ruled out. Only the
   default banner is tried on corners that tremble or come together.
 - That rounding doesn't tear weak cloth within 1 km of the origin.
 - How the cloth moves: stretching, bending, folding, wind and friction. The vector code is compared
   with plain versions.
 
-So are these:
+These are only tested too:
 - Which end of an edge splits, if it's due at both, and the order of a step's splits. Each tear in the
   tests' engine is compared with a plain model.
 - That paint, repaints and seams leave a cloth's later motion alone until it splits, and the advice on
-  a seam's strength.
+  the strength of a seam or a burn.
+- That cloths on different threads don't affect each other.
 - That a repaint takes much less time than a step, and that cloth at rest steps no slower.
 - That a step leaves the old number with the largest part, where pins don't decide.
 - Which fault a refusal names, and which point or seam, when a cloth is made or stepped.
 - That every call returns, and nothing panics, which would end the process. Indexes are checked as the
   library runs.
 
-The tests are in tests/ and beside the modules in src/. The scripts in test/ run the programs in test/c,
-which try the built library, and slow/table.sh takes about twelve minutes to try every row of the table.
+## Run the checks
+- `stet prove` proves the claims.
+- `stet test` runs the tests in tests/, and those beside the modules in src/.
+- `stet test --scripts` also runs the scripts in test/. They try the built library with the C programs in
+  test/c, and run the examples on this page.
+- `slow/table.sh` takes about twelve minutes to try every row of the table of materials.

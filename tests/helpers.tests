@@ -16,7 +16,7 @@ pub fn at(x: F64, y: F64, z: F64) -> Vec3 { Vec3 { x: F32(x), y: F32(y), z: F32(
 
 pub type Tenths = Int where -4 <= it <= 4
 
-// A place near the origin, for a test to draw at random.
+// A place near the origin, for a test to choose at random.
 pub data Spot { x: Tenths, y: Tenths, z: Tenths }
 
 pub fn Spot.place(self) -> Vec3 { at(F64(@x) / 10.0, F64(@y) / 10.0, F64(@z) / 10.0) }
