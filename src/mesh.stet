@@ -112,7 +112,7 @@ pub spec fn spans(positions: [Vec3], indices: [u32]) -> [F64] {
   range_list(0, indices.size).map(side => span(positions, ends(indices, side)))
 }
 
-pub fn Mesh.lengths(self) -> List<F64> {
+pub simd fn Mesh.lengths(self) -> List<F64> {
   claim identical(result, spans(@positions, @indices))
   claim every length in result { length >= 0.0 }
 

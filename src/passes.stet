@@ -118,6 +118,7 @@ fn filter_batches(
   is_wanted: fn(Size) -> Bool,
 ) -> List<Batch> {
   var whole = List<Batch>(), left_over = Set<Size>()
+  whole.reserve(all.size)
   for batch in all {
     if batch.triangles.all(is_wanted) {
       whole.push(batch)

@@ -43,8 +43,9 @@ fn find_particles(motions: [Motion], plan: Plan) -> List<Particle> {
   particles
 }
 
-// Lets the step's time pass, and returns each point's velocity at the end.
-fn run_substeps(
+// Lets the step's time pass, and returns each point's velocity at the end. It's `simd` so that the
+// small helpers that it calls get AVX2's instructions too.
+simd fn run_substeps(
   edit particles: [Particle],
   edit contacts: Contacts,
   motions: [Motion],
